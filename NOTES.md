@@ -1,0 +1,16 @@
+# Notes
+
+## Open questions about the spec
+- **Which model?** The spec says "a stated model" and names none. This server uses preemptive fixed priorities with the immediate priority ceiling protocol. Its bounds don't hold for plain mutexes or for priority inheritance, where a task can be blocked more than once.
+- **What about a change of mode?** Each mode is judged alone, and may get its own priority order. The moment of switching between two modes isn't analyzed.
+- **What does it mean for a task to grow?** Here, one task's running time grows while all else stays as it is, including the time that it holds resources. So the room of two tasks can't be added together.
+- **What if an exact answer would take too long?** That can happen to a set that isn't overloaded, when its load is very close to 100%. The answer is then `undecided`, which never counts as a pass.
+
+## Rules that must always hold
+1. No task ever takes longer to respond than the bound that I was given, so a mode that passes never misses a deadline.
+2. The causes of a wait add up to exactly its bound.
+3. A recommended priority order has all of my tasks, unchanged, and passes the check that I can request.
+4. If I grow a task by the room that I was told it has, the mode still passes that check.
+5. An overloaded task set never passes. I'm told that it's overloaded, and the calculation always ends.
+6. Time is in whole ticks, and any rounding makes the answer more cautious.
+7. Each mode gets its own answer, whatever the other modes and the other callers are doing.
