@@ -1,0 +1,13 @@
+// What an engineer submits, and what the analysis assumes about it.
+
+pub const assumptions: List<Text> = [
+  "One processor runs the most urgent task that is ready, and switches at once.",
+  "Priorities are fixed and distinct. A mode lists its tasks from the most urgent to the least.",
+  "A task's jobs are released at least a period apart, at any offset, and run in that order.",
+  "A job is ready when it is released, never suspends itself, and needs at most its running time.",
+  "A running time includes the time spent holding resources, and overhead such as task switches.",
+  "A deadline counts from the job's release, and may be shorter or longer than the period.",
+  "Resources use the immediate priority ceiling protocol, and holds that overlap are nested.",
+  "A hold is the longest that a task keeps a resource at a time, including holds nested in it.",
+  "Each mode is judged alone. Changes from one mode to another are not analyzed.",
+]

@@ -1,0 +1,26 @@
+// The messages on the wire. Each is one JSON object on a line of its own.
+import json { Json }
+
+pub const max_line_size = 8 << 20
+
+pub type Request = model(NoArguments)
+pub Request is Json { tag = :member("call") }
+
+pub data NoArguments {}
+
+// A reply is any number of events, of which the last is `done` or `error`.
+pub type Event = model(Model) | done | error(Problem)
+pub Event is Json { tag = :member("event") }
+
+pub data Model { assumptions: List<Text> }
+
+pub type ProblemCode = not_json | invalid | too_long | full
+pub data Problem { code: ProblemCode, message: Text }
+
+pub fn parse_request(line: [u8]) -> Request {
+  json.decode_strict<Request>(line) catch e {
+    fail Problem { code: if e.cause is :not_json { :not_json } else { :invalid }, message: "{e}" }
+  }
+}
+
+pub fn Event.line(self) -> Text { json.encode(self) + "\n" }

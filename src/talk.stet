@@ -1,0 +1,43 @@
+// Handles one connection, which makes one call at a time.
+import net
+import tasks
+import server/listener
+import ./model
+import ./protocol { Event, Model, Problem, Request, max_line_size }
+
+pub const options: listener.Options = listener.Options {
+  shutdown_timeout: 4s,
+  limits: tasks.Limits { cpu: :per_slice(10s), memory: 32 * max_line_size },
+}
+
+pub fn handle_connection(edit connection: listener.Connection) {
+  loop {
+    connection.mark_idle()  // A shutdown doesn't wait for a connection that is between requests.
+    line = connection.read_line(max_line_size)
+    request = protocol.parse_request(line) catch problem {
+      connection.send(Event.error(problem).line())
+      if problem.code is :not_json { return }  // The client may be speaking some other protocol.
+      continue
+    }
+
+    answer(edit connection, request)
+    connection.send(Event.done.line())
+  }
+}
+
+fn answer(edit connection: listener.Connection, request: Request) {
+  match request {
+    :model(_) => connection.send(Event.model(Model { assumptions: model.assumptions }).line())
+  }
+}
+
+// The listener calls this whenever a connection ends, unless handle_connection returned normally.
+pub fn send_goodbye(socket: net.Conn, reason: listener.EndReason) {
+  problem = match reason {
+    :full => Problem { code: :full, message: "the server is full, so try again later" }
+    :too_long => Problem { code: :too_long, message: "a line has at most {max_line_size} bytes" }
+    :draining | :idle | :stopped(_) | :closed | :aborted => return
+  }
+
+  _ = Net.write(socket, Event.error(problem).line())
+}

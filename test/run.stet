@@ -1,0 +1,21 @@
+// Runs the built server, for what a simulation can't show: real sockets, speed and memory.
+import exec
+import net
+import settings
+import server/listener
+
+fn main() {
+  program = Env.get("PROGRAM") else panic("PROGRAM isn't set")
+  port = settings.port("PORT") else panic("PORT isn't set")
+  command = exec.any_program(program, ["--listen", "127.0.0.1:{port}"])
+  :started(server) = exec.start(command, exec.Start { output: :pipe, error: :inherit })
+    else panic("the server didn't start")
+  if Exec.stream(server, :output)?.next() is none { panic("the server didn't start") }
+
+  socket = net.connect("127.0.0.1", port)
+  var connection = listener.wrap_outgoing(socket.id(), 10s)
+  connection.send(`{"call":"model"}` + "\n")
+  if not connection.read_line(1 << 20).contains("assumptions") { panic("no model") }
+
+  if exec.stop(server, :term, 10s) is not :exited(0) { panic("the server didn't stop cleanly") }
+}
