@@ -11,3 +11,13 @@ pub const assumptions: List<Text> = [
   "A hold is the longest that a task keeps a resource at a time, including holds nested in it.",
   "Each mode is judged alone. Changes from one mode to another are not analyzed.",
 ]
+
+// These limits are the server's. A day of nanoseconds is 8.64e13 ticks.
+pub const max_ticks = 1_000_000_000_000_000
+pub const max_tasks = 256
+const max_name_size = 64
+
+pub type Ticks = Int where 1 <= it <= max_ticks
+pub type Name = Text where 1 <= it.size <= max_name_size
+
+pub data Task { name: Name, period: Ticks, running_time: Ticks, deadline: Ticks }

@@ -1,0 +1,108 @@
+part of response
+
+// A longer window never holds less work.
+proof fn interference_grows(higher: [Task], shorter: Int, longer: Int) {
+  require 0 <= shorter <= longer
+  claim 0 <= interference(higher, shorter) <= interference(higher, longer)
+
+  prove every other in higher { 0 <= work_in(other, shorter) <= work_in(other, longer) }
+
+  sum_le(higher, other => work_in(other, shorter), other => work_in(other, longer))
+}
+
+// The search for room can jump from a window to the work in that window.
+proof fn skips_no_room(higher: [Task], own_work: Int, window: Int) {
+  require window >= 0, own_work > 0
+  require every shorter in 0..window { not has_room(higher, own_work, shorter) }
+  claim own_work + interference(higher, window) >= window
+  claim interference(higher, window) >= 0
+  claim every skipped in 0..own_work + interference(higher, window) {
+    not has_room(higher, own_work, skipped)
+  }
+
+  interference_grows(higher, window, window)
+  if window > 0 {
+    prove not has_room(higher, own_work, window - 1)
+    interference_grows(higher, window - 1, window)
+  }
+
+  prove every skipped in window..own_work + interference(higher, window) {
+    not has_room(higher, own_work, skipped)
+  } by {
+    interference_grows(higher, window, skipped)
+  }
+}
+
+proof fn work_splits(task: Task, first: Int, second: Int) {
+  require first >= 0, second >= 0
+  claim work_in(task, first + second) <= work_in(task, first) + work_in(task, second)
+
+  period = task.period
+  prove (first + second + period - 1) / period
+    <= (first + period - 1) / period + (second + period - 1) / period
+}
+
+// Joining two windows adds no work.
+proof fn interference_splits(higher: [Task], first: Int, second: Int) {
+  require first >= 0, second >= 0
+  claim interference(higher, first + second)
+    <= interference(higher, first) + interference(higher, second)
+
+  prove every other in higher {
+    work_in(other, first + second) <= work_in(other, first) + work_in(other, second)
+  } by {
+    work_splits(other, first, second)
+  }
+}
+
+// If `jobs` jobs fit in `span`, then each job ends at most `span` after the one that was `jobs`
+// before it, though it's released at least `span` later.
+proof fn later_jobs_repeat(
+  task: Task,
+  higher: [Task],
+  blocking: Int,
+  bound: Int,
+  jobs: Int,
+  span: Int,
+) {
+  require jobs > 0, 0 <= span <= jobs * task.period
+  require has_room(higher, jobs * task.running_time, span)
+  require every before in 0..jobs { job_ends_within(task, higher, blocking, before, bound) }
+  claim responds_within(task, higher, blocking, bound)
+
+  prove every earlier_jobs: Size {
+    job_ends_within(task, higher, blocking, earlier_jobs, bound)
+  } by {
+    job_repeats(task, higher, blocking, bound, jobs, span, earlier_jobs)
+  }
+}
+
+proof fn job_repeats(
+  task: Task,
+  higher: [Task],
+  blocking: Int,
+  bound: Int,
+  jobs: Int,
+  span: Int,
+  earlier_jobs: Int,
+) {
+  require jobs > 0, 0 <= span <= jobs * task.period, earlier_jobs >= 0
+  require has_room(higher, jobs * task.running_time, span)
+  require every before in 0..jobs { job_ends_within(task, higher, blocking, before, bound) }
+  claim job_ends_within(task, higher, blocking, earlier_jobs, bound)
+  decreases earlier_jobs
+
+  if earlier_jobs >= jobs {
+    before = earlier_jobs - jobs
+    job_repeats(task, higher, blocking, bound, jobs, span, before)
+    prove every window in 0..before * task.period + bound + 1 {
+      if has_room(higher, blocking + (before + 1) * task.running_time, window) {
+        job_ends_within(task, higher, blocking, earlier_jobs, bound)
+      }
+    } by {
+      interference_splits(higher, window, span)
+      prove has_room(higher, blocking + (earlier_jobs + 1) * task.running_time, window + span)
+      prove window + span <= earlier_jobs * task.period + bound
+    }
+  }
+}

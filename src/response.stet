@@ -1,0 +1,192 @@
+// Bounds the response time of one task, by the analysis of Joseph and Pandya, which Lehoczky
+// extended to jobs that outlast their period.
+//
+// At worst, the task is released at tick 0 with all the tasks above it, just as it's blocked.
+// A job is over by the end of the first window, from tick 0, that has room for the blocking, for
+// the task's jobs so far, and for all that the higher tasks release in that window.
+part proofs/response
+
+import ./model { Task, Ticks, max_tasks, max_ticks }
+
+// The effort that one bound may take, in tasks visited, which is a few milliseconds. It's counted
+// and not timed, so that a search and a later check always reach the same verdict.
+const max_effort = 2_000_000
+
+// No job that's released after this tick is examined, so that every window fits in an Int.
+const horizon = 1000 * max_ticks
+
+pub type Blocking = Int where 0 <= it <= max_ticks
+pub type Window = Int where 0 <= it <= 2 * horizon
+
+// A job that follows `earlier_jobs` of its own task, and ends at the tick `finish`.
+pub data Job { earlier_jobs: Size, finish: Window, response: Ticks }
+
+pub type WorstCase = bounded(Job) | over_limit | gave_up
+
+// The most that a task can ask for in a window.
+pub spec fn work_in(task: Task, window: Int) -> Int {
+  (window + task.period - 1) / task.period * task.running_time
+}
+
+pub spec fn interference(higher: [Task], window: Int) -> Int {
+  higher.sum(other => work_in(other, window))
+}
+
+pub spec fn has_room(higher: [Task], own_work: Int, window: Int) -> Bool {
+  own_work + interference(higher, window) <= window
+}
+
+// Whether the job that follows `earlier_jobs` others is over within `bound` of its release.
+pub spec fn job_ends_within(
+  task: Task,
+  higher: [Task],
+  blocking: Int,
+  earlier_jobs: Int,
+  bound: Int,
+) -> Bool {
+  any window in 0..earlier_jobs * task.period + bound + 1 {
+    has_room(higher, blocking + (earlier_jobs + 1) * task.running_time, window)
+  }
+}
+
+pub spec fn responds_within(task: Task, higher: [Task], blocking: Int, bound: Int) -> Bool {
+  every earlier_jobs: Size { job_ends_within(task, higher, blocking, earlier_jobs, bound) }
+}
+
+// Returns the job with the longest response, unless some response is longer than `limit`.
+pub fn worst_case(task: Task, higher: [Task], blocking: Blocking, limit: Ticks) -> WorstCase {
+  require higher.size < max_tasks
+  claim terminates
+  claim never panics
+  claim if result is :bounded(job) {
+    job.response <= limit
+      and responds_within(task, higher, blocking, job.response)
+      and not job_ends_within(task, higher, blocking, job.earlier_jobs, job.response - 1)
+  }
+
+  claim if result is :bounded(job) { adds_up(task, higher, blocking, job) }
+  claim if result is :over_limit { not responds_within(task, higher, blocking, limit) }
+
+  var rounds_left = max_effort / (higher.size + 1)
+  var worst: Job? = none, earlier_jobs = 0, finish: Window = 0
+  loop {
+    decreases rounds_left
+    invariant 0 <= rounds_left and 0 <= earlier_jobs <= max_effort - rounds_left
+    invariant earlier_jobs * task.period <= finish
+    invariant earlier_jobs * task.running_time <= finish
+    invariant every window in 0..finish {
+      not has_room(higher, blocking + (earlier_jobs + 1) * task.running_time, window)
+    }
+
+    invariant (worst is none) == (earlier_jobs == 0)
+    invariant if worst is some(job) {
+      job.response <= limit
+        and adds_up(task, higher, blocking, job)
+        and not job_ends_within(task, higher, blocking, job.earlier_jobs, job.response - 1)
+        and every before in 0..earlier_jobs {
+          job_ends_within(task, higher, blocking, before, job.response)
+        }
+    }
+
+    release = earlier_jobs * task.period
+    if release > horizon { return :gave_up }
+    own_work = (earlier_jobs + 1) * task.running_time
+    match first_room(higher, blocking + own_work, finish, release + limit, edit rounds_left) {
+      :found(window) => finish = window
+      :too_late => {
+        prove not job_ends_within(task, higher, blocking, earlier_jobs, limit)
+        return :over_limit
+      }
+      :gave_up => return :gave_up
+    }
+
+    job = Job { earlier_jobs, finish, response: finish - release }
+    prove job_ends_within(task, higher, blocking, earlier_jobs, job.response)
+    longest = if worst is some(other) and other.response >= job.response { other } else { job }
+    prove every before in 0..earlier_jobs + 1 {
+      job_ends_within(task, higher, blocking, before, longest.response)
+    }
+
+    // Once all the work so far fits in the periods so far, later jobs fare no worse than these did.
+    // Blocking is left out of that test, or it would never pass at a load of exactly 100%.
+    span = min(finish, release + task.period)
+    if demand(higher, own_work, span) <= span {
+      proof later_jobs_repeat(task, higher, blocking, longest.response, earlier_jobs + 1, span)
+      return :bounded(longest)
+    }
+
+    worst = longest
+    earlier_jobs += 1
+  }
+}
+
+pub spec fn adds_up(task: Task, higher: [Task], blocking: Int, job: Job) -> Bool {
+  own_work = (job.earlier_jobs + 1) * task.running_time
+  job.finish == blocking + own_work + interference(higher, job.finish)
+    and job.response == job.finish - job.earlier_jobs * task.period
+}
+
+type Room = found(Window) | too_late | gave_up
+
+// Finds the shortest window that has room, given that none is shorter than `shortest`.
+fn first_room(
+  higher: [Task],
+  own_work: Int,
+  shortest: Window,
+  longest: Window,
+  edit rounds_left: Int,
+) -> Room {
+  require higher.size < max_tasks, own_work > 0
+  proved require every window in 0..shortest { not has_room(higher, own_work, window) }
+  claim terminates
+  claim never panics
+  claim if result is :found(found) {
+    shortest <= found <= longest
+      and found == own_work + interference(higher, found)
+      and 0 <= rounds_left < old rounds_left
+      and every window in 0..found { not has_room(higher, own_work, window) }
+  }
+
+  claim if result is :too_late {
+    every window in 0..longest + 1 { not has_room(higher, own_work, window) }
+  }
+
+  if shortest > longest { return :too_late }
+  var window = shortest
+  while rounds_left > 0 {
+    invariant shortest <= window <= longest and rounds_left <= old rounds_left
+    invariant every shorter in 0..window { not has_room(higher, own_work, shorter) }
+
+    rounds_left -= 1
+    needed = demand(higher, own_work, window)
+    proof skips_no_room(higher, own_work, window)
+    if needed <= window { return :found(window) }
+    if needed > longest { return :too_late }
+    window = Int(needed)
+  }
+
+  :gave_up
+}
+
+fn demand(higher: [Task], own_work: Int, window: Window) -> i128 {
+  require higher.size < max_tasks, own_work >= 0
+  claim never panics
+  claim result == own_work + interference(higher, window)
+
+  var total = i128(own_work)
+  for at, other in higher {
+    invariant total == own_work + interference(higher[..at], window)
+    invariant 0 <= total <= own_work + at * 2 * horizon * max_ticks
+
+    total += i128(releases(other, window)) * i128(other.running_time)
+  }
+
+  total
+}
+
+// How often a task can be released in a window. Part of a period counts as a whole release.
+pub fn releases(task: Task, window: Window) -> Window {
+  claim result * task.running_time == work_in(task, window)
+
+  window.ceil_div(task.period)
+}
