@@ -15,9 +15,17 @@ pub const assumptions: List<Text> = [
 // These limits are the server's. A day of nanoseconds is 8.64e13 ticks.
 pub const max_ticks = 1_000_000_000_000_000
 pub const max_tasks = 256
+const max_holds = 32
 const max_name_size = 64
 
 pub type Ticks = Int where 1 <= it <= max_ticks
 pub type Name = Text where 1 <= it.size <= max_name_size
 
-pub data Task { name: Name, period: Ticks, running_time: Ticks, deadline: Ticks }
+// The longest that a task keeps a shared resource at a time.
+pub data Hold { resource: Name, ticks: Ticks }
+
+pub type Holds = List<Hold> where it.size <= max_holds
+
+pub data Task { name: Name, period: Ticks, running_time: Ticks, deadline: Ticks, holds: Holds = [] }
+  where every hold in holds { hold.ticks <= running_time },
+    "has a hold that is longer than its running time"

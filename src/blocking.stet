@@ -1,0 +1,65 @@
+// How long a task can wait for a less urgent one, under the immediate priority ceiling protocol.
+//
+// A task that holds a resource runs at the priority of that resource's most urgent user. So it
+// delays every task up to that user, even one that uses no resources. But only one such hold can
+// be in the way when a task is released, and no other can begin until that task has caught up.
+import ./model { Hold, Name, Task, Ticks }
+import ./response { Blocking }
+
+pub data Blocker { task: Name, resource: Name, ticks: Ticks }
+
+pub spec fn is_used(resource: Str, tasks: [Task]) -> Bool {
+  any task in tasks {
+    any hold in task.holds { hold.resource == resource }
+  }
+}
+
+// Whether no hold that can block the task at `rank` is longer than `ticks`.
+pub spec fn covers_blocking(tasks: [Task], rank: Int, ticks: Int) -> Bool {
+  every lower in rank + 1..tasks.size {
+    every hold in tasks[lower].holds {
+      if is_used(hold.resource, tasks[..rank + 1]) { hold.ticks <= ticks }
+    }
+  }
+}
+
+pub spec fn can_block(tasks: [Task], rank: Int, blocker: Blocker) -> Bool {
+  is_used(blocker.resource, tasks[..rank + 1]) and any lower in rank + 1..tasks.size {
+    tasks[lower].name == blocker.task and any hold in tasks[lower].holds {
+      hold.resource == blocker.resource and hold.ticks == blocker.ticks
+    }
+  }
+}
+
+// Returns the longest hold that can block the task at `rank`, where rank 0 is the most urgent.
+pub fn worst_blocker(tasks: [Task], rank: Size) -> Blocker? {
+  require rank < tasks.size
+  claim terminates
+  claim covers_blocking(tasks, rank, ticks_of(result))
+  claim if result is some(blocker) { can_block(tasks, rank, blocker) }
+
+  contested = resources_of(tasks[..rank + 1])
+  var worst: Blocker? = none
+  for lower in rank + 1..tasks.size {
+    for hold in tasks[lower].holds {
+      if hold.ticks > ticks_of(worst) and contested.has(hold.resource) {
+        worst = Blocker { task: tasks[lower].name, resource: hold.resource, ticks: hold.ticks }
+      }
+    }
+  }
+
+  worst
+}
+
+pub fn ticks_of(blocker: Blocker?) -> Blocking { blocker?.ticks else 0 }
+
+fn resources_of(tasks: [Task]) -> Set<Text> {
+  claim every resource: Text { result.has(resource) == is_used(resource, tasks) }
+
+  var resources = Set<Text>()
+  for task in tasks {
+    for hold in task.holds { resources.add(hold.resource) }
+  }
+
+  resources
+}
