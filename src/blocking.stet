@@ -51,6 +51,12 @@ pub fn worst_blocker(tasks: [Task], rank: Size) -> Blocker? {
   worst
 }
 
+pub fn blocking_at(tasks: [Task], rank: Size) -> Blocking {
+  require rank < tasks.size
+
+  ticks_of(worst_blocker(tasks, rank))
+}
+
 pub fn ticks_of(blocker: Blocker?) -> Blocking { blocker?.ticks else 0 }
 
 fn resources_of(tasks: [Task]) -> Set<Text> {

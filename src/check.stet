@@ -1,0 +1,102 @@
+// Judges a list of tasks, which runs from the most urgent to the least.
+import ./blocking { blocking_at, ticks_of, worst_blocker }
+import ./causes { Causes, itemize, total }
+import ./load { Load }
+import ./model { Name, Task, Ticks, max_tasks, max_ticks }
+import ./response { Blocking, Job, WorstCase, responds_within, worst_case }
+
+// Each of these is worse than the one before it.
+pub type Verdict =
+  | passes
+  | undecided  // The analysis gave up, so the deadline may or may not be met.
+  | misses
+  | overloaded  // The task and those above it need more than the whole processor.
+
+pub data Bound { ticks: Ticks, causes: Causes }
+pub data TaskReport { task: Name, verdict: Verdict, deadline: Ticks, bound: Bound? }
+pub data Report { verdict: Verdict, load: Text, tasks: List<TaskReport> }
+
+// The one test of a deadline, which the check and the searches share.
+pub fn test_deadline(tasks: [Task], rank: Size, blocking: Blocking) -> WorstCase {
+  require rank < tasks.size <= max_tasks
+
+  worst_case(tasks[rank], tasks[..rank], blocking, tasks[rank].deadline)
+}
+
+pub fn task_passes(tasks: [Task], rank: Size) -> Bool {
+  require rank < tasks.size <= max_tasks
+  claim if result {
+    responds_within(tasks[rank], tasks[..rank], blocking_at(tasks, rank), tasks[rank].deadline)
+  }
+
+  test_deadline(tasks, rank, blocking_at(tasks, rank)) is :bounded(_)
+}
+
+pub spec fn passes(tasks: [Task]) -> Bool {
+  tasks.size <= max_tasks and every rank in 0..tasks.size { task_passes(tasks, rank) }
+}
+
+pub fn check(tasks: [Task]) -> Report {
+  require tasks.size <= max_tasks
+  claim (result.verdict is :passes) == passes(tasks)
+  claim result.tasks.size == tasks.size
+  claim every rank, report in result.tasks { is_sound(tasks, rank, report) }
+
+  var load = Load.of([]), verdict = Verdict.passes, reports = List<TaskReport>()
+  for rank, task in tasks {
+    invariant reports.size == rank
+    invariant every done, report in reports { is_sound(tasks, done, report) }
+    invariant (verdict is :passes) == every done in 0..rank { task_passes(tasks, done) }
+
+    load.add(task)
+    report = check_task(tasks, rank, load.is_overloaded())
+    if Int(report.verdict) > Int(verdict) { verdict = report.verdict }
+    reports.push(report)
+  }
+
+  Report { verdict, load: load.percent(), tasks: reports }
+}
+
+// A task that passes has a bound within its deadline. Any bound is safe, and its causes add up.
+pub spec fn is_sound(tasks: [Task], rank: Int, report: TaskReport) -> Bool {
+  task = tasks[rank]
+  report.task == task.name and report.deadline == task.deadline and match report.bound {
+    some(bound) => responds_within(task, tasks[..rank], blocking_at(tasks, rank), bound.ticks)
+      and total(bound.causes) == bound.ticks
+      and (report.verdict is not :passes or bound.ticks <= task.deadline)
+    none => report.verdict is not :passes
+  }
+}
+
+fn check_task(tasks: [Task], rank: Size, is_overloaded: Bool) -> TaskReport {
+  require rank < tasks.size <= max_tasks
+  claim terminates
+  claim (result.verdict is :passes) == task_passes(tasks, rank)
+  claim is_sound(tasks, rank, result)
+  claim if result.verdict is :misses {
+    not responds_within(tasks[rank], tasks[..rank], blocking_at(tasks, rank), tasks[rank].deadline)
+  }
+
+  task = tasks[rank]
+  higher = tasks[..rank]
+  blocker = worst_blocker(tasks, rank)
+  var worst = test_deadline(tasks, rank, ticks_of(blocker))
+  verdict: Verdict = match worst {
+    :bounded(_) => :passes
+    _ if is_overloaded => :overloaded
+    :over_limit => :misses
+    :gave_up => :undecided
+  }
+
+  // The engineer will want to know how late the task is, and why.
+  if verdict is :misses {
+    worst = worst_case(task, higher, ticks_of(blocker), max_ticks)
+  }
+
+  bound: Bound? = match worst {
+    :bounded(job) => Bound { ticks: job.response, causes: itemize(task, higher, blocker, job) }
+    :over_limit | :gave_up => none
+  }
+
+  TaskReport { task: task.name, verdict, deadline: task.deadline, bound }
+}

@@ -1,0 +1,49 @@
+import ./helpers { holding, task }
+
+fn outline(tasks: [Task]) -> List<(Verdict, Int?)> {
+  check(tasks).tasks.map(report => (report.verdict, report.bound.map(bound => Int(bound.ticks))))
+}
+
+expect check([]) == Report { verdict: :passes, load: "0.00%", tasks: [] }
+
+test "a mode passes when every bound is within its deadline" {
+  tasks = [task("a", 7, 3), task("b", 12, 3), task("c", 20, 5)]
+  expect check(tasks).verdict is :passes and check(tasks).load == "92.86%"
+  expect outline(tasks) == [(:passes, 3), (:passes, 6), (:passes, 20)]
+}
+
+test "a task that misses still gets its bound, and the tasks below it are judged too" {
+  tasks = [holding(task("a", 10, 3, 5), "bus", 1), holding(task("b", 50, 9), "bus", 4)]
+  expect check(tasks).verdict is :misses
+  expect outline(tasks) == [(:misses, 7), (:passes, 15)]
+}
+
+test "an overload starts with the task that takes the load over 100%" {
+  tasks = [task("a", 4, 2), task("b", 4, 2), task("c", 100, 1, max_ticks), task("d", 100, 1)]
+  expect check(tasks).verdict is :overloaded and check(tasks).load == "102.00%"
+  expect outline(tasks) == [(:passes, 2), (:passes, 4), (:overloaded, none), (:overloaded, none)]
+}
+
+test "an overload that would take ages to miss a deadline is still named" {
+  tasks = [task("a", 1_000_001, 1_000_000), task("b", 1_000_000, 1, max_ticks)]
+  expect outline(tasks) == [(:passes, 1_000_000), (:overloaded, none)]
+}
+
+test "a set that's too close to call is undecided" {
+  // The load is exactly 100%, and the schedule only repeats after a billion jobs.
+  tasks = [
+    task("a", 2_000_000_014, 1_000_000_007),
+    task("b", 2_000_000_018, 1_000_000_009, max_ticks),
+  ]
+  expect check(tasks).verdict is :undecided
+  expect outline(tasks) == [(:passes, 1_000_000_007), (:undecided, none)]
+}
+
+test "a bound that's over the largest number of ticks is left out" {
+  half = max_ticks / 2
+  tasks = [
+    holding(task("a", max_ticks, half + 1), "bus", 1),
+    holding(task("b", max_ticks, half), "bus", half),
+  ]
+  expect outline(tasks) == [(:misses, none), (:overloaded, none)]
+}
