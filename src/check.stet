@@ -1,9 +1,13 @@
 // Judges a list of tasks, which runs from the most urgent to the least.
+part proofs/check
+
 import ./blocking { blocking_at, ticks_of, worst_blocker }
 import ./causes { Causes, itemize, total }
 import ./load { Load }
 import ./model { Name, Task, Ticks, max_tasks, max_ticks }
-import ./response { Blocking, Job, WorstCase, responds_within, worst_case }
+import ./response {
+  Blocking, Job, WorstCase, catches_up, has_room, responds_within, work_in, worst_case,
+}
 
 // Each of these is worse than the one before it.
 pub type Verdict =
@@ -29,11 +33,27 @@ pub fn task_passes(tasks: [Task], rank: Size) -> Bool {
     responds_within(tasks[rank], tasks[..rank], blocking_at(tasks, rank), tasks[rank].deadline)
   }
 
+  claim if result { catches_up(tasks[rank], tasks[..rank]) }
+
   test_deadline(tasks, rank, blocking_at(tasks, rank)) is :bounded(_)
 }
 
 pub spec fn passes(tasks: [Task]) -> Bool {
   tasks.size <= max_tasks and every rank in 0..tasks.size { task_passes(tasks, rank) }
+}
+
+// The work of all the periods that fit in a span of time.
+pub spec fn work_due(task: Task, span: Int) -> Int { span / task.period * task.running_time }
+
+// An overloaded set never passes. This doesn't depend on the analysis being the right one.
+pub proof fn no_overload_passes(tasks: [Task], span: Int) {
+  require passes(tasks), span >= 0
+  claim tasks.sum(task => work_due(task, span)) <= span
+
+  if not tasks.is_empty() {
+    prove task_passes(tasks, tasks.size - 1)
+    catching_up_bounds_work(tasks, span)
+  }
 }
 
 pub fn check(tasks: [Task]) -> Report {

@@ -53,6 +53,11 @@ pub spec fn responds_within(task: Task, higher: [Task], blocking: Int, bound: In
   every earlier_jobs: Size { job_ends_within(task, higher, blocking, earlier_jobs, bound) }
 }
 
+// Whether some window has room for all that the tasks release in it.
+pub spec fn catches_up(task: Task, higher: [Task]) -> Bool {
+  any window in 1..2 * horizon + 1 { has_room(higher, work_in(task, window), window) }
+}
+
 // Returns the job with the longest response, unless some response is longer than `limit`.
 pub fn worst_case(task: Task, higher: [Task], blocking: Blocking, limit: Ticks) -> WorstCase {
   require higher.size < max_tasks
@@ -64,7 +69,10 @@ pub fn worst_case(task: Task, higher: [Task], blocking: Blocking, limit: Ticks) 
       and not job_ends_within(task, higher, blocking, job.earlier_jobs, job.response - 1)
   }
 
-  claim if result is :bounded(job) { adds_up(task, higher, blocking, job) }
+  claim if result is :bounded(job) {
+    adds_up(task, higher, blocking, job) and catches_up(task, higher)
+  }
+
   claim if result is :over_limit { not responds_within(task, higher, blocking, limit) }
 
   var rounds_left = max_effort / (higher.size + 1)
@@ -112,6 +120,8 @@ pub fn worst_case(task: Task, higher: [Task], blocking: Blocking, limit: Ticks) 
     span = min(finish, release + task.period)
     if demand(higher, own_work, span) <= span {
       proof later_jobs_repeat(task, higher, blocking, longest.response, earlier_jobs + 1, span)
+      proof work_fits_periods(task, earlier_jobs + 1, span)
+      prove has_room(higher, work_in(task, span), span)
       return :bounded(longest)
     }
 

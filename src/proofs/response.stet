@@ -106,3 +106,10 @@ proof fn job_repeats(
     }
   }
 }
+
+proof fn work_fits_periods(task: Task, jobs: Int, window: Int) {
+  require 0 <= window <= jobs * task.period
+  claim work_in(task, window) <= jobs * task.running_time
+
+  prove (window + task.period - 1) / task.period <= jobs
+}

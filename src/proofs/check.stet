@@ -1,0 +1,36 @@
+part of check
+
+proof fn catching_up_bounds_work(tasks: [Task], span: Int) {
+  require tasks.size > 0, span >= 0
+  require catches_up(tasks[tasks.size - 1], tasks[..tasks.size - 1])
+  claim tasks.sum(task => work_due(task, span)) <= span
+
+  last = tasks.size - 1
+  prove every window in 1..Int.max_value() {
+    if has_room(tasks[..last], work_in(tasks[last], window), window) {
+      tasks.sum(task => work_due(task, span)) <= span
+    }
+  } by {
+    prove tasks.sum(task => work_in(task, window)) <= window
+    rates_compare(tasks, span, window)
+    prove tasks.sum(task => work_due(task, span)) * window <= span * window
+  }
+}
+
+// For each tick, no span has more work due than any window releases.
+proof fn rates_compare(tasks: [Task], span: Int, window: Int) {
+  require span >= 0, window > 0
+  claim tasks.sum(task => work_due(task, span)) * window
+    <= tasks.sum(task => work_in(task, window)) * span
+  decreases tasks.size
+
+  if tasks.last() is some(task) {
+    rates_compare(tasks[..tasks.size - 1], span, window)
+    due = span / task.period
+    released = (window + task.period - 1) / task.period
+    prove due * window <= due * (released * task.period)
+    prove (due * task.period) * released <= span * released
+    prove due * window <= released * span
+    prove work_due(task, span) * window <= work_in(task, window) * span
+  }
+}
