@@ -1,5 +1,8 @@
 // These tests run the real main on a simulated network and clock.
+import json
 import server/scenarios { checkpoint, send_sigterm, write_bytes }
+import ./helpers { holding, task }
+import ./model { Task }
 
 const done = `{"event":"done"}`
 
@@ -11,6 +14,13 @@ fn with_server(scenario: fn()) {
 fn call(connection: Str, request: Str) -> List<Text> {
   reply = write_bytes(connection, "{request}\n", 1s).bytes().utf8_lossy()
   reply.lines().map(line => copy line)
+}
+
+// A request about some modes, each with its name and its tasks.
+fn request(name: Str, modes: [(Str, List<Task>)]) -> Text {
+  objects =
+    modes.map(((mode, tasks)) => json.object().put("name", mode).put("tasks", tasks).finish())
+  `{"call":"` + name + `","modes":[` + objects.join(",") + "]}"
 }
 
 test "the server states its model" with scenarios {
@@ -45,5 +55,32 @@ test "a shutdown doesn't wait for an idle client" with scenarios {
     send_sigterm()
     expect since.exit_codes() == [0]
     expect checkpoint().at - since.at < 1000
+  })
+}
+
+test "a check itemizes each task's wait, and then gives the mode's verdict" with scenarios {
+  with_server(() => {
+    tasks = [holding(task("gyro", 10, 3), "bus", 1), holding(task("camera", 50, 9, 14), "bus", 4)]
+    expect call("a", request("check", [("cruise", tasks)])) == [
+      `{"event":"task","mode":"cruise","task":"gyro","verdict":"passes","deadline":10,`
+        + `"bound":{"ticks":7,"causes":{"running_time":3,`
+        + `"blocking":{"task":"camera","resource":"bus","ticks":4},"preemptions":[]}}}`,
+      `{"event":"task","mode":"cruise","task":"camera","verdict":"misses","deadline":14,`
+        + `"bound":{"ticks":15,"causes":{"running_time":9,`
+        + `"preemptions":[{"task":"gyro","releases":2,"ticks":6}]}}}`,
+      `{"event":"checked","mode":"cruise","verdict":"misses","load":"48.00%"}`,
+      done,
+    ]
+  })
+}
+
+test "an overloaded mode fails clearly, and the next mode is still checked" with scenarios {
+  with_server(() => {
+    expect call("a", request("check", [("burn", [task("valve", 3, 4)]), ("off", [])])) == [
+      `{"event":"task","mode":"burn","task":"valve","verdict":"overloaded","deadline":3}`,
+      `{"event":"checked","mode":"burn","verdict":"overloaded","load":"133.34%"}`,
+      `{"event":"checked","mode":"off","verdict":"passes","load":"0.00%"}`,
+      done,
+    ]
   })
 }

@@ -1,4 +1,5 @@
 // What an engineer submits, and what the analysis assumes about it.
+import json { Json }
 
 pub const assumptions: List<Text> = [
   "One processor runs the most urgent task that is ready, and switches at once.",
@@ -15,6 +16,7 @@ pub const assumptions: List<Text> = [
 // These limits are the server's. A day of nanoseconds is 8.64e13 ticks.
 pub const max_ticks = 1_000_000_000_000_000
 pub const max_tasks = 256
+const max_modes = 32
 const max_holds = 32
 const max_name_size = 64
 
@@ -29,3 +31,16 @@ pub type Holds = List<Hold> where it.size <= max_holds
 pub data Task { name: Name, period: Ticks, running_time: Ticks, deadline: Ticks, holds: Holds = [] }
   where every hold in holds { hold.ticks <= running_time },
     "has a hold that is longer than its running time"
+
+// A task's place in the list is its priority, and the first is the most urgent.
+pub type Tasks = List<Task> where it.size <= max_tasks
+
+pub data Mode { name: Name, tasks: Tasks }
+  where Set.of(tasks.map(task => task.name)).size == tasks.size, "has two tasks with the same name"
+
+pub type Modes = List<Mode> where 1 <= it.size <= max_modes
+
+pub data System { modes: Modes }
+  where Set.of(modes.map(mode => mode.name)).size == modes.size, "has two modes with the same name"
+
+pub Task is Json

@@ -1,18 +1,24 @@
 // The messages on the wire. Each is one JSON object on a line of its own.
+import format { Flat }
 import json { Json }
+import ./check { TaskReport, Verdict }
+import ./model { Mode, Name, System }
 
 pub const max_line_size = 8 << 20
 
-pub type Request = model(NoArguments)
+pub type Request = model(NoArguments) | check(System)
 pub Request is Json { tag = :member("call") }
 
 pub data NoArguments {}
 
 // A reply is any number of events, of which the last is `done` or `error`.
-pub type Event = model(Model) | done | error(Problem)
+pub type Event = model(Model) | task(InMode<TaskReport>) | checked(Summary) | done | error(Problem)
 pub Event is Json { tag = :member("event") }
 
 pub data Model { assumptions: List<Text> }
+
+pub data InMode<T> { mode: Name, body: Flat<T> }
+pub data Summary { mode: Name, verdict: Verdict, load: Text }
 
 pub type ProblemCode = not_json | invalid | too_long | full
 pub data Problem { code: ProblemCode, message: Text }
@@ -24,3 +30,7 @@ pub fn parse_request(line: [u8]) -> Request {
 }
 
 pub fn Event.line(self) -> Text { json.encode(self) + "\n" }
+
+pub fn in_mode<T: Copy>(mode: Mode, take body: T) -> InMode<T> {
+  InMode { mode: mode.name, body: Flat(body) }
+}

@@ -1,9 +1,11 @@
 // Handles one connection, which makes one call at a time.
+import cores
 import net
 import tasks
 import server/listener
-import ./model
-import ./protocol { Event, Model, Problem, Request, max_line_size }
+import ./check { check }
+import ./model { Mode }
+import ./protocol { Event, Model, Problem, Request, Summary, in_mode, max_line_size }
 
 pub const options: listener.Options = listener.Options {
   shutdown_timeout: 4s,
@@ -28,7 +30,16 @@ pub fn handle_connection(edit connection: listener.Connection) {
 fn answer(edit connection: listener.Connection, request: Request) {
   match request {
     :model(_) => connection.send(Event.model(Model { assumptions: model.assumptions }).line())
+    :check(system) => for mode in system.modes { check_mode(edit connection, mode) }
   }
+}
+
+fn check_mode(edit connection: listener.Connection, mode: Mode) {
+  report = cores.compute(() => check(mode.tasks)) else fail listener.EndReason.aborted
+  for task in report.tasks { connection.send(Event.task(in_mode(mode, task)).line()) }
+  summary = Summary { mode: mode.name, verdict: report.verdict, load: report.load }
+  connection.send(Event.checked(summary).line())
+  connection.flush()
 }
 
 // The listener calls this whenever a connection ends, unless handle_connection returned normally.
