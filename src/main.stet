@@ -5,19 +5,22 @@ import tasks
 import server/listener
 import ./talk
 
+type Seconds = Int where it >= 1
+
 data Options is cli.Cli {
-  listen: net.Address,  // where clients connect
+  listen: net.Address,            // where clients connect
+  search_seconds: Seconds = 300,  // how long a search may run
 }
 
 // The exit code is 2 for a bad option, and 1 for any other failure.
 fn main() {
-  Options { listen: address } = cli.read<Options>("timing-server")
+  Options { listen: address, search_seconds } = cli.read<Options>("timing-server")
   has_listened = listener.serve(
     address.host,
     address.port,
     talk.options,
     port => Console.line("listening on {address.line_with_port(port)}"),
-    connection => talk.handle_connection(edit connection),
+    connection => talk.handle_connection(edit connection, Duration.from_seconds(search_seconds)),
     talk.send_goodbye,
   )
   if not has_listened { tasks.quit(1) }

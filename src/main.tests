@@ -1,5 +1,6 @@
 // These tests run the real main on a simulated network and clock.
 import json
+import tasks
 import server/scenarios { checkpoint, send_sigterm, write_bytes }
 import ./helpers { holding, task }
 import ./model { Task }
@@ -18,8 +19,7 @@ fn call(connection: Str, request: Str) -> List<Text> {
 
 // A request about some modes, each with its name and its tasks.
 fn request(name: Str, modes: [(Str, List<Task>)]) -> Text {
-  objects =
-    modes.map(((mode, tasks)) => json.object().put("name", mode).put("tasks", tasks).finish())
+  objects = modes.map(((mode, list)) => json.object().put("name", mode).put("tasks", list).finish())
   `{"call":"` + name + `","modes":[` + objects.join(",") + "]}"
 }
 
@@ -60,8 +60,8 @@ test "a shutdown doesn't wait for an idle client" with scenarios {
 
 test "a check itemizes each task's wait, and then gives the mode's verdict" with scenarios {
   with_server(() => {
-    tasks = [holding(task("gyro", 10, 3), "bus", 1), holding(task("camera", 50, 9, 14), "bus", 4)]
-    expect call("a", request("check", [("cruise", tasks)])) == [
+    cruise = [holding(task("gyro", 10, 3), "bus", 1), holding(task("camera", 50, 9, 14), "bus", 4)]
+    expect call("a", request("check", [("cruise", cruise)])) == [
       `{"event":"task","mode":"cruise","task":"gyro","verdict":"passes","deadline":10,`
         + `"bound":{"ticks":7,"causes":{"running_time":3,`
         + `"blocking":{"task":"camera","resource":"bus","ticks":4},"preemptions":[]}}}`,
@@ -80,6 +80,54 @@ test "an overloaded mode fails clearly, and the next mode is still checked" with
       `{"event":"task","mode":"burn","task":"valve","verdict":"overloaded","deadline":3}`,
       `{"event":"checked","mode":"burn","verdict":"overloaded","load":"133.34%"}`,
       `{"event":"checked","mode":"off","verdict":"passes","load":"0.00%"}`,
+      done,
+    ]
+  })
+}
+
+test "an order search answers for each mode, and its order passes the check" with scenarios {
+  with_server(() => {
+    slow = task("slow", 100, 10)
+    fast = task("fast", 10, 2)
+    reply = call("a", request("order", [
+      ("cruise", [slow, fast]),
+      ("burn", [task("valve", 3, 4)]),
+      ("dock", [task("radar", 10, 3, 4), task("jets", 10, 3, 5)]),
+    ]))
+    expect reply[..3].sorted() == [
+      `{"event":"order","mode":"burn","result":"overloaded"}`,
+      `{"event":"order","mode":"cruise","result":"found","order":["fast","slow"]}`,
+      `{"event":"order","mode":"dock","result":"impossible","conflict":["jets","radar"]}`,
+    ]
+    expect reply[3..] == [done]
+    expect call("a", request("check", [("cruise", [fast, slow])]))
+      .has(`{"event":"checked","mode":"cruise","verdict":"passes","load":"30.00%"}`)
+  })
+}
+
+test "clients that search at once each get their own answers" with scenarios {
+  with_server(() => {
+    replies = simulate(only: [], () => tasks.map_index(3, client => {
+      list = [task("t{client}", 10, 2)]
+      call("client-{client}", request("order", [("x", list), ("y", list)]))
+    }))
+
+    for client, reply in replies {
+      found = `","result":"found","order":["t` + "{client}" + `"]}`
+      expect reply[..2].sorted()
+        == ["x", "y"].map(mode => `{"event":"order","mode":"` + mode + found)
+      expect reply[2..] == [done]
+    }
+  })
+}
+
+test "requests that are sent together are answered in turn" with scenarios {
+  with_server(() => {
+    reply = call("a", request("order", [("x", [])]) + "\n" + request("check", [("y", [])]))
+    expect reply == [
+      `{"event":"order","mode":"x","result":"found","order":[]}`,
+      done,
+      `{"event":"checked","mode":"y","verdict":"passes","load":"0.00%"}`,
       done,
     ]
   })

@@ -6,21 +6,40 @@ import ./model { Mode, Name, System }
 
 pub const max_line_size = 8 << 20
 
-pub type Request = model(NoArguments) | check(System)
+pub type Request = model(NoArguments) | check(System) | order(System)
 pub Request is Json { tag = :member("call") }
 
 pub data NoArguments {}
 
 // A reply is any number of events, of which the last is `done` or `error`.
-pub type Event = model(Model) | task(InMode<TaskReport>) | checked(Summary) | done | error(Problem)
+pub type Event =
+  | model(Model)
+  | task(InMode<TaskReport>)
+  | checked(Summary)
+  | order(Ordering)
+  | timed_out(ModeName)
+  | working
+  | done
+  | error(Problem)
+
 pub Event is Json { tag = :member("event") }
 
 pub data Model { assumptions: List<Text> }
 
 pub data InMode<T> { mode: Name, body: Flat<T> }
 pub data Summary { mode: Name, verdict: Verdict, load: Text }
+pub data ModeName { mode: Name }
 
-pub type ProblemCode = not_json | invalid | too_long | full
+pub type OrderResult = found | overloaded | impossible | undecided
+
+pub data Ordering {
+  mode: Name,
+  result: OrderResult,
+  order: List<Name>? = none,
+  conflict: List<Name>? = none,
+}
+
+pub type ProblemCode = not_json | invalid | too_long | full | shutting_down
 pub data Problem { code: ProblemCode, message: Text }
 
 pub fn parse_request(line: [u8]) -> Request {

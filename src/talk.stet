@@ -6,13 +6,14 @@ import server/listener
 import ./check { check }
 import ./model { Mode }
 import ./protocol { Event, Model, Problem, Request, Summary, in_mode, max_line_size }
+import ./search
 
 pub const options: listener.Options = listener.Options {
   shutdown_timeout: 4s,
   limits: tasks.Limits { cpu: :per_slice(10s), memory: 32 * max_line_size },
 }
 
-pub fn handle_connection(edit connection: listener.Connection) {
+pub fn handle_connection(edit connection: listener.Connection, time_limit: Duration) {
   loop {
     connection.mark_idle()  // A shutdown doesn't wait for a connection that is between requests.
     line = connection.read_line(max_line_size)
@@ -22,15 +23,16 @@ pub fn handle_connection(edit connection: listener.Connection) {
       continue
     }
 
-    answer(edit connection, request)
+    answer(edit connection, request, time_limit)
     connection.send(Event.done.line())
   }
 }
 
-fn answer(edit connection: listener.Connection, request: Request) {
+fn answer(edit connection: listener.Connection, request: Request, time_limit: Duration) {
   match request {
     :model(_) => connection.send(Event.model(Model { assumptions: model.assumptions }).line())
     :check(system) => for mode in system.modes { check_mode(edit connection, mode) }
+    :order(system) => search.run(edit connection, :order, system.modes, time_limit)
   }
 }
 
@@ -47,7 +49,8 @@ pub fn send_goodbye(socket: net.Conn, reason: listener.EndReason) {
   problem = match reason {
     :full => Problem { code: :full, message: "the server is full, so try again later" }
     :too_long => Problem { code: :too_long, message: "a line has at most {max_line_size} bytes" }
-    :draining | :idle | :stopped(_) | :closed | :aborted => return
+    :draining => Problem { code: :shutting_down, message: "the server is shutting down" }
+    :idle | :stopped(_) | :closed | :aborted => return
   }
 
   _ = Net.write(socket, Event.error(problem).line())

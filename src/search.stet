@@ -1,0 +1,80 @@
+// Runs a search for each mode, all at once, and streams their results as they come.
+import cores
+import queue
+import tasks
+import server/listener { Connection, EndReason }
+import ./model { Mode }
+import ./order { find_order, names }
+import ./protocol { Event, ModeName, Ordering }
+
+// A write is the only way to tell a client that has left from one that only closed its sending
+// side.
+const heartbeat = 1s
+
+// The searches pause when this many events are waiting for a slow client.
+const max_unsent = 64
+
+// Only the connection's own task writes to it, so lines never mix.
+shared port Outbox = queue.Queue<Event> { handle }
+
+fn outbox(take request: queue.Request<Event>) -> queue.Response<Event> { Outbox.handle(request) }
+
+pub type Search = | order
+
+// If the connection fails, the searches are canceled.
+pub fn run(edit connection: Connection, search: Search, modes: [Mode], time_limit: Duration) {
+  with Outbox = queue.Queue<Event>.new(max_unsent) {
+    _ = tasks.all(
+      () => send_events(edit connection),
+      () => {
+        tasks.each_index(modes.size, at => search_mode(search, modes[at], time_limit))
+        queue.close(outbox)
+      },
+    )
+  }
+}
+
+fn send_events(edit connection: Connection) {
+  loop {
+    next = tasks.within(heartbeat, () => queue.pop(outbox))
+    if tasks.is_canceled() { fail EndReason.aborted }
+    if listener.is_draining() {
+      connection.mark_idle()
+      fail EndReason.draining
+    }
+
+    event = match next {
+      :whole(:ok(ready)) | :cut_short(:ok(ready)) => ready
+      :whole(:done) => return
+      :whole(:not_yet) | :cut_short(_) => Event.working
+    }
+
+    connection.send(event.line())
+    connection.flush()
+  }
+}
+
+// Every mode ends with one event, which is its result or else `timed_out`.
+fn search_mode(search: Search, mode: Mode, time_limit: Duration) {
+  // This is a timer and not a deadline, so that a busy `cores.compute` waits and doesn't refuse.
+  result = tasks.cancel_when(
+    () => match search {
+      :order => search_order(mode)
+    },
+    () => { _ = tasks.sleep(time_limit) },
+  )
+
+  _ = queue.put(outbox, result else Event.timed_out(ModeName { mode: mode.name }))
+}
+
+// Returns none if it's canceled.
+fn search_order(mode: Mode) -> Event? {
+  ordering = match try cores.compute(() => find_order(mode.tasks)) {
+    :found(found) => Ordering { mode: mode.name, result: :found, order: names(found) }
+    :overloaded => Ordering { mode: mode.name, result: :overloaded }
+    :impossible(conflict) => Ordering { mode: mode.name, result: :impossible, conflict }
+    :undecided(conflict) => Ordering { mode: mode.name, result: :undecided, conflict }
+  }
+
+  Event.order(ordering)
+}
