@@ -3,7 +3,7 @@
 // A task that holds a resource runs at the priority of that resource's most urgent user. So it
 // delays every task up to that user, even one that uses no resources. But only one such hold can
 // be in the way when a task is released, and no other can begin until that task has caught up.
-import ./model { Hold, Name, Task, Ticks }
+import ./model { Hold, Name, Task, Ticks, max_holds, max_tasks }
 import ./response { Blocking }
 
 pub data Blocker { task: Name, resource: Name, ticks: Ticks }
@@ -33,7 +33,7 @@ pub spec fn can_block(tasks: [Task], rank: Int, blocker: Blocker) -> Bool {
 
 // Returns the longest hold that can block the task at `rank`, where rank 0 is the most urgent.
 pub fn worst_blocker(tasks: [Task], rank: Size) -> Blocker? {
-  require rank < tasks.size
+  require rank < tasks.size <= max_tasks
   claim terminates
   claim covers_blocking(tasks, rank, ticks_of(result))
   claim if result is some(blocker) { can_block(tasks, rank, blocker) }
@@ -52,7 +52,7 @@ pub fn worst_blocker(tasks: [Task], rank: Size) -> Blocker? {
 }
 
 pub fn blocking_at(tasks: [Task], rank: Size) -> Blocking {
-  require rank < tasks.size
+  require rank < tasks.size <= max_tasks
 
   ticks_of(worst_blocker(tasks, rank))
 }
@@ -60,11 +60,18 @@ pub fn blocking_at(tasks: [Task], rank: Size) -> Blocking {
 pub fn ticks_of(blocker: Blocker?) -> Blocking { blocker?.ticks else 0 }
 
 fn resources_of(tasks: [Task]) -> Set<Text> {
+  require tasks.size <= max_tasks
   claim every resource: Text { result.has(resource) == is_used(resource, tasks) }
 
   var resources = Set<Text>()
-  for task in tasks {
-    for hold in task.holds { resources.add(hold.resource) }
+  for rank, task in tasks {
+    invariant resources.size <= rank * max_holds  // Callers' proofs need the set to have room.
+
+    for at, hold in task.holds {
+      invariant resources.size <= rank * max_holds + at
+
+      resources.add(hold.resource)
+    }
   }
 
   resources

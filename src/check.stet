@@ -29,6 +29,8 @@ pub fn test_deadline(tasks: [Task], rank: Size, blocking: Blocking) -> WorstCase
 
 pub fn task_passes(tasks: [Task], rank: Size) -> Bool {
   require rank < tasks.size <= max_tasks
+  claim terminates
+  claim never panics
   claim if result {
     responds_within(tasks[rank], tasks[..rank], blocking_at(tasks, rank), tasks[rank].deadline)
   }
@@ -88,7 +90,7 @@ pub spec fn is_sound(tasks: [Task], rank: Int, report: TaskReport) -> Bool {
   }
 }
 
-fn check_task(tasks: [Task], rank: Size, is_overloaded: Bool) -> TaskReport {
+pub fn check_task(tasks: [Task], rank: Size, is_overloaded: Bool) -> TaskReport {
   require rank < tasks.size <= max_tasks
   claim terminates
   claim (result.verdict is :passes) == task_passes(tasks, rank)

@@ -17,7 +17,7 @@ pub const assumptions: List<Text> = [
 pub const max_ticks = 1_000_000_000_000_000
 pub const max_tasks = 256
 const max_modes = 32
-const max_holds = 32
+pub const max_holds = 32
 const max_name_size = 64
 
 pub type Ticks = Int where 1 <= it <= max_ticks
