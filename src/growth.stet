@@ -4,7 +4,7 @@ part proofs/growth
 import ./blocking { blocking_at, can_block, covers_blocking, is_used, worst_blocker }
 import ./check { Verdict, check_task, passes, task_passes, test_deadline }
 import ./load { Load }
-import ./model { Name, Task, Ticks, max_tasks }
+import ./model { Name, Task, Tasks, Ticks, max_tasks }
 import ./response { Blocking }
 
 // A task that wouldn't pass after one more tick of growth.
@@ -21,20 +21,31 @@ pub fn grown(tasks: [Task], rank: Size, running_time: Ticks) -> List<Task> {
   changed
 }
 
-pub fn find_room(tasks: [Task], rank: Size) -> Room {
-  require rank < tasks.size <= max_tasks
-  proved require passes(tasks)
+// Tasks that pass the check, and how long each can be blocked, which growth doesn't change.
+pub type Baseline { pub readonly tasks: Tasks, blockings: List<Blocking> }
+  claim passes(@tasks)
+  claim @blockings.size == @tasks.size
+  claim every rank in 0..@tasks.size { @blockings[rank] == blocking_at(@tasks, rank) }
+
+pub fn Baseline.of(tasks: Tasks) -> Baseline? {
+  claim (result is not none) == passes(tasks)
+  claim if result is some(baseline) { baseline.tasks == tasks }
+
+  blockings = List.filled_by(tasks.size, rank => blocking_at(tasks, rank))
+  if lowest_failure(tasks, 0, blockings) is none { Baseline { tasks, blockings } } else { none }
+}
+
+pub fn Baseline.find_room(self, rank: Size) -> Room {
+  require rank < @tasks.size
   claim terminates
-  claim result.task == tasks[rank].name
-  claim result.max_running_time == tasks[rank].running_time + result.spare_ticks
-  claim passes(grown(tasks, rank, result.max_running_time))
-  claim result.max_running_time >= tasks[rank].period
-    or not passes(grown(tasks, rank, result.max_running_time + 1))
+  claim result.task == @tasks[rank].name
+  claim result.max_running_time == @tasks[rank].running_time + result.spare_ticks
+  claim passes(grown(@tasks, rank, result.max_running_time))
+  claim result.max_running_time >= @tasks[rank].period
+    or not passes(grown(@tasks, rank, result.max_running_time + 1))
 
+  tasks = @tasks
   task = tasks[rank]
-
-  // Growth leaves these alone.
-  blockings = List.filled_by(tasks.size, at => blocking_at(tasks, at))
 
   // Bisects between a running time that passes and one that doesn't.
   var enough = task.running_time, too_much = task.period + 1
@@ -50,7 +61,7 @@ pub fn find_room(tasks: [Task], rank: Size) -> Room {
     middle = (enough + too_much) / 2
     trial = grown(tasks, rank, middle)
     proof growth_changes_little(tasks, trial, rank)
-    if lowest_failure(trial, rank, blockings) is some(at) {
+    if lowest_failure(trial, rank, @blockings) is some(at) {
       too_much = middle
       failing = at
     } else {
@@ -73,7 +84,7 @@ pub fn find_room(tasks: [Task], rank: Size) -> Room {
 
 // Returns the least urgent task, from `first` down, that doesn't pass. Low tasks fail most often.
 fn lowest_failure(tasks: [Task], first: Size, blockings: [Blocking]) -> Size? {
-  require blockings.size == tasks.size <= max_tasks, first < tasks.size
+  require blockings.size == tasks.size <= max_tasks, first <= tasks.size
   proved require every rank in 0..tasks.size { blockings[rank] == blocking_at(tasks, rank) }
   claim terminates
   claim match result {

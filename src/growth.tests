@@ -2,6 +2,10 @@ import ./check { check }
 import ./helpers { holding, random_tasks, task }
 import ./model { max_ticks }
 
+fn find_room(tasks: [Task], rank: Size) -> Room {
+  (Baseline.of(copy tasks) else panic("the tasks don't pass")).find_room(rank)
+}
+
 test "a task's room may be limited by its own deadline, or by a less urgent task's" {
   tasks = [task("a", 10, 2, 3), task("b", 20, 3), task("c", 100, 10, 30)]
   expect find_room(tasks, 0) == Room {

@@ -132,3 +132,21 @@ test "requests that are sent together are answered in turn" with scenarios {
     ]
   })
 }
+
+test "growth is streamed for each mode, and a mode that fails has no room" with scenarios {
+  with_server(() => {
+    reply = call("a", request("growth", [
+      ("cruise", [task("gyro", 10, 2, 3), task("camera", 20, 3, 15)]),
+      ("burn", [task("valve", 3, 4)]),
+    ]))
+    expect reply.filter(line => line.contains("cruise")) == [
+      `{"event":"room","mode":"cruise","task":"gyro","spare_ticks":1,"max_running_time":3,`
+        + `"limited_by":{"task":"gyro","verdict":"misses"}}`,
+      `{"event":"room","mode":"cruise","task":"camera","spare_ticks":8,"max_running_time":11,`
+        + `"limited_by":{"task":"camera","verdict":"misses"}}`,
+      `{"event":"growth","mode":"cruise","verdict":"passes","load":"35.00%"}`,
+    ]
+    expect reply.has(`{"event":"growth","mode":"burn","verdict":"overloaded","load":"133.34%"}`)
+    expect reply[4..] == [done]
+  })
+}

@@ -1,12 +1,13 @@
 // The messages on the wire. Each is one JSON object on a line of its own.
 import format { Flat }
 import json { Json }
-import ./check { TaskReport, Verdict }
+import ./check { Report, TaskReport, Verdict }
+import ./growth { Room }
 import ./model { Mode, Name, System }
 
 pub const max_line_size = 8 << 20
 
-pub type Request = model(NoArguments) | check(System) | order(System)
+pub type Request = model(NoArguments) | check(System) | order(System) | growth(System)
 pub Request is Json { tag = :member("call") }
 
 pub data NoArguments {}
@@ -17,6 +18,8 @@ pub type Event =
   | task(InMode<TaskReport>)
   | checked(Summary)
   | order(Ordering)
+  | room(InMode<Room>)
+  | growth(Summary)
   | timed_out(ModeName)
   | working
   | done
@@ -52,4 +55,8 @@ pub fn Event.line(self) -> Text { json.encode(self) + "\n" }
 
 pub fn in_mode<T: Copy>(mode: Mode, take body: T) -> InMode<T> {
   InMode { mode: mode.name, body: Flat(body) }
+}
+
+pub fn summarize(mode: Mode, report: Report) -> Summary {
+  Summary { mode: mode.name, verdict: report.verdict, load: report.load }
 }

@@ -3,9 +3,11 @@ import cores
 import queue
 import tasks
 import server/listener { Connection, EndReason }
+import ./check { check }
+import ./growth { Baseline }
 import ./model { Mode }
 import ./order { find_order, names }
-import ./protocol { Event, ModeName, Ordering }
+import ./protocol { Event, ModeName, Ordering, in_mode, summarize }
 
 // A write is the only way to tell a client that has left from one that only closed its sending
 // side.
@@ -19,7 +21,7 @@ shared port Outbox = queue.Queue<Event> { handle }
 
 fn outbox(take request: queue.Request<Event>) -> queue.Response<Event> { Outbox.handle(request) }
 
-pub type Search = | order
+pub type Search = order | growth
 
 // If the connection fails, the searches are canceled.
 pub fn run(edit connection: Connection, search: Search, modes: [Mode], time_limit: Duration) {
@@ -60,6 +62,7 @@ fn search_mode(search: Search, mode: Mode, time_limit: Duration) {
   result = tasks.cancel_when(
     () => match search {
       :order => search_order(mode)
+      :growth => search_growth(mode)
     },
     () => { _ = tasks.sleep(time_limit) },
   )
@@ -77,4 +80,17 @@ fn search_order(mode: Mode) -> Event? {
   }
 
   Event.order(ordering)
+}
+
+// Sends each task's room as soon as it's known. Returns none if it's canceled.
+fn search_growth(mode: Mode) -> Event? {
+  summary = try cores.compute(() => summarize(mode, check(mode.tasks)))
+  if (try cores.compute(() => Baseline.of(mode.tasks))) is some(baseline) {
+    for rank in 0..baseline.tasks.size {
+      room = try cores.compute(() => baseline.find_room(rank))
+      if not queue.put(outbox, Event.room(in_mode(mode, room))) { return none }
+    }
+  }
+
+  Event.growth(summary)
 }

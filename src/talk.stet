@@ -5,7 +5,7 @@ import tasks
 import server/listener
 import ./check { check }
 import ./model { Mode }
-import ./protocol { Event, Model, Problem, Request, Summary, in_mode, max_line_size }
+import ./protocol { Event, Model, Problem, Request, in_mode, max_line_size, summarize }
 import ./search
 
 pub const options: listener.Options = listener.Options {
@@ -33,14 +33,14 @@ fn answer(edit connection: listener.Connection, request: Request, time_limit: Du
     :model(_) => connection.send(Event.model(Model { assumptions: model.assumptions }).line())
     :check(system) => for mode in system.modes { check_mode(edit connection, mode) }
     :order(system) => search.run(edit connection, :order, system.modes, time_limit)
+    :growth(system) => search.run(edit connection, :growth, system.modes, time_limit)
   }
 }
 
 fn check_mode(edit connection: listener.Connection, mode: Mode) {
   report = cores.compute(() => check(mode.tasks)) else fail listener.EndReason.aborted
   for task in report.tasks { connection.send(Event.task(in_mode(mode, task)).line()) }
-  summary = Summary { mode: mode.name, verdict: report.verdict, load: report.load }
-  connection.send(Event.checked(summary).line())
+  connection.send(Event.checked(summarize(mode, report)).line())
   connection.flush()
 }
 
