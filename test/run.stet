@@ -1,21 +1,146 @@
-// Runs the built server, for what a simulation can't show: real sockets, speed and memory.
+// Runs the built server, for what a simulation can't show: real sockets, sizes and running times.
 import exec
 import net
 import settings
-import server/listener
+import tasks
+import server/listener { Connection }
+
+const done = `{"event":"done"}`
+const max_ticks = 1_000_000_000_000_000
 
 fn main() {
-  program = Env.get("PROGRAM") else panic("PROGRAM isn't set")
   port = settings.port("PORT") else panic("PORT isn't set")
-  command = exec.any_program(program, ["--listen", "127.0.0.1:{port}"])
+  server = start_server(port, search_seconds: 300)
+  largest_requests(port)
+  many_clients(port)
+  overlong_line(port)
+  shutdown_during_a_search(port, server)
+
+  hurried_port = net.Port.of(Int(port) + 1) else panic("there's no next port")
+  hurried = start_server(hurried_port, search_seconds: 4)
+  slow_mode_times_out_alone(hurried_port)
+  stop_server(hurried)
+}
+
+// 32 modes of 256 tasks with 32 holds each, in a line of nearly 8 MiB.
+fn largest_requests(port: net.Port) {
+  holds = List.filled_by(32, i => `{"resource":"r` + "{i}" + `","ticks":1}`).join(",")
+  list = List.filled_by(256, i => task("t{i}", 1_000_000, 1000, 1_000_000, holds))
+  modes = List.filled_by(32, i => mode("m{i}", list))
+
+  checked = call(port, request("check", modes))
+  ensure(count(checked, `"verdict":"passes"`) == 32 * 257, "every task and mode passes")
+  ensure(count(checked, `"bound":{"ticks":256000,`) == 32, "the lowest task waits for all")
+  ensure(count(call(port, request("order", modes)), `"result":"found"`) == 32, "orders are found")
+  rooms = call(port, request("growth", modes))
+  ensure(count(rooms, `"spare_ticks":744000,`) == 32 * 256, "each task can take the idle time")
+}
+
+fn many_clients(port: net.Port) {
+  tasks.each_index(100, i => {
+    reply = call(port, request("growth", [mode("m", [task("t", 1000, i + 1, 1000)])]))
+    ensure(count(reply, `"spare_ticks":` + "{999 - i},") == 1, "each client gets its own answer")
+  })
+}
+
+fn overlong_line(port: net.Port) {
+  socket = net.connect("127.0.0.1", port)
+  var connection = send(socket, " ".repeat((8 << 20) + 1))
+  ensure(next_line(edit connection).contains(`"code":"too_long"`), "a long line is refused")
+}
+
+fn shutdown_during_a_search(port: net.Port, take server: exec.Child) {
+  socket = net.connect("127.0.0.1", port)
+  var connection = send(socket, request("order", [slow_mode()]))
+  ensure(next_line(edit connection) == `{"event":"working"}`, "a quiet search has a heartbeat")
+  stop_server(server)
+  ensure(count(read_reply(edit connection), "shutting_down") == 1, "the client is told why")
+}
+
+fn slow_mode_times_out_alone(port: net.Port) {
+  quick_mode = mode("quick", [task("t", 10, 1, 10)])
+  socket = net.connect("127.0.0.1", port)
+  var connection = send(socket, request("order", [slow_mode(), quick_mode]))
+  _ = Net.shutdown(socket)  // A client that has no more to send still gets its answers.
+
+  ensure(call(port, request("check", [quick_mode])).last() == done, "a check runs meanwhile")
+  reply = read_reply(edit connection).filter(line => line != `{"event":"working"}`)
+  ensure(
+    reply == [
+      `{"event":"order","mode":"quick","result":"found","order":["t"]}`,
+      `{"event":"timed_out","mode":"slow"}`,
+      done,
+    ],
+    "only the slow mode times out",
+  )
+}
+
+// Ordering this takes over a minute. At each rank, every frequent task is tried first, and has more
+// jobs waiting behind the hog than the analysis will follow.
+fn slow_mode() -> Text {
+  hog = task("hog", max_ticks, max_ticks / 10, max_ticks / 10)
+  rare = List.filled_by(128, i => task("rare{i}", max_ticks, 1, max_ticks))
+  frequent = List.filled_by(127, i => task("frequent{i}", 1_000_000, 1, max_ticks))
+  mode("slow", rare + frequent + [hog])
+}
+
+fn task(name: Str, period: Int, running_time: Int, deadline: Int, holds: Str = "") -> Text {
+  "\{\"name\":\"{name}\",\"period\":{period},\"running_time\":{running_time},"
+    + "\"deadline\":{deadline},\"holds\":[{holds}]}"
+}
+
+fn mode(name: Str, list: [Text]) -> Text {
+  `{"name":"` + name + `","tasks":[` + list.join(",") + "]}"
+}
+
+fn request(name: Str, modes: [Text]) -> Text {
+  `{"call":"` + name + `","modes":[` + modes.join(",") + "]}"
+}
+
+fn call(port: net.Port, line: Str) -> List<Text> {
+  socket = net.connect("127.0.0.1", port)
+  var connection = send(socket, line)
+  read_reply(edit connection)
+}
+
+fn send(socket: net.Conn, line: Str) -> Connection {
+  var connection = listener.wrap_outgoing(socket.id(), 60s)
+  connection.send("{line}\n")
+  connection.flush()
+  connection
+}
+
+fn next_line(edit connection: Connection) -> Text { connection.read_line(1 << 20).utf8_lossy() }
+
+fn read_reply(edit connection: Connection) -> List<Text> {
+  var lines = List<Text>()
+  loop {
+    line = next_line(edit connection)
+    lines.push(line)
+    if line == done or line.starts_with(`{"event":"error"`) { return lines }
+  }
+}
+
+fn count(lines: [Text], part: Str) -> Int { lines.count(line => line.contains(part)) }
+
+fn ensure(holds: Bool, expectation: Str) {
+  if not holds { panic("expected: {expectation}") }
+}
+
+fn start_server(port: net.Port, search_seconds: Int) -> exec.Child {
+  program = Env.get("PROGRAM") else panic("PROGRAM isn't set")
+  command = exec.any_program(program, [
+    "--listen",
+    "127.0.0.1:{port}",
+    "--search-seconds",
+    "{search_seconds}",
+  ])
   :started(server) = exec.start(command, exec.Start { output: :pipe, error: :inherit })
     else panic("the server didn't start")
-  if Exec.stream(server, :output)?.next() is none { panic("the server didn't start") }
+  ensure(Exec.stream(server, :output)?.next() is not none, "the server starts")
+  server
+}
 
-  socket = net.connect("127.0.0.1", port)
-  var connection = listener.wrap_outgoing(socket.id(), 10s)
-  connection.send(`{"call":"model"}` + "\n")
-  if not connection.read_line(1 << 20).contains("assumptions") { panic("no model") }
-
-  if exec.stop(server, :term, 10s) is not :exited(0) { panic("the server didn't stop cleanly") }
+fn stop_server(take server: exec.Child) {
+  ensure(exec.stop(server, :term, 10s) is :exited(0), "the server stops cleanly")
 }
