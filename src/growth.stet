@@ -50,16 +50,19 @@ pub fn Baseline.find_room(self, rank: Size) -> Room {
   // Bisects between a running time that passes and one that doesn't.
   var enough = task.running_time, too_much = task.period + 1
   var failing: Size? = none
+  var trial = copy tasks
   prove grown(tasks, rank, enough) == tasks
   while enough + 1 < too_much {
     decreases too_much - enough
     invariant task.running_time <= enough and too_much <= task.period + 1
+    invariant trial.size == tasks.size and trial.with_item_at(rank, task) == tasks
     invariant passes(grown(tasks, rank, enough))
     invariant too_much > task.period
       or enough < too_much and not passes(grown(tasks, rank, too_much))
 
     middle = (enough + too_much) / 2
-    trial = grown(tasks, rank, middle)
+    trial[rank] = Task { ..task, running_time: middle }
+    prove trial == grown(tasks, rank, middle)
     proof growth_changes_little(tasks, trial, rank)
     if lowest_failure(trial, rank, @blockings) is some(at) {
       too_much = middle
