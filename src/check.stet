@@ -60,15 +60,22 @@ pub proof fn no_overload_passes(tasks: [Task], span: Int) {
 
 pub fn check(tasks: [Task]) -> Report {
   require tasks.size <= max_tasks
+  claim terminates
   claim (result.verdict is :passes) == passes(tasks)
   claim result.tasks.size == tasks.size
   claim every rank, report in result.tasks { is_sound(tasks, rank, report) }
+  claim if result.verdict is :passes {
+    every report in result.tasks { report.verdict is :passes }
+  }
 
   var load = Load.of([]), verdict = Verdict.passes, reports = List<TaskReport>()
   for rank, task in tasks {
     invariant reports.size == rank
     invariant every done, report in reports { is_sound(tasks, done, report) }
     invariant (verdict is :passes) == every done in 0..rank { task_passes(tasks, done) }
+    invariant if verdict is :passes {
+      every report in reports { report.verdict is :passes }
+    }
 
     load.add(task)
     report = check_task(tasks, rank, load.is_overloaded())
@@ -79,15 +86,23 @@ pub fn check(tasks: [Task]) -> Report {
   Report { verdict, load: load.percent(), tasks: reports }
 }
 
-// A task that passes has a bound within its deadline. Any bound is safe, and its causes add up.
+// A bound is the least that the model allows, and its causes add up to it. A task that passes has a
+// bound within its deadline, and one that misses has none that short.
 pub spec fn is_sound(tasks: [Task], rank: Int, report: TaskReport) -> Bool {
   task = tasks[rank]
-  report.task == task.name and report.deadline == task.deadline and match report.bound {
-    some(bound) => responds_within(task, tasks[..rank], blocking_at(tasks, rank), bound.ticks)
-      and total(bound.causes) == bound.ticks
-      and (report.verdict is not :passes or bound.ticks <= task.deadline)
-    none => report.verdict is not :passes
-  }
+  higher = tasks[..rank]
+  blocking = blocking_at(tasks, rank)
+  report.task == task.name
+    and report.deadline == task.deadline
+    and (report.verdict is not :misses
+      or not responds_within(task, higher, blocking, task.deadline))
+    and match report.bound {
+      some(bound) => responds_within(task, higher, blocking, bound.ticks)
+        and not responds_within(task, higher, blocking, bound.ticks - 1)
+        and total(bound.causes) == bound.ticks
+        and (report.verdict is not :passes or bound.ticks <= task.deadline)
+      none => report.verdict is not :passes
+    }
 }
 
 pub fn check_task(tasks: [Task], rank: Size, is_overloaded: Bool) -> TaskReport {
@@ -95,9 +110,6 @@ pub fn check_task(tasks: [Task], rank: Size, is_overloaded: Bool) -> TaskReport 
   claim terminates
   claim (result.verdict is :passes) == task_passes(tasks, rank)
   claim is_sound(tasks, rank, result)
-  claim if result.verdict is :misses {
-    not responds_within(tasks[rank], tasks[..rank], blocking_at(tasks, rank), tasks[rank].deadline)
-  }
 
   task = tasks[rank]
   higher = tasks[..rank]

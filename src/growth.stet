@@ -28,6 +28,7 @@ pub type Baseline { pub readonly tasks: Tasks, blockings: List<Blocking> }
   claim every rank in 0..@tasks.size { @blockings[rank] == blocking_at(@tasks, rank) }
 
 pub fn Baseline.of(tasks: Tasks) -> Baseline? {
+  claim terminates
   claim (result is not none) == passes(tasks)
   claim if result is some(baseline) { baseline.tasks == tasks }
 
