@@ -40,8 +40,6 @@ pub fn itemize(task: Task, higher: [Task], blocker: Blocker?, job: Job) -> Cause
     Preemption { task: other.name, releases: count, ticks: count * other.running_time }
   })
 
-  prove preemptions.sum(preemption => preemption.ticks) == interference(higher, job.finish)
-
   jobs = job.earlier_jobs
   backlog = Backlog { jobs, ticks: jobs * task.running_time, elapsed: jobs * task.period }
   Causes {

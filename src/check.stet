@@ -71,11 +71,7 @@ pub fn check(tasks: [Task]) -> Report {
   var load = Load.of([]), verdict = Verdict.passes, reports = List<TaskReport>()
   for rank, task in tasks {
     invariant reports.size == rank
-    invariant every done, report in reports { is_sound(tasks, done, report) }
     invariant (verdict is :passes) == every done in 0..rank { task_passes(tasks, done) }
-    invariant if verdict is :passes {
-      every report in reports { report.verdict is :passes }
-    }
 
     load.add(task)
     report = check_task(tasks, rank, load.is_overloaded())

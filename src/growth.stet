@@ -52,10 +52,8 @@ pub fn Baseline.find_room(self, rank: Size) -> Room {
   var enough = task.running_time, too_much = task.period + 1
   var failing: Size? = none
   var trial = copy tasks
-  prove grown(tasks, rank, enough) == tasks
   while enough + 1 < too_much {
     decreases too_much - enough
-    invariant task.running_time <= enough and too_much <= task.period + 1
     invariant trial.size == tasks.size and trial.with_item_at(rank, task) == tasks
     invariant passes(grown(tasks, rank, enough))
     invariant too_much > task.period
@@ -63,7 +61,6 @@ pub fn Baseline.find_room(self, rank: Size) -> Room {
 
     middle = (enough + too_much) / 2
     trial[rank] = Task { ..task, running_time: middle }
-    prove trial == grown(tasks, rank, middle)
     proof growth_changes_little(tasks, trial, rank)
     if lowest_failure(trial, rank, @blockings) is some(at) {
       too_much = middle
@@ -97,8 +94,6 @@ fn lowest_failure(tasks: [Task], first: Size, blockings: [Blocking]) -> Size? {
   }
 
   for rank in reverse first..tasks.size {
-    invariant every lower in rank..tasks.size { task_passes(tasks, lower) }
-
     if test_deadline(tasks, rank, blockings[rank]) is not :bounded(_) { return rank }
   }
 

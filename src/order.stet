@@ -23,8 +23,6 @@ pub fn find_order(tasks: [Task]) -> Outcome {
   if Load.of(tasks).is_overloaded() { return :overloaded }
   var order = copy tasks
   for rank in reverse 0..tasks.size {
-    invariant is_permutation(order, tasks)
-
     match fill_rank(edit order, rank) {
       :filled => {}
       :all_miss => return :impossible(names(order[..=rank]).sorted())

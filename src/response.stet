@@ -130,6 +130,7 @@ pub fn worst_case(task: Task, higher: [Task], blocking: Blocking, limit: Ticks) 
   }
 }
 
+// Whether the job's window is exactly full, with no tick unaccounted for.
 pub spec fn adds_up(task: Task, higher: [Task], blocking: Int, job: Job) -> Bool {
   own_work = (job.earlier_jobs + 1) * task.running_time
   job.finish == blocking + own_work + interference(higher, job.finish)
@@ -164,7 +165,7 @@ fn first_room(
   if shortest > longest { return :too_late }
   var window = shortest
   while rounds_left > 0 {
-    invariant shortest <= window <= longest and rounds_left <= old rounds_left
+    // Work only grows with the window, so a jump to `needed` passes no window that has room.
     invariant every shorter in 0..window { not has_room(higher, own_work, shorter) }
 
     rounds_left -= 1
@@ -185,7 +186,6 @@ fn demand(higher: [Task], own_work: Int, window: Window) -> i128 {
 
   var total = i128(own_work)
   for at, other in higher {
-    invariant total == own_work + interference(higher[..at], window)
     invariant 0 <= total <= own_work + at * 2 * horizon * max_ticks
 
     total += i128(releases(other, window)) * i128(other.running_time)

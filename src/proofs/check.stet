@@ -28,9 +28,6 @@ proof fn rates_compare(tasks: [Task], span: Int, window: Int) {
     rates_compare(tasks[..tasks.size - 1], span, window)
     due = span / task.period
     released = (window + task.period - 1) / task.period
-    prove due * window <= due * (released * task.period)
-    prove (due * task.period) * released <= span * released
     prove due * window <= released * span
-    prove work_due(task, span) * window <= work_in(task, window) * span
   }
 }

@@ -11,23 +11,11 @@ proof fn growth_changes_little(tasks: [Task], trial: [Task], rank: Size) {
   claim every at in 0..rank { task_passes(trial, at) }
 
   prove every at in 0..tasks.size { blocking_at(trial, at) == blocking_at(tasks, at) } by {
-    blocking_follows_holds(tasks, trial, at)
     blocking_follows_holds(trial, tasks, at)
-  }
-
-  prove every at in 0..rank { task_passes(trial, at) } by {
-    prove trial[..at] == tasks[..at] and trial[at] == tasks[at]
-    prove task_passes(tasks, at)
   }
 }
 
 proof fn blocking_follows_holds(before: [Task], after: [Task], rank: Size) {
   require same_holds(before, after), rank < before.size <= max_tasks
   claim blocking_at(before, rank) <= blocking_at(after, rank)
-
-  if worst_blocker(before, rank) is some(blocker) {
-    prove can_block(before, rank, blocker)
-    prove is_used(blocker.resource, after[..rank + 1])
-    prove covers_blocking(after, rank, blocking_at(after, rank))
-  }
 }

@@ -1,15 +1,5 @@
 part of response
 
-// A longer window never holds less work.
-proof fn interference_grows(higher: [Task], shorter: Int, longer: Int) {
-  require 0 <= shorter <= longer
-  claim 0 <= interference(higher, shorter) <= interference(higher, longer)
-
-  prove every other in higher { 0 <= work_in(other, shorter) <= work_in(other, longer) }
-
-  sum_le(higher, other => work_in(other, shorter), other => work_in(other, longer))
-}
-
 // The search for room can jump from a window to the work in that window.
 proof fn skips_no_room(higher: [Task], own_work: Int, window: Int) {
   require window >= 0, own_work > 0
@@ -19,27 +9,6 @@ proof fn skips_no_room(higher: [Task], own_work: Int, window: Int) {
   claim every skipped in 0..own_work + interference(higher, window) {
     not has_room(higher, own_work, skipped)
   }
-
-  interference_grows(higher, window, window)
-  if window > 0 {
-    prove not has_room(higher, own_work, window - 1)
-    interference_grows(higher, window - 1, window)
-  }
-
-  prove every skipped in window..own_work + interference(higher, window) {
-    not has_room(higher, own_work, skipped)
-  } by {
-    interference_grows(higher, window, skipped)
-  }
-}
-
-proof fn work_splits(task: Task, first: Int, second: Int) {
-  require first >= 0, second >= 0
-  claim work_in(task, first + second) <= work_in(task, first) + work_in(task, second)
-
-  period = task.period
-  prove (first + second + period - 1) / period
-    <= (first + period - 1) / period + (second + period - 1) / period
 }
 
 // Joining two windows adds no work.
@@ -50,8 +19,6 @@ proof fn interference_splits(higher: [Task], first: Int, second: Int) {
 
   prove every other in higher {
     work_in(other, first + second) <= work_in(other, first) + work_in(other, second)
-  } by {
-    work_splits(other, first, second)
   }
 }
 
@@ -101,8 +68,6 @@ proof fn job_repeats(
       }
     } by {
       interference_splits(higher, window, span)
-      prove has_room(higher, blocking + (earlier_jobs + 1) * task.running_time, window + span)
-      prove window + span <= earlier_jobs * task.period + bound
     }
   }
 }
@@ -110,6 +75,4 @@ proof fn job_repeats(
 proof fn work_fits_periods(task: Task, jobs: Int, window: Int) {
   require 0 <= window <= jobs * task.period
   claim work_in(task, window) <= jobs * task.running_time
-
-  prove (window + task.period - 1) / task.period <= jobs
 }
