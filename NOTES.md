@@ -4,7 +4,7 @@
 - **Which model?** The spec says "a stated model" and names none. This server uses preemptive fixed priorities with the immediate priority ceiling protocol. Its bounds don't hold for plain mutexes or for priority inheritance, where a task can be blocked more than once.
 - **What about a change of mode?** Each mode is judged alone, and may get its own priority order. The moment of switching between two modes isn't analyzed.
 - **What does it mean for a task to grow?** Here, one task's running time grows while all else stays as it is, including the time that it holds resources. So the room of two tasks can't be added together.
-- **What if an exact answer would take too long?** That can happen to a set that isn't overloaded, when its load is very close to 100%. The answer is then `undecided`, which never counts as a pass.
+- **What if an exact answer would take too long?** That can happen to a set that isn't overloaded, when its load is very close to 100%, or when thousands of one task's jobs can be waiting at once. The answer is then `undecided`, which never counts as a pass.
 
 ## Rules that must always hold
 1. No task ever takes longer to respond than the bound that I was given, so a mode that passes never misses a deadline.
@@ -14,3 +14,15 @@
 5. An overloaded task set never passes. I'm told that it's overloaded, and the calculation always ends.
 6. Time is in whole ticks, and any rounding makes the answer more cautious.
 7. Each mode gets its own answer, whatever the other modes and the other callers are doing.
+
+## Other rules
+- One bound may take 2,000,000 visits to a task, and looks at no job released after tick 10^18. Effort is counted and not timed, so the same tasks in the same order always get the same verdict.
+- A hold blocks for its whole length, though in whole ticks it must have begun a tick earlier. That's the cautious choice.
+- Where `limited_by` says `undecided`, the room is safe, but the true room may be larger.
+- A running time that's longer than its period or its deadline is accepted, and gets a failing verdict. A hold that's longer than its running time is `invalid`.
+- An unknown field is `invalid`, since a misspelled `holds` would otherwise shorten the bounds.
+- Names are compared byte for byte, so `Bus` and `bus` are two resources. A task may list a resource twice, and the longer hold counts.
+- A mode with no tasks passes.
+- On a busy server, long searches take turns, and that wait counts toward their time limit. So does waiting for a client that reads slowly.
+- A client that only closes its sending side still gets its answers. A connection is closed after 60 idle seconds between requests.
+- A shutdown ends the searches that are running, with `shutting_down`.

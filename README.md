@@ -1,8 +1,98 @@
 # Will Every Task Finish
 
-A timing server that bounds the response times of onboard tasks.
+A timing server for repeating tasks on one processor. It bounds each task's response time and itemizes the wait, searches for a priority order that meets every deadline, and finds how far each task could grow. It speaks lines of JSON over TCP. It stores nothing and has no sign-in, so keep it on a network that you trust.
 
     stet build
     tmp/main --listen 127.0.0.1:7400
 
-Send one JSON object on a line, such as `{"call":"model"}`. The reply is a line for each event, and ends with `done` or `error`.
+Then, from bash:
+
+```bash
+ask() { exec 3<>/dev/tcp/127.0.0.1/7400; echo $1 >&3; sed -uE '/"event":"(done|error)"/q' <&3; }
+modes='[{"name":"cruise","tasks":[
+  {"name":"camera","period":50,"running_time":9,"deadline":50,"holds":[{"resource":"bus","ticks":4}]},
+  {"name":"gyro","period":10,"running_time":3,"deadline":10,"holds":[{"resource":"bus","ticks":1}]}]}]'
+ask '{"call":"order","modes":'"$modes"'}'
+```
+```json
+{"event":"order","mode":"cruise","result":"found","order":["gyro","camera"]}
+{"event":"done"}
+```
+
+## The model
+Scheduling is preemptive, with fixed priorities. **A mode lists its tasks from the most urgent to the least.** A task's jobs come at least a period apart, at any offset, and never suspend themselves. A deadline may be shorter or longer than the period. Resources use the immediate priority ceiling protocol, so a task is blocked by at most one hold of a less urgent task.
+
+A hold is the longest that a task keeps that resource at a time, including any holds nested in it. A running time includes the task's holds, and overhead such as task switches. Times are whole ticks, and a fraction is refused. So round running times and holds up, and periods and deadlines down.
+
+## The protocol
+A request is one JSON object on one line. The reply is a line for each event, and ends with `done` or `error`. A connection's requests are answered in turn. To run calls at the same time, open more connections, and to cancel a search, close its connection.
+
+`{"call":"model"}` returns the model's `assumptions`. The other three calls take `modes`, as above, in which `holds` is optional.
+
+### check
+For each mode in turn, there's a `task` event for each task, and then `checked`. This is the example, with gyro listed first:
+```json
+{"event":"task","mode":"cruise","task":"gyro","verdict":"passes","deadline":10,"bound":{"ticks":7,"causes":{"running_time":3,"blocking":{"task":"camera","resource":"bus","ticks":4},"preemptions":[]}}}
+{"event":"task","mode":"cruise","task":"camera","verdict":"passes","deadline":50,"bound":{"ticks":15,"causes":{"running_time":9,"preemptions":[{"task":"gyro","releases":2,"ticks":6}]}}}
+{"event":"checked","mode":"cruise","verdict":"passes","load":"48.00%"}
+```
+| Verdict | Meaning | `bound` |
+|-|-|-|
+| `passes` | The bound is within the deadline. | Always |
+| `undecided` | The analysis reached its limit on effort. Treat it as a failure. | Never |
+| `misses` | The bound is past the deadline. | Unless it's over 10^15, or too much effort |
+| `overloaded` | This task and those above it need more than the whole processor. | Never |
+
+A mode's verdict is the one of its tasks' that is lowest in that table. `load` is rounded up.
+
+The causes add up to the bound. If the slowest job has to wait for earlier jobs of its own task, they include `"backlog":{"jobs":4,"ticks":248,"elapsed":400}`. Add `ticks` for those jobs, and subtract `elapsed`, the time from the first one's release to the slowest one's.
+
+### order
+Each mode gets one `order` event. An order that already passes is returned as it is.
+
+| `result` | Meaning |
+|-|-|
+| `found` | `order` names the tasks, from the most urgent to the least. |
+| `impossible` | No order passes. Whichever task in `conflict` is the least urgent of them misses its deadline. |
+| `overloaded` | The load is over 100%. |
+| `undecided` | No task in `conflict` could be shown to pass as the least urgent of them. |
+
+### growth
+Each task gets a `room` event, and then its mode gets `growth`, with the verdict of the mode as it was sent. A mode that doesn't pass gets no `room` events. Again with gyro first:
+```json
+{"event":"room","mode":"cruise","task":"gyro","spare_ticks":3,"max_running_time":6,"limited_by":{"task":"gyro","verdict":"misses"}}
+{"event":"room","mode":"cruise","task":"camera","spare_ticks":26,"max_running_time":35,"limited_by":{"task":"camera","verdict":"overloaded"}}
+{"event":"growth","mode":"cruise","verdict":"passes","load":"48.00%"}
+```
+The room is for that task alone, with the same order and the same holds. `limited_by` is the least urgent task that would fail after one more tick.
+
+### While a search runs
+`order` and `growth` search all modes at once, so the events of different modes come in any order. `working` is sent after each quiet second. A mode that isn't finished after 300 seconds (`--search-seconds`) ends with `{"event":"timed_out","mode":…}`, and any `room` that it has sent still holds.
+
+### Errors and limits
+An `error` has a `code` and a `message`. After `invalid` the connection stays open. `not_json`, `too_long`, `full` and `shutting_down` close it.
+
+A line has at most 8 MiB, and 1 to 32 modes. A mode has at most 256 tasks, and a task at most 32 holds. A time is 1 to 10^15 ticks, and a name is 1 to 64 bytes.
+
+## What's proved, and what's tested
+The analysis rests on one rule of scheduling theory: a job is over once there has been time for its blocking, for its task's jobs so far, and for all that the higher tasks have released. That rule is only tested, against a scheduler that runs a tick at a time.
+
+**Proved,** for every input:
+- By that rule, a bound covers every job of its task, and no shorter bound would. A mode that passes has every bound within its deadline, and a task that `misses` has no bound that short.
+- The blocking that's counted is the longest hold that the model lets block the task.
+- The causes add up to exactly the bound.
+- An overloaded set never passes.
+- A recommended order has exactly the tasks that were sent.
+- A task that grows by its room leaves its mode passing the check. With one tick more, the check fails or the task outgrows its period.
+- The calculation of a check, an order or a task's room always ends.
+
+**Checked on every call:** a recommended order passes the check before it's sent.
+
+**Only tested:**
+- Small sets are never `undecided`, and an order is found whenever one exists. Both are tried on 1,000 random sets, the second against every permutation.
+- An overload is called `overloaded`, and `load` is rounded up.
+- Growth by less than the room passes too, and `limited_by` is right.
+- Reading requests, writing events, concurrent clients, time-outs and shutdown.
+
+## The code
+In src/, model.stet has the input's types. response.stet, blocking.stet, load.stet and causes.stet are the analysis, and check.stet, order.stet and growth.stet build the three answers from it. protocol.stet has the messages, talk.stet serves a connection, and search.stet streams the searches. test/run.stet runs the built server at its largest sizes.
