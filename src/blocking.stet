@@ -3,7 +3,7 @@
 // A task that holds a resource runs at the priority of that resource's most urgent user. So it
 // delays every task up to that user, even one that uses no resources. But only one such hold can
 // be in the way when a task is released, and no other can begin until that task has caught up.
-import ./model { Hold, Name, Task, Ticks, max_holds, max_tasks }
+import ./model { Name, Task, Ticks, max_holds, max_tasks }
 import ./response { Blocking }
 
 pub data Blocker { task: Name, resource: Name, ticks: Ticks }
@@ -57,7 +57,11 @@ pub fn blocking_at(tasks: [Task], rank: Size) -> Blocking {
   ticks_of(worst_blocker(tasks, rank))
 }
 
-pub fn ticks_of(blocker: Blocker?) -> Blocking { blocker?.ticks else 0 }
+pub fn ticks_of(blocker: Blocker?) -> Blocking {
+  claim if blocker is some(found) { result == found.ticks } else { result == 0 }
+
+  blocker?.ticks else 0
+}
 
 fn resources_of(tasks: [Task]) -> Set<Text> {
   require tasks.size <= max_tasks

@@ -1,7 +1,7 @@
 // Finds how far one task's running time can grow before its mode fails the check.
 part proofs/growth
 
-import ./blocking { blocking_at, can_block, covers_blocking, is_used, worst_blocker }
+import ./blocking { blocking_at }
 import ./check { Verdict, check_task, passes, task_passes, test_deadline }
 import ./load { Load }
 import ./model { Name, Task, Tasks, Ticks, max_tasks }
