@@ -25,7 +25,7 @@ Scheduling is preemptive, with fixed priorities. **A mode lists its tasks from t
 A hold is the longest that a task keeps that resource at a time, including any holds nested in it. A running time includes the task's holds, and overhead such as task switches. Times are whole ticks, and a fraction is refused. So round running times and holds up, and periods and deadlines down.
 
 ## The protocol
-A request is one JSON object on one line. The reply is a line for each event, and ends with `done` or `error`. A connection's requests are answered in turn. To run calls at the same time, open more connections, and to cancel a search, close its connection.
+A request is one JSON object on one line. If the client then closes its sending side, the last line needs no newline. The reply is a line for each event, and ends with `done` or `error`. A connection's requests are answered in turn. To run calls at the same time, open more connections, and to cancel a search, close its connection.
 
 `{"call":"model"}` returns the model's `assumptions`. The other three calls take `modes`, as above, in which `holds` is optional.
 

@@ -1,6 +1,8 @@
 // These tests run the real main on a simulated network and clock.
 import json
+import net
 import tasks
+import server/listener
 import server/scenarios { checkpoint, send_sigterm, write_bytes }
 import ./helpers { holding, task }
 import ./model { Task }
@@ -15,6 +17,20 @@ fn with_server(scenario: fn()) {
 fn call(connection: Str, request: Str) -> List<Text> {
   reply = write_bytes(connection, "{request}\n", 1s).bytes().utf8_lossy()
   reply.lines().map(line => copy line)
+}
+
+// Sends some text, closes the sending side, and returns all the lines that arrive after that.
+fn call_and_hang_up(text: Str) -> List<Text> {
+  socket = net.connect("127.0.0.1", scenarios.port)
+  var connection = listener.wrap_outgoing(socket.id(), 5s)
+  connection.send(text)
+  connection.flush()
+  _ = Net.shutdown(socket)
+  var lines = List<Text>()
+  loop {
+    line = connection.read_line(1 << 20) catch :closed { return lines }
+    lines.push(line.utf8_lossy())
+  }
 }
 
 // A request about some modes, each with its name and its tasks.
@@ -45,6 +61,32 @@ test "a line that isn't JSON closes the connection" with scenarios {
     expect reply.bytes().starts_with(`{"event":"error","code":"not_json"`)
     expect not reply.bytes().contains(done)
     expect reply.is_closed()
+  })
+}
+
+test "a client that closes its sending side is answered, with or without a newline" with scenarios {
+  with_server(() => {
+    requests = request("check", [("x", [])]) + "\n" + request("order", [("y", [])])
+    expect call_and_hang_up(requests + each("", "\r", "\n", "\r\n")) == [
+      `{"event":"checked","mode":"x","verdict":"passes","load":"0.00%"}`,
+      done,
+      `{"event":"order","mode":"y","result":"found","order":[]}`,
+      done,
+    ]
+  })
+}
+
+test "a last request that's cut short or wrong gets one error" with scenarios {
+  with_server(() => {
+    (text, code) = each((`{"call":"mod`, "not_json"), (`{"call":"launch"}`, "invalid"))
+    reply = call_and_hang_up(text)
+    expect reply.size == 1 and reply[0].starts_with(`{"event":"error","code":"` + code)
+  })
+}
+
+test "a client that sends nothing, or a browser's request, gets nothing" with scenarios {
+  with_server(() => {
+    expect call_and_hang_up(each("", "POST / HTTP/1.1\r\n\r\n" + `{"call":"model"}`)) == []
   })
 }
 

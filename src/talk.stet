@@ -16,7 +16,7 @@ pub const options: listener.Options = listener.Options {
 pub fn handle_connection(edit connection: listener.Connection, time_limit: Duration) {
   loop {
     connection.mark_idle()  // A shutdown doesn't wait for a connection that is between requests.
-    line = connection.read_line(max_line_size)
+    line = read_request(edit connection)
     request = protocol.parse_request(line) catch problem {
       connection.send(Event.error(problem).line())
       if problem.code is :not_json { return }  // The client may be speaking some other protocol.
@@ -25,6 +25,15 @@ pub fn handle_connection(edit connection: listener.Connection, time_limit: Durat
 
     answer(edit connection, request, time_limit)
     connection.send(Event.done.line())
+  }
+}
+
+// The end of the input ends a line too, so a client's last request needs no newline.
+fn read_request(edit connection: listener.Connection) -> List<u8> {
+  connection.read_line(max_line_size) catch :closed {
+    if connection.buffered_size() == 0 { fail listener.EndReason.closed }
+    if connection.buffered_size() > max_line_size { fail listener.EndReason.too_long }
+    connection.read_some(max_line_size)
   }
 }
 

@@ -14,6 +14,7 @@ fn main() {
   largest_requests(port)
   many_clients(port)
   overlong_line(port)
+  longest_line_with_no_newline(port)
   shutdown_during_a_search(port, server)
 
   hurried_port = net.Port.of(Int(port) + 1) else panic("there's no next port")
@@ -47,6 +48,17 @@ fn overlong_line(port: net.Port) {
   socket = net.connect("127.0.0.1", port)
   var connection = send(socket, " ".repeat((8 << 20) + 1))
   ensure(next_line(edit connection).contains(`"code":"too_long"`), "a long line is refused")
+}
+
+fn longest_line_with_no_newline(port: net.Port) {
+  for (size, expected) in [(8 << 20, `"event":"model"`), ((8 << 20) + 1, `"code":"too_long"`)] {
+    socket = net.connect("127.0.0.1", port)
+    var connection = listener.wrap_outgoing(socket.id(), 60s)
+    connection.send(`{"call":"model"}`.pad_end(size))
+    connection.flush()
+    _ = Net.shutdown(socket)
+    ensure(next_line(edit connection).contains(expected), "a last line has the same limit")
+  }
 }
 
 fn shutdown_during_a_search(port: net.Port, take server: exec.Child) {
