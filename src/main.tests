@@ -9,8 +9,9 @@ import ./model { Task }
 
 const done = `{"event":"done"}`
 
-fn with_server(scenario: fn()) {
-  scenarios.run(main, settings: ["--listen", "127.0.0.1:8090"], scenario)
+fn with_server(search_seconds: Str = "300", scenario: fn()) {
+  settings = ["--listen", "127.0.0.1:8090", "--search-seconds", search_seconds]
+  scenarios.run(main, settings: settings, scenario)
 }
 
 // Sends a request on the named connection, which stays open, and returns the lines that arrive.
@@ -19,13 +20,14 @@ fn call(connection: Str, request: Str) -> List<Text> {
   reply.lines().map(line => copy line)
 }
 
-// Sends some text, closes the sending side, and returns all the lines that arrive after that.
-fn call_and_hang_up(text: Str) -> List<Text> {
+// Sends some text, closes the sending side, and after a pause, reads all the lines that arrive.
+fn call_and_hang_up(text: Str, pause: Duration = 0s) -> List<Text> {
   socket = net.connect("127.0.0.1", scenarios.port)
   var connection = listener.wrap_outgoing(socket.id(), 5s)
   connection.send(text)
   connection.flush()
   _ = Net.shutdown(socket)
+  _ = tasks.sleep(pause)
   var lines = List<Text>()
   loop {
     line = connection.read_line(1 << 20) catch :closed { return lines }
@@ -190,5 +192,43 @@ test "growth is streamed for each mode, and a mode that fails has no room" with 
     ]
     expect reply.has(`{"event":"growth","mode":"burn","verdict":"overloaded","load":"133.34%"}`)
     expect reply[4..] == [done]
+  })
+}
+
+// Names of the longest size, so that few events fill a connection's buffers.
+fn long_name(number: Int) -> Text { "{number}".pad_end(64, '-') }
+
+// Work takes no time here, but a search pauses when its client stops reading, and so runs out of
+// time.
+test "a growth call that times out sends only true rooms, and ends each mode once" with scenarios {
+  with_server(search_seconds: "5", () => {
+    sizes = [0, 1] + List.filled(20, 16)
+    names = List.filled_by(sizes.size, long_name)
+    line = request("growth", List.filled_by(sizes.size, at => {
+      (
+        names[at][..],
+        List.filled_by(sizes[at], rank => task(long_name(rank), 50 + at, 1 + rank % 2)),
+      )
+    }))
+
+    whole = call("prompt", line)
+
+    reply = simulate(only: [], () => call_and_hang_up(line, pause: 10s))
+    expect reply.last() == done
+    var cut_short = 0, counted = 0
+    for name in names {
+      expected = whole.filter(event => event.contains(`"mode":"` + name))
+      events = reply.filter(event => event.contains(`"mode":"` + name))
+      counted += events.size
+      if events == expected { continue }
+      [.., ending] = events else panic("mode {name} never ended")
+      rooms = events[..events.size - 1]
+      expect ending == `{"event":"timed_out","mode":"` + name + `"}`
+      expect rooms.size < expected.size and rooms == expected[..rooms.size]
+      if not rooms.is_empty() { cut_short += 1 }
+    }
+
+    expect whole.size == sizes.sum() + sizes.size + 1 and reply.size == counted + 1
+    expect 0 < cut_short < sizes.size
   })
 }

@@ -1,5 +1,6 @@
 // Runs the built server, for what a simulation can't show: real sockets, sizes and running times.
 import exec
+import io
 import net
 import settings
 import tasks
@@ -15,11 +16,14 @@ fn main() {
   many_clients(port)
   overlong_line(port)
   longest_line_with_no_newline(port)
+  closing_stops_the_search(port, server, request("order", [slow_mode()]))
+  closing_stops_the_search(port, server, request("growth", [mode("slow", slow_to_grow())]))
   shutdown_during_a_search(port, server)
 
   hurried_port = net.Port.of(Int(port) + 1) else panic("there's no next port")
   hurried = start_server(hurried_port, search_seconds: 4)
   slow_mode_times_out_alone(hurried_port)
+  growth_times_out_partway(hurried_port)
   stop_server(hurried)
 }
 
@@ -61,6 +65,41 @@ fn longest_line_with_no_newline(port: net.Port) {
   }
 }
 
+// The search would take over a minute, so a server that rests sooner has dropped it.
+fn closing_stops_the_search(port: net.Port, server: exec.Child, line: Str) {
+  if not io.exists("/proc/self/stat") {
+    Log.line("skipped: this system doesn't show how busy the server is")
+    return
+  }
+
+  {
+    socket = net.connect("127.0.0.1", port)
+    var connection = send(socket, line)
+    _ = next_line(edit connection)
+    ensure(is_busy(server), "the search runs while its client is there")
+  }
+
+  for _ in 0..15 {
+    if not is_busy(server) { return }
+  }
+
+  panic("expected: the search stops once its client has gone")
+}
+
+// Whether the server uses over 20 ms of the next second.
+fn is_busy(server: exec.Child) -> Bool {
+  before = processor_time(server)
+  _ = tasks.sleep(1s)
+  processor_time(server) - before > 2
+}
+
+// In hundredths of a second, for all of the server's threads.
+fn processor_time(server: exec.Child) -> Int {
+  status = io.read_text("/proc/{Exec.pid(server)}/stat")
+  fields = status.words().list()
+  fields[13..15].sum(field => field.to_int() else panic("a time is a number"))
+}
+
 fn shutdown_during_a_search(port: net.Port, take server: exec.Child) {
   socket = net.connect("127.0.0.1", port)
   var connection = send(socket, request("order", [slow_mode()]))
@@ -85,6 +124,31 @@ fn slow_mode_times_out_alone(port: net.Port) {
     ],
     "only the slow mode times out",
   )
+}
+
+fn growth_times_out_partway(port: net.Port) {
+  modes = [mode("slow", slow_to_grow()), mode("quick", [task("t", 10, 1, 10)])]
+  reply = call(port, request("growth", modes)).filter(line => line != `{"event":"working"}`)
+  slow = reply.filter(line => line.contains(`"mode":"slow"`))
+  quick = reply.filter(line => line.contains(`"mode":"quick"`))
+  ensure(
+    slow.size > 1 and slow.last() == `{"event":"timed_out","mode":"slow"}`,
+    "it times out partway",
+  )
+  ensure(slow[0].contains(`"task":"clock","spare_ticks":0,`), "the clock has no room")
+  for at, line in slow[1..slow.size - 1] {
+    ensure(line.contains(`"task":"rare` + "{at}" + `","spare_ticks":1745,`), "each room is true")
+  }
+
+  ensure(quick.size == 2 and quick[1].contains(`"event":"growth"`), "the quick mode finishes")
+  ensure(reply[slow.size + quick.size..] == [done], "nothing else is sent")
+}
+
+// Growing these takes minutes, since each bound creeps up through the clock's releases. The clock
+// leaves 2,000 ticks before the deadline, and the rare tasks use 255 of them.
+fn slow_to_grow() -> List<Text> {
+  rare = List.filled_by(255, i => task("rare{i}", max_ticks, 1, 2_000_000))
+  [task("clock", 1000, 999, 1000)] + rare
 }
 
 // Ordering this takes over a minute. At each rank, every frequent task is tried first, and has more
