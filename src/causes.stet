@@ -24,16 +24,37 @@ pub spec fn total(causes: Causes) -> Int {
     + if causes.backlog is some(backlog) { backlog.ticks - backlog.elapsed } else { 0 }
 }
 
+// Whether these are the causes of a job that ends `response` ticks after its release. Each higher
+// task counts once for every release from the first job's release until that end.
+pub spec fn explains(causes: Causes, task: Task, higher: [Task], response: Int) -> Bool {
+  finish = response + (causes.backlog?.elapsed else 0)
+  total(causes) == response
+    and causes.running_time == task.running_time
+    and (causes.backlog is none or causes.backlog is some(backlog) and is_backlog_of(backlog, task))
+    and causes.preemptions.size == higher.size
+    and every at, other in higher { is_preemption_by(causes.preemptions[at], other, finish) }
+}
+
+pub spec fn is_backlog_of(backlog: Backlog, task: Task) -> Bool {
+  backlog.jobs > 0
+    and backlog.ticks == backlog.jobs * task.running_time
+    and backlog.elapsed == backlog.jobs * task.period
+}
+
+pub spec fn is_preemption_by(preemption: Preemption, other: Task, finish: Int) -> Bool {
+  preemption.task == other.name
+    and (preemption.releases - 1) * other.period < finish <= preemption.releases * other.period
+    and preemption.ticks == preemption.releases * other.running_time
+}
+
+// How many jobs of the same task come before the one that's explained.
+pub spec fn earlier_jobs(causes: Causes) -> Int { causes.backlog?.jobs else 0 }
+
 pub fn itemize(task: Task, higher: [Task], blocker: Blocker?, job: Job) -> Causes {
   proved require adds_up(task, higher, ticks_of(blocker), job)
   claim terminates
-  claim total(result) == job.response
-  claim result.running_time == task.running_time and result.blocking == blocker
-  claim result.preemptions.size == higher.size
-  claim every at, other in higher {
-    result.preemptions[at].task == other.name
-      and result.preemptions[at].ticks == work_in(other, job.finish)
-  }
+  claim explains(result, task, higher, job.response)
+  claim result.blocking == blocker and earlier_jobs(result) == job.earlier_jobs
 
   preemptions = higher.map(other => {
     count = releases(other, job.finish)

@@ -1,12 +1,13 @@
 // Judges a list of tasks, which runs from the most urgent to the least.
 part proofs/check
 
-import ./blocking { blocking_at, ticks_of, worst_blocker }
-import ./causes { Causes, itemize, total }
+import ./blocking { blocking_at, can_block, ticks_of, worst_blocker }
+import ./causes { Causes, earlier_jobs, explains, itemize }
 import ./load { Load }
 import ./model { Name, Task, Ticks, max_tasks, max_ticks }
 import ./response {
-  Blocking, Job, WorstCase, catches_up, has_room, responds_within, work_in, worst_case,
+  Blocking, Job, WorstCase, catches_up, has_room, job_ends_within, responds_within, work_in,
+  worst_case,
 }
 
 // Each of these is worse than the one before it.
@@ -82,8 +83,8 @@ pub fn check(tasks: [Task]) -> Report {
   Report { verdict, load: load.percent(), tasks: reports }
 }
 
-// A bound is the least that the model allows, and its causes add up to it. A task that passes has a
-// bound within its deadline, and one that misses has none that short.
+// A bound is the least that the model allows, and its causes account for it. A task that passes has
+// a bound within its deadline, and one that misses has none that short.
 pub spec fn is_sound(tasks: [Task], rank: Int, report: TaskReport) -> Bool {
   task = tasks[rank]
   higher = tasks[..rank]
@@ -95,10 +96,27 @@ pub spec fn is_sound(tasks: [Task], rank: Int, report: TaskReport) -> Bool {
     and match report.bound {
       some(bound) => responds_within(task, higher, blocking, bound.ticks)
         and not responds_within(task, higher, blocking, bound.ticks - 1)
-        and total(bound.causes) == bound.ticks
+        and is_itemized(tasks, rank, bound)
         and (report.verdict is not :passes or bound.ticks <= task.deadline)
       none => report.verdict is not :passes
     }
+}
+
+// The causes are those of a job that takes the whole bound, and name a hold that can block it.
+pub spec fn is_itemized(tasks: [Task], rank: Int, bound: Bound) -> Bool {
+  causes = bound.causes
+  blocking = blocking_at(tasks, rank)
+  explains(causes, tasks[rank], tasks[..rank], bound.ticks)
+    and not job_ends_within(
+      tasks[rank],
+      tasks[..rank],
+      blocking,
+      earlier_jobs(causes),
+      bound.ticks - 1,
+    )
+    and ticks_of(causes.blocking) == blocking
+    and (causes.blocking is none
+      or causes.blocking is some(blocker) and can_block(tasks, rank, blocker))
 }
 
 pub fn check_task(tasks: [Task], rank: Size, is_overloaded: Bool) -> TaskReport {

@@ -23,9 +23,11 @@ pub data Job { earlier_jobs: Size, finish: Window, response: Ticks }
 
 pub type WorstCase = bounded(Job) | over_limit | gave_up
 
+pub spec fn releases_in(task: Task, window: Int) -> Int { (window + task.period - 1) / task.period }
+
 // The most that a task can ask for in a window.
 pub spec fn work_in(task: Task, window: Int) -> Int {
-  (window + task.period - 1) / task.period * task.running_time
+  releases_in(task, window) * task.running_time
 }
 
 pub spec fn interference(higher: [Task], window: Int) -> Int {
@@ -196,7 +198,8 @@ fn demand(higher: [Task], own_work: Int, window: Window) -> i128 {
 
 // How often a task can be released in a window. Part of a period counts as a whole release.
 pub fn releases(task: Task, window: Window) -> Window {
-  claim result * task.running_time == work_in(task, window)
+  claim result == releases_in(task, window)
+  claim (result - 1) * task.period < window <= result * task.period
 
   window.ceil_div(task.period)
 }
