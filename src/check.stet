@@ -3,7 +3,7 @@ part proofs/check
 
 import ./blocking { blocking_at, can_block, ticks_of, worst_blocker }
 import ./causes { Causes, earlier_jobs, explains, itemize }
-import ./load { Load }
+import ./load { Load, as_percent, common_span, hundredths_of, overload_stays, overloads, work_due }
 import ./model { Name, Task, Ticks, max_tasks, max_ticks }
 import ./response {
   Blocking, Job, WorstCase, catches_up, has_room, job_ends_within, responds_within, work_in,
@@ -45,13 +45,10 @@ pub spec fn passes(tasks: [Task]) -> Bool {
   tasks.size <= max_tasks and every rank in 0..tasks.size { task_passes(tasks, rank) }
 }
 
-// The work of all the periods that fit in a span of time.
-pub spec fn work_due(task: Task, span: Int) -> Int { span / task.period * task.running_time }
-
 // An overloaded set never passes. This doesn't depend on the analysis being the right one.
 pub proof fn no_overload_passes(tasks: [Task], span: Int) {
   require passes(tasks), span >= 0
-  claim tasks.sum(task => work_due(task, span)) <= span
+  claim work_due(tasks, span) <= span
 
   if not tasks.is_empty() {
     prove task_passes(tasks, tasks.size - 1)
@@ -65,16 +62,27 @@ pub fn check(tasks: [Task]) -> Report {
   claim (result.verdict is :passes) == passes(tasks)
   claim result.tasks.size == tasks.size
   claim every rank, report in result.tasks { is_sound(tasks, rank, report) }
-  claim if result.verdict is :passes {
-    every report in result.tasks { report.verdict is :passes }
-  }
+  claim (result.verdict is :overloaded) == overloads(tasks)
+  claim result.load == as_percent(hundredths_of(tasks))
+
+  // A mode's verdict is the worst of its tasks'.
+  claim every report in result.tasks { Int(report.verdict) <= Int(result.verdict) }
+  claim result.verdict is :passes or any report in result.tasks { report.verdict == result.verdict }
 
   var load = Load.of([]), verdict = Verdict.passes, reports = List<TaskReport>()
   for rank, task in tasks {
-    invariant reports.size == rank
+    invariant reports.size == rank and load.tasks == tasks[..rank]
+    invariant (verdict is :overloaded) == overloads(tasks[..rank])
+    invariant every report in reports { Int(report.verdict) <= Int(verdict) }
+    invariant verdict is :passes or any report in reports { report.verdict == verdict }
     invariant (verdict is :passes) == every done in 0..rank { task_passes(tasks, done) }
 
     load.add(task)
+    prove load.tasks == tasks[..rank + 1]
+    prove if overloads(tasks[..rank]) { overloads(tasks[..rank + 1]) } by {
+      overload_stays(tasks[..rank + 1], rank)
+    }
+
     report = check_task(tasks, rank, load.is_overloaded())
     if Int(report.verdict) > Int(verdict) { verdict = report.verdict }
     reports.push(report)
@@ -91,6 +99,7 @@ pub spec fn is_sound(tasks: [Task], rank: Int, report: TaskReport) -> Bool {
   blocking = blocking_at(tasks, rank)
   report.task == task.name
     and report.deadline == task.deadline
+    and (report.verdict is :overloaded) == overloads(tasks[..rank + 1])
     and (report.verdict is not :misses
       or not responds_within(task, higher, blocking, task.deadline))
     and match report.bound {
@@ -121,6 +130,7 @@ pub spec fn is_itemized(tasks: [Task], rank: Int, bound: Bound) -> Bool {
 
 pub fn check_task(tasks: [Task], rank: Size, is_overloaded: Bool) -> TaskReport {
   require rank < tasks.size <= max_tasks
+  proved require is_overloaded == overloads(tasks[..rank + 1])
   claim terminates
   claim (result.verdict is :passes) == task_passes(tasks, rank)
   claim is_sound(tasks, rank, result)
@@ -129,6 +139,10 @@ pub fn check_task(tasks: [Task], rank: Size, is_overloaded: Bool) -> TaskReport 
   higher = tasks[..rank]
   blocker = worst_blocker(tasks, rank)
   var worst = test_deadline(tasks, rank, ticks_of(blocker))
+  prove if worst is :bounded(_) { not is_overloaded } by {
+    catching_up_bounds_work(tasks[..rank + 1], common_span(tasks[..rank + 1]))
+  }
+
   verdict: Verdict = match worst {
     :bounded(_) => :passes
     _ if is_overloaded => :overloaded

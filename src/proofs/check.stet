@@ -3,25 +3,24 @@ part of check
 proof fn catching_up_bounds_work(tasks: [Task], span: Int) {
   require tasks.size > 0, span >= 0
   require catches_up(tasks[tasks.size - 1], tasks[..tasks.size - 1])
-  claim tasks.sum(task => work_due(task, span)) <= span
+  claim work_due(tasks, span) <= span
 
   last = tasks.size - 1
   prove every window in 1..Int.max_value() {
     if has_room(tasks[..last], work_in(tasks[last], window), window) {
-      tasks.sum(task => work_due(task, span)) <= span
+      work_due(tasks, span) <= span
     }
   } by {
     prove tasks.sum(task => work_in(task, window)) <= window
     rates_compare(tasks, span, window)
-    prove tasks.sum(task => work_due(task, span)) * window <= span * window
+    prove work_due(tasks, span) * window <= span * window
   }
 }
 
 // For each tick, no span has more work due than any window releases.
 proof fn rates_compare(tasks: [Task], span: Int, window: Int) {
   require span >= 0, window > 0
-  claim tasks.sum(task => work_due(task, span)) * window
-    <= tasks.sum(task => work_in(task, window)) * span
+  claim work_due(tasks, span) * window <= tasks.sum(task => work_in(task, window)) * span
   decreases tasks.size
 
   if tasks.last() is some(task) {

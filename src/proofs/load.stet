@@ -1,0 +1,46 @@
+part of load
+
+// This is how fractions add.
+proof fn adding_a_task(tasks: [Task], task: Task) {
+  claim common_span(tasks + [task]) == common_span(tasks) * task.period
+  claim work_due(tasks + [task], common_span(tasks) * task.period)
+    == work_due(tasks, common_span(tasks)) * task.period + common_span(tasks) * task.running_time
+
+  prove (tasks + [task])[..tasks.size] == tasks
+
+  work_scales(tasks, task.period)
+  prove common_span(tasks) * task.period / task.period == common_span(tasks)
+}
+
+proof fn work_scales(tasks: [Task], times: Int) {
+  require times > 0
+  claim work_due(tasks, common_span(tasks) * times) == work_due(tasks, common_span(tasks)) * times
+  decreases tasks.size
+
+  if tasks.last() is some(last) {
+    rest = tasks[..tasks.size - 1]
+    span = common_span(rest)
+    work_scales(rest, last.period)
+    work_scales(rest, last.period * times)
+    prove common_span(tasks) * times == span * (last.period * times)
+    prove common_span(tasks) / last.period == span
+    prove common_span(tasks) * times / last.period == span * times
+    prove work_due(tasks, common_span(tasks))
+      == work_due(rest, span) * last.period + span * last.running_time
+    prove work_due(tasks, common_span(tasks) * times)
+      == work_due(rest, span) * (last.period * times) + span * times * last.running_time
+  }
+}
+
+// More tasks never mend an overload.
+pub proof fn overload_stays(tasks: [Task], count: Int) {
+  require 0 <= count <= tasks.size, overloads(tasks[..count])
+  claim overloads(tasks)
+  decreases tasks.size - count
+
+  if count < tasks.size {
+    adding_a_task(tasks[..count], tasks[count])
+    prove tasks[..count + 1] == tasks[..count] + [tasks[count]]
+    overload_stays(tasks, count + 1)
+  }
+}
