@@ -3,6 +3,7 @@ part proofs/check
 
 import ./blocking { blocking_at, can_block, ticks_of, worst_blocker }
 import ./causes { Causes, earlier_jobs, explains, itemize }
+import ./effort { draining_is_in_reach, drains_soon, is_in_reach }
 import ./load { Load, as_percent, common_span, hundredths_of, overload_stays, overloads, work_due }
 import ./model { Name, Task, Ticks, max_tasks, max_ticks }
 import ./response {
@@ -21,6 +22,15 @@ pub data Bound { ticks: Ticks, causes: Causes }
 pub data TaskReport { task: Name, verdict: Verdict, deadline: Ticks, bound: Bound? }
 pub data Report { verdict: Verdict, load: Text, tasks: List<TaskReport> }
 
+// Whether the task at `rank` always responds in time, which the analysis may be unable to show.
+pub spec fn meets_deadline(tasks: [Task], rank: Size) -> Bool {
+  responds_within(tasks[rank], tasks[..rank], blocking_at(tasks, rank), tasks[rank].deadline)
+}
+
+pub spec fn is_decidable(tasks: [Task], rank: Size) -> Bool {
+  is_in_reach(tasks[rank], tasks[..rank], blocking_at(tasks, rank))
+}
+
 // The one test of a deadline, which the check and the searches share.
 pub fn test_deadline(tasks: [Task], rank: Size, blocking: Blocking) -> WorstCase {
   require rank < tasks.size <= max_tasks
@@ -32,10 +42,7 @@ pub fn task_passes(tasks: [Task], rank: Size) -> Bool {
   require rank < tasks.size <= max_tasks
   claim terminates
   claim never panics
-  claim if result {
-    responds_within(tasks[rank], tasks[..rank], blocking_at(tasks, rank), tasks[rank].deadline)
-  }
-
+  claim result == (meets_deadline(tasks, rank) and is_decidable(tasks, rank))
   claim if result { catches_up(tasks[rank], tasks[..rank]) }
 
   test_deadline(tasks, rank, blocking_at(tasks, rank)) is :bounded(_)
@@ -64,6 +71,9 @@ pub fn check(tasks: [Task]) -> Report {
   claim every rank, report in result.tasks { is_sound(tasks, rank, report) }
   claim (result.verdict is :overloaded) == overloads(tasks)
   claim result.load == as_percent(hundredths_of(tasks))
+  claim if drains_soon(tasks) {
+    every report in result.tasks { report.verdict is not :undecided }
+  }
 
   // A mode's verdict is the worst of its tasks'.
   claim every report in result.tasks { Int(report.verdict) <= Int(result.verdict) }
@@ -83,6 +93,10 @@ pub fn check(tasks: [Task]) -> Report {
       overload_stays(tasks[..rank + 1], rank)
     }
 
+    prove if drains_soon(tasks) { is_decidable(tasks, rank) } by {
+      draining_is_in_reach(tasks, rank)
+    }
+
     report = check_task(tasks, rank, load.is_overloaded())
     if Int(report.verdict) > Int(verdict) { verdict = report.verdict }
     reports.push(report)
@@ -92,7 +106,8 @@ pub fn check(tasks: [Task]) -> Report {
 }
 
 // A bound is the least that the model allows, and its causes account for it. A task that passes has
-// a bound within its deadline, and one that misses has none that short.
+// a bound within its deadline, and one that misses has none that short. A task is only left
+// undecided, or a miss without its bound, at the analysis's limits.
 pub spec fn is_sound(tasks: [Task], rank: Int, report: TaskReport) -> Bool {
   task = tasks[rank]
   higher = tasks[..rank]
@@ -100,14 +115,17 @@ pub spec fn is_sound(tasks: [Task], rank: Int, report: TaskReport) -> Bool {
   report.task == task.name
     and report.deadline == task.deadline
     and (report.verdict is :overloaded) == overloads(tasks[..rank + 1])
-    and (report.verdict is not :misses
-      or not responds_within(task, higher, blocking, task.deadline))
+    and (report.verdict is not :misses or not meets_deadline(tasks, rank))
+    and (report.verdict is not :undecided or not is_decidable(tasks, rank))
     and match report.bound {
       some(bound) => responds_within(task, higher, blocking, bound.ticks)
         and not responds_within(task, higher, blocking, bound.ticks - 1)
         and is_itemized(tasks, rank, bound)
-        and (report.verdict is not :passes or bound.ticks <= task.deadline)
+        and report.verdict == if bound.ticks <= task.deadline { :passes } else { :misses }
       none => report.verdict is not :passes
+        and (report.verdict is not :misses
+          or not is_decidable(tasks, rank)
+          or not responds_within(task, higher, blocking, max_ticks))
     }
 }
 

@@ -6,14 +6,8 @@
 // the task's jobs so far, and for all that the higher tasks release in that window.
 part proofs/response
 
+import ./effort { horizon, is_in_reach, job_end, max_effort, reaches_last_job }
 import ./model { Task, Ticks, max_tasks, max_ticks }
-
-// The effort that one bound may take, in tasks visited, which is a few milliseconds. It's counted
-// and not timed, so that a search and a later check always reach the same verdict.
-const max_effort = 2_000_000
-
-// No job that's released after this tick is examined, so that every window fits in an Int.
-const horizon = 1000 * max_ticks
 
 pub type Blocking = Int where 0 <= it <= max_ticks
 pub type Window = Int where 0 <= it <= 2 * horizon
@@ -76,6 +70,8 @@ pub fn worst_case(task: Task, higher: [Task], blocking: Blocking, limit: Ticks) 
   }
 
   claim if result is :over_limit { not responds_within(task, higher, blocking, limit) }
+  claim if result is :bounded(_) { is_in_reach(task, higher, blocking) }
+  claim if result is :gave_up { not is_in_reach(task, higher, blocking) }
 
   var rounds_left = max_effort / (higher.size + 1)
   var worst: Job? = none, earlier_jobs = 0, finish: Window = 0
@@ -88,6 +84,8 @@ pub fn worst_case(task: Task, higher: [Task], blocking: Blocking, limit: Ticks) 
       not has_room(higher, blocking + (earlier_jobs + 1) * task.running_time, window)
     }
 
+    invariant is_in_reach(task, higher, blocking)
+      == reaches_last_job(task, higher, blocking, earlier_jobs, finish, rounds_left)
     invariant (worst is none) == (earlier_jobs == 0)
     invariant if worst is some(job) {
       job.response <= limit
@@ -164,11 +162,18 @@ fn first_room(
     every window in 0..longest + 1 { not has_room(higher, own_work, window) }
   }
 
+  spec counted = job_end(higher, own_work, shortest, old rounds_left)
+  claim if result is :gave_up { counted is none }
+  claim if result is :found(found) {
+    counted is some(end) and end.window == found and end.rounds_left == rounds_left
+  }
+
   if shortest > longest { return :too_late }
   var window = shortest
   while rounds_left > 0 {
     // Work only grows with the window, so a jump to `needed` passes no window that has room.
     invariant every shorter in 0..window { not has_room(higher, own_work, shorter) }
+    invariant job_end(higher, own_work, window, rounds_left) == counted
 
     rounds_left -= 1
     needed = demand(higher, own_work, window)
