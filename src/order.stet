@@ -3,9 +3,13 @@
 // A task's bound depends on which tasks are above and below it, and not on their order, and moving
 // it up never makes it worse. So any task that passes at the lowest free rank can stay there, and
 // if none passes there, no order exists.
-import ./blocking { blocking_at }
-import ./check { passes, task_passes, test_deadline }
-import ./load { Load }
+part proofs/order
+
+import ./blocking { blocking_at, is_used, worst_blocker }
+import ./check { no_overload_passes, passes, task_passes, test_deadline }
+import ./effort { job_end, max_effort, reaches_last_job }
+import ./load { Load, common_span, overloads }
+import ./response { has_room, interference, job_ends_within, responds_within }
 import ./model { Name, Task, max_tasks }
 
 pub type Outcome =
@@ -19,19 +23,30 @@ pub fn find_order(tasks: [Task]) -> Outcome {
   require tasks.size <= max_tasks
   claim terminates
   claim if result is :found(order) { is_permutation(order, tasks) and passes(order) }
+  claim if passes(tasks) { result is :found(order) and order == tasks }
+  claim (result is :overloaded) == overloads(tasks)
+
+  prove if passes(tasks) { not overloads(tasks) } by {
+    no_overload_passes(tasks, common_span(tasks))
+  }
 
   if Load.of(tasks).is_overloaded() { return :overloaded }
   var order = copy tasks
   for rank in reverse 0..tasks.size {
+    invariant is_permutation(order, tasks)
+    invariant every placed in rank..tasks.size { task_passes(order, placed) }
+    invariant if passes(tasks) { order == tasks }
+
+    spec before = order
     match fill_rank(edit order, rank) {
-      :filled => {}
+      :filled => {
+        prove every placed in rank + 1..tasks.size { task_passes(order, placed) } by {
+          order_above_is_ignored(before, order, rank + 1, placed)
+        }
+      }
       :all_miss => return :impossible(names(order[..=rank]).sorted())
       :gave_up => return :undecided(names(order[..=rank]).sorted())
     }
-  }
-
-  for rank in 0..order.size {
-    if not task_passes(order, rank) { panic("the search found an order that fails the check") }
   }
 
   :found(order)
@@ -43,12 +58,19 @@ type Filling = filled | all_miss | gave_up
 fn fill_rank(edit order: List<Task>, rank: Size) -> Filling {
   require rank < order.size <= max_tasks
   claim terminates
-  claim is_permutation(order, old order)
+  claim is_permutation(order, old order) and reorders_top(old order, order, rank + 1)
+  claim if result is :filled { task_passes(order, rank) }
+  claim if task_passes(old order, rank) { result is :filled and order == old order }
 
   blocking = blocking_at(order, rank)  // It's the same for every candidate.
   var outcome = Filling.all_miss
   for candidate in reverse 0..rank + 1 {
+    invariant is_permutation(order, old order) and reorders_top(old order, order, rank + 1)
+    invariant if candidate > rank { order == old order } else { not task_passes(old order, rank) }
+
     order.swap(candidate, rank)
+    prove reorders_top(old order, order, rank + 1)
+    proof blocking_ignores_order(old order, order, rank + 1, rank)
     match test_deadline(order, rank, blocking) {
       :bounded(_) => return :filled
       :over_limit => {}
