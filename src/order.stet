@@ -6,17 +6,27 @@
 part proofs/order
 
 import ./blocking { blocking_at, is_used, worst_blocker }
-import ./check { no_overload_passes, passes, task_passes, test_deadline }
-import ./effort { job_end, max_effort, reaches_last_job }
+import ./check {
+  is_decidable, meets_deadline, no_overload_passes, passes, task_passes, test_deadline,
+}
+import ./effort {
+  draining_is_in_reach, drains_in, drains_soon, all_releases, job_end, max_effort, reaches_last_job,
+}
 import ./load { Load, common_span, overloads }
-import ./response { has_room, interference, job_ends_within, responds_within }
+import ./response { Span, has_room, interference, less_delay_responds, responds_within, work_in }
 import ./model { Name, Task, max_tasks }
 
 pub type Outcome =
   | found(List<Task>)
   | overloaded
-  | impossible(List<Name>)  // Whichever of these tasks is the least urgent misses its deadline.
-  | undecided(List<Name>)   // None of these could be shown to pass as the least urgent.
+  | impossible(List<Task>)  // Whichever of these tasks is the least urgent misses its deadline.
+  | undecided(List<Task>)   // None of these could be shown to pass as the least urgent.
+
+// Whether the least urgent of the tasks in `conflict` misses its deadline in this order.
+pub spec fn last_of_them_misses(order: [Task], conflict: [Task]) -> Bool {
+  order.find_last_where(task => conflict.has(task)) is some(rank)
+    and not meets_deadline(order, rank)
+}
 
 // An order that already passes is returned as it is.
 pub fn find_order(tasks: [Task]) -> Outcome {
@@ -25,6 +35,16 @@ pub fn find_order(tasks: [Task]) -> Outcome {
   claim if result is :found(order) { is_permutation(order, tasks) and passes(order) }
   claim if passes(tasks) { result is :found(order) and order == tasks }
   claim (result is :overloaded) == overloads(tasks)
+  claim if result is :undecided(_) { not drains_soon(tasks) }
+  claim if result is :impossible(conflict) | :undecided(conflict) {
+    not conflict.is_empty() and every task in conflict { tasks.has(task) }
+  }
+
+  claim if result is :impossible(conflict) {
+    every order: List<Task> {
+      if is_permutation(order, tasks) { last_of_them_misses(order, conflict) and not passes(order) }
+    }
+  }
 
   prove if passes(tasks) { not overloads(tasks) } by {
     no_overload_passes(tasks, common_span(tasks))
@@ -38,14 +58,25 @@ pub fn find_order(tasks: [Task]) -> Outcome {
     invariant if passes(tasks) { order == tasks }
 
     spec before = order
+    proof draining_ignores_order(tasks, order)
     match fill_rank(edit order, rank) {
       :filled => {
         prove every placed in rank + 1..tasks.size { task_passes(order, placed) } by {
           order_above_is_ignored(before, order, rank + 1, placed)
         }
       }
-      :all_miss => return :impossible(names(order[..=rank]).sorted())
-      :gave_up => return :undecided(names(order[..=rank]).sorted())
+      :all_miss => {
+        prove every other: List<Task> {
+          if is_permutation(other, tasks) {
+            last_of_them_misses(other, order[..rank + 1]) and not passes(other)
+          }
+        } by {
+          no_order_helps(before, rank, order[..rank + 1], other)
+        }
+
+        return :impossible(copy order[..=rank])
+      }
+      :gave_up => return :undecided(copy order[..=rank])
     }
   }
 
@@ -61,20 +92,41 @@ fn fill_rank(edit order: List<Task>, rank: Size) -> Filling {
   claim is_permutation(order, old order) and reorders_top(old order, order, rank + 1)
   claim if result is :filled { task_passes(order, rank) }
   claim if task_passes(old order, rank) { result is :filled and order == old order }
+  claim if result is :all_miss {
+    every candidate in 0..rank + 1 { misses_at(old order, candidate, rank) }
+  }
+
+  claim if result is :gave_up { not drains_soon(old order) }
 
   blocking = blocking_at(order, rank)  // It's the same for every candidate.
   var outcome = Filling.all_miss
   for candidate in reverse 0..rank + 1 {
     invariant is_permutation(order, old order) and reorders_top(old order, order, rank + 1)
     invariant if candidate > rank { order == old order } else { not task_passes(old order, rank) }
+    invariant order[..min(candidate, rank)] == (old order)[..min(candidate, rank)]
+    invariant if outcome is :all_miss {
+      every tried in candidate..rank + 1 { misses_at(old order, tried, rank) }
+    } else {
+      outcome is :gave_up and not drains_soon(old order)
+    }
 
     order.swap(candidate, rank)
+    prove order[rank] == (old order)[candidate]
     prove reorders_top(old order, order, rank + 1)
     proof blocking_ignores_order(old order, order, rank + 1, rank)
     match test_deadline(order, rank, blocking) {
       :bounded(_) => return :filled
-      :over_limit => {}
-      :gave_up => outcome = :gave_up
+      :over_limit => {
+        proof trial_misses(old order, order, candidate, rank)
+      }
+      :gave_up => {
+        proof draining_ignores_order(old order, order)
+        prove if drains_soon(order) { is_decidable(order, rank) } by {
+          draining_is_in_reach(order, rank)
+        }
+
+        outcome = :gave_up
+      }
     }
   }
 

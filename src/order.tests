@@ -17,12 +17,12 @@ test "tasks that needn't move keep their order" {
 
 test "a failure names the tasks that conflict" {
   tasks = [task("b", 10, 3, 4), task("idle", 100, 1), task("a", 10, 3, 5)]
-  expect find_order(tasks) == :impossible(["a", "b"])
+  expect find_order(tasks) is :impossible(conflict) and names(conflict).sorted() == ["a", "b"]
 }
 
 test "blocking alone can rule out every order" {
   tasks = [holding(task("a", 10, 2, 5), "bus", 1), holding(task("b", 100, 9), "bus", 4)]
-  expect find_order(tasks) == :impossible(["a"])
+  expect find_order(tasks) == :impossible([tasks[0]])
 }
 
 expect find_order([]) == :found([])
@@ -33,19 +33,20 @@ test "a search that gave up doesn't say that no order exists" {
     task("a", 2_000_000_014, 1_000_000_007),
     task("b", 2_000_000_018, 1_000_000_009, max_ticks),
   ]
-  expect find_order(tasks) == :undecided(["a", "b"])
+  expect find_order(tasks) is :undecided(conflict) and names(conflict).sorted() == ["a", "b"]
 }
 
-fn some_order_passes(placed: List<Task>, left: List<Task>) -> Bool {
-  if left.is_empty() { return check(placed).verdict is :passes }
-  for at, next in left {
-    if some_order_passes(placed + [next], left[..at] + left[at + 1..]) { return true }
+fn all_orders(tasks: List<Task>) -> List<List<Task>> {
+  if tasks.is_empty() { return [[]] }
+  var orders = List<List<Task>>()
+  for at, first in tasks {
+    for rest in all_orders(tasks[..at] + tasks[at + 1..]) { orders.push([first] + rest) }
   }
 
-  false
+  orders
 }
 
-test "the search finds an order just when trying them all does" {
+test "the search finds an order just when trying them all does, and else a true conflict" {
   var reordered = 0, impossible = 0
   for seed in 0..1000 {
     tasks = random_tasks(seed)
@@ -55,8 +56,13 @@ test "the search finds an order just when trying them all does" {
         expect (order == tasks) == (check(tasks).verdict is :passes)
         if order != tasks { reordered += 1 }
       }
-      :impossible(_) => {
-        expect not some_order_passes([], tasks)
+      :impossible(conflict) => {
+        for order in all_orders(tasks) {
+          report = check(order)
+          last = order.find_last_where(each => conflict.has(each)) else panic("no conflict")
+          expect report.verdict is :misses and report.tasks[last].verdict is :misses
+        }
+
         impossible += 1
       }
       :overloaded => expect check(tasks).verdict is :overloaded

@@ -75,8 +75,16 @@ fn search_order(mode: Mode) -> Event? {
   ordering = match try cores.compute(() => find_order(mode.tasks)) {
     :found(found) => Ordering { mode: mode.name, result: :found, order: names(found) }
     :overloaded => Ordering { mode: mode.name, result: :overloaded }
-    :impossible(conflict) => Ordering { mode: mode.name, result: :impossible, conflict }
-    :undecided(conflict) => Ordering { mode: mode.name, result: :undecided, conflict }
+    :impossible(conflict) => Ordering {
+      mode: mode.name,
+      result: :impossible,
+      conflict: names(conflict).sorted(),
+    }
+    :undecided(conflict) => Ordering {
+      mode: mode.name,
+      result: :undecided,
+      conflict: names(conflict).sorted(),
+    }
   }
 
   Event.order(ordering)

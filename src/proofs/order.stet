@@ -57,20 +57,17 @@ proof fn responses_ignore_order(
   task: Task,
   before: [Task],
   after: [Task],
-  blocking: Int,
+  blocking: Size,
   bound: Int,
 ) {
   require is_permutation(after, before), responds_within(task, before, blocking, bound)
   claim responds_within(task, after, blocking, bound)
 
-  prove every earlier_jobs: Size {
-    job_ends_within(task, after, blocking, earlier_jobs, bound)
-  } by {
-    prove job_ends_within(task, before, blocking, earlier_jobs, bound)
-    prove every window in 0..earlier_jobs * task.period + bound + 1 {
-      interference(after, window) == interference(before, window)
-    }
+  prove every window: Span {
+    interference(after, window.ticks) == interference(before, window.ticks)
   }
+
+  less_delay_responds(task, before, blocking, task, after, blocking, bound)
 }
 
 proof fn jobs_ignore_order(
@@ -128,4 +125,149 @@ proof fn rounds_ignore_order(
       rounds - 1,
     )
   }
+}
+
+proof fn draining_ignores_order(before: [Task], after: [Task]) {
+  require is_permutation(after, before)
+  claim if drains_soon(before) { drains_soon(after) }
+
+  prove every window: Int {
+    if drains_in(before, window) { drains_soon(after) }
+  } by {
+    prove interference(after, window) == interference(before, window)
+    prove all_releases(after, window) == all_releases(before, window)
+    prove drains_in(after, window)
+  }
+}
+
+// Whether the task at `candidate` would miss its deadline if it were moved down to `rank`.
+spec fn misses_at(tasks: [Task], candidate: Int, rank: Size) -> Bool {
+  task = tasks[candidate]
+  not responds_within(
+    task,
+    tasks[..rank + 1].without(candidate),
+    blocking_at(tasks, rank),
+    task.deadline,
+  )
+}
+
+proof fn trial_misses(tasks: [Task], trial: [Task], candidate: Size, rank: Size) {
+  require reorders_top(tasks, trial, rank + 1), candidate <= rank, tasks.size <= max_tasks
+  require trial[rank] == tasks[candidate], not meets_deadline(trial, rank)
+  claim misses_at(tasks, candidate, rank)
+
+  task = tasks[candidate]
+  others = tasks[..rank + 1].without(candidate)
+  blocking_ignores_order(tasks, trial, rank + 1, rank)
+  prove trial[..rank + 1] == trial[..rank] + [task]
+  prove is_permutation(trial[..rank], others)
+  if responds_within(task, others, blocking_at(tasks, rank), task.deadline) {
+    responses_ignore_order(task, others, trial[..rank], blocking_at(tasks, rank), task.deadline)
+  }
+}
+
+// If each of the top tasks misses as the last of them, then in any other order the last of them
+// waits at least as long.
+proof fn no_order_helps(tasks: [Task], rank: Size, conflict: [Task], other: [Task]) {
+  require rank < tasks.size <= max_tasks, is_permutation(conflict, tasks[..rank + 1])
+  require every candidate in 0..rank + 1 { misses_at(tasks, candidate, rank) }
+  require is_permutation(other, tasks)
+  claim last_of_them_misses(other, conflict) and not passes(other)
+
+  top = tasks[..rank + 1]
+  prove conflict.has(top[0]) and other.has(top[0])
+  if other.find_last_where(task => conflict.has(task)) is some(last) {
+    task = other[last]
+    prove every lower in last + 1..other.size { not top.has(other[lower]) }
+    prove top.has(task)
+    if top.find(task) is some(candidate) {
+      prove misses_at(tasks, candidate, rank)
+      prove identical(top[candidate], task) and other[..last + 1].without(last) == other[..last]
+      blocking = blocking_at(tasks, rank)
+      prove every window: Span {
+        if window.ticks > 0 {
+          blocking + interference(top.without(candidate), window.ticks)
+            <= blocking_at(other, last) + interference(other[..last], window.ticks)
+        }
+      } by {
+        delay_only_grows(tasks, rank, other, last, window.ticks)
+        one_task_less(top, candidate, window.ticks)
+        one_task_less(other[..last + 1], last, window.ticks)
+      }
+
+      if meets_deadline(other, last) {
+        less_delay_responds(
+          task,
+          other[..last],
+          blocking_at(other, last),
+          task,
+          top.without(candidate),
+          blocking,
+          task.deadline,
+        )
+      }
+
+      prove not task_passes(other, last)
+    }
+  }
+}
+
+proof fn one_task_less(tasks: [Task], at: Size, window: Int) {
+  require at < tasks.size
+  claim interference(tasks.without(at), window)
+    == interference(tasks, window) - work_in(tasks[at], window)
+}
+
+// The hold that blocked the top tasks either still blocks them, or its task now preempts them.
+proof fn delay_only_grows(tasks: [Task], rank: Size, other: [Task], last: Size, window: Int) {
+  require rank < tasks.size <= max_tasks,
+    last < other.size,
+    window > 0,
+    is_permutation(other, tasks)
+  require every lower in last + 1..other.size { not tasks[..rank + 1].has(other[lower]) }
+  claim blocking_at(tasks, rank) + interference(tasks[..rank + 1], window)
+    <= blocking_at(other, last) + interference(other[..last + 1], window)
+
+  top = tasks[..rank + 1]
+  rest = tasks[rank + 1..]
+  prove tasks == top + rest
+  work_stays_above(top, rest, other, last, window)
+  if worst_blocker(tasks, rank) is some(blocker) {
+    prove every task in top { other[..last + 1].has(task) } by { prove other.has(task) }
+    prove is_used(blocker.resource, other[..last + 1])
+    prove every at in rank + 1..tasks.size {
+      if tasks[at].holds.any(
+        hold => hold.resource == blocker.resource and hold.ticks == blocker.ticks
+      ) {
+        blocker.ticks + interference(top, window)
+          <= blocking_at(other, last) + interference(other[..last + 1], window)
+      }
+    } by {
+      holder = tasks[at]
+      if other[last + 1..].has(holder) {
+        prove blocker.ticks <= blocking_at(other, last)
+      } else {
+        prove is_permutation(tasks, top + [holder] + rest.without(at - rank - 1))
+        work_stays_above(top + [holder], rest.without(at - rank - 1), other, last, window)
+        prove blocker.ticks <= holder.running_time <= work_in(holder, window)
+      }
+    }
+  }
+}
+
+proof fn work_stays_above(top: [Task], rest: [Task], other: [Task], last: Size, window: Int) {
+  require last < other.size, window > 0, is_permutation(other, top + rest)
+  require every lower in last + 1..other.size { not top.has(other[lower]) }
+  claim interference(top, window) <= interference(other[..last + 1], window)
+
+  prove other == other[..last + 1] + other[last + 1..]
+  prove work_among(other, top, window) == work_among(top + rest, top, window)
+  prove work_among(top, top, window) == interference(top, window)
+  prove work_among(rest, top, window) >= 0
+  prove work_among(other[last + 1..], top, window) == 0
+  prove work_among(other[..last + 1], top, window) <= interference(other[..last + 1], window)
+}
+
+spec fn work_among(tasks: [Task], chosen: [Task], window: Int) -> Int {
+  tasks.sum(task => if chosen.has(task) { work_in(task, window) } else { 0 })
 }
