@@ -18,7 +18,7 @@
 ## Other rules
 - One bound may take 2,000,000 visits to a task, and looks at no job released after tick 10^18. Effort is counted and not timed, so the same tasks in the same order always get the same verdict.
 - A hold blocks for its whole length, though in whole ticks it must have begun a tick earlier. That's the cautious choice.
-- Where `limited_by` says `undecided`, the room is safe, but the true room may be larger.
+- Room is only offered as far as half of that effort is enough, since a shorter running time can take more effort to check. So where `limited_by` says `undecided`, the room is safe, but the true room may be larger, and the check may pass a longer running time.
 - A running time that's longer than its period or its deadline is accepted, and gets a failing verdict. A hold that's longer than its running time is `invalid`.
 - An unknown field is `invalid`, since a misspelled `holds` would otherwise shorten the bounds.
 - Names are compared byte for byte, so `Bus` and `bus` are two resources. A task may list a resource twice, and the longer hold counts.

@@ -64,7 +64,7 @@ Each task gets a `room` event, and then its mode gets `growth`, with the verdict
 {"event":"room","mode":"cruise","task":"camera","spare_ticks":26,"max_running_time":35,"limited_by":{"task":"camera","verdict":"overloaded"}}
 {"event":"growth","mode":"cruise","verdict":"passes","load":"48.00%"}
 ```
-The room is for that task alone, with the same order and the same holds. `limited_by` is the least urgent task that would fail after one more tick.
+The room is for that task alone, with the same order and the same holds. `limited_by` is the least urgent task that would fail after one more tick. If its verdict is `undecided`, the limit is the analysis's effort, and a longer running time may pass too.
 
 ### While a search runs
 `order` and `growth` search all modes at once, so the events of different modes come in any order. `working` is sent after each quiet second. A mode that isn't finished after 300 seconds (`--search-seconds`) ends with `{"event":"timed_out","mode":…}`, and any `room` that it has sent still holds.
@@ -83,7 +83,7 @@ The analysis rests on one rule of scheduling theory: a job is over once there ha
 - The causes add up to exactly the bound.
 - An overloaded set never passes.
 - A recommended order has exactly the tasks that were sent.
-- A task that grows by its room leaves its mode passing the check. With one tick more, the check fails or the task outgrows its period.
+- A task that grows by its room leaves its mode passing the check. With one tick more, the check fails as `limited_by` says, or the task outgrows its period, or a bound takes over half of the limit on effort.
 - The calculation of a check, an order or a task's room always ends.
 
 **Checked on every call:** a recommended order passes the check before it's sent.

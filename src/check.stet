@@ -3,7 +3,7 @@ part proofs/check
 
 import ./blocking { blocking_at, can_block, ticks_of, worst_blocker }
 import ./causes { Causes, earlier_jobs, explains, itemize }
-import ./effort { draining_is_in_reach, drains_soon, is_in_reach }
+import ./effort { Effort, draining_is_in_reach, drains_soon, is_in_reach, max_effort }
 import ./load { Load, as_percent, common_span, hundredths_of, overload_stays, overloads, work_due }
 import ./model { Name, Task, Ticks, max_tasks, max_ticks }
 import ./response {
@@ -27,22 +27,27 @@ pub spec fn meets_deadline(tasks: [Task], rank: Size) -> Bool {
   responds_within(tasks[rank], tasks[..rank], blocking_at(tasks, rank), tasks[rank].deadline)
 }
 
-pub spec fn is_decidable(tasks: [Task], rank: Size) -> Bool {
-  is_in_reach(tasks[rank], tasks[..rank], blocking_at(tasks, rank))
+pub spec fn is_decidable(tasks: [Task], rank: Size, effort: Effort) -> Bool {
+  is_in_reach(tasks[rank], tasks[..rank], blocking_at(tasks, rank), effort)
 }
 
 // The one test of a deadline, which the check and the searches share.
-pub fn test_deadline(tasks: [Task], rank: Size, blocking: Blocking) -> WorstCase {
+pub fn test_deadline(
+  tasks: [Task],
+  rank: Size,
+  blocking: Blocking,
+  effort: Effort = max_effort,
+) -> WorstCase {
   require rank < tasks.size <= max_tasks
 
-  worst_case(tasks[rank], tasks[..rank], blocking, tasks[rank].deadline)
+  worst_case(tasks[rank], tasks[..rank], blocking, tasks[rank].deadline, effort)
 }
 
 pub fn task_passes(tasks: [Task], rank: Size) -> Bool {
   require rank < tasks.size <= max_tasks
   claim terminates
   claim never panics
-  claim result == (meets_deadline(tasks, rank) and is_decidable(tasks, rank))
+  claim result == (meets_deadline(tasks, rank) and is_decidable(tasks, rank, max_effort))
   claim if result { catches_up(tasks[rank], tasks[..rank]) }
 
   test_deadline(tasks, rank, blocking_at(tasks, rank)) is :bounded(_)
@@ -93,7 +98,7 @@ pub fn check(tasks: [Task]) -> Report {
       overload_stays(tasks[..rank + 1], rank)
     }
 
-    prove if drains_soon(tasks) { is_decidable(tasks, rank) } by {
+    prove if drains_soon(tasks) { is_decidable(tasks, rank, max_effort) } by {
       draining_is_in_reach(tasks, rank)
     }
 
@@ -114,9 +119,7 @@ pub spec fn is_sound(tasks: [Task], rank: Int, report: TaskReport) -> Bool {
   blocking = blocking_at(tasks, rank)
   report.task == task.name
     and report.deadline == task.deadline
-    and (report.verdict is :overloaded) == overloads(tasks[..rank + 1])
-    and (report.verdict is not :misses or not meets_deadline(tasks, rank))
-    and (report.verdict is not :undecided or not is_decidable(tasks, rank))
+    and is_true_verdict(tasks, rank, report.verdict)
     and match report.bound {
       some(bound) => responds_within(task, higher, blocking, bound.ticks)
         and not responds_within(task, higher, blocking, bound.ticks - 1)
@@ -124,9 +127,18 @@ pub spec fn is_sound(tasks: [Task], rank: Int, report: TaskReport) -> Bool {
         and report.verdict == if bound.ticks <= task.deadline { :passes } else { :misses }
       none => report.verdict is not :passes
         and (report.verdict is not :misses
-          or not is_decidable(tasks, rank)
+          or not is_decidable(tasks, rank, max_effort)
           or not responds_within(task, higher, blocking, max_ticks))
     }
+}
+
+pub spec fn is_true_verdict(tasks: [Task], rank: Size, verdict: Verdict) -> Bool {
+  (verdict is :overloaded) == overloads(tasks[..rank + 1]) and match verdict {
+    :passes => meets_deadline(tasks, rank)
+    :undecided => not is_decidable(tasks, rank, max_effort)
+    :misses => not meets_deadline(tasks, rank)
+    :overloaded => true
+  }
 }
 
 // The causes are those of a job that takes the whole bound, and name a hold that can block it.

@@ -11,12 +11,14 @@ import ./response { has_room, interference, releases_in, work_in }
 // The effort that one bound may take, in tasks visited, which is a few milliseconds.
 pub const max_effort = 2_000_000
 
+pub type Effort = Int where 0 <= it <= max_effort
+
 // No job that's released after this tick is examined, so that every window fits in an Int.
 pub const horizon = 1000 * max_ticks
 
 // Whether the analysis of a task can come to its end, if no deadline cuts it short.
-pub spec fn is_in_reach(task: Task, higher: [Task], blocking: Int) -> Bool {
-  reaches_last_job(task, higher, blocking, 0, 0, max_effort / (higher.size + 1))
+pub spec fn is_in_reach(task: Task, higher: [Task], blocking: Int, effort: Effort) -> Bool {
+  reaches_last_job(task, higher, blocking, 0, 0, effort / (higher.size + 1))
 }
 
 pub spec fn reaches_last_job(
@@ -67,13 +69,29 @@ pub spec fn drains_soon(tasks: [Task]) -> Bool {
 
 pub proof fn draining_is_in_reach(tasks: [Task], rank: Size) {
   require rank < tasks.size <= max_tasks, drains_soon(tasks)
-  claim is_in_reach(tasks[rank], tasks[..rank], blocking_at(tasks, rank))
+  claim is_in_reach(tasks[rank], tasks[..rank], blocking_at(tasks, rank), max_effort)
 
   prove every window: Int {
     if drains_in(tasks, window) {
-      is_in_reach(tasks[rank], tasks[..rank], blocking_at(tasks, rank))
+      is_in_reach(tasks[rank], tasks[..rank], blocking_at(tasks, rank), max_effort)
     }
   } by {
     window_is_in_reach(tasks, rank, window)
   }
+}
+
+pub proof fn more_effort_reaches(task: Task, higher: [Task], blocking: Int, effort: Effort) {
+  require is_in_reach(task, higher, blocking, effort)
+  claim is_in_reach(task, higher, blocking, max_effort)
+
+  rounds = effort / (higher.size + 1)
+  jobs_leave_spare_rounds(
+    task,
+    higher,
+    blocking,
+    0,
+    0,
+    rounds,
+    max_effort / (higher.size + 1) - rounds,
+  )
 }

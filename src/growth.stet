@@ -2,12 +2,20 @@
 part proofs/growth
 
 import ./blocking { blocking_at }
-import ./check { Verdict, check_task, passes, task_passes, test_deadline }
+import ./check {
+  Verdict, check_task, is_decidable, is_true_verdict, meets_deadline, passes, task_passes,
+  test_deadline,
+}
+import ./effort { Effort, max_effort, more_effort_reaches }
 import ./load { Load }
 import ./model { Name, Task, Tasks, Ticks, max_tasks }
 import ./response { Blocking }
 
-// A task that wouldn't pass after one more tick of growth.
+// A shorter running time can take more effort to check: up to 1.6 times as much, in a random
+// search. So room is only offered as far as half of the check's effort is enough.
+const trial_effort = max_effort / 2
+
+// The task that stands in the way of one more tick of growth.
 pub data Limit { task: Name, verdict: Verdict }
 
 pub data Room { task: Name, spare_ticks: Size, max_running_time: Ticks, limited_by: Limit }
@@ -33,7 +41,26 @@ pub fn Baseline.of(tasks: Tasks) -> Baseline? {
   claim if result is some(baseline) { baseline.tasks == tasks }
 
   blockings = List.filled_by(tasks.size, rank => blocking_at(tasks, rank))
-  if lowest_failure(tasks, 0, blockings) is none { Baseline { tasks, blockings } } else { none }
+  if lowest_failure(tasks, 0, blockings, max_effort) is none {
+    Baseline { tasks, blockings }
+  } else {
+    none
+  }
+}
+
+// The limit is the least urgent task that fails the check, with its verdict. If none does, it's one
+// that takes over half of the check's effort.
+pub spec fn is_limit(tasks: [Task], limit: Limit) -> Bool {
+  any rank in 0..tasks.size {
+    tasks[rank].name == limit.task
+      and if passes(tasks) {
+        limit.verdict is :undecided and not is_decidable(tasks, rank, max_effort / 2)
+      } else {
+        limit.verdict is not :passes
+          and is_true_verdict(tasks, rank, limit.verdict)
+          and every lower in rank + 1..tasks.size { task_passes(tasks, lower) }
+      }
+  }
 }
 
 pub fn Baseline.find_room(self, rank: Size) -> Room {
@@ -42,8 +69,11 @@ pub fn Baseline.find_room(self, rank: Size) -> Room {
   claim result.task == @tasks[rank].name
   claim result.max_running_time == @tasks[rank].running_time + result.spare_ticks
   claim passes(grown(@tasks, rank, result.max_running_time))
-  claim result.max_running_time >= @tasks[rank].period
-    or not passes(grown(@tasks, rank, result.max_running_time + 1))
+  claim if result.max_running_time < @tasks[rank].period {
+    is_limit(grown(@tasks, rank, result.max_running_time + 1), result.limited_by)
+  } else {
+    result.limited_by == Limit { task: result.task, verdict: :overloaded }
+  }
 
   tasks = @tasks
   task = tasks[rank]
@@ -56,13 +86,17 @@ pub fn Baseline.find_room(self, rank: Size) -> Room {
     decreases too_much - enough
     invariant trial.size == tasks.size and trial.with_item_at(rank, task) == tasks
     invariant passes(grown(tasks, rank, enough))
-    invariant too_much > task.period
-      or enough < too_much and not passes(grown(tasks, rank, too_much))
+    invariant match failing {
+      some(at) => enough < too_much <= task.period
+        and at < tasks.size
+        and not passes_with(grown(tasks, rank, too_much), at, trial_effort)
+      none => too_much > task.period
+    }
 
     middle = (enough + too_much) / 2
     trial[rank] = Task { ..task, running_time: middle }
     proof growth_changes_little(tasks, trial, rank)
-    if lowest_failure(trial, rank, @blockings) is some(at) {
+    if lowest_failure(trial, rank, @blockings, trial_effort) is some(at) {
       too_much = middle
       failing = at
     } else {
@@ -71,7 +105,12 @@ pub fn Baseline.find_room(self, rank: Size) -> Room {
   }
 
   limited_by = match failing {
-    some(at) => limit_at(grown(tasks, rank, too_much), at)
+    some(at) => {
+      trial[rank] = Task { ..task, running_time: too_much }
+      proof growth_changes_little(tasks, trial, rank)
+      prove trial == grown(tasks, rank, too_much)
+      find_limit(trial, rank, @blockings, at)
+    }
     none => Limit { task: task.name, verdict: :overloaded }  // It already fills its period.
   }
 
@@ -83,24 +122,46 @@ pub fn Baseline.find_room(self, rank: Size) -> Room {
   }
 }
 
+spec fn passes_with(tasks: [Task], rank: Size, effort: Effort) -> Bool {
+  meets_deadline(tasks, rank) and is_decidable(tasks, rank, effort)
+}
+
 // Returns the least urgent task, from `first` down, that doesn't pass. Low tasks fail most often.
-fn lowest_failure(tasks: [Task], first: Size, blockings: [Blocking]) -> Size? {
+fn lowest_failure(tasks: [Task], first: Size, blockings: [Blocking], effort: Effort) -> Size? {
   require blockings.size == tasks.size <= max_tasks, first <= tasks.size
   proved require every rank in 0..tasks.size { blockings[rank] == blocking_at(tasks, rank) }
   claim terminates
   claim match result {
-    some(rank) => rank < tasks.size and not task_passes(tasks, rank)
+    some(rank) => rank < tasks.size
+      and not passes_with(tasks, rank, effort)
+      and (effort < max_effort or not task_passes(tasks, rank))
+      and every lower in rank + 1..tasks.size { task_passes(tasks, lower) }
     none => every rank in first..tasks.size { task_passes(tasks, rank) }
   }
 
   for rank in reverse first..tasks.size {
-    if test_deadline(tasks, rank, blockings[rank]) is not :bounded(_) { return rank }
+    if test_deadline(tasks, rank, blockings[rank], effort) is not :bounded(_) { return rank }
+    proof more_effort_reaches(tasks[rank], tasks[..rank], blockings[rank], effort)
   }
 
   none
 }
 
-fn limit_at(tasks: [Task], rank: Size) -> Limit {
+// Given a task that failed a trial, asks what the check itself would say.
+fn find_limit(tasks: [Task], first: Size, blockings: [Blocking], failing: Size) -> Limit {
+  require blockings.size == tasks.size <= max_tasks, first <= tasks.size, failing < tasks.size
+  proved require every rank in 0..tasks.size { blockings[rank] == blocking_at(tasks, rank) }
+  proved require every rank in 0..first { task_passes(tasks, rank) }
+  proved require not passes_with(tasks, failing, trial_effort)
+  claim terminates
+  claim is_limit(tasks, result)
+
+  rank = lowest_failure(tasks, first, blockings, max_effort) else {
+    prove passes(tasks) and task_passes(tasks, failing)
+    return Limit { task: tasks[failing].name, verdict: :undecided }
+  }
+
+  prove not task_passes(tasks, rank)
   report = check_task(tasks, rank, Load.of(tasks[..=rank]).is_overloaded())
   Limit { task: report.task, verdict: report.verdict }
 }

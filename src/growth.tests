@@ -61,3 +61,45 @@ test "all growth up to the room passes, and one more tick fails for the reason g
 
   expect tried >= 200
 }
+
+// A shorter running time can take more effort to check. These were once given room up to 882,908
+// and 92,393 ticks, though the check was undecided at 671,081 and 84,085, and at many others.
+test "growth by less than the room passes, even where effort is what limits it" {
+  hog = task("hog", 1_000_000_000, 1)
+  rank = each(0, 1)
+  tasks: List<Task> = if rank == 0 {
+    [hog, task("a", 5, 1, max_ticks), task("b", 15, 8, max_ticks)]
+  } else {
+    [task("a", 14, 7), hog, task("b", 4, 1, max_ticks), task("c", 32, 7, max_ticks)]
+  }
+
+  room = find_room(tasks, rank)
+  expect room.limited_by == Limit { task: tasks[tasks.size - 1].name, verdict: :undecided }
+  expect room.spare_ticks > 35_000
+  for less in 0..8 {
+    expect check(grown(tasks, rank, room.max_running_time - less)).verdict is :passes
+  }
+}
+
+// This is the same question on many more sets, with a thousandth of the effort.
+test "whatever passes a trial still passes the check when its first task shrinks" {
+  var uneven = 0
+  for seed in 0..300 {
+    rest = random_tasks(seed).map(each => Task { ..each, deadline: max_ticks })
+    var has_failed = false, is_uneven = false
+    for running_time in 1..400 {
+      tasks = [task("hog", 1_000_000, running_time)] + rest
+      last = rest.size
+      if test_deadline(tasks, last, 0, max_effort / 1000) is not :bounded(_) {
+        has_failed = true
+      } else if has_failed {
+        is_uneven = true
+        expect test_deadline(tasks, last, 0, trial_effort / 1000) is :gave_up
+      }
+    }
+
+    if is_uneven { uneven += 1 }
+  }
+
+  expect uneven >= 10
+}

@@ -121,7 +121,7 @@ fn fill_rank(edit order: List<Task>, rank: Size) -> Filling {
       }
       :gave_up => {
         proof draining_ignores_order(old order, order)
-        prove if drains_soon(order) { is_decidable(order, rank) } by {
+        prove if drains_soon(order) { is_decidable(order, rank, max_effort) } by {
           draining_is_in_reach(order, rank)
         }
 

@@ -6,7 +6,7 @@
 // the task's jobs so far, and for all that the higher tasks release in that window.
 part proofs/response
 
-import ./effort { horizon, is_in_reach, job_end, max_effort, reaches_last_job }
+import ./effort { Effort, horizon, is_in_reach, job_end, max_effort, reaches_last_job }
 import ./model { Task, Ticks, max_tasks, max_ticks }
 
 pub type Blocking = Int where 0 <= it <= max_ticks
@@ -55,7 +55,13 @@ pub spec fn catches_up(task: Task, higher: [Task]) -> Bool {
 }
 
 // Returns the job with the longest response, unless some response is longer than `limit`.
-pub fn worst_case(task: Task, higher: [Task], blocking: Blocking, limit: Ticks) -> WorstCase {
+pub fn worst_case(
+  task: Task,
+  higher: [Task],
+  blocking: Blocking,
+  limit: Ticks,
+  effort: Effort = max_effort,
+) -> WorstCase {
   require higher.size < max_tasks
   claim terminates
   claim never panics
@@ -70,21 +76,21 @@ pub fn worst_case(task: Task, higher: [Task], blocking: Blocking, limit: Ticks) 
   }
 
   claim if result is :over_limit { not responds_within(task, higher, blocking, limit) }
-  claim if result is :bounded(_) { is_in_reach(task, higher, blocking) }
-  claim if result is :gave_up { not is_in_reach(task, higher, blocking) }
+  claim if result is :bounded(_) { is_in_reach(task, higher, blocking, effort) }
+  claim if result is :gave_up { not is_in_reach(task, higher, blocking, effort) }
 
-  var rounds_left = max_effort / (higher.size + 1)
+  var rounds_left = effort / (higher.size + 1)
   var worst: Job? = none, earlier_jobs = 0, finish: Window = 0
   loop {
     decreases rounds_left
     invariant 0 <= rounds_left and 0 <= earlier_jobs <= max_effort - rounds_left
-    invariant earlier_jobs * task.period <= finish
+    invariant earlier_jobs == 0 or earlier_jobs * task.period < finish
     invariant earlier_jobs * task.running_time <= finish
     invariant every window in 0..finish {
       not has_room(higher, blocking + (earlier_jobs + 1) * task.running_time, window)
     }
 
-    invariant is_in_reach(task, higher, blocking)
+    invariant is_in_reach(task, higher, blocking, effort)
       == reaches_last_job(task, higher, blocking, earlier_jobs, finish, rounds_left)
     invariant (worst is none) == (earlier_jobs == 0)
     invariant if worst is some(job) {
@@ -108,6 +114,7 @@ pub fn worst_case(task: Task, higher: [Task], blocking: Blocking, limit: Ticks) 
       :gave_up => return :gave_up
     }
 
+    prove finish > release
     job = Job { earlier_jobs, finish, response: finish - release }
     prove job_ends_within(task, higher, blocking, earlier_jobs, job.response)
     longest = if worst is some(other) and other.response >= job.response { other } else { job }

@@ -2,7 +2,7 @@ part of effort
 
 proof fn window_is_in_reach(tasks: [Task], rank: Size, last: Int) {
   require rank < tasks.size <= max_tasks, drains_in(tasks, last)
-  claim is_in_reach(tasks[rank], tasks[..rank], blocking_at(tasks, rank))
+  claim is_in_reach(tasks[rank], tasks[..rank], blocking_at(tasks, rank), max_effort)
 
   task = tasks[rank]
   higher = tasks[..rank]
@@ -100,5 +100,60 @@ proof fn releases_grow(tasks: [Task], shorter: Int, longer: Int) {
   if tasks.last() is some(task) {
     releases_grow(tasks[..tasks.size - 1], shorter, longer)
     prove releases_in(task, shorter) <= releases_in(task, longer)
+  }
+}
+
+proof fn jobs_leave_spare_rounds(
+  task: Task,
+  higher: [Task],
+  blocking: Int,
+  earlier_jobs: Int,
+  window: Int,
+  rounds: Int,
+  spare: Int,
+) {
+  require spare >= 0, reaches_last_job(task, higher, blocking, earlier_jobs, window, rounds)
+  claim reaches_last_job(task, higher, blocking, earlier_jobs, window, rounds + spare)
+  decreases max(rounds, 0)
+
+  own_work = (earlier_jobs + 1) * task.running_time
+  job_leaves_spare_rounds(higher, blocking + own_work, window, rounds, spare)
+  if job_end(higher, blocking + own_work, window, rounds) is some(end)
+      and not has_room(higher, own_work, min(end.window, (earlier_jobs + 1) * task.period)) {
+    jobs_leave_spare_rounds(
+      task,
+      higher,
+      blocking,
+      earlier_jobs + 1,
+      end.window,
+      end.rounds_left,
+      spare,
+    )
+  }
+}
+
+proof fn job_leaves_spare_rounds(
+  higher: [Task],
+  own_work: Int,
+  window: Int,
+  rounds: Int,
+  spare: Int,
+) {
+  require spare >= 0
+  claim if job_end(higher, own_work, window, rounds) is some(end) {
+    job_end(higher, own_work, window, rounds + spare)
+      == JobEnd { window: end.window, rounds_left: end.rounds_left + spare }
+  }
+
+  decreases max(rounds, 0)
+
+  if rounds > 0 {
+    job_leaves_spare_rounds(
+      higher,
+      own_work,
+      own_work + interference(higher, window),
+      rounds - 1,
+      spare,
+    )
   }
 }
