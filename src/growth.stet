@@ -3,13 +3,16 @@ part proofs/growth
 
 import ./blocking { blocking_at }
 import ./check {
-  Verdict, check_task, is_decidable, is_true_verdict, meets_deadline, passes, task_passes,
-  test_deadline,
+  Verdict, check, check_task, is_decidable, is_true_verdict, meets_deadline, no_overload_passes,
+  passes, task_passes, test_deadline,
 }
-import ./effort { Effort, max_effort, more_effort_reaches }
-import ./load { Load }
+import ./effort {
+  Effort, all_releases, draining_is_in_reach, drains_in, drains_soon, max_effort,
+  more_effort_reaches,
+}
+import ./load { Load, common_span, overloads, work_due }
 import ./model { Name, Task, Tasks, Ticks, max_tasks }
-import ./response { Blocking }
+import ./response { Blocking, Span, interference, less_delay_responds, releases_in, work_in }
 
 // A shorter running time can take more effort to check: up to 1.6 times as much, in a random
 // search. So room is only offered as far as half of the check's effort is enough.
@@ -27,6 +30,18 @@ pub fn grown(tasks: [Task], rank: Size, running_time: Ticks) -> List<Task> {
   var changed = copy tasks
   changed[rank] = Task { ..tasks[rank], running_time }
   changed
+}
+
+// Growth by less than an amount that passes still meets every deadline. The check can then only
+// pass or run out of effort, and it passes if the tasks drain soon after the larger growth.
+pub proof fn less_growth_is_safe(tasks: [Task], rank: Size, less: Ticks, more: Ticks) {
+  require rank < tasks.size <= max_tasks, tasks[rank].running_time <= less <= more
+  require passes(grown(tasks, rank, more))
+  claim every at in 0..tasks.size { meets_deadline(grown(tasks, rank, less), at) }
+  claim check(grown(tasks, rank, less)).verdict is :passes | :undecided
+  claim if drains_soon(grown(tasks, rank, more)) { passes(grown(tasks, rank, less)) }
+
+  lighter_is_safe(grown(tasks, rank, less), grown(tasks, rank, more))
 }
 
 // Tasks that pass the check, and how long each can be blocked, which growth doesn't change.
