@@ -53,6 +53,7 @@ pub spec fn earlier_jobs(causes: Causes) -> Int { causes.backlog?.jobs else 0 }
 pub fn itemize(task: Task, higher: [Task], blocker: Blocker?, job: Job) -> Causes {
   proved require adds_up(task, higher, ticks_of(blocker), job)
   claim terminates
+  claim never panics
   claim explains(result, task, higher, job.response)
   claim result.blocking == blocker and earlier_jobs(result) == job.earlier_jobs
 

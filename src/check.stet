@@ -71,6 +71,7 @@ pub proof fn no_overload_passes(tasks: [Task], span: Int) {
 pub fn check(tasks: [Task]) -> Report {
   require tasks.size <= max_tasks
   claim terminates
+  claim never panics except ["deep recursion"]  // The library of big numbers recurses.
   claim (result.verdict is :passes) == passes(tasks)
   claim result.tasks.size == tasks.size
   claim every rank, report in result.tasks { is_sound(tasks, rank, report) }
@@ -162,6 +163,7 @@ pub fn check_task(tasks: [Task], rank: Size, is_overloaded: Bool) -> TaskReport 
   require rank < tasks.size <= max_tasks
   proved require is_overloaded == overloads(tasks[..rank + 1])
   claim terminates
+  claim never panics
   claim (result.verdict is :passes) == task_passes(tasks, rank)
   claim is_sound(tasks, rank, result)
 

@@ -52,6 +52,7 @@ pub type Baseline { pub readonly tasks: Tasks, blockings: List<Blocking> }
 
 pub fn Baseline.of(tasks: Tasks) -> Baseline? {
   claim terminates
+  claim never panics
   claim (result is not none) == passes(tasks)
   claim if result is some(baseline) { baseline.tasks == tasks }
 
@@ -81,6 +82,7 @@ pub spec fn is_limit(tasks: [Task], limit: Limit) -> Bool {
 pub fn Baseline.find_room(self, rank: Size) -> Room {
   require rank < @tasks.size
   claim terminates
+  claim never panics except ["deep recursion"]  // The library of big numbers recurses.
   claim result.task == @tasks[rank].name
   claim result.max_running_time == @tasks[rank].running_time + result.spare_ticks
   claim passes(grown(@tasks, rank, result.max_running_time))

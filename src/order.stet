@@ -32,6 +32,7 @@ pub spec fn last_of_them_misses(order: [Task], conflict: [Task]) -> Bool {
 pub fn find_order(tasks: [Task]) -> Outcome {
   require tasks.size <= max_tasks
   claim terminates
+  claim never panics except ["deep recursion"]  // The library of big numbers recurses.
   claim if result is :found(order) { is_permutation(order, tasks) and passes(order) }
   claim if passes(tasks) { result is :found(order) and order == tasks }
   claim (result is :overloaded) == overloads(tasks)
