@@ -39,6 +39,16 @@ test "a set that's too close to call is undecided" {
   expect outline(tasks) == [(:passes, 1_000_000_007), (:undecided, none)]
 }
 
+test "a miss outweighs an undecided task, and an overload outweighs both" {
+  tasks = [
+    task("a", 2_000_000_014, 1_000_000_007, 1),
+    task("b", 2_000_000_018, 1_000_000_009, max_ticks),
+  ]
+  expect outline(tasks) == [(:misses, 1_000_000_007), (:undecided, none)]
+  expect check(tasks).verdict is :misses
+  expect check(tasks + [task("c", max_ticks, 1)]).verdict is :overloaded
+}
+
 test "a bound that's over the largest number of ticks is left out" {
   half = max_ticks / 2
   tasks = [

@@ -5,7 +5,7 @@ import tasks
 import server/listener
 import server/scenarios { checkpoint, send_sigterm, write_bytes }
 import ./helpers { holding, task }
-import ./model { Task }
+import ./model { Task, max_ticks }
 
 const done = `{"event":"done"}`
 
@@ -92,6 +92,14 @@ test "a client that sends nothing, or a browser's request, gets nothing" with sc
   })
 }
 
+test "a connection is closed after 60 idle seconds" with scenarios {
+  with_server(() => {
+    expect call("a", `{"call":"model"}`).last() == done
+    expect not write_bytes("a", "", 59s).is_closed()
+    expect write_bytes("a", "", 2s).is_closed()
+  })
+}
+
 test "a shutdown doesn't wait for an idle client" with scenarios {
   with_server(() => {
     expect call("a", `{"call":"model"}`).last() == done
@@ -115,6 +123,35 @@ test "a check itemizes each task's wait, and then gives the mode's verdict" with
       `{"event":"checked","mode":"cruise","verdict":"misses","load":"48.00%"}`,
       done,
     ]
+  })
+}
+
+test "a backlog is sent with its three numbers" with scenarios {
+  with_server(() => {
+    reply = call("a", request("check", [("m", [task("a", 70, 26), task("b", 100, 62, 200)])]))
+    expect reply[1]
+      == `{"event":"task","mode":"m","task":"b","verdict":"passes","deadline":200,`
+        + `"bound":{"ticks":118,"causes":{"running_time":62,`
+        + `"preemptions":[{"task":"a","releases":8,"ticks":208}],`
+        + `"backlog":{"jobs":4,"ticks":248,"elapsed":400}}}}`
+  })
+}
+
+test "no call takes an undecided mode for a pass or for a miss" with scenarios {
+  with_server(() => {
+    close_call = [
+      task("b", 2_000_000_014, 1_000_000_007),
+      task("a", 2_000_000_018, 1_000_000_009, max_ticks),
+    ]
+    expect call("a", request("check", [("m", close_call)]))[1..] == [
+      `{"event":"task","mode":"m","task":"a","verdict":"undecided","deadline":1000000000000000}`,
+      `{"event":"checked","mode":"m","verdict":"undecided","load":"100.00%"}`,
+      done,
+    ]
+    expect call("a", request("order", [("m", close_call)]))
+      == [`{"event":"order","mode":"m","result":"undecided","conflict":["a","b"]}`, done]
+    expect call("a", request("growth", [("m", close_call)]))
+      == [`{"event":"growth","mode":"m","verdict":"undecided","load":"100.00%"}`, done]
   })
 }
 
