@@ -4,7 +4,7 @@
 // delays every task up to that user, even one that uses no resources. But only one such hold can
 // be in the way when a task is released, and no other can begin until that task has caught up.
 import ./model { Name, Task, Ticks, max_holds, max_tasks }
-import ./response { Blocking, interference, work_in }
+import ./response { Blocking, interference }
 
 pub data Blocker { task: Name, resource: Name, ticks: Ticks }
 
@@ -61,11 +61,6 @@ pub fn blocking_at(tasks: [Task], rank: Size) -> Blocking {
 pub proof fn blocking_is_lower_work(tasks: [Task], rank: Size, window: Int) {
   require rank < tasks.size <= max_tasks, window > 0
   claim blocking_at(tasks, rank) <= interference(tasks[rank + 1..], window)
-
-  prove every task in tasks { work_in(task, window) >= task.running_time }
-  prove every lower in rank + 1..tasks.size {
-    work_in(tasks[lower], window) <= interference(tasks[rank + 1..], window)
-  }
 }
 
 pub fn ticks_of(blocker: Blocker?) -> Blocking {

@@ -1,7 +1,7 @@
 // Itemizes what the slowest job of a task waits for.
 import ./blocking { Blocker, ticks_of }
 import ./model { Name, Task, Ticks }
-import ./response { Job, adds_up, interference, releases, work_in }
+import ./response { Job, adds_up, releases }
 
 // The time that goes to one more urgent task.
 pub data Preemption { task: Name, releases: Int, ticks: Int }

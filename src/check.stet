@@ -7,8 +7,7 @@ import ./effort { Effort, draining_is_in_reach, drains_soon, is_in_reach, max_ef
 import ./load { Load, as_percent, common_span, hundredths_of, overload_stays, overloads, work_due }
 import ./model { Name, Task, Ticks, max_tasks, max_ticks }
 import ./response {
-  Blocking, Job, WorstCase, catches_up, has_room, job_ends_within, responds_within, work_in,
-  worst_case,
+  Blocking, WorstCase, catches_up, has_room, job_ends_within, responds_within, work_in, worst_case,
 }
 
 // Each of these is worse than the one before it.

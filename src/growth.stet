@@ -12,7 +12,7 @@ import ./effort {
 }
 import ./load { Load, common_span, overloads, work_due }
 import ./model { Name, Task, Tasks, Ticks, max_tasks }
-import ./response { Blocking, Span, interference, less_delay_responds, releases_in, work_in }
+import ./response { Blocking, interference, less_delay_responds, work_in }
 
 // A shorter running time can take more effort to check: up to 1.6 times as much, in a random
 // search. So room is only offered as far as half of the check's effort is enough.
@@ -102,7 +102,7 @@ pub fn Baseline.find_room(self, rank: Size) -> Room {
   while enough + 1 < too_much {
     decreases too_much - enough
     invariant trial.size == tasks.size and trial.with_item_at(rank, task) == tasks
-    invariant passes(grown(tasks, rank, enough))
+    invariant passes(grown(tasks, rank, enough))  // So the room that's reported passes.
     invariant match failing {
       some(at) => enough < too_much <= task.period
         and at < tasks.size
@@ -124,8 +124,6 @@ pub fn Baseline.find_room(self, rank: Size) -> Room {
   limited_by = match failing {
     some(at) => {
       trial[rank] = Task { ..task, running_time: too_much }
-      proof growth_changes_little(tasks, trial, rank)
-      prove trial == grown(tasks, rank, too_much)
       find_limit(trial, rank, @blockings, at)
     }
     none => Limit { task: task.name, verdict: :overloaded }  // It already fills its period.
@@ -178,7 +176,6 @@ fn find_limit(tasks: [Task], first: Size, blockings: [Blocking], failing: Size) 
     return Limit { task: tasks[failing].name, verdict: :undecided }
   }
 
-  prove not task_passes(tasks, rank)
   report = check_task(tasks, rank, Load.of(tasks[..=rank]).is_overloaded())
   Limit { task: report.task, verdict: report.verdict }
 }

@@ -49,12 +49,7 @@ pub fn Load.of(tasks: [Task]) -> Load {
   claim result.tasks == tasks
 
   var load = Load { work: Nat.zero(), span: natural(1), tasks: proof_only([]) }
-  for at, task in tasks {
-    invariant load.tasks == tasks[..at]
-
-    load.add(task)
-  }
-
+  for task in tasks { load.add(task) }
   load
 }
 

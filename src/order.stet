@@ -9,12 +9,10 @@ import ./blocking { blocking_at, is_used, worst_blocker }
 import ./check {
   is_decidable, meets_deadline, no_overload_passes, passes, task_passes, test_deadline,
 }
-import ./effort {
-  draining_is_in_reach, drains_in, drains_soon, all_releases, job_end, max_effort, reaches_last_job,
-}
+import ./effort { draining_is_in_reach, drains_soon, job_end, max_effort, reaches_last_job }
 import ./load { Load, common_span, overloads }
-import ./response { Span, has_room, interference, less_delay_responds, responds_within, work_in }
 import ./model { Name, Task, max_tasks }
+import ./response { Span, has_room, interference, less_delay_responds, responds_within, work_in }
 
 pub type Outcome =
   | found(List<Task>)
@@ -55,8 +53,9 @@ pub fn find_order(tasks: [Task]) -> Outcome {
   var order = copy tasks
   for rank in reverse 0..tasks.size {
     invariant is_permutation(order, tasks)
+
+    // The tasks that have been placed pass, however those above them are shuffled later.
     invariant every placed in rank..tasks.size { task_passes(order, placed) }
-    invariant if passes(tasks) { order == tasks }
 
     spec before = order
     proof draining_ignores_order(tasks, order)
@@ -113,7 +112,6 @@ fn fill_rank(edit order: List<Task>, rank: Size) -> Filling {
 
     order.swap(candidate, rank)
     prove order[rank] == (old order)[candidate]
-    prove reorders_top(old order, order, rank + 1)
     proof blocking_ignores_order(old order, order, rank + 1, rank)
     match test_deadline(order, rank, blocking) {
       :bounded(_) => return :filled

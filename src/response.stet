@@ -86,6 +86,8 @@ pub fn worst_case(
     invariant 0 <= rounds_left and 0 <= earlier_jobs <= max_effort - rounds_left
     invariant earlier_jobs == 0 or earlier_jobs * task.period < finish
     invariant earlier_jobs * task.running_time <= finish
+
+    // No window that has been passed over has room for this job, so its bound is the least.
     invariant every window in 0..finish {
       not has_room(higher, blocking + (earlier_jobs + 1) * task.running_time, window)
     }
@@ -107,28 +109,18 @@ pub fn worst_case(
     own_work = (earlier_jobs + 1) * task.running_time
     match first_room(higher, blocking + own_work, finish, release + limit, edit rounds_left) {
       :found(window) => finish = window
-      :too_late => {
-        prove not job_ends_within(task, higher, blocking, earlier_jobs, limit)
-        return :over_limit
-      }
+      :too_late => return :over_limit
       :gave_up => return :gave_up
     }
 
-    prove finish > release
     job = Job { earlier_jobs, finish, response: finish - release }
-    prove job_ends_within(task, higher, blocking, earlier_jobs, job.response)
     longest = if worst is some(other) and other.response >= job.response { other } else { job }
-    prove every before in 0..earlier_jobs + 1 {
-      job_ends_within(task, higher, blocking, before, longest.response)
-    }
 
     // Once all the work so far fits in the periods so far, later jobs fare no worse than these did.
     // Blocking is left out of that test, or it would never pass at a load of exactly 100%.
     span = min(finish, release + task.period)
     if demand(higher, own_work, span) <= span {
       proof later_jobs_repeat(task, higher, blocking, longest.response, earlier_jobs + 1, span)
-      proof work_fits_periods(task, earlier_jobs + 1, span)
-      prove has_room(higher, work_in(task, span), span)
       return :bounded(longest)
     }
 
@@ -180,7 +172,6 @@ fn first_room(
   while rounds_left > 0 {
     // Work only grows with the window, so a jump to `needed` passes no window that has room.
     invariant every shorter in 0..window { not has_room(higher, own_work, shorter) }
-    invariant job_end(higher, own_work, window, rounds_left) == counted
 
     rounds_left -= 1
     needed = demand(higher, own_work, window)

@@ -11,7 +11,6 @@ proof fn catching_up_bounds_work(tasks: [Task], span: Int) {
       work_due(tasks, span) <= span
     }
   } by {
-    prove tasks.sum(task => work_in(task, window)) <= window
     rates_compare(tasks, span, window)
     prove work_due(tasks, span) * window <= span * window
   }

@@ -42,8 +42,6 @@ proof fn jobs_take_few_rounds(
   decreases releases_in(task, last) - earlier_jobs
 
   own_work = (earlier_jobs + 1) * task.running_time
-  prove earlier_jobs * task.period < last
-  prove own_work <= work_in(task, last)
   job_takes_few_rounds(higher, blocking + own_work, window, rounds, last)
   if job_end(higher, blocking + own_work, window, rounds) is some(end) {
     if earlier_jobs + 1 < releases_in(task, last) {
@@ -56,8 +54,6 @@ proof fn jobs_take_few_rounds(
         end.rounds_left,
         last,
       )
-    } else {
-      prove last <= (earlier_jobs + 1) * task.period
     }
   }
 }
@@ -76,11 +72,7 @@ proof fn job_takes_few_rounds(higher: [Task], own_work: Int, window: Int, rounds
   if not has_room(higher, own_work, window) {
     next = own_work + interference(higher, window)
     releases_grow(higher, window, next)
-    if has_room(higher, own_work, next) {
-      prove job_end(higher, own_work, next, rounds - 1) is some(end)
-        and end.window == next
-        and end.rounds_left == rounds - 2
-    } else {
+    if not has_room(higher, own_work, next) {
       job_takes_few_rounds(higher, own_work, next, rounds - 1, last)
     }
   }
@@ -97,10 +89,7 @@ proof fn releases_grow(tasks: [Task], shorter: Int, longer: Int) {
 
   decreases tasks.size
 
-  if tasks.last() is some(task) {
-    releases_grow(tasks[..tasks.size - 1], shorter, longer)
-    prove releases_in(task, shorter) <= releases_in(task, longer)
-  }
+  if tasks.last() is not none { releases_grow(tasks[..tasks.size - 1], shorter, longer) }
 }
 
 proof fn jobs_leave_spare_rounds(

@@ -46,7 +46,6 @@ proof fn lighter_is_safe(light: [Task], heavy: [Task]) {
       if drains_in(heavy, window) { drains_soon(light) }
     } by {
       lighter_has_less_work(light, heavy, window)
-      prove drains_in(light, window)
     }
 
     prove every at in 0..light.size { task_passes(light, at) } by {
@@ -60,13 +59,6 @@ proof fn lighter_meets_deadline(light: [Task], heavy: [Task], rank: Size) {
   claim meets_deadline(light, rank)
 
   blocking_follows_holds(light, heavy, rank)
-  prove every window: Span {
-    if window.ticks > 0 {
-      interference(light[..rank], window.ticks) <= interference(heavy[..rank], window.ticks)
-    }
-  } by {
-    lighter_has_less_work(light[..rank], heavy[..rank], window.ticks)
-  }
 
   less_delay_responds(
     heavy[rank],
@@ -89,7 +81,6 @@ proof fn lighter_has_less_work(light: [Task], heavy: [Task], window: Int) {
   if not light.is_empty() {
     last = light.size - 1
     lighter_has_less_work(light[..last], heavy[..last], window)
-    prove releases_in(light[last], window) == releases_in(heavy[last], window)
     prove work_in(light[last], window) <= work_in(heavy[last], window)
     prove window / light[last].period * light[last].running_time
       <= window / heavy[last].period * heavy[last].running_time

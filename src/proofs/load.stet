@@ -6,10 +6,7 @@ proof fn adding_a_task(tasks: [Task], task: Task) {
   claim work_due(tasks + [task], common_span(tasks) * task.period)
     == work_due(tasks, common_span(tasks)) * task.period + common_span(tasks) * task.running_time
 
-  prove (tasks + [task])[..tasks.size] == tasks
-
   work_scales(tasks, task.period)
-  prove common_span(tasks) * task.period / task.period == common_span(tasks)
 }
 
 proof fn work_scales(tasks: [Task], times: Int) {
@@ -22,13 +19,8 @@ proof fn work_scales(tasks: [Task], times: Int) {
     span = common_span(rest)
     work_scales(rest, last.period)
     work_scales(rest, last.period * times)
-    prove common_span(tasks) * times == span * (last.period * times)
     prove common_span(tasks) / last.period == span
     prove common_span(tasks) * times / last.period == span * times
-    prove work_due(tasks, common_span(tasks))
-      == work_due(rest, span) * last.period + span * last.running_time
-    prove work_due(tasks, common_span(tasks) * times)
-      == work_due(rest, span) * (last.period * times) + span * times * last.running_time
   }
 }
 
@@ -40,7 +32,6 @@ pub proof fn overload_stays(tasks: [Task], count: Int) {
 
   if count < tasks.size {
     adding_a_task(tasks[..count], tasks[count])
-    prove tasks[..count + 1] == tasks[..count] + [tasks[count]]
     overload_stays(tasks, count + 1)
   }
 }

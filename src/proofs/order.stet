@@ -18,7 +18,6 @@ proof fn order_above_is_ignored(before: [Task], after: [Task], count: Int, rank:
   blocking = blocking_at(before, rank)
   blocking_ignores_order(before, after, count, rank)
   reorders_more(before, after, count, rank)
-  prove after[rank] == task
   responses_ignore_order(task, before[..rank], after[..rank], blocking, task.deadline)
   jobs_ignore_order(task, before[..rank], after[..rank], blocking, 0, 0, max_effort / (rank + 1))
 }
@@ -26,31 +25,11 @@ proof fn order_above_is_ignored(before: [Task], after: [Task], count: Int, rank:
 proof fn reorders_more(before: [Task], after: [Task], count: Int, more: Int) {
   require reorders_top(before, after, count), count <= more <= before.size
   claim reorders_top(before, after, more)
-
-  prove after[count..more] == before[count..more]
-  prove after[..more] == after[..count] + before[count..more]
-  prove before[..more] == before[..count] + before[count..more]
 }
 
 proof fn blocking_ignores_order(before: [Task], after: [Task], count: Int, rank: Size) {
   require reorders_top(before, after, count), count - 1 <= rank < before.size <= max_tasks
   claim blocking_at(after, rank) == blocking_at(before, rank)
-
-  reorders_more(before, after, count, rank + 1)
-  blocking_follows_users(before, after, rank)
-  blocking_follows_users(after, before, rank)
-}
-
-proof fn blocking_follows_users(before: [Task], after: [Task], rank: Size) {
-  require reorders_top(before, after, rank + 1), before.size <= max_tasks
-  claim blocking_at(before, rank) <= blocking_at(after, rank)
-
-  prove every lower in rank + 1..before.size { after[lower] == before[lower] }
-  prove every task in before[..rank + 1] { after[..rank + 1].has(task) }
-
-  if worst_blocker(before, rank) is some(blocker) {
-    prove is_used(blocker.resource, after[..rank + 1])
-  }
 }
 
 proof fn responses_ignore_order(
@@ -62,12 +41,6 @@ proof fn responses_ignore_order(
 ) {
   require is_permutation(after, before), responds_within(task, before, blocking, bound)
   claim responds_within(task, after, blocking, bound)
-
-  prove every window: Span {
-    interference(after, window.ticks) == interference(before, window.ticks)
-  }
-
-  less_delay_responds(task, before, blocking, task, after, blocking, bound)
 }
 
 proof fn jobs_ignore_order(
@@ -88,7 +61,6 @@ proof fn jobs_ignore_order(
   rounds_ignore_order(before, after, blocking + own_work, window, rounds)
   if job_end(before, blocking + own_work, window, rounds) is some(end) {
     span = min(end.window, (earlier_jobs + 1) * task.period)
-    prove interference(after, span) == interference(before, span)
     if not has_room(before, own_work, span) {
       jobs_ignore_order(
         task,
@@ -114,8 +86,6 @@ proof fn rounds_ignore_order(
   claim job_end(after, own_work, window, rounds) == job_end(before, own_work, window, rounds)
   decreases max(rounds, 0)
 
-  prove interference(after, window) == interference(before, window)
-
   if rounds > 0 {
     rounds_ignore_order(
       before,
@@ -130,14 +100,6 @@ proof fn rounds_ignore_order(
 proof fn draining_ignores_order(before: [Task], after: [Task]) {
   require is_permutation(after, before)
   claim if drains_soon(before) { drains_soon(after) }
-
-  prove every window: Int {
-    if drains_in(before, window) { drains_soon(after) }
-  } by {
-    prove interference(after, window) == interference(before, window)
-    prove all_releases(after, window) == all_releases(before, window)
-    prove drains_in(after, window)
-  }
 }
 
 // Whether the task at `candidate` would miss its deadline if it were moved down to `rank`.
@@ -159,8 +121,6 @@ proof fn trial_misses(tasks: [Task], trial: [Task], candidate: Size, rank: Size)
   task = tasks[candidate]
   others = tasks[..rank + 1].without(candidate)
   blocking_ignores_order(tasks, trial, rank + 1, rank)
-  prove trial[..rank + 1] == trial[..rank] + [task]
-  prove is_permutation(trial[..rank], others)
   if responds_within(task, others, blocking_at(tasks, rank), task.deadline) {
     responses_ignore_order(task, others, trial[..rank], blocking_at(tasks, rank), task.deadline)
   }
@@ -178,11 +138,7 @@ proof fn no_order_helps(tasks: [Task], rank: Size, conflict: [Task], other: [Tas
   prove conflict.has(top[0]) and other.has(top[0])
   if other.find_last_where(task => conflict.has(task)) is some(last) {
     task = other[last]
-    prove every lower in last + 1..other.size { not top.has(other[lower]) }
-    prove top.has(task)
     if top.find(task) is some(candidate) {
-      prove misses_at(tasks, candidate, rank)
-      prove identical(top[candidate], task) and other[..last + 1].without(last) == other[..last]
       blocking = blocking_at(tasks, rank)
       prove every window: Span {
         if window.ticks > 0 {
@@ -192,7 +148,6 @@ proof fn no_order_helps(tasks: [Task], rank: Size, conflict: [Task], other: [Tas
       } by {
         delay_only_grows(tasks, rank, other, last, window.ticks)
         one_task_less(top, candidate, window.ticks)
-        one_task_less(other[..last + 1], last, window.ticks)
       }
 
       if meets_deadline(other, last) {
@@ -230,10 +185,8 @@ proof fn delay_only_grows(tasks: [Task], rank: Size, other: [Task], last: Size, 
 
   top = tasks[..rank + 1]
   rest = tasks[rank + 1..]
-  prove tasks == top + rest
   work_stays_above(top, rest, other, last, window)
   if worst_blocker(tasks, rank) is some(blocker) {
-    prove every task in top { other[..last + 1].has(task) } by { prove other.has(task) }
     prove is_used(blocker.resource, other[..last + 1])
     prove every at in rank + 1..tasks.size {
       if tasks[at].holds.any(
@@ -244,9 +197,7 @@ proof fn delay_only_grows(tasks: [Task], rank: Size, other: [Task], last: Size, 
       }
     } by {
       holder = tasks[at]
-      if other[last + 1..].has(holder) {
-        prove blocker.ticks <= blocking_at(other, last)
-      } else {
+      if not other[last + 1..].has(holder) {
         prove is_permutation(tasks, top + [holder] + rest.without(at - rank - 1))
         work_stays_above(top + [holder], rest.without(at - rank - 1), other, last, window)
         prove blocker.ticks <= holder.running_time <= work_in(holder, window)
@@ -262,10 +213,7 @@ proof fn work_stays_above(top: [Task], rest: [Task], other: [Task], last: Size, 
 
   prove other == other[..last + 1] + other[last + 1..]
   prove work_among(other, top, window) == work_among(top + rest, top, window)
-  prove work_among(top, top, window) == interference(top, window)
   prove work_among(rest, top, window) >= 0
-  prove work_among(other[last + 1..], top, window) == 0
-  prove work_among(other[..last + 1], top, window) <= interference(other[..last + 1], window)
 }
 
 spec fn work_among(tasks: [Task], chosen: [Task], window: Int) -> Int {

@@ -72,11 +72,6 @@ proof fn job_repeats(
   }
 }
 
-proof fn work_fits_periods(task: Task, jobs: Int, window: Int) {
-  require 0 <= window <= jobs * task.period
-  claim work_in(task, window) <= jobs * task.running_time
-}
-
 // A window of any length, even one that no Int could hold.
 pub spec data Span { ticks: Int }
 
@@ -99,22 +94,4 @@ pub proof fn less_delay_responds(
   }
 
   claim responds_within(lighter, fewer, shorter, bound)
-
-  prove every earlier_jobs: Size {
-    job_ends_within(lighter, fewer, shorter, earlier_jobs, bound)
-  } by {
-    prove job_ends_within(task, higher, blocking, earlier_jobs, bound)
-    prove interference(higher, 0) == 0
-    prove (earlier_jobs + 1) * lighter.running_time <= (earlier_jobs + 1) * task.running_time
-    prove every window in 0..earlier_jobs * task.period + bound + 1 {
-      if has_room(higher, blocking + (earlier_jobs + 1) * task.running_time, window) {
-        has_room(fewer, shorter + (earlier_jobs + 1) * lighter.running_time, window)
-      }
-    } by {
-      span = Span { ticks: window }
-      prove if window > 0 {
-        shorter + interference(fewer, span.ticks) <= blocking + interference(higher, span.ticks)
-      }
-    }
-  }
 }
