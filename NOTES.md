@@ -5,12 +5,13 @@
 - **What about a change of mode?** Each mode is judged alone, and may get its own priority order. The moment of switching between two modes isn't analyzed.
 - **What does it mean for a task to grow?** Here, one task's running time grows while all else stays as it is, including the time that it holds resources. So the room of two tasks can't be added together.
 - **What if an exact answer would take too long?** That can happen to a set that isn't overloaded, when its load is very close to 100%, or when thousands of one task's jobs can be waiting at once. The answer is then `undecided`, which never counts as a pass.
+- **Where effort is what limits the room, should it be as large as possible, or hold for all smaller growth?** Near the limit on effort, the check can pass one running time and be `undecided` on a shorter one. This server chooses the smaller room, and stops well short of that range.
 
 ## Rules that must always hold
 1. No task ever takes longer to respond than the bound that I was given, so a mode that passes never misses a deadline.
 2. The causes of a wait add up to exactly its bound.
-3. A recommended priority order has all of my tasks, unchanged, and passes the check that I can request.
-4. If I grow a task by the room that I was told it has, the mode still passes that check.
+3. A recommended priority order has all of my tasks, unchanged, and passes the check that I can request. If I'm told that none is possible, none is.
+4. If I grow a task by the room that I was told it has, the mode still passes that check. If I grow it by less, every deadline is still met.
 5. An overloaded task set never passes. I'm told that it's overloaded, and the calculation always ends.
 6. Time is in whole ticks, and any rounding makes the answer more cautious.
 7. Each mode gets its own answer, whatever the other modes and the other callers are doing.
@@ -24,5 +25,5 @@
 - Names are compared byte for byte, so `Bus` and `bus` are two resources. A task may list a resource twice, and the longer hold counts.
 - A mode with no tasks passes.
 - On a busy server, long searches take turns, and that wait counts toward their time limit. So does waiting for a client that reads slowly.
-- A client that only closes its sending side still gets its answers. A connection is closed after 60 idle seconds between requests.
+- A client that only closes its sending side still gets its answers, even to a last request with no newline. A connection is closed after 60 idle seconds between requests.
 - A shutdown ends the searches that are running, with `shutting_down`.

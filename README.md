@@ -64,7 +64,7 @@ Each task gets a `room` event, and then its mode gets `growth`, with the verdict
 {"event":"room","mode":"cruise","task":"camera","spare_ticks":26,"max_running_time":35,"limited_by":{"task":"camera","verdict":"overloaded"}}
 {"event":"growth","mode":"cruise","verdict":"passes","load":"48.00%"}
 ```
-The room is for that task alone, with the same order and the same holds. `limited_by` is the least urgent task that would fail after one more tick. If its verdict is `undecided`, the limit is the analysis's effort, and a longer running time may pass too.
+The room is for that task alone, with the same order and the same holds. `limited_by` is the least urgent task that would fail after one more tick. If its verdict is `undecided`, the limit is the analysis's effort, and the check may pass a longer running time.
 
 ### While a search runs
 `order` and `growth` search all modes at once, so the events of different modes come in any order. `working` is sent after each quiet second. A mode that isn't finished after 300 seconds (`--search-seconds`) ends with `{"event":"timed_out","mode":…}`, and any `room` that it has sent still holds.
@@ -77,22 +77,34 @@ A line has at most 8 MiB, and 1 to 32 modes. A mode has at most 256 tasks, and a
 ## What's proved, and what's tested
 The analysis rests on one rule of scheduling theory: a job is over once there has been time for its blocking, for its task's jobs so far, and for all that the higher tasks have released. That rule is only tested, against a scheduler that runs a tick at a time.
 
-**Proved,** for every input:
-- By that rule, a bound covers every job of its task, and no shorter bound would. A mode that passes has every bound within its deadline, and a task that `misses` has no bound that short.
-- The blocking that's counted is the longest hold that the model lets block the task.
-- The causes add up to exactly the bound.
-- An overloaded set never passes.
-- A recommended order has exactly the tasks that were sent.
-- A task that grows by its room leaves its mode passing the check. With one tick more, the check fails as `limited_by` says, or the task outgrows its period, or a bound takes over half of the limit on effort.
-- The calculation of a check, an order or a task's room always ends.
+Some proofs are for a mode that *drains soon*. That means that if all its tasks start together, they catch up with their work within 10^18 ticks, and within a million releases divided by the number of tasks. For 256 tasks, that's 3,906 releases.
 
-**Checked on every call:** a recommended order passes the check before it's sent.
+**Proved of `check`,** for every input:
+- By that rule, a bound covers every job of its task, and no shorter bound would. A task that `passes` has a bound within its deadline, and one that `misses` has no bound that short.
+- The blocking that's counted is the longest hold that the model lets block the task.
+- The causes add up to exactly the bound, and every number in them is right for a job that takes that long, including `releases` and the `backlog`.
+- A task is `overloaded` just when it and those above it have a load over 100%, and a mode just when all its tasks together do. `load` is the exact load, rounded up.
+- A task is only `undecided` if its analysis would pass the limit on effort, which never happens in a mode that drains soon.
+- A mode's verdict is the worst of its tasks'. That they rank as in the table above is only tested.
+
+**Proved of `order`:**
+- A recommended order has exactly the tasks that were sent, and passes the check. One that already passes is returned as it is.
+- After `impossible`, no order passes, and in every order the least urgent task in `conflict` misses its deadline.
+- The result is `overloaded` just when the load is over 100%, and is never `undecided` for a mode that drains soon. So for such a mode, an order is found whenever one exists.
+
+**Proved of `growth`:**
+- A task that grows by its room leaves its mode passing the check.
+- With one tick more, the check fails as `limited_by` says, or the task outgrows its period, or else `limited_by` is `undecided` and names a task whose bound takes over half of the limit on effort.
+- With less growth than the room, every deadline is still met, so the check never says `misses` or `overloaded`. It says `passes` if the mode drains soon at the full room.
+
+The calculation of a check, an order or a task's room is also proved to end, and not to panic, short of running out of memory or stack. The proofs take the claims of Stet's library of big numbers as given. They stop at the calculated answer, before it's turned into events.
 
 **Only tested:**
-- Small sets are never `undecided`, and an order is found whenever one exists. Both are tried on 1,000 random sets, the second against every permutation.
-- An overload is called `overloaded`, and `load` is rounded up.
-- Growth by less than the room passes too, and `limited_by` is right.
-- Reading requests, writing events, concurrent clients, time-outs and shutdown.
+- In a mode that doesn't drain soon, growth by less than the room passes too. A shorter running time can take more effort to check, so the room keeps half of the effort in reserve. That has been enough on every set that was tried, but `undecided` isn't ruled out.
+- Which tasks are in the `conflict` of an `undecided` order. It's only proved that there are some, and that they're the mode's own.
+- Reading requests, writing events, concurrent clients and shutdown.
+- Closing a connection stops its searches. That test needs Linux, and is skipped elsewhere.
+- A `growth` call that times out has sent only true `room` events, and ends each mode exactly once.
 
 ## The code
-In src/, model.stet has the input's types. response.stet, blocking.stet, load.stet and causes.stet are the analysis, and check.stet, order.stet and growth.stet build the three answers from it. protocol.stet has the messages, talk.stet serves a connection, and search.stet streams the searches. test/run.stet runs the built server at its largest sizes.
+In src/, model.stet has the input's types. response.stet, blocking.stet, load.stet and causes.stet are the analysis, and effort.stet says how its effort is counted. check.stet, order.stet and growth.stet build the three answers from it, and proofs/ has the lemmas. protocol.stet has the messages, talk.stet serves a connection, and search.stet streams the searches. test/run.stet runs the built server at its largest sizes.
