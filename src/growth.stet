@@ -64,6 +64,10 @@ pub fn Baseline.of(tasks: Tasks) -> Baseline? {
   }
 }
 
+pub spec fn passes_below(tasks: [Task], rank: Size) -> Bool {
+  every lower in rank + 1..tasks.size { task_passes(tasks, lower) }
+}
+
 // The limit is the least urgent task that fails the check, with its verdict. If none does, it's one
 // that takes over half of the check's effort.
 pub spec fn is_limit(tasks: [Task], limit: Limit) -> Bool {
@@ -74,7 +78,7 @@ pub spec fn is_limit(tasks: [Task], limit: Limit) -> Bool {
       } else {
         limit.verdict is not :passes
           and is_true_verdict(tasks, rank, limit.verdict)
-          and every lower in rank + 1..tasks.size { task_passes(tasks, lower) }
+          and passes_below(tasks, rank)
       }
   }
 }
@@ -107,6 +111,7 @@ pub fn Baseline.find_room(self, rank: Size) -> Room {
       some(at) => enough < too_much <= task.period
         and at < tasks.size
         and not passes_with(grown(tasks, rank, too_much), at, trial_effort)
+        and passes_below(grown(tasks, rank, too_much), at)
       none => too_much > task.period
     }
 
@@ -150,7 +155,7 @@ fn lowest_failure(tasks: [Task], first: Size, blockings: [Blocking], effort: Eff
     some(rank) => rank < tasks.size
       and not passes_with(tasks, rank, effort)
       and (effort < max_effort or not task_passes(tasks, rank))
-      and every lower in rank + 1..tasks.size { task_passes(tasks, lower) }
+      and passes_below(tasks, rank)
     none => every rank in first..tasks.size { task_passes(tasks, rank) }
   }
 
@@ -167,11 +172,18 @@ fn find_limit(tasks: [Task], first: Size, blockings: [Blocking], failing: Size) 
   require blockings.size == tasks.size <= max_tasks, first <= tasks.size, failing < tasks.size
   proved require every rank in 0..tasks.size { blockings[rank] == blocking_at(tasks, rank) }
   proved require every rank in 0..first { task_passes(tasks, rank) }
-  proved require not passes_with(tasks, failing, trial_effort)
+  proved require not passes_with(tasks, failing, trial_effort) and passes_below(tasks, failing)
   claim terminates
   claim is_limit(tasks, result)
 
-  rank = lowest_failure(tasks, first, blockings, max_effort) else {
+  // Nearly always, that task fails the check too, and the others needn't be tried again.
+  lowest: Size? = if task_passes(tasks, failing) {
+    lowest_failure(tasks, first, blockings, max_effort)
+  } else {
+    failing
+  }
+
+  rank = lowest else {
     prove passes(tasks) and task_passes(tasks, failing)
     return Limit { task: tasks[failing].name, verdict: :undecided }
   }
