@@ -20,11 +20,15 @@ fn main() {
   closing_stops_the_search(port, server, request("growth", [mode("slow", slow_to_grow())]))
   shutdown_during_a_search(port, server)
 
-  hurried_port = net.Port.of(Int(port) + 1) else panic("there's no next port")
+  hurried_port = port_after(port)
   hurried = start_server(hurried_port, search_seconds: 4)
   slow_mode_times_out_alone(hurried_port)
   growth_times_out_partway(hurried_port)
-  stop_server(hurried)
+  shutdown_during_a_check(hurried_port, hurried)
+}
+
+fn port_after(port: net.Port) -> net.Port {
+  net.Port.of(Int(port) + 1) else panic("there's no next port")
 }
 
 // 32 modes of 256 tasks with 32 holds each, in a line of nearly 8 MiB.
@@ -108,6 +112,14 @@ fn shutdown_during_a_search(port: net.Port, take server: exec.Child) {
   ensure(count(read_reply(edit connection), "shutting_down") == 1, "the client is told why")
 }
 
+fn shutdown_during_a_check(port: net.Port, take server: exec.Child) {
+  socket = net.connect("127.0.0.1", port)
+  var connection = send(socket, request("check", slow_to_check()))
+  _ = tasks.sleep(1s)
+  stop_server(server)
+  ensure(count(read_reply(edit connection), "shutting_down") == 1, "the client is told why")
+}
+
 fn slow_mode_times_out_alone(port: net.Port) {
   quick_mode = mode("quick", [task("t", 10, 1, 10)])
   socket = net.connect("127.0.0.1", port)
@@ -142,6 +154,13 @@ fn growth_times_out_partway(port: net.Port) {
 
   ensure(quick.size == 2 and quick[1].contains(`"event":"growth"`), "the quick mode finishes")
   ensure(reply[slow.size + quick.size..] == [done], "nothing else is sent")
+}
+
+// Checking these takes a minute, since every task below the hog uses all of its effort.
+fn slow_to_check() -> List<Text> {
+  hog = task("hog", max_ticks, max_ticks / 10, max_ticks / 10)
+  frequent = List.filled_by(255, i => task("frequent{i}", 1_000_000, 1, max_ticks))
+  List.filled_by(32, i => mode("m{i}", [hog] + frequent))
 }
 
 // Growing these takes minutes, since each bound creeps up through the clock's releases. The clock
