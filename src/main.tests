@@ -21,7 +21,8 @@ fn call(connection: Str, request: Str) -> List<Text> {
 }
 
 // Sends some text, closes the sending side, and after a pause, reads all the lines that arrive.
-fn call_and_hang_up(text: Str, pause: Duration = 0s) -> List<Text> {
+// It fails if the connection is reset.
+fn call_and_hang_up(text: Str, pause: Duration = 0s, per_byte: Duration = 0s) -> List<Text> {
   socket = net.connect("127.0.0.1", scenarios.port)
   var connection = listener.wrap_outgoing(socket.id(), 5s)
   connection.send(text)
@@ -32,6 +33,7 @@ fn call_and_hang_up(text: Str, pause: Duration = 0s) -> List<Text> {
   loop {
     line = connection.read_line(1 << 20) catch :closed { return lines }
     lines.push(line.utf8_lossy())
+    _ = tasks.sleep(per_byte * line.size)
   }
 }
 
@@ -267,5 +269,31 @@ test "a growth call that times out sends only true rooms, and ends each mode onc
 
     expect whole.size == sizes.sum() + sizes.size + 1 and reply.size == counted + 1
     expect 0 < cut_short < sizes.size
+  })
+}
+
+test "a shutdown at any point in any call ends the reply after a true event, and says why"
+    with scenarios {
+  with_server(() => {
+    list = List.filled_by(80, rank => task(long_name(rank), 1000, 1))
+    names = List.filled_by(3, long_name)
+    line = request(each("check", "order", "growth"), names.map(name => (name[..], copy list)))
+    whole = call_and_hang_up(line)
+
+    // Work takes no time here, so it's a slow client that keeps its calls running.
+    requests = "{line}\n".repeat(each(1, 5))
+    delay = each(1ms, 700ms, 2s)
+    (reply, _) = tasks.all(
+      () => call_and_hang_up(requests, per_byte: 20us),
+      () => {
+        _ = tasks.sleep(delay)
+        send_sigterm()
+      },
+    )
+
+    [.., ending] = reply else panic("there was no reply")
+    expect ending == done or ending.starts_with(`{"event":"error","code":"shutting_down"`)
+    expect reply[..reply.size - 1].all(event => whole.has(event))
+    expect ending != done or reply.size % whole.size == 0
   })
 }

@@ -18,17 +18,13 @@ fn main() {
   longest_line_with_no_newline(port)
   closing_stops_the_search(port, server, request("order", [slow_mode()]))
   closing_stops_the_search(port, server, request("growth", [mode("slow", slow_to_grow())]))
-  shutdown_during_a_search(port, server)
+  shutdown_during_every_call(port, server)
 
-  hurried_port = port_after(port)
+  hurried_port = net.Port.of(Int(port) + 1) else panic("there's no next port")
   hurried = start_server(hurried_port, search_seconds: 4)
   slow_mode_times_out_alone(hurried_port)
   growth_times_out_partway(hurried_port)
-  shutdown_during_a_check(hurried_port, hurried)
-}
-
-fn port_after(port: net.Port) -> net.Port {
-  net.Port.of(Int(port) + 1) else panic("there's no next port")
+  stop_server(hurried)
 }
 
 // 32 modes of 256 tasks with 32 holds each, in a line of nearly 8 MiB.
@@ -104,20 +100,20 @@ fn processor_time(server: exec.Child) -> Int {
   fields[13..15].sum(field => field.to_int() else panic("a time is a number"))
 }
 
-fn shutdown_during_a_search(port: net.Port, take server: exec.Child) {
-  socket = net.connect("127.0.0.1", port)
-  var connection = send(socket, request("order", [slow_mode()]))
-  ensure(next_line(edit connection) == `{"event":"working"}`, "a quiet search has a heartbeat")
+// There are so many calls that they take turns, and no mode can finish in the time that's left.
+fn shutdown_during_every_call(port: net.Port, take server: exec.Child) {
+  lines = [
+    request("check", slow_to_check()),
+    request("order", [slow_mode()]),
+    request("growth", [mode("slow", slow_to_grow())]),
+  ]
+  sockets = List.filled_by(16 * lines.size, _ => net.connect("127.0.0.1", port))
+  var connections = List.filled_by(sockets.size, at => send(sockets[at], lines[at % lines.size]))
+  ensure(next_line(edit connections[1]) == `{"event":"working"}`, "a quiet search has a heartbeat")
   stop_server(server)
-  ensure(count(read_reply(edit connection), "shutting_down") == 1, "the client is told why")
-}
-
-fn shutdown_during_a_check(port: net.Port, take server: exec.Child) {
-  socket = net.connect("127.0.0.1", port)
-  var connection = send(socket, request("check", slow_to_check()))
-  _ = tasks.sleep(1s)
-  stop_server(server)
-  ensure(count(read_reply(edit connection), "shutting_down") == 1, "the client is told why")
+  for edit connection in connections {
+    ensure(count(read_reply(edit connection), "shutting_down") == 1, "each client is told why")
+  }
 }
 
 fn slow_mode_times_out_alone(port: net.Port) {
