@@ -20,16 +20,28 @@ fn call(connection: Str, request: Str) -> List<Text> {
   reply.lines().map(line => copy line)
 }
 
-// Sends some text, closes the sending side, and after a pause, reads all the lines that arrive.
-// It fails if the connection is reset.
+// Sends some text and closes the sending side. Meanwhile, after a pause, it reads all the lines
+// that arrive. It fails if the connection is reset.
 fn call_and_hang_up(text: Str, pause: Duration = 0s, per_byte: Duration = 0s) -> List<Text> {
   socket = net.connect("127.0.0.1", scenarios.port)
-  var connection = listener.wrap_outgoing(socket.id(), 5s)
-  connection.send(text)
-  connection.flush()
-  _ = Net.shutdown(socket)
-  _ = tasks.sleep(pause)
-  var lines = List<Text>()
+  (lines, _) = tasks.all(
+    () => {
+      _ = tasks.sleep(pause)
+      read_lines(socket, per_byte)
+    },
+    () => {
+      var connection = listener.wrap_outgoing(socket.id(), 5s)
+      connection.send(text)
+      connection.flush()
+      _ = Net.shutdown(socket)
+    },
+  )
+
+  lines
+}
+
+fn read_lines(socket: net.Conn, per_byte: Duration) -> List<Text> {
+  var connection = listener.wrap_outgoing(socket.id(), 5s), lines = List<Text>()
   loop {
     line = connection.read_line(1 << 20) catch :closed { return lines }
     lines.push(line.utf8_lossy())
