@@ -26,4 +26,4 @@
 - A mode with no tasks passes.
 - On a busy server, long searches take turns, and that wait counts toward their time limit. So does waiting for a client that reads slowly.
 - A client that only closes its sending side still gets its answers, even to a last request with no newline. A connection is closed after 60 idle seconds between requests.
-- A shutdown ends the searches that are running, with `shutting_down`.
+- A shutdown ends the checks and searches that are running, with `shutting_down`. A client that has stopped reading is reset instead.

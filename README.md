@@ -107,4 +107,4 @@ The calculation of a check, an order or a task's room is also proved to end, and
 - A `growth` call that times out has sent only true `room` events, and ends each mode exactly once.
 
 ## The code
-In src/, model.stet has the input's types. response.stet, blocking.stet, load.stet and causes.stet are the analysis, and effort.stet says how its effort is counted. check.stet, order.stet and growth.stet build the three answers from it, and proofs/ has the lemmas. protocol.stet has the messages, talk.stet serves a connection, and search.stet streams the searches. test/run.stet runs the built server at its largest sizes.
+In src/, model.stet has the input's types. response.stet, blocking.stet, load.stet and causes.stet are the analysis, and effort.stet says how its effort is counted. check.stet, order.stet and growth.stet build the three answers from it, and proofs/ has the lemmas. protocol.stet has the messages, talk.stet serves a connection, search.stet streams the searches, and reply.stet sends events until a shutdown. test/run.stet runs the built server at its largest sizes.

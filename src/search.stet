@@ -8,6 +8,7 @@ import ./growth { Baseline }
 import ./model { Mode }
 import ./order { find_order, names }
 import ./protocol { Event, ModeName, Ordering, in_mode, summarize }
+import ./reply
 
 // A write is the only way to tell a client that has left from one that only closed its sending
 // side.
@@ -40,19 +41,13 @@ fn send_events(edit connection: Connection) {
   loop {
     next = tasks.within(heartbeat, () => queue.pop(outbox))
     if tasks.is_canceled() { fail EndReason.aborted }
-    if listener.is_draining() {
-      connection.mark_idle()
-      fail EndReason.draining
-    }
-
     event = match next {
       :whole(:ok(ready)) | :cut_short(:ok(ready)) => ready
       :whole(:done) => return
       :whole(:not_yet) | :cut_short(_) => Event.working
     }
 
-    connection.send(event.line())
-    connection.flush()
+    reply.send(edit connection, event)
   }
 }
 

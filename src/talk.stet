@@ -1,11 +1,11 @@
 // Handles one connection, which makes one call at a time.
-import cores
 import net
 import tasks
 import server/listener
 import ./check { check }
 import ./model { Mode }
 import ./protocol { Event, Model, Problem, Request, in_mode, max_line_size, summarize }
+import ./reply
 import ./search
 
 pub const options: listener.Options = listener.Options {
@@ -47,10 +47,9 @@ fn answer(edit connection: listener.Connection, request: Request, time_limit: Du
 }
 
 fn check_mode(edit connection: listener.Connection, mode: Mode) {
-  report = cores.compute(() => check(mode.tasks)) else fail listener.EndReason.aborted
-  for task in report.tasks { connection.send(Event.task(in_mode(mode, task)).line()) }
-  connection.send(Event.checked(summarize(mode, report)).line())
-  connection.flush()
+  report = reply.compute(edit connection, () => check(mode.tasks))
+  for task in report.tasks { reply.send(edit connection, :task(in_mode(mode, task))) }
+  reply.send(edit connection, :checked(summarize(mode, report)))
 }
 
 // The listener calls this whenever a connection ends, unless handle_connection returned normally.

@@ -1,0 +1,31 @@
+// Sends a call's events, and ends the call at a shutdown so that its client gets `shutting_down`.
+// The listener doesn't do that. It resets the connections that are busy when its time runs out.
+import cores
+import tasks
+import server/listener { Connection, EndReason }
+import ./protocol { Event }
+
+// An event goes out at once, even if more requests are waiting.
+pub fn send(edit connection: Connection, event: Event) {
+  stop_at_shutdown(edit connection)
+  connection.send(event.line())
+  connection.flush()
+}
+
+// Runs work that sends no events meanwhile.
+pub fn compute<R: Copy + Owned>(edit connection: Connection, work: pure fn() -> R) -> R {
+  result = tasks.cancel_when(
+    () => cores.compute(work),
+    () => while tasks.sleep(1s) is :woke and not listener.is_draining() {},
+  )
+
+  stop_at_shutdown(edit connection)
+  result else fail EndReason.aborted
+}
+
+fn stop_at_shutdown(edit connection: Connection) {
+  if listener.is_draining() {
+    connection.mark_idle()
+    fail EndReason.draining
+  }
+}
