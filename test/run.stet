@@ -18,6 +18,7 @@ fn main() {
   longest_line_with_no_newline(port)
   closing_stops_the_search(port, server, request("order", [slow_mode()]))
   closing_stops_the_search(port, server, request("growth", [mode("slow", slow_to_grow())]))
+  long_calls_hold_nobody_up(port)
   shutdown_during_every_call(port, server)
 
   hurried_port = net.Port.of(Int(port) + 1) else panic("there's no next port")
@@ -100,13 +101,26 @@ fn processor_time(server: exec.Child) -> Int {
   fields[13..15].sum(field => field.to_int() else panic("a time is a number"))
 }
 
+// Every other client asks for something quick, and none of them has to wait for the long calls.
+fn long_calls_hold_nobody_up(port: net.Port) {
+  lines = long_requests()
+  quick = `{"call":"model"}`.pad_end(25_000)  // A mode of 256 tasks is about this long.
+  sockets = List.filled_by(32 * lines.size, _ => net.connect("127.0.0.1", port))
+  var connections = List<Connection>()
+  for at, socket in sockets {
+    start = Clock.monotonic()
+    connections.push(send(socket, if at % 2 == 0 { lines[at / 2 % lines.size] } else { quick }))
+    if at % 2 == 1 {
+      ensure(read_reply(edit connections[at]).last() == done, "it's answered")
+    }
+
+    ensure(Clock.monotonic() - start < 5s, "a request is read without waiting for other calls")
+  }
+}
+
 // There are so many calls that they take turns, and no mode can finish in the time that's left.
 fn shutdown_during_every_call(port: net.Port, take server: exec.Child) {
-  lines = [
-    request("check", slow_to_check()),
-    request("order", [slow_mode()]),
-    request("growth", [mode("slow", slow_to_grow())]),
-  ]
+  lines = long_requests()
   sockets = List.filled_by(16 * lines.size, _ => net.connect("127.0.0.1", port))
   var connections = List.filled_by(sockets.size, at => send(sockets[at], lines[at % lines.size]))
   ensure(next_line(edit connections[1]) == `{"event":"working"}`, "a quiet search has a heartbeat")
@@ -152,11 +166,20 @@ fn growth_times_out_partway(port: net.Port) {
   ensure(reply[slow.size + quick.size..] == [done], "nothing else is sent")
 }
 
+fn long_requests() -> List<Text> {
+  [
+    request("check", slow_to_check()),
+    request("order", [slow_mode()]),
+    request("growth", [mode("slow", slow_to_grow())]),
+  ]
+}
+
 // Checking these takes a minute, since every task below the hog uses all of its effort.
 fn slow_to_check() -> List<Text> {
   hog = task("hog", max_ticks, max_ticks / 10, max_ticks / 10)
   frequent = List.filled_by(255, i => task("frequent{i}", 1_000_000, 1, max_ticks))
-  List.filled_by(32, i => mode("m{i}", [hog] + frequent))
+  list = [hog] + frequent
+  List.filled_by(32, i => mode("m{i}", list))
 }
 
 // Growing these takes minutes, since each bound creeps up through the clock's releases. The clock
