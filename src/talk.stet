@@ -10,6 +10,8 @@ import ./search
 
 pub const options: listener.Options = listener.Options {
   shutdown_timeout: 4s,
+  // Calls run for minutes, on other threads, so a new client mustn't wait in line behind them.
+  queues_new_callers: false,
   limits: tasks.Limits { cpu: :per_slice(10s), memory: 32 * max_line_size },
 }
 
