@@ -11,7 +11,7 @@ const max_ticks = 1_000_000_000_000_000
 
 fn main() {
   port = settings.port("PORT") else panic("PORT isn't set")
-  server = start_server(port, search_seconds: 300)
+  server = start_server(port)
   largest_requests(port)
   many_clients(port)
   overlong_line(port)
@@ -21,11 +21,20 @@ fn main() {
   long_calls_hold_nobody_up(port)
   shutdown_during_every_call(port, server)
 
-  hurried_port = net.Port.of(Int(port) + 1) else panic("there's no next port")
+  hurried_port = port_after(port)
   hurried = start_server(hurried_port, search_seconds: 4)
   slow_mode_times_out_alone(hurried_port)
   growth_times_out_partway(hurried_port)
   stop_server(hurried)
+
+  small_port = port_after(hurried_port)
+  small = start_server(small_port, variables: [exec.EnvVar { name: "STET_MEMORY", value: "200M" }])
+  large_answers_share_the_memory(small_port)
+  stop_server(small)
+}
+
+fn port_after(port: net.Port) -> net.Port {
+  net.Port.of(Int(port) + 1) else panic("there's no next port")
 }
 
 // 32 modes of 256 tasks with 32 holds each, in a line of nearly 8 MiB.
@@ -46,6 +55,15 @@ fn many_clients(port: net.Port) {
   tasks.each_index(100, i => {
     reply = call(port, request("growth", [mode("m", [task("t", 1000, i + 1, 1000)])]))
     ensure(count(reply, `"spare_ticks":` + "{999 - i},") == 1, "each client gets its own answer")
+  })
+}
+
+// Each answer names 32,640 preemptions, and all of them together wouldn't fit.
+fn large_answers_share_the_memory(port: net.Port) {
+  list = List.filled_by(256, i => task("t{i}".pad_end(64, '-'), 1_000_000, 1, 1_000_000))
+  line = request("check", [mode("m", list)])
+  tasks.each_index(100, _ => {
+    ensure(count(call(port, line), `"verdict":"passes"`) == 257, "each client gets all its answer")
   })
 }
 
@@ -241,7 +259,11 @@ fn ensure(holds: Bool, expectation: Str) {
   if not holds { panic("expected: {expectation}") }
 }
 
-fn start_server(port: net.Port, search_seconds: Int) -> exec.Child {
+fn start_server(
+  port: net.Port,
+  search_seconds: Int = 300,
+  variables: List<exec.EnvVar> = [],
+) -> exec.Child {
   program = Env.get("PROGRAM") else panic("PROGRAM isn't set")
   command = exec.any_program(program, [
     "--listen",
@@ -249,8 +271,12 @@ fn start_server(port: net.Port, search_seconds: Int) -> exec.Child {
     "--search-seconds",
     "{search_seconds}",
   ])
-  :started(server) = exec.start(command, exec.Start { output: :pipe, error: :inherit })
-    else panic("the server didn't start")
+  :started(server) = exec.start(command, exec.Start {
+    output: :pipe,
+    error: :inherit,
+    settings: variables,
+  }) else panic("the server didn't start")
+
   ensure(Exec.stream(server, :output)?.next() is not none, "the server starts")
   server
 }
