@@ -25,5 +25,6 @@
 - Names are compared byte for byte, so `Bus` and `bus` are two resources. A task may list a resource twice, and the longer hold counts.
 - A mode with no tasks passes.
 - On a busy server, long searches take turns, and that wait counts toward their time limit. So does waiting for a client that reads slowly.
+- When memory is short, a check waits for it. It gets `full` if the wait is too long, or if its client has closed its sending side.
 - A client that only closes its sending side still gets its answers, even to a last request with no newline. A connection is closed after 60 idle seconds between requests.
 - A shutdown ends the checks and searches that are running, with `shutting_down`. A client that has stopped reading is reset instead.

@@ -49,6 +49,8 @@ fn answer(edit connection: listener.Connection, request: Request, time_limit: Du
 }
 
 fn check_mode(edit connection: listener.Connection, mode: Mode) {
+  // Each task's report names all the tasks above it, so a short request can have a large answer.
+  connection.reserve_memory(128 * mode.tasks.size * mode.tasks.size)
   report = reply.compute(edit connection, () => check(mode.tasks))
   for task in report.tasks { reply.send(edit connection, :task(in_mode(mode, task))) }
   reply.send(edit connection, :checked(summarize(mode, report)))
