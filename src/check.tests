@@ -49,6 +49,11 @@ test "a miss outweighs an undecided task, and an overload outweighs both" {
   expect check(tasks + [task("c", max_ticks, 1)]).verdict is :overloaded
 }
 
+test "a plain miss isn't undecided just because its bound is too much effort" {
+  tasks = [task("hog", max_ticks, 1_000_000_000), task("frequent", 10, 1)]
+  expect outline(tasks) == [(:passes, 1_000_000_000), (:misses, none)]
+}
+
 test "a bound that's over the largest number of ticks is left out" {
   half = max_ticks / 2
   tasks = [
