@@ -90,6 +90,7 @@ Some proofs are for a mode that *drains soon*. That means that if all its tasks 
 **Proved of `order`:**
 - A recommended order has exactly the tasks that were sent, and passes the check. One that already passes is returned as it is.
 - After `impossible`, no order passes, and in every order the least urgent task in `conflict` misses its deadline.
+- After `undecided`, there's an order that begins with the tasks in `conflict`, in which none of them would pass the check as the least urgent of them.
 - The result is `overloaded` just when the load is over 100%, and is never `undecided` for a mode that drains soon. So for such a mode, an order is found whenever one exists.
 
 **Proved of `growth`:**
@@ -101,7 +102,7 @@ The calculation of a check, an order or a task's room is also proved to end, and
 
 **Only tested:**
 - In a mode that doesn't drain soon, growth by less than the room passes too. A shorter running time can take more effort to check, so the room keeps half of the effort in reserve. That has been enough on every set that was tried, but `undecided` isn't ruled out.
-- Which tasks are in the `conflict` of an `undecided` order. It's only proved that there are some, and that they're the mode's own.
+- A task whose first job is plainly late gets `misses`, even if its whole bound is too much effort.
 - Reading requests, writing events, concurrent clients and shutdown.
 - Closing a connection stops its searches. That test needs Linux, and is skipped elsewhere.
 - A `growth` call that times out has sent only true `room` events, and ends each mode exactly once.

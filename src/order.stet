@@ -9,7 +9,9 @@ import ./blocking { blocking_at, is_used, worst_blocker }
 import ./check {
   is_decidable, meets_deadline, no_overload_passes, passes, task_passes, test_deadline,
 }
-import ./effort { draining_is_in_reach, drains_soon, job_end, max_effort, reaches_last_job }
+import ./effort {
+  draining_is_in_reach, drains_soon, is_in_reach, job_end, max_effort, reaches_last_job,
+}
 import ./load { Load, common_span, overloads }
 import ./model { Name, Task, max_tasks }
 import ./response { Span, has_room, interference, less_delay_responds, responds_within, work_in }
@@ -26,6 +28,22 @@ pub spec fn last_of_them_misses(order: [Task], conflict: [Task]) -> Bool {
     and not meets_deadline(order, rank)
 }
 
+// Whether the task at `candidate` would pass the check if it were moved down to `rank`.
+pub spec fn passes_at(tasks: [Task], candidate: Int, rank: Size) -> Bool {
+  task = tasks[candidate]
+  higher = tasks[..rank + 1].without(candidate)
+  blocking = blocking_at(tasks, rank)
+  responds_within(task, higher, blocking, task.deadline)
+    and is_in_reach(task, higher, blocking, max_effort)
+}
+
+// Whether this order begins with the tasks in `conflict`, and none would pass as the last of them.
+pub spec fn is_dead_end(order: [Task], conflict: [Task]) -> Bool {
+  0 < conflict.size <= order.size
+    and is_permutation(conflict, order[..conflict.size])
+    and every candidate in 0..conflict.size { not passes_at(order, candidate, conflict.size - 1) }
+}
+
 // An order that already passes is returned as it is.
 pub fn find_order(tasks: [Task]) -> Outcome {
   require tasks.size <= max_tasks
@@ -37,6 +55,12 @@ pub fn find_order(tasks: [Task]) -> Outcome {
   claim if result is :undecided(_) { not drains_soon(tasks) }
   claim if result is :impossible(conflict) | :undecided(conflict) {
     not conflict.is_empty() and every task in conflict { tasks.has(task) }
+  }
+
+  claim if result is :undecided(conflict) {
+    any order: List<Task> {
+      is_permutation(order, tasks) and is_dead_end(order, conflict)
+    }
   }
 
   claim if result is :impossible(conflict) {
@@ -76,7 +100,10 @@ pub fn find_order(tasks: [Task]) -> Outcome {
 
         return :impossible(copy order[..=rank])
       }
-      :gave_up => return :undecided(copy order[..=rank])
+      :gave_up => {
+        prove is_dead_end(before, order[..rank + 1])
+        return :undecided(copy order[..=rank])
+      }
     }
   }
 
@@ -97,6 +124,9 @@ fn fill_rank(edit order: List<Task>, rank: Size) -> Filling {
   }
 
   claim if result is :gave_up { not drains_soon(old order) }
+  claim if result is :gave_up {
+    every candidate in 0..rank + 1 { not passes_at(old order, candidate, rank) }
+  }
 
   blocking = blocking_at(order, rank)  // It's the same for every candidate.
   var outcome = Filling.all_miss
@@ -104,6 +134,7 @@ fn fill_rank(edit order: List<Task>, rank: Size) -> Filling {
     invariant is_permutation(order, old order) and reorders_top(old order, order, rank + 1)
     invariant if candidate > rank { order == old order } else { not task_passes(old order, rank) }
     invariant order[..min(candidate, rank)] == (old order)[..min(candidate, rank)]
+    invariant every tried in candidate..rank + 1 { not passes_at(old order, tried, rank) }
     invariant if outcome is :all_miss {
       every tried in candidate..rank + 1 { misses_at(old order, tried, rank) }
     } else {
@@ -119,6 +150,7 @@ fn fill_rank(edit order: List<Task>, rank: Size) -> Filling {
         proof trial_misses(old order, order, candidate, rank)
       }
       :gave_up => {
+        proof trial_gives_up(old order, order, candidate, rank)
         proof draining_ignores_order(old order, order)
         prove if drains_soon(order) { is_decidable(order, rank, max_effort) } by {
           draining_is_in_reach(order, rank)

@@ -36,6 +36,13 @@ test "a search that gave up doesn't say that no order exists" {
   expect find_order(tasks) is :undecided(conflict) and names(conflict).sorted() == ["a", "b"]
 }
 
+test "a search that gave up names only the tasks that it couldn't place" {
+  hog = task("hog", max_ticks, 1_000_000_000, 1_000_000_000)
+  tasks = [hog, task("idle", max_ticks, 1), task("frequent", 10, 1, max_ticks)]
+  expect find_order(tasks) is :undecided(conflict)
+    and names(conflict).sorted() == ["frequent", "hog"]
+}
+
 fn all_orders(tasks: List<Task>) -> List<List<Task>> {
   if tasks.is_empty() { return [[]] }
   var orders = List<List<Task>>()

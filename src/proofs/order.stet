@@ -126,6 +126,20 @@ proof fn trial_misses(tasks: [Task], trial: [Task], candidate: Size, rank: Size)
   }
 }
 
+proof fn trial_gives_up(tasks: [Task], trial: [Task], candidate: Size, rank: Size) {
+  require reorders_top(tasks, trial, rank + 1), candidate <= rank, tasks.size <= max_tasks
+  require trial[rank] == tasks[candidate], not is_decidable(trial, rank, max_effort)
+  claim not passes_at(tasks, candidate, rank)
+
+  task = tasks[candidate]
+  others = tasks[..rank + 1].without(candidate)
+  blocking = blocking_at(tasks, rank)
+  blocking_ignores_order(tasks, trial, rank + 1, rank)
+  if is_in_reach(task, others, blocking, max_effort) {
+    jobs_ignore_order(task, others, trial[..rank], blocking, 0, 0, max_effort / (rank + 1))
+  }
+}
+
 // If each of the top tasks misses as the last of them, then in any other order the last of them
 // waits at least as long.
 proof fn no_order_helps(tasks: [Task], rank: Size, conflict: [Task], other: [Task]) {
