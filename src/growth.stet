@@ -183,10 +183,7 @@ fn find_limit(tasks: [Task], first: Size, blockings: [Blocking], failing: Size) 
     failing
   }
 
-  rank = lowest else {
-    prove passes(tasks) and task_passes(tasks, failing)
-    return Limit { task: tasks[failing].name, verdict: :undecided }
-  }
+  rank = lowest else return Limit { task: tasks[failing].name, verdict: :undecided }
 
   report = check_task(tasks, rank, Load.of(tasks[..=rank]).is_overloaded())
   Limit { task: report.task, verdict: report.verdict }

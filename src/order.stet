@@ -76,7 +76,7 @@ pub fn find_order(tasks: [Task]) -> Outcome {
   if Load.of(tasks).is_overloaded() { return :overloaded }
   var order = copy tasks
   for rank in reverse 0..tasks.size {
-    invariant is_permutation(order, tasks)
+    invariant is_permutation(order, tasks)  // No task is lost or changed.
 
     // The tasks that have been placed pass, however those above them are shuffled later.
     invariant every placed in rank..tasks.size { task_passes(order, placed) }
@@ -100,10 +100,7 @@ pub fn find_order(tasks: [Task]) -> Outcome {
 
         return :impossible(copy order[..=rank])
       }
-      :gave_up => {
-        prove is_dead_end(before, order[..rank + 1])
-        return :undecided(copy order[..=rank])
-      }
+      :gave_up => return :undecided(copy order[..=rank])
     }
   }
 

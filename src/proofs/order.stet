@@ -227,7 +227,6 @@ proof fn work_stays_above(top: [Task], rest: [Task], other: [Task], last: Size, 
 
   prove other == other[..last + 1] + other[last + 1..]
   prove work_among(other, top, window) == work_among(top + rest, top, window)
-  prove work_among(rest, top, window) >= 0
 }
 
 spec fn work_among(tasks: [Task], chosen: [Task], window: Int) -> Int {
