@@ -5,7 +5,7 @@
 - **What about a change of mode?** Each mode is judged alone, and may get its own priority order. The moment of switching between two modes isn't analyzed.
 - **What does it mean for a task to grow?** Here, one task's running time grows while all else stays as it is, including the time that it holds resources. So the room of two tasks can't be added together.
 - **What if an exact answer would take too long?** That can happen to a set that isn't overloaded, when its load is very close to 100%, or when thousands of one task's jobs can be waiting at once. The answer is then `undecided`, which never counts as a pass.
-- **Where effort is what limits the room, should it be as large as possible, or hold for all smaller growth?** Near the limit on effort, the check can pass one running time and be `undecided` on a shorter one. This server chooses the smaller room, and stops well short of that range.
+- **Must every running time within the room pass the check?** Today all of them meet every deadline, but a shorter one can take more effort to check, and be `undecided`. Keeping half of the effort in reserve makes that rare. It doesn't rule it out: the last test in src/growth.tests has room up to 6,624 ticks, and is `undecided` at 5,798. Ruling it out means either giving no room to most modes of 100 tasks or more, or letting the check pass a task on a bound that's safe but not exact.
 
 ## Rules that must always hold
 1. No task ever takes longer to respond than the bound that I was given, so a mode that passes never misses a deadline.

@@ -55,7 +55,7 @@ Each mode gets one `order` event. An order that already passes is returned as it
 | `found` | `order` names the tasks, from the most urgent to the least. |
 | `impossible` | No order passes. Whichever task in `conflict` is the least urgent of them misses its deadline. |
 | `overloaded` | The load is over 100%. |
-| `undecided` | No task in `conflict` could be shown to pass as the least urgent of them. |
+| `undecided` | No task in `conflict` could be shown to pass as the least urgent of them. Some order may still pass the check. |
 
 ### growth
 Each task gets a `room` event, and then its mode gets `growth`, with the verdict of the mode as it was sent. A mode that doesn't pass gets no `room` events. Again with gyro first:
@@ -64,7 +64,7 @@ Each task gets a `room` event, and then its mode gets `growth`, with the verdict
 {"event":"room","mode":"cruise","task":"camera","spare_ticks":26,"max_running_time":35,"limited_by":{"task":"camera","verdict":"overloaded"}}
 {"event":"growth","mode":"cruise","verdict":"passes","load":"48.00%"}
 ```
-The room is for that task alone, with the same order and the same holds. `limited_by` is the least urgent task that would fail after one more tick. If its verdict is `undecided`, the limit is the analysis's effort, and the check may pass a longer running time.
+The room is for that task alone, with the same order and the same holds. `limited_by` is the least urgent task that would fail after one more tick. If its verdict is `undecided`, the limit is the analysis's effort, and the check may pass a longer running time. Rarely, the check is `undecided` on a running time within the room, though every deadline is still met.
 
 ### While a search runs
 `order` and `growth` search all modes at once, so the events of different modes come in any order. `working` is sent after each quiet second. A mode that isn't finished after 300 seconds (`--search-seconds`) ends with `{"event":"timed_out","mode":…}`, and any `room` that it has sent still holds.
@@ -77,7 +77,7 @@ A line has at most 8 MiB, and 1 to 32 modes. A mode has at most 256 tasks, and a
 ## What's proved, and what's tested
 The analysis rests on one rule of scheduling theory: a job is over once there has been time for its blocking, for its task's jobs so far, and for all that the higher tasks have released. That rule is only tested, against a scheduler that runs a tick at a time.
 
-Some proofs are for a mode that *drains soon*. That means that if all its tasks start together, they catch up with their work within 10^18 ticks, and within a million releases divided by the number of tasks. For 256 tasks, that's 3,906 releases.
+Some proofs are for a mode that *drains soon*. That means that if all its tasks start together, they catch up with their work within 10^18 ticks, and within a million releases divided by the number of tasks. For 256 tasks, that's 3,906 releases. A busy mode of 100 tasks or more, with both fast and slow periods, usually doesn't drain soon.
 
 **Proved of `check`,** for every input:
 - By that rule, a bound covers every job of its task, and no shorter bound would. A task that `passes` has a bound within its deadline, and one that `misses` has no bound that short.
@@ -96,12 +96,11 @@ Some proofs are for a mode that *drains soon*. That means that if all its tasks 
 **Proved of `growth`:**
 - A task that grows by its room leaves its mode passing the check.
 - With one tick more, the check fails as `limited_by` says, or the task outgrows its period, or else `limited_by` is `undecided` and names a task whose bound takes over half of the limit on effort.
-- With less growth than the room, every deadline is still met, so the check never says `misses` or `overloaded`. It says `passes` if the mode drains soon at the full room.
+- With less growth than the room, every deadline is still met, so the check never says `misses` or `overloaded`. It says `passes` if the mode drains soon at the full room. In other modes it can be `undecided`, though that's rare.
 
 The calculation of a check, an order or a task's room is also proved to end, and not to panic, short of running out of memory or stack. The proofs take the claims of Stet's library of big numbers as given. They stop at the calculated answer, before it's turned into events.
 
 **Only tested:**
-- In a mode that doesn't drain soon, growth by less than the room passes too. A shorter running time can take more effort to check, so the room keeps half of the effort in reserve. That has been enough on every set that was tried, but `undecided` isn't ruled out.
 - A task whose first job is plainly late gets `misses`, even if its whole bound is too much effort.
 - Reading requests, writing events, concurrent clients and shutdown.
 - Closing a connection stops its searches. That test needs Linux, and is skipped elsewhere.

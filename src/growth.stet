@@ -14,8 +14,8 @@ import ./load { Load, common_span, overloads, work_due }
 import ./model { Name, Task, Tasks, Ticks, max_tasks }
 import ./response { Blocking, interference, less_delay_responds, work_in }
 
-// A shorter running time can take more effort to check: up to 1.6 times as much, in a random
-// search. So room is only offered as far as half of the check's effort is enough.
+// A shorter running time can take more effort to check, though seldom twice as much. So room is
+// only offered as far as half of the check's effort is enough.
 const trial_effort = max_effort / 2
 
 // The task that stands in the way of one more tick of growth.

@@ -103,3 +103,21 @@ test "whatever passes a trial still passes the check when its first task shrinks
 
   expect uneven >= 10
 }
+
+// The reserve isn't always enough, which is an open question in NOTES.md. Every job of "low" ends
+// at the same point in the others' cycle, and the hog decides whether finding it takes 6 rounds
+// or 14.
+test "growth by less than the room can be undecided, but never fails outright" {
+  periodic = [(90, 12), (60, 2), (144, 27), (720, 114), (40, 8)].map(
+    ((period, running_time)) => task("every {period}", period, running_time, max_ticks)
+  )
+  tasks = [task("hog", 1_000_000_000_000, 100)] + periodic + [task("low", 721, 207, max_ticks)]
+  expect find_room(tasks, 0).max_running_time == 6624
+  (running_time, verdict) = each(
+    (5797, Verdict.passes),
+    (5798, Verdict.undecided),
+    (5799, Verdict.passes),
+    (6624, Verdict.passes),
+  )
+  expect check(grown(tasks, 0, running_time)).verdict == verdict
+}
