@@ -20,12 +20,12 @@ ask '{"call":"order","modes":'"$modes"'}'
 ```
 
 ## The model
-Scheduling is preemptive, with fixed priorities. **A mode lists its tasks from the most urgent to the least.** A task's jobs come at least a period apart, at any offset, and never suspend themselves. A deadline may be shorter or longer than the period. Resources use the immediate priority ceiling protocol, so a task is blocked by at most one hold of a less urgent task.
+Scheduling is preemptive, with fixed priorities. **A mode lists its tasks from the most urgent to the least.** A task's jobs come at least a period apart, at any offset, and never suspend themselves. A deadline may be shorter or longer than the period. Resources use the immediate priority ceiling protocol, so a task is blocked by at most one hold of a less urgent task. A resource's ceiling is the priority of its most urgent user in that mode and that order. The bounds don't hold for a system that keeps a higher ceiling from another mode.
 
 A hold is the longest that a task keeps that resource at a time, including any holds nested in it. A running time includes the task's holds, and overhead such as task switches. Times are whole ticks, and a fraction is refused. So round running times and holds up, and periods and deadlines down.
 
 ## The protocol
-A request is one JSON object on one line. If the client then closes its sending side, the last line needs no newline. The reply is a line for each event, and ends with `done` or `error`. A connection's requests are answered in turn. To run calls at the same time, open more connections, and to cancel a search, close its connection.
+A request is one JSON object on one line. If the client then closes its sending side, the last line needs no newline. The reply is a line for each event, and ends with `done` or `error`. A connection's requests are answered in turn, so a client that sends megabytes of them has to read while it sends. To run calls at the same time, open more connections, and to cancel a search, close its connection.
 
 `{"call":"model"}` returns the model's `assumptions`. The other three calls take `modes`, as above, in which `holds` is optional.
 
@@ -70,7 +70,7 @@ The room is for that task alone, with the same order and the same holds. `limite
 `order` and `growth` search all modes at once, so the events of different modes come in any order. `working` is sent after each quiet second. A mode that isn't finished after 300 seconds (`--search-seconds`) ends with `{"event":"timed_out","mode":…}`, and any `room` that it has sent still holds.
 
 ### Errors and limits
-An `error` has a `code` and a `message`. After `invalid` the connection stays open. `not_json`, `too_long`, `full` and `shutting_down` close it.
+An `error` has a `code` and a `message`. After `invalid` the connection stays open. `not_json`, `too_long`, `full` and `shutting_down` close it. If the server runs out of memory, it resets connections with no `error`, so allow about 30 MB for each request of the largest size that runs at once.
 
 A line has at most 8 MiB, and 1 to 32 modes. A mode has at most 256 tasks, and a task at most 32 holds. A time is 1 to 10^15 ticks, and a name is 1 to 64 bytes.
 
@@ -102,7 +102,7 @@ The calculation of a check, an order or a task's room is also proved to end, and
 
 **Only tested:**
 - A task whose first job is plainly late gets `misses`, even if its whole bound is too much effort.
-- Reading requests, writing events, concurrent clients and shutdown.
+- Reading requests, writing events, concurrent clients, sharing memory among checks, and shutdown.
 - Closing a connection stops its searches. That test needs Linux, and is skipped elsewhere.
 - A `growth` call that times out has sent only true `room` events, and ends each mode exactly once.
 
