@@ -59,6 +59,10 @@ test "the server states its model" with scenarios {
   with_server(() => {
     reply = call("a", `{"call":"model"}`)
     expect reply[0].starts_with(`{"event":"model","assumptions":["One processor`)
+    expect reply[0].contains(
+      "A resource's ceiling is the priority of its most urgent user in that mode and that order."
+    )
+    expect reply[0].count(`."`) == 10
     expect reply[1..] == [done]
   })
 }

@@ -11,6 +11,7 @@ pub const assumptions: List<Text> = [
   "Resources use the immediate priority ceiling protocol, and holds that overlap are nested.",
   "A hold is the longest that a task keeps a resource at a time, including holds nested in it.",
   "Each mode is judged alone. Changes from one mode to another are not analyzed.",
+  "A resource's ceiling is the priority of its most urgent user in that mode and that order.",
 ]
 
 // These limits are the server's. A day of nanoseconds is 8.64e13 ticks.
