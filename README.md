@@ -60,11 +60,11 @@ Each mode gets one `order` event. An order that already passes is returned as it
 ### growth
 Each task gets a `room` event, and then its mode gets `growth`, with the verdict of the mode as it was sent. A mode that doesn't pass gets no `room` events. Again with gyro first:
 ```json
-{"event":"room","mode":"cruise","task":"gyro","spare_ticks":3,"max_running_time":6,"limited_by":{"task":"gyro","verdict":"misses"}}
-{"event":"room","mode":"cruise","task":"camera","spare_ticks":26,"max_running_time":35,"limited_by":{"task":"camera","verdict":"overloaded"}}
+{"event":"room","mode":"cruise","task":"gyro","spare_ticks":3,"max_running_time":6,"limited_by":{"task":"gyro","verdict":"misses"},"exact":true}
+{"event":"room","mode":"cruise","task":"camera","spare_ticks":26,"max_running_time":35,"limited_by":{"task":"camera","verdict":"overloaded"},"exact":true}
 {"event":"growth","mode":"cruise","verdict":"passes","load":"48.00%"}
 ```
-The room is for that task alone, with the same order and the same holds. `limited_by` is the least urgent task that would fail after one more tick. If its verdict is `undecided`, the limit is the analysis's effort, and the check may pass a longer running time. Rarely, the check is `undecided` on a running time within the room, though every deadline is still met.
+The room is for that task alone, with the same order and the same holds. `limited_by` is the least urgent task that would fail after one more tick. If its verdict is `misses` or `overloaded`, the room is `exact`, and the check fails with one tick more. If it's `undecided`, `exact` is `false` and the room is only a lower bound: the limit is the analysis's effort, and the check may pass a longer running time. Rarely, the check is `undecided` on a running time within the room, though every deadline is still met.
 
 ### While a search runs
 `order` and `growth` search all modes at once, so the events of different modes come in any order. `working` is sent after each quiet second. A mode that isn't finished after 300 seconds (`--search-seconds`) ends with `{"event":"timed_out","mode":…}`, and any `room` that it has sent still holds.
@@ -96,6 +96,7 @@ Some proofs are for a mode that *drains soon*. That means that if all its tasks 
 **Proved of `growth`:**
 - A task that grows by its room leaves its mode passing the check.
 - With one tick more, the check fails as `limited_by` says, or the task outgrows its period, or else `limited_by` is `undecided` and names a task whose bound takes over half of the limit on effort.
+- A room is `exact` just when `limited_by` isn't `undecided`, and then the check fails with one tick more, unless that's over 10^15 and can't be sent.
 - With less growth than the room, every deadline is still met, so the check never says `misses` or `overloaded`. It says `passes` if the mode drains soon at the full room. In other modes it can be `undecided`, though that's rare.
 
 The calculation of a check, an order or a task's room is also proved to end, and not to panic, short of running out of memory or stack. The proofs take the claims of Stet's library of big numbers as given. They stop at the calculated answer, before it's turned into events.

@@ -11,7 +11,7 @@ import ./effort {
   more_effort_reaches,
 }
 import ./load { Load, common_span, overloads, work_due }
-import ./model { Name, Task, Tasks, Ticks, max_tasks }
+import ./model { Name, Task, Tasks, Ticks, max_tasks, max_ticks }
 import ./response { Blocking, interference, less_delay_responds, work_in }
 
 // A shorter running time can take more effort to check, though seldom twice as much. So room is
@@ -21,7 +21,13 @@ const trial_effort = max_effort / 2
 // The task that stands in the way of one more tick of growth.
 pub data Limit { task: Name, verdict: Verdict }
 
-pub data Room { task: Name, spare_ticks: Size, max_running_time: Ticks, limited_by: Limit }
+pub data Room {
+  task: Name,
+  spare_ticks: Size,
+  max_running_time: Ticks,
+  limited_by: Limit,
+  exact: Bool,  // If it's false, effort is what limits the room, which is only a lower bound.
+}
 
 pub fn grown(tasks: [Task], rank: Size, running_time: Ticks) -> List<Task> {
   require rank < tasks.size, running_time >= tasks[rank].running_time
@@ -96,6 +102,11 @@ pub fn Baseline.find_room(self, rank: Size) -> Room {
     result.limited_by == Limit { task: result.task, verdict: :overloaded }
   }
 
+  claim result.exact == (result.limited_by.verdict is not :undecided)
+  claim if result.exact and result.max_running_time < max_ticks {
+    not passes(grown(@tasks, rank, result.max_running_time + 1))
+  }
+
   tasks = @tasks
   task = tasks[rank]
 
@@ -134,11 +145,16 @@ pub fn Baseline.find_room(self, rank: Size) -> Room {
     none => Limit { task: task.name, verdict: :overloaded }  // It already fills its period.
   }
 
+  prove if task.period <= enough < max_ticks { not passes(grown(tasks, rank, enough + 1)) } by {
+    outgrowing_the_period_fails(grown(tasks, rank, enough + 1), rank)
+  }
+
   Room {
     task: task.name,
     spare_ticks: enough - task.running_time,
     max_running_time: enough,
     limited_by,
+    exact: limited_by.verdict is :misses | :overloaded,
   }
 }
 

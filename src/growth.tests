@@ -13,6 +13,7 @@ test "a task's room may be limited by its own deadline, or by a less urgent task
     spare_ticks: 1,
     max_running_time: 3,
     limited_by: Limit { task: "a", verdict: :misses },
+    exact: true,
   }
 
   expect find_room(tasks, 1) == Room {
@@ -20,6 +21,7 @@ test "a task's room may be limited by its own deadline, or by a less urgent task
     spare_ticks: 4,
     max_running_time: 7,
     limited_by: Limit { task: "c", verdict: :misses },
+    exact: true,
   }
 }
 
@@ -32,6 +34,17 @@ test "a lone task can grow to fill the longest period" {
   room = find_room([task("a", max_ticks, 1)], 0)
   expect room.max_running_time == max_ticks
   expect room.limited_by == Limit { task: "a", verdict: :overloaded }
+  expect room.exact
+}
+
+test "a task that fills its period has exactly no room" {
+  expect find_room([task("a", 10, 10)], 0) == Room {
+    task: "a",
+    spare_ticks: 0,
+    max_running_time: 10,
+    limited_by: Limit { task: "a", verdict: :overloaded },
+    exact: true,
+  }
 }
 
 test "room that can't be shown to be safe isn't offered" {
@@ -39,6 +52,7 @@ test "room that can't be shown to be safe isn't offered" {
   room = find_room(tasks, 1)
   expect 1_000_000_000 <= room.max_running_time < 1_000_000_009
   expect room.limited_by == Limit { task: "b", verdict: :undecided }
+  expect not room.exact
 }
 
 test "all growth up to the room passes, and one more tick fails for the reason given" {
@@ -52,7 +66,7 @@ test "all growth up to the room passes, and one more tick fails for the reason g
         expect check(grown(tasks, rank, running_time)).verdict is :passes
       }
 
-      expect room.limited_by.verdict is :misses | :overloaded
+      expect room.limited_by.verdict is :misses | :overloaded and room.exact
       expect check(grown(tasks, rank, room.max_running_time + 1)).tasks
         .any(report => Limit { task: report.task, verdict: report.verdict } == room.limited_by)
       tried += 1
@@ -104,14 +118,35 @@ test "whatever passes a trial still passes the check when its first task shrinks
   expect uneven >= 10
 }
 
-// The reserve isn't always enough, which is an open question in NOTES.md. Every job of "low" ends
-// at the same point in the others' cycle, and the hog decides whether finding it takes 6 rounds
-// or 14.
-test "growth by less than the room can be undecided, but never fails outright" {
+// Every job of "low" ends at the same point in the others' cycle, and the hog decides whether
+// finding it takes 6 rounds or 14.
+fn uneven_tasks() -> List<Task> {
   periodic = [(90, 12), (60, 2), (144, 27), (720, 114), (40, 8)].map(
     ((period, running_time)) => task("every {period}", period, running_time, max_ticks)
   )
-  tasks = [task("hog", 1_000_000_000_000, 100)] + periodic + [task("low", 721, 207, max_ticks)]
+  [task("hog", 1_000_000_000_000, 100)] + periodic + [task("low", 721, 207, max_ticks)]
+}
+
+test "each room in a mode says for itself whether it's exact" {
+  tasks = uneven_tasks()
+  expect find_room(tasks, 0) == Room {
+    task: "hog",
+    spare_ticks: 6524,
+    max_running_time: 6624,
+    limited_by: Limit { task: "low", verdict: :undecided },
+    exact: false,
+  }
+
+  for rank in 1..tasks.size {
+    room = find_room(tasks, rank)
+    expect room.spare_ticks == 0 and room.exact
+    expect room.limited_by == Limit { task: "low", verdict: :overloaded }
+  }
+}
+
+// The reserve of effort isn't always enough.
+test "growth by less than the room can be undecided, but never fails outright" {
+  tasks = uneven_tasks()
   expect find_room(tasks, 0).max_running_time == 6624
   (running_time, verdict) = each(
     (5797, Verdict.passes),

@@ -240,13 +240,29 @@ test "growth is streamed for each mode, and a mode that fails has no room" with 
     ]))
     expect reply.filter(line => line.contains("cruise")) == [
       `{"event":"room","mode":"cruise","task":"gyro","spare_ticks":1,"max_running_time":3,`
-        + `"limited_by":{"task":"gyro","verdict":"misses"}}`,
+        + `"limited_by":{"task":"gyro","verdict":"misses"},"exact":true}`,
       `{"event":"room","mode":"cruise","task":"camera","spare_ticks":8,"max_running_time":11,`
-        + `"limited_by":{"task":"camera","verdict":"misses"}}`,
+        + `"limited_by":{"task":"camera","verdict":"misses"},"exact":true}`,
       `{"event":"growth","mode":"cruise","verdict":"passes","load":"35.00%"}`,
     ]
     expect reply.has(`{"event":"growth","mode":"burn","verdict":"overloaded","load":"133.34%"}`)
     expect reply[4..] == [done]
+  })
+}
+
+test "a room says whether it's exact" with scenarios {
+  with_server(() => {
+    cruise = [holding(task("gyro", 10, 3), "bus", 1), holding(task("camera", 50, 9), "bus", 4)]
+    expect call("a", request("growth", [("cruise", cruise)]))[..2] == [
+      `{"event":"room","mode":"cruise","task":"gyro","spare_ticks":3,"max_running_time":6,`
+        + `"limited_by":{"task":"gyro","verdict":"misses"},"exact":true}`,
+      `{"event":"room","mode":"cruise","task":"camera","spare_ticks":26,"max_running_time":35,`
+        + `"limited_by":{"task":"camera","verdict":"overloaded"},"exact":true}`,
+    ]
+
+    backlogged = [task("hog", 1_000_000_000, 1), task("b", 2, 1, max_ticks)]
+    expect call("a", request("growth", [("m", backlogged)]))[0]
+      .ends_with(`"limited_by":{"task":"b","verdict":"undecided"},"exact":false}`)
   })
 }
 

@@ -20,6 +20,13 @@ proof fn blocking_follows_holds(before: [Task], after: [Task], rank: Size) {
   claim blocking_at(before, rank) <= blocking_at(after, rank)
 }
 
+proof fn outgrowing_the_period_fails(tasks: [Task], rank: Size) {
+  require rank < tasks.size, tasks[rank].running_time > tasks[rank].period
+  claim not passes(tasks)
+
+  if passes(tasks) { no_overload_passes(tasks, tasks[rank].period) }
+}
+
 // Whether the tasks differ only in that some have shorter running times.
 spec fn is_lighter(light: [Task], heavy: [Task]) -> Bool {
   same_holds(light, heavy) and every at in 0..light.size {
