@@ -5,9 +5,10 @@ import net
 import settings
 import tasks
 import server/listener { Connection }
-
-const done = `{"event":"done"}`
-const max_ticks = 1_000_000_000_000_000
+import ./harness {
+  call, count, done, ensure, next_line, port_after, read_reply, send, start_server, stop_server,
+}
+import ./requests { largest_modes, mode, request, slow_mode, slow_to_check, slow_to_grow, task }
 
 fn main() {
   port = settings.port("PORT") else panic("PORT isn't set")
@@ -33,16 +34,8 @@ fn main() {
   stop_server(small)
 }
 
-fn port_after(port: net.Port) -> net.Port {
-  net.Port.of(Int(port) + 1) else panic("there's no next port")
-}
-
-// 32 modes of 256 tasks with 32 holds each, in a line of nearly 8 MiB.
 fn largest_requests(port: net.Port) {
-  holds = List.filled_by(32, i => `{"resource":"r` + "{i}" + `","ticks":1}`).join(",")
-  list = List.filled_by(256, i => task("t{i}", 1_000_000, 1000, 1_000_000, holds))
-  modes = List.filled_by(32, i => mode("m{i}", list))
-
+  modes = largest_modes()
   checked = call(port, request("check", modes))
   ensure(count(checked, `"verdict":"passes"`) == 32 * 257, "every task and mode passes")
   ensure(count(checked, `"bound":{"ticks":256000,`) == 32, "the lowest task waits for all")
@@ -190,97 +183,4 @@ fn long_requests() -> List<Text> {
     request("order", [slow_mode()]),
     request("growth", [mode("slow", slow_to_grow())]),
   ]
-}
-
-// Checking these takes a minute, since every task below the hog uses all of its effort.
-fn slow_to_check() -> List<Text> {
-  hog = task("hog", max_ticks, max_ticks / 10, max_ticks / 10)
-  frequent = List.filled_by(255, i => task("frequent{i}", 1_000_000, 1, max_ticks))
-  list = [hog] + frequent
-  List.filled_by(32, i => mode("m{i}", list))
-}
-
-// Growing these takes minutes, since each bound creeps up through the clock's releases. The clock
-// leaves 2,000 ticks before the deadline, and the rare tasks use 255 of them.
-fn slow_to_grow() -> List<Text> {
-  rare = List.filled_by(255, i => task("rare{i}", max_ticks, 1, 2_000_000))
-  [task("clock", 1000, 999, 1000)] + rare
-}
-
-// Ordering this takes over a minute. At each rank, every frequent task is tried first, and has more
-// jobs waiting behind the hog than the analysis will follow.
-fn slow_mode() -> Text {
-  hog = task("hog", max_ticks, max_ticks / 10, max_ticks / 10)
-  rare = List.filled_by(128, i => task("rare{i}", max_ticks, 1, max_ticks))
-  frequent = List.filled_by(127, i => task("frequent{i}", 1_000_000, 1, max_ticks))
-  mode("slow", rare + frequent + [hog])
-}
-
-fn task(name: Str, period: Int, running_time: Int, deadline: Int, holds: Str = "") -> Text {
-  "\{\"name\":\"{name}\",\"period\":{period},\"running_time\":{running_time},"
-    + "\"deadline\":{deadline},\"holds\":[{holds}]}"
-}
-
-fn mode(name: Str, list: [Text]) -> Text {
-  `{"name":"` + name + `","tasks":[` + list.join(",") + "]}"
-}
-
-fn request(name: Str, modes: [Text]) -> Text {
-  `{"call":"` + name + `","modes":[` + modes.join(",") + "]}"
-}
-
-fn call(port: net.Port, line: Str) -> List<Text> {
-  socket = net.connect("127.0.0.1", port)
-  var connection = send(socket, line)
-  read_reply(edit connection)
-}
-
-fn send(socket: net.Conn, line: Str) -> Connection {
-  var connection = listener.wrap_outgoing(socket.id(), 60s)
-  connection.send("{line}\n")
-  connection.flush()
-  connection
-}
-
-fn next_line(edit connection: Connection) -> Text { connection.read_line(1 << 20).utf8_lossy() }
-
-fn read_reply(edit connection: Connection) -> List<Text> {
-  var lines = List<Text>()
-  loop {
-    line = next_line(edit connection)
-    lines.push(line)
-    if line == done or line.starts_with(`{"event":"error"`) { return lines }
-  }
-}
-
-fn count(lines: [Text], part: Str) -> Int { lines.count(line => line.contains(part)) }
-
-fn ensure(holds: Bool, expectation: Str) {
-  if not holds { panic("expected: {expectation}") }
-}
-
-fn start_server(
-  port: net.Port,
-  search_seconds: Int = 300,
-  variables: List<exec.EnvVar> = [],
-) -> exec.Child {
-  program = Env.get("PROGRAM") else panic("PROGRAM isn't set")
-  command = exec.any_program(program, [
-    "--listen",
-    "127.0.0.1:{port}",
-    "--search-seconds",
-    "{search_seconds}",
-  ])
-  :started(server) = exec.start(command, exec.Start {
-    output: :pipe,
-    error: :inherit,
-    settings: variables,
-  }) else panic("the server didn't start")
-
-  ensure(Exec.stream(server, :output)?.next() is not none, "the server starts")
-  server
-}
-
-fn stop_server(take server: exec.Child) {
-  ensure(exec.stop(server, :term, 10s) is :exited(0), "the server stops cleanly")
 }
