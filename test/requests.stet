@@ -14,19 +14,22 @@ pub fn request(name: Str, modes: [Text]) -> Text {
   `{"call":"` + name + `","modes":[` + modes.join(",") + "]}"
 }
 
-// 32 modes of 256 tasks with 32 holds each, in a line of nearly 8 MiB.
-pub fn largest_modes() -> List<Text> {
-  holds = List.filled_by(32, i => `{"resource":"r` + "{i}" + `","ticks":1}`).join(",")
-  list = List.filled_by(256, i => task("t{i}", 1_000_000, 1000, 1_000_000, holds))
-  List.filled_by(32, i => mode("m{i}", list))
+// A request with as many copies of one mode as are allowed.
+pub fn repeated(name: Str, list: [Text]) -> Text {
+  request(name, List.filled_by(32, i => mode("m{i}", list)))
 }
 
-// Checking these takes a minute, since every task below the hog uses all of its effort.
+// 256 tasks with 32 holds each. A request with 32 such modes is nearly 8 MiB.
+pub fn largest() -> List<Text> {
+  holds = List.filled_by(32, i => `{"resource":"r` + "{i}" + `","ticks":1}`).join(",")
+  List.filled_by(256, i => task("t{i}", 1_000_000, 1000, 1_000_000, holds))
+}
+
+// Checking these takes seconds, since every task below the hog uses all of its effort.
 pub fn slow_to_check() -> List<Text> {
   hog = task("hog", max_ticks, max_ticks / 10, max_ticks / 10)
   frequent = List.filled_by(255, i => task("frequent{i}", 1_000_000, 1, max_ticks))
-  list = [hog] + frequent
-  List.filled_by(32, i => mode("m{i}", list))
+  [hog] + frequent
 }
 
 // Growing these takes minutes, since each bound creeps up through the clock's releases. The clock
@@ -36,11 +39,11 @@ pub fn slow_to_grow() -> List<Text> {
   [task("clock", 1000, 999, 1000)] + rare
 }
 
-// Ordering this takes over a minute. At each rank, every frequent task is tried first, and has more
-// jobs waiting behind the hog than the analysis will follow.
-pub fn slow_mode() -> Text {
+// Ordering these takes over a minute. At each rank, every frequent task is tried first, and has
+// more jobs waiting behind the hog than the analysis will follow.
+pub fn slow_to_order() -> List<Text> {
   hog = task("hog", max_ticks, max_ticks / 10, max_ticks / 10)
   rare = List.filled_by(128, i => task("rare{i}", max_ticks, 1, max_ticks))
   frequent = List.filled_by(127, i => task("frequent{i}", 1_000_000, 1, max_ticks))
-  mode("slow", rare + frequent + [hog])
+  rare + frequent + [hog]
 }

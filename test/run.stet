@@ -8,7 +8,9 @@ import server/listener { Connection }
 import ./harness {
   call, count, done, ensure, next_line, port_after, read_reply, send, start_server, stop_server,
 }
-import ./requests { largest_modes, mode, request, slow_mode, slow_to_check, slow_to_grow, task }
+import ./requests {
+  largest, mode, repeated, request, slow_to_check, slow_to_grow, slow_to_order, task,
+}
 
 fn main() {
   port = settings.port("PORT") else panic("PORT isn't set")
@@ -17,7 +19,7 @@ fn main() {
   many_clients(port)
   overlong_line(port)
   longest_line_with_no_newline(port)
-  closing_stops_the_search(port, server, request("order", [slow_mode()]))
+  closing_stops_the_search(port, server, request("order", [mode("slow", slow_to_order())]))
   closing_stops_the_search(port, server, request("growth", [mode("slow", slow_to_grow())]))
   long_calls_hold_nobody_up(port)
   shutdown_during_every_call(port, server)
@@ -35,12 +37,12 @@ fn main() {
 }
 
 fn largest_requests(port: net.Port) {
-  modes = largest_modes()
-  checked = call(port, request("check", modes))
+  checked = call(port, repeated("check", largest()))
   ensure(count(checked, `"verdict":"passes"`) == 32 * 257, "every task and mode passes")
   ensure(count(checked, `"bound":{"ticks":256000,`) == 32, "the lowest task waits for all")
-  ensure(count(call(port, request("order", modes)), `"result":"found"`) == 32, "orders are found")
-  rooms = call(port, request("growth", modes))
+  orders = call(port, repeated("order", largest()))
+  ensure(count(orders, `"result":"found"`) == 32, "orders are found")
+  rooms = call(port, repeated("growth", largest()))
   ensure(count(rooms, `"spare_ticks":744000,`) == 32 * 256, "each task can take the idle time")
 }
 
@@ -144,7 +146,7 @@ fn shutdown_during_every_call(port: net.Port, take server: exec.Child) {
 fn slow_mode_times_out_alone(port: net.Port) {
   quick_mode = mode("quick", [task("t", 10, 1, 10)])
   socket = net.connect("127.0.0.1", port)
-  var connection = send(socket, request("order", [slow_mode(), quick_mode]))
+  var connection = send(socket, request("order", [mode("slow", slow_to_order()), quick_mode]))
   _ = Net.shutdown(socket)  // A client that has no more to send still gets its answers.
 
   ensure(call(port, request("check", [quick_mode])).last() == done, "a check runs meanwhile")
@@ -179,8 +181,8 @@ fn growth_times_out_partway(port: net.Port) {
 
 fn long_requests() -> List<Text> {
   [
-    request("check", slow_to_check()),
-    request("order", [slow_mode()]),
+    repeated("check", slow_to_check()),
+    request("order", [mode("slow", slow_to_order())]),
     request("growth", [mode("slow", slow_to_grow())]),
   ]
 }
