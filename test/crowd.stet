@@ -3,17 +3,23 @@ import net
 import settings
 import tasks
 import ./harness { call, done, ensure, send, start_server, stop_server }
-import ./requests { mode, repeated, request, slow_to_order, task }
+import ./requests { mode, repeated, request, slow_to_check, slow_to_grow, slow_to_order, task }
 
+const calls = ["check", "order", "growth"]
+
+// Each test starts a new server. One that has already answered a small call gives later calls of
+// that kind an early turn, which would hide an unfair wait.
 fn main() {
   port = settings.port("PORT") else panic("PORT isn't set")
-  server = start_server(port)
   small_order_beside_slow_ones(port, 4)
   small_order_beside_slow_ones(port, 16)
-  stop_server(server)
+  small_calls_beside(port, repeated("growth", slow_to_grow()))
+  small_calls_beside(port, repeated("check", slow_to_check()))
+  small_calls_beside(port, repeated("order", slow_to_order()))
 }
 
 fn small_order_beside_slow_ones(port: net.Port, clients: Size) {
+  server = start_server(port)
   gyro = task("gyro", 10, 3, 10, `{"resource":"bus","ticks":1}`)
   camera = task("camera", 50, 9, 50, `{"resource":"bus","ticks":4}`)
   line = request("order", [mode("cruise", [camera, gyro])])
@@ -27,19 +33,36 @@ fn small_order_beside_slow_ones(port: net.Port, clients: Size) {
   })
 
   ensure(call_quickly(port, line) == found, "it's found once the others have left, too")
+  stop_server(server)
+}
+
+// Whatever the others ask for, every kind of small call is quick, and gets what it would get alone.
+fn small_calls_beside(port: net.Port, slow: Str) {
+  server = start_server(port)
+  list = List.filled_by(8, i => task("t{i}", 100 + i, 1 + i, 100))
+  lines = calls.map(name => request(name, [mode("m", list)]))
+  replies = beside(port, 16, slow, () => {
+    _ = tasks.sleep(1s)
+    lines.map(line => call_quickly(port, line))
+  })
+
+  stop_server(server)
+  quiet = start_server(port)
+  ensure(replies == lines.map(line => call(port, line)), "the others don't change an answer")
+  stop_server(quiet)
 }
 
 // Runs `work` while some clients each wait for a reply to `line`, and then closes their
 // connections.
-fn beside<E>(port: net.Port, clients: Size, line: Str, work: fn() fails E) {
+fn beside<R, E>(port: net.Port, clients: Size, line: Str, work: fn() -> R fails E) -> R {
   sockets = List.filled_by(clients, _ => net.connect("127.0.0.1", port))
   for socket in sockets { _ = send(socket, line) }
   work()
 }
 
 fn call_quickly(port: net.Port, line: Str) -> List<Text> {
-  start = Clock.monotonic()
-  reply = call(port, line)
-  ensure(Clock.monotonic() - start < 2s, "a small call is answered within 2 seconds")
+  outcome = tasks.within(2s, () => call(port, line) catch _ { List<Text>() })
+  :whole(reply) = outcome else panic("expected: a small call is answered within 2 seconds")
+  ensure(reply.last() == done, "its reply is whole")
   reply.filter(event => event != `{"event":"working"}`)
 }
