@@ -67,7 +67,7 @@ Each task gets a `room` event, and then its mode gets `growth`, with the verdict
 The room is for that task alone, with the same order and the same holds. `limited_by` is the least urgent task that would fail after one more tick. If its verdict is `misses` or `overloaded`, the room is `exact`, and the check fails with one tick more. If it's `undecided`, `exact` is `false` and the room is only a lower bound: the limit is the analysis's effort, and the check may pass a longer running time. Rarely, the check is `undecided` on a running time within the room, though every deadline is still met.
 
 ### While a search runs
-`order` and `growth` search all modes at once, so the events of different modes come in any order. `working` is sent after each quiet second. A mode that isn't finished after 300 seconds (`--search-seconds`) ends with `{"event":"timed_out","mode":…}`, and any `room` that it has sent still holds.
+`order` and `growth` search all modes at once, so the events of different modes come in any order. Calls share the cores, so a small one doesn't wait for other people's searches to end. `working` is sent after each quiet second. A mode that isn't finished after 300 seconds (`--search-seconds`) ends with `{"event":"timed_out","mode":…}`, and any `room` that it has sent still holds.
 
 ### Errors and limits
 An `error` has a `code` and a `message`. After `invalid` the connection stays open. `not_json`, `too_long`, `full` and `shutting_down` close it. If the server runs out of memory, it resets connections with no `error`, so allow about 30 MB for each request of the largest size that runs at once.
@@ -108,4 +108,4 @@ The calculation of a check, an order or a task's room is also proved to end, and
 - A `growth` call that times out has sent only true `room` events, and ends each mode exactly once.
 
 ## The code
-In src/, model.stet has the input's types. response.stet, blocking.stet, load.stet and causes.stet are the analysis, and effort.stet says how its effort is counted. check.stet, order.stet and growth.stet build the three answers from it, and proofs/ has the lemmas. protocol.stet has the messages, talk.stet serves a connection, search.stet streams the searches, and reply.stet sends events until a shutdown. test/run.stet runs the built server at its largest sizes.
+In src/, model.stet has the input's types. response.stet, blocking.stet, load.stet and causes.stet are the analysis, and effort.stet says how its effort is counted. check.stet, order.stet and growth.stet build the three answers from it, and proofs/ has the lemmas. protocol.stet has the messages, talk.stet serves a connection, search.stet streams the searches, reply.stet sends events until a shutdown, and turns.stet shares the cores. test/run.stet runs the built server at its largest sizes, and test/crowd.stet with many callers.

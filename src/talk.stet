@@ -7,6 +7,7 @@ import ./model { Mode }
 import ./protocol { Event, Model, Problem, Request, in_mode, max_line_size, summarize }
 import ./reply
 import ./search
+import ./turns
 
 pub const options: listener.Options = listener.Options {
   shutdown_timeout: 4s,
@@ -40,6 +41,7 @@ fn read_request(edit connection: listener.Connection) -> List<u8> {
 }
 
 fn answer(edit connection: listener.Connection, request: Request, time_limit: Duration) {
+  turns.begin_call()
   match request {
     :model(_) => connection.send(Event.model(Model { assumptions: model.assumptions }).line())
     :check(system) => for mode in system.modes { check_mode(edit connection, mode) }

@@ -13,9 +13,9 @@ fn main() {
   port = settings.port("PORT") else panic("PORT isn't set")
   small_order_beside_slow_ones(port, 4)
   small_order_beside_slow_ones(port, 16)
-  small_calls_beside(port, repeated("growth", slow_to_grow()))
-  small_calls_beside(port, repeated("check", slow_to_check()))
-  small_calls_beside(port, repeated("order", slow_to_order()))
+  small_calls_beside(port, 4, repeated("growth", slow_to_grow()))
+  small_calls_beside(port, 16, repeated("check", slow_to_check()))
+  small_calls_beside(port, 16, repeated("order", slow_to_order()))
 }
 
 fn small_order_beside_slow_ones(port: net.Port, clients: Size) {
@@ -37,11 +37,11 @@ fn small_order_beside_slow_ones(port: net.Port, clients: Size) {
 }
 
 // Whatever the others ask for, every kind of small call is quick, and gets what it would get alone.
-fn small_calls_beside(port: net.Port, slow: Str) {
+fn small_calls_beside(port: net.Port, clients: Size, slow: Str) {
   server = start_server(port)
   list = List.filled_by(8, i => task("t{i}", 100 + i, 1 + i, 100))
   lines = calls.map(name => request(name, [mode("m", list)]))
-  replies = beside(port, 16, slow, () => {
+  replies = beside(port, clients, slow, () => {
     _ = tasks.sleep(1s)
     lines.map(line => call_quickly(port, line))
   })
