@@ -1,10 +1,14 @@
 // Runs the built server with many callers at once, who have to share its cores and its memory.
+import exec
 import net
 import settings
 import tasks
-import ./harness { call, done, ensure, send, start_server, stop_server }
-import ./requests { mode, repeated, request, slow_to_check, slow_to_grow, slow_to_order, task }
+import ./harness { call, count, done, ensure, send, start_server, stop_server }
+import ./requests {
+  largest, mode, repeated, request, slow_to_check, slow_to_grow, slow_to_order, task,
+}
 
+const working = `{"event":"working"}`
 const calls = ["check", "order", "growth"]
 
 // Each test starts a new server. One that has already answered a small call gives later calls of
@@ -16,6 +20,7 @@ fn main() {
   small_calls_beside(port, 4, repeated("growth", slow_to_grow()))
   small_calls_beside(port, 16, repeated("check", slow_to_check()))
   small_calls_beside(port, 16, repeated("order", slow_to_order()))
+  largest_requests_at_once(port)
 }
 
 fn small_order_beside_slow_ones(port: net.Port, clients: Size) {
@@ -64,5 +69,33 @@ fn call_quickly(port: net.Port, line: Str) -> List<Text> {
   outcome = tasks.within(2s, () => call(port, line) catch _ { List<Text>() })
   :whole(reply) = outcome else panic("expected: a small call is answered within 2 seconds")
   ensure(reply.last() == done, "its reply is whole")
-  reply.filter(event => event != `{"event":"working"}`)
+  reply.filter(event => event != working)
+}
+
+fn largest_requests_at_once(port: net.Port) {
+  server = start_small_server(port, "500M")
+  lines = calls.map(name => repeated(name, largest()))
+  for kinds in [lines[0..1], lines[1..2], lines[2..3], lines[..]] {
+    endings = tasks.map_index(40, at => ending_of(port, kinds[at % kinds.size]))
+    ensure(endings.all(ending => ending == done or is_full(ending)), "each client is answered")
+    ensure(endings.has(done), "some client gets its whole reply")
+  }
+
+  reply = call(port, lines[0])
+  ensure(count(reply, `"verdict":"passes"`) == 32 * 257, "it's answered once the crowd has gone")
+  ensure(count(reply, `"event":"checked"`) == 32 and reply.last() == done, "that reply is whole")
+  stop_server(server)
+}
+
+fn ending_of(port: net.Port, line: Str) -> Text {
+  reply = call(port, line) catch _ { panic("expected: no client is cut off") }
+  reply[reply.size - 1]
+}
+
+fn is_full(event: Str) -> Bool { event.starts_with(`{"event":"error","code":"full"`) }
+
+// Its searches soon time out, which keeps these tests short.
+fn start_small_server(port: net.Port, memory: Setting) -> exec.Child {
+  limit = exec.EnvVar { name: "STET_MEMORY", value: memory }
+  start_server(port, search_seconds: 3, variables: [limit])
 }
