@@ -3,7 +3,8 @@ import exec
 import net
 import settings
 import tasks
-import ./harness { call, count, done, ensure, send, start_server, stop_server }
+import server/listener
+import ./harness { call, count, done, ensure, read_reply, send, start_server, stop_server }
 import ./requests {
   largest, mode, repeated, request, slow_to_check, slow_to_grow, slow_to_order, task,
 }
@@ -21,6 +22,7 @@ fn main() {
   small_calls_beside(port, 16, repeated("check", slow_to_check()))
   small_calls_beside(port, 16, repeated("order", slow_to_order()))
   largest_requests_at_once(port)
+  for crowd in crowds() { nobody_is_cut_off(port, crowd) }
 }
 
 fn small_order_beside_slow_ones(port: net.Port, clients: Size) {
@@ -73,7 +75,7 @@ fn call_quickly(port: net.Port, line: Str) -> List<Text> {
 }
 
 fn largest_requests_at_once(port: net.Port) {
-  server = start_small_server(port, "500M")
+  server = start_small_server(port, "500M", search_seconds: 3)  // A whole growth takes longer.
   lines = calls.map(name => repeated(name, largest()))
   for kinds in [lines[0..1], lines[1..2], lines[2..3], lines[..]] {
     endings = tasks.map_index(40, at => ending_of(port, kinds[at % kinds.size]))
@@ -92,10 +94,75 @@ fn ending_of(port: net.Port, line: Str) -> Text {
   reply[reply.size - 1]
 }
 
+// Clients that all send the same line. They may pause just before its end, or before they read.
+type Crowd {
+  memory: Setting,
+  clients: Size,
+  line: Text,
+  send_pause: Duration = 0s,
+  read_pause: Duration = 0s,
+}
+
+// Each of these needs more memory than its server has, and for a different reason.
+fn crowds() -> List<Crowd> {
+  long_names = List.filled_by(255, i => task("t{i}".pad_end(64, '-'), 1_000_000, 1, 1_000_000))
+  overloaded = long_names + [task("hog", 1, 1, 1)]
+  padded = `{"call":"model"}`.pad_end(7 << 20)
+  [
+    Crowd { memory: "100M", clients: 60, line: padded, send_pause: 1s },
+    Crowd { memory: "100M", clients: 20, line: `{"call":"model","` + "x".repeat(7 << 20) + `":1}` },
+    Crowd { memory: "50M", clients: 60, line: repeated("growth", largest()[..32]) },
+    Crowd { memory: "50M", clients: 20, line: repeated("growth", overloaded) },
+    Crowd { memory: "50M", clients: 400, line: repeated("growth", long_names[..2]) },
+    Crowd {
+      memory: "50M",
+      clients: 30,
+      line: request("check", List.filled_by(4, i => mode("m{i}", long_names))),
+      read_pause: 4s,
+    },
+  ]
+}
+
+// Each client gets the reply that it would get alone, or else some of that and then `full`.
+fn nobody_is_cut_off(port: net.Port, crowd: Crowd) {
+  server = start_small_server(port, crowd.memory, search_seconds: 300)
+  replies = tasks.map_index(crowd.clients, _ => {
+    call_with_pauses(port, crowd) catch _ { panic("expected: no client is cut off") }
+  })
+
+  alone = call(port, crowd.line).filter(event => event != working).sorted()
+  ensure(not alone.any(event => is_full(event)), "a caller who is alone isn't refused")
+  true_events = Set.of(alone)
+  for reply in replies {
+    ensure(
+      if is_full(reply[reply.size - 1]) {
+        reply[..reply.size - 1].all(event => true_events.has(event))
+      } else {
+        reply.sorted() == alone
+      },
+      "the others don't change an answer",
+    )
+  }
+
+  ensure(replies.any(reply => reply.sorted() == alone), "some client gets its whole reply")
+  stop_server(server)
+}
+
+fn call_with_pauses(port: net.Port, crowd: Crowd) -> List<Text> {
+  socket = net.connect("127.0.0.1", port)
+  var connection = listener.wrap_outgoing(socket.id(), 60s)
+  for (text, pause) in [(crowd.line[..], crowd.send_pause), ("\n", crowd.read_pause)] {
+    connection.send(text)
+    connection.flush()
+    _ = tasks.sleep(pause)
+  }
+
+  read_reply(edit connection).filter(event => event != working)
+}
+
 fn is_full(event: Str) -> Bool { event.starts_with(`{"event":"error","code":"full"`) }
 
-// Its searches soon time out, which keeps these tests short.
-fn start_small_server(port: net.Port, memory: Setting) -> exec.Child {
+fn start_small_server(port: net.Port, memory: Setting, search_seconds: Int) -> exec.Child {
   limit = exec.EnvVar { name: "STET_MEMORY", value: memory }
-  start_server(port, search_seconds: 3, variables: [limit])
+  start_server(port, search_seconds, variables: [limit])
 }
