@@ -75,6 +75,10 @@ pub fn check(tasks: [Task]) -> Report {
   claim result.tasks.size == tasks.size
   claim every rank, report in result.tasks { is_sound(tasks, rank, report) }
   claim (result.verdict is :overloaded) == overloads(tasks)
+  claim if not overloads(tasks) {
+    (result.verdict is :misses) == any rank in 0..tasks.size { is_seen_late(tasks, rank) }
+  }
+
   claim result.load == as_percent(hundredths_of(tasks))
   claim if drains_soon(tasks) {
     every report in result.tasks { report.verdict is not :undecided }
@@ -91,6 +95,9 @@ pub fn check(tasks: [Task]) -> Report {
     invariant every report in reports { Int(report.verdict) <= Int(verdict) }
     invariant verdict is :passes or any report in reports { report.verdict == verdict }
     invariant (verdict is :passes) == every done in 0..rank { task_passes(tasks, done) }
+    invariant if verdict is not :overloaded {
+      (verdict is :misses) == any done in 0..rank { is_seen_late(tasks, done) }
+    }
 
     load.add(task)
     prove load.tasks == tasks[..rank + 1]
@@ -108,6 +115,35 @@ pub fn check(tasks: [Task]) -> Report {
   }
 
   Report { verdict, load: load.percent(), tasks: reports }
+}
+
+// What `check` would say of the mode, without the reports, which can take megabytes.
+pub fn verdict_of(tasks: [Task]) -> Verdict {
+  require tasks.size <= max_tasks
+  claim terminates
+  claim never panics except ["deep recursion"]  // The library of big numbers recurses.
+  claim result == check(tasks).verdict
+
+  if Load.of(tasks).is_overloaded() { return :overloaded }
+  var verdict = Verdict.passes
+  for rank in 0..tasks.size {
+    invariant verdict is :passes | :undecided
+    invariant every done in 0..rank { not is_seen_late(tasks, done) }
+    invariant (verdict is :passes) == every done in 0..rank { task_passes(tasks, done) }
+
+    match test_deadline(tasks, rank, blocking_at(tasks, rank)) {
+      :bounded(_) => {}
+      :over_limit => return :misses
+      :gave_up => verdict = :undecided
+    }
+  }
+
+  verdict
+}
+
+// Whether the analysis finds a late job before it runs out of effort.
+pub spec fn is_seen_late(tasks: [Task], rank: Size) -> Bool {
+  test_deadline(tasks, rank, blocking_at(tasks, rank)) is :over_limit
 }
 
 // A bound is the least that the model allows, and its causes account for it. A task that passes has
@@ -165,6 +201,7 @@ pub fn check_task(tasks: [Task], rank: Size, is_overloaded: Bool) -> TaskReport 
   claim never panics
   claim (result.verdict is :passes) == task_passes(tasks, rank)
   claim is_sound(tasks, rank, result)
+  claim (result.verdict is :misses) == (is_seen_late(tasks, rank) and not is_overloaded)
 
   task = tasks[rank]
   higher = tasks[..rank]

@@ -1,4 +1,4 @@
-import ./helpers { holding, task }
+import ./helpers { holding, random_tasks, task }
 
 fn outline(tasks: [Task]) -> List<(Verdict, Int?)> {
   check(tasks).tasks.map(report => (report.verdict, report.bound.map(bound => Int(bound.ticks))))
@@ -35,7 +35,7 @@ test "a set that's too close to call is undecided" {
     task("a", 2_000_000_014, 1_000_000_007),
     task("b", 2_000_000_018, 1_000_000_009, max_ticks),
   ]
-  expect check(tasks).verdict is :undecided
+  expect check(tasks).verdict is :undecided and verdict_of(tasks) is :undecided
   expect outline(tasks) == [(:passes, 1_000_000_007), (:undecided, none)]
 }
 
@@ -45,7 +45,7 @@ test "a miss outweighs an undecided task, and an overload outweighs both" {
     task("b", 2_000_000_018, 1_000_000_009, max_ticks),
   ]
   expect outline(tasks) == [(:misses, 1_000_000_007), (:undecided, none)]
-  expect check(tasks).verdict is :misses
+  expect check(tasks).verdict is :misses and verdict_of(tasks) is :misses
   expect check(tasks + [task("c", max_ticks, 1)]).verdict is :overloaded
 }
 
@@ -61,4 +61,10 @@ test "a bound that's over the largest number of ticks is left out" {
     holding(task("b", max_ticks, half), "bus", half),
   ]
   expect outline(tasks) == [(:misses, none), (:overloaded, none)]
+}
+
+test "a mode's verdict is the same without its reports" {
+  for seed in 0..300 {
+    expect verdict_of(random_tasks(seed)) == check(random_tasks(seed)).verdict
+  }
 }

@@ -3,11 +3,12 @@ import cores
 import queue
 import tasks
 import server/listener { Connection, EndReason }
-import ./check { check }
+import ./check { verdict_of }
 import ./growth { Baseline }
+import ./load { Load }
 import ./model { Mode }
 import ./order { find_order, names }
-import ./protocol { Event, ModeName, Ordering, in_mode, summarize }
+import ./protocol { Event, ModeName, Ordering, Summary, in_mode }
 import ./reply
 
 // A write is the only way to tell a client that has left from one that only closed its sending
@@ -87,7 +88,12 @@ fn search_order(mode: Mode) -> Event? {
 
 // Sends each task's room as soon as it's known. Returns none if it's canceled.
 fn search_growth(mode: Mode) -> Event? {
-  summary = try cores.compute(() => summarize(mode, check(mode.tasks)))
+  summary = try cores.compute(() => Summary {
+    mode: mode.name,
+    verdict: verdict_of(mode.tasks),
+    load: Load.of(mode.tasks).percent(),
+  })
+
   if (try cores.compute(() => Baseline.of(mode.tasks))) is some(baseline) {
     for rank in 0..baseline.tasks.size {
       room = try cores.compute(() => baseline.find_room(rank))
