@@ -7,7 +7,7 @@
 4. If I grow a task by the room that I was told it has, the mode still passes that check. If I grow it by less, every deadline is still met.
 5. An overloaded task set never passes. I'm told that it's overloaded, and the calculation always ends.
 6. Time is in whole ticks, and any rounding makes the answer more cautious.
-7. Each mode gets its own answer. Other modes and other callers can delay it until it times out, or use up the memory, but never change it.
+7. Each mode gets its own answer, whatever the other modes and callers are doing. They may slow a long search until it times out, or have my call refused with `full`, but they never change an answer or cut me off without a word.
 8. If a room is `exact`, the check fails with one tick more.
 
 ## Other rules
@@ -23,6 +23,7 @@
 - Names are compared byte for byte, so `Bus` and `bus` are two resources. A task may list a resource twice, and the longer hold counts.
 - A mode with no tasks passes.
 - On a busy server, calls take turns at the cores, and a call of 32 modes gets no more turns than a call of one. That wait counts toward a search's time limit. So does waiting for a client that reads slowly.
-- When memory is short, a check waits for it. It gets `full` if the wait is too long, or if its client has closed its sending side.
+- A request that's refused while it's arriving gets `full` once its line has ended, even if that line is invalid or too long.
+- Checks that wait for memory take turns, a mode at a time.
 - A client that only closes its sending side still gets its answers, even to a last request with no newline. A connection is closed after 60 idle seconds between requests.
 - A shutdown ends the checks and searches that are running, with `shutting_down`. A client that has stopped reading is reset instead.

@@ -70,9 +70,13 @@ The room is for that task alone, with the same order and the same holds. `limite
 `order` and `growth` search all modes at once, so the events of different modes come in any order. Calls share the cores, so a small one doesn't wait for other people's searches to end. `working` is sent after each quiet second. A mode that isn't finished after 300 seconds (`--search-seconds`) ends with `{"event":"timed_out","mode":…}`, and any `room` that it has sent still holds.
 
 ### Errors and limits
-An `error` has a `code` and a `message`. After `invalid` the connection stays open. `not_json`, `too_long`, `full` and `shutting_down` close it. If the server runs out of memory, it resets connections with no `error`, so allow about 30 MB for each request of the largest size that runs at once.
+An `error` has a `code` and a `message`. After `invalid` the connection stays open. `not_json`, `too_long`, `full` and `shutting_down` close it.
 
 A line has at most 8 MiB, and 1 to 32 modes. A mode has at most 256 tasks, and a task at most 32 holds. A time is 1 to 10^15 ticks, and a name is 1 to 64 bytes.
+
+`full` means that the server is crowded, so connect again and send the same request later. A caller who is alone never gets it. The limits come from the server's memory, which is `STET_MEMORY` if that's set, and otherwise the container's or the machine's. Give it at least 100 MB, or even one request of the largest size can be reset.
+- **Requests** that are arriving or running share a third of the memory. Each counts as six times its line, plus 128 KB, plus 32 KB for each mode of a search, and one that doesn't fit gets `full` without waiting for room. With `STET_MEMORY=500M`, that's three requests of the largest size, or over 30 searches that each have 32 modes of 256 tasks with no holds. Large requests leave some room for small ones.
+- **A check's reports** share a sixth. A mode counts as 128 bytes times the square of its number of tasks, which is 8 MiB at most. It waits for that room, and gets `full` after 30 seconds. The events that came before still hold.
 
 ## What's proved, and what's tested
 The analysis rests on one rule of scheduling theory: a job is over once there has been time for its blocking, for its task's jobs so far, and for all that the higher tasks have released. That rule is only tested, against a scheduler that runs a tick at a time.
@@ -94,6 +98,7 @@ Some proofs are for a mode that *drains soon*. That means that if all its tasks 
 - The result is `overloaded` just when the load is over 100%, and is never `undecided` for a mode that drains soon. So for such a mode, an order is found whenever one exists.
 
 **Proved of `growth`:**
+- A mode's verdict is the one that the check gives.
 - A task that grows by its room leaves its mode passing the check.
 - With one tick more, the check fails as `limited_by` says, or the task outgrows its period, or else `limited_by` is `undecided` and names a task whose bound takes over half of the limit on effort.
 - A room is `exact` just when `limited_by` isn't `undecided`, and then the check fails with one tick more, unless that's over 10^15 and can't be sent.
@@ -101,11 +106,15 @@ Some proofs are for a mode that *drains soon*. That means that if all its tasks 
 
 The calculation of a check, an order or a task's room is also proved to end, and not to panic, short of running out of memory or stack. The proofs take the claims of Stet's library of big numbers as given. They stop at the calculated answer, before it's turned into events.
 
+**Proved of a memory budget:** what's been set aside only grows past the budget for a caller who is alone in it. Such a caller is never refused, and nor is one who leaves an eighth of the budget free.
+
 **Only tested:**
 - A task whose first job is plainly late gets `misses`, even if its whole bound is too much effort.
-- Reading requests, writing events, concurrent clients, sharing memory among checks, and shutdown.
+- Reading requests, writing events, concurrent clients, and shutdown.
+- A call fits in the memory that's set aside for it, and gives that back when it ends. So a crowded server gives each caller an answer or `full`.
+- A small call is answered within 2 seconds beside sixteen slow orders or checks, or four slow `growth` calls.
 - Closing a connection stops its searches. That test needs Linux, and is skipped elsewhere.
 - A `growth` call that times out has sent only true `room` events, and ends each mode exactly once.
 
 ## The code
-In src/, model.stet has the input's types. response.stet, blocking.stet, load.stet and causes.stet are the analysis, and effort.stet says how its effort is counted. check.stet, order.stet and growth.stet build the three answers from it, and proofs/ has the lemmas. protocol.stet has the messages, talk.stet serves a connection, search.stet streams the searches, reply.stet sends events until a shutdown, and turns.stet shares the cores. test/run.stet runs the built server at its largest sizes, and test/crowd.stet with many callers.
+In src/, model.stet has the input's types. response.stet, blocking.stet, load.stet and causes.stet are the analysis, and effort.stet says how its effort is counted. check.stet, order.stet and growth.stet build the three answers from it, and proofs/ has the lemmas. protocol.stet has the messages, talk.stet serves a connection, search.stet streams the searches, reply.stet sends events until a shutdown, and turns.stet shares the cores. memory.stet shares the memory, by the rule in budget.stet. test/run.stet runs the built server at its largest sizes, and test/crowd.stet with many callers.

@@ -3,7 +3,7 @@ import json
 import net
 import tasks
 import server/listener
-import server/scenarios { checkpoint, send_sigterm, write_bytes }
+import server/scenarios { checkpoint, close, send_sigterm, write_bytes }
 import ./helpers { holding, task }
 import ./model { Task, max_ticks }
 
@@ -22,12 +22,17 @@ fn call(connection: Str, request: Str) -> List<Text> {
 
 // Sends some text and closes the sending side. Meanwhile, after a pause, it reads all the lines
 // that arrive. It fails if the connection is reset.
-fn call_and_hang_up(text: Str, pause: Duration = 0s, per_byte: Duration = 0s) -> List<Text> {
+fn call_and_hang_up(
+  text: Str,
+  pause: Duration = 0s,
+  per_byte: Duration = 0s,
+  patience: Duration = 5s,
+) -> List<Text> {
   socket = net.connect("127.0.0.1", scenarios.port)
   (lines, _) = tasks.all(
     () => {
       _ = tasks.sleep(pause)
-      read_lines(socket, per_byte)
+      read_lines(socket, per_byte, patience)
     },
     () => {
       var connection = listener.wrap_outgoing(socket.id(), 5s)
@@ -40,8 +45,8 @@ fn call_and_hang_up(text: Str, pause: Duration = 0s, per_byte: Duration = 0s) ->
   lines
 }
 
-fn read_lines(socket: net.Conn, per_byte: Duration) -> List<Text> {
-  var connection = listener.wrap_outgoing(socket.id(), 5s), lines = List<Text>()
+fn read_lines(socket: net.Conn, per_byte: Duration, patience: Duration) -> List<Text> {
+  var connection = listener.wrap_outgoing(socket.id(), patience), lines = List<Text>()
   loop {
     line = connection.read_line(1 << 20) catch :closed { return lines }
     lines.push(line.utf8_lossy())
@@ -327,5 +332,112 @@ test "a shutdown at any point in any call ends the reply after a true event, and
     expect ending == done or ending.starts_with(`{"event":"error","code":"shutting_down"`)
     expect reply[..reply.size - 1].all(event => whole.has(event))
     expect ending != done or reply.size % whole.size == 0
+  })
+}
+
+const full = `{"event":"error","code":"full","message":"the server is full, so try again later"}`
+
+// A scene has no memory limit, so this gives the server one to share out. Its requests get 1 MB.
+fn with_small_server(scenario: fn()) {
+  scenarios.run(
+    () => {
+      serve(cli.read<Options>("timing-server") catch _ { return 2 }, 3_000_000)
+      0
+    },
+    settings: ["--listen", "127.0.0.1:8090"],
+    scenario,
+  )
+}
+
+fn padded(size: Size) -> Text { `{"call":"model"}`.pad_end(size) }
+
+test "a caller who is alone is answered, however little memory there is" with scenarios {
+  with_small_server(() => {
+    size = each(16_383, 16_384, 16_385, 32_768, 32_769, 300_000)
+    reply = call_and_hang_up(padded(size) + each("", "\r", "\n", "\r\n"))
+    expect reply.size == 2 and reply[1] == done
+  })
+}
+
+test "a crowded server refuses a large call, until the crowd has gone" with scenarios {
+  with_small_server(() => {
+    _ = write_bytes("crowd", padded(70_000), 1s)
+    line = padded(300_000) + each("", "\n")
+    expect call_and_hang_up(line) == [full]
+    expect call("small", request("order", [("x", [])])).last() == done
+    if each(true, false) { close("crowd") } else { expect call("crowd", "").last() == done }
+    expect call_and_hang_up(line).last() == done
+  })
+}
+
+test "a short request is refused if its searches don't fit" with scenarios {
+  with_small_server(() => {
+    _ = write_bytes("crowd", padded(70_000), 1s)
+    names = List.filled_by(32, long_name)
+    modes = names.map(name => (name[..], List<Task>()))
+    expect call_and_hang_up(request(each("order", "growth"), modes)) == [full]
+    expect call_and_hang_up(request("check", modes)).last() == done
+  })
+}
+
+// On the small server, only one report on this many tasks fits at a time.
+fn many_tasks() -> List<Task> { List.filled_by(60, rank => task(long_name(rank), 1000, 1)) }
+
+// Starts a check whose client doesn't read, so that it keeps the memory for its report.
+fn stall_a_check() -> net.Conn {
+  socket = net.connect("127.0.0.1", scenarios.port)
+  _ = Net.write(socket, request("check", [("m", many_tasks())]) + "\n")
+  _ = tasks.sleep(1s)
+  socket
+}
+
+test "a check that waits for memory ends with a reason, and a small one doesn't wait"
+    with scenarios {
+  with_small_server(() => {
+    _stalled = stall_a_check()
+    expect call("a", request("check", [("small", []), ("large", many_tasks())]))
+      == [`{"event":"checked","mode":"small","verdict":"passes","load":"0.00%"}`]
+    expect call("b", request("check", [("m", [task("t", 10, 1)])])).last() == done
+    if each(true, false) {
+      expect write_bytes("a", "", 27s).bytes().is_empty()
+      expect write_bytes("a", "", 4s).bytes() == "{full}\n".bytes
+    } else {
+      send_sigterm()
+      expect write_bytes("a", "", 1s).bytes().contains(`"code":"shutting_down"`)
+    }
+  })
+}
+
+test "checks take turns at the memory, a mode at a time" with scenarios {
+  with_small_server(() => {
+    names = List.filled_by(3, long_name)
+    line = request("check", names.map(name => (name[..], many_tasks())))
+
+    // Each reply takes about 40 seconds to read, which is longer than a check would wait.
+    replies = tasks.map_index(2, _ => call_and_hang_up(line, per_byte: 65us, patience: 30s))
+    expect replies.all(reply => reply.size == 3 * 61 + 1 and reply.last() == done)
+  })
+}
+
+test "callers who crowd a server each get their own answer or `full`" with scenarios {
+  with_small_server(() => {
+    lines = ["check", "order", "growth"].map(name => {
+      request(name, [("m", many_tasks()[..12])]).pad_end(70_000)
+    })
+
+    alone = lines.map(line => call_and_hang_up(line))
+    replies = simulate(only: [], () => tasks.map_index(6, at => call_and_hang_up(lines[at % 3])))
+    for at, reply in replies { expect reply == alone[at % 3] or reply == [full] }
+    expect replies.any(reply => reply.last() == done)
+    expect lines.map(line => call_and_hang_up(line)) == alone
+  })
+}
+
+test "a shutdown tells a client that is partway through its line" with scenarios {
+  with_small_server(() => {
+    _ = write_bytes("crowd", padded(70_000), 1s)
+    _ = write_bytes("a", padded(each(100, 20_000, 300_000)), 1s)  // The last will be refused.
+    send_sigterm()
+    expect write_bytes("a", "", 5s).bytes().contains(`"code":"shutting_down"`)
   })
 }

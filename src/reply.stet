@@ -1,6 +1,5 @@
 // Sends a call's events, and ends the call at a shutdown so that its client gets `shutting_down`.
 // The listener doesn't do that. It resets the connections that are busy when its time runs out.
-import cores
 import tasks
 import server/listener { Connection, EndReason }
 import ./protocol { Event }
@@ -12,15 +11,19 @@ pub fn send(edit connection: Connection, event: Event) {
   connection.flush()
 }
 
-// Runs work that sends no events meanwhile.
-pub fn compute<R: Copy + Owned>(edit connection: Connection, work: pure fn() -> R) -> R {
-  result = tasks.cancel_when(
-    () => cores.compute(work),
-    () => while tasks.sleep(1s) is :woke and not listener.is_draining() {},
-  )
+// Runs work that sends no events meanwhile, and cancels it at a shutdown.
+pub fn wait<R: Owned>(edit connection: Connection, work: fn() -> R) -> R {
+  result =
+    tasks.cancel_when(work, () => while tasks.sleep(1s) is :woke and not listener.is_draining() {})
 
   stop_at_shutdown(edit connection)
-  result else fail EndReason.aborted
+  result
+}
+
+// Ends the call with `full`.
+pub fn refuse(edit connection: Connection) -> never {
+  connection.mark_idle()  // The listener would reset a connection that's partway through a reply.
+  fail EndReason.full
 }
 
 fn stop_at_shutdown(edit connection: Connection) {

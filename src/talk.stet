@@ -1,8 +1,10 @@
 // Handles one connection, which makes one call at a time.
+import cores
 import net
 import tasks
 import server/listener
 import ./check { check }
+import ./memory
 import ./model { Mode }
 import ./protocol { Event, Model, Problem, Request, in_mode, max_line_size, summarize }
 import ./reply
@@ -16,14 +18,29 @@ pub const options: listener.Options = listener.Options {
   limits: tasks.Limits { cpu: :per_slice(10s), memory: 32 * max_line_size },
 }
 
+// A line is read in pieces, so that the connection's own buffer, which no share covers, stays
+// small.
+const piece_size = 16 << 10
+
 pub fn handle_connection(edit connection: listener.Connection, time_limit: Duration) {
   loop {
     connection.mark_idle()  // A shutdown doesn't wait for a connection that is between requests.
-    line = read_request(edit connection)
+    share = memory.for_request()
+    line = read_request(edit connection, share) else {
+      // A client may not read until it has sent its line, and would be reset if we closed now.
+      connection.skip_line() catch :closed {}
+      reply.refuse(edit connection)
+    }
+
+    if not share.fit_request(line.size) { reply.refuse(edit connection) }
     request = protocol.parse_request(line) catch problem {
       connection.send(Event.error(problem).line())
       if problem.code is :not_json { return }  // The client may be speaking some other protocol.
       continue
+    }
+
+    if request is :order(system) | :growth(system) {
+      if not share.fit_request(line.size, system.modes.size) { reply.refuse(edit connection) }
     }
 
     answer(edit connection, request, time_limit)
@@ -31,13 +48,34 @@ pub fn handle_connection(edit connection: listener.Connection, time_limit: Durat
   }
 }
 
-// The end of the input ends a line too, so a client's last request needs no newline.
-fn read_request(edit connection: listener.Connection) -> List<u8> {
-  connection.read_line(max_line_size) catch :closed {
-    if connection.buffered_size() == 0 { fail listener.EndReason.closed }
-    if connection.buffered_size() > max_line_size { fail listener.EndReason.too_long }
-    connection.read_some(max_line_size)
+// Returns none if there's no memory for the rest of the line.
+fn read_request(edit connection: listener.Connection, share: memory.Share) -> List<u8>? {
+  var line = List<u8>()
+  while not read_piece(edit connection, edit line) {
+    if not share.fit_request(line.size) { return none }
   }
+
+  line
+}
+
+// Returns whether the line has ended. The end of the input ends it too, so a client's last request
+// needs no newline.
+fn read_piece(edit connection: listener.Connection, edit line: List<u8>) -> Bool {
+  size = min(piece_size, max_line_size - line.size)
+  last_piece = connection.read_line(size) catch reason {
+    if reason is not :too_long | :closed { fail reason }
+    if connection.buffered_size() == 0 {
+      if line.is_empty() { fail reason }
+      return true
+    }
+
+    if size == 0 { fail listener.EndReason.too_long }
+    line.extend(connection.read_some(size))
+    return false
+  }
+
+  line.extend(last_piece)
+  true
 }
 
 fn answer(edit connection: listener.Connection, request: Request, time_limit: Duration) {
@@ -51,9 +89,10 @@ fn answer(edit connection: listener.Connection, request: Request, time_limit: Du
 }
 
 fn check_mode(edit connection: listener.Connection, mode: Mode) {
-  // Each task's report names all the tasks above it, so a short request can have a large answer.
-  connection.reserve_memory(128 * mode.tasks.size * mode.tasks.size)
-  report = reply.compute(edit connection, () => check(mode.tasks))
+  _share = reply.wait(edit connection, () => memory.wait_for_report(mode.tasks.size))
+    else reply.refuse(edit connection)
+  report = reply.wait(edit connection, () => cores.compute(() => check(mode.tasks)))
+    else fail listener.EndReason.aborted
   for task in report.tasks { reply.send(edit connection, :task(in_mode(mode, task))) }
   reply.send(edit connection, :checked(summarize(mode, report)))
 }

@@ -23,6 +23,7 @@ fn main() {
   small_calls_beside(port, 16, repeated("order", slow_to_order()))
   largest_requests_at_once(port)
   for crowd in crowds() { nobody_is_cut_off(port, crowd) }
+  requests_sent_ahead_take_no_memory(port)
 }
 
 fn small_order_beside_slow_ones(port: net.Port, clients: Size) {
@@ -158,6 +159,31 @@ fn call_with_pauses(port: net.Port, crowd: Crowd) -> List<Text> {
   }
 
   read_reply(edit connection).filter(event => event != working)
+}
+
+// A long line mustn't leave a large buffer behind, for the client's later requests to fill.
+fn requests_sent_ahead_take_no_memory(port: net.Port) {
+  server = start_small_server(port, "100M", search_seconds: 2)
+  long = `{"call":"model"}`.pad_end(4_200_000)
+  lines = [copy long, request("order", [mode("slow", slow_to_order())]), long].join("\n")
+  tasks.each_index(20, at => {
+    _ = tasks.sleep(50ms * at)
+    socket = net.connect("127.0.0.1", port)
+    _ = tasks.all(
+      () => {
+        var connection = listener.wrap_outgoing(socket.id(), 60s)
+        for _ in 0..3 {
+          reply = read_reply(edit connection)
+          if is_full(reply[reply.size - 1]) { break }
+        }
+      },
+      () => { _ = send(socket, lines) },
+    ) catch _ {
+      panic("expected: no client is cut off")
+    }
+  })
+
+  stop_server(server)
 }
 
 fn is_full(event: Str) -> Bool { event.starts_with(`{"event":"error","code":"full"`) }

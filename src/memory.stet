@@ -1,0 +1,59 @@
+// Shares the server's memory among calls, so that it never runs out. If it did, the runtime would
+// reset connections without a word, which it can do once three fifths of the limit are in use.
+import tasks
+import ./budget { Budget }
+
+// A call needs its request throughout, so it's refused if there's no room. A report is soon sent,
+// so a check can wait for room. They have a budget each, or requests could leave none for reports.
+type Purpose = request | report
+
+pub type Budgets { requests: Budget, reports: Budget, last_holder: Int = 0 }
+
+pub shared port Memory = Budgets { new_holder, resize }
+
+// The rest is for idle connections, and for whatever the estimates below leave out.
+pub fn Budgets.new(limit: Size) -> Budgets {
+  Budgets { requests: Budget.new(limit / 3), reports: Budget.new(limit / 6) }
+}
+
+const max_wait = 30s
+const freed = tasks.Notify.new()
+
+fn Budgets.new_holder(edit self) -> Int {
+  @last_holder += 1
+  @last_holder
+}
+
+fn Budgets.resize(edit self, purpose: Purpose, holder: Int, bytes: Size) -> Bool {
+  if purpose is :request { return @requests.resize(holder, bytes) }
+  if bytes == 0 { freed.wake_all() }
+  @reports.resize(holder, bytes)
+}
+
+// Memory that is set aside until this is dropped, however its call ends.
+pub unique type Share { purpose: Purpose, holder: Int } cleanup Memory.resize(purpose, holder, 0)
+
+pub fn for_request() -> Share { Share { purpose: :request, holder: Memory.new_holder() } }
+
+// Makes room for a line of this size, what's parsed from it, the searches' copies of that, and the
+// tasks that run them. The largest `growth` was measured at about 45 MB. If there's no room, this
+// returns false and gives up the whole share, so that those who are left can finish.
+pub fn Share.fit_request(self, line_size: Size, searches: Size = 0) -> Bool {
+  fits = Memory.resize(@purpose, @holder, 128_000 + 6 * line_size + 32_000 * searches)
+  if not fits { _ = Memory.resize(@purpose, @holder, 0) }
+  fits
+}
+
+// Returns none if the wait is too long, or is canceled.
+pub fn wait_for_report(task_count: Size) -> Share? {
+  _ = tasks.sleep(0s)  // Checks that are already waiting go ahead of this one's next mode.
+  share = Share { purpose: :report, holder: Memory.new_holder() }
+
+  // Each task's report names all the tasks above it, so a short request can have a large answer.
+  bytes = 128 * task_count * task_count
+  if freed.wait_until(max_wait, () => Memory.resize(:report, share.holder, bytes)) {
+    share
+  } else {
+    none
+  }
+}
