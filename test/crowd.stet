@@ -24,6 +24,7 @@ fn main() {
   largest_requests_at_once(port)
   for crowd in crowds() { nobody_is_cut_off(port, crowd) }
   requests_sent_ahead_take_no_memory(port)
+  many_connections_leave_room_for_a_call(port)
 }
 
 fn small_order_beside_slow_ones(port: net.Port, clients: Size) {
@@ -183,6 +184,28 @@ fn requests_sent_ahead_take_no_memory(port: net.Port) {
     }
   })
 
+  stop_server(server)
+}
+
+// Each of these clients holds little, but there are more of them than the server has places for.
+fn many_connections_leave_room_for_a_call(port: net.Port) {
+  server = start_small_server(port, "16M", search_seconds: 300)
+  slow = Crowd {
+    memory: "16M",
+    clients: 400,
+    line: `{"call":"model"}`.pad_end(16_000),
+    send_pause: 2s,
+  }
+
+  endings = tasks.map_index(slow.clients + 1, at => {
+    _ = tasks.sleep(2ms * at)
+    if at == slow.clients { return ending_of(port, repeated("growth", largest()[..26])) }
+    reply = call_with_pauses(port, slow) catch _ { panic("expected: no client is cut off") }
+    reply[reply.size - 1]
+  })
+
+  ensure(endings.all(ending => ending == done or is_full(ending)), "each client is answered")
+  ensure(endings.has(done), "some client gets its whole reply")
   stop_server(server)
 }
 
