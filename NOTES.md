@@ -22,7 +22,7 @@
 - An unknown field is `invalid`, since a misspelled `holds` would otherwise shorten the bounds.
 - Names are compared byte for byte, so `Bus` and `bus` are two resources. A task may list a resource twice, and the longer hold counts.
 - A mode with no tasks passes.
-- On a busy server, calls take turns at the cores, and a call of 32 modes gets no more turns than a call of one. That wait counts toward a search's time limit. So does waiting for a client that reads slowly.
+- On a busy server, calls take turns at the cores, and a call of 32 modes gets no more turns than a call of one. A new call may wait for one round of the others' turns. That wait counts toward a search's time limit. So does waiting for a client that reads slowly.
 - A request that's refused while it's arriving gets `full` once its line has ended, even if that line is invalid or too long.
 - Checks that wait for memory take turns, a mode at a time.
 - A client that only closes its sending side still gets its answers, even to a last request with no newline. A connection is closed after 60 idle seconds between requests.

@@ -77,6 +77,7 @@ A line has at most 8 MiB, and 1 to 32 modes. A mode has at most 256 tasks, and a
 `full` means that the server is crowded, so connect again and send the same request later. A caller who is alone never gets it. The limits come from the server's memory, which is `STET_MEMORY` if that's set, and otherwise the container's or the machine's. Give it at least 100 MB, or even one request of the largest size can be reset.
 - **Requests** that are arriving or running share a third of the memory. Each counts as six times its line, plus 128 KB, plus 32 KB for each mode of a search, and one that doesn't fit gets `full` without waiting for room. With `STET_MEMORY=500M`, that's three requests of the largest size, or over 30 searches that each have 32 modes of 256 tasks with no holds. Large requests leave some room for small ones.
 - **A check's reports** share a sixth. A mode counts as 128 bytes times the square of its number of tasks, which is 8 MiB at most. It waits for that room, and gets `full` after 30 seconds. The events that came before still hold.
+- **Connections** are limited to 8 for each MiB, or fewer if the system allows fewer open files. Past that, a new client gets `full`, or one that hasn't sent anything yet does. Only here can a client be reset instead: if it's still sending half a second later, or if very many are turned away at once.
 
 ## What's proved, and what's tested
 The analysis rests on one rule of scheduling theory: a job is over once there has been time for its blocking, for its task's jobs so far, and for all that the higher tasks have released. That rule is only tested, against a scheduler that runs a tick at a time.

@@ -15,6 +15,9 @@ pub const options: listener.Options = listener.Options {
   shutdown_timeout: 4s,
   // Calls run for minutes, on other threads, so a new client mustn't wait in line behind them.
   queues_new_callers: false,
+  // The listener admits as many connections as would fill half of the memory at this size. Each
+  // really takes about half of it, apart from its call, so this leaves room for the calls' budgets.
+  memory_per_connection: 64 << 10,
   limits: tasks.Limits { cpu: :per_slice(10s), memory: 32 * max_line_size },
 }
 
