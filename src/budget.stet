@@ -23,7 +23,7 @@ pub fn Budget.resize(edit self, holder: Int, bytes: Size) -> Bool {
 
   // A holder who is alone is never refused, and nor is one who leaves an eighth free.
   claim if old @used == (old self).share_of(holder) { result }
-  claim if old @used + bytes <= @capacity * 7 / 8 { result }
+  claim if old @used - (old self).share_of(holder) + bytes <= @capacity * 7 / 8 { result }
 
   held = @share_of(holder)
   others = @used - held
