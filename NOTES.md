@@ -1,5 +1,8 @@
 # Notes
 
+## Open questions about the spec
+- **Does rule 7 have to hold past the limit on connections?** That's 4,000 with 500 MB. Stet's listener turns the rest away itself. It sends `full`, but it may reset a client that is still sending half a second later, or one of very many that it turns away at once.
+
 ## Rules that must always hold
 1. No task ever takes longer to respond than the bound that I was given, so a mode that passes never misses a deadline.
 2. The causes of a wait add up to exactly its bound.

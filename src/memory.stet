@@ -11,7 +11,7 @@ pub type Budgets { requests: Budget, reports: Budget, last_holder: Int = 0 }
 
 pub shared port Memory = Budgets { new_holder, resize }
 
-// The rest is for idle connections, and for whatever the estimates below leave out.
+// The other half is for the connections themselves, and for whatever the estimates below leave out.
 pub fn Budgets.new(limit: Size) -> Budgets {
   Budgets { requests: Budget.new(limit / 3), reports: Budget.new(limit / 6) }
 }
