@@ -1,7 +1,7 @@
 # Notes
 
 ## Open questions about the spec
-- **Does rule 7 have to hold past the limit on connections?** That's 4,000 with 500 MB. Stet's listener turns the rest away itself. It sends `full`, but it may reset a client that is still sending half a second later, or one of very many that it turns away at once.
+None.
 
 ## Rules that must always hold
 1. No task ever takes longer to respond than the bound that I was given, so a mode that passes never misses a deadline.
@@ -10,21 +10,26 @@
 4. If I grow a task by the room that I was told it has, the mode still passes that check. If I grow it by less, every deadline is still met.
 5. An overloaded task set never passes. I'm told that it's overloaded, and the calculation always ends.
 6. Time is in whole ticks, and any rounding makes the answer more cautious.
-7. Each mode gets its own answer, whatever the other modes and callers are doing. They may slow a long search until it times out, or have my call refused with `full`, but they never change an answer or cut me off without a word.
+7. Each mode gets its own answer, whatever the other modes and callers are doing, except that modes which share a table share its ceilings, and get one plan. The others may slow a long search until it times out, or have my call refused with `full`, but they never change an answer or cut me off without a word. This rule stops at the limit on connections.
 8. If a room is `exact`, the check fails with one tick more.
+9. On a system with my table and its fixed ceilings, no task takes longer than its bound, even if every running time and hold overruns by the margin that I checked.
+10. A planned table has all my tasks, and passes my `check` in every mode at its stated margin. If I'm told that none is possible, none is. If the margin is `exact`, no table passes with more.
+11. With a table, every rule above about causes, overload and room still holds.
 
 ## Other rules
-- Each mode is judged alone, with its own ceilings. The moment of switching between two modes isn't analyzed.
+- Each mode is judged alone, with its own ceilings unless there's a table. The moment of switching between two modes isn't analyzed.
 - `undecided` is an acceptable answer, and never counts as a pass. A set that isn't overloaded can get it when its load is very close to 100%, or when thousands of one task's jobs can be waiting at once.
 - A crowded server may refuse a call with `full`, even one that it might have managed.
 - One bound may take 2,000,000 visits to a task, and looks at no job released after tick 10^18. Effort is counted and not timed, so the same tasks in the same order always get the same verdict.
 - A hold blocks for its whole length, though in whole ticks it must have begun a tick earlier. That's the cautious choice.
 - Room is only offered as far as half of that effort is enough, since a shorter running time can take more effort to check. So a room that isn't `exact` is safe, but the true room may be larger.
 - A room that reaches 10^15 ticks is `exact`. The check refuses one tick more as `invalid`.
+- A plan whose margin reaches 1000, or takes a time as near to 10^15 as it can go, is `exact` too.
+- A plan that isn't `exact` is safe, but some table may pass the check with a larger margin. A plan that's `undecided` hasn't tried any margin but 0.
 - A running time that's longer than its period or its deadline is accepted, and gets a failing verdict. A hold that's longer than its running time is `invalid`.
-- An unknown field is `invalid`, since a misspelled `holds` would otherwise shorten the bounds.
+- An unknown field is `invalid`, since a misspelled `holds` would otherwise shorten the bounds. So is a `priorities` or a `margin_percent` that's null.
 - Names are compared byte for byte, so `Bus` and `bus` are two resources. A task may list a resource twice, and the longer hold counts.
-- A mode with no tasks passes.
+- A mode with no tasks passes. If no mode has any, the plan is an empty table with a margin of 1000.
 - On a busy server, calls take turns at the cores, and a call of 32 modes gets no more turns than a call of one. A new call may wait for one round of the others' turns. That wait counts toward a search's time limit. So does waiting for a client that reads slowly.
 - A request that's refused while it's arriving gets `full` once its line has ended, even if that line is invalid or too long.
 - Checks that wait for memory take turns, a mode at a time.
