@@ -54,10 +54,18 @@ fn read_lines(socket: net.Conn, per_byte: Duration, patience: Duration) -> List<
   }
 }
 
-// A request about some modes, each with its name and its tasks.
-fn request(name: Str, modes: [(Str, List<Task>)]) -> Text {
+type NamedTasks = (Str, List<Task>)
+
+// A request about some modes, each with its name and its tasks, and with any other fields.
+fn request(name: Str, modes: [NamedTasks], fields: [Str] = []) -> Text {
   objects = modes.map(((mode, list)) => json.object().put("name", mode).put("tasks", list).finish())
-  `{"call":"` + name + `","modes":[` + objects.join(",") + "]}"
+  `{"call":"`
+    + name
+    + `","modes":[`
+    + objects.join(",")
+    + "]"
+    + fields.map(field => ",{field}").join("")
+    + "}"
 }
 
 test "the server states its model" with scenarios {
@@ -67,7 +75,8 @@ test "the server states its model" with scenarios {
     expect reply[0].contains(
       "A resource's ceiling is the priority of its most urgent user in that mode and that order."
     )
-    expect reply[0].count(`."`) == 10
+    expect reply[0].contains("A margin increases every running time and hold by that percentage")
+    expect reply[0].count(`."`) == 11
     expect reply[1..] == [done]
   })
 }
@@ -146,6 +155,56 @@ test "a check itemizes each task's wait, and then gives the mode's verdict" with
       `{"event":"checked","mode":"cruise","verdict":"misses","load":"48.00%"}`,
       done,
     ]
+  })
+}
+
+test "a margin increases the times that bounds, causes and load use" with scenarios {
+  with_server(() => {
+    cruise = [holding(task("gyro", 10, 3), "bus", 1), holding(task("camera", 50, 9), "bus", 4)]
+    expect call("a", request("check", [("cruise", cruise)], [`"margin_percent":10`])) == [
+      `{"event":"task","mode":"cruise","task":"gyro","verdict":"passes","deadline":10,`
+        + `"bound":{"ticks":9,"causes":{"running_time":4,`
+        + `"blocking":{"task":"camera","resource":"bus","ticks":5},"preemptions":[]}}}`,
+      `{"event":"task","mode":"cruise","task":"camera","verdict":"passes","deadline":50,`
+        + `"bound":{"ticks":18,"causes":{"running_time":10,`
+        + `"preemptions":[{"task":"gyro","releases":2,"ticks":8}]}}}`,
+      `{"event":"checked","mode":"cruise","verdict":"passes","load":"60.00%"}`,
+      done,
+    ]
+  })
+}
+
+// Sends a request that has to be refused as a whole, on a connection that has to stay open.
+fn message_of_invalid(line: Str) -> Text {
+  reply = call("a", line)
+  expect reply.size == 1 and reply[0].starts_with(`{"event":"error","code":"invalid"`)
+  expect call("a", `{"call":"model"}`).last() == done
+  json.parse(reply[0]).at("message").text()
+}
+
+test "a margin is a whole number from 0 to 1000, and is only for a check" with scenarios {
+  with_server(() => {
+    modes: List<NamedTasks> = [("m", [task("a", 100, 1)])]
+    for margin in ["-1", "1001", "2.5", "null"] {
+      line = request("check", modes, [`"margin_percent":` + margin])
+      expect message_of_invalid(line).starts_with(`"margin_percent":`)
+    }
+
+    _ = message_of_invalid(request(each("order", "growth"), modes, [`"margin_percent":0`]))
+    expect call("a", request("check", modes, [`"margin_percent":1000`]))[1].contains("11.00%")
+  })
+}
+
+test "a margin can't take a time past the limit, in any mode" with scenarios {
+  with_server(() => {
+    modes: List<NamedTasks> = [
+      ("small", [task("a", 100, 1)]),
+      ("large", [task("a", max_ticks, max_ticks / 2)]),
+    ]
+    expect message_of_invalid(request("check", modes, [`"margin_percent":101`]))
+      == `"margin_percent": takes "a" over 1000000000000000 ticks`
+    expect call("a", request("check", modes, [`"margin_percent":100`]))[3]
+      == `{"event":"checked","mode":"large","verdict":"passes","load":"100.00%"}`
   })
 }
 

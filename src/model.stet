@@ -12,6 +12,7 @@ pub const assumptions: List<Text> = [
   "A hold is the longest that a task keeps a resource at a time, including holds nested in it.",
   "Each mode is judged alone. Changes from one mode to another are not analyzed.",
   "A resource's ceiling is the priority of its most urgent user in that mode and that order.",
+  "A margin increases every running time and hold by that percentage, rounded up to a whole tick.",
 ]
 
 // These limits are the server's. A day of nanoseconds is 8.64e13 ticks.
@@ -20,9 +21,11 @@ pub const max_tasks = 256
 const max_modes = 32
 pub const max_holds = 32
 const max_name_size = 64
+pub const max_margin = 1000
 
 pub type Ticks = Int where 1 <= it <= max_ticks
 pub type Name = Text where 1 <= it.size <= max_name_size
+pub type Margin = Int where 0 <= it <= max_margin  // in percent
 
 // The longest that a task keeps a shared resource at a time.
 pub data Hold { resource: Name, ticks: Ticks }
@@ -41,7 +44,11 @@ pub data Mode { name: Name, tasks: Tasks }
 
 pub type Modes = List<Mode> where 1 <= it.size <= max_modes
 
+pub fn have_different_names(modes: [Mode]) -> Bool {
+  Set.of(modes.map(mode => mode.name)).size == modes.size
+}
+
 pub data System { modes: Modes }
-  where Set.of(modes.map(mode => mode.name)).size == modes.size, "has two modes with the same name"
+  where have_different_names(modes), "has two modes with the same name"
 
 pub Task is Json

@@ -42,8 +42,8 @@ pub fn handle_connection(edit connection: listener.Connection, time_limit: Durat
       continue
     }
 
-    if request is :order(system) | :growth(system) {
-      if not share.fit_request(line.size, system.modes.size) { reply.refuse(edit connection) }
+    if request is :order(modes) | :growth(modes) {
+      if not share.fit_request(line.size, modes.size) { reply.refuse(edit connection) }
     }
 
     answer(edit connection, request, time_limit)
@@ -84,10 +84,10 @@ fn read_piece(edit connection: listener.Connection, edit line: List<u8>) -> Bool
 fn answer(edit connection: listener.Connection, request: Request, time_limit: Duration) {
   turns.begin_call()
   match request {
-    :model(_) => connection.send(Event.model(Model { assumptions: model.assumptions }).line())
-    :check(system) => for mode in system.modes { check_mode(edit connection, mode) }
-    :order(system) => search.run(edit connection, :order, system.modes, time_limit)
-    :growth(system) => search.run(edit connection, :growth, system.modes, time_limit)
+    :model => connection.send(Event.model(Model { assumptions: model.assumptions }).line())
+    :check(modes) => for mode in modes { check_mode(edit connection, mode) }
+    :order(modes) => search.run(edit connection, :order, modes, time_limit)
+    :growth(modes) => search.run(edit connection, :growth, modes, time_limit)
   }
 }
 
