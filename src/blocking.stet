@@ -3,7 +3,9 @@
 // A task that holds a resource runs at the priority of that resource's most urgent user. So it
 // delays every task up to that user, even one that uses no resources. But only one such hold can
 // be in the way when a task is released, and no other can begin until that task has caught up.
-import ./model { Name, Task, Ticks, max_holds, max_tasks }
+//
+// With a priority table, that user may be in another mode, so the hold carries its ceiling.
+import ./model { Hold, Name, Task, Ticks, max_holds, max_tasks }
 import ./response { Blocking, interference }
 
 pub data Blocker { task: Name, resource: Name, ticks: Ticks }
@@ -14,19 +16,30 @@ pub spec fn is_used(resource: Str, tasks: [Task]) -> Bool {
   }
 }
 
+pub spec fn ceiling_reaches(hold: Hold, tasks: [Task]) -> Bool {
+  hold.ceiling is some(ceiling) and any task in tasks { ceiling <= task.place }
+}
+
+// Whether the hold's ceiling is at least as urgent as the last of these tasks.
+pub spec fn is_contested(hold: Hold, tasks: [Task]) -> Bool {
+  is_used(hold.resource, tasks) or ceiling_reaches(hold, tasks)
+}
+
 // Whether no hold that can block the task at `rank` is longer than `ticks`.
 pub spec fn covers_blocking(tasks: [Task], rank: Int, ticks: Int) -> Bool {
   every lower in rank + 1..tasks.size {
     every hold in tasks[lower].holds {
-      if is_used(hold.resource, tasks[..rank + 1]) { hold.ticks <= ticks }
+      if is_contested(hold, tasks[..rank + 1]) { hold.ticks <= ticks }
     }
   }
 }
 
 pub spec fn can_block(tasks: [Task], rank: Int, blocker: Blocker) -> Bool {
-  is_used(blocker.resource, tasks[..rank + 1]) and any lower in rank + 1..tasks.size {
+  any lower in rank + 1..tasks.size {
     tasks[lower].name == blocker.task and any hold in tasks[lower].holds {
-      hold.resource == blocker.resource and hold.ticks == blocker.ticks
+      hold.resource == blocker.resource
+        and hold.ticks == blocker.ticks
+        and is_contested(hold, tasks[..rank + 1])
     }
   }
 }
@@ -38,11 +51,13 @@ pub fn worst_blocker(tasks: [Task], rank: Size) -> Blocker? {
   claim covers_blocking(tasks, rank, ticks_of(result))
   claim if result is some(blocker) { can_block(tasks, rank, blocker) }
 
-  contested = resources_of(tasks[..rank + 1])
+  used = resources_of(tasks[..rank + 1])
+  lowest_place = tasks[..rank + 1].map(task => task.place).max() else panic("the task is there")
   var worst: Blocker? = none
   for lower in rank + 1..tasks.size {
     for hold in tasks[lower].holds {
-      if hold.ticks > ticks_of(worst) and contested.has(hold.resource) {
+      if hold.ticks <= ticks_of(worst) { continue }
+      if (hold.ceiling is some(ceiling) and ceiling <= lowest_place) or used.has(hold.resource) {
         worst = Blocker { task: tasks[lower].name, resource: hold.resource, ticks: hold.ticks }
       }
     }

@@ -1,6 +1,6 @@
 // Builds tasks for the other tests.
 import random
-import ./model { Hold, Task, Ticks }
+import ./model { Hold, Mode, Task, Ticks }
 
 pub fn task(name: Str, period: Ticks, running_time: Ticks, deadline: Ticks? = none) -> Task {
   Task { name, period, running_time, deadline: deadline else period }
@@ -8,6 +8,18 @@ pub fn task(name: Str, period: Ticks, running_time: Ticks, deadline: Ticks? = no
 
 pub fn holding(holder: Task, resource: Str, ticks: Ticks) -> Task {
   Task { ..holder, holds: holder.holds + [Hold { resource, ticks }] }
+}
+
+pub fn mode(name: Str, tasks: [Task]) -> Mode { Mode { name, tasks: copy tasks } }
+
+// Gyro only holds the bus in cruise, and isn't in burn at all.
+pub fn craft() -> List<Mode> {
+  camera = holding(task("camera", 500, 90), "bus", 40)
+  [
+    mode("cruise", [camera, holding(task("gyro", 100, 30), "bus", 10)]),
+    mode("safe", [camera, task("gyro", 100, 30)]),
+    mode("burn", [camera, task("valve", 200, 20)]),
+  ]
 }
 
 // Up to five tasks that share two resources. Their load is usually high, and sometimes over 100%.

@@ -4,7 +4,7 @@ import net
 import tasks
 import server/listener
 import server/scenarios { checkpoint, close, send_sigterm, write_bytes }
-import ./helpers { holding, task }
+import ./helpers { craft, holding, task }
 import ./model { Task, max_ticks }
 
 const done = `{"event":"done"}`
@@ -76,7 +76,9 @@ test "the server states its model" with scenarios {
       "A resource's ceiling is the priority of its most urgent user in that mode and that order."
     )
     expect reply[0].contains("A margin increases every running time and hold by that percentage")
-    expect reply[0].count(`."`) == 11
+    expect reply[0].contains("it ranks every mode's tasks, however the mode lists them")
+    expect reply[0].contains("the priority of its most urgent user in any mode")
+    expect reply[0].count(`."`) == 15
     expect reply[1..] == [done]
   })
 }
@@ -205,6 +207,120 @@ test "a margin can't take a time past the limit, in any mode" with scenarios {
       == `"margin_percent": takes "a" over 1000000000000000 ticks`
     expect call("a", request("check", modes, [`"margin_percent":100`]))[3]
       == `{"event":"checked","mode":"large","verdict":"passes","load":"100.00%"}`
+  })
+}
+
+const craft_table = `"priorities":["gyro","valve","camera"]`
+
+fn about_the_craft(name: Str, fields: [Str] = []) -> Text {
+  modes = craft()
+  request(name, modes.map(mode => (mode.name[..], copy mode.tasks)), fields)
+}
+
+// Gives each task's verdict and bound, and each mode's verdict and load.
+fn outline(reply: [Text]) -> List<Text> {
+  expect reply.last() == done
+  reply[..reply.size - 1].map(line => {
+    event = json.parse(line)
+    verdict = event.at("verdict").text()
+    if event.at("task").opt_text() is some(name) {
+      "{name} {verdict} {event.at("bound").at("ticks").int()}"
+    } else {
+      "{event.at("mode").text()} {verdict} {event.at("load").text()}"
+    }
+  })
+}
+
+test "a table ranks every mode's tasks, and its ceilings hold in every mode" with scenarios {
+  with_server(() => {
+    reply = call("a", about_the_craft("check", [craft_table]))
+    expect outline(reply).chunks(3).map(events => events.join(", ")) == [
+      "gyro passes 70, camera passes 150, cruise passes 48.00%",
+      "gyro passes 70, camera passes 150, safe passes 48.00%",
+      "valve passes 60, camera passes 110, burn passes 28.00%",
+    ]
+    for at in [0, 3, 6] {
+      expect reply[at].contains(`"blocking":{"task":"camera","resource":"bus","ticks":40}`)
+    }
+  })
+}
+
+test "a table and a margin apply together" with scenarios {
+  with_server(() => {
+    reply = call("a", about_the_craft("check", [craft_table, `"margin_percent":43`]))
+    expect outline(reply).chunks(3).map(events => events.join(", ")) == [
+      "gyro misses 101, camera passes 258, cruise misses 68.80%",
+      "gyro misses 101, camera passes 258, safe misses 68.80%",
+      "valve passes 87, camera passes 158, burn passes 40.30%",
+    ]
+    for at in [0, 3] {
+      expect reply[at].contains(
+        `"running_time":43,"blocking":{"task":"camera","resource":"bus","ticks":58}`
+      )
+    }
+
+    events = outline(call("a", about_the_craft("check", [craft_table, `"margin_percent":42`])))
+    expect events.size == 9 and events.all(event => event.contains("passes"))
+    expect events[0] == "gyro passes 100" and events[3] == "gyro passes 100"
+  })
+}
+
+fn exact_room(mode: Str, name: Str, spare: Int, most: Int, late: Str) -> Text {
+  `{"event":"room","mode":"`
+    + mode
+    + `","task":"`
+    + name
+    + `","spare_ticks":`
+    + "{spare}"
+    + `,"max_running_time":`
+    + "{most}"
+    + `,"limited_by":{"task":"`
+    + late
+    + `","verdict":"misses"},"exact":true}`
+}
+
+test "a table's ceilings use up room" with scenarios {
+  with_server(() => {
+    reply = call("a", about_the_craft("growth", [craft_table]))
+    expect reply.has(exact_room("safe", "gyro", 30, 60, "gyro"))
+    expect reply.filter(line => line.contains("burn")) == [
+      exact_room("burn", "valve", 135, 155, "camera"),
+      exact_room("burn", "camera", 350, 440, "camera"),
+      `{"event":"growth","mode":"burn","verdict":"passes","load":"28.00%"}`,
+    ]
+    expect reply.count(line => line.ends_with(`"exact":true}`)) == 6 and reply.last() == done
+
+    alone = call("a", request("growth", [("safe", craft()[1].tasks.reversed())]))
+    expect alone[0]
+      == `{"event":"room","mode":"safe","task":"gyro","spare_ticks":52,"max_running_time":82,`
+        + `"limited_by":{"task":"camera","verdict":"overloaded"},"exact":true}`
+  })
+}
+
+test "a table that doesn't fit the request is refused, with a task at fault" with scenarios {
+  with_server(() => {
+    name = each("check", "growth")
+    for (priorities, reason) in [
+      (`["gyro","camera"]`, `leaves out "valve"`),
+      (`["gyro","valve","gyro","camera"]`, `has "gyro" twice`),
+      (`["gyro","valve","camera","radio"]`, `has "radio", which is in no mode`),
+      ("null", "is null"),
+    ] {
+      expect message_of_invalid(about_the_craft(name, [`"priorities":` + priorities]))
+        == `"priorities": ` + reason
+    }
+
+    _ = message_of_invalid(about_the_craft("order", [craft_table]))
+  })
+}
+
+test "a table that's too long is refused, with a task at fault" with scenarios {
+  with_server(() => {
+    list = List.filled_by(257, number => task("t{number}", 1000, 1))
+    priorities = `"priorities":` + json.encode(list.map(each => each.name))
+    line = request("check", [("x", copy list[..256]), ("y", copy list[256..])], [priorities])
+    expect message_of_invalid(line)
+      == `"priorities": has "t256" after 256 other tasks, which is the most`
   })
 }
 

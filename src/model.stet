@@ -12,13 +12,17 @@ pub const assumptions: List<Text> = [
   "A hold is the longest that a task keeps a resource at a time, including holds nested in it.",
   "Each mode is judged alone. Changes from one mode to another are not analyzed.",
   "A resource's ceiling is the priority of its most urgent user in that mode and that order.",
+  "A priority table changes that: it ranks every mode's tasks, however the mode lists them.",
+  "With a table, a resource's ceiling is the priority of its most urgent user in any mode.",
+  "That ceiling is kept even in a mode where that task is absent or doesn't hold the resource.",
+  "Only a mode's own tasks preempt or block, with or without a table.",
   "A margin increases every running time and hold by that percentage, rounded up to a whole tick.",
 ]
 
 // These limits are the server's. A day of nanoseconds is 8.64e13 ticks.
 pub const max_ticks = 1_000_000_000_000_000
 pub const max_tasks = 256
-const max_modes = 32
+pub const max_modes = 32
 pub const max_holds = 32
 const max_name_size = 64
 pub const max_margin = 1000
@@ -27,16 +31,30 @@ pub type Ticks = Int where 1 <= it <= max_ticks
 pub type Name = Text where 1 <= it.size <= max_name_size
 pub type Margin = Int where 0 <= it <= max_margin  // in percent
 
+// A position in a priority table, where 0 is the most urgent.
+pub type Place = Int where 0 <= it < max_tasks
+
 // The longest that a task keeps a shared resource at a time.
-pub data Hold { resource: Name, ticks: Ticks }
+pub data Hold {
+  resource: Name,
+  ticks: Ticks,
+  ceiling: Place? = none,  // the one that a table has fixed for the resource
+}
 
 pub type Holds = List<Hold> where it.size <= max_holds
 
-pub data Task { name: Name, period: Ticks, running_time: Ticks, deadline: Ticks, holds: Holds = [] }
+pub data Task {
+  name: Name,
+  period: Ticks,
+  running_time: Ticks,
+  deadline: Ticks,
+  holds: Holds = [],
+  place: Place = 0,  // in a table, to compare with the ceilings that it has fixed
+}
   where every hold in holds { hold.ticks <= running_time },
     "has a hold that is longer than its running time"
 
-// A task's place in the list is its priority, and the first is the most urgent.
+// A task's rank in the list is its priority, and the first is the most urgent.
 pub type Tasks = List<Task> where it.size <= max_tasks
 
 pub data Mode { name: Name, tasks: Tasks }
@@ -51,4 +69,6 @@ pub fn have_different_names(modes: [Mode]) -> Bool {
 pub data System { modes: Modes }
   where have_different_names(modes), "has two modes with the same name"
 
-pub Task is Json
+// A caller can't send places or ceilings. They come from a table.
+pub Task is Json { skip place }
+pub Hold is Json { skip ceiling }

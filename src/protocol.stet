@@ -4,20 +4,34 @@ import json { Json }
 import ./check { Report, TaskReport, Verdict }
 import ./growth { Room }
 import ./margin { can_increase, with_margin }
-import ./model { Margin, Mode, Modes, Name, System, have_different_names, max_ticks }
+import ./model {
+  Margin, Mode, Modes, Name, System, have_different_names, max_modes, max_tasks, max_ticks,
+}
+import ./table { Table, find_fault }
 
 pub const max_line_size = 8 << 20
 
 // A request as it's sent.
-type Call = model(NoArguments) | check(CheckArguments) | order(System) | growth(System)
+type Call = model(NoArguments) | check(CheckArguments) | order(System) | growth(GrowthArguments)
 Call is Json { tag = :member("call") }
 
 data NoArguments {}
 
-data CheckArguments { modes: Modes, margin_percent: Margin = 0 }
+// This is as many tasks as a request can have, and more than a table can, so that the refusal of a
+// table that's too long can still name a task.
+type Priorities = List<Name> where it.size <= max_modes * max_tasks
+
+data CheckArguments { modes: Modes, priorities: Priorities? = none, margin_percent: Margin = 0 }
   where have_different_names(modes), "has two modes with the same name"
 
-// A request as it's answered, whose modes have had any margin applied.
+data GrowthArguments { modes: Modes, priorities: Priorities? = none }
+  where have_different_names(modes), "has two modes with the same name"
+
+// A null table may be a client's mistake, and going without it would shorten the bounds.
+CheckArguments is Json { null_is_none = false }
+GrowthArguments is Json { null_is_none = false }
+
+// A request as it's answered, whose modes have had any margin and table applied.
 pub type Request = model | check(Modes) | order(Modes) | growth(Modes)
 
 // A reply is any number of events, of which the last is `done` or `error`.
@@ -60,9 +74,11 @@ pub fn parse_request(line: [u8]) -> Request {
 
   match take call {
     :model(_) => :model
-    :check(CheckArguments { modes, margin_percent }) => :check(apply_margin(modes, margin_percent))
+    :check(CheckArguments { modes, priorities, margin_percent }) => {
+      :check(apply_table(apply_margin(modes, margin_percent), priorities))
+    }
     :order(System { modes }) => :order(modes)
-    :growth(System { modes }) => :growth(modes)
+    :growth(GrowthArguments { modes, priorities }) => :growth(apply_table(modes, priorities))
   }
 }
 
@@ -77,6 +93,23 @@ fn apply_margin(take modes: Modes, margin: Margin) -> Modes {
     mode.tasks = with_margin(mode.tasks, margin)
   }
 
+  modes
+}
+
+fn apply_table(take modes: Modes, priorities: Priorities?) -> Modes {
+  names = priorities else return modes
+  if find_fault(modes, names) is some(fault) {
+    task = json.quote(fault.task)
+    fail invalid("priorities", match fault.flaw {
+      :repeated => "has {task} twice"
+      :unknown => "has {task}, which is in no mode"
+      :past_the_limit => "has {task} after {max_tasks} other tasks, which is the most"
+      :left_out => "leaves out {task}"
+    })
+  }
+
+  shared = Table(modes, names)
+  for edit mode in modes { mode.tasks = shared.arrange(mode.tasks) }
   modes
 }
 

@@ -23,6 +23,11 @@ test "a misspelled field is refused, since leaving out a hold would shorten the 
   expect with_tasks(valid.replace("holds", "hold")).starts_with("invalid:")
 }
 
+test "a caller can't set a task's place or a hold's ceiling" {
+  expect with_tasks(valid.replace(`"period"`, `"place":0,"period"`)).starts_with("invalid:")
+  expect with_tasks(valid.replace(`"ticks"`, `"ceiling":0,"ticks"`)).starts_with("invalid:")
+}
+
 test "a hold can't outlast its task" {
   expect with_tasks(valid.replace(`"ticks":3`, `"ticks":4`))
     == `invalid: "modes[0].tasks[0]": has a hold that is longer than its running time`
