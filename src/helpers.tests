@@ -42,3 +42,30 @@ pub fn random_tasks(seed: Int) -> List<Task> {
 
   tasks
 }
+
+// Two or three modes that each have some of four tasks, with times and holds of their own. Most are
+// light enough to leave a margin. Every period divides 120.
+pub fn random_modes(seed: Int) -> List<Mode> {
+  periods = [15, 20, 24, 30, 40, 60, 120]
+  var rng = random.new(u64(seed))
+  var modes = List<Mode>()
+  for number in 0..2 + rng.below(2) {
+    var tasks = List<Task>()
+    for name in ["a", "b", "c", "D"] {
+      if rng.below(4) == 0 { continue }
+      period = periods[rng.below(periods.size)]
+      running_time = 1 + rng.below(period / 3)
+      var next = task(name, period, running_time, period * (1 + rng.below(4)) / 2)
+      for resource in ["bus", "log"] {
+        if rng.below(4) == 0 { next = holding(next, resource, 1 + rng.below(running_time)) }
+      }
+
+      tasks.push(next)
+    }
+
+    rng.shuffle(edit tasks)
+    modes.push(mode("m{number}", tasks))
+  }
+
+  modes
+}

@@ -2,8 +2,10 @@
 // The scheduler shares no code with the analysis.
 import random
 import ./check { check }
-import ./helpers { random_tasks }
-import ./model { Task }
+import ./helpers { random_modes, random_tasks }
+import ./margin { with_margin }
+import ./model { Hold, Margin, Mode, Name, Task }
+import ./table { Table, task_names }
 
 data Lock { ceiling: Int, ticks_left: Int }
 data PendingJob { released: Int, ticks_left: Int, locks: List<Lock> = [] }
@@ -45,8 +47,9 @@ fn Scheduler.run_one_tick(edit self, rank: Int, now: Int) {
   if job.ticks_left == 0 { _ = @pending[rank].remove(0) }
 }
 
-// Jobs come at any offset, are sometimes late or short, and take their locks at any time.
-fn run_at_random(tasks: [Task], seed: Int) -> List<Int> {
+// Jobs come at any offset, are sometimes late or short, and take their locks at any time. A
+// resource's ceiling is the rank of the first task that can't preempt its holder.
+fn run_at_random(tasks: [Task], seed: Int, ceiling_of: fn(Str) -> Int) -> List<Int> {
   var rng = random.new(u64(seed))
   var scheduler = Scheduler(tasks.map(task => Int(rng.below(task.period))))
   for now in 0..600 {
@@ -71,8 +74,7 @@ fn run_at_random(tasks: [Task], seed: Int) -> List<Int> {
     if job.locks.is_empty() {
       for hold in tasks[rank].holds {
         if rng.below(2) == 0 { continue }
-        ceiling = tasks.find_where(user => user.holds.any(each => each.resource == hold.resource))
-        job.locks.push(Lock { ceiling: ceiling else rank, ticks_left: hold.ticks })
+        job.locks.push(Lock { ceiling: ceiling_of(hold.resource), ticks_left: hold.ticks })
       }
     }
 
@@ -81,6 +83,8 @@ fn run_at_random(tasks: [Task], seed: Int) -> List<Int> {
 
   scheduler.slowest
 }
+
+fn is_user(task: Task, resource: Str) -> Bool { task.holds.any(hold => hold.resource == resource) }
 
 // All tasks start together, and can't run for the first `stall` ticks.
 fn run_from_worst_start(tasks: [Task], stall: Int) -> List<Int> {
@@ -99,7 +103,10 @@ fn run_from_worst_start(tasks: [Task], stall: Int) -> List<Int> {
 test "no job ever takes longer than its bound" {
   for seed in 0..1000 {
     tasks = random_tasks(seed)
-    slowest = run_at_random(tasks, seed)
+    slowest = run_at_random(tasks, seed, resource => {
+      tasks.find_where(task => is_user(task, resource)) else panic("it has no user")
+    })
+
     for rank, report in check(tasks).tasks {
       if report.bound is some(bound) { expect slowest[rank] <= bound.ticks }
       if report.verdict is :passes { expect slowest[rank] <= tasks[rank].deadline }
@@ -127,4 +134,62 @@ test "every task that isn't overloaded has a bound, and some job takes just that
   }
 
   expect seen == Set.of(["passes", "misses", "overloaded", "backlog"])
+}
+
+// The mode's tasks as the flight software runs them: in the table's order, and all overrunning.
+fn in_flight(mode: Mode, priorities: [Name], margin: Margin) -> List<Task> {
+  priorities.flat_map(name => mode.tasks.filter(task => task.name == name)).map(task => Task {
+    ..task,
+    running_time: overrun(task.running_time, margin),
+    holds: task.holds.map(hold => Hold { ..hold, ticks: overrun(hold.ticks, margin) }),
+  })
+}
+
+fn overrun(ticks: Int, margin: Margin) -> Int { ticks + (ticks * margin + 99) / 100 }
+
+// Only the tasks that the table puts above a resource's first user in any mode preempt its holder.
+fn fixed_ceiling(modes: [Mode], priorities: [Name], tasks: [Task], resource: Str) -> Int {
+  first_user = priorities.find_where(name => {
+    modes.any(mode => mode.tasks.any(task => task.name == name and is_user(task, resource)))
+  }) else panic("it has no user")
+
+  tasks.count(task => priorities[..first_user].has(task.name))
+}
+
+test "with a table's ceilings and a margin's overruns, no job takes longer than its bound" {
+  var longer_than_alone = 0
+  for seed in 0..400 {
+    modes = random_modes(seed)
+    var rng = random.new(u64(seed)), priorities = task_names(modes).keys()
+    rng.shuffle(edit priorities)
+    margin = Margin(rng.below(40))
+    for mode in modes {
+      tasks = in_flight(mode, priorities, margin)
+      slowest =
+        run_at_random(tasks, seed, resource => fixed_ceiling(modes, priorities, tasks, resource))
+
+      alone = check(tasks).tasks
+      reports = check(Table(modes, priorities).arrange(with_margin(mode.tasks, margin))).tasks
+      expect reports.map(report => report.task) == tasks.map(task => task.name)
+      for rank, report in reports {
+        if report.bound is some(bound) { expect slowest[rank] <= bound.ticks }
+        if alone[rank].bound is some(bound) and slowest[rank] > bound.ticks {
+          longer_than_alone += 1
+        }
+
+        // The blocking is no longer than it has to be, either.
+        blocking = tasks[rank + 1..]
+          .flat_map(task => copy task.holds)
+          .filter(hold => fixed_ceiling(modes, priorities, tasks, hold.resource) <= rank)
+          .map(hold => Int(hold.ticks))
+          .max()
+        if report.bound is some(bound) {
+          expect (bound.causes.blocking?.ticks else 0) == (blocking else 0)
+          expect run_from_worst_start(tasks[..=rank], blocking else 0)[rank] == bound.ticks
+        }
+      }
+    }
+  }
+
+  expect longer_than_alone >= 20  // So these runs do show the harm of a mode's own ceilings.
 }
