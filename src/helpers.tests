@@ -1,6 +1,9 @@
 // Builds tasks for the other tests.
 import random
-import ./model { Hold, Mode, Task, Ticks }
+import ./check { Report, check }
+import ./margin { with_margin }
+import ./model { Hold, Margin, Mode, Name, Task, Ticks }
+import ./table { Table }
 
 pub fn task(name: Str, period: Ticks, running_time: Ticks, deadline: Ticks? = none) -> Task {
   Task { name, period, running_time, deadline: deadline else period }
@@ -68,4 +71,20 @@ pub fn random_modes(seed: Int) -> List<Mode> {
   }
 
   modes
+}
+
+pub fn all_orders<T: Copy + Owned>(items: [T]) -> List<List<T>> {
+  if items.is_empty() { return [[]] }
+  var orders = List<List<T>>()
+  for at, first in items {
+    for rest in all_orders(items[..at] + items[at + 1..]) { orders.push([first] + rest) }
+  }
+
+  orders
+}
+
+// What a check with this table and this margin says of each mode.
+pub fn check_with(modes: [Mode], priorities: [Name], margin: Margin) -> List<Report> {
+  shared = Table(modes, priorities)
+  modes.map(mode => check(shared.arrange(with_margin(mode.tasks, margin))))
 }

@@ -1,9 +1,13 @@
 // Increases every running time and hold by a percentage, to see whether the tasks could overrun.
-import ./model { Hold, Margin, Task, Tasks, max_ticks }
+import ./model { Hold, Margin, Mode, Task, Tasks, max_ticks }
 
 // Whether the task's increased times are all within the limit. No hold is longer than this one.
 pub fn can_increase(task: Task, margin: Margin) -> Bool {
   task.running_time * (100 + margin) <= 100 * max_ticks
+}
+
+pub fn can_increase_all(modes: [Mode], margin: Margin) -> Bool {
+  modes.all(mode => mode.tasks.all(task => can_increase(task, margin)))
 }
 
 pub fn with_margin(tasks: Tasks, margin: Margin) -> Tasks {

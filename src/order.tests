@@ -1,5 +1,5 @@
 import ./check { check }
-import ./helpers { holding, random_tasks, task }
+import ./helpers { all_orders, holding, random_tasks, task }
 import ./model { max_ticks }
 
 test "the shortest deadline isn't always the most urgent" {
@@ -41,16 +41,6 @@ test "a search that gave up names only the tasks that it couldn't place" {
   tasks = [hog, task("idle", max_ticks, 1), task("frequent", 10, 1, max_ticks)]
   expect find_order(tasks) is :undecided(conflict)
     and names(conflict).sorted() == ["frequent", "hog"]
-}
-
-fn all_orders(tasks: List<Task>) -> List<List<Task>> {
-  if tasks.is_empty() { return [[]] }
-  var orders = List<List<Task>>()
-  for at, first in tasks {
-    for rest in all_orders(tasks[..at] + tasks[at + 1..]) { orders.push([first] + rest) }
-  }
-
-  orders
 }
 
 test "the search finds an order just when trying them all does, and else a true conflict" {
