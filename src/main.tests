@@ -348,6 +348,8 @@ test "no call takes an undecided mode for a pass or for a miss" with scenarios {
     ]
     expect call("a", request("order", [("m", close_call)]))
       == [`{"event":"order","mode":"m","result":"undecided","conflict":["a","b"]}`, done]
+    expect call("a", request("plan", [("m", close_call)]))
+      == [`{"event":"plan","result":"undecided","conflict":["a","b"]}`, done]
     expect call("a", request("growth", [("m", close_call)]))
       == [`{"event":"growth","mode":"m","verdict":"undecided","load":"100.00%"}`, done]
   })
@@ -446,6 +448,64 @@ test "a room says whether it's exact" with scenarios {
   })
 }
 
+test "a plan has one table for every mode, which passes the check at its margin" with scenarios {
+  with_server(() => {
+    expect call("a", about_the_craft("plan")) == [
+      `{"event":"plan","result":"found","margin_percent":42,`
+        + `"priorities":["gyro","valve","camera"],"ceilings":[{"resource":"bus","task":"gyro"}],`
+        + `"exact":true,"limited_by":{"mode":"cruise","task":"gyro","verdict":"misses"}}`,
+      done,
+    ]
+  })
+}
+
+test "a plan may have no ceilings, and no limit" with scenarios {
+  with_server(() => {
+    (list, rest): (List<Task>, Text) = each(
+      (
+        [task("a", 1000, 400, 1100), task("b", 1400, 400, 1540)],
+        `31,"priorities":["b","a"],"ceilings":[],"exact":true,`
+          + `"limited_by":{"mode":"m","task":"a","verdict":"misses"}}`,
+      ),
+      ([task("a", 100, 1)], `1000,"priorities":["a"],"ceilings":[],"exact":true}`),
+      ([task("a", max_ticks, max_ticks / 2)], `100,"priorities":["a"],"ceilings":[],"exact":true}`),
+      ([], `1000,"priorities":[],"ceilings":[],"exact":true}`),
+    )
+
+    expect call("a", request("plan", [("m", list)]))
+      == [`{"event":"plan","result":"found","margin_percent":` + rest, done]
+  })
+}
+
+test "modes that each have an order may have no table" with scenarios {
+  with_server(() => {
+    modes: List<NamedTasks> = [
+      ("one", [task("a", 10, 2, 2), task("b", 10, 2), task("log", 100, 1)]),
+      ("two", [task("a", 10, 2), task("b", 10, 2, 2)]),
+    ]
+    expect call("a", request("order", modes)).count(line => line.contains(`"result":"found"`)) == 2
+    expect call("a", request("plan", modes))
+      == [`{"event":"plan","result":"impossible","conflict":["a","b"]}`, done]
+
+    hot: NamedTasks = ("hot", [task("a", 10, 11)])
+    expect call("a", request("plan", modes + [hot]))
+      == [`{"event":"plan","result":"overloaded","modes":["hot"]}`, done]
+    expect call("a", request("plan", [("warm", [task("b", 3, 4)]), hot]))
+      == [`{"event":"plan","result":"overloaded","modes":["warm","hot"]}`, done]
+  })
+}
+
+test "a plan is for at most 256 tasks, and takes no table or margin" with scenarios {
+  with_server(() => {
+    list = List.filled_by(257, number => task("t{number}", 1, 1))
+    expect message_of_invalid(request("plan", [("x", copy list[..200]), ("y", copy list[100..])]))
+      == `"modes": must have at most 256 different task names`
+    expect call("a", request("plan", [("x", copy list[..200]), ("y", copy list[100..256])]))
+      == [`{"event":"plan","result":"overloaded","modes":["x","y"]}`, done]
+    _ = message_of_invalid(about_the_craft("plan", [each(craft_table, `"margin_percent":0`)]))
+  })
+}
+
 // Names of the longest size, so that few events fill a connection's buffers.
 fn long_name(number: Int) -> Text { "{number}".pad_end(64, '-') }
 
@@ -489,7 +549,8 @@ test "a shutdown at any point in any call ends the reply after a true event, and
   with_server(() => {
     list = List.filled_by(80, rank => task(long_name(rank), 1000, 1))
     names = List.filled_by(3, long_name)
-    line = request(each("check", "order", "growth"), names.map(name => (name[..], copy list)))
+    line =
+      request(each("check", "order", "growth", "plan"), names.map(name => (name[..], copy list)))
     whole = call_and_hang_up(line)
 
     // Work takes no time here, so it's a slow client that keeps its calls running.
@@ -550,7 +611,7 @@ test "a short request is refused if its searches don't fit" with scenarios {
     _ = write_bytes("crowd", padded(70_000), 1s)
     names = List.filled_by(32, long_name)
     modes = names.map(name => (name[..], List<Task>()))
-    expect call_and_hang_up(request(each("order", "growth"), modes)) == [full]
+    expect call_and_hang_up(request(each("order", "growth", "plan"), modes)) == [full]
     expect call_and_hang_up(request("check", modes)).last() == done
   })
 }
@@ -596,13 +657,13 @@ test "checks take turns at the memory, a mode at a time" with scenarios {
 
 test "callers who crowd a server each get their own answer or `full`" with scenarios {
   with_small_server(() => {
-    lines = ["check", "order", "growth"].map(name => {
+    lines = ["check", "order", "growth", "plan"].map(name => {
       request(name, [("m", many_tasks()[..12])]).pad_end(70_000)
     })
 
     alone = lines.map(line => call_and_hang_up(line))
-    replies = simulate(only: [], () => tasks.map_index(6, at => call_and_hang_up(lines[at % 3])))
-    for at, reply in replies { expect reply == alone[at % 3] or reply == [full] }
+    replies = simulate(only: [], () => tasks.map_index(8, at => call_and_hang_up(lines[at % 4])))
+    for at, reply in replies { expect reply == alone[at % 4] or reply == [full] }
     expect replies.any(reply => reply.last() == done)
     expect lines.map(line => call_and_hang_up(line)) == alone
   })

@@ -7,12 +7,19 @@ import ./margin { can_increase, with_margin }
 import ./model {
   Margin, Mode, Modes, Name, System, have_different_names, max_modes, max_tasks, max_ticks,
 }
-import ./table { Table, find_fault }
+import ./plan { Limit }
+import ./table { Ceiling, Table, find_fault, task_names }
 
 pub const max_line_size = 8 << 20
 
 // A request as it's sent.
-type Call = model(NoArguments) | check(CheckArguments) | order(System) | growth(GrowthArguments)
+type Call =
+  | model(NoArguments)
+  | check(CheckArguments)
+  | order(System)
+  | growth(GrowthArguments)
+  | plan(System)
+
 Call is Json { tag = :member("call") }
 
 data NoArguments {}
@@ -32,7 +39,15 @@ CheckArguments is Json { null_is_none = false }
 GrowthArguments is Json { null_is_none = false }
 
 // A request as it's answered, whose modes have had any margin and table applied.
-pub type Request = model | check(Modes) | order(Modes) | growth(Modes)
+pub type Request = model | check(Modes) | order(Modes) | growth(Modes) | plan(Frozen<Modes>)
+
+pub fn Request.searches(self) -> Size {
+  match self {
+    :model | :check(_) => 0
+    :order(modes) | :growth(modes) => modes.size
+    :plan(modes) => modes.size
+  }
+}
 
 // A reply is any number of events, of which the last is `done` or `error`.
 pub type Event =
@@ -42,6 +57,7 @@ pub type Event =
   | order(Ordering)
   | room(InMode<Room>)
   | growth(Summary)
+  | plan(Planning)
   | timed_out(ModeName)
   | working
   | done
@@ -64,6 +80,19 @@ pub data Ordering {
   conflict: List<Name>? = none,
 }
 
+pub type PlanResult = found | overloaded | impossible | undecided | timed_out
+
+pub data Planning {
+  result: PlanResult,
+  margin_percent: Margin? = none,
+  priorities: List<Name>? = none,
+  ceilings: List<Ceiling>? = none,
+  exact: Bool? = none,
+  limited_by: Limit? = none,
+  modes: List<Name>? = none,
+  conflict: List<Name>? = none,
+}
+
 pub type ProblemCode = not_json | invalid | too_long | full | shutting_down
 pub data Problem { code: ProblemCode, message: Text }
 
@@ -79,6 +108,13 @@ pub fn parse_request(line: [u8]) -> Request {
     }
     :order(System { modes }) => :order(modes)
     :growth(GrowthArguments { modes, priorities }) => :growth(apply_table(modes, priorities))
+    :plan(System { modes }) => {
+      if task_names(modes).size > max_tasks {
+        fail invalid("modes", "must have at most {max_tasks} different task names")
+      }
+
+      :plan(Frozen.of(modes))
+    }
   }
 }
 

@@ -38,6 +38,12 @@ test "names can't repeat" {
   expect with_modes(`{"name":"m","tasks":[]},{"name":"m","tasks":[]}`).contains("two modes")
 }
 
+test "no call takes two modes with the same name" {
+  start = `{"call":"` + each("check", "order", "growth", "plan")
+  expect refusal(start + `","modes":[{"name":"m","tasks":[]},{"name":"m","tasks":[]}]}`)
+    .contains("two modes")
+}
+
 test "the limits on sizes are exact" {
   expect with_tasks(copies(valid, 256)) == "accepted"
   expect with_tasks(copies(valid, 257)).starts_with("invalid:")

@@ -1,4 +1,5 @@
-// Runs a search for each mode, all at once, and streams their results as they come.
+// Runs a search for each mode, all at once, and streams their results as they come. A plan is one
+// search for all the modes.
 import cores
 import queue
 import tasks
@@ -6,10 +7,12 @@ import server/listener { Connection, EndReason }
 import ./check { verdict_of }
 import ./growth { Baseline }
 import ./load { Load }
-import ./model { Mode }
+import ./model { Mode, Modes }
 import ./order { find_order, names }
-import ./protocol { Event, ModeName, Ordering, Summary, in_mode }
+import ./plan { Plan, start }
+import ./protocol { Event, ModeName, Ordering, Planning, Summary, in_mode }
 import ./reply
+import ./table { Table }
 
 // A write is the only way to tell a client that has left from one that only closed its sending
 // side.
@@ -38,6 +41,21 @@ pub fn run(edit connection: Connection, search: Search, modes: [Mode], time_limi
   }
 }
 
+pub fn run_plan(edit connection: Connection, modes: Frozen<Modes>, time_limit: Duration) {
+  with Outbox = queue.Queue<Event>.new(max_unsent) {
+    _ = tasks.all(
+      () => send_events(edit connection),
+      () => {
+        if plan_in_time(modes, time_limit) is some(planning) {
+          _ = queue.put(outbox, Event.plan(planning))
+        }
+
+        queue.close(outbox)
+      },
+    )
+  }
+}
+
 fn send_events(edit connection: Connection) {
   loop {
     next = tasks.within(heartbeat, () => queue.pop(outbox))
@@ -54,16 +72,17 @@ fn send_events(edit connection: Connection) {
 
 // Every mode ends with one event, which is its result or else `timed_out`.
 fn search_mode(search: Search, mode: Mode, time_limit: Duration) {
-  // This is a timer and not a deadline, so that a busy `cores.compute` waits and doesn't refuse.
-  result = tasks.cancel_when(
-    () => match search {
-      :order => search_order(mode)
-      :growth => search_growth(mode)
-    },
-    () => { _ = tasks.sleep(time_limit) },
-  )
+  result = cancel_after(time_limit, () => match search {
+    :order => search_order(mode)
+    :growth => search_growth(mode)
+  })
 
   _ = queue.put(outbox, result else Event.timed_out(ModeName { mode: mode.name }))
+}
+
+// This is a timer and not a deadline, so that a busy `cores.compute` waits and doesn't refuse.
+fn cancel_after<R: Owned>(time_limit: Duration, work: fn() -> R) -> R {
+  tasks.cancel_when(work, () => { _ = tasks.sleep(time_limit) })
 }
 
 // Returns none if it's canceled.
@@ -102,4 +121,42 @@ fn search_growth(mode: Mode) -> Event? {
   }
 
   Event.growth(summary)
+}
+
+// Whether or not the search ends in time, its result has the best table that it found. Returns none
+// if the whole call is canceled.
+fn plan_in_time(modes: Frozen<Modes>, time_limit: Duration) -> Planning? {
+  var best: Plan? = none
+  ending = cancel_after(time_limit, () => search_plan(modes, edit best))
+  plan = best else return ending else Planning { result: :timed_out }
+  ceilings = try cores.compute(() => Table(modes, plan.priorities).into_ceilings())
+  Planning {
+    ..ending else Planning { result: :timed_out, exact: false },
+    margin_percent: plan.margin,
+    priorities: plan.priorities,
+    ceilings,
+  }
+}
+
+// Keeps the best table so far in `best`, and returns the rest of the result, or none if it's
+// canceled.
+fn search_plan(modes: Frozen<Modes>, edit best: Plan?) -> Planning? {
+  var plan = match try cores.compute(() => start(modes)) {
+    :found(first) => first
+    :overloaded(overloaded) => return Planning { result: :overloaded, modes: overloaded }
+    :impossible(conflict) => return Planning { result: :impossible, conflict: conflict.sorted() }
+    :undecided(conflict) => return Planning { result: :undecided, conflict: conflict.sorted() }
+  }
+
+  loop {
+    best = copy plan
+    if plan.is_final() { break }
+    plan = try cores.compute(() => plan.narrowed())
+  }
+
+  cores.compute(() => Planning {
+    result: :found,
+    exact: plan.is_exact(),
+    limited_by: plan.find_limit(),
+  })
 }

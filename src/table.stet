@@ -61,6 +61,18 @@ pub fn Table.arrange(self, tasks: Tasks) -> Tasks {
   arranged
 }
 
+// One name can be the ceiling of thousands of resources, so they share it.
+pub data Ceiling { resource: Name, task: Frozen<Name> }
+
+pub fn Table.into_ceilings(take self) -> List<Ceiling> {
+  names = @priorities.map(name => Frozen.of(name))
+  var ceilings = List<Ceiling>()
+  ceilings.reserve(@ceilings.size)
+  for resource, place in take @ceilings { ceilings.push(Ceiling { resource, task: names[place] }) }
+  ceilings.sort_by(ceiling => ceiling.resource[..])
+  ceilings
+}
+
 fn place_of(task: Task, priorities: [Name]) -> Place {
   Place(priorities.find(task.name) else panic("a table names every task"))
 }

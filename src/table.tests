@@ -32,3 +32,12 @@ test "a ceiling from another mode blocks the tasks from its place down, and no o
   expect worst_blocker(tasks, 1) == Blocker { task: "holder", resource: "bus", ticks: 7 }
   expect worst_blocker(tasks, 2) is none  // A task of another mode doesn't block.
 }
+
+test "each resource's ceiling is its most urgent user in any mode, and they're sorted by bytes" {
+  modes = [
+    mode("x", [holding(holding(task("low", 9, 1), "log", 1), "bus", 1), task("high", 9, 1)]),
+    mode("y", [holding(holding(task("high", 9, 1), "bus", 1), "Tape", 1)]),
+  ]
+  expect Table(modes, ["high", "low"]).into_ceilings().map(each => "{each.resource} {each.task}")
+    == ["Tape high", "bus high", "log low"]
+}

@@ -42,10 +42,7 @@ pub fn handle_connection(edit connection: listener.Connection, time_limit: Durat
       continue
     }
 
-    if request is :order(modes) | :growth(modes) {
-      if not share.fit_request(line.size, modes.size) { reply.refuse(edit connection) }
-    }
-
+    if not share.fit_request(line.size, request.searches()) { reply.refuse(edit connection) }
     answer(edit connection, request, time_limit)
     connection.send(Event.done.line())
   }
@@ -88,6 +85,7 @@ fn answer(edit connection: listener.Connection, request: Request, time_limit: Du
     :check(modes) => for mode in modes { check_mode(edit connection, mode) }
     :order(modes) => search.run(edit connection, :order, modes, time_limit)
     :growth(modes) => search.run(edit connection, :growth, modes, time_limit)
+    :plan(modes) => search.run_plan(edit connection, modes, time_limit)
   }
 }
 
