@@ -31,8 +31,9 @@ pub type Ticks = Int where 1 <= it <= max_ticks
 pub type Name = Text where 1 <= it.size <= max_name_size
 pub type Margin = Int where 0 <= it <= max_margin  // in percent
 
-// A position in a priority table, where 0 is the most urgent.
-pub type Place = Int where 0 <= it < max_tasks
+// A position in a priority table, where 0 is the most urgent. It's a byte, since every hold has
+// one.
+pub type Place = u8
 
 // The longest that a task keeps a shared resource at a time.
 pub data Hold {
