@@ -11,6 +11,7 @@ import ./plan { Limit }
 import ./table { Ceiling, Table, find_fault, task_names }
 
 pub const max_line_size = 8 << 20
+const piece_size = 16 << 10
 
 // A request as it's sent.
 type Call =
@@ -86,7 +87,7 @@ pub data Planning {
   result: PlanResult,
   margin_percent: Margin? = none,
   priorities: List<Name>? = none,
-  ceilings: List<Ceiling>? = none,
+  ceilings: Frozen<List<Ceiling>>? = none,  // They can take megabytes, so they aren't copied.
   exact: Bool? = none,
   limited_by: Limit? = none,
   modes: List<Name>? = none,
@@ -154,6 +155,29 @@ fn invalid(field: Str, reason: Str) -> Problem {
 }
 
 pub fn Event.line(self) -> Text { json.encode(self) + "\n" }
+
+// Passes on the event's line in pieces. A plan's ceilings repeat the tasks' names, so its whole
+// line can be many times the size of its request.
+pub fn Event.write<E>(self, write_piece: fn(Str) fails E) {
+  :plan(planning) = self else return write_piece(@line())
+  ceilings = planning.ceilings else return write_piece(@line())
+
+  // A name's quotes are escaped, so no name can be mistaken for the field.
+  field = `"ceilings":[`
+  frame = Event.plan(Planning { ..planning, ceilings: Frozen.of([]) }).line()
+  (before, after) = frame.cut_text(field)
+  var piece = before + field
+  for at, ceiling in ceilings {
+    if at > 0 { piece.push(',') }
+    json.encode_to(ceiling, edit piece)
+    if piece.size >= piece_size {
+      write_piece(piece)
+      piece.clear()
+    }
+  }
+
+  write_piece(piece + (after else panic("the frame has that field")))
+}
 
 pub fn in_mode<T: Copy>(mode: Mode, take body: T) -> InMode<T> {
   InMode { mode: mode.name, body: Flat(body) }

@@ -53,3 +53,22 @@ test "the limits on sizes are exact" {
   expect with_modes(copies(`{"name":"m","tasks":[]}`, 33)).starts_with("invalid:")
   expect with_modes("").starts_with("invalid:")
 }
+
+test "a plan's pieces are small, and make up its line whatever its tasks are called" {
+  name: Name = each("a", "ceilings", `"ceilings":[`, `\"ceilings":[]`)
+  count = each(0, 1, 5000)
+  event = Event.plan(Planning {
+    result: :found,
+    priorities: [name],
+    ceilings: Frozen.of(List.filled_by(count, at => Ceiling {
+      resource: "r{at}",
+      task: Frozen.of(name),
+    })),
+    exact: true,
+  })
+
+  var pieces = List<Text>()
+  event.write(piece => pieces.push(piece))
+  expect pieces.join("") == event.line()
+  expect pieces.all(piece => piece.size < 2 * piece_size)
+}

@@ -7,7 +7,7 @@ import ./protocol { Event }
 // An event goes out at once, even if more requests are waiting.
 pub fn send(edit connection: Connection, event: Event) {
   stop_at_shutdown(edit connection)
-  connection.send(event.line())
+  event.write(piece => connection.send(piece))
   connection.flush()
 }
 

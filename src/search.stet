@@ -129,7 +129,7 @@ fn plan_in_time(modes: Frozen<Modes>, time_limit: Duration) -> Planning? {
   var best: Plan? = none
   ending = cancel_after(time_limit, () => search_plan(modes, edit best))
   plan = best else return ending else Planning { result: :timed_out }
-  ceilings = try cores.compute(() => Table(modes, plan.priorities).into_ceilings())
+  ceilings = try cores.compute(() => Frozen.of(Table(modes, plan.priorities).into_ceilings()))
   Planning {
     ..ending else Planning { result: :timed_out, exact: false },
     margin_percent: plan.margin,

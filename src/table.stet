@@ -1,4 +1,5 @@
 // One priority table for every mode, which also fixes each resource's ceiling.
+import json { Json }
 import ./model { Hold, Mode, Name, Place, Task, Tasks, max_tasks }
 
 // Why a list of names isn't a table for some modes.
@@ -62,7 +63,7 @@ pub fn Table.arrange(self, tasks: Tasks) -> Tasks {
 }
 
 // One name can be the ceiling of thousands of resources, so they share it.
-pub data Ceiling { resource: Name, task: Frozen<Name> }
+pub data Ceiling is Json { resource: Name, task: Frozen<Name> }
 
 pub fn Table.into_ceilings(take self) -> List<Ceiling> {
   names = @priorities.map(name => Frozen.of(name))
