@@ -51,12 +51,12 @@ pub proof fn less_growth_is_safe(tasks: [Task], rank: Size, less: Ticks, more: T
 }
 
 // Tasks that pass the check, and how long each can be blocked, which growth doesn't change.
-pub type Baseline { pub readonly tasks: Tasks, blockings: List<Blocking> }
+pub type Baseline { pub readonly tasks: Frozen<Tasks>, blockings: List<Blocking> }
   claim passes(@tasks)
   claim @blockings.size == @tasks.size
   claim every rank in 0..@tasks.size { @blockings[rank] == blocking_at(@tasks, rank) }
 
-pub fn Baseline.of(tasks: Tasks) -> Baseline? {
+pub fn Baseline.of(tasks: Frozen<Tasks>) -> Baseline? {
   claim terminates
   claim never panics
   claim (result is not none) == passes(tasks)
@@ -113,7 +113,7 @@ pub fn Baseline.find_room(self, rank: Size) -> Room {
   // Bisects between a running time that passes and one that doesn't.
   var enough = task.running_time, too_much = task.period + 1
   var failing: Size? = none
-  var trial = copy tasks
+  var trial = copy tasks[..]
   while enough + 1 < too_much {
     decreases too_much - enough
     invariant trial.size == tasks.size and trial.with_item_at(rank, task) == tasks

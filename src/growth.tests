@@ -3,7 +3,7 @@ import ./helpers { holding, random_tasks, task }
 import ./model { max_ticks }
 
 fn find_room(tasks: [Task], rank: Size) -> Room {
-  (Baseline.of(copy tasks) else panic("the tasks don't pass")).find_room(rank)
+  (Baseline.of(Frozen.of(copy tasks)) else panic("the tasks don't pass")).find_room(rank)
 }
 
 test "a task's room may be limited by its own deadline, or by a less urgent task's" {

@@ -13,7 +13,7 @@ pub fn holding(holder: Task, resource: Str, ticks: Ticks) -> Task {
   Task { ..holder, holds: holder.holds + [Hold { resource, ticks }] }
 }
 
-pub fn mode(name: Str, tasks: [Task]) -> Mode { Mode { name, tasks: copy tasks } }
+pub fn mode(name: Str, tasks: [Task]) -> Mode { Mode { name, tasks: Frozen.of(copy tasks) } }
 
 // Gyro only holds the bus in cruise, and isn't in burn at all.
 pub fn craft() -> List<Mode> {

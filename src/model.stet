@@ -58,7 +58,8 @@ pub data Task {
 // A task's rank in the list is its priority, and the first is the most urgent.
 pub type Tasks = List<Task> where it.size <= max_tasks
 
-pub data Mode { name: Name, tasks: Tasks }
+// The tasks can take megabytes, so a search shares them and doesn't copy them.
+pub data Mode { name: Name, tasks: Frozen<Tasks> }
   where Set.of(tasks.map(task => task.name)).size == tasks.size, "has two tasks with the same name"
 
 pub type Modes = List<Mode> where 1 <= it.size <= max_modes

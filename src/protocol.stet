@@ -127,7 +127,7 @@ fn apply_margin(take modes: Modes, margin: Margin) -> Modes {
       fail invalid("margin_percent", "takes {json.quote(task.name)} over {max_ticks} ticks")
     }
 
-    mode.tasks = with_margin(mode.tasks, margin)
+    mode.tasks = Frozen.of(with_margin(mode.tasks, margin))
   }
 
   modes
@@ -146,7 +146,7 @@ fn apply_table(take modes: Modes, priorities: Priorities?) -> Modes {
   }
 
   shared = Table(modes, names)
-  for edit mode in modes { mode.tasks = shared.arrange(mode.tasks) }
+  for edit mode in modes { mode.tasks = Frozen.of(shared.arrange(mode.tasks)) }
   modes
 }
 
