@@ -2,6 +2,7 @@
 // reset connections without a word, which it can do once three fifths of the limit are in use.
 import tasks
 import ./budget { Budget }
+import ./protocol { Request }
 
 // A call needs its request throughout, so it's refused if there's no room. A report is soon sent,
 // so a check can wait for room. They have a budget each, or requests could leave none for reports.
@@ -35,11 +36,29 @@ pub unique type Share { purpose: Purpose, holder: Int } cleanup Memory.resize(pu
 
 pub fn for_request() -> Share { Share { purpose: :request, holder: Memory.new_holder() } }
 
-// Makes room for a line of this size, what's parsed from it, the searches' copies of that, and the
-// tasks that run them. The largest `growth` was measured at about 45 MB. If there's no room, this
-// returns false and gives up the whole share, so that those who are left can finish.
-pub fn Share.fit_request(self, line_size: Size, searches: Size = 0) -> Bool {
-  fits = Memory.resize(@purpose, @holder, 128_000 + 6 * line_size + 32_000 * searches)
+// Makes room for a line of this size, what's parsed from it, and the searches' copies of that.
+pub fn Share.fit_request(self, line_size: Size) -> Bool { @fit(request_bytes(line_size)) }
+
+// Adds the tasks that run a call's searches, and a plan's index of the resources. The largest
+// `growth` was measured at under 50 MB, and the largest `plan` at under 60 MB.
+pub fn Share.fit_call(self, line_size: Size, request: Request) -> Bool {
+  @fit(
+    request_bytes(line_size) + match request {
+      :model | :check(_) => 0
+      :order(modes) | :growth(modes) => bytes_per_search * modes.size
+      :plan(modes) => bytes_per_search * modes.size + 2 * line_size
+    }
+  )
+}
+
+const bytes_per_search = 32_000
+
+fn request_bytes(line_size: Size) -> Size { 128_000 + 6 * line_size }
+
+// If there's no room, this returns false and gives up the whole share, so that those who are left
+// can finish.
+fn Share.fit(self, bytes: Size) -> Bool {
+  fits = Memory.resize(@purpose, @holder, bytes)
   if not fits { _ = Memory.resize(@purpose, @holder, 0) }
   fits
 }

@@ -42,14 +42,6 @@ GrowthArguments is Json { null_is_none = false }
 // A request as it's answered, whose modes have had any margin and table applied.
 pub type Request = model | check(Modes) | order(Modes) | growth(Modes) | plan(Frozen<Modes>)
 
-pub fn Request.searches(self) -> Size {
-  match self {
-    :model | :check(_) => 0
-    :order(modes) | :growth(modes) => modes.size
-    :plan(modes) => modes.size
-  }
-}
-
 // A reply is any number of events, of which the last is `done` or `error`.
 pub type Event =
   | model(Model)

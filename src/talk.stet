@@ -42,7 +42,7 @@ pub fn handle_connection(edit connection: listener.Connection, time_limit: Durat
       continue
     }
 
-    if not share.fit_request(line.size, request.searches()) { reply.refuse(edit connection) }
+    if not share.fit_call(line.size, request) { reply.refuse(edit connection) }
     answer(edit connection, request, time_limit)
     connection.send(Event.done.line())
   }

@@ -4,13 +4,13 @@ import net
 import settings
 import tasks
 import server/listener
-import ./harness { call, count, done, ensure, read_reply, send, start_server, stop_server }
+import ./harness { call, count, done, ensure, read_reply, send, start_server, stop_server, working }
 import ./requests {
-  largest, mode, repeated, request, slow_to_check, slow_to_grow, slow_to_order, task,
+  largest, many_resources, mode, repeated, request, slow_to_check, slow_to_grow, slow_to_order,
+  slow_to_plan, task,
 }
 
-const working = `{"event":"working"}`
-const calls = ["check", "order", "growth"]
+const calls = ["check", "order", "growth", "plan"]
 
 // Each test starts a new server. One that has already answered a small call gives later calls of
 // that kind an early turn, which would hide an unfair wait.
@@ -21,6 +21,7 @@ fn main() {
   small_calls_beside(port, 4, repeated("growth", slow_to_grow()))
   small_calls_beside(port, 16, repeated("check", slow_to_check()))
   small_calls_beside(port, 16, repeated("order", slow_to_order()))
+  small_calls_beside(port, 16, repeated("plan", slow_to_plan()))
   largest_requests_at_once(port)
   for crowd in crowds() { nobody_is_cut_off(port, crowd) }
   requests_sent_ahead_take_no_memory(port)
@@ -79,7 +80,7 @@ fn call_quickly(port: net.Port, line: Str) -> List<Text> {
 fn largest_requests_at_once(port: net.Port) {
   server = start_small_server(port, "500M", search_seconds: 3)  // A whole growth takes longer.
   lines = calls.map(name => repeated(name, largest()))
-  for kinds in [lines[0..1], lines[1..2], lines[2..3], lines[..]] {
+  for kinds in [lines[0..1], lines[1..2], lines[2..3], lines[3..4], lines[..]] {
     endings = tasks.map_index(40, at => ending_of(port, kinds[at % kinds.size]))
     ensure(endings.all(ending => ending == done or is_full(ending)), "each client is answered")
     ensure(endings.has(done), "some client gets its whole reply")
@@ -114,6 +115,12 @@ fn crowds() -> List<Crowd> {
     Crowd { memory: "100M", clients: 60, line: padded, send_pause: 1s },
     Crowd { memory: "100M", clients: 20, line: `{"call":"model","` + "x".repeat(7 << 20) + `":1}` },
     Crowd { memory: "50M", clients: 60, line: repeated("growth", largest()[..32]) },
+    Crowd {
+      memory: "50M",
+      clients: 20,
+      line: request("plan", many_resources(32, i => "t{i}")[..3]),
+      read_pause: 1s,
+    },
     Crowd { memory: "50M", clients: 20, line: repeated("growth", overloaded) },
     Crowd { memory: "50M", clients: 400, line: repeated("growth", long_names[..2]) },
     Crowd {

@@ -4,6 +4,7 @@ import net
 import server/listener { Connection }
 
 pub const done = `{"event":"done"}`
+pub const working = `{"event":"working"}`
 
 pub fn start_server(
   port: net.Port,
@@ -48,7 +49,7 @@ pub fn send(socket: net.Conn, line: Str) -> Connection {
   connection
 }
 
-pub fn next_line(edit connection: Connection) -> Text { connection.read_line(1 << 20).utf8_lossy() }
+pub fn next_line(edit connection: Connection) -> Text { connection.read_line(1 << 26).utf8_lossy() }
 
 pub fn read_reply(edit connection: Connection) -> List<Text> {
   var lines = List<Text>()

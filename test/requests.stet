@@ -19,10 +19,29 @@ pub fn repeated(name: Str, list: [Text]) -> Text {
   request(name, List.filled_by(32, i => mode("m{i}", list)))
 }
 
+// Adds a field to a request.
+pub fn with_field(line: Str, name: Str, value: Str) -> Text {
+  "{line[..line.size - 1]},\"{name}\":{value}}"
+}
+
 // 256 tasks with 32 holds each. A request with 32 such modes is nearly 8 MiB.
 pub fn largest() -> List<Text> {
   holds = List.filled_by(32, i => `{"resource":"r` + "{i}" + `","ticks":1}`).join(",")
-  List.filled_by(256, i => task("t{i}", 1_000_000, 1000, 1_000_000, holds))
+  List.filled_by(256, i => task("t{i.zero_pad(3)}", 1_000_000, 1000, 1_000_000, holds))
+}
+
+// As many modes and tasks as are allowed, in which every hold is on a resource of its own.
+pub fn many_resources(holds_each: Size, name_of: fn(Int) -> Text) -> List<Text> {
+  digits = "0123456789ABCDEFGHIJKLMNOPQRSTUVWXYZ_abcdefghijklmnopqrstuvwxyz~"
+  List.filled_by(32, m => mode("m{m}", List.filled_by(256, i => {
+    holds = List.filled_by(holds_each, k => {
+      number = (m * 256 + i) * 32 + k
+      resource = [number / 4096, number / 64 % 64, number % 64].map(at => digits[at..=at]).join("")
+      `{"resource":"` + resource + `","ticks":1}`
+    })
+
+    task(name_of(i), 1_000_000, 1000, 1_000_000, holds.join(","))
+  })))
 }
 
 // Checking these takes seconds, since every task below the hog uses all of its effort.
@@ -44,6 +63,15 @@ pub fn slow_to_grow() -> List<Text> {
 pub fn slow_to_order() -> List<Text> {
   hog = task("hog", max_ticks, max_ticks / 10, max_ticks / 10)
   rare = List.filled_by(128, i => task("rare{i}", max_ticks, 1, max_ticks))
+  frequent = List.filled_by(127, i => task("frequent{i}", 1_000_000, 1, max_ticks))
+  rare + frequent + [hog]
+}
+
+// Planning these takes over a minute, for the same reason, once the hog is too long for the
+// frequent tasks to be decided. A running time of 5 * 10^8 needs a large margin for that.
+pub fn slow_to_plan(hog_running_time: Int = max_ticks / 100) -> List<Text> {
+  hog = task("hog", max_ticks, hog_running_time, 11 * hog_running_time)
+  rare = List.filled_by(128, i => task("rare{i}", max_ticks, 1, max_ticks - 1))
   frequent = List.filled_by(127, i => task("frequent{i}", 1_000_000, 1, max_ticks))
   rare + frequent + [hog]
 }

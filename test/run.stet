@@ -1,26 +1,31 @@
 // Runs the built server, for what a simulation can't show: real sockets, sizes and running times.
 import exec
 import io
+import json
 import net
 import settings
 import tasks
 import server/listener { Connection }
 import ./harness {
   call, count, done, ensure, next_line, port_after, read_reply, send, start_server, stop_server,
+  working,
 }
 import ./requests {
-  largest, mode, repeated, request, slow_to_check, slow_to_grow, slow_to_order, task,
+  largest, many_resources, mode, repeated, request, slow_to_check, slow_to_grow, slow_to_order,
+  slow_to_plan, task, with_field,
 }
 
 fn main() {
   port = settings.port("PORT") else panic("PORT isn't set")
   server = start_server(port)
   largest_requests(port)
+  largest_plan(port)
   many_clients(port)
   overlong_line(port)
   longest_line_with_no_newline(port)
   closing_stops_the_search(port, server, request("order", [mode("slow", slow_to_order())]))
   closing_stops_the_search(port, server, request("growth", [mode("slow", slow_to_grow())]))
+  closing_stops_the_search(port, server, request("plan", [mode("slow", slow_to_plan())]))
   long_calls_hold_nobody_up(port)
   shutdown_during_every_call(port, server)
 
@@ -28,12 +33,18 @@ fn main() {
   hurried = start_server(hurried_port, search_seconds: 4)
   slow_mode_times_out_alone(hurried_port)
   growth_times_out_partway(hurried_port)
+  plan_times_out(hurried_port)
   stop_server(hurried)
 
   small_port = port_after(hurried_port)
   small = start_server(small_port, variables: [exec.EnvVar { name: "STET_MEMORY", value: "200M" }])
   large_answers_share_the_memory(small_port)
   stop_server(small)
+
+  least_port = port_after(small_port)
+  least = start_server(least_port, variables: [exec.EnvVar { name: "STET_MEMORY", value: "100M" }])
+  most_ceilings_fit_in_the_least_memory(least_port)
+  stop_server(least)
 }
 
 fn largest_requests(port: net.Port) {
@@ -44,6 +55,52 @@ fn largest_requests(port: net.Port) {
   ensure(count(orders, `"result":"found"`) == 32, "orders are found")
   rooms = call(port, repeated("growth", largest()))
   ensure(count(rooms, `"spare_ticks":744000,`) == 32 * 256, "each task can take the idle time")
+}
+
+// Returns the one event that comes before `done`.
+fn plan_event(port: net.Port, line: Str) -> Text {
+  [event, last] = call(port, line).filter(event => event != working) else {
+    panic("expected: a plan is one event")
+  }
+
+  ensure(last == done, "a plan ends with done")
+  event
+}
+
+fn largest_plan(port: net.Port) {
+  start = Clock.monotonic()
+  event = plan_event(port, repeated("plan", largest()))
+  ensure(Clock.monotonic() - start < 60s, "the largest plan takes under a minute")
+
+  priorities = json.encode(List.filled_by(256, i => "t{i.zero_pad(3)}"))
+  ceilings = List
+    .filled_by(32, i => "r{i}")
+    .sorted()
+    .map(resource => `{"resource":"` + resource + `","task":"t000"}`)
+  ensure(
+    event
+      == `{"event":"plan","result":"found","margin_percent":290,"priorities":`
+        + priorities
+        + `,"ceilings":[`
+        + ceilings.join(",")
+        + `],"exact":true,`
+        + `"limited_by":{"mode":"m0","task":"t255","verdict":"overloaded"}}`,
+    "it has the most margin, and its ties go by name",
+  )
+
+  line = with_field(repeated("check", largest()), "priorities", priorities)
+  checked = call(port, with_field(line, "margin_percent", "290"))
+  ensure(count(checked, `"verdict":"passes"`) == 32 * 257, "it passes the check")
+}
+
+// The first has the most resources. The second's names are escaped, so its event is over 60 MB.
+fn most_ceilings_fit_in_the_least_memory(port: net.Port) {
+  for (holds, padding) in [(32, ""), (19, `\u0001`.repeat(60))] {
+    modes = many_resources(holds, i => "t{i.zero_pad(3)}{padding}")
+    event = plan_event(port, request("plan", modes))
+    ensure(event.count(`{"resource":`) == 32 * 256 * holds, "every resource has its ceiling")
+    ensure(event.ends_with(`"verdict":"overloaded"}}`), "the event is whole")
+  }
 }
 
 fn many_clients(port: net.Port) {
@@ -136,7 +193,7 @@ fn shutdown_during_every_call(port: net.Port, take server: exec.Child) {
   lines = long_requests()
   sockets = List.filled_by(16 * lines.size, _ => net.connect("127.0.0.1", port))
   var connections = List.filled_by(sockets.size, at => send(sockets[at], lines[at % lines.size]))
-  ensure(next_line(edit connections[1]) == `{"event":"working"}`, "a quiet search has a heartbeat")
+  ensure(next_line(edit connections[1]) == working, "a quiet search has a heartbeat")
   stop_server(server)
   for edit connection in connections {
     ensure(count(read_reply(edit connection), "shutting_down") == 1, "each client is told why")
@@ -150,7 +207,7 @@ fn slow_mode_times_out_alone(port: net.Port) {
   _ = Net.shutdown(socket)  // A client that has no more to send still gets its answers.
 
   ensure(call(port, request("check", [quick_mode])).last() == done, "a check runs meanwhile")
-  reply = read_reply(edit connection).filter(line => line != `{"event":"working"}`)
+  reply = read_reply(edit connection).filter(line => line != working)
   ensure(
     reply == [
       `{"event":"order","mode":"quick","result":"found","order":["t"]}`,
@@ -163,7 +220,7 @@ fn slow_mode_times_out_alone(port: net.Port) {
 
 fn growth_times_out_partway(port: net.Port) {
   modes = [mode("slow", slow_to_grow()), mode("quick", [task("t", 10, 1, 10)])]
-  reply = call(port, request("growth", modes)).filter(line => line != `{"event":"working"}`)
+  reply = call(port, request("growth", modes)).filter(line => line != working)
   slow = reply.filter(line => line.contains(`"mode":"slow"`))
   quick = reply.filter(line => line.contains(`"mode":"quick"`))
   ensure(
@@ -179,10 +236,33 @@ fn growth_times_out_partway(port: net.Port) {
   ensure(reply[slow.size + quick.size..] == [done], "nothing else is sent")
 }
 
+fn plan_times_out(port: net.Port) {
+  ensure(
+    plan_event(port, request("plan", [mode("slow", slow_to_plan())]))
+      == `{"event":"plan","result":"timed_out"}`,
+    "a plan that has found no table gives none",
+  )
+
+  holder = task("rare0", 1000, 1, 1000, `{"resource":"bus","ticks":1}`)
+  modes = [mode("slow", slow_to_plan(500_000_000)), mode("quick", [holder])]
+  event = plan_event(port, request("plan", modes))
+  ensure(event.starts_with(`{"event":"plan","result":"timed_out",`), "a later step times out")
+  ensure(
+    event.ends_with(`"ceilings":[{"resource":"bus","task":"rare0"}],"exact":false}`),
+    "it has its ceilings, and isn't exact",
+  )
+
+  plan = json.parse(event)
+  line = with_field(request("check", modes), "priorities", plan.at("priorities").json())
+  checked = call(port, with_field(line, "margin_percent", plan.at("margin_percent").json()))
+  ensure(count(checked, `"verdict":"passes"`) == 257 + 2, "its table passes at its margin")
+}
+
 fn long_requests() -> List<Text> {
   [
     repeated("check", slow_to_check()),
     request("order", [mode("slow", slow_to_order())]),
     request("growth", [mode("slow", slow_to_grow())]),
+    request("plan", [mode("slow", slow_to_plan())]),
   ]
 }
