@@ -5,7 +5,7 @@
 // if none passes there, no order exists.
 part proofs/order
 
-import ./blocking { blocking_at, is_used, worst_blocker }
+import ./blocking { blocking_at, is_contested, worst_blocker }
 import ./check {
   is_decidable, meets_deadline, no_overload_passes, passes, task_passes, test_deadline,
 }

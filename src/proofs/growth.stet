@@ -1,7 +1,9 @@
 part of growth
 
 spec fn same_holds(before: [Task], after: [Task]) -> Bool {
-  before.size == after.size and every at in 0..before.size { before[at].holds == after[at].holds }
+  before.size == after.size and every at in 0..before.size {
+    before[at].holds == after[at].holds and before[at].place == after[at].place
+  }
 }
 
 // Blocking stays as it was, and so do the verdicts of the tasks above the one that grew.

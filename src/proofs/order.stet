@@ -201,16 +201,18 @@ proof fn delay_only_grows(tasks: [Task], rank: Size, other: [Task], last: Size, 
   rest = tasks[rank + 1..]
   work_stays_above(top, rest, other, last, window)
   if worst_blocker(tasks, rank) is some(blocker) {
-    prove is_used(blocker.resource, other[..last + 1])
+    prove every task in top { other[..last + 1].has(task) }
     prove every at in rank + 1..tasks.size {
-      if tasks[at].holds.any(
-        hold => hold.resource == blocker.resource and hold.ticks == blocker.ticks
-      ) {
+      if tasks[at].holds.any(hold => hold.ticks == blocker.ticks and is_contested(hold, top)) {
         blocker.ticks + interference(top, window)
           <= blocking_at(other, last) + interference(other[..last + 1], window)
       }
     } by {
       holder = tasks[at]
+      prove every hold in holder.holds {
+        if is_contested(hold, top) { is_contested(hold, other[..last + 1]) }
+      }
+
       if not other[last + 1..].has(holder) {
         prove is_permutation(tasks, top + [holder] + rest.without(at - rank - 1))
         work_stays_above(top + [holder], rest.without(at - rank - 1), other, last, window)
