@@ -2,6 +2,7 @@
 part proofs/table
 
 import json { Json }
+import ./blocking { is_contested }
 import ./model { Hold, Mode, Name, Place, Task, Tasks, max_holds, max_modes, max_tasks }
 
 // Why a list of names isn't a table for some modes.
@@ -31,10 +32,14 @@ pub spec fn is_user(modes: [Mode], name: Str, resource: Str) -> Bool {
   }
 }
 
-pub spec fn is_first_user(modes: [Mode], priorities: [Name], place: Int, resource: Str) -> Bool {
-  0 <= place < priorities.size
-    and is_user(modes, priorities[place], resource)
-    and every above in 0..place { not is_user(modes, priorities[above], resource) }
+// Whether this is the place of the resource's most urgent user, or none if it has no user.
+pub spec fn is_ceiling(ceiling: Place?, resource: Str, modes: [Mode], priorities: [Name]) -> Bool {
+  match ceiling {
+    some(place) => place < priorities.size
+      and is_user(modes, priorities[place], resource)
+      and every above in 0..place { not is_user(modes, priorities[above], resource) }
+    none => every name in priorities { not is_user(modes, name, resource) }
+  }
 }
 
 // The names of the tasks in any of the modes, each once.
@@ -82,18 +87,25 @@ pub fn find_fault(modes: [Mode], priorities: [Name]) -> Fault? {
 }
 
 // Each resource's ceiling is the place of its most urgent user in any mode.
-pub type Table { pub readonly priorities: List<Name>, pub readonly ceilings: Map<Name, Place> }
+pub type Table {
+  pub readonly modes: ProofOnly<List<Mode>>,
+  pub readonly priorities: List<Name>,
+  ceilings: Map<Name, Place>,
+}
   claim @priorities.size <= max_tasks
+  claim every resource: Name {
+    is_ceiling(@ceilings.get(resource), resource, @modes, @priorities)
+  }
 
 pub fn Table.new(modes: [Mode], priorities: [Name]) -> Table {
   require modes.size <= max_modes, priorities.size <= max_tasks
-  require modes.all(mode => are_listed(mode.tasks, priorities))
+  require every mode in modes {
+    every task in mode.tasks { priorities.has(task.name) }
+  }
+
   claim terminates
   claim never panics
-  claim result.priorities == priorities
-  claim every resource: Name, place: Place {
-    (result.ceilings.get(resource) == place) == is_first_user(modes, priorities, place, resource)
-  }
+  claim result.modes == modes and result.priorities == priorities
 
   var ceilings = Map<Name, Place>()
   for done, mode in modes {
@@ -127,53 +139,91 @@ pub fn Table.new(modes: [Mode], priorities: [Name]) -> Table {
   }
 
   proof users_are_first(ceilings, modes, priorities)
-  Table { priorities: copy priorities, ceilings }
+  Table { modes: proof_only(modes), priorities: copy priorities, ceilings }
 }
 
-// Puts one mode's tasks in the table's order.
-pub fn Table.arrange(self, tasks: Tasks) -> Tasks {
-  require are_listed(tasks, @priorities)
-  claim terminates
-  claim never panics
-  claim is_permutation(result, @marked(tasks))
-  claim every lower in 0..result.size {
-    every rank in 0..lower { result[rank].place <= result[lower].place }
-  }
-
-  var arranged = @marked(tasks)
-  arranged.sort_by(task => task.place)
-  arranged
-}
-
-pub spec fn Table.is_marked(self, after: Task, before: Task) -> Bool {
-  after.name == before.name
-    and after.period == before.period
-    and after.deadline == before.deadline
-    and after.running_time == before.running_time
-    and @priorities.find(before.name) == Int(after.place)
+// Whether a task is unchanged, except that it has its place and its holds have their ceilings.
+pub spec fn is_marked(after: Task, before: Task, modes: [Mode], priorities: [Name]) -> Bool {
+  times_of(after) == times_of(before)
+    and priorities.find(after.name) == Int(after.place)
     and after.holds.size == before.holds.size
-    and every at, hold in before.holds {
-      after.holds[at] == Hold { ..hold, ceiling: @ceilings.get(hold.resource) }
+    and every at, hold in after.holds {
+      hold.resource == before.holds[at].resource
+        and hold.ticks == before.holds[at].ticks
+        and is_ceiling(hold.ceiling, hold.resource, modes, priorities)
     }
 }
 
-// Gives the tasks their places, and their holds their ceilings.
-pub fn Table.marked(self, tasks: Tasks) -> Tasks {
-  require are_listed(tasks, @priorities)
+pub spec fn times_of(task: Task) -> Task {
+  Task {
+    name: task.name,
+    period: task.period,
+    running_time: task.running_time,
+    deadline: task.deadline,
+  }
+}
+
+// Whether these are the same tasks, marked and in the table's order.
+pub spec fn is_arranged(after: [Task], before: [Task], modes: [Mode], priorities: [Name]) -> Bool {
+  is_permutation(after.map(task => times_of(task)), before.map(task => times_of(task)))
+    and (every task in after {
+      any source in before { is_marked(task, source, modes, priorities) }
+    })
+    and (every source in before {
+      any task in after { is_marked(task, source, modes, priorities) }
+    })
+    and every lower in 0..after.size {
+      every rank in 0..lower { after[rank].place <= after[lower].place }
+    }
+}
+
+pub fn Table.arrange(self, tasks: Tasks) -> Tasks {
+  require every task in tasks { @priorities.has(task.name) }
   claim terminates
   claim never panics
-  claim result.size == tasks.size
-  claim every at, task in tasks { @is_marked(result[at], task) }
+  claim is_arranged(result, tasks, @modes, @priorities)
 
-  tasks.map(task => Task {
+  var arranged = tasks.map(task => Task {
     ..task,
     place: place_of(task, @priorities),
     holds: task.holds.map(hold => Hold { ..hold, ceiling: @ceilings.get(hold.resource) }),
   })
+
+  spec marked = arranged
+  prove every at, task in tasks { is_marked(marked[at], task, @modes, @priorities) }
+  arranged.sort_by(task => task.place)
+  proof sorting_arranges(arranged, marked, tasks, @modes, @priorities)
+  arranged
 }
 
-pub fn are_listed(tasks: [Task], priorities: [Name]) -> Bool {
-  tasks.all(task => priorities.has(task.name))
+// Whether these could be one mode's tasks, perhaps with other times.
+pub spec fn belong_to(tasks: [Task], modes: [Mode]) -> Bool {
+  tasks.all_distinct(task => task.name) and every task in tasks {
+    has_task(modes, task.name)
+      and every hold in task.holds { is_user(modes, task.name, hold.resource) }
+  }
+}
+
+// Under a table, a hold blocks the task at `rank` just if its resource has a user at that task's
+// place or above, in any mode.
+pub proof fn ceilings_are_shared(
+  arranged: [Task],
+  tasks: [Task],
+  modes: [Mode],
+  priorities: [Name],
+  rank: Size,
+) {
+  require is_table(modes, priorities), belong_to(tasks, modes)
+  require is_arranged(arranged, tasks, modes, priorities), rank < arranged.size
+  claim every task in arranged {
+    every hold in task.holds {
+      is_contested(hold, arranged[..rank + 1]) == any place in 0..arranged[rank].place + 1 {
+        is_user(modes, priorities[place], hold.resource)
+      }
+    }
+  }
+
+  holders_are_users(arranged, tasks, modes, priorities)
 }
 
 // One name can be the ceiling of thousands of resources, so they share it.

@@ -20,8 +20,8 @@ spec fn covers_tasks(ceilings: Map<Name, Place>, priorities: [Name], tasks: [Tas
 proof fn users_are_first(ceilings: Map<Name, Place>, modes: [Mode], priorities: [Name]) {
   require are_users(ceilings, modes, priorities)
   require every mode in modes { covers_tasks(ceilings, priorities, mode.tasks) }
-  claim every resource: Name, place: Place {
-    (ceilings.get(resource) == place) == is_first_user(modes, priorities, place, resource)
+  claim every resource: Name {
+    is_ceiling(ceilings.get(resource), resource, modes, priorities)
   }
 
   prove every resource: Name {
@@ -29,6 +29,41 @@ proof fn users_are_first(ceilings: Map<Name, Place>, modes: [Mode], priorities: 
       if is_user(modes, priorities[place], resource) {
         ceilings.get(resource) is some(ceiling) and ceiling <= place
       }
+    }
+  }
+}
+
+proof fn sorting_arranges(
+  sorted: [Task],
+  marked: [Task],
+  tasks: [Task],
+  modes: [Mode],
+  priorities: [Name],
+) {
+  require marked.size == tasks.size, is_permutation(sorted, marked)
+  require every at, task in tasks { is_marked(marked[at], task, modes, priorities) }
+  require every lower in 0..sorted.size {
+    every rank in 0..lower { sorted[rank].place <= sorted[lower].place }
+  }
+
+  claim is_arranged(sorted, tasks, modes, priorities)
+
+  prove marked.map(task => times_of(task)) == tasks.map(task => times_of(task))
+
+  permutation_map(sorted, marked, task => times_of(task))
+  permutation_has_same_items(sorted, marked)
+}
+
+proof fn holders_are_users(arranged: [Task], tasks: [Task], modes: [Mode], priorities: [Name]) {
+  require belong_to(tasks, modes), is_arranged(arranged, tasks, modes, priorities)
+  claim every task in arranged {
+    task.place < priorities.size and priorities[task.place] == task.name
+  }
+
+  claim every task in arranged {
+    every hold in task.holds {
+      is_user(modes, task.name, hold.resource)
+        and is_ceiling(hold.ceiling, hold.resource, modes, priorities)
     }
   }
 }
