@@ -6,7 +6,7 @@ part proofs/effort
 
 import ./blocking { blocking_at, blocking_is_lower_work }
 import ./model { Task, max_tasks, max_ticks }
-import ./response { has_room, interference, releases_in, work_in }
+import ./response { Span, has_room, interference, releases_in, responds_within, work_in }
 
 // The effort that one bound may take, in tasks visited, which is a few milliseconds.
 pub const max_effort = 2_000_000
@@ -94,4 +94,30 @@ pub proof fn more_effort_reaches(task: Task, higher: [Task], blocking: Int, effo
     rounds,
     max_effort / (higher.size + 1) - rounds,
   )
+}
+
+// Whether two lists have as many tasks, and ask for as much in every window.
+pub spec fn same_demand(these: [Task], those: [Task]) -> Bool {
+  these.size == those.size and every window: Span {
+    interference(these, window.ticks) == interference(those, window.ticks)
+  }
+}
+
+// Neither a task's response nor the effort of finding it depends on the order of the tasks above
+// it, or on anything but their times.
+pub proof fn only_demand_matters(
+  task: Task,
+  higher: [Task],
+  twin: Task,
+  others: [Task],
+  blocking: Int,
+) {
+  require same_demand(higher, others)
+  require twin.period == task.period, twin.running_time == task.running_time
+  claim responds_within(task, higher, blocking, task.deadline)
+    == responds_within(twin, others, blocking, task.deadline)
+  claim is_in_reach(task, higher, blocking, max_effort)
+    == is_in_reach(twin, others, blocking, max_effort)
+
+  jobs_follow_demand(task, higher, twin, others, blocking, 0, 0, max_effort / (higher.size + 1))
 }

@@ -9,12 +9,10 @@ import ./blocking { blocking_at, is_contested, worst_blocker }
 import ./check {
   is_decidable, meets_deadline, no_overload_passes, passes, task_passes, test_deadline,
 }
-import ./effort {
-  draining_is_in_reach, drains_soon, is_in_reach, job_end, max_effort, reaches_last_job,
-}
+import ./effort { draining_is_in_reach, drains_soon, is_in_reach, max_effort, only_demand_matters }
 import ./load { Load, common_span, overloads }
 import ./model { Name, Task, max_tasks }
-import ./response { Span, has_room, interference, less_delay_responds, responds_within, work_in }
+import ./response { Span, interference, less_delay_responds, responds_within, work_in }
 
 pub type Outcome =
   | found(List<Task>)

@@ -18,8 +18,7 @@ proof fn order_above_is_ignored(before: [Task], after: [Task], count: Int, rank:
   blocking = blocking_at(before, rank)
   blocking_ignores_order(before, after, count, rank)
   reorders_more(before, after, count, rank)
-  responses_ignore_order(task, before[..rank], after[..rank], blocking, task.deadline)
-  jobs_ignore_order(task, before[..rank], after[..rank], blocking, 0, 0, max_effort / (rank + 1))
+  order_is_ignored(task, before[..rank], after[..rank], blocking)
 }
 
 proof fn reorders_more(before: [Task], after: [Task], count: Int, more: Int) {
@@ -32,69 +31,14 @@ proof fn blocking_ignores_order(before: [Task], after: [Task], count: Int, rank:
   claim blocking_at(after, rank) == blocking_at(before, rank)
 }
 
-proof fn responses_ignore_order(
-  task: Task,
-  before: [Task],
-  after: [Task],
-  blocking: Size,
-  bound: Int,
-) {
-  require is_permutation(after, before), responds_within(task, before, blocking, bound)
-  claim responds_within(task, after, blocking, bound)
-}
-
-proof fn jobs_ignore_order(
-  task: Task,
-  before: [Task],
-  after: [Task],
-  blocking: Int,
-  earlier_jobs: Int,
-  window: Int,
-  rounds: Int,
-) {
+proof fn order_is_ignored(task: Task, before: [Task], after: [Task], blocking: Int) {
   require is_permutation(after, before)
-  require reaches_last_job(task, before, blocking, earlier_jobs, window, rounds)
-  claim reaches_last_job(task, after, blocking, earlier_jobs, window, rounds)
-  decreases max(rounds, 0)
+  claim responds_within(task, after, blocking, task.deadline)
+    == responds_within(task, before, blocking, task.deadline)
+  claim is_in_reach(task, after, blocking, max_effort)
+    == is_in_reach(task, before, blocking, max_effort)
 
-  own_work = (earlier_jobs + 1) * task.running_time
-  rounds_ignore_order(before, after, blocking + own_work, window, rounds)
-  if job_end(before, blocking + own_work, window, rounds) is some(end) {
-    span = min(end.window, (earlier_jobs + 1) * task.period)
-    if not has_room(before, own_work, span) {
-      jobs_ignore_order(
-        task,
-        before,
-        after,
-        blocking,
-        earlier_jobs + 1,
-        end.window,
-        end.rounds_left,
-      )
-    }
-  }
-}
-
-proof fn rounds_ignore_order(
-  before: [Task],
-  after: [Task],
-  own_work: Int,
-  window: Int,
-  rounds: Int,
-) {
-  require is_permutation(after, before)
-  claim job_end(after, own_work, window, rounds) == job_end(before, own_work, window, rounds)
-  decreases max(rounds, 0)
-
-  if rounds > 0 {
-    rounds_ignore_order(
-      before,
-      after,
-      own_work,
-      own_work + interference(before, window),
-      rounds - 1,
-    )
-  }
+  only_demand_matters(task, before, task, after, blocking)
 }
 
 proof fn draining_ignores_order(before: [Task], after: [Task]) {
@@ -122,7 +66,7 @@ proof fn trial_misses(tasks: [Task], trial: [Task], candidate: Size, rank: Size)
   others = tasks[..rank + 1].without(candidate)
   blocking_ignores_order(tasks, trial, rank + 1, rank)
   if responds_within(task, others, blocking_at(tasks, rank), task.deadline) {
-    responses_ignore_order(task, others, trial[..rank], blocking_at(tasks, rank), task.deadline)
+    order_is_ignored(task, others, trial[..rank], blocking_at(tasks, rank))
   }
 }
 
@@ -136,7 +80,7 @@ proof fn trial_gives_up(tasks: [Task], trial: [Task], candidate: Size, rank: Siz
   blocking = blocking_at(tasks, rank)
   blocking_ignores_order(tasks, trial, rank + 1, rank)
   if is_in_reach(task, others, blocking, max_effort) {
-    jobs_ignore_order(task, others, trial[..rank], blocking, 0, 0, max_effort / (rank + 1))
+    order_is_ignored(task, others, trial[..rank], blocking)
   }
 }
 
