@@ -6,6 +6,7 @@
 import ./margin { can_increase_all, increased }
 import ./model { Margin, Mode, Name, Task, Ticks }
 import ./response { Blocking, worst_case }
+import ./standing
 
 pub type Outcome =
   | found(List<Name>)
