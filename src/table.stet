@@ -132,8 +132,8 @@ pub fn Table.new(modes: [Mode], priorities: [Name]) -> Table {
           ceilings.get(seen.resource) is some(ceiling) and ceiling <= place
         }
 
-        edit ceiling = ceilings.get_or_insert(hold.resource, place)
-        if place < ceiling { ceiling = place }
+        if ceilings.get(hold.resource) is some(ceiling) and ceiling <= place { continue }
+        ceilings[hold.resource] = place
       }
     }
   }
