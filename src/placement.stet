@@ -6,14 +6,14 @@
 part proofs/placement
 
 import ./blocking { blocking_at }
-import ./check { meets_deadline, passes, task_passes }
+import ./check { is_decidable, meets_deadline, passes, task_passes }
 import ./effort { is_in_reach, max_effort, only_demand_matters, same_demand }
 import ./margin { can_increase, can_increase_all, increased, is_increased, with_margin }
 import ./model { Margin, Mode, Modes, Name, Task, Tasks, Ticks, max_modes, max_tasks }
 import ./response { Blocking, responds_within, worst_case }
 import ./standing {
-  check_follows_standing, is_blocking, is_heavier, is_used_above, miss_stays, misses_above,
-  passes_above, rivals, rivals_ignore_holds,
+  check_follows_standing, is_blocking, is_heavier, is_too_hard_above, is_used_above, miss_stays,
+  misses_above, passes_above, rivals, rivals_ignore_holds,
 }
 import ./table {
   Table, belong_to, is_marked, has_task, is_arranged, is_table, is_user, task_names, times_of,
@@ -62,6 +62,18 @@ pub spec fn is_ruled_out(modes: Modes, least: Int) -> Bool {
   }
 }
 
+// Whether the analysis of some task, under some table, would pass the limit on effort.
+pub spec fn runs_out_of_effort(modes: Modes, margin: Margin) -> Bool {
+  any priorities: List<Name> {
+    is_accepted(modes, priorities, margin)
+      and any mode in modes { is_too_hard(as_checked(modes, priorities, margin, mode)) }
+  }
+}
+
+pub spec fn is_too_hard(tasks: [Task]) -> Bool {
+  any rank in 0..tasks.size { not is_decidable(tasks, rank, max_effort) }
+}
+
 // Of the tables that pass, this finds the one with the longest deadlines at the bottom.
 pub fn find_table(modes: Modes, margin: Margin) -> Outcome {
   require can_increase_all(modes, margin), task_names(modes).size <= max_tasks
@@ -70,6 +82,8 @@ pub fn find_table(modes: Modes, margin: Margin) -> Outcome {
   claim if result is :impossible(conflict) {
     is_conflict(modes, conflict, margin) and is_ruled_out(modes, margin)
   }
+
+  claim if result is :undecided(_) { runs_out_of_effort(modes, margin) }
 
   place_tasks(modes, margin, :passes)
 }
@@ -98,6 +112,8 @@ fn place_tasks(modes: Modes, margin: Margin, standard: Standard) -> Outcome {
     is_conflict(modes, conflict, margin) and is_ruled_out(modes, margin)
   }
 
+  claim if standard is :passes and result is :undecided(_) { runs_out_of_effort(modes, margin) }
+
   var unplaced = by_deadline(modes), placed = List<Name>()
   var unplaced_holds = Map<Name, Int>()
   for done, name in unplaced {
@@ -119,7 +135,14 @@ fn place_tasks(modes: Modes, margin: Margin, standard: Standard) -> Outcome {
     levels = modes.map(mode => Level.of(mode.tasks, margin, below, unplaced_holds))
     prove every at, mode in modes { is_level(levels[at], modes, mode, margin, placed) }
     at = unplaced.find_last_where(name => is_admitted(levels, name, standard)) else {
-      if unplaced.any(name => is_admitted(levels, name, :may_pass)) { return :undecided(unplaced) }
+      if unplaced.any(name => is_admitted(levels, name, :may_pass)) {
+        prove if standard is :passes { runs_out_of_effort(modes, margin) } by {
+          dead_end_is_too_hard(levels, modes, margin, unplaced, placed)
+        }
+
+        return :undecided(unplaced)
+      }
+
       proof dead_end_is_conflict(levels, modes, margin, unplaced, placed)
       return :impossible(unplaced)
     }
@@ -255,18 +278,15 @@ fn Level.admits(self, name: Name, standard: Standard) -> Bool {
   claim terminates
   claim never panics
   spec others = @tasks.filter(other => other.name != name)
-  claim if result and standard is :passes and @tasks.any(task => task.name == name) {
-    any task in @tasks {
-      task.name == name
-        and responds_within(task, others, @blocking, task.deadline)
-        and is_in_reach(task, others, @blocking, max_effort)
+  claim match @tasks.first_where(task => task.name == name) {
+    some(task) => if is_in_reach(task, others, @blocking, max_effort) {
+      result == responds_within(task, others, @blocking, task.deadline)
+    } else if result {
+      standard is :may_pass
+    } else {
+      standard is :passes or not responds_within(task, others, @blocking, task.deadline)
     }
-  }
-
-  claim if not result and standard is :may_pass {
-    any task in @tasks {
-      task.name == name and not responds_within(task, others, @blocking, task.deadline)
-    }
+    none => result
   }
 
   task = @tasks.first_where(task => task.name == name) else return true

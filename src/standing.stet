@@ -1,7 +1,7 @@
 // How a task fares under a table, which depends only on which tasks are below it. Nothing here is
 // built. These are the terms and the lemmas that the search for a table is proved by.
 import ./blocking { blocking_at, is_contested, worst_blocker }
-import ./check { meets_deadline, task_passes }
+import ./check { is_decidable, meets_deadline, task_passes }
 import ./effort { is_in_reach, max_effort, only_demand_matters, same_demand }
 import ./model { Mode, Name, Task, max_tasks }
 import ./response { Blocking, Span, interference, less_delay_responds, responds_within, work_in }
@@ -56,6 +56,15 @@ pub spec fn misses_above(modes: [Mode], tasks: [Task], below: [Name], name: Name
   }
 }
 
+pub spec fn is_too_hard_above(modes: [Mode], tasks: [Task], below: [Name], name: Name) -> Bool {
+  any task in tasks {
+    task.name == name and any blocking: Blocking {
+      is_blocking(blocking, modes, tasks, below)
+        and not is_in_reach(task, rivals(tasks, below, name), blocking, max_effort)
+    }
+  }
+}
+
 // The check of a mode under a table agrees with those terms.
 pub proof fn check_follows_standing(
   arranged: [Task],
@@ -74,6 +83,10 @@ pub proof fn check_follows_standing(
   claim if passes_above(modes, tasks, below, arranged[rank].name) { task_passes(arranged, rank) }
   claim if misses_above(modes, tasks, below, arranged[rank].name) {
     not meets_deadline(arranged, rank)
+  }
+
+  claim if is_too_hard_above(modes, tasks, below, arranged[rank].name) {
+    not is_decidable(arranged, rank, max_effort)
   }
 
   name = arranged[rank].name

@@ -104,6 +104,9 @@ proof fn level_shows_standing(
   require not placed.has(name)
   claim if level.admits(name, :passes) { passes_above(modes, tasks, placed, name) }
   claim if not level.admits(name, :may_pass) { misses_above(modes, tasks, placed, name) }
+  claim if level.admits(name, :may_pass) and not level.admits(name, :passes) {
+    is_too_hard_above(modes, tasks, placed, name)
+  }
 
   others = level.tasks.filter(other => other.name != name)
   level_has_times(mode.tasks, tasks, margin, placed)
@@ -392,5 +395,73 @@ proof fn mode_misses(
       blocking_at(arranged, rank),
       name,
     )
+  }
+}
+
+proof fn dead_end_is_too_hard(
+  levels: [Level],
+  modes: Modes,
+  margin: Margin,
+  unplaced: [Name],
+  placed: [Name],
+) {
+  require is_table(modes, unplaced + placed), can_increase_all(modes, margin)
+  require levels.size == modes.size
+  require every at, mode in modes { is_level(levels[at], modes, mode, margin, placed) }
+  require every name in unplaced {
+    any level in levels { not level.admits(name, :passes) }
+  }
+
+  require any name in unplaced {
+    every level in levels { level.admits(name, :may_pass) }
+  }
+
+  claim runs_out_of_effort(modes, margin)
+
+  prove every place, name in unplaced {
+    every at, level in levels {
+      if level.admits(name, :may_pass) and not level.admits(name, :passes) {
+        runs_out_of_effort(modes, margin)
+      }
+    }
+  } by {
+    placing_keeps_table(modes, unplaced, placed, place)
+    level_shows_standing(
+      level,
+      modes,
+      modes[at],
+      margin,
+      with_margin(modes[at].tasks, margin),
+      placed,
+      name,
+    )
+    priorities = unplaced.without(place) + ([name] + placed)
+    prove priorities[unplaced.size..] == placed and priorities[unplaced.size - 1] == name
+    table_is_too_hard(modes, at, priorities, unplaced.size - 1, margin)
+  }
+}
+
+proof fn table_is_too_hard(
+  modes: Modes,
+  at: Size,
+  priorities: List<Name>,
+  place: Size,
+  margin: Margin,
+) {
+  require is_accepted(modes, priorities, margin), at < modes.size, place < priorities.size
+
+  spec tasks = with_margin(modes[at].tasks, margin)
+  spec arranged = as_checked(modes, priorities, margin, modes[at])
+
+  require is_too_hard_above(modes, tasks, priorities[place + 1..], priorities[place])
+
+  claim runs_out_of_effort(modes, margin)
+
+  increased_tasks_belong(modes, at, tasks, margin)
+  prove any task in arranged { task.name == priorities[place] }
+  if arranged.find_where(task => task.name == priorities[place]) is some(rank) {
+    check_follows_standing(arranged, tasks, modes, priorities, rank)
+    prove arranged[rank].place == place
+    prove is_too_hard(arranged)
   }
 }
