@@ -1,19 +1,36 @@
 // Finds the largest margin at which some table passes in every mode, by bisection. It goes a step
 // at a time, so that a search that runs out of time still has a table to give.
-import ./check { Verdict, check_task, task_passes }
-import ./load { Load }
+part proofs/plan
+
+import ./check { Verdict, check_task, is_true_verdict, no_overload_passes, passes, task_passes }
+import ./growth { passes_below }
+import ./load { Load, common_span, overloads, work_due }
 import ./margin { can_increase_all, with_margin }
-import ./model { Margin, Mode, Modes, Name, max_margin }
-import ./placement { find_table, has_conflict }
-import ./table { Table }
+import ./model { Margin, Mode, Modes, Name, Task, Ticks, max_margin, max_tasks }
+import ./placement {
+  as_checked, find_table, has_conflict, is_accepted, is_conflict, is_ruled_out,
+  more_margin_is_heavier, passes_everywhere, runs_out_of_effort,
+}
+import ./standing { is_heavier }
+import ./table { Table, is_arranged, task_names, times_of }
 
 // The best table so far. No table was found for the margin `too_much`.
 pub type Plan {
   pub readonly modes: Frozen<Modes>,
   pub readonly priorities: List<Name>,
   pub readonly margin: Margin,
-  too_much: Int,
+  pub readonly too_much: Int = max_margin + 1,
+  was_undecided: Bool = false,  // at that margin
 }
+  claim passes_everywhere(@modes, @priorities, @margin)
+  claim @margin < @too_much <= max_margin + 1 and task_names(@modes).size <= max_tasks
+  claim if @was_undecided {
+    @too_much <= max_margin
+      and can_increase_all(@modes, @too_much)
+      and runs_out_of_effort(@modes, @too_much)
+  } else {
+    is_ruled_out(@modes, @too_much)
+  }
 
 pub type Start =
   | found(Plan)
@@ -23,66 +40,139 @@ pub type Start =
 
 // Searches with no margin.
 pub fn start(modes: Frozen<Modes>) -> Start {
+  require task_names(modes).size <= max_tasks
+  claim terminates
+  claim if result is :found(plan) { plan.modes == modes }
+  claim (result is :overloaded(_)) == any mode in modes { overloads(mode.tasks) }
+  claim if result is :overloaded(names) {
+    names == modes.filter(mode => overloads(mode.tasks)).map(mode => mode.name)
+  }
+
+  claim if result is :impossible(conflict) { is_conflict(modes, conflict, 0) }
+  claim if result is :impossible(_) | :overloaded(_) { is_ruled_out(modes, 0) }
+  claim if result is :undecided(_) { runs_out_of_effort(modes, 0) }
+
+  proof no_margin_changes_nothing(modes)
   overloaded = overloaded_modes(modes, 0)
   if not overloaded.is_empty() { return :overloaded(overloaded) }
   match find_table(modes, 0) {
-    :found(priorities) => :found(Plan { modes, priorities, margin: 0, too_much: max_margin + 1 })
+    :found(priorities) => :found(Plan { modes, priorities, margin: 0 })
     :impossible(conflict) => :impossible(conflict)
     :undecided(conflict) => :undecided(conflict)
   }
 }
 
-pub fn Plan.is_final(self) -> Bool { @margin + 1 >= @too_much }
+pub fn Plan.is_final(self) -> Bool { @margin + 1 == @too_much }
 
 // Tries the margin in the middle of those that are left.
 pub fn Plan.narrowed(self) -> Plan {
   require not @is_final()
+  claim terminates
+  claim result.modes == @modes and result.margin >= @margin
+  claim 2 * (result.too_much - result.margin) <= @too_much - @margin + 1
 
   margin = (@margin + @too_much) / 2
-  if is_within_limits(@modes, margin) and find_table(@modes, margin) is :found(priorities) {
-    Plan { ..self, priorities, margin }
-  } else {
-    Plan { ..self, too_much: margin }
+  proof refusal_stays(@modes, margin)
+  if not can_increase_all(@modes, margin) or not overloaded_modes(@modes, margin).is_empty() {
+    return Plan { ..self, too_much: margin, was_undecided: false }
+  }
+
+  match find_table(@modes, margin) {
+    :found(priorities) => Plan { ..self, priorities, margin }
+    :impossible(_) => Plan { ..self, too_much: margin, was_undecided: false }
+    :undecided(_) => Plan { ..self, too_much: margin, was_undecided: true }
   }
 }
 
 // Whether every larger margin is ruled out. Otherwise the limit on effort leaves the next one open.
 pub fn Plan.is_exact(self) -> Bool {
-  next = Margin.of(@margin + 1) else return true
-  not is_within_limits(@modes, next) or has_conflict(@modes, next)
+  require @is_final()
+  claim terminates
+  claim if result {
+    is_ruled_out(@modes, @margin + 1)
+  } else {
+    @margin < max_margin and runs_out_of_effort(@modes, @margin + 1)
+  }
+
+  not @was_undecided or has_conflict(@modes, @too_much)
 }
 
 // The task that stands in the way of one more percent.
 pub data Limit { mode: Name, task: Name, verdict: Verdict }
 
+// Whether this is the least urgent task that fails, with its verdict.
+pub spec fn is_limit(tasks: [Task], limit: Limit) -> Bool {
+  any rank in 0..tasks.size {
+    tasks[rank].name == limit.task
+      and limit.verdict is not :passes
+      and is_true_verdict(tasks, rank, limit.verdict)
+      and not task_passes(tasks, rank)
+      and passes_below(tasks, rank)
+  }
+}
+
 // Returns none if a check with one percent more would pass, or be refused.
 pub fn Plan.find_limit(self) -> Limit? {
+  claim terminates
+  claim (result is none)
+    == (@margin == max_margin
+      or not is_accepted(@modes, @priorities, @margin + 1)
+      or passes_everywhere(@modes, @priorities, @margin + 1))
+  claim if result is some(limit) {
+    any at, mode in @modes {
+      mode.name == limit.mode
+        and is_limit(as_checked(@modes, @priorities, @margin + 1, mode), limit)
+        and every earlier in @modes[..at] {
+          passes(as_checked(@modes, @priorities, @margin + 1, earlier))
+        }
+    }
+  }
+
   next = try Margin.of(@margin + 1)
   if not can_increase_all(@modes, next) { return none }
   shared = Table(@modes, @priorities)
-  for mode in @modes {
+  for at, mode in @modes {
+    invariant every earlier in @modes[..at] {
+      passes(as_checked(@modes, @priorities, next, earlier))
+    }
+
     tasks = shared.arrange(with_margin(mode.tasks, next))
+    prove tasks == as_checked(@modes, @priorities, next, mode)
     for rank in reverse 0..tasks.size {
+      invariant every lower in rank..tasks.size { task_passes(tasks, lower) }
+
       if task_passes(tasks, rank) { continue }
       report = check_task(tasks, rank, Load.of(tasks[..=rank]).is_overloaded())
-      return Limit { mode: mode.name, task: report.task, verdict: report.verdict }
+      limit = Limit { mode: mode.name, task: report.task, verdict: report.verdict }
+      prove is_limit(tasks, limit) and not passes(tasks)
+      return limit
     }
   }
 
   none
 }
 
-// Whether a check would accept this margin, and find no mode overloaded.
-fn is_within_limits(modes: [Mode], margin: Margin) -> Bool {
-  can_increase_all(modes, margin) and overloaded_modes(modes, margin).is_empty()
-}
-
-fn overloaded_modes(modes: [Mode], margin: Margin) -> List<Name> {
+fn overloaded_modes(modes: Modes, margin: Margin) -> List<Name> {
   require can_increase_all(modes, margin)
+  claim terminates
+  claim result
+    == modes.filter(mode => overloads(with_margin(mode.tasks, margin))).map(mode => mode.name)
+  claim result.is_empty() == every mode in modes { not overloads(with_margin(mode.tasks, margin)) }
+  claim result.is_empty() or is_ruled_out(modes, margin)
 
   var names = List<Name>()
-  for mode in modes {
-    if Load.of(with_margin(mode.tasks, margin)).is_overloaded() { names.push(mode.name) }
+  for at, mode in modes {
+    invariant names == modes[..at]
+      .filter(each => overloads(with_margin(each.tasks, margin)))
+      .map(each => each.name)
+    invariant names.is_empty()
+      == every each in modes[..at] { not overloads(with_margin(each.tasks, margin)) }
+    invariant names.is_empty() or is_ruled_out(modes, margin)
+
+    if Load.of(with_margin(mode.tasks, margin)).is_overloaded() {
+      proof overload_rules_out(modes, at, margin)
+      names.push(mode.name)
+    }
   }
 
   names

@@ -2,14 +2,14 @@ import ./helpers { all_orders, check_with, craft, mode, random_modes, task }
 import ./model { max_ticks }
 import ./table { task_names }
 
-fn passes_everywhere(modes: [Mode], priorities: [Name], margin: Margin) -> Bool {
+fn passes_check(modes: [Mode], priorities: [Name], margin: Margin) -> Bool {
   check_with(modes, priorities, margin).all(report => report.verdict is :passes)
 }
 
 // The search may run out of time after any step, so each step's table has to pass.
 fn finish(take plan: Plan) -> Plan {
   loop {
-    expect passes_everywhere(plan.modes, plan.priorities, plan.margin)
+    expect passes_check(plan.modes, plan.priorities, plan.margin)
     if plan.is_final() { return plan }
     plan = plan.narrowed()
   }
@@ -25,7 +25,7 @@ test "the table with the most margin isn't always in order of deadline" {
   plan = plan_of(copy modes)
   expect plan.priorities == ["b", "a"] and plan.margin == 31 and plan.is_exact()
   expect plan.find_limit() == Limit { mode: "m", task: "a", verdict: :misses }
-  expect passes_everywhere(modes, ["a", "b"], 28) and not passes_everywhere(modes, ["a", "b"], 29)
+  expect passes_check(modes, ["a", "b"], 28) and not passes_check(modes, ["a", "b"], 29)
 }
 
 test "the limit is in the first mode that fails" {
@@ -82,7 +82,7 @@ test "no table passes with more margin than a plan, whose limit is the check's" 
         plan = finish(first)
         expect plan.is_exact()
         next = Margin.of(plan.margin + 1) else continue
-        expect not tables.any(other => passes_everywhere(modes, other, next))
+        expect not tables.any(other => passes_check(modes, other, next))
 
         reports = check_with(modes, plan.priorities, next)
         at = reports.find_where(report => report.verdict is not :passes) else panic("it passes")

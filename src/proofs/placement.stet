@@ -87,7 +87,7 @@ spec fn all_pass(modes: Modes, margin: Margin, placed: [Name]) -> Bool {
   }
 }
 
-spec fn are_increased(after: [Task], before: [Task], margin: Margin) -> Bool {
+pub spec fn are_increased(after: [Task], before: [Task], margin: Margin) -> Bool {
   after.size == before.size and every at, task in before { is_increased(after[at], task, margin) }
 }
 
