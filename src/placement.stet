@@ -9,15 +9,13 @@ import ./blocking { blocking_at }
 import ./check { is_decidable, meets_deadline, passes, task_passes }
 import ./effort { is_in_reach, max_effort, only_demand_matters, same_demand }
 import ./margin { can_increase, can_increase_all, increased, is_increased, with_margin }
-import ./model { Margin, Mode, Modes, Name, Task, Tasks, Ticks, max_modes, max_tasks }
+import ./model { Margin, Mode, Modes, Name, Task, Tasks, Ticks, max_tasks }
 import ./response { Blocking, responds_within, worst_case }
 import ./standing {
   check_follows_standing, is_blocking, is_heavier, is_too_hard_above, is_used_above, miss_stays,
   misses_above, passes_above, rivals, rivals_ignore_holds,
 }
-import ./table {
-  Table, belong_to, is_marked, has_task, is_arranged, is_table, is_user, task_names, times_of,
-}
+import ./table { Table, belong_to, is_arranged, is_table, is_user, task_names, times_of }
 
 pub type Outcome =
   | found(List<Name>)
@@ -240,8 +238,6 @@ fn Level.of(
 
   var above = List<Task>(), longest: Blocking = 0
   for rank, task in tasks {
-    invariant above
-      == tasks[..rank].filter(each => not placed.has(each.name)).map(each => timing(each, margin))
     invariant is_longest(longest, tasks[..rank], placed, unplaced_holds)
 
     if not placed.has(task.name) {

@@ -6,13 +6,13 @@ import ./check { Verdict, check_task, is_true_verdict, no_overload_passes, passe
 import ./growth { passes_below }
 import ./load { Load, common_span, overloads, work_due }
 import ./margin { can_increase_all, with_margin }
-import ./model { Margin, Mode, Modes, Name, Task, Ticks, max_margin, max_tasks }
+import ./model { Margin, Mode, Modes, Name, Task, max_margin, max_tasks }
 import ./placement {
   as_checked, find_table, has_conflict, is_accepted, is_conflict, is_ruled_out,
   more_margin_is_heavier, passes_everywhere, runs_out_of_effort,
 }
 import ./standing { is_heavier }
-import ./table { Table, is_arranged, task_names, times_of }
+import ./table { Table, task_names, times_of }
 
 // The best table so far. No table was found for the margin `too_much`.
 pub type Plan {

@@ -1,13 +1,11 @@
 // How a task fares under a table, which depends only on which tasks are below it. Nothing here is
 // built. These are the terms and the lemmas that the search for a table is proved by.
-import ./blocking { blocking_at, is_contested, worst_blocker }
+import ./blocking { blocking_at, is_contested }
 import ./check { is_decidable, meets_deadline, task_passes }
 import ./effort { is_in_reach, max_effort, only_demand_matters, same_demand }
 import ./model { Mode, Name, Task, max_tasks }
 import ./response { Blocking, Span, interference, less_delay_responds, responds_within, work_in }
-import ./table {
-  belong_to, ceilings_are_shared, is_arranged, is_marked, is_table, is_user, times_of,
-}
+import ./table { belong_to, ceilings_are_shared, is_arranged, is_table, is_user, times_of }
 
 // The tasks of one mode that preempt the named one, if it's just above those in `below`.
 pub spec fn rivals(tasks: [Task], below: [Name], name: Name) -> [Task] {
@@ -105,7 +103,6 @@ pub proof fn check_follows_standing(
           == is_in_reach(arranged[rank], arranged[..rank], blocking_at(arranged, rank), max_effort)
     }
   } by {
-    prove times_of(task) == times_of(arranged[rank])
     only_demand_matters(
       arranged[rank],
       arranged[..rank],
@@ -149,12 +146,8 @@ proof fn higher_ranks_are_rivals(arranged: [Task], tasks: [Task], below: [Name],
 
   name = arranged[rank].name
   filter_all(arranged[..rank], task => not below.has(task.name) and task.name != name)
-  filter_none(arranged[rank..], task => not below.has(task.name) and task.name != name)
-  filter_join(
-    arranged[..rank],
-    arranged[rank..],
-    task => not below.has(task.name) and task.name != name,
-  )
+
+  // In the table's order, a task's rivals are just the tasks before it.
   prove rivals(arranged, below, name) == arranged[..rank]
   rivals_follow_times(arranged, tasks, below, name)
 }
@@ -203,7 +196,6 @@ proof fn blocking_is_from_below(
     users_above(modes, priorities, arranged[rank].place, hold.resource)
   }
 
-  prove is_blocking(blocking_at(arranged, rank), modes, arranged, below)
   blocking_ignores_marks(blocking_at(arranged, rank), arranged, tasks, modes, priorities, below)
 }
 
@@ -311,9 +303,8 @@ proof fn delay_only_grows(
   } by {
     if fewer.has(task.name) {
       prove is_used_above(modes, fewer, heavy[at].holds[k].resource)
-      prove heavy[at].holds[k].ticks <= longer
     } else {
-      prove hold.ticks <= task.running_time
+      prove hold.ticks <= task.running_time  // So a preemption costs at least as much as the hold.
     }
   }
 }
@@ -345,7 +336,6 @@ proof fn work_only_grows(
       < light[last].running_time
       <= work_in(light[last], window)
       <= work_in(heavy[last], window)
-    last_rival(light, below, name, window)
     last_rival(heavy, fewer, name, window)
   }
 }

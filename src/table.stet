@@ -51,9 +51,6 @@ pub fn task_names(modes: [Mode]) -> Set<Name> {
 
   var names = Set<Name>()
   for done, mode in modes {
-    invariant names.size <= done * max_tasks
-    invariant every name: Name { names.has(name) == has_task(modes[..done], name) }
-
     for at, task in mode.tasks {
       invariant names.size <= done * max_tasks + at
       invariant every name: Name {
@@ -110,18 +107,13 @@ pub fn Table.new(modes: [Mode], priorities: [Name]) -> Table {
   var ceilings = Map<Name, Place>()
   for done, mode in modes {
     invariant ceilings.size <= done * max_tasks * max_holds
-    invariant are_users(ceilings, modes, priorities)
     invariant every earlier in modes[..done] { covers_tasks(ceilings, priorities, earlier.tasks) }
 
     for rank, task in mode.tasks {
-      invariant ceilings.size <= (done * max_tasks + rank) * max_holds
-      invariant are_users(ceilings, modes, priorities)
-      invariant every earlier in modes[..done] { covers_tasks(ceilings, priorities, earlier.tasks) }
       invariant covers_tasks(ceilings, priorities, mode.tasks[..rank])
 
       place = place_of(task, priorities)
       for at, hold in task.holds {
-        invariant ceilings.size <= (done * max_tasks + rank) * max_holds + at
         invariant are_users(ceilings, modes, priorities)
         invariant every earlier in modes[..done] {
           covers_tasks(ceilings, priorities, earlier.tasks)
@@ -190,7 +182,6 @@ pub fn Table.arrange(self, tasks: Tasks) -> Tasks {
   })
 
   spec marked = arranged
-  prove every at, task in tasks { is_marked(marked[at], task, @modes, @priorities) }
   arranged.sort_by(task => task.place)
   proof sorting_arranges(arranged, marked, tasks, @modes, @priorities)
   arranged

@@ -164,9 +164,7 @@ proof fn jobs_follow_demand(
   decreases max(rounds, 0)
 
   own_work = (earlier_jobs + 1) * task.running_time
-  rounds_follow_demand(higher, others, blocking + own_work, window, rounds)
   if job_end(higher, blocking + own_work, window, rounds) is some(end) {
-    window_follows_demand(higher, others, min(end.window, (earlier_jobs + 1) * task.period))
     jobs_follow_demand(
       task,
       higher,
@@ -178,35 +176,4 @@ proof fn jobs_follow_demand(
       end.rounds_left,
     )
   }
-}
-
-proof fn rounds_follow_demand(
-  higher: [Task],
-  others: [Task],
-  own_work: Int,
-  window: Int,
-  rounds: Int,
-) {
-  require same_demand(higher, others)
-  claim job_end(others, own_work, window, rounds) == job_end(higher, own_work, window, rounds)
-  decreases max(rounds, 0)
-
-  window_follows_demand(higher, others, window)
-  if rounds > 0 {
-    rounds_follow_demand(
-      higher,
-      others,
-      own_work,
-      own_work + interference(higher, window),
-      rounds - 1,
-    )
-  }
-}
-
-pub proof fn window_follows_demand(higher: [Task], others: [Task], window: Int) {
-  require same_demand(higher, others)
-  claim interference(higher, window) == interference(others, window)
-
-  span = Span { ticks: window }
-  prove interference(higher, span.ticks) == interference(others, span.ticks)
 }

@@ -34,10 +34,6 @@ proof fn counts_show_use(counts: Map<Name, Int>, modes: [Mode], unplaced: [Name]
     (count_in(counts, resource) > 0) == is_used_above(modes, placed, resource)
   }
 
-  prove every name: Name {
-    unplaced.has(name) == (has_task(modes, name) and not placed.has(name))
-  }
-
   prove every resource: Name {
     (count_in(counts, resource) > 0) == any name in unplaced { holds_on(modes, name, resource) > 0 }
   }
@@ -47,10 +43,6 @@ proof fn placing_keeps_table(modes: [Mode], unplaced: [Name], placed: [Name], at
   require is_table(modes, unplaced + placed), at < unplaced.size
   claim is_table(modes, unplaced.without(at) + ([unplaced[at]] + placed))
   claim not placed.has(unplaced[at])
-
-  after = unplaced.without(at) + ([unplaced[at]] + placed)
-  prove is_permutation(after, unplaced + placed)
-  permutation_distinct(after, unplaced + placed, name => name)
 }
 
 spec fn timing(task: Task, margin: Margin) -> Task {
@@ -112,7 +104,6 @@ proof fn level_shows_standing(
   level_has_times(mode.tasks, tasks, margin, placed)
   prove level.tasks == tasks.filter(task => not placed.has(task.name)).map(task => times_of(task))
   others_are_rivals(tasks, placed, name)
-  prove same_demand(others, rivals(tasks, placed, name))
   prove every longest: Blocking {
     if is_blocking(longest, modes, mode.tasks, placed) {
       is_blocking(increased(longest, margin), modes, tasks, placed)
@@ -123,7 +114,6 @@ proof fn level_shows_standing(
 
   prove is_blocking(level.blocking, modes, tasks, placed)
   prove tasks.all_distinct(task => task.name)
-  prove every task in tasks { task.name != name or level.tasks.has(times_of(task)) }
   prove every twin in level.tasks {
     any task in tasks { twin == times_of(task) }
   }
@@ -179,8 +169,6 @@ proof fn blocking_is_increased(
 ) {
   require are_increased(after, before, margin), is_blocking(longest, modes, before, placed)
   claim is_blocking(increased(longest, margin), modes, after, placed)
-
-  prove every ticks in 0..longest + 1 { increased(ticks, margin) <= increased(longest, margin) }
 }
 
 proof fn admitted_task_passes(
@@ -361,8 +349,6 @@ pub proof fn more_margin_is_heavier(
 ) {
   require are_increased(light, tasks, margin), are_increased(heavy, tasks, more), more >= margin
   claim is_heavier(heavy, light)
-
-  prove every ticks: Ticks { increased(ticks, margin) <= increased(ticks, more) }
 }
 
 proof fn mode_misses(
@@ -381,8 +367,6 @@ proof fn mode_misses(
   claim is_late(arranged, priorities[place])
 
   name = priorities[place]
-  prove any task in heavy { task.name == name }
-  prove any task in arranged { task.name == name }
   if arranged.find_where(task => task.name == name) is some(rank) {
     check_follows_standing(arranged, heavy, modes, priorities, rank)
     prove arranged[rank].place == place

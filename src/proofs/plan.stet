@@ -5,19 +5,11 @@ proof fn no_margin_changes_nothing(modes: Modes) {
   claim every mode in modes { with_margin(mode.tasks, 0) == mode.tasks }
   claim modes.filter(mode => overloads(with_margin(mode.tasks, 0)))
     == modes.filter(mode => overloads(mode.tasks))
-
-  prove every mode in modes { with_margin(mode.tasks, 0) == mode.tasks }
-
-  filter_same(modes, mode => overloads(with_margin(mode.tasks, 0)), mode => overloads(mode.tasks))
 }
 
 // A time that's too long with one margin is too long with more.
 proof fn refusal_stays(modes: Modes, least: Margin) {
   claim can_increase_all(modes, least) or is_ruled_out(modes, least)
-
-  prove every ticks: Ticks, margin: Margin {
-    margin < least or ticks * (100 + least) <= ticks * (100 + margin)
-  }
 }
 
 proof fn overload_rules_out(modes: Modes, at: Size, least: Margin) {

@@ -23,14 +23,6 @@ proof fn users_are_first(ceilings: Map<Name, Place>, modes: [Mode], priorities: 
   claim every resource: Name {
     is_ceiling(ceilings.get(resource), resource, modes, priorities)
   }
-
-  prove every resource: Name {
-    every place in 0..priorities.size {
-      if is_user(modes, priorities[place], resource) {
-        ceilings.get(resource) is some(ceiling) and ceiling <= place
-      }
-    }
-  }
 }
 
 proof fn sorting_arranges(
@@ -49,9 +41,6 @@ proof fn sorting_arranges(
   claim is_arranged(sorted, tasks, modes, priorities)
 
   prove marked.map(task => times_of(task)) == tasks.map(task => times_of(task))
-
-  permutation_map(sorted, marked, task => times_of(task))
-  permutation_has_same_items(sorted, marked)
 }
 
 proof fn holders_are_users(arranged: [Task], tasks: [Task], modes: [Mode], priorities: [Name]) {
