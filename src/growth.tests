@@ -1,6 +1,7 @@
 import ./check { check }
-import ./helpers { holding, random_tasks, task }
+import ./helpers { check_with, holding, mode, random_modes, random_tasks, task }
 import ./model { max_ticks }
+import ./table { Table, task_names }
 
 fn find_room(tasks: [Task], rank: Size) -> Room {
   (Baseline.of(Frozen.of(copy tasks)) else panic("the tasks don't pass")).find_room(rank)
@@ -69,6 +70,30 @@ test "all growth up to the room passes, and one more tick fails for the reason g
       expect room.limited_by.verdict is :misses | :overloaded and room.exact
       expect check(grown(tasks, rank, room.max_running_time + 1)).tasks
         .any(report => Limit { task: report.task, verdict: report.verdict } == room.limited_by)
+      tried += 1
+    }
+  }
+
+  expect tried >= 200
+}
+
+test "with a table, a check of the grown request passes at the room, and fails one tick past it" {
+  var tried = 0
+  for seed in 0..300 {
+    modes = random_modes(seed)
+    priorities = task_names(modes).keys().sorted()
+    sent = modes[0].tasks
+    tasks = Table(modes, priorities).arrange(sent)
+    if check(tasks).verdict is not :passes { continue }
+    for rank, each in tasks {
+      room = find_room(tasks, rank)
+      at = sent.find_where(other => other.name == each.name) else panic("it wasn't sent")
+      for extra in 0..2 {
+        changed = [mode("grown", grown(sent, at, room.max_running_time + extra))] + modes[1..]
+        expect (check_with(changed, priorities, 0)[0].verdict is :passes) == (extra == 0)
+      }
+
+      expect room.exact
       tried += 1
     }
   }
