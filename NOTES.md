@@ -28,6 +28,7 @@ None.
 - A plan that isn't `exact` is safe, but some table may pass the check with a larger margin. A plan that's `undecided` hasn't tried any margin but 0.
 - A running time that's longer than its period or its deadline is accepted, and gets a failing verdict. A hold that's longer than its running time is `invalid`.
 - An unknown field is `invalid`, since a misspelled `holds` would otherwise shorten the bounds. So is a `priorities` or a `margin_percent` that's null.
+- A table with over 256 names is refused with its first task at fault, or else its 257th. With over 8,192 names, or one that no task could have, the message only says where the fault is.
 - Names are compared byte for byte, so `Bus` and `bus` are two resources. A task may list a resource twice, and the longer hold counts.
 - A mode with no tasks passes. If no mode has any, the plan is an empty table with a margin of 1000.
 - On a busy server, calls take turns at the cores, and a call of 32 modes gets no more turns than a call of one. A new call may wait for one round of the others' turns. That wait counts toward a search's time limit. So does waiting for a client that reads slowly.

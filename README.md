@@ -1,6 +1,6 @@
 # Will Every Task Finish
 
-A timing server for repeating tasks on one processor. It bounds each task's response time and itemizes the wait, searches for a priority order that meets every deadline, and finds how far each task could grow. It speaks lines of JSON over TCP. It stores nothing and has no sign-in, so keep it on a network that you trust.
+A timing server for repeating tasks on one processor. It bounds each task's response time and itemizes the wait, searches for a priority order that meets every deadline, plans one priority table for every mode, and finds how far each task could grow. It speaks lines of JSON over TCP. It stores nothing and has no sign-in, so keep it on a network that you trust.
 
     stet build
     tmp/main --listen 127.0.0.1:7400
@@ -20,14 +20,23 @@ ask '{"call":"order","modes":'"$modes"'}'
 ```
 
 ## The model
-Scheduling is preemptive, with fixed priorities. **A mode lists its tasks from the most urgent to the least.** A task's jobs come at least a period apart, at any offset, and never suspend themselves. A deadline may be shorter or longer than the period. Resources use the immediate priority ceiling protocol, so a task is blocked by at most one hold of a less urgent task. A resource's ceiling is the priority of its most urgent user in that mode and that order. The bounds don't hold for a system that keeps a higher ceiling from another mode.
+Scheduling is preemptive, with fixed priorities. **A mode lists its tasks from the most urgent to the least.** A task's jobs come at least a period apart, at any offset, and never suspend themselves. A deadline may be shorter or longer than the period. Resources use the immediate priority ceiling protocol, so a task is blocked by at most one hold of a less urgent task. A resource's ceiling is the priority of its most urgent user in that mode and that order. Those bounds don't hold for a system that keeps a higher ceiling from another mode, so for such a system, send its table.
+
+**A priority table** names every task of every mode, most urgent first. One name in several modes is one task, whose times and holds may differ by mode. The table ranks each mode's tasks, however the mode lists them. A resource's ceiling is then the priority of its most urgent user in any mode, even in modes where that task is absent or doesn't hold it. Only a mode's own tasks preempt or block.
+
+**A margin** increases every running time and hold by a percentage, rounded up to a whole tick.
 
 A hold is the longest that a task keeps that resource at a time, including any holds nested in it. A running time includes the task's holds, and overhead such as task switches. Times are whole ticks, and a fraction is refused. So round running times and holds up, and periods and deadlines down.
 
 ## The protocol
 A request is one JSON object on one line. If the client then closes its sending side, the last line needs no newline. The reply is a line for each event, and ends with `done` or `error`. A connection's requests are answered in turn, so a client that sends megabytes of them has to read while it sends. To run calls at the same time, open more connections, and to cancel a search, close its connection.
 
-`{"call":"model"}` returns the model's `assumptions`. The other three calls take `modes`, as above, in which `holds` is optional.
+`{"call":"model"}` returns the model's `assumptions`. The other four calls take `modes`, as above, in which `holds` is optional. Two more fields are optional:
+
+| Field | On | Meaning |
+|-|-|-|
+| `priorities` | `check`, `growth` | A table, such as `["gyro","camera"]`. It names each task of the request once, and nothing else, or the request is `invalid` and the message names a task at fault. Each mode's events come in the table's order. |
+| `margin_percent` | `check` | A margin from 0, the default, to 1000. Bounds, causes and load use the increased times. An increased time over 10^15 is `invalid`. |
 
 ### check
 For each mode in turn, there's a `task` event for each task, and then `checked`. This is the example, with gyro listed first:
@@ -66,21 +75,38 @@ Each task gets a `room` event, and then its mode gets `growth`, with the verdict
 ```
 The room is for that task alone, with the same order and the same holds. `limited_by` is the least urgent task that would fail after one more tick. If its verdict is `misses` or `overloaded`, the room is `exact`, and the check fails with one tick more. If it's `undecided`, `exact` is `false` and the room is only a lower bound: the limit is the analysis's effort, and the check may pass a longer running time. Rarely, the check is `undecided` on a running time within the room, though every deadline is still met.
 
+### plan
+There's one `plan` event, for all the modes together. For the example:
+```json
+{"event":"plan","result":"found","margin_percent":33,"priorities":["gyro","camera"],"ceilings":[{"resource":"bus","task":"gyro"}],"exact":true,"limited_by":{"mode":"cruise","task":"gyro","verdict":"misses"}}
+```
+| `result` | Meaning |
+|-|-|
+| `found` | `margin_percent` is the largest at which some table passes the check in every mode, and `priorities` is such a table. |
+| `overloaded` | `modes` names those whose load is over 100%, in the order sent. |
+| `impossible` | No table passes, even with no margin. Whichever task in `conflict` is the least urgent of them misses its deadline in some mode. |
+| `undecided` | With no margin, no task in `conflict` could be shown to pass as the least urgent of them. Some table may still pass the check. |
+| `timed_out` | The search reached its time limit. If it had found a table, there are `priorities`, `ceilings` and a `margin_percent` at which it passes, and `exact` is `false`. |
+
+Of the tables with that margin, it's the one whose least urgent task has the longest deadline, and so on upward. That goes by a task's shortest deadline in any mode, and with equal deadlines, the name that's later by bytes goes lower. `ceilings` gives each resource's most urgent user, sorted by resource. With very many resources, the event's line can be tens of megabytes.
+
+`exact` is `false` only if the limit on effort leaves a larger margin open. `limited_by` is the first mode that fails under this table with one percent more, its least urgent failing task, and that task's verdict. It's left out if that check would pass or be refused.
+
 ### While a search runs
-`order` and `growth` search all modes at once, so the events of different modes come in any order. Calls share the cores, so a small one doesn't wait for other people's searches to end. `working` is sent after each quiet second. A mode that isn't finished after 300 seconds (`--search-seconds`) ends with `{"event":"timed_out","mode":…}`, and any `room` that it has sent still holds.
+`order` and `growth` search all modes at once, so the events of different modes come in any order. Calls share the cores, so a small one doesn't wait for other people's searches to end. `working` is sent after each quiet second. A mode that isn't finished after 300 seconds (`--search-seconds`) ends with `{"event":"timed_out","mode":…}`, and any `room` that it has sent still holds. `plan` is one search, with the same turns, `working` and time limit.
 
 ### Errors and limits
 An `error` has a `code` and a `message`. After `invalid` the connection stays open. `not_json`, `too_long`, `full` and `shutting_down` close it.
 
-A line has at most 8 MiB, and 1 to 32 modes. A mode has at most 256 tasks, and a task at most 32 holds. A time is 1 to 10^15 ticks, and a name is 1 to 64 bytes.
+A line has at most 8 MiB, and 1 to 32 modes. A mode has at most 256 tasks, and a task at most 32 holds. A table has at most 256 tasks, so the modes of a `plan` have at most 256 different task names between them. A time is 1 to 10^15 ticks, and a name is 1 to 64 bytes.
 
 `full` means that the server is crowded, so connect again and send the same request later. A caller who is alone never gets it. The limits come from the server's memory, which is `STET_MEMORY` if that's set, and otherwise the container's or the machine's. Give it at least 100 MB, or even one request of the largest size can be reset.
-- **Requests** that are arriving or running share a third of the memory. Each counts as six times its line, plus 128 KB, plus 32 KB for each mode of a search, and one that doesn't fit gets `full` without waiting for room. With `STET_MEMORY=500M`, that's three requests of the largest size, or over 30 searches that each have 32 modes of 256 tasks with no holds. Large requests leave some room for small ones.
+- **Requests** that are arriving or running share a third of the memory. Each counts as six times its line, or eight for a `plan`, plus 128 KB, plus 32 KB for each mode of a search, and one that doesn't fit gets `full` without waiting for room. With `STET_MEMORY=500M`, that's three requests of the largest size, or two such plans, or over 30 searches that each have 32 modes of 256 tasks with no holds. Large requests leave some room for small ones.
 - **A check's reports** share a sixth. A mode counts as 128 bytes times the square of its number of tasks, which is 8 MiB at most. It waits for that room, and gets `full` after 30 seconds. The events that came before still hold.
 - **Connections** are limited to 8 for each MiB, or fewer if the system allows fewer open files. Past that, a new client gets `full`, or one that hasn't sent anything yet does. Only here can a client be reset instead: if it's still sending half a second later, or if very many are turned away at once.
 
 ## What's proved, and what's tested
-The analysis rests on one rule of scheduling theory: a job is over once there has been time for its blocking, for its task's jobs so far, and for all that the higher tasks have released. That rule is only tested, against a scheduler that runs a tick at a time.
+The analysis rests on one rule of scheduling theory: a job is over once there has been time for its blocking, for its task's jobs so far, and for all that the higher tasks have released. That rule is only tested, against a scheduler that runs a tick at a time, with and without a table's ceilings and a margin's overruns.
 
 Some proofs are for a mode that *drains soon*. That means that if all its tasks start together, they catch up with their work within 10^18 ticks, and within a million releases divided by the number of tasks. For 256 tasks, that's 3,906 releases. A busy mode of 100 tasks or more, with both fast and slow periods, usually doesn't drain soon.
 
@@ -91,6 +117,12 @@ Some proofs are for a mode that *drains soon*. That means that if all its tasks 
 - A task is `overloaded` just when it and those above it have a load over 100%, and a mode just when all its tasks together do. `load` is the exact load, rounded up.
 - A task is only `undecided` if its analysis would pass the limit on effort, which never happens in a mode that drains soon.
 - A mode's verdict is the worst of its tasks'. That they rank as in the table above is only tested.
+
+**Proved of tables and margins:**
+- A list of names is accepted as a table just when it has at most 256, and names each task once and nothing else.
+- Under a table, a mode is judged with its own tasks, unchanged and in the table's order. A hold can block a task above it just when its resource has a user at that task's place or above, in any mode.
+- A margin increases every running time and hold by its percentage, rounded up, and leaves names, periods and deadlines alone.
+- All that's proved of `check` and `growth` holds for the tasks that result.
 
 **Proved of `order`:**
 - A recommended order has exactly the tasks that were sent, and passes the check. One that already passes is returned as it is.
@@ -105,17 +137,26 @@ Some proofs are for a mode that *drains soon*. That means that if all its tasks 
 - A room is `exact` just when `limited_by` isn't `undecided`, and then the check fails with one tick more, unless that's over 10^15 and can't be sent.
 - With less growth than the room, every deadline is still met, so the check never says `misses` or `overloaded`. It says `passes` if the mode drains soon at the full room. In other modes it can be `undecided`, though that's rare.
 
-The calculation of a check, an order or a task's room is also proved to end, and not to panic, short of running out of memory or stack. The proofs take the claims of Stet's library of big numbers as given. They stop at the calculated answer, before it's turned into events.
+**Proved of `plan`:**
+- A planned table has exactly the tasks that were sent, and passes the check in every mode at its margin. That holds after each step of the search, so also for one that times out.
+- If the margin is `exact`, no table passes with more. If a search that finished isn't `exact`, then with one percent more, some task's analysis under some table would pass the limit on effort.
+- `limited_by` is the first mode that fails with one percent more, and its least urgent failing task, with a true verdict. It's left out just when that check would pass or be refused.
+- After `impossible` or `overloaded`, no table passes at any margin. After `impossible`, in every table the least urgent task in `conflict` misses its deadline in some mode.
+- The result is `overloaded` just when some mode's load is over 100%, and it lists just those modes. It's only `undecided` if some task's analysis under some table would pass the limit on effort.
+
+The calculation of a check, an order or a task's room is also proved to end, and not to panic, short of running out of memory or stack. Each step of a plan is proved to end, and to halve the margins that are left. The proofs take the claims of Stet's library of big numbers as given. They stop at the calculated answer, before it's turned into events.
 
 **Proved of a memory budget:** what's been set aside only grows past the budget for a caller who is alone in it. Such a caller is never refused, and nor is one who leaves an eighth of the budget free.
 
 **Only tested:**
 - A task whose first job is plainly late gets `misses`, even if its whole bound is too much effort.
-- Reading requests, writing events, concurrent clients, and shutdown.
+- Which table wins a tie, a plan's list of `ceilings`, which tasks are in an `undecided` plan's `conflict`, and that a plan doesn't panic.
+- A plan that times out sends the table that it had found, with its margin.
+- Reading requests, passing them to their table and margin, the task that a refusal names, writing events, concurrent clients, and shutdown.
 - A call fits in the memory that's set aside for it, and gives that back when it ends. So a crowded server gives each caller an answer or `full`.
-- A small call is answered within 2 seconds beside sixteen slow orders or checks, or four slow `growth` calls.
+- A small call is answered within 2 seconds beside sixteen slow orders, plans or checks, or four slow `growth` calls.
 - Closing a connection stops its searches. That test needs Linux, and is skipped elsewhere.
 - A `growth` call that times out has sent only true `room` events, and ends each mode exactly once.
 
 ## The code
-In src/, model.stet has the input's types. response.stet, blocking.stet, load.stet and causes.stet are the analysis, and effort.stet says how its effort is counted. check.stet, order.stet and growth.stet build the three answers from it, and proofs/ has the lemmas. protocol.stet has the messages, talk.stet serves a connection, search.stet streams the searches, reply.stet sends events until a shutdown, and turns.stet shares the cores. memory.stet shares the memory, by the rule in budget.stet. test/run.stet runs the built server at its largest sizes, and test/crowd.stet with many callers.
+In src/, model.stet has the input's types. response.stet, blocking.stet, load.stet and causes.stet are the analysis, and effort.stet says how its effort is counted. check.stet, order.stet and growth.stet build three of the answers from it, and proofs/ has the lemmas. table.stet and margin.stet prepare a mode's tasks for them. placement.stet searches for a table at one margin, by the lemmas in standing.stet, and plan.stet for the largest margin. protocol.stet has the messages, talk.stet serves a connection, search.stet streams the searches, reply.stet sends events until a shutdown, and turns.stet shares the cores. memory.stet shares the memory, by the rule in budget.stet. test/run.stet runs the built server at its largest sizes, and test/crowd.stet with many callers.
