@@ -7,14 +7,15 @@ None.
 1. No task ever takes longer to respond than the bound that I was given, so a mode that passes never misses a deadline.
 2. The causes of a wait add up to exactly its bound.
 3. A recommended priority order has all of my tasks, unchanged, and passes the check that I can request. If I'm told that none is possible, none is.
-4. If I grow a task by the room that I was told it has, the mode still passes that check. If I grow it by less, every deadline is still met.
+4. If I grow a task by the room that I was told it has, the mode still passes that check, at the margin that I asked for. If I grow it by less, every deadline is still met at that margin. The room is in my own ticks, before the margin.
 5. An overloaded task set never passes. I'm told that it's overloaded, and the calculation always ends.
 6. Time is in whole ticks, and any rounding makes the answer more cautious.
 7. Each mode gets its own answer, whatever the other modes and callers are doing, except that modes which share a table share its ceilings, and get one plan. The others may slow a long search until it times out, or have my call refused with `full`, but they never change an answer or cut me off without a word. This rule stops at the limit on connections.
-8. If a room is `exact`, the check fails with one tick more.
+8. If a room is `exact`, the check at that margin fails with one more of my ticks.
 9. On a system with my table and its fixed ceilings, no task takes longer than its bound, even if every running time and hold overruns by the margin that I checked.
 10. A planned table has all my tasks, and passes my `check` in every mode at its stated margin. If I'm told that none is possible, none is. If the margin is `exact`, no table passes with more.
 11. With a table, every rule above about causes, overload and room still holds.
+12. `growth` gives each mode the verdict and load that `check` gives for the same request, and refuses whatever `check` refuses as `invalid`.
 
 ## Other rules
 - Each mode is judged alone, with its own ceilings unless there's a table. The moment of switching between two modes isn't analyzed.
@@ -23,7 +24,7 @@ None.
 - One bound may take 2,000,000 visits to a task, and looks at no job released after tick 10^18. Effort is counted and not timed, so the same tasks in the same order always get the same verdict.
 - A hold blocks for its whole length, though in whole ticks it must have begun a tick earlier. That's the cautious choice.
 - Room is only offered as far as half of that effort is enough, since a shorter running time can take more effort to check. So a room that isn't `exact` is safe, but the true room may be larger.
-- A room that reaches 10^15 ticks is `exact`. The check refuses one tick more as `invalid`.
+- A room that takes a running time, with its margin, as near to 10^15 ticks as it can go is `exact`. The check refuses one tick more as `invalid`. That tick would overload the mode, so `limited_by` is its least urgent task, `overloaded`.
 - A plan whose margin reaches 1000, or takes a time as near to 10^15 as it can go, is `exact` too.
 - A plan that isn't `exact` is safe, but some table may pass the check with a larger margin. A plan that's `undecided` hasn't tried any margin but 0.
 - A running time that's longer than its period or its deadline is accepted, and gets a failing verdict. A hold that's longer than its running time is `invalid`.
