@@ -45,3 +45,13 @@ pub fn increased(ticks: Size, margin: Margin) -> Size {
 
   (ticks * (100 + margin)).ceil_div(100)
 }
+
+// The longest time that's still within `ticks` once it's increased. A margin never takes two times
+// to the same one, so this also undoes `increased` exactly.
+pub fn before_margin(ticks: Size, margin: Margin) -> Size {
+  require ticks <= max_ticks
+  claim result <= ticks
+  claim result * (100 + margin) <= 100 * ticks < (result + 1) * (100 + margin)
+
+  100 * ticks / (100 + margin)
+}

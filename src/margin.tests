@@ -16,3 +16,18 @@ test "a time may be increased to the largest number of ticks, and no further" {
   expect not can_increase(task("a", max_ticks, max_ticks / 2 + 1), 100)
   expect not can_increase(task("a", max_ticks, max_ticks), 1000)
 }
+
+test "the time before a margin is rounded down" {
+  expect before_margin(100, 0) == 100
+  expect before_margin(100, 25) == 80 and before_margin(101, 25) == 80
+  expect before_margin(10, 1000) == 0 and before_margin(11, 1000) == 1
+  expect before_margin(max_ticks, 1000) == 90_909_090_909_090
+}
+
+test "taking a margin off gives back the time that was sent" {
+  for margin in 0..=1000 {
+    for ticks in [1, 2, 3, 7, 99, 100, 101, 12_345, max_ticks / 11] {
+      expect before_margin(increased(ticks, margin), margin) == ticks
+    }
+  }
+}
