@@ -1,4 +1,4 @@
-// Finds how far one task's running time can grow before its mode fails the check.
+// Finds how far one task's running time can grow before its mode fails the check at some margin.
 part proofs/growth
 
 import ./blocking { blocking_at }
@@ -11,7 +11,8 @@ import ./effort {
   more_effort_reaches,
 }
 import ./load { Load, common_span, overloads, work_due }
-import ./model { Name, Task, Tasks, Ticks, max_tasks, max_ticks }
+import ./margin { before_margin, increased }
+import ./model { Margin, Name, Task, Tasks, Ticks, max_tasks, max_ticks }
 import ./response { Blocking, interference, less_delay_responds, work_in }
 
 // A shorter running time can take more effort to check, though seldom twice as much. So room is
@@ -21,6 +22,7 @@ const trial_effort = max_effort / 2
 // The task that stands in the way of one more tick of growth.
 pub data Limit { task: Name, verdict: Verdict }
 
+// Its times are the caller's own, before any margin.
 pub data Room {
   task: Name,
   spare_ticks: Size,
@@ -89,45 +91,58 @@ pub spec fn is_limit(tasks: [Task], limit: Limit) -> Bool {
   }
 }
 
-pub fn Baseline.find_room(self, rank: Size) -> Room {
+// The tasks already have their margin, and one of them grows to a time that doesn't have it yet.
+pub spec fn grown_at(tasks: [Task], rank: Size, own_time: Ticks, margin: Margin) -> List<Task> {
+  grown(tasks, rank, increased(own_time, margin))
+}
+
+// The baseline's times already have the margin. The search is in the caller's own ticks, so that it
+// only tries running times that a check with that margin could see.
+pub fn Baseline.find_room(self, rank: Size, margin: Margin) -> Room {
   require rank < @tasks.size
+  require increased(before_margin(@tasks[rank].running_time, margin), margin)
+    == @tasks[rank].running_time
   claim terminates
   claim never panics except ["deep recursion"]  // The library of big numbers recurses.
   claim result.task == @tasks[rank].name
-  claim result.max_running_time == @tasks[rank].running_time + result.spare_ticks
-  claim passes(grown(@tasks, rank, result.max_running_time))
-  claim if result.max_running_time < @tasks[rank].period {
-    is_limit(grown(@tasks, rank, result.max_running_time + 1), result.limited_by)
+  claim result.max_running_time
+    == before_margin(@tasks[rank].running_time, margin) + result.spare_ticks
+  claim result.max_running_time <= before_margin(@tasks[rank].period, margin)
+  claim passes(grown_at(@tasks, rank, result.max_running_time, margin))
+  claim if result.max_running_time < before_margin(@tasks[rank].period, margin) {
+    is_limit(grown_at(@tasks, rank, result.max_running_time + 1, margin), result.limited_by)
   } else {
-    result.limited_by == Limit { task: result.task, verdict: :overloaded }
+    result.limited_by == Limit { task: @tasks[@tasks.size - 1].name, verdict: :overloaded }
   }
 
   claim result.exact == (result.limited_by.verdict is not :undecided)
-  claim if result.exact and result.max_running_time < max_ticks {
-    not passes(grown(@tasks, rank, result.max_running_time + 1))
+  claim if result.exact and result.max_running_time < before_margin(max_ticks, margin) {
+    not passes(grown_at(@tasks, rank, result.max_running_time + 1, margin))
   }
 
   tasks = @tasks
   task = tasks[rank]
+  own_time = before_margin(task.running_time, margin)
+  longest = before_margin(task.period, margin)
 
   // Bisects between a running time that passes and one that doesn't.
-  var enough = task.running_time, too_much = task.period + 1
+  var enough = own_time, too_much = longest + 1
   var failing: Size? = none
   var trial = copy tasks[..]
   while enough + 1 < too_much {
     decreases too_much - enough
     invariant trial.size == tasks.size and trial.with_item_at(rank, task) == tasks
-    invariant passes(grown(tasks, rank, enough))  // So the room that's reported passes.
+    invariant passes(grown_at(tasks, rank, enough, margin))  // So the room that's reported passes.
     invariant match failing {
-      some(at) => enough < too_much <= task.period
+      some(at) => enough < too_much <= longest
         and at < tasks.size
-        and not passes_with(grown(tasks, rank, too_much), at, trial_effort)
-        and passes_below(grown(tasks, rank, too_much), at)
-      none => too_much > task.period
+        and not passes_with(grown_at(tasks, rank, too_much, margin), at, trial_effort)
+        and passes_below(grown_at(tasks, rank, too_much, margin), at)
+      none => too_much > longest
     }
 
     middle = (enough + too_much) / 2
-    trial[rank] = Task { ..task, running_time: middle }
+    trial[rank] = Task { ..task, running_time: increased(middle, margin) }
     proof growth_changes_little(tasks, trial, rank)
     if lowest_failure(trial, rank, @blockings, trial_effort) is some(at) {
       too_much = middle
@@ -139,19 +154,23 @@ pub fn Baseline.find_room(self, rank: Size) -> Room {
 
   limited_by = match failing {
     some(at) => {
-      trial[rank] = Task { ..task, running_time: too_much }
+      trial[rank] = Task { ..task, running_time: increased(too_much, margin) }
       find_limit(trial, rank, @blockings, at)
     }
-    none => Limit { task: task.name, verdict: :overloaded }  // It already fills its period.
+
+    // One more tick would outgrow the period, which overloads this task and all that are below it.
+    none => Limit { task: tasks[tasks.size - 1].name, verdict: :overloaded }
   }
 
-  prove if task.period <= enough < max_ticks { not passes(grown(tasks, rank, enough + 1)) } by {
-    outgrowing_the_period_fails(grown(tasks, rank, enough + 1), rank)
+  prove if longest <= enough < before_margin(max_ticks, margin) {
+    not passes(grown_at(tasks, rank, enough + 1, margin))
+  } by {
+    outgrowing_the_period_fails(grown_at(tasks, rank, enough + 1, margin), rank)
   }
 
   Room {
     task: task.name,
-    spare_ticks: enough - task.running_time,
+    spare_ticks: enough - own_time,
     max_running_time: enough,
     limited_by,
     exact: limited_by.verdict is :misses | :overloaded,

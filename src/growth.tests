@@ -1,10 +1,13 @@
 import ./check { check }
 import ./helpers { check_with, holding, mode, random_modes, random_tasks, task }
+import ./margin { with_margin }
 import ./model { max_ticks }
 import ./table { Table, task_names }
 
-fn find_room(tasks: [Task], rank: Size) -> Room {
-  (Baseline.of(Frozen.of(copy tasks)) else panic("the tasks don't pass")).find_room(rank)
+fn find_room(tasks: [Task], rank: Size, margin: Margin = 0) -> Room {
+  baseline =
+    Baseline.of(Frozen.of(with_margin(copy tasks, margin))) else panic("the tasks don't pass")
+  baseline.find_room(rank, margin)
 }
 
 test "a task's room may be limited by its own deadline, or by a less urgent task's" {
@@ -101,6 +104,83 @@ test "with a table, a check of the grown request passes at the room, and fails o
   expect tried >= 200
 }
 
+test "a margin applies to the added time, and the room is in ticks before it" {
+  // With the margin, 6 ticks become 9 and 7 become 11.
+  expect find_room([task("a", 100, 3, 10)], 0, 50) == Room {
+    task: "a",
+    spare_ticks: 3,
+    max_running_time: 6,
+    limited_by: Limit { task: "a", verdict: :misses },
+    exact: true,
+  }
+}
+
+test "a hold has the margin, but doesn't grow with its task" {
+  tasks = [holding(task("a", 100, 1, 20), "bus", 1), holding(task("b", 100, 9), "bus", 9)]
+  expect find_room(tasks, 0, 100).spare_ticks == 0
+  expect find_room(tasks, 1, 100).max_running_time == 49
+}
+
+// With no margin, only a lone task can get that far. With one, a tick can be a step of eleven.
+test "a tick that outgrows the period is limited by the least urgent task" {
+  expect find_room([task("a", 100, 1), task("b", 100_000, 1)], 0, 1000) == Room {
+    task: "a",
+    spare_ticks: 8,
+    max_running_time: 9,
+    limited_by: Limit { task: "b", verdict: :overloaded },
+    exact: true,
+  }
+}
+
+test "a room stops where its margin would take it past the largest time" {
+  (margin, most) = each((1, 990_099_009_900_990), (100, max_ticks / 2), (1000, 90_909_090_909_090))
+  expect find_room([task("a", max_ticks, 1)], 0, margin) == Room {
+    task: "a",
+    spare_ticks: most - 1,
+    max_running_time: most,
+    limited_by: Limit { task: "a", verdict: :overloaded },
+    exact: true,
+  }
+}
+
+// This is what the engineer used to do: try one check after another, until one fails.
+fn room_by_checks(tasks: [Task], rank: Size, margin: Margin) -> Room {
+  sent = tasks[rank]
+  var most = sent.running_time
+  loop {
+    reports = check(with_margin(grown(tasks, rank, most + 1), margin)).tasks
+    if reports.last_where(report => report.verdict is not :passes) is some(failure) {
+      return Room {
+        task: sent.name,
+        spare_ticks: most - sent.running_time,
+        max_running_time: most,
+        limited_by: Limit { task: failure.task, verdict: failure.verdict },
+        exact: true,
+      }
+    }
+
+    most += 1
+  }
+}
+
+test "at any margin, a room is what one check after another would find" {
+  margin = each(0, 1, 25, 99, 150, 333, 1000)
+  slower = 1 + margin / 50
+  var tried = 0
+  for seed in 0..300 {
+    tasks = random_tasks(seed)
+      .map(each => Task { ..each, period: each.period * slower, deadline: each.deadline * slower })
+
+    if check(with_margin(tasks, margin)).verdict is not :passes { continue }
+    for rank in 0..tasks.size {
+      expect find_room(tasks, rank, margin) == room_by_checks(tasks, rank, margin)
+      tried += 1
+    }
+  }
+
+  expect tried >= 50
+}
+
 // A shorter running time can take more effort to check. These were once given room up to 882,908
 // and 92,393 ticks, though the check was undecided at 671,081 and 84,085, and at many others.
 test "growth by less than the room passes, even where effort is what limits it" {
@@ -167,6 +247,15 @@ test "each room in a mode says for itself whether it's exact" {
     expect room.spare_ticks == 0 and room.exact
     expect room.limited_by == Limit { task: "low", verdict: :overloaded }
   }
+}
+
+test "a room that effort limits still passes the check at its margin" {
+  tasks = [task("hog", 1_000_000_000, 1), task("b", 4, 1, max_ticks)]
+  margin = each(25, 100)
+  room = find_room(tasks, 0, margin)
+  expect room.limited_by == Limit { task: "b", verdict: :undecided } and not room.exact
+  expect room.spare_ticks > 100_000
+  expect check(with_margin(grown(tasks, 0, room.max_running_time), margin)).verdict is :passes
 }
 
 // The reserve of effort isn't always enough.

@@ -115,7 +115,7 @@ fn search_growth(mode: Mode) -> Event? {
 
   if (try cores.compute(() => Baseline.of(mode.tasks))) is some(baseline) {
     for rank in 0..baseline.tasks.size {
-      room = try cores.compute(() => baseline.find_room(rank))
+      room = try cores.compute(() => baseline.find_room(rank, 0))
       if not queue.put(outbox, Event.room(in_mode(mode, room))) { return none }
     }
   }
