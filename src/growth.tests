@@ -81,19 +81,20 @@ test "all growth up to the room passes, and one more tick fails for the reason g
 }
 
 test "with a table, a check of the grown request passes at the room, and fails one tick past it" {
+  margin = each(0, 10, 25)
   var tried = 0
   for seed in 0..300 {
     modes = random_modes(seed)
     priorities = task_names(modes).keys().sorted()
     sent = modes[0].tasks
     tasks = Table(modes, priorities).arrange(sent)
-    if check(tasks).verdict is not :passes { continue }
+    if check_with(modes, priorities, margin)[0].verdict is not :passes { continue }
     for rank, each in tasks {
-      room = find_room(tasks, rank)
+      room = find_room(tasks, rank, margin)
       at = sent.find_where(other => other.name == each.name) else panic("it wasn't sent")
       for extra in 0..2 {
         changed = [mode("grown", grown(sent, at, room.max_running_time + extra))] + modes[1..]
-        expect (check_with(changed, priorities, 0)[0].verdict is :passes) == (extra == 0)
+        expect (check_with(changed, priorities, margin)[0].verdict is :passes) == (extra == 0)
       }
 
       expect room.exact

@@ -4,8 +4,9 @@ import net
 import tasks
 import server/listener
 import server/scenarios { checkpoint, close, send_sigterm, write_bytes }
-import ./helpers { craft, holding, task }
+import ./helpers { craft, holding, random_modes, task }
 import ./model { Task, max_ticks }
+import ./table { task_names }
 
 const done = `{"event":"done"}`
 
@@ -184,16 +185,17 @@ fn message_of_invalid(line: Str) -> Text {
   json.parse(reply[0]).at("message").text()
 }
 
-test "a margin is a whole number from 0 to 1000, and is only for a check" with scenarios {
+test "a margin is a whole number from 0 to 1000, and isn't for an order" with scenarios {
   with_server(() => {
+    name = each("check", "growth")
     modes: List<NamedTasks> = [("m", [task("a", 100, 1)])]
     for margin in ["-1", "1001", "2.5", "null"] {
-      line = request("check", modes, [`"margin_percent":` + margin])
+      line = request(name, modes, [`"margin_percent":` + margin])
       expect message_of_invalid(line).starts_with(`"margin_percent":`)
     }
 
-    _ = message_of_invalid(request(each("order", "growth"), modes, [`"margin_percent":0`]))
-    expect call("a", request("check", modes, [`"margin_percent":1000`]))[1].contains("11.00%")
+    _ = message_of_invalid(request("order", modes, [`"margin_percent":0`]))
+    expect call("a", request(name, modes, [`"margin_percent":1000`]))[1].contains("11.00%")
   })
 }
 
@@ -203,10 +205,14 @@ test "a margin can't take a time past the limit, in any mode" with scenarios {
       ("small", [task("a", 100, 1)]),
       ("large", [task("a", max_ticks, max_ticks / 2)]),
     ]
-    expect message_of_invalid(request("check", modes, [`"margin_percent":101`]))
+    expect message_of_invalid(request(each("check", "growth"), modes, [`"margin_percent":101`]))
       == `"margin_percent": takes "a" over 1000000000000000 ticks`
     expect call("a", request("check", modes, [`"margin_percent":100`]))[3]
       == `{"event":"checked","mode":"large","verdict":"passes","load":"100.00%"}`
+    expect events_of("large", call("a", request("growth", modes, [`"margin_percent":100`]))) == [
+      exact_room("large", "a", 0, max_ticks / 2, "a", "overloaded"),
+      growth_event("large", "passes", "100.00%"),
+    ]
   })
 }
 
@@ -265,7 +271,14 @@ test "a table and a margin apply together" with scenarios {
   })
 }
 
-fn exact_room(mode: Str, name: Str, spare: Int, most: Int, late: Str) -> Text {
+fn exact_room(
+  mode: Str,
+  name: Str,
+  spare: Int,
+  most: Int,
+  late: Str,
+  verdict: Str = "misses",
+) -> Text {
   `{"event":"room","mode":"`
     + mode
     + `","task":"`
@@ -276,7 +289,19 @@ fn exact_room(mode: Str, name: Str, spare: Int, most: Int, late: Str) -> Text {
     + "{most}"
     + `,"limited_by":{"task":"`
     + late
-    + `","verdict":"misses"},"exact":true}`
+    + `","verdict":"`
+    + verdict
+    + `"},"exact":true}`
+}
+
+fn growth_event(mode: Str, verdict: Str, load: Str) -> Text {
+  `{"event":"growth","mode":"` + mode + `","verdict":"` + verdict + `","load":"` + load + `"}`
+}
+
+// One mode's events, from a reply that has to be whole.
+fn events_of(mode: Str, reply: [Text]) -> List<Text> {
+  expect reply.last() == done
+  reply.filter(line => line.contains(`"mode":"` + mode + `"`))
 }
 
 test "a table's ceilings use up room" with scenarios {
@@ -445,6 +470,107 @@ test "a room says whether it's exact" with scenarios {
     backlogged = [task("hog", 1_000_000_000, 1), task("b", 2, 1, max_ticks)]
     expect call("a", request("growth", [("m", backlogged)]))[0]
       .ends_with(`"limited_by":{"task":"b","verdict":"undecided"},"exact":false}`)
+  })
+}
+
+// Gyro only holds the bus in cruise.
+fn cruise_and_safe() -> List<NamedTasks> {
+  gyro = task("gyro", 100, 20)
+  camera = holding(task("camera", 600, 80), "bus", 20)
+  [("cruise", [holding(gyro, "bus", 8), camera]), ("safe", [gyro, camera])]
+}
+
+test "room keeps the margin, and is in the caller's own ticks" with scenarios {
+  with_server(() => {
+    expect call("a", request("growth", cruise_and_safe()[..1], [`"margin_percent":25`])) == [
+      `{"event":"room","mode":"cruise","task":"gyro","spare_ticks":40,"max_running_time":60,`
+        + `"limited_by":{"task":"gyro","verdict":"misses"},"exact":true}`,
+      `{"event":"room","mode":"cruise","task":"camera","spare_ticks":280,"max_running_time":360,`
+        + `"limited_by":{"task":"camera","verdict":"overloaded"},"exact":true}`,
+      `{"event":"growth","mode":"cruise","verdict":"passes","load":"41.67%"}`,
+      done,
+    ]
+    expect call("a", request("growth", [("m", [task("a", 1100, 10)])], [`"margin_percent":1000`]))
+      == [
+        exact_room("m", "a", 90, 100, "a", "overloaded"),
+        growth_event("m", "passes", "10.00%"),
+        done,
+      ]
+  })
+}
+
+test "a margin of 0 gives the same room as none" with scenarios {
+  with_server(() => {
+    fields: List<Str> = each([], [`"margin_percent":0`])
+    expect call("a", request("growth", cruise_and_safe()[..1], fields)) == [
+      exact_room("cruise", "gyro", 60, 80, "gyro"),
+      exact_room("cruise", "camera", 400, 480, "camera", "overloaded"),
+      growth_event("cruise", "passes", "33.34%"),
+      done,
+    ]
+  })
+}
+
+test "room keeps a margin under a table, until the margin is too much" with scenarios {
+  with_server(() => {
+    [some_room, little_room, no_room] = [100, 150, 200].map(margin => {
+      fields = [`"priorities":["gyro","camera"]`, `"margin_percent":` + "{margin}"]
+      call("a", request("growth", cruise_and_safe(), fields))
+    }) else panic("there are three")
+
+    for name in ["cruise", "safe"] {
+      expect events_of(name, some_room) == [
+        exact_room(name, "gyro", 10, 30, "gyro"),
+        exact_room(name, "camera", 100, 180, "camera", "overloaded"),
+        growth_event(name, "passes", "66.67%"),
+      ]
+      expect events_of(name, little_room) == [
+        exact_room(name, "gyro", 0, 20, "gyro"),
+        exact_room(name, "camera", 40, 120, "camera", "overloaded"),
+        growth_event(name, "passes", "83.34%"),
+      ]
+      expect events_of(name, no_room) == [growth_event(name, "misses", "100.00%")]
+    }
+  })
+}
+
+test "a mode that the margin overloads has no room, and the others still do" with scenarios {
+  with_server(() => {
+    modes: List<NamedTasks> = [("hot", [task("a", 100, 60)]), ("cool", [task("a", 100, 20)])]
+    reply = call("a", request("growth", modes, [`"margin_percent":100`]))
+    expect events_of("hot", reply) == [growth_event("hot", "overloaded", "120.00%")]
+    expect events_of("cool", reply) == [
+      exact_room("cool", "a", 30, 50, "a", "overloaded"),
+      growth_event("cool", "passes", "40.00%"),
+    ]
+  })
+}
+
+test "growth gives each mode the verdict and load that a check of the same request does"
+    with scenarios {
+  with_server(() => {
+    var verdicts = Set<Text>()
+    for seed in 0..60 {
+      modes = random_modes(seed)
+      var fields: List<Text> = [`"margin_percent":` + "{3 * seed}"]
+      if seed % 2 == 0 {
+        fields.push(`"priorities":` + json.encode(task_names(modes).keys()))
+      }
+
+      named: List<NamedTasks> = modes.map(mode => (mode.name[..], copy mode.tasks))
+      checked = call("a", request("check", named, fields.map(field => field[..])))
+      grown = call("a", request("growth", named, fields.map(field => field[..])))
+      for mode in modes {
+        [.., summary] = events_of(mode.name, checked) else panic("it wasn't checked")
+        events = events_of(mode.name, grown)
+        verdict = json.parse(summary).at("verdict").text()
+        expect events.last() == summary.replace("checked", "growth")
+        expect events.size == 1 + if verdict == "passes" { mode.tasks.size } else { 0 }
+        verdicts.add(verdict)
+      }
+    }
+
+    expect verdicts == Set.of(["passes", "misses", "overloaded"])
   })
 }
 

@@ -45,7 +45,7 @@ pub fn Share.fit_call(self, line_size: Size, request: Request) -> Bool {
   @fit(
     request_bytes(line_size) + match request {
       :model | :check(_) => 0
-      :order(modes) | :growth(modes) => bytes_per_search * modes.size
+      :order(modes) | :growth(modes, _) => bytes_per_search * modes.size
       :plan(modes) => bytes_per_search * modes.size + 2 * line_size
     }
   )

@@ -18,7 +18,7 @@ type Call =
   | model(NoArguments)
   | check(CheckArguments)
   | order(System)
-  | growth(GrowthArguments)
+  | growth(CheckArguments)
   | plan(System)
 
 Call is Json { tag = :member("call") }
@@ -29,18 +29,15 @@ data NoArguments {}
 // table that's too long can still name a task.
 type Priorities = List<Name> where it.size <= max_modes * max_tasks
 
+// `growth` takes these too, so it judges the same tasks as `check`, and refuses the same requests.
 data CheckArguments { modes: Modes, priorities: Priorities? = none, margin_percent: Margin = 0 }
-  where have_different_names(modes), "has two modes with the same name"
-
-data GrowthArguments { modes: Modes, priorities: Priorities? = none }
   where have_different_names(modes), "has two modes with the same name"
 
 // A null table may be a client's mistake, and going without it would shorten the bounds.
 CheckArguments is Json { null_is_none = false }
-GrowthArguments is Json { null_is_none = false }
 
 // A request as it's answered, whose modes have had any margin and table applied.
-pub type Request = model | check(Modes) | order(Modes) | growth(Modes) | plan(Frozen<Modes>)
+pub type Request = model | check(Modes) | order(Modes) | growth(Modes, Margin) | plan(Frozen<Modes>)
 
 // A reply is any number of events, of which the last is `done` or `error`.
 pub type Event =
@@ -96,11 +93,12 @@ pub fn parse_request(line: [u8]) -> Request {
 
   match take call {
     :model(_) => :model
-    :check(CheckArguments { modes, priorities, margin_percent }) => {
-      :check(apply_table(apply_margin(modes, margin_percent), priorities))
-    }
+    :check(arguments) => :check(arguments.into_modes())
     :order(System { modes }) => :order(modes)
-    :growth(GrowthArguments { modes, priorities }) => :growth(apply_table(modes, priorities))
+    :growth(arguments) => {
+      margin = arguments.margin_percent
+      :growth(arguments.into_modes(), margin)
+    }
     :plan(System { modes }) => {
       if task_names(modes).size > max_tasks {
         fail invalid("modes", "must have at most {max_tasks} different task names")
@@ -109,6 +107,11 @@ pub fn parse_request(line: [u8]) -> Request {
       :plan(Frozen.of(modes))
     }
   }
+}
+
+fn CheckArguments.into_modes(take self) -> Modes {
+  CheckArguments { modes, priorities, margin_percent } = take self
+  apply_table(apply_margin(modes, margin_percent), priorities)
 }
 
 // The modes are replaced one at a time, since a copy of them all can take megabytes.

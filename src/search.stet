@@ -7,7 +7,7 @@ import server/listener { Connection, EndReason }
 import ./check { verdict_of }
 import ./growth { Baseline }
 import ./load { Load }
-import ./model { Mode, Modes }
+import ./model { Margin, Mode, Modes }
 import ./order { find_order, names }
 import ./plan { Plan, start }
 import ./protocol { Event, ModeName, Ordering, Planning, Summary, in_mode }
@@ -26,7 +26,7 @@ shared port Outbox = queue.Queue<Event> { handle }
 
 fn outbox(take request: queue.Request<Event>) -> queue.Response<Event> { Outbox.handle(request) }
 
-pub type Search = order | growth
+pub type Search = order | growth(Margin)  // The modes' times already have that margin.
 
 // If the connection fails, the searches are canceled.
 pub fn run(edit connection: Connection, search: Search, modes: [Mode], time_limit: Duration) {
@@ -74,7 +74,7 @@ fn send_events(edit connection: Connection) {
 fn search_mode(search: Search, mode: Mode, time_limit: Duration) {
   result = cancel_after(time_limit, () => match search {
     :order => search_order(mode)
-    :growth => search_growth(mode)
+    :growth(margin) => search_growth(mode, margin)
   })
 
   _ = queue.put(outbox, result else Event.timed_out(ModeName { mode: mode.name }))
@@ -106,7 +106,7 @@ fn search_order(mode: Mode) -> Event? {
 }
 
 // Sends each task's room as soon as it's known. Returns none if it's canceled.
-fn search_growth(mode: Mode) -> Event? {
+fn search_growth(mode: Mode, margin: Margin) -> Event? {
   summary = try cores.compute(() => Summary {
     mode: mode.name,
     verdict: verdict_of(mode.tasks),
@@ -115,7 +115,7 @@ fn search_growth(mode: Mode) -> Event? {
 
   if (try cores.compute(() => Baseline.of(mode.tasks))) is some(baseline) {
     for rank in 0..baseline.tasks.size {
-      room = try cores.compute(() => baseline.find_room(rank, 0))
+      room = try cores.compute(() => baseline.find_room(rank, margin))
       if not queue.put(outbox, Event.room(in_mode(mode, room))) { return none }
     }
   }

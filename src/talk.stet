@@ -84,7 +84,7 @@ fn answer(edit connection: listener.Connection, request: Request, time_limit: Du
     :model => connection.send(Event.model(Model { assumptions: model.assumptions }).line())
     :check(modes) => for mode in modes { check_mode(edit connection, mode) }
     :order(modes) => search.run(edit connection, :order, modes, time_limit)
-    :growth(modes) => search.run(edit connection, :growth, modes, time_limit)
+    :growth(modes, margin) => search.run(edit connection, :growth(margin), modes, time_limit)
     :plan(modes) => search.run_plan(edit connection, modes, time_limit)
   }
 }
