@@ -10,8 +10,8 @@ import ./effort {
   Effort, all_releases, draining_is_in_reach, drains_in, drains_soon, max_effort,
   more_effort_reaches,
 }
-import ./load { Load, common_span, overloads, work_due }
-import ./margin { before_margin, increased }
+import ./load { Load, common_span, overloads, overrunning_a_period_overloads, work_due }
+import ./margin { before_margin, can_increase, increased, with_margin }
 import ./model { Margin, Name, Task, Tasks, Ticks, max_tasks, max_ticks }
 import ./response { Blocking, interference, less_delay_responds, work_in }
 
@@ -96,6 +96,46 @@ pub spec fn grown_at(tasks: [Task], rank: Size, own_time: Ticks, margin: Margin)
   grown(tasks, rank, increased(own_time, margin))
 }
 
+// What's proved of a room is about the request that the caller would send next: growing a task that
+// has its margin is the same as growing the task that was sent, and then adding the margin.
+pub proof fn growth_commutes_with_margin(sent: Tasks, rank: Size, own_time: Ticks, margin: Margin) {
+  require rank < sent.size, sent[rank].running_time <= own_time <= before_margin(max_ticks, margin)
+  require every task in sent { can_increase(task, margin) }
+  claim before_margin(with_margin(sent, margin)[rank].running_time, margin)
+    == sent[rank].running_time
+  claim grown_at(with_margin(sent, margin), rank, own_time, margin)
+    == with_margin(grown(sent, rank, own_time), margin)
+}
+
+// A team that's given any running time up to one that keeps the margin can overrun by the whole
+// margin, along with everyone else, and no deadline is missed.
+pub proof fn less_growth_keeps_the_margin(
+  sent: Tasks,
+  rank: Size,
+  less: Ticks,
+  more: Ticks,
+  margin: Margin,
+) {
+  require rank < sent.size,
+    sent[rank].running_time <= less <= more <= before_margin(max_ticks, margin)
+  require every task in sent { can_increase(task, margin) }
+  require passes(grown_at(with_margin(sent, margin), rank, more, margin))
+
+  spec checked = with_margin(grown(sent, rank, less), margin)
+  claim every at in 0..sent.size { meets_deadline(checked, at) }
+  claim check(checked).verdict is :passes | :undecided
+  claim if drains_soon(with_margin(grown(sent, rank, more), margin)) { passes(checked) }
+
+  growth_commutes_with_margin(sent, rank, less, margin)
+  growth_commutes_with_margin(sent, rank, more, margin)
+  less_growth_is_safe(
+    with_margin(sent, margin),
+    rank,
+    increased(less, margin),
+    increased(more, margin),
+  )
+}
+
 // The baseline's times already have the margin. The search is in the caller's own ticks, so that it
 // only tries running times that a check with that margin could see.
 pub fn Baseline.find_room(self, rank: Size, margin: Margin) -> Room {
@@ -107,16 +147,21 @@ pub fn Baseline.find_room(self, rank: Size, margin: Margin) -> Room {
   claim result.task == @tasks[rank].name
   claim result.max_running_time
     == before_margin(@tasks[rank].running_time, margin) + result.spare_ticks
-  claim result.max_running_time <= before_margin(@tasks[rank].period, margin)
   claim passes(grown_at(@tasks, rank, result.max_running_time, margin))
-  claim if result.max_running_time < before_margin(@tasks[rank].period, margin) {
+
+  spec can_send_more = result.max_running_time < before_margin(max_ticks, margin)
+  claim if can_send_more {
     is_limit(grown_at(@tasks, rank, result.max_running_time + 1, margin), result.limited_by)
   } else {
     result.limited_by == Limit { task: @tasks[@tasks.size - 1].name, verdict: :overloaded }
   }
 
+  claim if increased(result.max_running_time, margin) >= @tasks[rank].period {
+    result.limited_by == Limit { task: result.task, verdict: :overloaded }
+  }
+
   claim result.exact == (result.limited_by.verdict is not :undecided)
-  claim if result.exact and result.max_running_time < before_margin(max_ticks, margin) {
+  claim if result.exact and can_send_more {
     not passes(grown_at(@tasks, rank, result.max_running_time + 1, margin))
   }
 
@@ -131,6 +176,7 @@ pub fn Baseline.find_room(self, rank: Size, margin: Margin) -> Room {
   var trial = copy tasks[..]
   while enough + 1 < too_much {
     decreases too_much - enough
+    invariant own_time <= enough <= longest and too_much <= longest + 1
     invariant trial.size == tasks.size and trial.with_item_at(rank, task) == tasks
     invariant passes(grown_at(tasks, rank, enough, margin))  // So the room that's reported passes.
     invariant match failing {
@@ -143,6 +189,7 @@ pub fn Baseline.find_room(self, rank: Size, margin: Margin) -> Room {
 
     middle = (enough + too_much) / 2
     trial[rank] = Task { ..task, running_time: increased(middle, margin) }
+    prove trial == grown_at(tasks, rank, middle, margin)
     proof growth_changes_little(tasks, trial, rank)
     if lowest_failure(trial, rank, @blockings, trial_effort) is some(at) {
       too_much = middle
@@ -162,8 +209,10 @@ pub fn Baseline.find_room(self, rank: Size, margin: Margin) -> Room {
     none => Limit { task: tasks[tasks.size - 1].name, verdict: :overloaded }
   }
 
+  proof filling_the_period_leaves_none_below(grown_at(tasks, rank, enough, margin), rank)
   prove if longest <= enough < before_margin(max_ticks, margin) {
     not passes(grown_at(tasks, rank, enough + 1, margin))
+      and is_limit(grown_at(tasks, rank, enough + 1, margin), limited_by)
   } by {
     outgrowing_the_period_fails(grown_at(tasks, rank, enough + 1, margin), rank)
   }
