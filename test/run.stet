@@ -91,6 +91,14 @@ fn largest_plan(port: net.Port) {
   line = with_field(repeated("check", largest()), "priorities", priorities)
   checked = call(port, with_field(line, "margin_percent", "290"))
   ensure(count(checked, `"verdict":"passes"`) == 32 * 257, "it passes the check")
+
+  // That margin leaves 1,600 idle ticks, and 410 more of a task's own take 1,599 of them.
+  growth = with_field(repeated("growth", largest()), "priorities", priorities)
+  rooms = call(port, with_field(growth, "margin_percent", "290"))
+  ensure(
+    count(rooms, `"spare_ticks":410,"max_running_time":1410,`) == 32 * 256,
+    "each task can take the idle time that the margin leaves",
+  )
 }
 
 // The first has the most resources. The second's names are escaped, so its event is over 60 MB.
