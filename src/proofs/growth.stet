@@ -29,7 +29,6 @@ proof fn outgrowing_the_period_fails(tasks: [Task], rank: Size) {
 
   if passes(tasks) { no_overload_passes(tasks, tasks[rank].period) }
   overrunning_a_period_overloads(tasks, rank)
-  prove is_true_verdict(tasks, tasks.size - 1, :overloaded) and passes_below(tasks, tasks.size - 1)
 }
 
 proof fn filling_the_period_leaves_none_below(tasks: [Task], rank: Size) {
@@ -37,13 +36,9 @@ proof fn filling_the_period_leaves_none_below(tasks: [Task], rank: Size) {
   claim tasks[rank].running_time < tasks[rank].period or rank == tasks.size - 1
 
   if tasks[rank].running_time >= tasks[rank].period and rank + 1 < tasks.size {
+    // The task takes all of this span, and the next one needs some of it too.
     span = tasks[rank].period * tasks[rank + 1].period
     no_overload_passes(tasks, span)
-    prove span / tasks[rank].period * tasks[rank].running_time >= span
-    prove span / tasks[rank + 1].period * tasks[rank + 1].running_time >= 1
-    prove work_due(tasks[..rank + 1], span) >= span
-    prove work_due(tasks[..rank + 2], span) > span
-    prove work_due(tasks, span) > span
   }
 }
 

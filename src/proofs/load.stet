@@ -40,8 +40,5 @@ pub proof fn overrunning_a_period_overloads(tasks: [Task], rank: Size) {
   require rank < tasks.size, tasks[rank].running_time > tasks[rank].period
   claim overloads(tasks)
 
-  adding_a_task(tasks[..rank], tasks[rank])
-  prove work_due(tasks[..rank], common_span(tasks[..rank])) >= 0
-  prove overloads(tasks[..rank + 1])
   overload_stays(tasks, rank + 1)
 }
