@@ -36,7 +36,7 @@ A request is one JSON object on one line. If the client then closes its sending 
 | Field | On | Meaning |
 |-|-|-|
 | `priorities` | `check`, `growth` | A table, such as `["gyro","camera"]`. It names each task of the request once, and nothing else, or the request is `invalid` and the message names a task at fault. Each mode's events come in the table's order. |
-| `margin_percent` | `check` | A margin from 0, the default, to 1000. Bounds, causes and load use the increased times. An increased time over 10^15 is `invalid`. |
+| `margin_percent` | `check`, `growth` | A margin from 0, the default, to 1000. Verdicts, bounds, causes and load use the increased times, and a room keeps the margin. An increased time over 10^15 is `invalid`. |
 
 ### check
 For each mode in turn, there's a `task` event for each task, and then `checked`. This is the example, with gyro listed first:
@@ -67,13 +67,15 @@ Each mode gets one `order` event. An order that already passes is returned as it
 | `undecided` | No task in `conflict` could be shown to pass as the least urgent of them. Some order may still pass the check. |
 
 ### growth
-Each task gets a `room` event, and then its mode gets `growth`, with the verdict of the mode as it was sent. A mode that doesn't pass gets no `room` events. Again with gyro first:
+Each task gets a `room` event, and then its mode gets `growth`, with the verdict and load that `check` gives for the same request. A mode that doesn't pass gets no `room` events. Again with gyro first:
 ```json
 {"event":"room","mode":"cruise","task":"gyro","spare_ticks":3,"max_running_time":6,"limited_by":{"task":"gyro","verdict":"misses"},"exact":true}
 {"event":"room","mode":"cruise","task":"camera","spare_ticks":26,"max_running_time":35,"limited_by":{"task":"camera","verdict":"overloaded"},"exact":true}
 {"event":"growth","mode":"cruise","verdict":"passes","load":"48.00%"}
 ```
 The room is for that task alone, with the same order and the same holds. `limited_by` is the least urgent task that would fail after one more tick. If its verdict is `misses` or `overloaded`, the room is `exact`, and the check fails with one tick more. If it's `undecided`, `exact` is `false` and the room is only a lower bound: the limit is the analysis's effort, and the check may pass a longer running time. Rarely, the check is `undecided` on a running time within the room, though every deadline is still met.
+
+With `margin_percent`, the room is how far the task can grow while its mode passes at that margin, which applies to the added time too. `max_running_time` and `spare_ticks` are in your own ticks, before the margin, so they can go straight into a budget. `limited_by` and `exact` speak of the check at that margin, with one more of your ticks. In the example, a margin of 25 leaves gyro a `max_running_time` of 4, and camera 24.
 
 ### plan
 There's one `plan` event, for all the modes together. For the example:
@@ -130,11 +132,11 @@ Some proofs are for a mode that *drains soon*. That means that if all its tasks 
 - After `undecided`, there's an order that begins with the tasks in `conflict`, in which none of them would pass the check as the least urgent of them.
 - The result is `overloaded` just when the load is over 100%, and is never `undecided` for a mode that drains soon. So for such a mode, an order is found whenever one exists.
 
-**Proved of `growth`:**
+**Proved of `growth`,** at any margin, where the check is one at that margin:
 - A mode's verdict is the one that the check gives.
-- A task that grows by its room leaves its mode passing the check.
-- With one tick more, the check fails as `limited_by` says, or the task outgrows its period, or else `limited_by` is `undecided` and names a task whose bound takes over half of the limit on effort.
-- A room is `exact` just when `limited_by` isn't `undecided`, and then the check fails with one tick more, unless that's over 10^15 and can't be sent.
+- A task that grows by its room leaves its mode passing the check. The room is in the ticks that were sent, and the margin applies to the whole grown time.
+- With one tick more, the check fails as `limited_by` says, or else `limited_by` is `undecided` and names a task whose bound takes over half of the limit on effort. If that tick can't be sent, `limited_by` is the least urgent task, `overloaded`.
+- A room is `exact` just when `limited_by` isn't `undecided`, and then the check fails with one tick more, unless that's over 10^15 with its margin, and can't be sent.
 - With less growth than the room, every deadline is still met, so the check never says `misses` or `overloaded`. It says `passes` if the mode drains soon at the full room. In other modes it can be `undecided`, though that's rare.
 
 **Proved of `plan`:**
@@ -152,6 +154,7 @@ The calculation of a check, an order or a task's room is also proved to end, and
 - A task whose first job is plainly late gets `misses`, even if its whole bound is too much effort.
 - Which table wins a tie, a plan's list of `ceilings`, which tasks are in an `undecided` plan's `conflict`, and that a plan doesn't panic.
 - A plan that times out sends the table that it had found, with its margin.
+- Under a table, growing a task in the request has the same effect as growing it once the table has ranked it.
 - Reading requests, passing them to their table and margin, the task that a refusal names, writing events, concurrent clients, and shutdown.
 - A call fits in the memory that's set aside for it, and gives that back when it ends. So a crowded server gives each caller an answer or `full`.
 - A small call is answered within 2 seconds beside sixteen slow orders, plans or checks, or four slow `growth` calls.
