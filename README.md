@@ -108,54 +108,59 @@ A line has at most 8 MiB, and 1 to 32 modes. A mode has at most 256 tasks, and a
 - **Connections** are limited to 8 for each MiB, or fewer if the system allows fewer open files. Past that, a new client gets `full`, or one that hasn't sent anything yet does. Only here can a client be reset instead: if it's still sending half a second later, or if very many are turned away at once.
 
 ## What's proved, and what's tested
-The analysis rests on one rule of scheduling theory: a job is over once there has been time for its blocking, for its task's jobs so far, and for all that the higher tasks have released. That rule is only tested, against a scheduler that runs a tick at a time, with and without a table's ceilings and a margin's overruns.
+The proofs are about the calculations. The code around them is only tested: it reads a request, hands each calculation its modes, table and margin, and turns the answer into events.
 
-Some proofs are for a mode that *drains soon*. That means that if all its tasks start together, they catch up with their work within 10^18 ticks, and within a million releases divided by the number of tasks. For 256 tasks, that's 3,906 releases. A busy mode of 100 tasks or more, with both fast and slow periods, usually doesn't drain soon.
+The proofs also assume the scheduling theory. It says that at worst, a task starts together with all the tasks above it, and is blocked by one hold. A job is then over once there has been time for that hold, for its task's jobs so far, and for all that the higher tasks have released. The theory is only tested, against a scheduler that runs a tick at a time, with and without a table's ceilings and a margin's overruns.
+
+Two terms are used below:
+- *The limit on effort* is a fixed cap on the work of finding one task's bound. The analysis gives up there.
+- A mode *drains soon* if its tasks, started together, catch up with their work within 10^18 ticks, and within a million releases divided by the number of tasks. For 256 tasks, that's 3,906 releases. A busy mode of 100 tasks or more, with both fast and slow periods, usually doesn't drain soon.
 
 **Proved of `check`,** for every input:
-- By that rule, a bound covers every job of its task, and no shorter bound would. A task that `passes` has a bound within its deadline, and one that `misses` has no bound that short.
+- A bound covers every job of its task, and no shorter bound would. A task that `passes` has a bound within its deadline, and one that `misses` has no bound that short.
 - The blocking that's counted is the longest hold that the model lets block the task.
 - The causes add up to exactly the bound, and every number in them is right for a job that takes that long, including `releases` and the `backlog`.
 - A task is `overloaded` just when it and those above it have a load over 100%, and a mode just when all its tasks together do. `load` is the exact load, rounded up.
-- A task is only `undecided` if its analysis would pass the limit on effort, which never happens in a mode that drains soon.
-- A mode's verdict is the worst of its tasks'. That they rank as in the table above is only tested.
+- A task is only `undecided` if its analysis would exceed the limit on effort, which never happens in a mode that drains soon.
+- A mode's verdict is the worst of its tasks'. Which verdict counts as worse than which is only tested.
 
 **Proved of tables and margins:**
 - A list of names is accepted as a table just when it has at most 256, and names each task once and nothing else.
 - Under a table, a mode is judged with its own tasks, unchanged and in the table's order. A hold can block a task above it just when its resource has a user at that task's place or above, in any mode.
 - A margin increases every running time and hold by its percentage, rounded up, and leaves names, periods and deadlines alone.
-- All that's proved of `check` and `growth` holds for the tasks that result.
+- What's proved of `check` and `growth` holds with a table or a margin too, with one gap. A room is proved for the mode as the table has ranked it. That it still holds when you send the grown task and the table in a new request is only tested.
 
 **Proved of `order`:**
 - A recommended order has exactly the tasks that were sent, and passes the check. One that already passes is returned as it is.
 - After `impossible`, no order passes, and in every order the least urgent task in `conflict` misses its deadline.
-- After `undecided`, there's an order that begins with the tasks in `conflict`, in which none of them would pass the check as the least urgent of them.
+- After `undecided`, with the tasks in `conflict` placed above all the others, none of them passes as the least urgent of them. That's proved for one such order, and another order may pass.
 - The result is `overloaded` just when the load is over 100%, and is never `undecided` for a mode that drains soon. So for such a mode, an order is found whenever one exists.
 
-**Proved of `growth`,** at any margin, where the check is one at that margin:
+**Proved of `growth`,** where "the check" has the same margin as the request:
 - A mode's verdict is the one that the check gives.
 - A task that grows by its room leaves its mode passing the check. The room is in the ticks that were sent, and the margin applies to the whole grown time.
-- With one tick more, the check fails as `limited_by` says, or else `limited_by` is `undecided` and names a task whose bound takes over half of the limit on effort. If that tick can't be sent, `limited_by` is the least urgent task, `overloaded`.
-- A room is `exact` just when `limited_by` isn't `undecided`, and then the check fails with one tick more, unless that's over 10^15 with its margin, and can't be sent.
-- With less growth than the room, every deadline is still met, so the check never says `misses` or `overloaded`. It says `passes` if the mode drains soon at the full room. In other modes it can be `undecided`, though that's rare.
+- A room is `exact` just when `limited_by` isn't `undecided`.
+- With one tick more than an `exact` room, the check fails. `limited_by` is its least urgent failing task, which does miss or is overloaded, as it says. If that tick would take the running time over 10^15 with its margin, it can't be sent, and `limited_by` is the least urgent task, `overloaded`.
+- A room that isn't `exact` stops where one tick more makes the task in `limited_by` take over half of the limit on effort. It may be far less than the true room, or even 0.
+- With less growth than the room, every deadline is still met, so the check never says `misses` or `overloaded`. It says `passes` if the mode drains soon at the full room. In other modes it can be `undecided`.
 
 **Proved of `plan`:**
-- A planned table has exactly the tasks that were sent, and passes the check in every mode at its margin. That holds after each step of the search, so also for one that times out.
-- If the margin is `exact`, no table passes with more. If a search that finished isn't `exact`, then with one percent more, some task's analysis under some table would pass the limit on effort.
+- A planned table has exactly the tasks that were sent, and passes the check in every mode at its margin. So does the best table so far, at each step of the search.
+- If the margin is `exact`, no table passes with more.
 - `limited_by` is the first mode that fails with one percent more, and its least urgent failing task, with a true verdict. It's left out just when that check would pass or be refused.
 - After `impossible` or `overloaded`, no table passes at any margin. After `impossible`, in every table the least urgent task in `conflict` misses its deadline in some mode.
-- The result is `overloaded` just when some mode's load is over 100%, and it lists just those modes. It's only `undecided` if some task's analysis under some table would pass the limit on effort.
+- The result is `overloaded` just when some mode's load is over 100%, and it lists just those modes.
+- A plan is only `undecided` if some table takes some task past the limit on effort. A finished plan is only inexact if that happens with one percent more. Any table counts here, however poor, so it isn't proved that a table is found whenever one passes.
 
-The calculation of a check, an order or a task's room is also proved to end, and not to panic, short of running out of memory or stack. Each step of a plan is proved to end, and to halve the margins that are left. The proofs take the claims of Stet's library of big numbers as given. They stop at the calculated answer, before it's turned into events.
+The calculation of a check, an order or a task's room is also proved to end, and not to panic, short of running out of memory or stack. Each step of a plan is proved to end, and to halve the margins that are left. The proofs take the claims of Stet's library of big numbers as given.
 
-**Proved of a memory budget:** what's been set aside only grows past the budget for a caller who is alone in it. Such a caller is never refused, and nor is one who leaves an eighth of the budget free.
+**Proved of the memory's budgets,** for requests and for reports: a call is never refused a share if it's the only call in that budget, or if it leaves an eighth free. Only a call that's alone can go over the budget. A call whose client has left still counts until its work stops, which for slow checks can take tens of seconds.
 
 **Only tested:**
 - A task whose first job is plainly late gets `misses`, even if its whole bound is too much effort.
 - Which table wins a tie, a plan's list of `ceilings`, which tasks are in an `undecided` plan's `conflict`, and that a plan doesn't panic.
 - A plan that times out sends the table that it had found, with its margin.
-- Under a table, growing a task in the request has the same effect as growing it once the table has ranked it.
-- Reading requests, passing them to their table and margin, the task that a refusal names, writing events, concurrent clients, and shutdown.
+- The task that a refusal names, concurrent clients, and shutdown.
 - A call fits in the memory that's set aside for it, and gives that back when it ends. So a crowded server gives each caller an answer or `full`.
 - A small call is answered within 2 seconds beside sixteen slow orders, plans or checks, or four slow `growth` calls.
 - Closing a connection stops its searches. That test needs Linux, and is skipped elsewhere.
