@@ -360,6 +360,74 @@ test "a backlog is sent with its three numbers" with scenarios {
   })
 }
 
+fn hourly_log() -> Task { task("log", 3_600_000_000, 300_000_000) }
+
+test "a miss whose bound is too much effort still has its causes" with scenarios {
+  with_server(() => {
+    expect call("a", request("check", [("m", [hourly_log(), task("gyro", 1000, 500)])])) == [
+      `{"event":"task","mode":"m","task":"log","verdict":"passes","deadline":3600000000,`
+        + `"bound":{"ticks":300000000,"causes":{"running_time":300000000,"preemptions":[]}}}`,
+      `{"event":"task","mode":"m","task":"gyro","verdict":"misses","deadline":1000,`
+        + `"at_least":{"ticks":300000500,"causes":{"running_time":500,`
+        + `"preemptions":[{"task":"log","releases":1,"ticks":300000000}]}}}`,
+      `{"event":"checked","mode":"m","verdict":"misses","load":"58.34%"}`,
+      done,
+    ]
+  })
+}
+
+test "`at_least` uses the table and the margin, and counts blocking" with scenarios {
+  with_server(() => {
+    list = [
+      holding(task("camera", 10_000_000_000, 100), "bus", 40),
+      holding(task("gyro", 1000, 300), "bus", 10),
+      task("wheel", 400, 100),
+      hourly_log(),
+    ]
+    fields = [`"priorities":["log","wheel","gyro","camera"]`, `"margin_percent":10`]
+    reply = call("a", request("check", [("m", list)], fields))
+    expect reply[1].contains(`"verdict":"misses","deadline":400,"at_least":{"ticks":330000110,`)
+    expect reply[2]
+      == `{"event":"task","mode":"m","task":"gyro","verdict":"misses","deadline":1000,`
+        + `"at_least":{"ticks":330000704,"causes":{"running_time":330,`
+        + `"blocking":{"task":"camera","resource":"bus","ticks":44},`
+        + `"preemptions":[{"task":"log","releases":1,"ticks":330000000},`
+        + `{"task":"wheel","releases":3,"ticks":330}]}}}`
+    expect reply[3].contains(`"passes","deadline":10000000000,"bound":{"ticks":835443730,`)
+  })
+}
+
+test "`at_least` is for the first job that's late, which may have a backlog" with scenarios {
+  with_server(() => {
+    list = [task("a", 2_000_002, 1_000_001), task("b", 1_999_994, 999_997, 2_000_000)]
+    expect call("a", request("check", [("m", list)]))[1]
+      == `{"event":"task","mode":"m","task":"b","verdict":"misses","deadline":2000000,`
+        + `"at_least":{"ticks":2000002,"causes":{"running_time":999997,`
+        + `"preemptions":[{"task":"a","releases":2,"ticks":2000002}],`
+        + `"backlog":{"jobs":1,"ticks":999997,"elapsed":1999994}}}}`
+  })
+}
+
+test "only a miss with no bound has `at_least`" with scenarios {
+  with_server(() => {
+    (list, ending): (List<Task>, Str) = each(
+      (
+        [task("a", 70, 26), task("b", 100, 62, 115)],
+        `"misses","deadline":115,"bound":{"ticks":118,`,
+      ),
+      ([task("a", 10, 6), task("b", 10, 6)], `"overloaded","deadline":10}`),
+      (
+        [task("hog", 10_000_000_000, 600_000_000), task("b", 1000, 1, 10_000_000_000)],
+        `"undecided","deadline":10000000000}`,
+      ),
+    )
+
+    reply = call("a", request("check", [("m", list)]))
+    expect reply[1].contains(`"task":"b","verdict":` + ending)
+    expect not reply.any(line => line.contains("at_least"))
+  })
+}
+
 test "no call takes an undecided mode for a pass or for a miss" with scenarios {
   with_server(() => {
     close_call = [
