@@ -24,12 +24,11 @@ pub spec fn total(causes: Causes) -> Int {
     + if causes.backlog is some(backlog) { backlog.ticks - backlog.elapsed } else { 0 }
 }
 
-// Whether these are the causes of a job that ends `response` ticks after its release. Each higher
-// task counts once for every release from the first job's release until that end.
-pub spec fn explains(causes: Causes, task: Task, higher: [Task], response: Int) -> Bool {
-  finish = response + (causes.backlog?.elapsed else 0)
-  total(causes) == response
-    and causes.running_time == task.running_time
+// Whether these are a job's causes until `ticks` after its release. Each higher task counts once
+// for every release from the first job's release until then.
+pub spec fn counts_until(causes: Causes, task: Task, higher: [Task], ticks: Int) -> Bool {
+  finish = ticks + (causes.backlog?.elapsed else 0)
+  causes.running_time == task.running_time
     and (causes.backlog is none or causes.backlog is some(backlog) and is_backlog_of(backlog, task))
     and causes.preemptions.size == higher.size
     and every at, other in higher { is_preemption_by(causes.preemptions[at], other, finish) }
@@ -54,7 +53,7 @@ pub fn itemize(task: Task, higher: [Task], blocker: Blocker?, job: Job) -> Cause
   proved require adds_up(task, higher, ticks_of(blocker), job)
   claim terminates
   claim never panics
-  claim explains(result, task, higher, job.response)
+  claim total(result) == job.response and counts_until(result, task, higher, job.response)
   claim result.blocking == blocker and earlier_jobs(result) == job.earlier_jobs
 
   preemptions = higher.map(other => {

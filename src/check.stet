@@ -2,12 +2,13 @@
 part proofs/check
 
 import ./blocking { blocking_at, can_block, ticks_of, worst_blocker }
-import ./causes { Causes, earlier_jobs, explains, itemize }
+import ./causes { Causes, counts_until, earlier_jobs, itemize, total }
 import ./effort { Effort, draining_is_in_reach, drains_soon, is_in_reach, max_effort }
 import ./load { Load, as_percent, common_span, hundredths_of, overload_stays, overloads, work_due }
 import ./model { Name, Task, Ticks, max_tasks, max_ticks }
 import ./response {
-  Blocking, WorstCase, catches_up, has_room, job_ends_within, responds_within, work_in, worst_case,
+  Blocking, WorstCase, catches_up, has_room, is_first_late, job_ends_within, responds_within,
+  work_in, worst_case,
 }
 
 // Each of these is worse than the one before it.
@@ -18,7 +19,18 @@ pub type Verdict =
   | overloaded  // The task and those above it need more than the whole processor.
 
 pub data Bound { ticks: Ticks, causes: Causes }
-pub data TaskReport { task: Name, verdict: Verdict, deadline: Ticks, bound: Bound? }
+
+// How long the first late job is sure to take. It isn't a bound, since the worst may be longer.
+pub data AtLeast { ticks: Int, causes: Causes }
+
+pub data TaskReport {
+  task: Name,
+  verdict: Verdict,
+  deadline: Ticks,
+  bound: Bound?,
+  at_least: AtLeast?,
+}
+
 pub data Report { verdict: Verdict, load: Text, tasks: List<TaskReport> }
 
 // Whether the task at `rank` always responds in time, which the analysis may be unable to show.
@@ -148,7 +160,8 @@ pub spec fn is_seen_late(tasks: [Task], rank: Size) -> Bool {
 
 // A bound is the least that the model allows, and its causes account for it. A task that passes has
 // a bound within its deadline, and one that misses has none that short. A task is only left
-// undecided, or a miss without its bound, at the analysis's limits.
+// undecided, or a miss without its bound, at the analysis's limits. Such a miss, and nothing else,
+// has `at_least`.
 pub spec fn is_sound(tasks: [Task], rank: Int, report: TaskReport) -> Bool {
   task = tasks[rank]
   higher = tasks[..rank]
@@ -156,6 +169,9 @@ pub spec fn is_sound(tasks: [Task], rank: Int, report: TaskReport) -> Bool {
   report.task == task.name
     and report.deadline == task.deadline
     and is_true_verdict(tasks, rank, report.verdict)
+    and (report.at_least is not none) == (report.verdict is :misses and report.bound is none)
+    and (report.at_least is none
+      or report.at_least is some(at_least) and explains_miss(tasks, rank, at_least))
     and match report.bound {
       some(bound) => responds_within(task, higher, blocking, bound.ticks)
         and not responds_within(task, higher, blocking, bound.ticks - 1)
@@ -181,7 +197,8 @@ pub spec fn is_true_verdict(tasks: [Task], rank: Size, verdict: Verdict) -> Bool
 pub spec fn is_itemized(tasks: [Task], rank: Int, bound: Bound) -> Bool {
   causes = bound.causes
   blocking = blocking_at(tasks, rank)
-  explains(causes, tasks[rank], tasks[..rank], bound.ticks)
+  total(causes) == bound.ticks
+    and counts_until(causes, tasks[rank], tasks[..rank], bound.ticks)
     and not job_ends_within(
       tasks[rank],
       tasks[..rank],
@@ -189,7 +206,26 @@ pub spec fn is_itemized(tasks: [Task], rank: Int, bound: Bound) -> Bool {
       earlier_jobs(causes),
       bound.ticks - 1,
     )
-    and ticks_of(causes.blocking) == blocking
+    and has_worst_blocker(tasks, rank, causes)
+}
+
+// The causes are those of the first late job, until its deadline. They add up to a time that's past
+// the deadline, and that no true bound is shorter than.
+pub spec fn explains_miss(tasks: [Task], rank: Int, at_least: AtLeast) -> Bool {
+  AtLeast { ticks, causes } = at_least
+  task = tasks[rank]
+  higher = tasks[..rank]
+  blocking = blocking_at(tasks, rank)
+  total(causes) == ticks
+    and counts_until(causes, task, higher, task.deadline)
+    and has_worst_blocker(tasks, rank, causes)
+    and is_first_late(task, higher, blocking, earlier_jobs(causes), task.deadline)
+    and ticks > task.deadline
+    and not responds_within(task, higher, blocking, ticks - 1)
+}
+
+pub spec fn has_worst_blocker(tasks: [Task], rank: Int, causes: Causes) -> Bool {
+  ticks_of(causes.blocking) == blocking_at(tasks, rank)
     and (causes.blocking is none
       or causes.blocking is some(blocker) and can_block(tasks, rank, blocker))
 }
@@ -228,5 +264,5 @@ pub fn check_task(tasks: [Task], rank: Size, is_overloaded: Bool) -> TaskReport 
     :over_limit | :gave_up => none
   }
 
-  TaskReport { task: task.name, verdict, deadline: task.deadline, bound }
+  TaskReport { task: task.name, verdict, deadline: task.deadline, bound, at_least: none }
 }

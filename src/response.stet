@@ -49,6 +49,18 @@ pub spec fn responds_within(task: Task, higher: [Task], blocking: Int, bound: In
   every earlier_jobs: Size { job_ends_within(task, higher, blocking, earlier_jobs, bound) }
 }
 
+// Whether the job that follows `earlier_jobs` others is the first to take longer than `limit`.
+pub spec fn is_first_late(
+  task: Task,
+  higher: [Task],
+  blocking: Int,
+  earlier_jobs: Int,
+  limit: Int,
+) -> Bool {
+  not job_ends_within(task, higher, blocking, earlier_jobs, limit)
+    and every before in 0..earlier_jobs { job_ends_within(task, higher, blocking, before, limit) }
+}
+
 // Whether some window has room for all that the tasks release in it.
 pub spec fn catches_up(task: Task, higher: [Task]) -> Bool {
   any window in 1..2 * horizon + 1 { has_room(higher, work_in(task, window), window) }
