@@ -5,7 +5,7 @@ None.
 
 ## Rules that must always hold
 1. No task ever takes longer to respond than the bound that I was given, so a mode that passes never misses a deadline.
-2. The causes of a wait add up to exactly its bound.
+2. The causes of a wait add up to exactly its `ticks`. Every task that `misses` has either a `bound` or `at_least`.
 3. A recommended priority order has all of my tasks, unchanged, and passes the check that I can request. If I'm told that none is possible, none is.
 4. If I grow a task by the room that I was told it has, the mode still passes that check, at the margin that I asked for. If I grow it by less, every deadline is still met at that margin. The room is in my own ticks, before the margin.
 5. An overloaded task set never passes. I'm told that it's overloaded, and the calculation always ends.
@@ -16,6 +16,7 @@ None.
 10. A planned table has all my tasks, and passes my `check` in every mode at its stated margin. If I'm told that none is possible, none is. If the margin is `exact`, no table passes with more.
 11. With a table, every rule above about causes, overload and room still holds.
 12. `growth` gives each mode the verdict and load that `check` gives for the same request, and refuses whatever `check` refuses as `invalid`.
+13. `at_least` is past the deadline, and no true bound is shorter than it. It's never offered as a bound.
 
 ## Other rules
 - Each mode is judged alone, with its own ceilings unless there's a table. The moment of switching between two modes isn't analyzed.

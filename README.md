@@ -49,12 +49,18 @@ For each mode in turn, there's a `task` event for each task, and then `checked`.
 |-|-|-|
 | `passes` | The bound is within the deadline. | Always |
 | `undecided` | The analysis reached its limit on effort. Treat it as a failure. | Never |
-| `misses` | The bound is past the deadline. | Unless it's over 10^15, or too much effort |
+| `misses` | The bound is past the deadline. | Unless it's over 10^15, or too much effort. Then it has `at_least` instead. |
 | `overloaded` | This task and those above it need more than the whole processor. | Never |
 
 A mode's verdict is the one of its tasks' that is lowest in that table. `load` is rounded up.
 
 The causes add up to the bound. If the slowest job has to wait for earlier jobs of its own task, they include `"backlog":{"jobs":4,"ticks":248,"elapsed":400}`. Add `ticks` for those jobs, and subtract `elapsed`, the time from the first one's release to the slowest one's.
+
+A task that `misses` with no `bound` has `at_least`, in the same form, and no other task does. Here gyro has a period of 1000, and is below a log that runs for 3 × 10^8 ticks:
+```json
+{"event":"task","mode":"m","task":"gyro","verdict":"misses","deadline":1000,"at_least":{"ticks":300000500,"causes":{"running_time":500,"preemptions":[{"task":"log","releases":1,"ticks":300000000}]}}}
+```
+It describes the task's first job that misses its deadline. It counts that job's running time, its blocking, any `backlog`, and every release of a more urgent task before that deadline. **It isn't a bound,** since the true worst response may be longer. Its `ticks` may exceed 10^15.
 
 ### order
 Each mode gets one `order` event. An order that already passes is returned as it is.
@@ -120,6 +126,7 @@ Two terms are used below:
 - A bound covers every job of its task, and no shorter bound would. A task that `passes` has a bound within its deadline, and one that `misses` has no bound that short.
 - The blocking that's counted is the longest hold that the model lets block the task.
 - The causes add up to exactly the bound, and every number in them is right for a job that takes that long, including `releases` and the `backlog`.
+- A task has `at_least` just when it `misses` with no bound. That's past the deadline, and no true bound is shorter. Its causes add up to exactly its `ticks`, and every number in them is right for the first late job, up to its deadline.
 - A task is `overloaded` just when it and those above it have a load over 100%, and a mode just when all its tasks together do. `load` is the exact load, rounded up.
 - A task is only `undecided` if its analysis would exceed the limit on effort, which never happens in a mode that drains soon.
 - A mode's verdict is the worst of its tasks'. Which verdict counts as worse than which is only tested.

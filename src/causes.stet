@@ -1,12 +1,12 @@
-// Itemizes what the slowest job of a task waits for.
+// Itemizes what one job of a task waits for.
 import ./blocking { Blocker, ticks_of }
 import ./model { Name, Task, Ticks }
-import ./response { Job, adds_up, releases }
+import ./response { Window, interference, is_countable, releases }
 
 // The time that goes to one more urgent task.
 pub data Preemption { task: Name, releases: Int, ticks: Int }
 
-// The earlier jobs of the same task, when the slowest job isn't the first. The other items count
+// The earlier jobs of the same task, when this job isn't the first. The other items count
 // from the first job's release, so the `elapsed` ticks before this job's release come off again.
 pub data Backlog { jobs: Int, ticks: Int, elapsed: Int }
 
@@ -49,19 +49,27 @@ pub spec fn is_preemption_by(preemption: Preemption, other: Task, finish: Int) -
 // How many jobs of the same task come before the one that's explained.
 pub spec fn earlier_jobs(causes: Causes) -> Int { causes.backlog?.jobs else 0 }
 
-pub fn itemize(task: Task, higher: [Task], blocker: Blocker?, job: Job) -> Causes {
-  proved require adds_up(task, higher, ticks_of(blocker), job)
+// The job follows `jobs` others of its task, and the window begins at the first one's release.
+pub fn itemize(
+  task: Task,
+  higher: [Task],
+  blocker: Blocker?,
+  jobs: Size,
+  window: Window,
+) -> Causes {
+  proved require is_countable(task, higher, jobs, window)
   claim terminates
   claim never panics
-  claim total(result) == job.response and counts_until(result, task, higher, job.response)
-  claim result.blocking == blocker and earlier_jobs(result) == job.earlier_jobs
+  claim counts_until(result, task, higher, window - jobs * task.period)
+  claim total(result) + jobs * task.period
+    == ticks_of(blocker) + (jobs + 1) * task.running_time + interference(higher, window)
+  claim result.blocking == blocker and earlier_jobs(result) == jobs
 
   preemptions = higher.map(other => {
-    count = releases(other, job.finish)
+    count = releases(other, window)
     Preemption { task: other.name, releases: count, ticks: count * other.running_time }
   })
 
-  jobs = job.earlier_jobs
   backlog = Backlog { jobs, ticks: jobs * task.running_time, elapsed: jobs * task.period }
   Causes {
     running_time: task.running_time,

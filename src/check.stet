@@ -3,12 +3,15 @@ part proofs/check
 
 import ./blocking { blocking_at, can_block, ticks_of, worst_blocker }
 import ./causes { Causes, counts_until, earlier_jobs, itemize, total }
-import ./effort { Effort, draining_is_in_reach, drains_soon, is_in_reach, max_effort }
-import ./load { Load, as_percent, common_span, hundredths_of, overload_stays, overloads, work_due }
+import ./effort { Effort, draining_is_in_reach, drains_soon, horizon, is_in_reach, max_effort }
+import ./load {
+  Load, as_percent, common_span, hundredths_of, no_span_is_overloaded, overload_stays, overloads,
+  work_due,
+}
 import ./model { Name, Task, Ticks, max_tasks, max_ticks }
 import ./response {
-  Blocking, WorstCase, catches_up, has_room, is_first_late, job_ends_within, responds_within,
-  work_in, worst_case,
+  Blocking, WorstCase, catches_up, has_room, interference, is_countable, is_first_late,
+  job_ends_within, least_response, responds_within, work_in, worst_case,
 }
 
 // Each of these is worse than the one before it.
@@ -145,7 +148,7 @@ pub fn verdict_of(tasks: [Task]) -> Verdict {
 
     match test_deadline(tasks, rank, blocking_at(tasks, rank)) {
       :bounded(_) => {}
-      :over_limit => return :misses
+      :over_limit(_) => return :misses
       :gave_up => verdict = :undecided
     }
   }
@@ -155,7 +158,7 @@ pub fn verdict_of(tasks: [Task]) -> Verdict {
 
 // Whether the analysis finds a late job before it runs out of effort.
 pub spec fn is_seen_late(tasks: [Task], rank: Size) -> Bool {
-  test_deadline(tasks, rank, blocking_at(tasks, rank)) is :over_limit
+  test_deadline(tasks, rank, blocking_at(tasks, rank)) is :over_limit(_)
 }
 
 // A bound is the least that the model allows, and its causes account for it. A task that passes has
@@ -242,27 +245,44 @@ pub fn check_task(tasks: [Task], rank: Size, is_overloaded: Bool) -> TaskReport 
   task = tasks[rank]
   higher = tasks[..rank]
   blocker = worst_blocker(tasks, rank)
-  var worst = test_deadline(tasks, rank, ticks_of(blocker))
-  prove if worst is :bounded(_) { not is_overloaded } by {
+  tested = test_deadline(tasks, rank, ticks_of(blocker))
+  prove if tested is :bounded(_) { not is_overloaded } by {
     catching_up_bounds_work(tasks[..rank + 1], common_span(tasks[..rank + 1]))
   }
 
-  verdict: Verdict = match worst {
+  verdict: Verdict = match tested {
     :bounded(_) => :passes
     _ if is_overloaded => :overloaded
-    :over_limit => :misses
+    :over_limit(_) => :misses
     :gave_up => :undecided
   }
 
   // The engineer will want to know how late the task is, and why.
-  if verdict is :misses {
-    worst = worst_case(task, higher, ticks_of(blocker), max_ticks)
+  worst = if verdict is :misses {
+    worst_case(task, higher, ticks_of(blocker), max_ticks)
+  } else {
+    tested
   }
 
   bound: Bound? = match worst {
-    :bounded(job) => Bound { ticks: job.response, causes: itemize(task, higher, blocker, job) }
-    :over_limit | :gave_up => none
+    :bounded(job) => Bound {
+      ticks: job.response,
+      causes: itemize(task, higher, blocker, job.earlier_jobs, job.finish),
+    }
+    :over_limit(_) | :gave_up => none
   }
 
-  TaskReport { task: task.name, verdict, deadline: task.deadline, bound, at_least: none }
+  at_least: AtLeast? = match tested {
+    :over_limit(jobs) if verdict is :misses and bound is none => {
+      due = jobs * task.period + task.deadline
+      proof late_work_is_countable(tasks, rank, jobs)
+      AtLeast {
+        ticks: least_response(task, higher, ticks_of(blocker), jobs),
+        causes: itemize(task, higher, blocker, jobs, due),
+      }
+    }
+    else => none
+  }
+
+  TaskReport { task: task.name, verdict, deadline: task.deadline, bound, at_least }
 }

@@ -1,3 +1,4 @@
+import random
 import ./helpers { holding, random_tasks, task }
 
 fn outline(tasks: [Task]) -> List<(Verdict, Int?)> {
@@ -61,6 +62,31 @@ test "a bound that's over the largest number of ticks is left out" {
     holding(task("b", max_ticks, half), "bus", half),
   ]
   expect outline(tasks) == [(:misses, none), (:overloaded, none)]
+  expect check(tasks).tasks.map(report => report.at_least?.ticks) == [some(max_ticks + 1), none]
+}
+
+test "in shuffled modes with periods from a millisecond to an hour, every miss is explained" {
+  periods = [1000, 20_000, 1_000_000, 60_000_000, 3_600_000_000]
+  var rng = random.new(1), unbounded = 0
+  for _ in 0..3 {
+    tasks = List.filled_by(30, number => {
+      period = periods[rng.below(periods.size)]
+      task("t{number}", period, 1 + rng.below(period / 25), period * (1 + rng.below(3)))
+    })
+
+    for rank, report in check(tasks).tasks {
+      expect (report.at_least is not none) == (report.verdict is :misses and report.bound is none)
+      at_least = report.at_least else continue
+      own = tasks[rank]
+      expect at_least.causes.backlog is none and at_least.ticks > own.deadline
+      expect at_least.ticks
+        == own.running_time
+          + tasks[..rank].sum(other => own.deadline.ceil_div(other.period) * other.running_time)
+      unbounded += 1
+    }
+  }
+
+  expect unbounded >= 10
 }
 
 test "a mode's verdict is the same without its reports" {

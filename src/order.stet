@@ -141,7 +141,7 @@ fn fill_rank(edit order: List<Task>, rank: Size) -> Filling {
     proof blocking_ignores_order(old order, order, rank + 1, rank)
     match test_deadline(order, rank, blocking) {
       :bounded(_) => return :filled
-      :over_limit => {
+      :over_limit(_) => {
         proof trial_misses(old order, order, candidate, rank)
       }
       :gave_up => {

@@ -290,6 +290,6 @@ fn Level.admits(self, name: Name, standard: Standard) -> Bool {
   match worst_case(task, higher, @blocking, task.deadline) {
     :bounded(_) => true
     :gave_up => standard is :may_pass
-    :over_limit => false
+    :over_limit(_) => false
   }
 }

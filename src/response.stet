@@ -15,7 +15,10 @@ pub type Window = Int where 0 <= it <= 2 * horizon
 // A job that follows `earlier_jobs` of its own task, and ends at the tick `finish`.
 pub data Job { earlier_jobs: Size, finish: Window, response: Ticks }
 
-pub type WorstCase = bounded(Job) | over_limit | gave_up
+pub type WorstCase =
+  | bounded(Job)
+  | over_limit(Size)  // how many jobs come before the first one that's over
+  | gave_up
 
 pub spec fn releases_in(task: Task, window: Int) -> Int { (window + task.period - 1) / task.period }
 
@@ -87,7 +90,11 @@ pub fn worst_case(
     adds_up(task, higher, blocking, job) and catches_up(task, higher)
   }
 
-  claim if result is :over_limit { not responds_within(task, higher, blocking, limit) }
+  claim if result is :over_limit(_) { not responds_within(task, higher, blocking, limit) }
+  claim if result is :over_limit(jobs) {
+    jobs * task.period <= horizon and is_first_late(task, higher, blocking, jobs, limit)
+  }
+
   claim if result is :bounded(_) { is_in_reach(task, higher, blocking, effort) }
   claim if result is :gave_up { not is_in_reach(task, higher, blocking, effort) }
 
@@ -121,7 +128,7 @@ pub fn worst_case(
     own_work = (earlier_jobs + 1) * task.running_time
     match first_room(higher, blocking + own_work, finish, release + limit, edit rounds_left) {
       :found(window) => finish = window
-      :too_late => return :over_limit
+      :too_late => return :over_limit(earlier_jobs)
       :gave_up => return :gave_up
     }
 
@@ -146,6 +153,37 @@ pub spec fn adds_up(task: Task, higher: [Task], blocking: Int, job: Job) -> Bool
   own_work = (job.earlier_jobs + 1) * task.running_time
   job.finish == blocking + own_work + interference(higher, job.finish)
     and job.response == job.finish - job.earlier_jobs * task.period
+}
+
+// A job can't end until all that's released before its deadline is done, unless it ends by then.
+pub fn least_response(task: Task, higher: [Task], blocking: Blocking, earlier_jobs: Size) -> Int {
+  require higher.size < max_tasks
+  proved require earlier_jobs * task.period <= horizon
+  proved require is_countable(
+    task,
+    higher,
+    earlier_jobs,
+    earlier_jobs * task.period + task.deadline,
+  )
+  proved require not job_ends_within(task, higher, blocking, earlier_jobs, task.deadline)
+  claim terminates
+  claim never panics
+  claim result + earlier_jobs * task.period
+    == blocking
+      + (earlier_jobs + 1) * task.running_time
+      + interference(higher, earlier_jobs * task.period + task.deadline)
+  claim result > task.deadline and not responds_within(task, higher, blocking, result - 1)
+
+  release = earlier_jobs * task.period
+  own_work = blocking + (earlier_jobs + 1) * task.running_time
+  proof skips_no_room(higher, own_work, release + task.deadline)
+  Int(demand(higher, own_work, release + task.deadline)) - release
+}
+
+// Whether a job's release, and the work in a window, are small enough to add up in an Int.
+pub spec fn is_countable(task: Task, higher: [Task], earlier_jobs: Int, window: Int) -> Bool {
+  earlier_jobs * task.period <= 2 * horizon
+    and (earlier_jobs + 1) * task.running_time + interference(higher, window) <= 4 * horizon
 }
 
 type Room = found(Window) | too_late | gave_up

@@ -18,7 +18,7 @@ test "the textbook set of Burns and Wellings has bounds of 3, 6 and 20" {
 test "a response may equal its limit, but not exceed it" {
   higher = [task("a", 7, 3), task("b", 12, 3)]
   expect worst_case(task("c", 20, 5), higher, 0, 20) is :bounded(_)
-  expect worst_case(task("c", 20, 5), higher, 0, 19) is :over_limit
+  expect worst_case(task("c", 20, 5), higher, 0, 19) == :over_limit(0)
 }
 
 test "one tick into a period lets in a whole release" {
@@ -29,6 +29,11 @@ test "one tick into a period lets in a whole release" {
 test "in Lehoczky's example, the fifth job is the slowest" {
   expect worst_case(task("b", 100, 62), [task("a", 70, 26)], 0, 200)
     == :bounded(Job { earlier_jobs: 4, finish: 518, response: 118 })
+}
+
+test "the first job that's over the limit needn't be the slowest" {
+  // Their responses are 114, 102, 116, 104 and 118.
+  expect worst_case(task("b", 100, 62), [task("a", 70, 26)], 0, 115) == :over_limit(2)
 }
 
 test "a blocked task has a bound at a load of exactly 100%, though it never catches up" {
@@ -44,5 +49,5 @@ test "an overloaded task gets no bound, however slowly it falls behind" {
 test "the largest numbers don't overflow" {
   expect bound(task("a", max_ticks, max_ticks), []) == max_ticks
   higher = List.filled(max_tasks - 1, task("a", 1, max_ticks))
-  expect worst_case(task("b", max_ticks, max_ticks), higher, 0, max_ticks) is :over_limit
+  expect worst_case(task("b", max_ticks, max_ticks), higher, 0, max_ticks) == :over_limit(0)
 }

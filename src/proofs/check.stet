@@ -29,3 +29,30 @@ proof fn rates_compare(tasks: [Task], span: Int, window: Int) {
     prove due * window <= released * span
   }
 }
+
+// Tasks that aren't overloaded release no more work than a window holds, apart from a job each.
+proof fn late_work_is_countable(tasks: [Task], rank: Size, jobs: Size) {
+  require rank < tasks.size <= max_tasks, not overloads(tasks[..rank + 1])
+  require jobs * tasks[rank].period <= horizon
+
+  spec task = tasks[rank]
+  spec due = jobs * task.period + task.deadline
+  claim is_countable(task, tasks[..rank], jobs, due)
+
+  no_span_is_overloaded(tasks[..rank + 1], due)
+  releases_are_nearly_due(tasks[..rank], due)
+  prove jobs <= due / task.period
+  prove work_due(tasks[..rank + 1], due)
+    == work_due(tasks[..rank], due) + due / task.period * task.running_time
+}
+
+proof fn releases_are_nearly_due(tasks: [Task], window: Int) {
+  require window >= 0
+  claim interference(tasks, window) <= work_due(tasks, window) + tasks.size * max_ticks
+  decreases tasks.size
+
+  if tasks.last() is some(task) {
+    releases_are_nearly_due(tasks[..tasks.size - 1], window)
+    prove work_in(task, window) <= (window / task.period + 1) * task.running_time
+  }
+}

@@ -42,3 +42,29 @@ pub proof fn overrunning_a_period_overloads(tasks: [Task], rank: Size) {
 
   overload_stays(tasks, rank + 1)
 }
+
+pub proof fn no_span_is_overloaded(tasks: [Task], span: Int) {
+  require not overloads(tasks), span >= 0
+  claim work_due(tasks, span) <= span
+
+  common_span_is_busiest(tasks, span)
+  prove work_due(tasks, span) * common_span(tasks) <= span * common_span(tasks)
+}
+
+proof fn common_span_is_busiest(tasks: [Task], span: Int) {
+  require span >= 0
+  claim work_due(tasks, span) * common_span(tasks) <= work_due(tasks, common_span(tasks)) * span
+  decreases tasks.size
+
+  if tasks.last() is some(last) {
+    rest = tasks[..tasks.size - 1]
+    common = common_span(rest)
+    common_span_is_busiest(rest, span)
+    adding_a_task(rest, last)
+    prove rest + [last] == tasks
+    prove work_due(tasks, span) == work_due(rest, span) + span / last.period * last.running_time
+    prove work_due(rest, span) * common * last.period <= work_due(rest, common) * span * last.period
+    prove span / last.period * last.period * (common * last.running_time)
+      <= span * (common * last.running_time)
+  }
+}
