@@ -6,11 +6,12 @@ import tasks
 import server/listener
 import ./harness { call, count, done, ensure, read_reply, send, start_server, stop_server, working }
 import ./requests {
-  largest, many_resources, mode, repeated, request, slow_to_check, slow_to_grow, slow_to_order,
-  slow_to_plan, task,
+  largest, many_resources, mode, repeated, request, shared_resources, slow_to_check, slow_to_grow,
+  slow_to_order, slow_to_plan, task,
 }
 
 const calls = ["check", "order", "growth", "plan"]
+const model_call = `{"call":"model"}`
 
 // Each test starts a new server. One that has already answered a small call gives later calls of
 // that kind an early turn, which would hide an unfair wait.
@@ -22,6 +23,7 @@ fn main() {
   small_calls_beside(port, 16, repeated("check", slow_to_check()))
   small_calls_beside(port, 16, repeated("order", slow_to_order()))
   small_calls_beside(port, 16, repeated("plan", slow_to_plan()))
+  small_calls_beside_the_largest(port)
   largest_requests_at_once(port)
   for crowd in crowds() { nobody_is_cut_off(port, crowd) }
   requests_sent_ahead_take_no_memory(port)
@@ -77,6 +79,44 @@ fn call_quickly(port: net.Port, line: Str) -> List<Text> {
   reply.filter(event => event != working)
 }
 
+// Each of these is more than all that the least memory sets aside for requests.
+fn small_calls_beside_the_largest(port: net.Port) {
+  server = start_small_server(port, "100M", search_seconds: 10)
+  lines = calls.map(name => request(name, [mode("m", [task("t", 10, 3, 10)])])) + [model_call]
+  for large in [
+    repeated("growth", slow_to_grow(shared_resources(30))),
+    request("plan", many_resources(32, i => "t{i}")),
+  ] {
+    socket = net.connect("127.0.0.1", port)
+    var connection = listener.wrap_outgoing(socket.id(), 60s)
+    connection.send(large[..6_000_000])
+    connection.flush()
+    _ = tasks.sleep(500ms)
+    all_are_answered(port, lines)
+
+    connection.send("{large[6_000_000..]}\n")
+    connection.flush()
+    reply = tasks.cancel_when(
+      () => read_reply(edit connection),
+      () => {
+        while tasks.sleep(100ms) is :woke {
+          tasks.uncanceled(60s, () => all_are_answered(port, lines))
+        }
+      },
+    )
+
+    ensure(reply.last() == done, "the large call is answered too")
+  }
+
+  stop_server(server)
+}
+
+fn all_are_answered(port: net.Port, lines: [Text]) {
+  for line in lines {
+    ensure(ending_of(port, line) == done, "a small call is answered")
+  }
+}
+
 fn largest_requests_at_once(port: net.Port) {
   server = start_small_server(port, "500M", search_seconds: 3)  // A whole growth takes longer.
   lines = calls.map(name => repeated(name, largest()))
@@ -110,7 +150,7 @@ type Crowd {
 fn crowds() -> List<Crowd> {
   long_names = List.filled_by(255, i => task("t{i}".pad_end(64, '-'), 1_000_000, 1, 1_000_000))
   overloaded = long_names + [task("hog", 1, 1, 1)]
-  padded = `{"call":"model"}`.pad_end(7 << 20)
+  padded = model_call.pad_end(7 << 20)
   [
     Crowd { memory: "100M", clients: 60, line: padded, send_pause: 1s },
     Crowd { memory: "100M", clients: 20, line: `{"call":"model","` + "x".repeat(7 << 20) + `":1}` },
@@ -172,7 +212,7 @@ fn call_with_pauses(port: net.Port, crowd: Crowd) -> List<Text> {
 // A long line mustn't leave a large buffer behind, for the client's later requests to fill.
 fn requests_sent_ahead_take_no_memory(port: net.Port) {
   server = start_small_server(port, "100M", search_seconds: 2)
-  long = `{"call":"model"}`.pad_end(4_200_000)
+  long = model_call.pad_end(4_200_000)
   lines = [copy long, request("order", [mode("slow", slow_to_order())]), long].join("\n")
   tasks.each_index(20, at => {
     _ = tasks.sleep(50ms * at)
@@ -197,12 +237,7 @@ fn requests_sent_ahead_take_no_memory(port: net.Port) {
 // Each of these clients holds little, but there are more of them than the server has places for.
 fn many_connections_leave_room_for_a_call(port: net.Port) {
   server = start_small_server(port, "16M", search_seconds: 300)
-  slow = Crowd {
-    memory: "16M",
-    clients: 400,
-    line: `{"call":"model"}`.pad_end(16_000),
-    send_pause: 2s,
-  }
+  slow = Crowd { memory: "16M", clients: 400, line: model_call.pad_end(16_000), send_pause: 2s }
 
   endings = tasks.map_index(slow.clients + 1, at => {
     _ = tasks.sleep(2ms * at)

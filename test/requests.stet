@@ -24,9 +24,14 @@ pub fn with_field(line: Str, name: Str, value: Str) -> Text {
   "{line[..line.size - 1]},\"{name}\":{value}}"
 }
 
+// Holds of one tick, for tasks that all use the same resources.
+pub fn shared_resources(count: Size) -> Text {
+  List.filled_by(count, i => `{"resource":"r` + "{i}" + `","ticks":1}`).join(",")
+}
+
 // 256 tasks with 32 holds each. A request with 32 such modes is nearly 8 MiB.
 pub fn largest() -> List<Text> {
-  holds = List.filled_by(32, i => `{"resource":"r` + "{i}" + `","ticks":1}`).join(",")
+  holds = shared_resources(32)
   List.filled_by(256, i => task("t{i.zero_pad(3)}", 1_000_000, 1000, 1_000_000, holds))
 }
 
@@ -53,9 +58,9 @@ pub fn slow_to_check() -> List<Text> {
 
 // Growing these takes minutes, since each bound creeps up through the clock's releases. The clock
 // leaves 2,000 ticks before the deadline, and the rare tasks use 255 of them.
-pub fn slow_to_grow() -> List<Text> {
-  rare = List.filled_by(255, i => task("rare{i}", max_ticks, 1, 2_000_000))
-  [task("clock", 1000, 999, 1000)] + rare
+pub fn slow_to_grow(holds: Str = "") -> List<Text> {
+  rare = List.filled_by(255, i => task("rare{i}", max_ticks, 1, 2_000_000, holds))
+  [task("clock", 1000, 999, 1000, holds)] + rare
 }
 
 // Ordering these takes over a minute. At each rank, every frequent task is tried first, and has
