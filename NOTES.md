@@ -17,11 +17,13 @@ None.
 11. With a table, every rule above about causes, overload and room still holds.
 12. `growth` gives each mode the verdict and load that `check` gives for the same request, and refuses whatever `check` refuses as `invalid`.
 13. `at_least` is past the deadline, and no true bound is shorter than it. It's never offered as a bound.
+14. No single other caller, and no caller who has left, keeps my small request from being answered. That's with 100 MB or more, for a request of up to 4 KB, and the other caller still gets its own answer.
 
 ## Other rules
 - Each mode is judged alone, with its own ceilings unless there's a table. The moment of switching between two modes isn't analyzed.
 - `undecided` is an acceptable answer, and never counts as a pass. A set that isn't overloaded can get it when its load is very close to 100%, or when thousands of one task's jobs can be waiting at once.
 - A crowded server may refuse a call with `full`, even one that it might have managed.
+- A caller is one connection. No number of large requests uses up the small ones' reserve, but a crowd of small ones can.
 - One bound may take 2,000,000 visits to a task, and looks at no job released after tick 10^18. Effort is counted and not timed, so the same tasks in the same order always get the same verdict.
 - A hold blocks for its whole length, though in whole ticks it must have begun a tick earlier. That's the cautious choice.
 - Room is only offered as far as half of that effort is enough, since a shorter running time can take more effort to check. So a room that isn't `exact` is safe, but the true room may be larger.

@@ -109,7 +109,8 @@ An `error` has a `code` and a `message`. After `invalid` the connection stays op
 A line has at most 8 MiB, and 1 to 32 modes. A mode has at most 256 tasks, and a task at most 32 holds. A table has at most 256 tasks, so the modes of a `plan` have at most 256 different task names between them. A time is 1 to 10^15 ticks, and a name is 1 to 64 bytes.
 
 `full` means that the server is crowded, so connect again and send the same request later. A caller who is alone never gets it. The limits come from the server's memory, which is `STET_MEMORY` if that's set, and otherwise the container's or the machine's. Give it at least 100 MB, or even one request of the largest size can be reset.
-- **Requests** that are arriving or running share a third of the memory. Each counts as six times its line, or eight for a `plan`, plus 128 KB, plus 32 KB for each mode of a search, and one that doesn't fit gets `full` without waiting for room. With `STET_MEMORY=500M`, that's three requests of the largest size, or two such plans, or over 30 searches that each have 32 modes of 256 tasks with no holds. Large requests leave some room for small ones.
+- **Requests** that are arriving or running share a third of the memory. Each counts as six times its line, or eight for a `plan`, plus 128 KB, plus 32 KB for each mode of a search, and one that doesn't fit gets `full` without waiting for room. With `STET_MEMORY=500M`, that's three requests of the largest size, or two such plans, or over 30 searches that each have 32 modes of 256 tasks with no holds.
+- **Small requests,** whose lines have at most 4,096 bytes, also have a reserve of a 32nd, which larger ones can't use. With 100 MB or more, a small request is answered beside any one other call, whether that's arriving or running, and that call gets its answer too.
 - **A check's reports** share a sixth. A mode counts as 128 bytes times the square of its number of tasks, which is 8 MiB at most. It waits for that room, and gets `full` after 30 seconds. The events that came before still hold.
 - **Connections** are limited to 8 for each MiB, or fewer if the system allows fewer open files. Past that, a new client gets `full`, or one that hasn't sent anything yet does. Only here can a client be reset instead: if it's still sending half a second later, or if very many are turned away at once.
 
@@ -161,7 +162,7 @@ Two terms are used below:
 
 The calculation of a check, an order or a task's room is also proved to end, and not to panic, short of running out of memory or stack. Each step of a plan is proved to end, and to halve the margins that are left. The proofs take the claims of Stet's library of big numbers as given.
 
-**Proved of the memory's budgets,** for requests and for reports: a call is never refused a share if it's the only call in that budget, or if it leaves an eighth free. Only a call that's alone can go over the budget. A call whose client has left still counts until its work stops, which for slow checks can take tens of seconds.
+**Proved of the memory's budgets,** for requests and for reports: a call is never refused a share if it leaves an eighth free, or if it's alone, apart from small requests that fit in their reserve. Only such a lone call can go over the budget. A small request is never refused while the small ones fit in that reserve, whatever the larger ones hold. A call whose client has left still counts until its work stops, which for slow checks can take tens of seconds.
 
 **Only tested:**
 - A task whose first job is plainly late gets `misses`, even if its whole bound is too much effort.
@@ -169,6 +170,7 @@ The calculation of a check, an order or a task's room is also proved to end, and
 - A plan that times out sends the table that it had found, with its margin.
 - The task that a refusal names, concurrent clients, and shutdown.
 - A call fits in the memory that's set aside for it, and gives that back when it ends. So a crowded server gives each caller an answer or `full`.
+- With 100 MB, the reserve is enough for any two small requests, and a small check's report fits beside any other.
 - A small call is answered within 2 seconds beside sixteen slow orders, plans or checks, or four slow `growth` calls.
 - Closing a connection stops its searches. That test needs Linux, and is skipped elsewhere.
 - A `growth` call that times out has sent only true `room` events, and ends each mode exactly once.

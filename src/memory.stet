@@ -1,7 +1,7 @@
 // Shares the server's memory among calls, so that it never runs out. If it did, the runtime would
 // reset connections without a word, which it can do once three fifths of the limit are in use.
 import tasks
-import ./budget { Budget }
+import ./budget { Budget, Portion }
 import ./protocol { Request }
 
 // A call needs its request throughout, so it's refused if there's no room. A report is soon sent,
@@ -12,10 +12,13 @@ pub type Budgets { requests: Budget, reports: Budget, last_holder: Int = 0 }
 
 pub shared port Memory = Budgets { new_holder, resize }
 
-// The other half is for the connections themselves, and for whatever the estimates below leave out.
+// The rest is for the connections themselves, and for whatever the estimates below leave out.
 pub fn Budgets.new(limit: Size) -> Budgets {
-  Budgets { requests: Budget.new(limit / 3), reports: Budget.new(limit / 6) }
+  Budgets { requests: Budget.new(limit / 3, reserve: limit / 32), reports: Budget.new(limit / 6) }
 }
+
+// With 100 MB, the reserve has room for any two requests of this size.
+const max_small_line = 4 << 10
 
 const max_wait = 30s
 const freed = tasks.Notify.new()
@@ -25,29 +28,33 @@ fn Budgets.new_holder(edit self) -> Int {
   @last_holder
 }
 
-fn Budgets.resize(edit self, purpose: Purpose, holder: Int, bytes: Size) -> Bool {
-  if purpose is :request { return @requests.resize(holder, bytes) }
-  if bytes == 0 { freed.wake_all() }
-  @reports.resize(holder, bytes)
+fn Budgets.resize(edit self, purpose: Purpose, holder: Int, portion: Portion) -> Bool {
+  if purpose is :request { return @requests.resize(holder, portion) }
+  if portion.bytes == 0 { freed.wake_all() }
+  @reports.resize(holder, portion)
 }
 
 // Memory that is set aside until this is dropped, however its call ends.
-pub unique type Share { purpose: Purpose, holder: Int } cleanup Memory.resize(purpose, holder, 0)
+pub unique type Share { purpose: Purpose, holder: Int }
+  cleanup Memory.resize(purpose, holder, Portion {})
 
 pub fn for_request() -> Share { Share { purpose: :request, holder: Memory.new_holder() } }
 
 // Makes room for a line of this size, what's parsed from it, and the searches' copies of that.
-pub fn Share.fit_request(self, line_size: Size) -> Bool { @fit(request_bytes(line_size)) }
+pub fn Share.fit_request(self, line_size: Size) -> Bool {
+  @fit(line_size, request_bytes(line_size))
+}
 
 // Adds the tasks that run a call's searches, and a plan's index of the resources. The largest
 // `growth` was measured at under 50 MB, and the largest `plan` at under 60 MB.
 pub fn Share.fit_call(self, line_size: Size, request: Request) -> Bool {
   @fit(
+    line_size,
     request_bytes(line_size) + match request {
       :model | :check(_) => 0
       :order(modes) | :growth(modes, _) => bytes_per_search * modes.size
       :plan(modes) => bytes_per_search * modes.size + 2 * line_size
-    }
+    },
   )
 }
 
@@ -57,9 +64,9 @@ fn request_bytes(line_size: Size) -> Size { 128_000 + 6 * line_size }
 
 // If there's no room, this returns false and gives up the whole share, so that those who are left
 // can finish.
-fn Share.fit(self, bytes: Size) -> Bool {
-  fits = Memory.resize(@purpose, @holder, bytes)
-  if not fits { _ = Memory.resize(@purpose, @holder, 0) }
+fn Share.fit(self, line_size: Size, bytes: Size) -> Bool {
+  fits = Memory.resize(@purpose, @holder, Portion { bytes, is_small: line_size <= max_small_line })
+  if not fits { _ = Memory.resize(@purpose, @holder, Portion {}) }
   fits
 }
 
@@ -69,8 +76,8 @@ pub fn wait_for_report(task_count: Size) -> Share? {
   share = Share { purpose: :report, holder: Memory.new_holder() }
 
   // Each task's report names all the tasks above it, so a short request can have a large answer.
-  bytes = 128 * task_count * task_count
-  if freed.wait_until(max_wait, () => Memory.resize(:report, share.holder, bytes)) {
+  portion = Portion { bytes: 128 * task_count * task_count }
+  if freed.wait_until(max_wait, () => Memory.resize(:report, share.holder, portion)) {
     share
   } else {
     none
