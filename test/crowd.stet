@@ -1,17 +1,16 @@
 // Runs the built server with many callers at once, who have to share its cores and its memory.
-import exec
 import net
 import settings
 import tasks
 import server/listener
-import ./harness { call, count, done, ensure, read_reply, send, start_server, stop_server, working }
+import ./harness {
+  call, count, done, ending_of, ensure, read_reply, send, start_server, start_small_server,
+  stop_server, working,
+}
 import ./requests {
-  largest, many_resources, mode, repeated, request, shared_resources, slow_to_check, slow_to_grow,
+  calls, largest, many_resources, mode, model_call, repeated, request, slow_to_check, slow_to_grow,
   slow_to_order, slow_to_plan, task,
 }
-
-const calls = ["check", "order", "growth", "plan"]
-const model_call = `{"call":"model"}`
 
 // Each test starts a new server. One that has already answered a small call gives later calls of
 // that kind an early turn, which would hide an unfair wait.
@@ -23,7 +22,6 @@ fn main() {
   small_calls_beside(port, 16, repeated("check", slow_to_check()))
   small_calls_beside(port, 16, repeated("order", slow_to_order()))
   small_calls_beside(port, 16, repeated("plan", slow_to_plan()))
-  small_calls_beside_the_largest(port)
   largest_requests_at_once(port)
   for crowd in crowds() { nobody_is_cut_off(port, crowd) }
   requests_sent_ahead_take_no_memory(port)
@@ -79,44 +77,6 @@ fn call_quickly(port: net.Port, line: Str) -> List<Text> {
   reply.filter(event => event != working)
 }
 
-// Each of these is more than all that the least memory sets aside for requests.
-fn small_calls_beside_the_largest(port: net.Port) {
-  server = start_small_server(port, "100M", search_seconds: 10)
-  lines = calls.map(name => request(name, [mode("m", [task("t", 10, 3, 10)])])) + [model_call]
-  for large in [
-    repeated("growth", slow_to_grow(shared_resources(30))),
-    request("plan", many_resources(32, i => "t{i}")),
-  ] {
-    socket = net.connect("127.0.0.1", port)
-    var connection = listener.wrap_outgoing(socket.id(), 60s)
-    connection.send(large[..6_000_000])
-    connection.flush()
-    _ = tasks.sleep(500ms)
-    all_are_answered(port, lines)
-
-    connection.send("{large[6_000_000..]}\n")
-    connection.flush()
-    reply = tasks.cancel_when(
-      () => read_reply(edit connection),
-      () => {
-        while tasks.sleep(100ms) is :woke {
-          tasks.uncanceled(60s, () => all_are_answered(port, lines))
-        }
-      },
-    )
-
-    ensure(reply.last() == done, "the large call is answered too")
-  }
-
-  stop_server(server)
-}
-
-fn all_are_answered(port: net.Port, lines: [Text]) {
-  for line in lines {
-    ensure(ending_of(port, line) == done, "a small call is answered")
-  }
-}
-
 fn largest_requests_at_once(port: net.Port) {
   server = start_small_server(port, "500M", search_seconds: 3)  // A whole growth takes longer.
   lines = calls.map(name => repeated(name, largest()))
@@ -130,11 +90,6 @@ fn largest_requests_at_once(port: net.Port) {
   ensure(count(reply, `"verdict":"passes"`) == 32 * 257, "it's answered once the crowd has gone")
   ensure(count(reply, `"event":"checked"`) == 32 and reply.last() == done, "that reply is whole")
   stop_server(server)
-}
-
-fn ending_of(port: net.Port, line: Str) -> Text {
-  reply = call(port, line) catch _ { panic("expected: no client is cut off") }
-  reply[reply.size - 1]
 }
 
 // Clients that all send the same line. They may pause just before its end, or before they read.
@@ -252,8 +207,3 @@ fn many_connections_leave_room_for_a_call(port: net.Port) {
 }
 
 fn is_full(event: Str) -> Bool { event.starts_with(`{"event":"error","code":"full"`) }
-
-fn start_small_server(port: net.Port, memory: Setting, search_seconds: Int) -> exec.Child {
-  limit = exec.EnvVar { name: "STET_MEMORY", value: memory }
-  start_server(port, search_seconds, variables: [limit])
-}

@@ -28,6 +28,11 @@ pub fn start_server(
   server
 }
 
+pub fn start_small_server(port: net.Port, memory: Setting, search_seconds: Int) -> exec.Child {
+  limit = exec.EnvVar { name: "STET_MEMORY", value: memory }
+  start_server(port, search_seconds, variables: [limit])
+}
+
 pub fn stop_server(take server: exec.Child) {
   ensure(exec.stop(server, :term, 10s) is :exited(0), "the server stops cleanly")
 }
@@ -40,6 +45,11 @@ pub fn call(port: net.Port, line: Str) -> List<Text> {
   socket = net.connect("127.0.0.1", port)
   var connection = send(socket, line)
   read_reply(edit connection)
+}
+
+pub fn ending_of(port: net.Port, line: Str) -> Text {
+  reply = call(port, line) catch _ { panic("expected: no client is cut off") }
+  reply[reply.size - 1]
 }
 
 pub fn send(socket: net.Conn, line: Str) -> Connection {

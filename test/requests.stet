@@ -1,6 +1,9 @@
 // Builds the requests that the scripts send.
 const max_ticks = 1_000_000_000_000_000
 
+pub const calls = ["check", "order", "growth", "plan"]
+pub const model_call = `{"call":"model"}`
+
 pub fn task(name: Str, period: Int, running_time: Int, deadline: Int, holds: Str = "") -> Text {
   "\{\"name\":\"{name}\",\"period\":{period},\"running_time\":{running_time},"
     + "\"deadline\":{deadline},\"holds\":[{holds}]}"
