@@ -838,6 +838,19 @@ test "a check that waits for memory ends with a reason, and a small one doesn't 
   })
 }
 
+test "a call that's waiting gives its memory back within 5 seconds of its client leaving"
+    with scenarios {
+  with_small_server(() => {
+    _stalled = stall_a_check()
+    _ = call("a", request("check", [("m", many_tasks())]).pad_end(50_000))
+    _ = write_bytes("a", "", each(0s, 300ms, 10s))
+    expect call_and_hang_up(padded(50_000)) == [full]
+    close("a")
+    _ = tasks.sleep(5s)
+    expect call_and_hang_up(padded(50_000)).last() == done
+  })
+}
+
 test "checks take turns at the memory, a mode at a time" with scenarios {
   with_small_server(() => {
     names = List.filled_by(3, long_name)

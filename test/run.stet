@@ -23,9 +23,7 @@ fn main() {
   many_clients(port)
   overlong_line(port)
   longest_line_with_no_newline(port)
-  closing_stops_the_search(port, server, request("order", [mode("slow", slow_to_order())]))
-  closing_stops_the_search(port, server, request("growth", [mode("slow", slow_to_grow())]))
-  closing_stops_the_search(port, server, request("plan", [mode("slow", slow_to_plan())]))
+  for line in long_requests() { closing_stops_the_call(port, server, line) }
   long_calls_hold_nobody_up(port)
   shutdown_during_every_call(port, server)
 
@@ -144,25 +142,25 @@ fn longest_line_with_no_newline(port: net.Port) {
   }
 }
 
-// The search would take over a minute, so a server that rests sooner has dropped it.
-fn closing_stops_the_search(port: net.Port, server: exec.Child, line: Str) {
+// The calls would take over a minute, so a server that rests sooner has dropped them. There are so
+// many that none of them reaches its next result meanwhile.
+fn closing_stops_the_call(port: net.Port, server: exec.Child, line: Str) {
   if not io.exists("/proc/self/stat") {
     Log.line("skipped: this system doesn't show how busy the server is")
     return
   }
 
   {
-    socket = net.connect("127.0.0.1", port)
-    var connection = send(socket, line)
-    _ = next_line(edit connection)
-    ensure(is_busy(server), "the search runs while its client is there")
+    sockets = List.filled_by(32, _ => net.connect("127.0.0.1", port))
+    for socket in sockets { _ = send(socket, line) }
+    ensure(is_busy(server), "a call runs while its client is there")
   }
 
-  for _ in 0..15 {
+  for _ in 0..=5 {
     if not is_busy(server) { return }
   }
 
-  panic("expected: the search stops once its client has gone")
+  panic("expected: a call stops within 5 seconds of its client leaving")
 }
 
 // Whether the server uses over 20 ms of the next second.
