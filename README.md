@@ -29,7 +29,7 @@ Scheduling is preemptive, with fixed priorities. **A mode lists its tasks from t
 A hold is the longest that a task keeps that resource at a time, including any holds nested in it. A running time includes the task's holds, and overhead such as task switches. Times are whole ticks, and a fraction is refused. So round running times and holds up, and periods and deadlines down.
 
 ## The protocol
-A request is one JSON object on one line. If the client then closes its sending side, the last line needs no newline. The reply is a line for each event, and ends with `done` or `error`. A connection's requests are answered in turn, so a client that sends megabytes of them has to read while it sends. To run calls at the same time, open more connections, and to cancel a search, close its connection.
+A request is one JSON object on one line. If the client then closes its sending side, the last line needs no newline. The reply is a line for each event, and ends with `done` or `error`. A connection's requests are answered in turn, so a client that sends megabytes of them has to read while it sends. To run calls at the same time, open more connections, and to cancel a call, close its connection. Its work stops within 5 seconds, even if it's waiting for memory.
 
 `{"call":"model"}` returns the model's `assumptions`. The other four calls take `modes`, as above, in which `holds` is optional. Two more fields are optional:
 
@@ -39,7 +39,7 @@ A request is one JSON object on one line. If the client then closes its sending 
 | `margin_percent` | `check`, `growth` | A margin from 0, the default, to 1000. Verdicts, bounds, causes and load use the increased times, and a room keeps the margin. An increased time over 10^15 is `invalid`. |
 
 ### check
-For each mode in turn, there's a `task` event for each task, and then `checked`. This is the example, with gyro listed first:
+For each mode in turn, there's a `task` event for each task, and then `checked`. A check has no time limit, and sends `{"event":"working"}` after each quiet second. This is the example, with gyro listed first:
 ```json
 {"event":"task","mode":"cruise","task":"gyro","verdict":"passes","deadline":10,"bound":{"ticks":7,"causes":{"running_time":3,"blocking":{"task":"camera","resource":"bus","ticks":4},"preemptions":[]}}}
 {"event":"task","mode":"cruise","task":"camera","verdict":"passes","deadline":50,"bound":{"ticks":15,"causes":{"running_time":9,"preemptions":[{"task":"gyro","releases":2,"ticks":6}]}}}
@@ -162,7 +162,7 @@ Two terms are used below:
 
 The calculation of a check, an order or a task's room is also proved to end, and not to panic, short of running out of memory or stack. Each step of a plan is proved to end, and to halve the margins that are left. The proofs take the claims of Stet's library of big numbers as given.
 
-**Proved of the memory's budgets,** for requests and for reports: a call is never refused a share if it leaves an eighth free, or if it's alone, apart from small requests that fit in their reserve. Only such a lone call can go over the budget. A small request is never refused while the small ones fit in that reserve, whatever the larger ones hold. A call whose client has left still counts until its work stops, which for slow checks can take tens of seconds.
+**Proved of the memory's budgets,** for requests and for reports: a call is never refused a share if it leaves an eighth free, or if it's alone, apart from small requests that fit in their reserve. Only such a lone call can go over the budget. A small request is never refused while the small ones fit in that reserve, whatever the larger ones hold.
 
 **Only tested:**
 - A task whose first job is plainly late gets `misses`, even if its whole bound is too much effort.
@@ -172,8 +172,8 @@ The calculation of a check, an order or a task's room is also proved to end, and
 - A call fits in the memory that's set aside for it, and gives that back when it ends. So a crowded server gives each caller an answer or `full`.
 - With 100 MB, the reserve is enough for any two small requests, and a small check's report fits beside any other.
 - A small call is answered within 2 seconds beside sixteen slow orders, plans or checks, or four slow `growth` calls.
-- Closing a connection stops its searches. That test needs Linux, and is skipped elsewhere.
+- Closing a connection stops its call within 5 seconds, and frees its memory. The test that the work stops needs Linux, and is skipped elsewhere.
 - A `growth` call that times out has sent only true `room` events, and ends each mode exactly once.
 
 ## The code
-In src/, model.stet has the input's types. response.stet, blocking.stet, load.stet and causes.stet are the analysis, and effort.stet says how its effort is counted. check.stet, order.stet and growth.stet build three of the answers from it, and proofs/ has the lemmas. table.stet and margin.stet prepare a mode's tasks for them. placement.stet searches for a table at one margin, by the lemmas in standing.stet, and plan.stet for the largest margin. protocol.stet has the messages, talk.stet serves a connection, search.stet streams the searches, reply.stet sends events until a shutdown, and turns.stet shares the cores. memory.stet shares the memory, by the rule in budget.stet. test/run.stet runs the built server at its largest sizes, and test/crowd.stet with many callers.
+In src/, model.stet has the input's types. response.stet, blocking.stet, load.stet and causes.stet are the analysis, and effort.stet says how its effort is counted. check.stet, order.stet and growth.stet build three of the answers from it, and proofs/ has the lemmas. table.stet and margin.stet prepare a mode's tasks for them. placement.stet searches for a table at one margin, by the lemmas in standing.stet, and plan.stet for the largest margin. protocol.stet has the messages, talk.stet serves a connection, search.stet streams the searches, reply.stet sends events and `working` until a shutdown, and turns.stet shares the cores. memory.stet shares the memory, by the rule in budget.stet. test/run.stet runs the built server at its largest sizes, test/crowd.stet with many callers, and test/shut_out.stet with the least memory.

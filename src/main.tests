@@ -9,6 +9,7 @@ import ./model { Task, max_ticks }
 import ./table { task_names }
 
 const done = `{"event":"done"}`
+const working = `{"event":"working"}`
 
 fn with_server(search_seconds: Str = "300", scenario: fn()) {
   settings = ["--listen", "127.0.0.1:8090", "--search-seconds", search_seconds]
@@ -829,8 +830,14 @@ test "a check that waits for memory ends with a reason, and a small one doesn't 
       == [`{"event":"checked","mode":"small","verdict":"passes","load":"0.00%"}`]
     expect call("b", request("check", [("m", [task("t", 10, 1)])])).last() == done
     if each(true, false) {
-      expect write_bytes("a", "", 27s).bytes().is_empty()
-      expect write_bytes("a", "", 4s).bytes() == "{full}\n".bytes
+      for _ in 0..29 {
+        expect write_bytes("a", "", 1s).bytes() == "{working}\n".bytes
+      }
+
+      ending = write_bytes("a", "", 1s).bytes().utf8_lossy()
+
+      // The 30th quiet second ends just as the wait does.
+      expect ending.trim_prefix("{working}\n") == "{full}\n"
     } else {
       send_sigterm()
       expect write_bytes("a", "", 1s).bytes().contains(`"code":"shutting_down"`)
@@ -858,7 +865,9 @@ test "checks take turns at the memory, a mode at a time" with scenarios {
 
     // Each reply takes about 40 seconds to read, which is longer than a check would wait.
     replies = tasks.map_index(2, _ => call_and_hang_up(line, per_byte: 65us, patience: 30s))
-    expect replies.all(reply => reply.size == 3 * 61 + 1 and reply.last() == done)
+    for reply in replies {
+      expect reply.count(event => event != working) == 3 * 61 + 1 and reply.last() == done
+    }
   })
 }
 

@@ -4,6 +4,10 @@ import tasks
 import server/listener { Connection, EndReason }
 import ./protocol { Event }
 
+// A write is the only way to tell a client that has left from one that only closed its sending
+// side.
+pub const heartbeat = 1s
+
 // An event goes out at once, even if more requests are waiting.
 pub fn send(edit connection: Connection, event: Event) {
   stop_at_shutdown(edit connection)
@@ -11,12 +15,26 @@ pub fn send(edit connection: Connection, event: Event) {
   connection.flush()
 }
 
-// Runs work that sends no events meanwhile, and cancels it at a shutdown.
-pub fn wait<R: Owned>(edit connection: Connection, work: fn() -> R) -> R {
-  result =
-    tasks.cancel_when(work, () => while tasks.sleep(1s) is :woke and not listener.is_draining() {})
+// Runs work that has no events to send yet, and sends `working` after each quiet second. If that
+// fails, because the client has left or the server is shutting down, the work is canceled.
+pub fn wait<R: Owned>(
+  edit connection: Connection,
+  work: concurrent fn() -> R fails EndReason,
+) -> R {
+  finished = tasks.Notify.new()
 
-  stop_at_shutdown(edit connection)
+  // This isn't a race, since canceling a write could leave half of a line.
+  (_, result) = finished.watch(
+    watch => tasks.all(
+      () => while watch.wait(heartbeat) is :timed_out { send(edit connection, :working) },
+      () => {
+        outcome = work()
+        finished.wake_all()
+        outcome
+      },
+    )
+  )
+
   result
 }
 

@@ -14,10 +14,6 @@ import ./protocol { Event, ModeName, Ordering, Planning, Summary, in_mode }
 import ./reply
 import ./table { Table }
 
-// A write is the only way to tell a client that has left from one that only closed its sending
-// side.
-const heartbeat = 1s
-
 // The searches pause when this many events are waiting for a slow client.
 const max_unsent = 64
 
@@ -58,7 +54,7 @@ pub fn run_plan(edit connection: Connection, modes: Frozen<Modes>, time_limit: D
 
 fn send_events(edit connection: Connection) {
   loop {
-    next = tasks.within(heartbeat, () => queue.pop(outbox))
+    next = tasks.within(reply.heartbeat, () => queue.pop(outbox))
     if tasks.is_canceled() { fail EndReason.aborted }
     event = match next {
       :whole(:ok(ready)) | :cut_short(:ok(ready)) => ready

@@ -3,7 +3,7 @@ import cores
 import net
 import tasks
 import server/listener
-import ./check { check }
+import ./check { Report, check }
 import ./memory
 import ./model { Mode }
 import ./protocol { Event, Model, Problem, Request, in_mode, max_line_size, summarize }
@@ -90,12 +90,17 @@ fn answer(edit connection: listener.Connection, request: Request, time_limit: Du
 }
 
 fn check_mode(edit connection: listener.Connection, mode: Mode) {
-  _share = reply.wait(edit connection, () => memory.wait_for_report(mode.tasks.size))
-    else reply.refuse(edit connection)
-  report = reply.wait(edit connection, () => cores.compute(() => check(mode.tasks)))
-    else fail listener.EndReason.aborted
+  (_share, report) =
+    reply.wait(edit connection, () => make_report(mode)) else reply.refuse(edit connection)
   for task in report.tasks { reply.send(edit connection, :task(in_mode(mode, task))) }
   reply.send(edit connection, :checked(summarize(mode, report)))
+}
+
+// Returns the report with the memory that's set aside for it, or none if there's no room.
+fn make_report(mode: Mode) -> (memory.Share, Report)? {
+  share = try memory.wait_for_report(mode.tasks.size)
+  report = cores.compute(() => check(mode.tasks)) else fail listener.EndReason.aborted
+  (share, report)
 }
 
 // The listener calls this whenever a connection ends, unless handle_connection returned normally.
