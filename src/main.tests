@@ -136,6 +136,50 @@ test "a connection is closed after 60 idle seconds" with scenarios {
   })
 }
 
+const too_slow =
+  `{"event":"error","code":"too_slow","message":"a line has to arrive within 60 seconds"}`
+
+// Sends each part after its pause, and reads until that many replies are done, or the server closes
+// the connection. Returns the lines, and how many seconds that took. It fails at a reset.
+fn trickle(parts: [(Duration, Text)], replies: Size = 1) -> (List<Text>, Int) {
+  socket = net.connect("127.0.0.1", scenarios.port)
+  start = Clock.monotonic()
+  lines = tasks.cancel_when(
+    () => {
+      var connection = listener.wrap_outgoing(socket.id(), 10m), lines = List<Text>()
+      while lines.count(line => line == done) < replies {
+        line = connection.read_line(1 << 20) catch :closed { break }
+        lines.push(line.utf8_lossy())
+      }
+
+      lines
+    },
+    () => {
+      for (pause, part) in parts {
+        if tasks.sleep(pause) is :woke { _ = Net.write(socket, part) }
+      }
+
+      _ = tasks.sleep(forever)
+    },
+  )
+
+  (lines, (Clock.monotonic() - start).seconds())
+}
+
+test "a client that stalls partway through its line is told so after 60 seconds" with scenarios {
+  with_server(() => {
+    spaces = List.filled(each(0, 6), (25s, copy " "))
+    expect trickle([(0s, `{"call":"mod`)] + spaces) == ([too_slow], 60)
+  })
+}
+
+test "idle time before a line's first byte doesn't count" with scenarios {
+  with_server(() => {
+    (lines, seconds) = trickle([(40s, `{"call":"mod`), (40s, `el"}` + "\n")])
+    expect lines.size == 2 and lines[1] == done and seconds == 80
+  })
+}
+
 test "a shutdown doesn't wait for an idle client" with scenarios {
   with_server(() => {
     expect call("a", `{"call":"model"}`).last() == done
