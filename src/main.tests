@@ -1,6 +1,7 @@
 // These tests run the real main on a simulated network and clock.
 import json
 import net
+import random
 import tasks
 import server/listener
 import server/scenarios { checkpoint, close, send_sigterm, write_bytes }
@@ -926,6 +927,85 @@ test "callers who crowd a server each get their own answer or `full`" with scena
     for at, reply in replies { expect reply == alone[at % 4] or reply == [full] }
     expect replies.any(reply => reply.last() == done)
     expect lines.map(line => call_and_hang_up(line)) == alone
+  })
+}
+
+test "however a line arrives, it's answered if it takes under 60 seconds, and else is too slow"
+    with scenarios {
+  with_server(() => {
+    var rng = random.new(1)
+    sizes = [1, 100, 16_383, 16_384, 16_385, 40_000]
+    for _ in 0..40 {
+      // It may follow another request, and then be idle.
+      earlier = rng.below(2)
+      idle = rng.below(60)
+      var parts = List.filled(earlier, (0s, padded(0) + "\n"))
+      parts.push((1s * idle, " ".repeat(sizes[rng.below(sizes.size)])))
+
+      taken = [rng.below(60), 59, 61, 61 + rng.below(100)][rng.below(4)]
+      var left = taken
+      while left > 0 {
+        pause = 1 + rng.below(min(left, 30))
+        parts.push((1s * pause, " ".repeat(sizes[rng.below(sizes.size)])))
+        left -= pause
+      }
+
+      (lines, seconds) = trickle(parts + [(0s, padded(0) + "\n")], replies: earlier + 1)
+      expect seconds == idle + min(taken, 60)
+      if taken < 60 {
+        expect lines.size == 2 * earlier + 2 and lines.last() == done
+      } else {
+        expect lines[2 * earlier..] == [too_slow]
+      }
+    }
+  })
+}
+
+test "a line that was refused has the same 60 seconds" with scenarios {
+  with_small_server(() => {
+    _ = write_bytes("crowd", padded(70_000), 1s)
+    spaces = List.filled(each(0, 6), (25s, " ".repeat(each(1, 20_000))))
+    expect trickle([(0s, padded(100)), (20s, padded(300_000))] + spaces) == ([too_slow], 60)
+  })
+}
+
+test "a line that's too slow gives its memory back" with scenarios {
+  with_small_server(() => {
+    _ = write_bytes("slow", padded(300_000), 1s)
+    for _ in 0..2 {
+      expect call_and_hang_up(padded(50_000)) == [full]
+      _ = write_bytes("slow", " ", 31s)
+    }
+
+    _ = tasks.sleep(1s)
+    expect call_and_hang_up(padded(50_000)).last() == done
+  })
+}
+
+test "time spent answering a connection's earlier requests doesn't count" with scenarios {
+  with_small_server(() => {
+    stalled = stall_a_check()
+    first = request("check", [("m", many_tasks())]) + "\n" + `{"call":"mod`
+    rest = each(84s, 86s)
+    ((lines, seconds), _) = tasks.all(
+      () => trickle([(0s, first), (rest, `el"}` + "\n")], replies: 2),
+      () => {
+        _ = tasks.sleep(25s)  // The first request waits this long for memory.
+        _ = Net.shutdown(stalled)
+        _ = read_lines(stalled, 0s, 5s) catch _ { panic("the stalled check was cut off") }
+      },
+    )
+
+    expect (lines.last(), seconds)
+      == if rest < 85s { (some(done), 84) } else { (some(too_slow), 85) }
+  })
+}
+
+test "a client that stops reading its reply is reset after 60 seconds" with scenarios {
+  with_server(() => {
+    line = request("check", [("m", many_tasks())])
+    expect call_and_hang_up(line, pause: 59s).last() == done
+    expect call_and_hang_up(line, pause: 61s) fails :aborted
   })
 }
 
