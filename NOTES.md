@@ -36,8 +36,8 @@ None.
 - Names are compared byte for byte, so `Bus` and `bus` are two resources. A task may list a resource twice, and the longer hold counts.
 - A mode with no tasks passes. If no mode has any, the plan is an empty table with a margin of 1000.
 - On a busy server, calls take turns at the cores, and a call of 32 modes gets no more turns than a call of one. A new call may wait for one round of the others' turns. That wait counts toward a search's time limit. So does waiting for a client that reads slowly.
-- A request that's refused while it's arriving gets `full` once its line has ended, even if that line is invalid or too long.
+- A request that's refused while it's arriving gets `full` once its line has ended, even if that line is invalid or too long. If it hasn't ended within its 60 seconds, it gets `too_slow`.
 - A call whose client has left keeps its memory until it stops, which is within 5 seconds.
 - Checks that wait for memory take turns, a mode at a time.
-- A client that only closes its sending side still gets its answers, even to a last request with no newline. A connection is closed after 60 idle seconds between requests.
+- A client that only closes its sending side still gets its answers, even to a last request with no newline. A connection is closed after 60 idle seconds between requests, with no `error`.
 - A shutdown ends the checks and searches that are running, with `shutting_down`. A client that has stopped reading is reset instead.

@@ -104,9 +104,13 @@ Of the tables with that margin, it's the one whose least urgent task has the lon
 `order` and `growth` search all modes at once, so the events of different modes come in any order. Calls share the cores, so a small one doesn't wait for other people's searches to end. `working` is sent after each quiet second. A mode that isn't finished after 300 seconds (`--search-seconds`) ends with `{"event":"timed_out","mode":…}`, and any `room` that it has sent still holds. `plan` is one search, with the same turns, `working` and time limit.
 
 ### Errors and limits
-An `error` has a `code` and a `message`. After `invalid` the connection stays open. `not_json`, `too_long`, `full` and `shutting_down` close it.
+An `error` has a `code` and a `message`. After `invalid` the connection stays open. `not_json`, `too_long`, `too_slow`, `full` and `shutting_down` close it.
 
 A line has at most 8 MiB, and 1 to 32 modes. A mode has at most 256 tasks, and a task at most 32 holds. A table has at most 256 tasks, so the modes of a `plan` have at most 256 different task names between them. A time is 1 to 10^15 ticks, and a name is 1 to 64 bytes.
+
+There are two limits on a slow client:
+- **A line must be whole within 60 seconds** of when the server starts to read it, or it gets `too_slow`. Idle time before its first byte doesn't count, and nor does time spent answering the connection's earlier requests.
+- **A client that stops reading its reply is reset after 60 seconds,** with no `error`, since it can't be told anything.
 
 `full` means that the server is crowded, so connect again and send the same request later. A caller who is alone never gets it. The limits come from the server's memory, which is `STET_MEMORY` if that's set, and otherwise the container's or the machine's. Give it at least 100 MB, or even one request of the largest size can be reset.
 - **Requests** that are arriving or running share a third of the memory. Each counts as six times its line, or eight for a `plan`, plus 128 KB, plus 32 KB for each mode of a search, and one that doesn't fit gets `full` without waiting for room. With `STET_MEMORY=500M`, that's three requests of the largest size, or two such plans, or over 30 searches that each have 32 modes of 256 tasks with no holds.
@@ -168,7 +172,7 @@ The calculation of a check, an order or a task's room is also proved to end, and
 - A task whose first job is plainly late gets `misses`, even if its whole bound is too much effort.
 - Which table wins a tie, a plan's list of `ceilings`, which tasks are in an `undecided` plan's `conflict`, and that a plan doesn't panic.
 - A plan that times out sends the table that it had found, with its margin.
-- The task that a refusal names, concurrent clients, and shutdown.
+- The task that a refusal names, concurrent clients, the limits on a slow client, and shutdown.
 - A call fits in the memory that's set aside for it, and gives that back when it ends. So a crowded server gives each caller an answer or `full`.
 - With 100 MB, the reserve is enough for any two small requests, and a small check's report fits beside any other.
 - A small call is answered within 2 seconds beside sixteen slow orders, plans or checks, or four slow `growth` calls.

@@ -83,7 +83,7 @@ pub data Planning {
   conflict: List<Name>? = none,
 }
 
-pub type ProblemCode = not_json | invalid | too_long | full | shutting_down
+pub type ProblemCode = not_json | invalid | too_long | too_slow | full | shutting_down
 pub data Problem { code: ProblemCode, message: Text }
 
 pub fn parse_request(line: [u8]) -> Request {

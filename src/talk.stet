@@ -11,7 +11,10 @@ import ./reply
 import ./search
 import ./turns
 
+const max_line_time = 60s
+
 pub const options: listener.Options = listener.Options {
+  request_read_timeout: max_line_time,
   shutdown_timeout: 4s,
   // Calls run for minutes, on other threads, so a new client mustn't wait in line behind them.
   queues_new_callers: false,
@@ -28,11 +31,12 @@ const piece_size = 16 << 10
 pub fn handle_connection(edit connection: listener.Connection, time_limit: Duration) {
   loop {
     connection.mark_idle()  // A shutdown doesn't wait for a connection that is between requests.
+    _ = connection.peek(1)  // A client that's idle is closed here, with no error.
     share = memory.for_request()
-    line = read_request(edit connection, share) else {
-      // A client may not read until it has sent its line, and would be reset if we closed now.
-      connection.skip_line() catch :closed {}
-      reply.refuse(edit connection)
+    line = read_request(edit connection, share) catch :idle {
+      message = "a line has to arrive within {max_line_time.seconds()} seconds"
+      connection.send(Event.error(Problem { code: :too_slow, message }).line())
+      return
     }
 
     if not share.fit_request(line.size) { reply.refuse(edit connection) }
@@ -48,14 +52,27 @@ pub fn handle_connection(edit connection: listener.Connection, time_limit: Durat
   }
 }
 
-// Returns none if there's no memory for the rest of the line.
-fn read_request(edit connection: listener.Connection, share: memory.Share) -> List<u8>? {
+// Refuses the call if there's no memory for the rest of the line.
+fn read_request(edit connection: listener.Connection, share: memory.Share) -> List<u8> {
   var line = List<u8>()
   while not read_piece(edit connection, edit line) {
-    if not share.fit_request(line.size) { return none }
+    if not share.fit_request(line.size) {
+      // A client may not read until it has sent its line, and would be reset if we closed now.
+      drop_line(edit connection, edit line) catch :closed {}
+      reply.refuse(edit connection)
+    }
   }
 
   line
+}
+
+// Frees what has been read, and reads on to the line's end. If `skip_line` ran out of time, it
+// would leave the connection unable to send the error.
+fn drop_line(edit connection: listener.Connection, edit line: List<u8>) {
+  loop {
+    line = []
+    if read_piece(edit connection, edit line) { return }
+  }
 }
 
 // Returns whether the line has ended. The end of the input ends it too, so a client's last request
