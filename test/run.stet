@@ -230,8 +230,9 @@ fn growth_times_out_partway(port: net.Port) {
   slow = reply.filter(line => line.contains(`"mode":"slow"`))
   quick = reply.filter(line => line.contains(`"mode":"quick"`))
   ensure(
-    slow.size > 1 and slow.last() == `{"event":"timed_out","mode":"slow"}`,
-    "it times out partway",
+    slow.size > 1
+      and slow.last() == `{"event":"timed_out","mode":"slow","verdict":"passes","load":"99.91%"}`,
+    "it times out partway, with its verdict and load",
   )
   ensure(slow[0].contains(`"task":"clock","spare_ticks":0,`), "the clock has no room")
   for at, line in slow[1..slow.size - 1] {
