@@ -750,8 +750,9 @@ test "a plan is for at most 256 tasks, and takes no table or margin" with scenar
 fn long_name(number: Int) -> Text { "{number}".pad_end(64, '-') }
 
 // Work takes no time here, but a search pauses when its client stops reading, and so runs out of
-// time.
-test "a growth call that times out sends only true rooms, and ends each mode once" with scenarios {
+// time. Every mode's verdict is known by then.
+test "a growth call that times out sends only true rooms, and ends each mode once with its verdict"
+    with scenarios {
   with_server(search_seconds: "5", () => {
     sizes = [0, 1] + List.filled(20, 16)
     names = List.filled_by(sizes.size, long_name)
@@ -774,7 +775,7 @@ test "a growth call that times out sends only true rooms, and ends each mode onc
       if events == expected { continue }
       [.., ending] = events else panic("mode {name} never ended")
       rooms = events[..events.size - 1]
-      expect ending == `{"event":"timed_out","mode":"` + name + `"}`
+      expect ending == expected[expected.size - 1].replace(`"growth"`, `"timed_out"`)
       expect rooms.size < expected.size and rooms == expected[..rooms.size]
       if not rooms.is_empty() { cut_short += 1 }
     }
