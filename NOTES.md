@@ -15,7 +15,7 @@ None.
 9. On a system with my table and its fixed ceilings, no task takes longer than its bound, even if every running time and hold overruns by the margin that I checked.
 10. A planned table has all my tasks, and passes my `check` in every mode at its stated margin. If I'm told that none is possible, none is. If the margin is `exact`, no table passes with more.
 11. With a table, every rule above about causes, overload and room still holds.
-12. `growth` gives each mode the verdict and load that `check` gives for the same request, and refuses whatever `check` refuses as `invalid`.
+12. `growth` gives each mode the verdict and load that `check` gives for the same request, and refuses whatever `check` refuses as `invalid`. A mode that times out has them too, if they were known, as they always are once it has sent a `room`.
 13. `at_least` is past the deadline, and no true bound is shorter than it. It's never offered as a bound.
 14. No single other caller, and no caller who has left, keeps my small request from being answered. That's with 100 MB or more, for a request of up to 4 KB, and the other caller still gets its own answer.
 

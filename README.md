@@ -101,7 +101,7 @@ Of the tables with that margin, it's the one whose least urgent task has the lon
 `exact` is `false` only if the limit on effort leaves a larger margin open. `limited_by` is the first mode that fails under this table with one percent more, its least urgent failing task, and that task's verdict. It's left out if that check would pass or be refused.
 
 ### While a search runs
-`order` and `growth` search all modes at once, so the events of different modes come in any order. Calls share the cores, so a small one doesn't wait for other people's searches to end. `working` is sent after each quiet second. A mode that isn't finished after 300 seconds (`--search-seconds`) ends with `{"event":"timed_out","mode":…}`, and any `room` that it has sent still holds. `plan` is one search, with the same turns, `working` and time limit.
+`order` and `growth` search all modes at once, so the events of different modes come in any order. Calls share the cores, so a small one doesn't wait for other people's searches to end. `working` is sent after each quiet second. A mode that isn't finished after 300 seconds (`--search-seconds`) ends with `{"event":"timed_out","mode":…}`, and any `room` that it has sent still holds. For `growth`, that event also has the `verdict` and `load` that the mode's `growth` event would have had. Both are left out if they weren't yet known, which is never so once the mode has sent a `room`. `plan` is one search, with the same turns, `working` and time limit.
 
 ### Errors and limits
 An `error` has a `code` and a `message`. After `invalid` the connection stays open. `not_json`, `too_long`, `too_slow`, `full` and `shutting_down` close it.
@@ -177,7 +177,7 @@ The calculation of a check, an order or a task's room is also proved to end, and
 - With 100 MB, the reserve is enough for any two small requests, and a small check's report fits beside any other.
 - A small call is answered within 2 seconds beside sixteen slow orders, plans or checks, or four slow `growth` calls.
 - Closing a connection stops its call within 5 seconds, and frees its memory. The test that the work stops needs Linux, and is skipped elsewhere.
-- A `growth` call that times out has sent only true `room` events, and ends each mode exactly once.
+- A `growth` call that times out has sent only true `room` events, and ends each mode exactly once, with its verdict and load if they were known.
 
 ## The code
 In src/, model.stet has the input's types. response.stet, blocking.stet, load.stet and causes.stet are the analysis, and effort.stet says how its effort is counted. check.stet, order.stet and growth.stet build three of the answers from it, and proofs/ has the lemmas. table.stet and margin.stet prepare a mode's tasks for them. placement.stet searches for a table at one margin, by the lemmas in standing.stet, and plan.stet for the largest margin. protocol.stet has the messages, talk.stet serves a connection, search.stet streams the searches, reply.stet sends events and `working` until a shutdown, and turns.stet shares the cores. memory.stet shares the memory, by the rule in budget.stet. test/run.stet runs the built server at its largest sizes, test/crowd.stet with many callers, and test/shut_out.stet with the least memory.

@@ -48,7 +48,7 @@ pub type Event =
   | room(InMode<Room>)
   | growth(Summary)
   | plan(Planning)
-  | timed_out(ModeName)
+  | timed_out(Unfinished)
   | working
   | done
   | error(Problem)
@@ -59,7 +59,9 @@ pub data Model { assumptions: List<Text> }
 
 pub data InMode<T> { mode: Name, body: Flat<T> }
 pub data Summary { mode: Name, verdict: Verdict, load: Text }
-pub data ModeName { mode: Name }
+
+// A mode whose search ran out of time. A `growth` may already have known its verdict and load.
+pub data Unfinished { mode: Name, verdict: Verdict?, load: Text? }
 
 pub type OrderResult = found | overloaded | impossible | undecided
 

@@ -10,7 +10,7 @@ import ./load { Load }
 import ./model { Margin, Mode, Modes }
 import ./order { find_order, names }
 import ./plan { Plan, start }
-import ./protocol { Event, ModeName, Ordering, Planning, Summary, in_mode }
+import ./protocol { Event, Ordering, Planning, Summary, Unfinished, in_mode }
 import ./reply
 import ./table { Table }
 
@@ -68,12 +68,14 @@ fn send_events(edit connection: Connection) {
 
 // Every mode ends with one event, which is its result or else `timed_out`.
 fn search_mode(search: Search, mode: Mode, time_limit: Duration) {
+  var known: Summary? = none
   result = cancel_after(time_limit, () => match search {
     :order => search_order(mode)
-    :growth(margin) => search_growth(mode, margin)
+    :growth(margin) => search_growth(mode, margin, edit known)
   })
 
-  _ = queue.put(outbox, result else Event.timed_out(ModeName { mode: mode.name }))
+  unfinished = Unfinished { mode: mode.name, verdict: known?.verdict, load: known?.load }
+  _ = queue.put(outbox, result else Event.timed_out(unfinished))
 }
 
 // This is a timer and not a deadline, so that a busy `cores.compute` waits and doesn't refuse.
@@ -101,14 +103,16 @@ fn search_order(mode: Mode) -> Event? {
   Event.order(ordering)
 }
 
-// Sends each task's room as soon as it's known. Returns none if it's canceled.
-fn search_growth(mode: Mode, margin: Margin) -> Event? {
+// Keeps the verdict and load in `known`, and then sends each task's room as soon as it's found.
+// Returns none if it's canceled.
+fn search_growth(mode: Mode, margin: Margin, edit known: Summary?) -> Event? {
   summary = try cores.compute(() => Summary {
     mode: mode.name,
     verdict: verdict_of(mode.tasks),
     load: Load.of(mode.tasks).percent(),
   })
 
+  known = copy summary
   if (try cores.compute(() => Baseline.of(mode.tasks))) is some(baseline) {
     for rank in 0..baseline.tasks.size {
       room = try cores.compute(() => baseline.find_room(rank, margin))

@@ -31,6 +31,7 @@ fn main() {
   hurried = start_server(hurried_port, search_seconds: 4)
   slow_mode_times_out_alone(hurried_port)
   growth_times_out_partway(hurried_port)
+  growth_times_out_before_its_verdict(hurried_port)
   plan_times_out(hurried_port)
   stop_server(hurried)
 
@@ -241,6 +242,20 @@ fn growth_times_out_partway(port: net.Port) {
 
   ensure(quick.size == 2 and quick[1].contains(`"event":"growth"`), "the quick mode finishes")
   ensure(reply[slow.size + quick.size..] == [done], "nothing else is sent")
+}
+
+// Each verdict takes seconds, and all the modes share the cores.
+fn growth_times_out_before_its_verdict(port: net.Port) {
+  reply = call(port, repeated("growth", slow_to_check())).filter(line => line != working)
+  ensure(reply.size == 33 and reply.last() == done, "each mode ends once")
+  for at in 0..32 {
+    name = `"mode":"m` + "{at}" + `"`
+    ensure(
+      reply.has(`{"event":"timed_out",` + name + "}")
+        or count(reply, name + `,"verdict":"undecided","load":"10.03%"}`) == 1,
+      "the verdict and load are both true, or both left out",
+    )
+  }
 }
 
 fn plan_times_out(port: net.Port) {
