@@ -10,7 +10,7 @@ None.
 4. If I grow a task by the room that I was told it has, the mode still passes that check, at the margin that I asked for. If I grow it by less, every deadline is still met at that margin. The room is in my own ticks, before the margin.
 5. An overloaded task set never passes. I'm told that it's overloaded, and the calculation always ends.
 6. Time is in whole ticks, and any rounding makes the answer more cautious.
-7. Each mode gets its own answer, whatever the other modes and callers are doing, except that modes which share a table share its ceilings, and get one plan. The others may slow a long search until it times out, or have my call refused with `full`, but they never change an answer or cut me off without a word. This rule stops at the limit on connections.
+7. Each mode gets its own answer, whatever the other modes and callers are doing, except that modes which share a table share its ceilings, and get one plan. The others may slow a long search until it times out, or have my call refused with `full`, but they never change an answer or cut me off without a word. This rule stops at the limit on connections, and if I stop reading my reply for 60 seconds.
 8. If a room is `exact`, the check at that margin fails with one more of my ticks.
 9. On a system with my table and its fixed ceilings, no task takes longer than its bound, even if every running time and hold overruns by the margin that I checked.
 10. A planned table has all my tasks, and passes my `check` in every mode at its stated margin. If I'm told that none is possible, none is. If the margin is `exact`, no table passes with more.

@@ -112,7 +112,7 @@ There are two limits on a slow client:
 - **A line must be whole within 60 seconds** of when the server starts to read it, or it gets `too_slow`. Idle time before its first byte doesn't count, and nor does time spent answering the connection's earlier requests.
 - **A client that stops reading its reply is reset after 60 seconds,** with no `error`, since it can't be told anything.
 
-`full` means that the server is crowded, so connect again and send the same request later. A caller who is alone never gets it. The limits come from the server's memory, which is `STET_MEMORY` if that's set, and otherwise the container's or the machine's. Give it at least 100 MB, or even one request of the largest size can be reset.
+`full` means that the server is crowded, so connect again and send the same request later. A caller who is alone never gets it, once any others have been gone for 5 seconds. The limits come from the server's memory, which is `STET_MEMORY` if that's set, and otherwise the container's or the machine's. Give it at least 100 MB, or even one request of the largest size can be reset.
 - **Requests** that are arriving or running share a third of the memory. Each counts as six times its line, or eight for a `plan`, plus 128 KB, plus 32 KB for each mode of a search, and one that doesn't fit gets `full` without waiting for room. With `STET_MEMORY=500M`, that's three requests of the largest size, or two such plans, or over 30 searches that each have 32 modes of 256 tasks with no holds.
 - **Small requests,** whose lines have at most 4,096 bytes, also have a reserve of a 32nd, which larger ones can't use. With 100 MB or more, a small request is answered beside any one other call, whether that's arriving or running, and that call gets its answer too.
 - **A check's reports** share a sixth. A mode counts as 128 bytes times the square of its number of tasks, which is 8 MiB at most. It waits for that room, and gets `full` after 30 seconds. The events that came before still hold.

@@ -52,7 +52,9 @@ pub fn Budget.resize(edit self, holder: Int, share: Portion) -> Bool {
 
   // Such a holder is never refused, and nor is one who leaves an eighth free.
   claim if is_alone { result }
-  claim if others_large + others_small + share.bytes <= @capacity * 7 / 8 { result }
+  claim result
+    or others_large + share.large() + max(others_small + share.small() - @reserve, 0)
+      > @capacity * 7 / 8
 
   // However much the large shares hold, they never shut out a small one.
   claim if share.is_small and others_small + share.bytes <= @reserve { result }
