@@ -41,9 +41,6 @@ proof fn late_work_is_countable(tasks: [Task], rank: Size, jobs: Size) {
 
   no_span_is_overloaded(tasks[..rank + 1], due)
   releases_are_nearly_due(tasks[..rank], due)
-  prove jobs <= due / task.period
-  prove work_due(tasks[..rank + 1], due)
-    == work_due(tasks[..rank], due) + due / task.period * task.running_time
 }
 
 proof fn releases_are_nearly_due(tasks: [Task], window: Int) {

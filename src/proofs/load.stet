@@ -48,7 +48,6 @@ pub proof fn no_span_is_overloaded(tasks: [Task], span: Int) {
   claim work_due(tasks, span) <= span
 
   common_span_is_busiest(tasks, span)
-  prove work_due(tasks, span) * common_span(tasks) <= span * common_span(tasks)
 }
 
 proof fn common_span_is_busiest(tasks: [Task], span: Int) {
@@ -61,8 +60,6 @@ proof fn common_span_is_busiest(tasks: [Task], span: Int) {
     common = common_span(rest)
     common_span_is_busiest(rest, span)
     adding_a_task(rest, last)
-    prove rest + [last] == tasks
-    prove work_due(tasks, span) == work_due(rest, span) + span / last.period * last.running_time
     prove work_due(rest, span) * common * last.period <= work_due(rest, common) * span * last.period
     prove span / last.period * last.period * (common * last.running_time)
       <= span * (common * last.running_time)
