@@ -20,7 +20,7 @@ ask '{"call":"order","modes":'"$modes"'}'
 ```
 
 ## The model
-Scheduling is preemptive, with fixed priorities. **A mode lists its tasks from the most urgent to the least.** A task's jobs come at least a period apart, at any offset, and never suspend themselves. A deadline may be shorter or longer than the period. Resources use the immediate priority ceiling protocol, so a task is blocked by at most one hold of a less urgent task. A resource's ceiling is the priority of its most urgent user in that mode and that order. Those bounds don't hold for a system that keeps a higher ceiling from another mode, so for such a system, send its table.
+Scheduling is preemptive, with fixed priorities. **A mode lists its tasks from the most urgent to the least.** A task's jobs come at least a period apart, at any offset, and never suspend themselves. A deadline may be shorter or longer than the period. Resources use the immediate priority ceiling protocol, so a task is blocked by at most one hold of a less urgent task. A resource's ceiling is the priority of its most urgent user in that mode and that order. Those bounds don't hold for a system that keeps a higher ceiling from another mode, so for such a system, send its table. The moment of switching between two modes isn't analyzed.
 
 **A priority table** names every task of every mode, most urgent first. One name in several modes is one task, whose times and holds may differ by mode. The table ranks each mode's tasks, however the mode lists them. A resource's ceiling is then the priority of its most urgent user in any mode, even in modes where that task is absent or doesn't hold it. Only a mode's own tasks preempt or block.
 
@@ -29,7 +29,9 @@ Scheduling is preemptive, with fixed priorities. **A mode lists its tasks from t
 A hold is the longest that a task keeps that resource at a time, including any holds nested in it. A running time includes the task's holds, and overhead such as task switches. Times are whole ticks, and a fraction is refused. So round running times and holds up, and periods and deadlines down.
 
 ## The protocol
-A request is one JSON object on one line. If the client then closes its sending side, the last line needs no newline. The reply is a line for each event, and ends with `done` or `error`. A connection's requests are answered in turn, so a client that sends megabytes of them has to read while it sends. To run calls at the same time, open more connections, and to cancel a call, close its connection. Its work stops within 5 seconds, even if it's waiting for memory.
+A request is one JSON object on one line. If the client then closes its sending side, the last line needs no newline. The reply is a line for each event, and ends with `done` or `error`. A connection's requests are answered in turn, so a client that sends megabytes of them has to read while it sends. To run calls at the same time, open more connections, and to cancel a call, close its connection. Its work stops and its memory is freed within 5 seconds, even if it's waiting for memory.
+
+A client that only closes its sending side still gets its answers. A connection is closed after 60 idle seconds between requests, with no `error`. A shutdown ends the calls that are running with `shutting_down`, and resets a client that has stopped reading.
 
 `{"call":"model"}` returns the model's `assumptions`. The other four calls take `modes`, as above, in which `holds` is optional. Two more fields are optional:
 
