@@ -1,5 +1,5 @@
 import random
-import ./helpers { holding, random_tasks, task }
+import ./helpers { holding, random_tasks, task, too_close_to_call }
 
 fn outline(tasks: [Task]) -> List<(Verdict, Int?)> {
   check(tasks).tasks.map(report => (report.verdict, report.bound.map(bound => Int(bound.ticks))))
@@ -31,20 +31,13 @@ test "an overload that would take ages to miss a deadline is still named" {
 }
 
 test "a set that's too close to call is undecided" {
-  // The load is exactly 100%, and the schedule only repeats after a billion jobs.
-  tasks = [
-    task("a", 2_000_000_014, 1_000_000_007),
-    task("b", 2_000_000_018, 1_000_000_009, max_ticks),
-  ]
+  tasks = too_close_to_call()
   expect check(tasks).verdict is :undecided and verdict_of(tasks) is :undecided
   expect outline(tasks) == [(:passes, 1_000_000_007), (:undecided, none)]
 }
 
 test "a miss outweighs an undecided task, and an overload outweighs both" {
-  tasks = [
-    task("a", 2_000_000_014, 1_000_000_007, 1),
-    task("b", 2_000_000_018, 1_000_000_009, max_ticks),
-  ]
+  tasks = too_close_to_call(first_deadline: 1)
   expect outline(tasks) == [(:misses, 1_000_000_007), (:undecided, none)]
   expect check(tasks).verdict is :misses and verdict_of(tasks) is :misses
   expect check(tasks + [task("c", max_ticks, 1)]).verdict is :overloaded

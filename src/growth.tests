@@ -1,5 +1,5 @@
 import ./check { check }
-import ./helpers { check_with, holding, mode, random_modes, random_tasks, task }
+import ./helpers { check_with, holding, mode, random_modes, random_tasks, task, too_close_to_call }
 import ./margin { with_margin }
 import ./model { max_ticks }
 import ./table { Table, task_names }
@@ -52,9 +52,9 @@ test "a task that fills its period has exactly no room" {
 }
 
 test "room that can't be shown to be safe isn't offered" {
-  tasks = [task("a", 2_000_000_014, 1_000_000_007), task("b", 2_000_000_018, 1, max_ticks)]
-  room = find_room(tasks, 1)
-  expect 1_000_000_000 <= room.max_running_time < 1_000_000_009
+  close = too_close_to_call()
+  room = find_room([close[0], Task { ..close[1], running_time: 1 }], 1)
+  expect 1_000_000_000 <= room.max_running_time < close[1].running_time
   expect room.limited_by == Limit { task: "b", verdict: :undecided }
   expect not room.exact
 }

@@ -2,7 +2,7 @@
 import random
 import ./check { Report, check }
 import ./margin { with_margin }
-import ./model { Hold, Margin, Mode, Name, Task, Ticks }
+import ./model { Hold, Margin, Mode, Name, Task, Ticks, max_ticks }
 import ./table { Table }
 
 pub fn task(name: Str, period: Ticks, running_time: Ticks, deadline: Ticks? = none) -> Task {
@@ -22,6 +22,15 @@ pub fn craft() -> List<Mode> {
     mode("cruise", [camera, holding(task("gyro", 100, 30), "bus", 10)]),
     mode("safe", [camera, task("gyro", 100, 30)]),
     mode("burn", [camera, task("valve", 200, 20)]),
+  ]
+}
+
+// The load is exactly 100%, and the schedule only repeats after a billion jobs. So with a long
+// deadline, the less urgent task has more jobs to look at than the analysis will follow.
+pub fn too_close_to_call(first_deadline: Ticks? = none) -> List<Task> {
+  [
+    task("a", 2_000_000_014, 1_000_000_007, first_deadline),
+    task("b", 2_000_000_018, 1_000_000_009, max_ticks),
   ]
 }
 

@@ -5,7 +5,7 @@ import random
 import tasks
 import server/listener
 import server/scenarios { checkpoint, close, send_sigterm, write_bytes }
-import ./helpers { craft, holding, random_modes, task }
+import ./helpers { craft, holding, random_modes, task, too_close_to_call }
 import ./model { Task, max_ticks }
 import ./table { task_names }
 
@@ -476,10 +476,9 @@ test "only a miss with no bound has `at_least`" with scenarios {
 
 test "no call takes an undecided mode for a pass or for a miss" with scenarios {
   with_server(() => {
-    close_call = [
-      task("b", 2_000_000_014, 1_000_000_007),
-      task("a", 2_000_000_018, 1_000_000_009, max_ticks),
-    ]
+    // The names are swapped, to show that a conflict is sorted.
+    pair = too_close_to_call()
+    close_call = [Task { ..pair[0], name: "b" }, Task { ..pair[1], name: "a" }]
     expect call("a", request("check", [("m", close_call)]))[1..] == [
       `{"event":"task","mode":"m","task":"a","verdict":"undecided","deadline":1000000000000000}`,
       `{"event":"checked","mode":"m","verdict":"undecided","load":"100.00%"}`,

@@ -1,5 +1,5 @@
 import ./check { check }
-import ./helpers { all_orders, holding, random_tasks, task }
+import ./helpers { all_orders, holding, random_tasks, task, too_close_to_call }
 import ./model { max_ticks }
 
 test "the shortest deadline isn't always the most urgent" {
@@ -29,11 +29,8 @@ expect find_order([]) == :found([])
 expect find_order([task("a", 4, 3), task("b", 4, 2)]) is :overloaded
 
 test "a search that gave up doesn't say that no order exists" {
-  tasks = [
-    task("a", 2_000_000_014, 1_000_000_007),
-    task("b", 2_000_000_018, 1_000_000_009, max_ticks),
-  ]
-  expect find_order(tasks) is :undecided(conflict) and names(conflict).sorted() == ["a", "b"]
+  expect find_order(too_close_to_call()) is :undecided(conflict)
+    and names(conflict).sorted() == ["a", "b"]
 }
 
 test "a search that gave up names only the tasks that it couldn't place" {

@@ -1,4 +1,6 @@
-import ./helpers { all_orders, check_with, craft, holding, mode, random_modes, task }
+import ./helpers {
+  all_orders, check_with, craft, holding, mode, random_modes, task, too_close_to_call,
+}
 import ./model { max_ticks }
 import ./table { task_names }
 
@@ -21,27 +23,22 @@ test "ties go by a task's shortest deadline in any mode, and then by the bytes o
   expect find_table([first, second], 0) == :found(["z", "B", "a", "é"])
 }
 
-// As the least urgent, either of these has more jobs to look at than the analysis will follow.
-fn too_close_to_call() -> Mode {
-  mode("close", [
-    task("a", 2_000_000_014, 1_000_000_007, max_ticks),
-    task("b", 2_000_000_018, 1_000_000_009, max_ticks),
-  ])
-}
+// Neither task can be decided as the least urgent.
+fn close_mode() -> Mode { mode("close", too_close_to_call(first_deadline: max_ticks)) }
 
 test "a search that gave up doesn't say that no table exists" {
-  expect find_table([too_close_to_call()], 0) == :undecided(["a", "b"])
-  expect not has_conflict([too_close_to_call()], 0)
+  expect find_table([close_mode()], 0) == :undecided(["a", "b"])
+  expect not has_conflict([close_mode()], 0)
 }
 
 test "a miss in any mode outweighs being undecided in another" {
   tight = mode("tight", [task("a", 10, 2, 3), task("b", 10, 2, 3)])
-  modes = each([too_close_to_call(), tight], [tight, too_close_to_call()])
+  modes = each([close_mode(), tight], [tight, close_mode()])
   expect find_table(modes, 0) == :impossible(["a", "b"])
 }
 
 test "a conflict is seen even above tasks that are undecided" {
-  modes = [too_close_to_call(), mode("late", [task("c", 10, 2, 1)])]
+  modes = [close_mode(), mode("late", [task("c", 10, 2, 1)])]
   expect find_table(modes, 0) == :undecided(["c", "a", "b"])
   expect has_conflict(modes, 0)
 }
