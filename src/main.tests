@@ -3,77 +3,38 @@ import json
 import net
 import random
 import tasks
-import server/listener
 import server/scenarios { checkpoint, close, send_sigterm, write_bytes }
 import ./helpers { craft, holding, random_modes, task, too_close_to_call }
 import ./model { Task, max_ticks }
+import ./scenes/client {
+  call, call_and_hang_up, crowd_the_server, message_of_invalid, read_lines, stall_a_check, trickle,
+}
+import ./scenes/messages {
+  NamedTasks, about_the_craft, craft_table, done, events_of, exact_room, full, growth_event,
+  long_name, many_tasks, model_call, padded, request, too_slow, working,
+}
 import ./table { task_names }
-
-const done = `{"event":"done"}`
-const working = `{"event":"working"}`
 
 fn with_server(search_seconds: Str = "300", scenario: fn()) {
   settings = ["--listen", "127.0.0.1:8090", "--search-seconds", search_seconds]
   scenarios.run(main, settings: settings, scenario)
 }
 
-// Sends a request on the named connection, which stays open, and returns the lines that arrive.
-fn call(connection: Str, request: Str) -> List<Text> {
-  reply = write_bytes(connection, "{request}\n", 1s).bytes().utf8_lossy()
-  reply.lines().map(line => copy line)
-}
-
-// Sends some text and closes the sending side. Meanwhile, after a pause, it reads all the lines
-// that arrive. It fails if the connection is reset.
-fn call_and_hang_up(
-  text: Str,
-  pause: Duration = 0s,
-  per_byte: Duration = 0s,
-  patience: Duration = 5s,
-) -> List<Text> {
-  socket = net.connect("127.0.0.1", scenarios.port)
-  (lines, _) = tasks.all(
+// A scene has no memory limit, so this gives the server one to share out. Its requests get 1 MB.
+fn with_small_server(scenario: fn()) {
+  scenarios.run(
     () => {
-      _ = tasks.sleep(pause)
-      read_lines(socket, per_byte, patience)
+      serve(cli.read<Options>("timing-server") catch _ { return 2 }, 3_000_000)
+      0
     },
-    () => {
-      var connection = listener.wrap_outgoing(socket.id(), 5s)
-      connection.send(text)
-      connection.flush()
-      _ = Net.shutdown(socket)
-    },
+    settings: ["--listen", "127.0.0.1:8090"],
+    scenario,
   )
-
-  lines
-}
-
-fn read_lines(socket: net.Conn, per_byte: Duration, patience: Duration) -> List<Text> {
-  var connection = listener.wrap_outgoing(socket.id(), patience), lines = List<Text>()
-  loop {
-    line = connection.read_line(1 << 20) catch :closed { return lines }
-    lines.push(line.utf8_lossy())
-    _ = tasks.sleep(per_byte * line.size)
-  }
-}
-
-type NamedTasks = (Str, List<Task>)
-
-// A request about some modes, each with its name and its tasks, and with any other fields.
-fn request(name: Str, modes: [NamedTasks], fields: [Str] = []) -> Text {
-  objects = modes.map(((mode, list)) => json.object().put("name", mode).put("tasks", list).finish())
-  `{"call":"`
-    + name
-    + `","modes":[`
-    + objects.join(",")
-    + "]"
-    + fields.map(field => ",{field}").join("")
-    + "}"
 }
 
 test "the server states its model" with scenarios {
   with_server(() => {
-    reply = call("a", `{"call":"model"}`)
+    reply = call("a", model_call)
     expect reply[0].starts_with(`{"event":"model","assumptions":["One processor`)
     expect reply[0].contains(
       "A resource's ceiling is the priority of its most urgent user in that mode and that order."
@@ -90,13 +51,13 @@ test "an unknown call is refused, and the connection stays open" with scenarios 
   with_server(() => {
     reply = call("a", `{"call":"launch"}`)
     expect reply.size == 1 and reply[0].starts_with(`{"event":"error","code":"invalid"`)
-    expect call("a", `{"call":"model"}`).last() == done
+    expect call("a", model_call).last() == done
   })
 }
 
 test "a line that isn't JSON closes the connection" with scenarios {
   with_server(() => {
-    reply = write_bytes("a", "hello\n" + `{"call":"model"}` + "\n", 1s)
+    reply = write_bytes("a", "hello\n" + model_call + "\n", 1s)
     expect reply.bytes().starts_with(`{"event":"error","code":"not_json"`)
     expect not reply.bytes().contains(done)
     expect reply.is_closed()
@@ -125,46 +86,16 @@ test "a last request that's cut short or wrong gets one error" with scenarios {
 
 test "a client that sends nothing, or a browser's request, gets nothing" with scenarios {
   with_server(() => {
-    expect call_and_hang_up(each("", "POST / HTTP/1.1\r\n\r\n" + `{"call":"model"}`)) == []
+    expect call_and_hang_up(each("", "POST / HTTP/1.1\r\n\r\n" + model_call)) == []
   })
 }
 
 test "a connection is closed after 60 idle seconds" with scenarios {
   with_server(() => {
-    expect call("a", `{"call":"model"}`).last() == done
+    expect call("a", model_call).last() == done
     expect not write_bytes("a", "", 59s).is_closed()
     expect write_bytes("a", "", 2s).is_closed()
   })
-}
-
-const too_slow =
-  `{"event":"error","code":"too_slow","message":"a line has to arrive within 60 seconds"}`
-
-// Sends each part after its pause, and reads until that many replies are done, or the server closes
-// the connection. Returns the lines, and how many seconds that took. It fails at a reset.
-fn trickle(parts: [(Duration, Text)], replies: Size = 1) -> (List<Text>, Int) {
-  socket = net.connect("127.0.0.1", scenarios.port)
-  start = Clock.monotonic()
-  lines = tasks.cancel_when(
-    () => {
-      var connection = listener.wrap_outgoing(socket.id(), 10m), lines = List<Text>()
-      while lines.count(line => line == done) < replies {
-        line = connection.read_line(1 << 20) catch :closed { break }
-        lines.push(line.utf8_lossy())
-      }
-
-      lines
-    },
-    () => {
-      for (pause, part) in parts {
-        if tasks.sleep(pause) is :woke { _ = Net.write(socket, part) }
-      }
-
-      _ = tasks.sleep(forever)
-    },
-  )
-
-  (lines, (Clock.monotonic() - start).seconds())
 }
 
 test "a client that stalls partway through its line is told so after 60 seconds" with scenarios {
@@ -183,7 +114,7 @@ test "idle time before a line's first byte doesn't count" with scenarios {
 
 test "a shutdown doesn't wait for an idle client" with scenarios {
   with_server(() => {
-    expect call("a", `{"call":"model"}`).last() == done
+    expect call("a", model_call).last() == done
     since = checkpoint()
     send_sigterm()
     expect since.exit_codes() == [0]
@@ -223,14 +154,6 @@ test "a margin increases the times that bounds, causes and load use" with scenar
   })
 }
 
-// Sends a request that has to be refused as a whole, on a connection that has to stay open.
-fn message_of_invalid(line: Str) -> Text {
-  reply = call("a", line)
-  expect reply.size == 1 and reply[0].starts_with(`{"event":"error","code":"invalid"`)
-  expect call("a", `{"call":"model"}`).last() == done
-  json.parse(reply[0]).at("message").text()
-}
-
 test "a margin is a whole number from 0 to 1000, and isn't for an order" with scenarios {
   with_server(() => {
     name = each("check", "growth")
@@ -260,13 +183,6 @@ test "a margin can't take a time past the limit, in any mode" with scenarios {
       growth_event("large", "passes", "100.00%"),
     ]
   })
-}
-
-const craft_table = `"priorities":["gyro","valve","camera"]`
-
-fn about_the_craft(name: Str, fields: [Str] = []) -> Text {
-  modes = craft()
-  request(name, modes.map(mode => (mode.name[..], copy mode.tasks)), fields)
 }
 
 // Gives each task's verdict and bound, and each mode's verdict and load.
@@ -317,39 +233,6 @@ test "a table and a margin apply together" with scenarios {
   })
 }
 
-fn exact_room(
-  mode: Str,
-  name: Str,
-  spare: Int,
-  most: Int,
-  late: Str,
-  verdict: Str = "misses",
-) -> Text {
-  `{"event":"room","mode":"`
-    + mode
-    + `","task":"`
-    + name
-    + `","spare_ticks":`
-    + "{spare}"
-    + `,"max_running_time":`
-    + "{most}"
-    + `,"limited_by":{"task":"`
-    + late
-    + `","verdict":"`
-    + verdict
-    + `"},"exact":true}`
-}
-
-fn growth_event(mode: Str, verdict: Str, load: Str) -> Text {
-  `{"event":"growth","mode":"` + mode + `","verdict":"` + verdict + `","load":"` + load + `"}`
-}
-
-// One mode's events, from a reply that has to be whole.
-fn events_of(mode: Str, reply: [Text]) -> List<Text> {
-  expect reply.last() == done
-  reply.filter(line => line.contains(`"mode":"` + mode + `"`))
-}
-
 test "a table's ceilings use up room" with scenarios {
   with_server(() => {
     reply = call("a", about_the_craft("growth", [craft_table]))
@@ -357,14 +240,12 @@ test "a table's ceilings use up room" with scenarios {
     expect reply.filter(line => line.contains("burn")) == [
       exact_room("burn", "valve", 135, 155, "camera"),
       exact_room("burn", "camera", 350, 440, "camera"),
-      `{"event":"growth","mode":"burn","verdict":"passes","load":"28.00%"}`,
+      growth_event("burn", "passes", "28.00%"),
     ]
     expect reply.count(line => line.ends_with(`"exact":true}`)) == 6 and reply.last() == done
 
     alone = call("a", request("growth", [("safe", craft()[1].tasks.reversed())]))
-    expect alone[0]
-      == `{"event":"room","mode":"safe","task":"gyro","spare_ticks":52,"max_running_time":82,`
-        + `"limited_by":{"task":"camera","verdict":"overloaded"},"exact":true}`
+    expect alone[0] == exact_room("safe", "gyro", 52, 82, "camera", "overloaded")
   })
 }
 
@@ -489,7 +370,7 @@ test "no call takes an undecided mode for a pass or for a miss" with scenarios {
     expect call("a", request("plan", [("m", close_call)]))
       == [`{"event":"plan","result":"undecided","conflict":["a","b"]}`, done]
     expect call("a", request("growth", [("m", close_call)]))
-      == [`{"event":"growth","mode":"m","verdict":"undecided","load":"100.00%"}`, done]
+      == [growth_event("m", "undecided", "100.00%"), done]
   })
 }
 
@@ -559,13 +440,11 @@ test "growth is streamed for each mode, and a mode that fails has no room" with 
       ("burn", [task("valve", 3, 4)]),
     ]))
     expect reply.filter(line => line.contains("cruise")) == [
-      `{"event":"room","mode":"cruise","task":"gyro","spare_ticks":1,"max_running_time":3,`
-        + `"limited_by":{"task":"gyro","verdict":"misses"},"exact":true}`,
-      `{"event":"room","mode":"cruise","task":"camera","spare_ticks":8,"max_running_time":11,`
-        + `"limited_by":{"task":"camera","verdict":"misses"},"exact":true}`,
-      `{"event":"growth","mode":"cruise","verdict":"passes","load":"35.00%"}`,
+      exact_room("cruise", "gyro", 1, 3, "gyro"),
+      exact_room("cruise", "camera", 8, 11, "camera"),
+      growth_event("cruise", "passes", "35.00%"),
     ]
-    expect reply.has(`{"event":"growth","mode":"burn","verdict":"overloaded","load":"133.34%"}`)
+    expect reply.has(growth_event("burn", "overloaded", "133.34%"))
     expect reply[4..] == [done]
   })
 }
@@ -574,10 +453,8 @@ test "a room says whether it's exact" with scenarios {
   with_server(() => {
     cruise = [holding(task("gyro", 10, 3), "bus", 1), holding(task("camera", 50, 9), "bus", 4)]
     expect call("a", request("growth", [("cruise", cruise)]))[..2] == [
-      `{"event":"room","mode":"cruise","task":"gyro","spare_ticks":3,"max_running_time":6,`
-        + `"limited_by":{"task":"gyro","verdict":"misses"},"exact":true}`,
-      `{"event":"room","mode":"cruise","task":"camera","spare_ticks":26,"max_running_time":35,`
-        + `"limited_by":{"task":"camera","verdict":"overloaded"},"exact":true}`,
+      exact_room("cruise", "gyro", 3, 6, "gyro"),
+      exact_room("cruise", "camera", 26, 35, "camera", "overloaded"),
     ]
 
     backlogged = [task("hog", 1_000_000_000, 1), task("b", 2, 1, max_ticks)]
@@ -596,11 +473,9 @@ fn cruise_and_safe() -> List<NamedTasks> {
 test "room keeps the margin, and is in the caller's own ticks" with scenarios {
   with_server(() => {
     expect call("a", request("growth", cruise_and_safe()[..1], [`"margin_percent":25`])) == [
-      `{"event":"room","mode":"cruise","task":"gyro","spare_ticks":40,"max_running_time":60,`
-        + `"limited_by":{"task":"gyro","verdict":"misses"},"exact":true}`,
-      `{"event":"room","mode":"cruise","task":"camera","spare_ticks":280,"max_running_time":360,`
-        + `"limited_by":{"task":"camera","verdict":"overloaded"},"exact":true}`,
-      `{"event":"growth","mode":"cruise","verdict":"passes","load":"41.67%"}`,
+      exact_room("cruise", "gyro", 40, 60, "gyro"),
+      exact_room("cruise", "camera", 280, 360, "camera", "overloaded"),
+      growth_event("cruise", "passes", "41.67%"),
       done,
     ]
     expect call("a", request("growth", [("m", [task("a", 1100, 10)])], [`"margin_percent":1000`]))
@@ -745,9 +620,6 @@ test "a plan is for at most 256 tasks, and takes no table or margin" with scenar
   })
 }
 
-// Names of the longest size, so that few events fill a connection's buffers.
-fn long_name(number: Int) -> Text { "{number}".pad_end(64, '-') }
-
 // Work takes no time here, but a search pauses when its client stops reading, and so runs out of
 // time. Every mode's verdict is known by then.
 test "a growth call that times out sends only true rooms, and ends each mode once with its verdict"
@@ -787,7 +659,7 @@ test "a growth call that times out sends only true rooms, and ends each mode onc
 test "a shutdown at any point in any call ends the reply after a true event, and says why"
     with scenarios {
   with_server(() => {
-    list = List.filled_by(80, rank => task(long_name(rank), 1000, 1))
+    list = many_tasks(80)
     names = List.filled_by(3, long_name)
     line =
       request(each("check", "order", "growth", "plan"), names.map(name => (name[..], copy list)))
@@ -811,22 +683,6 @@ test "a shutdown at any point in any call ends the reply after a true event, and
   })
 }
 
-const full = `{"event":"error","code":"full","message":"the server is full, so try again later"}`
-
-// A scene has no memory limit, so this gives the server one to share out. Its requests get 1 MB.
-fn with_small_server(scenario: fn()) {
-  scenarios.run(
-    () => {
-      serve(cli.read<Options>("timing-server") catch _ { return 2 }, 3_000_000)
-      0
-    },
-    settings: ["--listen", "127.0.0.1:8090"],
-    scenario,
-  )
-}
-
-fn padded(size: Size) -> Text { `{"call":"model"}`.pad_end(size) }
-
 test "a caller who is alone is answered, however little memory there is" with scenarios {
   with_small_server(() => {
     size = each(16_383, 16_384, 16_385, 32_768, 32_769, 300_000)
@@ -837,7 +693,7 @@ test "a caller who is alone is answered, however little memory there is" with sc
 
 test "a crowded server refuses a large call, until the crowd has gone" with scenarios {
   with_small_server(() => {
-    _ = write_bytes("crowd", padded(70_000), 1s)
+    crowd_the_server()
     line = padded(300_000) + each("", "\n")
     expect call_and_hang_up(line) == [full]
     expect call("small", request("order", [("x", [])])).last() == done
@@ -848,23 +704,12 @@ test "a crowded server refuses a large call, until the crowd has gone" with scen
 
 test "a short request is refused if its searches don't fit" with scenarios {
   with_small_server(() => {
-    _ = write_bytes("crowd", padded(70_000), 1s)
+    crowd_the_server()
     names = List.filled_by(32, long_name)
     modes = names.map(name => (name[..], List<Task>()))
     expect call_and_hang_up(request(each("order", "growth", "plan"), modes)) == [full]
     expect call_and_hang_up(request("check", modes)).last() == done
   })
-}
-
-// On the small server, only one report on this many tasks fits at a time.
-fn many_tasks() -> List<Task> { List.filled_by(60, rank => task(long_name(rank), 1000, 1)) }
-
-// Starts a check whose client doesn't read, so that it keeps the memory for its report.
-fn stall_a_check() -> net.Conn {
-  socket = net.connect("127.0.0.1", scenarios.port)
-  _ = Net.write(socket, request("check", [("m", many_tasks())]) + "\n")
-  _ = tasks.sleep(1s)
-  socket
 }
 
 test "a check that waits for memory ends with a reason, and a small one doesn't wait"
@@ -919,7 +764,7 @@ test "checks take turns at the memory, a mode at a time" with scenarios {
 test "callers who crowd a server each get their own answer or `full`" with scenarios {
   with_small_server(() => {
     lines = ["check", "order", "growth", "plan"].map(name => {
-      request(name, [("m", many_tasks()[..12])]).pad_end(70_000)
+      request(name, [("m", many_tasks(12))]).pad_end(70_000)
     })
 
     alone = lines.map(line => call_and_hang_up(line))
@@ -939,7 +784,7 @@ test "however a line arrives, it's answered if it takes under 60 seconds, and el
       // It may follow another request, and then be idle.
       earlier = rng.below(2)
       idle = rng.below(60)
-      var parts = List.filled(earlier, (0s, padded(0) + "\n"))
+      var parts = List.filled(earlier, (0s, model_call + "\n"))
       parts.push((1s * idle, " ".repeat(sizes[rng.below(sizes.size)])))
 
       taken = [rng.below(60), 59, 61, 61 + rng.below(100)][rng.below(4)]
@@ -950,7 +795,7 @@ test "however a line arrives, it's answered if it takes under 60 seconds, and el
         left -= pause
       }
 
-      (lines, seconds) = trickle(parts + [(0s, padded(0) + "\n")], replies: earlier + 1)
+      (lines, seconds) = trickle(parts + [(0s, model_call + "\n")], replies: earlier + 1)
       expect seconds == idle + min(taken, 60)
       if taken < 60 {
         expect lines.size == 2 * earlier + 2 and lines.last() == done
@@ -963,7 +808,7 @@ test "however a line arrives, it's answered if it takes under 60 seconds, and el
 
 test "a line that was refused has the same 60 seconds" with scenarios {
   with_small_server(() => {
-    _ = write_bytes("crowd", padded(70_000), 1s)
+    crowd_the_server()
     spaces = List.filled(each(0, 6), (25s, " ".repeat(each(1, 20_000))))
     expect trickle([(0s, padded(100)), (20s, padded(300_000))] + spaces) == ([too_slow], 60)
   })
@@ -992,7 +837,7 @@ test "time spent answering a connection's earlier requests doesn't count" with s
       () => {
         _ = tasks.sleep(25s)  // The first request waits this long for memory.
         _ = Net.shutdown(stalled)
-        _ = read_lines(stalled, 0s, 5s) catch _ { panic("the stalled check was cut off") }
+        _ = read_lines(stalled) catch _ { panic("the stalled check was cut off") }
       },
     )
 
@@ -1011,7 +856,7 @@ test "a client that stops reading its reply is reset after 60 seconds" with scen
 
 test "a shutdown tells a client that is partway through its line" with scenarios {
   with_small_server(() => {
-    _ = write_bytes("crowd", padded(70_000), 1s)
+    crowd_the_server()
     _ = write_bytes("a", padded(each(100, 20_000, 300_000)), 1s)  // The last will be refused.
     send_sigterm()
     expect write_bytes("a", "", 5s).bytes().contains(`"code":"shutting_down"`)
