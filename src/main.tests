@@ -4,14 +4,14 @@ import net
 import random
 import tasks
 import server/scenarios { checkpoint, close, send_sigterm, write_bytes }
-import ./helpers { craft, holding, random_modes, task, too_close_to_call }
-import ./model { Task, max_ticks }
+import ./helpers { craft, holding, mode, random_modes, task, too_close_to_call }
+import ./model { Mode, Task, max_ticks }
 import ./scenes/client {
   call, call_and_hang_up, crowd_the_server, message_of_invalid, read_lines, stall_a_check, trickle,
 }
 import ./scenes/messages {
-  NamedTasks, about_the_craft, craft_table, done, events_of, exact_room, full, growth_event,
-  long_name, many_tasks, model_call, padded, request, too_slow, working,
+  craft_table, done, events_of, exact_room, full, growth_event, long_name, many_tasks, model_call,
+  padded, request, too_slow, working,
 }
 import ./table { task_names }
 
@@ -66,7 +66,7 @@ test "a line that isn't JSON closes the connection" with scenarios {
 
 test "a client that closes its sending side is answered, with or without a newline" with scenarios {
   with_server(() => {
-    requests = request("check", [("x", [])]) + "\n" + request("order", [("y", [])])
+    requests = request("check", [mode("x", [])]) + "\n" + request("order", [mode("y", [])])
     expect call_and_hang_up(requests + each("", "\r", "\n", "\r\n")) == [
       `{"event":"checked","mode":"x","verdict":"passes","load":"0.00%"}`,
       done,
@@ -125,7 +125,7 @@ test "a shutdown doesn't wait for an idle client" with scenarios {
 test "a check itemizes each task's wait, and then gives the mode's verdict" with scenarios {
   with_server(() => {
     cruise = [holding(task("gyro", 10, 3), "bus", 1), holding(task("camera", 50, 9, 14), "bus", 4)]
-    expect call("a", request("check", [("cruise", cruise)])) == [
+    expect call("a", request("check", [mode("cruise", cruise)])) == [
       `{"event":"task","mode":"cruise","task":"gyro","verdict":"passes","deadline":10,`
         + `"bound":{"ticks":7,"causes":{"running_time":3,`
         + `"blocking":{"task":"camera","resource":"bus","ticks":4},"preemptions":[]}}}`,
@@ -141,7 +141,7 @@ test "a check itemizes each task's wait, and then gives the mode's verdict" with
 test "a margin increases the times that bounds, causes and load use" with scenarios {
   with_server(() => {
     cruise = [holding(task("gyro", 10, 3), "bus", 1), holding(task("camera", 50, 9), "bus", 4)]
-    expect call("a", request("check", [("cruise", cruise)], [`"margin_percent":10`])) == [
+    expect call("a", request("check", [mode("cruise", cruise)], [`"margin_percent":10`])) == [
       `{"event":"task","mode":"cruise","task":"gyro","verdict":"passes","deadline":10,`
         + `"bound":{"ticks":9,"causes":{"running_time":4,`
         + `"blocking":{"task":"camera","resource":"bus","ticks":5},"preemptions":[]}}}`,
@@ -157,7 +157,7 @@ test "a margin increases the times that bounds, causes and load use" with scenar
 test "a margin is a whole number from 0 to 1000, and isn't for an order" with scenarios {
   with_server(() => {
     name = each("check", "growth")
-    modes: List<NamedTasks> = [("m", [task("a", 100, 1)])]
+    modes = [mode("m", [task("a", 100, 1)])]
     for margin in ["-1", "1001", "2.5", "null"] {
       line = request(name, modes, [`"margin_percent":` + margin])
       expect message_of_invalid(line).starts_with(`"margin_percent":`)
@@ -170,9 +170,9 @@ test "a margin is a whole number from 0 to 1000, and isn't for an order" with sc
 
 test "a margin can't take a time past the limit, in any mode" with scenarios {
   with_server(() => {
-    modes: List<NamedTasks> = [
-      ("small", [task("a", 100, 1)]),
-      ("large", [task("a", max_ticks, max_ticks / 2)]),
+    modes = [
+      mode("small", [task("a", 100, 1)]),
+      mode("large", [task("a", max_ticks, max_ticks / 2)]),
     ]
     expect message_of_invalid(request(each("check", "growth"), modes, [`"margin_percent":101`]))
       == `"margin_percent": takes "a" over 1000000000000000 ticks`
@@ -201,7 +201,7 @@ fn outline(reply: [Text]) -> List<Text> {
 
 test "a table ranks every mode's tasks, and its ceilings hold in every mode" with scenarios {
   with_server(() => {
-    reply = call("a", about_the_craft("check", [craft_table]))
+    reply = call("a", request("check", craft(), [craft_table]))
     expect outline(reply).chunks(3).map(events => events.join(", ")) == [
       "gyro passes 70, camera passes 150, cruise passes 48.00%",
       "gyro passes 70, camera passes 150, safe passes 48.00%",
@@ -215,7 +215,7 @@ test "a table ranks every mode's tasks, and its ceilings hold in every mode" wit
 
 test "a table and a margin apply together" with scenarios {
   with_server(() => {
-    reply = call("a", about_the_craft("check", [craft_table, `"margin_percent":43`]))
+    reply = call("a", request("check", craft(), [craft_table, `"margin_percent":43`]))
     expect outline(reply).chunks(3).map(events => events.join(", ")) == [
       "gyro misses 101, camera passes 258, cruise misses 68.80%",
       "gyro misses 101, camera passes 258, safe misses 68.80%",
@@ -227,7 +227,7 @@ test "a table and a margin apply together" with scenarios {
       )
     }
 
-    events = outline(call("a", about_the_craft("check", [craft_table, `"margin_percent":42`])))
+    events = outline(call("a", request("check", craft(), [craft_table, `"margin_percent":42`])))
     expect events.size == 9 and events.all(event => event.contains("passes"))
     expect events[0] == "gyro passes 100" and events[3] == "gyro passes 100"
   })
@@ -235,7 +235,7 @@ test "a table and a margin apply together" with scenarios {
 
 test "a table's ceilings use up room" with scenarios {
   with_server(() => {
-    reply = call("a", about_the_craft("growth", [craft_table]))
+    reply = call("a", request("growth", craft(), [craft_table]))
     expect reply.has(exact_room("safe", "gyro", 30, 60, "gyro"))
     expect reply.filter(line => line.contains("burn")) == [
       exact_room("burn", "valve", 135, 155, "camera"),
@@ -244,7 +244,7 @@ test "a table's ceilings use up room" with scenarios {
     ]
     expect reply.count(line => line.ends_with(`"exact":true}`)) == 6 and reply.last() == done
 
-    alone = call("a", request("growth", [("safe", craft()[1].tasks.reversed())]))
+    alone = call("a", request("growth", [mode("safe", craft()[1].tasks.reversed())]))
     expect alone[0] == exact_room("safe", "gyro", 52, 82, "camera", "overloaded")
   })
 }
@@ -258,11 +258,11 @@ test "a table that doesn't fit the request is refused, with a task at fault" wit
       (`["gyro","valve","camera","radio"]`, `has "radio", which is in no mode`),
       ("null", "is null"),
     ] {
-      expect message_of_invalid(about_the_craft(name, [`"priorities":` + priorities]))
+      expect message_of_invalid(request(name, craft(), [`"priorities":` + priorities]))
         == `"priorities": ` + reason
     }
 
-    _ = message_of_invalid(about_the_craft("order", [craft_table]))
+    _ = message_of_invalid(request("order", craft(), [craft_table]))
   })
 }
 
@@ -270,7 +270,7 @@ test "a table that's too long is refused, with a task at fault" with scenarios {
   with_server(() => {
     list = List.filled_by(257, number => task("t{number}", 1000, 1))
     priorities = `"priorities":` + json.encode(list.map(each => each.name))
-    line = request("check", [("x", copy list[..256]), ("y", copy list[256..])], [priorities])
+    line = request("check", [mode("x", list[..256]), mode("y", list[256..])], [priorities])
     expect message_of_invalid(line)
       == `"priorities": has "t256" after 256 other tasks, which is the most`
   })
@@ -278,7 +278,7 @@ test "a table that's too long is refused, with a task at fault" with scenarios {
 
 test "a backlog is sent with its three numbers" with scenarios {
   with_server(() => {
-    reply = call("a", request("check", [("m", [task("a", 70, 26), task("b", 100, 62, 200)])]))
+    reply = call("a", request("check", [mode("m", [task("a", 70, 26), task("b", 100, 62, 200)])]))
     expect reply[1]
       == `{"event":"task","mode":"m","task":"b","verdict":"passes","deadline":200,`
         + `"bound":{"ticks":118,"causes":{"running_time":62,`
@@ -291,7 +291,7 @@ fn hourly_log() -> Task { task("log", 3_600_000_000, 300_000_000) }
 
 test "a miss whose bound is too much effort still has its causes" with scenarios {
   with_server(() => {
-    expect call("a", request("check", [("m", [hourly_log(), task("gyro", 1000, 500)])])) == [
+    expect call("a", request("check", [mode("m", [hourly_log(), task("gyro", 1000, 500)])])) == [
       `{"event":"task","mode":"m","task":"log","verdict":"passes","deadline":3600000000,`
         + `"bound":{"ticks":300000000,"causes":{"running_time":300000000,"preemptions":[]}}}`,
       `{"event":"task","mode":"m","task":"gyro","verdict":"misses","deadline":1000,`
@@ -312,7 +312,7 @@ test "`at_least` uses the table and the margin, and counts blocking" with scenar
       hourly_log(),
     ]
     fields = [`"priorities":["log","wheel","gyro","camera"]`, `"margin_percent":10`]
-    reply = call("a", request("check", [("m", list)], fields))
+    reply = call("a", request("check", [mode("m", list)], fields))
     expect reply[1].contains(`"verdict":"misses","deadline":400,"at_least":{"ticks":330000110,`)
     expect reply[2]
       == `{"event":"task","mode":"m","task":"gyro","verdict":"misses","deadline":1000,`
@@ -327,7 +327,7 @@ test "`at_least` uses the table and the margin, and counts blocking" with scenar
 test "`at_least` is for the first job that's late, which may have a backlog" with scenarios {
   with_server(() => {
     list = [task("a", 2_000_002, 1_000_001), task("b", 1_999_994, 999_997, 2_000_000)]
-    expect call("a", request("check", [("m", list)]))[1]
+    expect call("a", request("check", [mode("m", list)]))[1]
       == `{"event":"task","mode":"m","task":"b","verdict":"misses","deadline":2000000,`
         + `"at_least":{"ticks":2000002,"causes":{"running_time":999997,`
         + `"preemptions":[{"task":"a","releases":2,"ticks":2000002}],`
@@ -349,7 +349,7 @@ test "only a miss with no bound has `at_least`" with scenarios {
       ),
     )
 
-    reply = call("a", request("check", [("m", list)]))
+    reply = call("a", request("check", [mode("m", list)]))
     expect reply[1].contains(`"task":"b","verdict":` + ending)
     expect not reply.any(line => line.contains("at_least"))
   })
@@ -360,23 +360,23 @@ test "no call takes an undecided mode for a pass or for a miss" with scenarios {
     // The names are swapped, to show that a conflict is sorted.
     pair = too_close_to_call()
     close_call = [Task { ..pair[0], name: "b" }, Task { ..pair[1], name: "a" }]
-    expect call("a", request("check", [("m", close_call)]))[1..] == [
+    expect call("a", request("check", [mode("m", close_call)]))[1..] == [
       `{"event":"task","mode":"m","task":"a","verdict":"undecided","deadline":1000000000000000}`,
       `{"event":"checked","mode":"m","verdict":"undecided","load":"100.00%"}`,
       done,
     ]
-    expect call("a", request("order", [("m", close_call)]))
+    expect call("a", request("order", [mode("m", close_call)]))
       == [`{"event":"order","mode":"m","result":"undecided","conflict":["a","b"]}`, done]
-    expect call("a", request("plan", [("m", close_call)]))
+    expect call("a", request("plan", [mode("m", close_call)]))
       == [`{"event":"plan","result":"undecided","conflict":["a","b"]}`, done]
-    expect call("a", request("growth", [("m", close_call)]))
+    expect call("a", request("growth", [mode("m", close_call)]))
       == [growth_event("m", "undecided", "100.00%"), done]
   })
 }
 
 test "an overloaded mode fails clearly, and the next mode is still checked" with scenarios {
   with_server(() => {
-    expect call("a", request("check", [("burn", [task("valve", 3, 4)]), ("off", [])])) == [
+    expect call("a", request("check", [mode("burn", [task("valve", 3, 4)]), mode("off", [])])) == [
       `{"event":"task","mode":"burn","task":"valve","verdict":"overloaded","deadline":3}`,
       `{"event":"checked","mode":"burn","verdict":"overloaded","load":"133.34%"}`,
       `{"event":"checked","mode":"off","verdict":"passes","load":"0.00%"}`,
@@ -390,9 +390,9 @@ test "an order search answers for each mode, and its order passes the check" wit
     slow = task("slow", 100, 10)
     fast = task("fast", 10, 2)
     reply = call("a", request("order", [
-      ("cruise", [slow, fast]),
-      ("burn", [task("valve", 3, 4)]),
-      ("dock", [task("radar", 10, 3, 4), task("jets", 10, 3, 5)]),
+      mode("cruise", [slow, fast]),
+      mode("burn", [task("valve", 3, 4)]),
+      mode("dock", [task("radar", 10, 3, 4), task("jets", 10, 3, 5)]),
     ]))
     expect reply[..3].sorted() == [
       `{"event":"order","mode":"burn","result":"overloaded"}`,
@@ -400,7 +400,7 @@ test "an order search answers for each mode, and its order passes the check" wit
       `{"event":"order","mode":"dock","result":"impossible","conflict":["jets","radar"]}`,
     ]
     expect reply[3..] == [done]
-    expect call("a", request("check", [("cruise", [fast, slow])]))
+    expect call("a", request("check", [mode("cruise", [fast, slow])]))
       .has(`{"event":"checked","mode":"cruise","verdict":"passes","load":"30.00%"}`)
   })
 }
@@ -409,7 +409,7 @@ test "clients that search at once each get their own answers" with scenarios {
   with_server(() => {
     replies = simulate(only: [], () => tasks.map_index(3, client => {
       list = [task("t{client}", 10, 2)]
-      call("client-{client}", request("order", [("x", list), ("y", list)]))
+      call("client-{client}", request("order", [mode("x", list), mode("y", list)]))
     }))
 
     for client, reply in replies {
@@ -423,7 +423,7 @@ test "clients that search at once each get their own answers" with scenarios {
 
 test "requests that are sent together are answered in turn" with scenarios {
   with_server(() => {
-    reply = call("a", request("order", [("x", [])]) + "\n" + request("check", [("y", [])]))
+    reply = call("a", request("order", [mode("x", [])]) + "\n" + request("check", [mode("y", [])]))
     expect reply == [
       `{"event":"order","mode":"x","result":"found","order":[]}`,
       done,
@@ -436,8 +436,8 @@ test "requests that are sent together are answered in turn" with scenarios {
 test "growth is streamed for each mode, and a mode that fails has no room" with scenarios {
   with_server(() => {
     reply = call("a", request("growth", [
-      ("cruise", [task("gyro", 10, 2, 3), task("camera", 20, 3, 15)]),
-      ("burn", [task("valve", 3, 4)]),
+      mode("cruise", [task("gyro", 10, 2, 3), task("camera", 20, 3, 15)]),
+      mode("burn", [task("valve", 3, 4)]),
     ]))
     expect reply.filter(line => line.contains("cruise")) == [
       exact_room("cruise", "gyro", 1, 3, "gyro"),
@@ -452,22 +452,22 @@ test "growth is streamed for each mode, and a mode that fails has no room" with 
 test "a room says whether it's exact" with scenarios {
   with_server(() => {
     cruise = [holding(task("gyro", 10, 3), "bus", 1), holding(task("camera", 50, 9), "bus", 4)]
-    expect call("a", request("growth", [("cruise", cruise)]))[..2] == [
+    expect call("a", request("growth", [mode("cruise", cruise)]))[..2] == [
       exact_room("cruise", "gyro", 3, 6, "gyro"),
       exact_room("cruise", "camera", 26, 35, "camera", "overloaded"),
     ]
 
     backlogged = [task("hog", 1_000_000_000, 1), task("b", 2, 1, max_ticks)]
-    expect call("a", request("growth", [("m", backlogged)]))[0]
+    expect call("a", request("growth", [mode("m", backlogged)]))[0]
       .ends_with(`"limited_by":{"task":"b","verdict":"undecided"},"exact":false}`)
   })
 }
 
 // Gyro only holds the bus in cruise.
-fn cruise_and_safe() -> List<NamedTasks> {
+fn cruise_and_safe() -> List<Mode> {
   gyro = task("gyro", 100, 20)
   camera = holding(task("camera", 600, 80), "bus", 20)
-  [("cruise", [holding(gyro, "bus", 8), camera]), ("safe", [gyro, camera])]
+  [mode("cruise", [holding(gyro, "bus", 8), camera]), mode("safe", [gyro, camera])]
 }
 
 test "room keeps the margin, and is in the caller's own ticks" with scenarios {
@@ -478,7 +478,10 @@ test "room keeps the margin, and is in the caller's own ticks" with scenarios {
       growth_event("cruise", "passes", "41.67%"),
       done,
     ]
-    expect call("a", request("growth", [("m", [task("a", 1100, 10)])], [`"margin_percent":1000`]))
+    expect call(
+      "a",
+      request("growth", [mode("m", [task("a", 1100, 10)])], [`"margin_percent":1000`]),
+    )
       == [
         exact_room("m", "a", 90, 100, "a", "overloaded"),
         growth_event("m", "passes", "10.00%"),
@@ -524,7 +527,7 @@ test "room keeps a margin under a table, until the margin is too much" with scen
 
 test "a mode that the margin overloads has no room, and the others still do" with scenarios {
   with_server(() => {
-    modes: List<NamedTasks> = [("hot", [task("a", 100, 60)]), ("cool", [task("a", 100, 20)])]
+    modes = [mode("hot", [task("a", 100, 60)]), mode("cool", [task("a", 100, 20)])]
     reply = call("a", request("growth", modes, [`"margin_percent":100`]))
     expect events_of("hot", reply) == [growth_event("hot", "overloaded", "120.00%")]
     expect events_of("cool", reply) == [
@@ -545,9 +548,8 @@ test "growth gives each mode the verdict and load that a check of the same reque
         fields.push(`"priorities":` + json.encode(task_names(modes).keys()))
       }
 
-      named: List<NamedTasks> = modes.map(mode => (mode.name[..], copy mode.tasks))
-      checked = call("a", request("check", named, fields.map(field => field[..])))
-      grown = call("a", request("growth", named, fields.map(field => field[..])))
+      checked = call("a", request("check", modes, fields.map(field => field[..])))
+      grown = call("a", request("growth", modes, fields.map(field => field[..])))
       for mode in modes {
         [.., summary] = events_of(mode.name, checked) else panic("it wasn't checked")
         events = events_of(mode.name, grown)
@@ -564,7 +566,7 @@ test "growth gives each mode the verdict and load that a check of the same reque
 
 test "a plan has one table for every mode, which passes the check at its margin" with scenarios {
   with_server(() => {
-    expect call("a", about_the_craft("plan")) == [
+    expect call("a", request("plan", craft())) == [
       `{"event":"plan","result":"found","margin_percent":42,`
         + `"priorities":["gyro","valve","camera"],"ceilings":[{"resource":"bus","task":"gyro"}],`
         + `"exact":true,"limited_by":{"mode":"cruise","task":"gyro","verdict":"misses"}}`,
@@ -586,25 +588,25 @@ test "a plan may have no ceilings, and no limit" with scenarios {
       ([], `1000,"priorities":[],"ceilings":[],"exact":true}`),
     )
 
-    expect call("a", request("plan", [("m", list)]))
+    expect call("a", request("plan", [mode("m", list)]))
       == [`{"event":"plan","result":"found","margin_percent":` + rest, done]
   })
 }
 
 test "modes that each have an order may have no table" with scenarios {
   with_server(() => {
-    modes: List<NamedTasks> = [
-      ("one", [task("a", 10, 2, 2), task("b", 10, 2), task("log", 100, 1)]),
-      ("two", [task("a", 10, 2), task("b", 10, 2, 2)]),
+    modes = [
+      mode("one", [task("a", 10, 2, 2), task("b", 10, 2), task("log", 100, 1)]),
+      mode("two", [task("a", 10, 2), task("b", 10, 2, 2)]),
     ]
     expect call("a", request("order", modes)).count(line => line.contains(`"result":"found"`)) == 2
     expect call("a", request("plan", modes))
       == [`{"event":"plan","result":"impossible","conflict":["a","b"]}`, done]
 
-    hot: NamedTasks = ("hot", [task("a", 10, 11)])
+    hot = mode("hot", [task("a", 10, 11)])
     expect call("a", request("plan", modes + [hot]))
       == [`{"event":"plan","result":"overloaded","modes":["hot"]}`, done]
-    expect call("a", request("plan", [("warm", [task("b", 3, 4)]), hot]))
+    expect call("a", request("plan", [mode("warm", [task("b", 3, 4)]), hot]))
       == [`{"event":"plan","result":"overloaded","modes":["warm","hot"]}`, done]
   })
 }
@@ -612,11 +614,11 @@ test "modes that each have an order may have no table" with scenarios {
 test "a plan is for at most 256 tasks, and takes no table or margin" with scenarios {
   with_server(() => {
     list = List.filled_by(257, number => task("t{number}", 1, 1))
-    expect message_of_invalid(request("plan", [("x", copy list[..200]), ("y", copy list[100..])]))
+    expect message_of_invalid(request("plan", [mode("x", list[..200]), mode("y", list[100..])]))
       == `"modes": must have at most 256 different task names`
-    expect call("a", request("plan", [("x", copy list[..200]), ("y", copy list[100..256])]))
+    expect call("a", request("plan", [mode("x", list[..200]), mode("y", list[100..256])]))
       == [`{"event":"plan","result":"overloaded","modes":["x","y"]}`, done]
-    _ = message_of_invalid(about_the_craft("plan", [each(craft_table, `"margin_percent":0`)]))
+    _ = message_of_invalid(request("plan", craft(), [each(craft_table, `"margin_percent":0`)]))
   })
 }
 
@@ -628,8 +630,8 @@ test "a growth call that times out sends only true rooms, and ends each mode onc
     sizes = [0, 1] + List.filled(20, 16)
     names = List.filled_by(sizes.size, long_name)
     line = request("growth", List.filled_by(sizes.size, at => {
-      (
-        names[at][..],
+      mode(
+        names[at],
         List.filled_by(sizes[at], rank => task(long_name(rank), 50 + at, 1 + rank % 2)),
       )
     }))
@@ -661,8 +663,7 @@ test "a shutdown at any point in any call ends the reply after a true event, and
   with_server(() => {
     list = many_tasks(80)
     names = List.filled_by(3, long_name)
-    line =
-      request(each("check", "order", "growth", "plan"), names.map(name => (name[..], copy list)))
+    line = request(each("check", "order", "growth", "plan"), names.map(name => mode(name, list)))
     whole = call_and_hang_up(line)
 
     // Work takes no time here, so it's a slow client that keeps its calls running.
@@ -696,7 +697,7 @@ test "a crowded server refuses a large call, until the crowd has gone" with scen
     crowd_the_server()
     line = padded(300_000) + each("", "\n")
     expect call_and_hang_up(line) == [full]
-    expect call("small", request("order", [("x", [])])).last() == done
+    expect call("small", request("order", [mode("x", [])])).last() == done
     if each(true, false) { close("crowd") } else { expect call("crowd", "").last() == done }
     expect call_and_hang_up(line).last() == done
   })
@@ -706,7 +707,7 @@ test "a short request is refused if its searches don't fit" with scenarios {
   with_small_server(() => {
     crowd_the_server()
     names = List.filled_by(32, long_name)
-    modes = names.map(name => (name[..], List<Task>()))
+    modes = names.map(name => mode(name, []))
     expect call_and_hang_up(request(each("order", "growth", "plan"), modes)) == [full]
     expect call_and_hang_up(request("check", modes)).last() == done
   })
@@ -716,9 +717,9 @@ test "a check that waits for memory ends with a reason, and a small one doesn't 
     with scenarios {
   with_small_server(() => {
     _stalled = stall_a_check()
-    expect call("a", request("check", [("small", []), ("large", many_tasks())]))
+    expect call("a", request("check", [mode("small", []), mode("large", many_tasks())]))
       == [`{"event":"checked","mode":"small","verdict":"passes","load":"0.00%"}`]
-    expect call("b", request("check", [("m", [task("t", 10, 1)])])).last() == done
+    expect call("b", request("check", [mode("m", [task("t", 10, 1)])])).last() == done
     if each(true, false) {
       for _ in 0..29 {
         expect write_bytes("a", "", 1s).bytes() == "{working}\n".bytes
@@ -739,7 +740,7 @@ test "a call that's waiting gives its memory back within 5 seconds of its client
     with scenarios {
   with_small_server(() => {
     _stalled = stall_a_check()
-    _ = call("a", request("check", [("m", many_tasks())]).pad_end(50_000))
+    _ = call("a", request("check", [mode("m", many_tasks())]).pad_end(50_000))
     _ = write_bytes("a", "", each(0s, 300ms, 10s))
     expect call_and_hang_up(padded(50_000)) == [full]
     close("a")
@@ -751,7 +752,7 @@ test "a call that's waiting gives its memory back within 5 seconds of its client
 test "checks take turns at the memory, a mode at a time" with scenarios {
   with_small_server(() => {
     names = List.filled_by(3, long_name)
-    line = request("check", names.map(name => (name[..], many_tasks())))
+    line = request("check", names.map(name => mode(name, many_tasks())))
 
     // Each reply takes about 40 seconds to read, which is longer than a check would wait.
     replies = tasks.map_index(2, _ => call_and_hang_up(line, per_byte: 65us, patience: 30s))
@@ -764,7 +765,7 @@ test "checks take turns at the memory, a mode at a time" with scenarios {
 test "callers who crowd a server each get their own answer or `full`" with scenarios {
   with_small_server(() => {
     lines = ["check", "order", "growth", "plan"].map(name => {
-      request(name, [("m", many_tasks(12))]).pad_end(70_000)
+      request(name, [mode("m", many_tasks(12))]).pad_end(70_000)
     })
 
     alone = lines.map(line => call_and_hang_up(line))
@@ -830,7 +831,7 @@ test "a line that's too slow gives its memory back" with scenarios {
 test "time spent answering a connection's earlier requests doesn't count" with scenarios {
   with_small_server(() => {
     stalled = stall_a_check()
-    first = request("check", [("m", many_tasks())]) + "\n" + `{"call":"mod`
+    first = request("check", [mode("m", many_tasks())]) + "\n" + `{"call":"mod`
     rest = each(84s, 86s)
     ((lines, seconds), _) = tasks.all(
       () => trickle([(0s, first), (rest, `el"}` + "\n")], replies: 2),
@@ -848,7 +849,7 @@ test "time spent answering a connection's earlier requests doesn't count" with s
 
 test "a client that stops reading its reply is reset after 60 seconds" with scenarios {
   with_server(() => {
-    line = request("check", [("m", many_tasks())])
+    line = request("check", [mode("m", many_tasks())])
     expect call_and_hang_up(line, pause: 59s).last() == done
     expect call_and_hang_up(line, pause: 61s) fails :aborted
   })

@@ -4,6 +4,7 @@ import net
 import tasks
 import server/listener
 import server/scenarios { write_bytes }
+import /src/helpers { mode }
 import ./messages { done, many_tasks, model_call, padded, request }
 
 // Sends a request on the named connection, which stays open, and returns the lines that arrive.
@@ -87,7 +88,7 @@ pub fn crowd_the_server() { _ = write_bytes("crowd", padded(70_000), 1s) }
 // Starts a check whose client doesn't read, so that it keeps the memory for its report.
 pub fn stall_a_check() -> net.Conn {
   socket = net.connect("127.0.0.1", scenarios.port)
-  _ = Net.write(socket, request("check", [("m", many_tasks())]) + "\n")
+  _ = Net.write(socket, request("check", [mode("m", many_tasks())]) + "\n")
   _ = tasks.sleep(1s)
   socket
 }

@@ -1,16 +1,15 @@
 // The requests that the scenes send, and the events that they expect.
 import json
-import /src/helpers { craft, task }
-import /src/model { Task }
+import /src/helpers { task }
+import /src/model { Mode, Task }
 
 pub const model_call = `{"call":"model"}`
 pub const craft_table = `"priorities":["gyro","valve","camera"]`
 
-pub type NamedTasks = (Str, List<Task>)
-
-// A request about some modes, each with its name and its tasks, and with any other fields.
-pub fn request(name: Str, modes: [NamedTasks], fields: [Str] = []) -> Text {
-  objects = modes.map(((mode, list)) => json.object().put("name", mode).put("tasks", list).finish())
+// Each of `fields` is a name, a colon and a value.
+pub fn request(name: Str, modes: [Mode], fields: [Str] = []) -> Text {
+  objects =
+    modes.map(mode => json.object().put("name", mode.name).put("tasks", mode.tasks).finish())
   `{"call":"`
     + name
     + `","modes":[`
@@ -18,11 +17,6 @@ pub fn request(name: Str, modes: [NamedTasks], fields: [Str] = []) -> Text {
     + "]"
     + fields.map(field => ",{field}").join("")
     + "}"
-}
-
-pub fn about_the_craft(name: Str, fields: [Str] = []) -> Text {
-  modes = craft()
-  request(name, modes.map(mode => (mode.name[..], copy mode.tasks)), fields)
 }
 
 pub fn padded(size: Size) -> Text { model_call.pad_end(size) }
