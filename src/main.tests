@@ -15,13 +15,13 @@ import ./scenes/messages {
 }
 import ./table { task_names }
 
-fn with_server(search_seconds: Str = "300", scenario: fn()) {
+pub fn with_server(search_seconds: Str = "300", scenario: fn()) {
   settings = ["--listen", "127.0.0.1:8090", "--search-seconds", search_seconds]
   scenarios.run(main, settings: settings, scenario)
 }
 
 // A scene has no memory limit, so this gives the server one to share out. Its requests get 1 MB.
-fn with_small_server(scenario: fn()) {
+pub fn with_small_server(scenario: fn()) {
   scenarios.run(
     () => {
       serve(cli.read<Options>("timing-server") catch _ { return 2 }, 3_000_000)
@@ -122,117 +122,6 @@ test "a shutdown doesn't wait for an idle client" with scenarios {
   })
 }
 
-test "a check itemizes each task's wait, and then gives the mode's verdict" with scenarios {
-  with_server(() => {
-    cruise = [holding(task("gyro", 10, 3), "bus", 1), holding(task("camera", 50, 9, 14), "bus", 4)]
-    expect call("a", request("check", [mode("cruise", cruise)])) == [
-      `{"event":"task","mode":"cruise","task":"gyro","verdict":"passes","deadline":10,`
-        + `"bound":{"ticks":7,"causes":{"running_time":3,`
-        + `"blocking":{"task":"camera","resource":"bus","ticks":4},"preemptions":[]}}}`,
-      `{"event":"task","mode":"cruise","task":"camera","verdict":"misses","deadline":14,`
-        + `"bound":{"ticks":15,"causes":{"running_time":9,`
-        + `"preemptions":[{"task":"gyro","releases":2,"ticks":6}]}}}`,
-      `{"event":"checked","mode":"cruise","verdict":"misses","load":"48.00%"}`,
-      done,
-    ]
-  })
-}
-
-test "a margin increases the times that bounds, causes and load use" with scenarios {
-  with_server(() => {
-    cruise = [holding(task("gyro", 10, 3), "bus", 1), holding(task("camera", 50, 9), "bus", 4)]
-    expect call("a", request("check", [mode("cruise", cruise)], [`"margin_percent":10`])) == [
-      `{"event":"task","mode":"cruise","task":"gyro","verdict":"passes","deadline":10,`
-        + `"bound":{"ticks":9,"causes":{"running_time":4,`
-        + `"blocking":{"task":"camera","resource":"bus","ticks":5},"preemptions":[]}}}`,
-      `{"event":"task","mode":"cruise","task":"camera","verdict":"passes","deadline":50,`
-        + `"bound":{"ticks":18,"causes":{"running_time":10,`
-        + `"preemptions":[{"task":"gyro","releases":2,"ticks":8}]}}}`,
-      `{"event":"checked","mode":"cruise","verdict":"passes","load":"60.00%"}`,
-      done,
-    ]
-  })
-}
-
-test "a margin is a whole number from 0 to 1000, and isn't for an order" with scenarios {
-  with_server(() => {
-    name = each("check", "growth")
-    modes = [mode("m", [task("a", 100, 1)])]
-    for margin in ["-1", "1001", "2.5", "null"] {
-      line = request(name, modes, [`"margin_percent":` + margin])
-      expect message_of_invalid(line).starts_with(`"margin_percent":`)
-    }
-
-    _ = message_of_invalid(request("order", modes, [`"margin_percent":0`]))
-    expect call("a", request(name, modes, [`"margin_percent":1000`]))[1].contains("11.00%")
-  })
-}
-
-test "a margin can't take a time past the limit, in any mode" with scenarios {
-  with_server(() => {
-    modes = [
-      mode("small", [task("a", 100, 1)]),
-      mode("large", [task("a", max_ticks, max_ticks / 2)]),
-    ]
-    expect message_of_invalid(request(each("check", "growth"), modes, [`"margin_percent":101`]))
-      == `"margin_percent": takes "a" over 1000000000000000 ticks`
-    expect call("a", request("check", modes, [`"margin_percent":100`]))[3]
-      == `{"event":"checked","mode":"large","verdict":"passes","load":"100.00%"}`
-    expect events_of("large", call("a", request("growth", modes, [`"margin_percent":100`]))) == [
-      exact_room("large", "a", 0, max_ticks / 2, "a", "overloaded"),
-      growth_event("large", "passes", "100.00%"),
-    ]
-  })
-}
-
-// Gives each task's verdict and bound, and each mode's verdict and load.
-fn outline(reply: [Text]) -> List<Text> {
-  expect reply.last() == done
-  reply[..reply.size - 1].map(line => {
-    event = json.parse(line)
-    verdict = event.at("verdict").text()
-    if event.at("task").opt_text() is some(name) {
-      "{name} {verdict} {event.at("bound").at("ticks").int()}"
-    } else {
-      "{event.at("mode").text()} {verdict} {event.at("load").text()}"
-    }
-  })
-}
-
-test "a table ranks every mode's tasks, and its ceilings hold in every mode" with scenarios {
-  with_server(() => {
-    reply = call("a", request("check", craft(), [craft_table]))
-    expect outline(reply).chunks(3).map(events => events.join(", ")) == [
-      "gyro passes 70, camera passes 150, cruise passes 48.00%",
-      "gyro passes 70, camera passes 150, safe passes 48.00%",
-      "valve passes 60, camera passes 110, burn passes 28.00%",
-    ]
-    for at in [0, 3, 6] {
-      expect reply[at].contains(`"blocking":{"task":"camera","resource":"bus","ticks":40}`)
-    }
-  })
-}
-
-test "a table and a margin apply together" with scenarios {
-  with_server(() => {
-    reply = call("a", request("check", craft(), [craft_table, `"margin_percent":43`]))
-    expect outline(reply).chunks(3).map(events => events.join(", ")) == [
-      "gyro misses 101, camera passes 258, cruise misses 68.80%",
-      "gyro misses 101, camera passes 258, safe misses 68.80%",
-      "valve passes 87, camera passes 158, burn passes 40.30%",
-    ]
-    for at in [0, 3] {
-      expect reply[at].contains(
-        `"running_time":43,"blocking":{"task":"camera","resource":"bus","ticks":58}`
-      )
-    }
-
-    events = outline(call("a", request("check", craft(), [craft_table, `"margin_percent":42`])))
-    expect events.size == 9 and events.all(event => event.contains("passes"))
-    expect events[0] == "gyro passes 100" and events[3] == "gyro passes 100"
-  })
-}
-
 test "a table's ceilings use up room" with scenarios {
   with_server(() => {
     reply = call("a", request("growth", craft(), [craft_table]))
@@ -246,142 +135,6 @@ test "a table's ceilings use up room" with scenarios {
 
     alone = call("a", request("growth", [mode("safe", craft()[1].tasks.reversed())]))
     expect alone[0] == exact_room("safe", "gyro", 52, 82, "camera", "overloaded")
-  })
-}
-
-test "a table that doesn't fit the request is refused, with a task at fault" with scenarios {
-  with_server(() => {
-    name = each("check", "growth")
-    for (priorities, reason) in [
-      (`["gyro","camera"]`, `leaves out "valve"`),
-      (`["gyro","valve","gyro","camera"]`, `has "gyro" twice`),
-      (`["gyro","valve","camera","radio"]`, `has "radio", which is in no mode`),
-      ("null", "is null"),
-    ] {
-      expect message_of_invalid(request(name, craft(), [`"priorities":` + priorities]))
-        == `"priorities": ` + reason
-    }
-
-    _ = message_of_invalid(request("order", craft(), [craft_table]))
-  })
-}
-
-test "a table that's too long is refused, with a task at fault" with scenarios {
-  with_server(() => {
-    list = List.filled_by(257, number => task("t{number}", 1000, 1))
-    priorities = `"priorities":` + json.encode(list.map(each => each.name))
-    line = request("check", [mode("x", list[..256]), mode("y", list[256..])], [priorities])
-    expect message_of_invalid(line)
-      == `"priorities": has "t256" after 256 other tasks, which is the most`
-  })
-}
-
-test "a backlog is sent with its three numbers" with scenarios {
-  with_server(() => {
-    reply = call("a", request("check", [mode("m", [task("a", 70, 26), task("b", 100, 62, 200)])]))
-    expect reply[1]
-      == `{"event":"task","mode":"m","task":"b","verdict":"passes","deadline":200,`
-        + `"bound":{"ticks":118,"causes":{"running_time":62,`
-        + `"preemptions":[{"task":"a","releases":8,"ticks":208}],`
-        + `"backlog":{"jobs":4,"ticks":248,"elapsed":400}}}}`
-  })
-}
-
-fn hourly_log() -> Task { task("log", 3_600_000_000, 300_000_000) }
-
-test "a miss whose bound is too much effort still has its causes" with scenarios {
-  with_server(() => {
-    expect call("a", request("check", [mode("m", [hourly_log(), task("gyro", 1000, 500)])])) == [
-      `{"event":"task","mode":"m","task":"log","verdict":"passes","deadline":3600000000,`
-        + `"bound":{"ticks":300000000,"causes":{"running_time":300000000,"preemptions":[]}}}`,
-      `{"event":"task","mode":"m","task":"gyro","verdict":"misses","deadline":1000,`
-        + `"at_least":{"ticks":300000500,"causes":{"running_time":500,`
-        + `"preemptions":[{"task":"log","releases":1,"ticks":300000000}]}}}`,
-      `{"event":"checked","mode":"m","verdict":"misses","load":"58.34%"}`,
-      done,
-    ]
-  })
-}
-
-test "`at_least` uses the table and the margin, and counts blocking" with scenarios {
-  with_server(() => {
-    list = [
-      holding(task("camera", 10_000_000_000, 100), "bus", 40),
-      holding(task("gyro", 1000, 300), "bus", 10),
-      task("wheel", 400, 100),
-      hourly_log(),
-    ]
-    fields = [`"priorities":["log","wheel","gyro","camera"]`, `"margin_percent":10`]
-    reply = call("a", request("check", [mode("m", list)], fields))
-    expect reply[1].contains(`"verdict":"misses","deadline":400,"at_least":{"ticks":330000110,`)
-    expect reply[2]
-      == `{"event":"task","mode":"m","task":"gyro","verdict":"misses","deadline":1000,`
-        + `"at_least":{"ticks":330000704,"causes":{"running_time":330,`
-        + `"blocking":{"task":"camera","resource":"bus","ticks":44},`
-        + `"preemptions":[{"task":"log","releases":1,"ticks":330000000},`
-        + `{"task":"wheel","releases":3,"ticks":330}]}}}`
-    expect reply[3].contains(`"passes","deadline":10000000000,"bound":{"ticks":835443730,`)
-  })
-}
-
-test "`at_least` is for the first job that's late, which may have a backlog" with scenarios {
-  with_server(() => {
-    list = [task("a", 2_000_002, 1_000_001), task("b", 1_999_994, 999_997, 2_000_000)]
-    expect call("a", request("check", [mode("m", list)]))[1]
-      == `{"event":"task","mode":"m","task":"b","verdict":"misses","deadline":2000000,`
-        + `"at_least":{"ticks":2000002,"causes":{"running_time":999997,`
-        + `"preemptions":[{"task":"a","releases":2,"ticks":2000002}],`
-        + `"backlog":{"jobs":1,"ticks":999997,"elapsed":1999994}}}}`
-  })
-}
-
-test "only a miss with no bound has `at_least`" with scenarios {
-  with_server(() => {
-    (list, ending): (List<Task>, Str) = each(
-      (
-        [task("a", 70, 26), task("b", 100, 62, 115)],
-        `"misses","deadline":115,"bound":{"ticks":118,`,
-      ),
-      ([task("a", 10, 6), task("b", 10, 6)], `"overloaded","deadline":10}`),
-      (
-        [task("hog", 10_000_000_000, 600_000_000), task("b", 1000, 1, 10_000_000_000)],
-        `"undecided","deadline":10000000000}`,
-      ),
-    )
-
-    reply = call("a", request("check", [mode("m", list)]))
-    expect reply[1].contains(`"task":"b","verdict":` + ending)
-    expect not reply.any(line => line.contains("at_least"))
-  })
-}
-
-test "no call takes an undecided mode for a pass or for a miss" with scenarios {
-  with_server(() => {
-    // The names are swapped, to show that a conflict is sorted.
-    pair = too_close_to_call()
-    close_call = [Task { ..pair[0], name: "b" }, Task { ..pair[1], name: "a" }]
-    expect call("a", request("check", [mode("m", close_call)]))[1..] == [
-      `{"event":"task","mode":"m","task":"a","verdict":"undecided","deadline":1000000000000000}`,
-      `{"event":"checked","mode":"m","verdict":"undecided","load":"100.00%"}`,
-      done,
-    ]
-    expect call("a", request("order", [mode("m", close_call)]))
-      == [`{"event":"order","mode":"m","result":"undecided","conflict":["a","b"]}`, done]
-    expect call("a", request("plan", [mode("m", close_call)]))
-      == [`{"event":"plan","result":"undecided","conflict":["a","b"]}`, done]
-    expect call("a", request("growth", [mode("m", close_call)]))
-      == [growth_event("m", "undecided", "100.00%"), done]
-  })
-}
-
-test "an overloaded mode fails clearly, and the next mode is still checked" with scenarios {
-  with_server(() => {
-    expect call("a", request("check", [mode("burn", [task("valve", 3, 4)]), mode("off", [])])) == [
-      `{"event":"task","mode":"burn","task":"valve","verdict":"overloaded","deadline":3}`,
-      `{"event":"checked","mode":"burn","verdict":"overloaded","load":"133.34%"}`,
-      `{"event":"checked","mode":"off","verdict":"passes","load":"0.00%"}`,
-      done,
-    ]
   })
 }
 
