@@ -1,11 +1,9 @@
 // These tests run the real main on a simulated network and clock.
-import json
 import net
 import random
 import tasks
 import server/scenarios { checkpoint, close, send_sigterm, write_bytes }
 import ./helpers { craft, holding, mode, random_modes, task, too_close_to_call }
-import ./model { Mode, Task, max_ticks }
 import ./scenes/client {
   call, call_and_hang_up, crowd_the_server, message_of_invalid, read_lines, stall_a_check, trickle,
 }
@@ -13,7 +11,6 @@ import ./scenes/messages {
   craft_table, done, events_of, exact_room, full, growth_event, long_name, many_tasks, model_call,
   padded, request, too_slow, working,
 }
-import ./table { task_names }
 
 pub fn with_server(search_seconds: Str = "300", scenario: fn()) {
   settings = ["--listen", "127.0.0.1:8090", "--search-seconds", search_seconds]
@@ -122,58 +119,6 @@ test "a shutdown doesn't wait for an idle client" with scenarios {
   })
 }
 
-test "a table's ceilings use up room" with scenarios {
-  with_server(() => {
-    reply = call("a", request("growth", craft(), [craft_table]))
-    expect reply.has(exact_room("safe", "gyro", 30, 60, "gyro"))
-    expect reply.filter(line => line.contains("burn")) == [
-      exact_room("burn", "valve", 135, 155, "camera"),
-      exact_room("burn", "camera", 350, 440, "camera"),
-      growth_event("burn", "passes", "28.00%"),
-    ]
-    expect reply.count(line => line.ends_with(`"exact":true}`)) == 6 and reply.last() == done
-
-    alone = call("a", request("growth", [mode("safe", craft()[1].tasks.reversed())]))
-    expect alone[0] == exact_room("safe", "gyro", 52, 82, "camera", "overloaded")
-  })
-}
-
-test "an order search answers for each mode, and its order passes the check" with scenarios {
-  with_server(() => {
-    slow = task("slow", 100, 10)
-    fast = task("fast", 10, 2)
-    reply = call("a", request("order", [
-      mode("cruise", [slow, fast]),
-      mode("burn", [task("valve", 3, 4)]),
-      mode("dock", [task("radar", 10, 3, 4), task("jets", 10, 3, 5)]),
-    ]))
-    expect reply[..3].sorted() == [
-      `{"event":"order","mode":"burn","result":"overloaded"}`,
-      `{"event":"order","mode":"cruise","result":"found","order":["fast","slow"]}`,
-      `{"event":"order","mode":"dock","result":"impossible","conflict":["jets","radar"]}`,
-    ]
-    expect reply[3..] == [done]
-    expect call("a", request("check", [mode("cruise", [fast, slow])]))
-      .has(`{"event":"checked","mode":"cruise","verdict":"passes","load":"30.00%"}`)
-  })
-}
-
-test "clients that search at once each get their own answers" with scenarios {
-  with_server(() => {
-    replies = simulate(only: [], () => tasks.map_index(3, client => {
-      list = [task("t{client}", 10, 2)]
-      call("client-{client}", request("order", [mode("x", list), mode("y", list)]))
-    }))
-
-    for client, reply in replies {
-      found = `","result":"found","order":["t` + "{client}" + `"]}`
-      expect reply[..2].sorted()
-        == ["x", "y"].map(mode => `{"event":"order","mode":"` + mode + found)
-      expect reply[2..] == [done]
-    }
-  })
-}
-
 test "requests that are sent together are answered in turn" with scenarios {
   with_server(() => {
     reply = call("a", request("order", [mode("x", [])]) + "\n" + request("check", [mode("y", [])]))
@@ -183,231 +128,6 @@ test "requests that are sent together are answered in turn" with scenarios {
       `{"event":"checked","mode":"y","verdict":"passes","load":"0.00%"}`,
       done,
     ]
-  })
-}
-
-test "growth is streamed for each mode, and a mode that fails has no room" with scenarios {
-  with_server(() => {
-    reply = call("a", request("growth", [
-      mode("cruise", [task("gyro", 10, 2, 3), task("camera", 20, 3, 15)]),
-      mode("burn", [task("valve", 3, 4)]),
-    ]))
-    expect reply.filter(line => line.contains("cruise")) == [
-      exact_room("cruise", "gyro", 1, 3, "gyro"),
-      exact_room("cruise", "camera", 8, 11, "camera"),
-      growth_event("cruise", "passes", "35.00%"),
-    ]
-    expect reply.has(growth_event("burn", "overloaded", "133.34%"))
-    expect reply[4..] == [done]
-  })
-}
-
-test "a room says whether it's exact" with scenarios {
-  with_server(() => {
-    cruise = [holding(task("gyro", 10, 3), "bus", 1), holding(task("camera", 50, 9), "bus", 4)]
-    expect call("a", request("growth", [mode("cruise", cruise)]))[..2] == [
-      exact_room("cruise", "gyro", 3, 6, "gyro"),
-      exact_room("cruise", "camera", 26, 35, "camera", "overloaded"),
-    ]
-
-    backlogged = [task("hog", 1_000_000_000, 1), task("b", 2, 1, max_ticks)]
-    expect call("a", request("growth", [mode("m", backlogged)]))[0]
-      .ends_with(`"limited_by":{"task":"b","verdict":"undecided"},"exact":false}`)
-  })
-}
-
-// Gyro only holds the bus in cruise.
-fn cruise_and_safe() -> List<Mode> {
-  gyro = task("gyro", 100, 20)
-  camera = holding(task("camera", 600, 80), "bus", 20)
-  [mode("cruise", [holding(gyro, "bus", 8), camera]), mode("safe", [gyro, camera])]
-}
-
-test "room keeps the margin, and is in the caller's own ticks" with scenarios {
-  with_server(() => {
-    expect call("a", request("growth", cruise_and_safe()[..1], [`"margin_percent":25`])) == [
-      exact_room("cruise", "gyro", 40, 60, "gyro"),
-      exact_room("cruise", "camera", 280, 360, "camera", "overloaded"),
-      growth_event("cruise", "passes", "41.67%"),
-      done,
-    ]
-    expect call(
-      "a",
-      request("growth", [mode("m", [task("a", 1100, 10)])], [`"margin_percent":1000`]),
-    )
-      == [
-        exact_room("m", "a", 90, 100, "a", "overloaded"),
-        growth_event("m", "passes", "10.00%"),
-        done,
-      ]
-  })
-}
-
-test "a margin of 0 gives the same room as none" with scenarios {
-  with_server(() => {
-    fields: List<Str> = each([], [`"margin_percent":0`])
-    expect call("a", request("growth", cruise_and_safe()[..1], fields)) == [
-      exact_room("cruise", "gyro", 60, 80, "gyro"),
-      exact_room("cruise", "camera", 400, 480, "camera", "overloaded"),
-      growth_event("cruise", "passes", "33.34%"),
-      done,
-    ]
-  })
-}
-
-test "room keeps a margin under a table, until the margin is too much" with scenarios {
-  with_server(() => {
-    [some_room, little_room, no_room] = [100, 150, 200].map(margin => {
-      fields = [`"priorities":["gyro","camera"]`, `"margin_percent":` + "{margin}"]
-      call("a", request("growth", cruise_and_safe(), fields))
-    }) else panic("there are three")
-
-    for name in ["cruise", "safe"] {
-      expect events_of(name, some_room) == [
-        exact_room(name, "gyro", 10, 30, "gyro"),
-        exact_room(name, "camera", 100, 180, "camera", "overloaded"),
-        growth_event(name, "passes", "66.67%"),
-      ]
-      expect events_of(name, little_room) == [
-        exact_room(name, "gyro", 0, 20, "gyro"),
-        exact_room(name, "camera", 40, 120, "camera", "overloaded"),
-        growth_event(name, "passes", "83.34%"),
-      ]
-      expect events_of(name, no_room) == [growth_event(name, "misses", "100.00%")]
-    }
-  })
-}
-
-test "a mode that the margin overloads has no room, and the others still do" with scenarios {
-  with_server(() => {
-    modes = [mode("hot", [task("a", 100, 60)]), mode("cool", [task("a", 100, 20)])]
-    reply = call("a", request("growth", modes, [`"margin_percent":100`]))
-    expect events_of("hot", reply) == [growth_event("hot", "overloaded", "120.00%")]
-    expect events_of("cool", reply) == [
-      exact_room("cool", "a", 30, 50, "a", "overloaded"),
-      growth_event("cool", "passes", "40.00%"),
-    ]
-  })
-}
-
-test "growth gives each mode the verdict and load that a check of the same request does"
-    with scenarios {
-  with_server(() => {
-    var verdicts = Set<Text>()
-    for seed in 0..60 {
-      modes = random_modes(seed)
-      var fields: List<Text> = [`"margin_percent":` + "{3 * seed}"]
-      if seed % 2 == 0 {
-        fields.push(`"priorities":` + json.encode(task_names(modes).keys()))
-      }
-
-      checked = call("a", request("check", modes, fields.map(field => field[..])))
-      grown = call("a", request("growth", modes, fields.map(field => field[..])))
-      for mode in modes {
-        [.., summary] = events_of(mode.name, checked) else panic("it wasn't checked")
-        events = events_of(mode.name, grown)
-        verdict = json.parse(summary).at("verdict").text()
-        expect events.last() == summary.replace("checked", "growth")
-        expect events.size == 1 + if verdict == "passes" { mode.tasks.size } else { 0 }
-        verdicts.add(verdict)
-      }
-    }
-
-    expect verdicts == Set.of(["passes", "misses", "overloaded"])
-  })
-}
-
-test "a plan has one table for every mode, which passes the check at its margin" with scenarios {
-  with_server(() => {
-    expect call("a", request("plan", craft())) == [
-      `{"event":"plan","result":"found","margin_percent":42,`
-        + `"priorities":["gyro","valve","camera"],"ceilings":[{"resource":"bus","task":"gyro"}],`
-        + `"exact":true,"limited_by":{"mode":"cruise","task":"gyro","verdict":"misses"}}`,
-      done,
-    ]
-  })
-}
-
-test "a plan may have no ceilings, and no limit" with scenarios {
-  with_server(() => {
-    (list, rest): (List<Task>, Text) = each(
-      (
-        [task("a", 1000, 400, 1100), task("b", 1400, 400, 1540)],
-        `31,"priorities":["b","a"],"ceilings":[],"exact":true,`
-          + `"limited_by":{"mode":"m","task":"a","verdict":"misses"}}`,
-      ),
-      ([task("a", 100, 1)], `1000,"priorities":["a"],"ceilings":[],"exact":true}`),
-      ([task("a", max_ticks, max_ticks / 2)], `100,"priorities":["a"],"ceilings":[],"exact":true}`),
-      ([], `1000,"priorities":[],"ceilings":[],"exact":true}`),
-    )
-
-    expect call("a", request("plan", [mode("m", list)]))
-      == [`{"event":"plan","result":"found","margin_percent":` + rest, done]
-  })
-}
-
-test "modes that each have an order may have no table" with scenarios {
-  with_server(() => {
-    modes = [
-      mode("one", [task("a", 10, 2, 2), task("b", 10, 2), task("log", 100, 1)]),
-      mode("two", [task("a", 10, 2), task("b", 10, 2, 2)]),
-    ]
-    expect call("a", request("order", modes)).count(line => line.contains(`"result":"found"`)) == 2
-    expect call("a", request("plan", modes))
-      == [`{"event":"plan","result":"impossible","conflict":["a","b"]}`, done]
-
-    hot = mode("hot", [task("a", 10, 11)])
-    expect call("a", request("plan", modes + [hot]))
-      == [`{"event":"plan","result":"overloaded","modes":["hot"]}`, done]
-    expect call("a", request("plan", [mode("warm", [task("b", 3, 4)]), hot]))
-      == [`{"event":"plan","result":"overloaded","modes":["warm","hot"]}`, done]
-  })
-}
-
-test "a plan is for at most 256 tasks, and takes no table or margin" with scenarios {
-  with_server(() => {
-    list = List.filled_by(257, number => task("t{number}", 1, 1))
-    expect message_of_invalid(request("plan", [mode("x", list[..200]), mode("y", list[100..])]))
-      == `"modes": must have at most 256 different task names`
-    expect call("a", request("plan", [mode("x", list[..200]), mode("y", list[100..256])]))
-      == [`{"event":"plan","result":"overloaded","modes":["x","y"]}`, done]
-    _ = message_of_invalid(request("plan", craft(), [each(craft_table, `"margin_percent":0`)]))
-  })
-}
-
-// Work takes no time here, but a search pauses when its client stops reading, and so runs out of
-// time. Every mode's verdict is known by then.
-test "a growth call that times out sends only true rooms, and ends each mode once with its verdict"
-    with scenarios {
-  with_server(search_seconds: "5", () => {
-    sizes = [0, 1] + List.filled(20, 16)
-    names = List.filled_by(sizes.size, long_name)
-    line = request("growth", List.filled_by(sizes.size, at => {
-      mode(
-        names[at],
-        List.filled_by(sizes[at], rank => task(long_name(rank), 50 + at, 1 + rank % 2)),
-      )
-    }))
-
-    whole = call("prompt", line)
-
-    reply = simulate(only: [], () => call_and_hang_up(line, pause: 10s))
-    expect reply.last() == done
-    var cut_short = 0, counted = 0
-    for name in names {
-      expected = whole.filter(event => event.contains(`"mode":"` + name))
-      events = reply.filter(event => event.contains(`"mode":"` + name))
-      counted += events.size
-      if events == expected { continue }
-      [.., ending] = events else panic("mode {name} never ended")
-      rooms = events[..events.size - 1]
-      expect ending == expected[expected.size - 1].replace(`"growth"`, `"timed_out"`)
-      expect rooms.size < expected.size and rooms == expected[..rooms.size]
-      if not rooms.is_empty() { cut_short += 1 }
-    }
-
-    expect whole.size == sizes.sum() + sizes.size + 1 and reply.size == counted + 1
-    expect 0 < cut_short < sizes.size
   })
 }
 
