@@ -2,10 +2,10 @@
 import net
 import settings
 import tasks
-import server/listener
 import ./harness {
-  call, count, done, ending_of, ensure, read_reply, send, start_server, start_small_server,
-  stop_server, working,
+  beside, call, connect, count, done, ending_of, ensure, next_line, port_after, read_reply,
+  reply_on, send, send_part, start_calls, start_server, start_small_server, stop_server, working,
+  wrap,
 }
 import ./requests {
   calls, largest, many_resources, mode, model_call, repeated, request, slow_to_check, slow_to_grow,
@@ -47,7 +47,7 @@ fn small_order_beside_slow_ones(port: net.Port, clients: Size) {
 }
 
 // Whatever the others ask for, every kind of small call is quick, and gets what it would get alone.
-fn small_calls_beside(port: net.Port, clients: Size, slow: Str) {
+fn small_calls_beside(port: net.Port, clients: Size, slow: Text) {
   server = start_server(port)
   list = List.filled_by(8, i => task("t{i}", 100 + i, 1 + i, 100))
   lines = calls.map(name => request(name, [mode("m", list)]))
@@ -62,19 +62,11 @@ fn small_calls_beside(port: net.Port, clients: Size, slow: Str) {
   stop_server(quiet)
 }
 
-// Runs `work` while some clients each wait for a reply to `line`, and then closes their
-// connections.
-fn beside<R, E>(port: net.Port, clients: Size, line: Str, work: fn() -> R fails E) -> R {
-  sockets = List.filled_by(clients, _ => net.connect("127.0.0.1", port))
-  for socket in sockets { _ = send(socket, line) }
-  work()
-}
-
 fn call_quickly(port: net.Port, line: Str) -> List<Text> {
   outcome = tasks.within(2s, () => call(port, line) catch _ { List<Text>() })
   :whole(reply) = outcome else panic("expected: a small call is answered within 2 seconds")
   ensure(reply.last() == done, "its reply is whole")
-  reply.filter(event => event != working)
+  reply
 }
 
 fn largest_requests_at_once(port: net.Port) {
@@ -129,12 +121,12 @@ fn crowds() -> List<Crowd> {
 
 // Each client gets the reply that it would get alone, or else some of that and then `full`.
 fn nobody_is_cut_off(port: net.Port, crowd: Crowd) {
-  server = start_small_server(port, crowd.memory, search_seconds: 300)
+  server = start_small_server(port, crowd.memory)
   replies = tasks.map_index(crowd.clients, _ => {
     call_with_pauses(port, crowd) catch _ { panic("expected: no client is cut off") }
   })
 
-  alone = call(port, crowd.line).filter(event => event != working).sorted()
+  alone = call(port, crowd.line).sorted()
   ensure(not alone.any(event => is_full(event)), "a caller who is alone isn't refused")
   true_events = Set.of(alone)
   for reply in replies {
@@ -153,15 +145,12 @@ fn nobody_is_cut_off(port: net.Port, crowd: Crowd) {
 }
 
 fn call_with_pauses(port: net.Port, crowd: Crowd) -> List<Text> {
-  socket = net.connect("127.0.0.1", port)
-  var connection = listener.wrap_outgoing(socket.id(), 60s)
-  for (text, pause) in [(crowd.line[..], crowd.send_pause), ("\n", crowd.read_pause)] {
-    connection.send(text)
-    connection.flush()
-    _ = tasks.sleep(pause)
-  }
-
-  read_reply(edit connection).filter(event => event != working)
+  socket = connect(port)
+  send_part(socket, crowd.line)
+  _ = tasks.sleep(crowd.send_pause)
+  send_part(socket, "\n")
+  _ = tasks.sleep(crowd.read_pause)
+  reply_on(socket)
 }
 
 // A long line mustn't leave a large buffer behind, for the client's later requests to fill.
@@ -171,16 +160,16 @@ fn requests_sent_ahead_take_no_memory(port: net.Port) {
   lines = [copy long, request("order", [mode("slow", slow_to_order())]), long].join("\n")
   tasks.each_index(20, at => {
     _ = tasks.sleep(50ms * at)
-    socket = net.connect("127.0.0.1", port)
+    socket = connect(port)
     _ = tasks.all(
       () => {
-        var connection = listener.wrap_outgoing(socket.id(), 60s)
+        var connection = wrap(socket)
         for _ in 0..3 {
           reply = read_reply(edit connection)
           if is_full(reply[reply.size - 1]) { break }
         }
       },
-      () => { _ = send(socket, lines) },
+      () => send(socket, lines),
     ) catch _ {
       panic("expected: no client is cut off")
     }
@@ -191,7 +180,7 @@ fn requests_sent_ahead_take_no_memory(port: net.Port) {
 
 // Each of these clients holds little, but there are more of them than the server has places for.
 fn many_connections_leave_room_for_a_call(port: net.Port) {
-  server = start_small_server(port, "16M", search_seconds: 300)
+  server = start_small_server(port, "16M")
   slow = Crowd { memory: "16M", clients: 400, line: model_call.pad_end(16_000), send_pause: 2s }
 
   endings = tasks.map_index(slow.clients + 1, at => {

@@ -6,11 +6,19 @@ import server/listener { Connection }
 pub const done = `{"event":"done"}`
 pub const working = `{"event":"working"}`
 
-pub fn start_server(
+pub fn start_server(port: net.Port, search_seconds: Int = 300) -> exec.Child {
+  start(port, search_seconds, [])
+}
+
+pub fn start_small_server(
   port: net.Port,
+  memory: Setting,
   search_seconds: Int = 300,
-  variables: List<exec.EnvVar> = [],
 ) -> exec.Child {
+  start(port, search_seconds, [exec.EnvVar { name: "STET_MEMORY", value: memory }])
+}
+
+fn start(port: net.Port, search_seconds: Int, variables: List<exec.EnvVar>) -> exec.Child {
   program = Env.get("PROGRAM") else panic("PROGRAM isn't set")
   command = exec.any_program(program, [
     "--listen",
@@ -28,11 +36,6 @@ pub fn start_server(
   server
 }
 
-pub fn start_small_server(port: net.Port, memory: Setting, search_seconds: Int) -> exec.Child {
-  limit = exec.EnvVar { name: "STET_MEMORY", value: memory }
-  start_server(port, search_seconds, variables: [limit])
-}
-
 pub fn stop_server(take server: exec.Child) {
   ensure(exec.stop(server, :term, 10s) is :exited(0), "the server stops cleanly")
 }
@@ -42,9 +45,9 @@ pub fn port_after(port: net.Port) -> net.Port {
 }
 
 pub fn call(port: net.Port, line: Str) -> List<Text> {
-  socket = net.connect("127.0.0.1", port)
-  var connection = send(socket, line)
-  read_reply(edit connection)
+  socket = connect(port)
+  send(socket, line)
+  reply_on(socket)
 }
 
 pub fn ending_of(port: net.Port, line: Str) -> Text {
@@ -52,21 +55,49 @@ pub fn ending_of(port: net.Port, line: Str) -> Text {
   reply[reply.size - 1]
 }
 
-pub fn send(socket: net.Conn, line: Str) -> Connection {
-  var connection = listener.wrap_outgoing(socket.id(), 60s)
-  connection.send("{line}\n")
-  connection.flush()
-  connection
+// Runs `work` while some clients each wait for a reply to `line`, and then closes their
+// connections.
+pub fn beside<R, E>(port: net.Port, clients: Size, line: Text, work: fn() -> R fails E) -> R {
+  _sockets = start_calls(port, clients, [line])
+  work()
 }
+
+// Each client sends the next of the lines, and stays for as long as its socket is kept.
+pub fn start_calls(port: net.Port, clients: Size, lines: [Text]) -> List<net.Conn> {
+  sockets = List.filled_by(clients, _ => connect(port))
+  for at, socket in sockets { send(socket, lines[at % lines.size]) }
+  sockets
+}
+
+pub fn connect(port: net.Port) -> net.Conn { net.connect("127.0.0.1", port) }
+
+pub fn send(socket: net.Conn, line: Str) { send_part(socket, "{line}\n") }
+
+pub fn send_part(socket: net.Conn, text: Str) {
+  var connection = wrap(socket)
+  connection.send(text)
+  connection.flush()
+}
+
+pub fn wrap(socket: net.Conn) -> Connection { listener.wrap_outgoing(socket.id(), 60s) }
 
 pub fn next_line(edit connection: Connection) -> Text { connection.read_line(1 << 26).utf8_lossy() }
 
-pub fn read_reply(edit connection: Connection) -> List<Text> {
-  var lines = List<Text>()
+// Reads the only reply that's left on a socket.
+pub fn reply_on(socket: net.Conn, max_quiet: Duration = forever) -> List<Text> {
+  var connection = wrap(socket)
+  read_reply(edit connection, max_quiet)
+}
+
+// Returns the next reply's events, apart from `working`, which only counts as breaking a silence.
+pub fn read_reply(edit connection: Connection, max_quiet: Duration = forever) -> List<Text> {
+  var events = List<Text>()
   loop {
-    line = next_line(edit connection)
-    lines.push(line)
-    if line == done or line.starts_with(`{"event":"error"`) { return lines }
+    since = Clock.monotonic()
+    event = next_line(edit connection)
+    ensure(Clock.monotonic() - since < max_quiet, "a call is never quiet for {max_quiet}")
+    if event != working { events.push(event) }
+    if event == done or event.starts_with(`{"event":"error"`) { return events }
   }
 }
 

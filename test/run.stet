@@ -5,14 +5,14 @@ import json
 import net
 import settings
 import tasks
-import server/listener { Connection }
 import ./harness {
-  call, count, done, ensure, next_line, port_after, read_reply, send, start_server, stop_server,
-  working,
+  beside, call, connect, count, done, ending_of, ensure, next_line, port_after, read_reply,
+  reply_on, send, send_part, start_calls, start_server, start_small_server, stop_server, working,
+  wrap,
 }
 import ./requests {
-  largest, many_resources, mode, repeated, request, slow_to_check, slow_to_grow, slow_to_order,
-  slow_to_plan, task, with_field,
+  largest, many_resources, mode, model_call, repeated, request, slow_to_check, slow_to_grow,
+  slow_to_order, slow_to_plan, task, with_field,
 }
 
 fn main() {
@@ -36,12 +36,12 @@ fn main() {
   stop_server(hurried)
 
   small_port = port_after(hurried_port)
-  small = start_server(small_port, variables: [exec.EnvVar { name: "STET_MEMORY", value: "200M" }])
+  small = start_small_server(small_port, "200M")
   large_answers_share_the_memory(small_port)
   stop_server(small)
 
   least_port = port_after(small_port)
-  least = start_server(least_port, variables: [exec.EnvVar { name: "STET_MEMORY", value: "100M" }])
+  least = start_small_server(least_port, "100M")
   most_ceilings_fit_in_the_least_memory(least_port)
   stop_server(least)
 }
@@ -58,9 +58,7 @@ fn largest_requests(port: net.Port) {
 
 // Returns the one event that comes before `done`.
 fn plan_event(port: net.Port, line: Str) -> Text {
-  [event, last] = call(port, line).filter(event => event != working) else {
-    panic("expected: a plan is one event")
-  }
+  [event, last] = call(port, line) else { panic("expected: a plan is one event") }
 
   ensure(last == done, "a plan ends with done")
   event
@@ -127,36 +125,28 @@ fn large_answers_share_the_memory(port: net.Port) {
 }
 
 fn overlong_line(port: net.Port) {
-  socket = net.connect("127.0.0.1", port)
-  var connection = send(socket, " ".repeat((8 << 20) + 1))
-  ensure(next_line(edit connection).contains(`"code":"too_long"`), "a long line is refused")
+  reply = call(port, " ".repeat((8 << 20) + 1))
+  ensure(reply[0].contains(`"code":"too_long"`), "a long line is refused")
 }
 
 fn longest_line_with_no_newline(port: net.Port) {
   for (size, expected) in [(8 << 20, `"event":"model"`), ((8 << 20) + 1, `"code":"too_long"`)] {
-    socket = net.connect("127.0.0.1", port)
-    var connection = listener.wrap_outgoing(socket.id(), 60s)
-    connection.send(`{"call":"model"}`.pad_end(size))
-    connection.flush()
+    socket = connect(port)
+    send_part(socket, model_call.pad_end(size))
     _ = Net.shutdown(socket)
-    ensure(next_line(edit connection).contains(expected), "a last line has the same limit")
+    ensure(reply_on(socket)[0].contains(expected), "a last line has the same limit")
   }
 }
 
 // The calls would take over a minute, so a server that rests sooner has dropped them. There are so
 // many that none of them reaches its next result meanwhile.
-fn closing_stops_the_call(port: net.Port, server: exec.Child, line: Str) {
+fn closing_stops_the_call(port: net.Port, server: exec.Child, line: Text) {
   if not io.exists("/proc/self/stat") {
     Log.line("skipped: this system doesn't show how busy the server is")
     return
   }
 
-  {
-    sockets = List.filled_by(32, _ => net.connect("127.0.0.1", port))
-    for socket in sockets { _ = send(socket, line) }
-    ensure(is_busy(server), "a call runs while its client is there")
-  }
-
+  beside(port, 32, line, () => ensure(is_busy(server), "a call runs while its client is there"))
   for _ in 0..=5 {
     if not is_busy(server) { return }
   }
@@ -181,16 +171,12 @@ fn processor_time(server: exec.Child) -> Int {
 // Every other client asks for something quick, and none of them has to wait for the long calls.
 fn long_calls_hold_nobody_up(port: net.Port) {
   lines = long_requests()
-  quick = `{"call":"model"}`.pad_end(25_000)  // A mode of 256 tasks is about this long.
-  sockets = List.filled_by(32 * lines.size, _ => net.connect("127.0.0.1", port))
-  var connections = List<Connection>()
+  quick = model_call.pad_end(25_000)  // A mode of 256 tasks is about this long.
+  sockets = List.filled_by(32 * lines.size, _ => connect(port))
   for at, socket in sockets {
     start = Clock.monotonic()
-    connections.push(send(socket, if at % 2 == 0 { lines[at / 2 % lines.size] } else { quick }))
-    if at % 2 == 1 {
-      ensure(read_reply(edit connections[at]).last() == done, "it's answered")
-    }
-
+    send(socket, if at % 2 == 0 { lines[at / 2 % lines.size] } else { quick })
+    if at % 2 == 1 { ensure(reply_on(socket).last() == done, "it's answered") }
     ensure(Clock.monotonic() - start < 5s, "a request is read without waiting for other calls")
   }
 }
@@ -198,8 +184,8 @@ fn long_calls_hold_nobody_up(port: net.Port) {
 // There are so many calls that they take turns, and no mode can finish in the time that's left.
 fn shutdown_during_every_call(port: net.Port, take server: exec.Child) {
   lines = long_requests()
-  sockets = List.filled_by(16 * lines.size, _ => net.connect("127.0.0.1", port))
-  var connections = List.filled_by(sockets.size, at => send(sockets[at], lines[at % lines.size]))
+  sockets = start_calls(port, 16 * lines.size, lines)
+  var connections = sockets.map(socket => wrap(socket))
   ensure(next_line(edit connections[1]) == working, "a quiet search has a heartbeat")
   stop_server(server)
   for edit connection in connections {
@@ -209,12 +195,12 @@ fn shutdown_during_every_call(port: net.Port, take server: exec.Child) {
 
 fn slow_mode_times_out_alone(port: net.Port) {
   quick_mode = mode("quick", [task("t", 10, 1, 10)])
-  socket = net.connect("127.0.0.1", port)
-  var connection = send(socket, request("order", [mode("slow", slow_to_order()), quick_mode]))
+  socket = connect(port)
+  send(socket, request("order", [mode("slow", slow_to_order()), quick_mode]))
   _ = Net.shutdown(socket)  // A client that has no more to send still gets its answers.
 
   ensure(call(port, request("check", [quick_mode])).last() == done, "a check runs meanwhile")
-  reply = read_reply(edit connection).filter(line => line != working)
+  reply = reply_on(socket)
   ensure(
     reply == [
       `{"event":"order","mode":"quick","result":"found","order":["t"]}`,
@@ -227,7 +213,7 @@ fn slow_mode_times_out_alone(port: net.Port) {
 
 fn growth_times_out_partway(port: net.Port) {
   modes = [mode("slow", slow_to_grow()), mode("quick", [task("t", 10, 1, 10)])]
-  reply = call(port, request("growth", modes)).filter(line => line != working)
+  reply = call(port, request("growth", modes))
   slow = reply.filter(line => line.contains(`"mode":"slow"`))
   quick = reply.filter(line => line.contains(`"mode":"quick"`))
   ensure(
@@ -246,7 +232,7 @@ fn growth_times_out_partway(port: net.Port) {
 
 // Each verdict takes seconds, and all the modes share the cores.
 fn growth_times_out_before_its_verdict(port: net.Port) {
-  reply = call(port, repeated("growth", slow_to_check())).filter(line => line != working)
+  reply = call(port, repeated("growth", slow_to_check()))
   ensure(reply.size == 33 and reply.last() == done, "each mode ends once")
   for at in 0..32 {
     name = `"mode":"m` + "{at}" + `"`

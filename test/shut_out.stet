@@ -2,10 +2,10 @@
 import net
 import settings
 import tasks
-import server/listener
 import ./harness {
-  call, count, done, ending_of, ensure, next_line, read_reply, send, start_small_server,
-  stop_server, working,
+  beside, call, connect, count, done, ending_of, ensure, next_line, port_after, read_reply,
+  reply_on, send, send_part, start_calls, start_server, start_small_server, stop_server, working,
+  wrap,
 }
 import ./requests {
   calls, largest, many_resources, mode, model_call, repeated, request, shared_resources,
@@ -27,17 +27,14 @@ fn small_calls_beside_the_largest(port: net.Port) {
     repeated("growth", slow_to_grow(shared_resources(30))),
     request("plan", many_resources(32, i => "t{i}")),
   ] {
-    socket = net.connect("127.0.0.1", port)
-    var connection = listener.wrap_outgoing(socket.id(), 60s)
-    connection.send(large[..6_000_000])
-    connection.flush()
+    socket = connect(port)
+    send_part(socket, large[..6_000_000])
     _ = tasks.sleep(500ms)
     all_are_answered(port, lines)
 
-    connection.send("{large[6_000_000..]}\n")
-    connection.flush()
+    send(socket, large[6_000_000..])
     reply = tasks.cancel_when(
-      () => read_reply(edit connection),
+      () => reply_on(socket),
       () => {
         while tasks.sleep(100ms) is :woke {
           tasks.uncanceled(60s, () => all_are_answered(port, lines))
@@ -59,16 +56,8 @@ fn all_are_answered(port: net.Port, lines: [Text]) {
 
 // One of these runs, and the others wait for its report's memory.
 fn abandoned_checks_give_way(port: net.Port) {
-  server = start_small_server(port, "100M", search_seconds: 300)
-  {
-    sockets = List.filled_by(12, _ => net.connect("127.0.0.1", port))
-    for socket in sockets {
-      _ = send(socket, request("check", [mode("m", slow_to_check())]))
-    }
-
-    _ = tasks.sleep(1s)
-  }
-
+  server = start_small_server(port, "100M")
+  beside(port, 12, request("check", [mode("m", slow_to_check())]), () => { _ = tasks.sleep(1s) })
   _ = tasks.sleep(5s)
   reply = call(port, repeated("check", largest()))
   ensure(count(reply, `"verdict":"passes"`) == 32 * 257, "the only caller left is answered")
@@ -79,18 +68,12 @@ fn abandoned_checks_give_way(port: net.Port) {
 // The time limit is only for searches.
 fn half_closed_check_is_answered(port: net.Port) {
   server = start_small_server(port, "100M", search_seconds: 1)
-  socket = net.connect("127.0.0.1", port)
-  var connection = send(socket, request("check", [mode("m", slow_to_check())]))
+  socket = connect(port)
+  send(socket, request("check", [mode("m", slow_to_check())]))
   _ = Net.shutdown(socket)
 
-  var reply = List<Text>()
-  while reply.last() != done {
-    start = Clock.monotonic()
-    line = next_line(edit connection)
-    ensure(Clock.monotonic() - start < 1500ms, "a check is never quiet for much over a second")
-    if line != working { reply.push(line) }
-  }
-
+  reply = reply_on(socket, max_quiet: 1500ms)
+  ensure(reply.last() == done, "the reply is whole")
   ensure(count(reply, `"event":"task"`) == 256, "every task is reported")
   ensure(reply.size == 258 and reply[256].contains(`"event":"checked"`), "so is the mode")
   stop_server(server)
