@@ -1,11 +1,9 @@
 // Runs the built server with many callers at once, who have to share its cores and its memory.
 import net
-import settings
 import tasks
 import ./harness {
-  beside, call, connect, count, done, ending_of, ensure, next_line, port_after, read_reply,
-  reply_on, send, send_part, start_calls, start_server, start_small_server, stop_server, working,
-  wrap,
+  beside, call, connect, count, done, ending_of, ensure, read_reply, reply_on, script_port, send,
+  send_part, start_server, start_small_server, stop_server, wrap,
 }
 import ./requests {
   calls, largest, many_resources, mode, model_call, repeated, request, slow_to_check, slow_to_grow,
@@ -15,7 +13,7 @@ import ./requests {
 // Each test starts a new server. One that has already answered a small call gives later calls of
 // that kind an early turn, which would hide an unfair wait.
 fn main() {
-  port = settings.port("PORT") else panic("PORT isn't set")
+  port = script_port()
   small_order_beside_slow_ones(port, 4)
   small_order_beside_slow_ones(port, 16)
   small_calls_beside(port, 4, repeated("growth", slow_to_grow()))

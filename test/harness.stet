@@ -1,10 +1,13 @@
 // Starts the built server for a script, and calls it.
 import exec
 import net
+import settings
 import server/listener { Connection }
 
 pub const done = `{"event":"done"}`
 pub const working = `{"event":"working"}`
+
+pub fn script_port() -> net.Port { settings.port("PORT") else panic("PORT isn't set") }
 
 pub fn start_server(port: net.Port, search_seconds: Int = 300) -> exec.Child {
   start(port, search_seconds, [])
@@ -53,6 +56,14 @@ pub fn call(port: net.Port, line: Str) -> List<Text> {
 pub fn ending_of(port: net.Port, line: Str) -> Text {
   reply = call(port, line) catch _ { panic("expected: no client is cut off") }
   reply[reply.size - 1]
+}
+
+// Returns the one event that comes before `done`.
+pub fn plan_event(port: net.Port, line: Str) -> Text {
+  [event, last] = call(port, line) else { panic("expected: a plan is one event") }
+
+  ensure(last == done, "a plan ends with done")
+  event
 }
 
 // Runs `work` while some clients each wait for a reply to `line`, and then closes their

@@ -83,3 +83,13 @@ pub fn slow_to_plan(hog_running_time: Int = max_ticks / 100) -> List<Text> {
   frequent = List.filled_by(127, i => task("frequent{i}", 1_000_000, 1, max_ticks))
   rare + frequent + [hog]
 }
+
+// A call of each kind that takes over a minute.
+pub fn slow_requests() -> List<Text> {
+  [
+    repeated("check", slow_to_check()),
+    request("order", [mode("slow", slow_to_order())]),
+    request("growth", [mode("slow", slow_to_grow())]),
+    request("plan", [mode("slow", slow_to_plan())]),
+  ]
+}

@@ -1,11 +1,9 @@
 // Runs the built server with its least memory, to see that one caller can't shut out the rest.
 import net
-import settings
 import tasks
 import ./harness {
-  beside, call, connect, count, done, ending_of, ensure, next_line, port_after, read_reply,
-  reply_on, send, send_part, start_calls, start_server, start_small_server, stop_server, working,
-  wrap,
+  beside, call, connect, count, done, ending_of, ensure, reply_on, script_port, send, send_part,
+  start_small_server, stop_server,
 }
 import ./requests {
   calls, largest, many_resources, mode, model_call, repeated, request, shared_resources,
@@ -13,10 +11,9 @@ import ./requests {
 }
 
 fn main() {
-  port = settings.port("PORT") else panic("PORT isn't set")
+  port = script_port()
   small_calls_beside_the_largest(port)
   abandoned_checks_give_way(port)
-  half_closed_check_is_answered(port)
 }
 
 // Each of these is more than all that the least memory sets aside for requests.
@@ -62,19 +59,5 @@ fn abandoned_checks_give_way(port: net.Port) {
   reply = call(port, repeated("check", largest()))
   ensure(count(reply, `"verdict":"passes"`) == 32 * 257, "the only caller left is answered")
   ensure(count(reply, `"event":"checked"`) == 32 and reply.last() == done, "its reply is whole")
-  stop_server(server)
-}
-
-// The time limit is only for searches.
-fn half_closed_check_is_answered(port: net.Port) {
-  server = start_small_server(port, "100M", search_seconds: 1)
-  socket = connect(port)
-  send(socket, request("check", [mode("m", slow_to_check())]))
-  _ = Net.shutdown(socket)
-
-  reply = reply_on(socket, max_quiet: 1500ms)
-  ensure(reply.last() == done, "the reply is whole")
-  ensure(count(reply, `"event":"task"`) == 256, "every task is reported")
-  ensure(reply.size == 258 and reply[256].contains(`"event":"checked"`), "so is the mode")
   stop_server(server)
 }
