@@ -1,70 +1,96 @@
-// Runs the built server with many callers at once, who have to share its cores and its memory.
+// Runs the built server with little memory, to see that each caller gets an answer or `full`.
 import net
 import tasks
 import ./harness {
-  beside, call, connect, count, done, ending_of, ensure, read_reply, reply_on, script_port, send,
-  send_part, start_server, start_small_server, stop_server, wrap,
+  beside, call, connect, count, done, ending_of, ensure, plan_event, read_reply, reply_on,
+  script_port, send, send_part, start_small_server, stop_server, wrap,
 }
 import ./requests {
-  calls, largest, many_resources, mode, model_call, repeated, request, slow_to_check, slow_to_grow,
-  slow_to_order, slow_to_plan, task,
+  calls, largest, many_resources, mode, model_call, repeated, request, shared_resources,
+  slow_to_check, slow_to_grow, slow_to_order, task,
 }
 
-// Each test starts a new server. One that has already answered a small call gives later calls of
-// that kind an early turn, which would hide an unfair wait.
 fn main() {
   port = script_port()
-  small_order_beside_slow_ones(port, 4)
-  small_order_beside_slow_ones(port, 16)
-  small_calls_beside(port, 4, repeated("growth", slow_to_grow()))
-  small_calls_beside(port, 16, repeated("check", slow_to_check()))
-  small_calls_beside(port, 16, repeated("order", slow_to_order()))
-  small_calls_beside(port, 16, repeated("plan", slow_to_plan()))
+  most_ceilings_fit_in_the_least_memory(port)
+  small_calls_beside_the_largest(port)
+  abandoned_checks_give_way(port)
+  large_answers_share_the_memory(port)
   largest_requests_at_once(port)
   for crowd in crowds() { nobody_is_cut_off(port, crowd) }
   requests_sent_ahead_take_no_memory(port)
   many_connections_leave_room_for_a_call(port)
 }
 
-fn small_order_beside_slow_ones(port: net.Port, clients: Size) {
-  server = start_server(port)
-  gyro = task("gyro", 10, 3, 10, `{"resource":"bus","ticks":1}`)
-  camera = task("camera", 50, 9, 50, `{"resource":"bus","ticks":4}`)
-  line = request("order", [mode("cruise", [camera, gyro])])
-  found: List<Text> = [
-    `{"event":"order","mode":"cruise","result":"found","order":["gyro","camera"]}`,
-    done,
-  ]
-  beside(port, clients, repeated("order", slow_to_order()), () => {
-    _ = tasks.sleep(2s)
-    ensure(call_quickly(port, line) == found, "the order is found")
-  })
+// The first has the most resources. The second's names are escaped, so its event is over 60 MB.
+fn most_ceilings_fit_in_the_least_memory(port: net.Port) {
+  server = start_small_server(port, "100M")
+  for (holds, padding) in [(32, ""), (19, `\u0001`.repeat(60))] {
+    modes = many_resources(holds, i => "t{i.zero_pad(3)}{padding}")
+    event = plan_event(port, request("plan", modes))
+    ensure(event.count(`{"resource":`) == 32 * 256 * holds, "every resource has its ceiling")
+    ensure(event.ends_with(`"verdict":"overloaded"}}`), "the event is whole")
+  }
 
-  ensure(call_quickly(port, line) == found, "it's found once the others have left, too")
   stop_server(server)
 }
 
-// Whatever the others ask for, every kind of small call is quick, and gets what it would get alone.
-fn small_calls_beside(port: net.Port, clients: Size, slow: Text) {
-  server = start_server(port)
-  list = List.filled_by(8, i => task("t{i}", 100 + i, 1 + i, 100))
-  lines = calls.map(name => request(name, [mode("m", list)]))
-  replies = beside(port, clients, slow, () => {
-    _ = tasks.sleep(1s)
-    lines.map(line => call_quickly(port, line))
+// Each of these is more than all that the least memory sets aside for requests.
+fn small_calls_beside_the_largest(port: net.Port) {
+  server = start_small_server(port, "100M", search_seconds: 10)
+  lines = calls.map(name => request(name, [mode("m", [task("t", 10, 3, 10)])])) + [model_call]
+  for large in [
+    repeated("growth", slow_to_grow(shared_resources(30))),
+    request("plan", many_resources(32, i => "t{i}")),
+  ] {
+    socket = connect(port)
+    send_part(socket, large[..6_000_000])
+    _ = tasks.sleep(500ms)
+    all_are_answered(port, lines)
+
+    send(socket, large[6_000_000..])
+    reply = tasks.cancel_when(
+      () => reply_on(socket),
+      () => {
+        while tasks.sleep(100ms) is :woke {
+          tasks.uncanceled(60s, () => all_are_answered(port, lines))
+        }
+      },
+    )
+
+    ensure(reply.last() == done, "the large call is answered too")
+  }
+
+  stop_server(server)
+}
+
+fn all_are_answered(port: net.Port, lines: [Text]) {
+  for line in lines {
+    ensure(ending_of(port, line) == done, "a small call is answered")
+  }
+}
+
+// One of these runs, and the others wait for its report's memory.
+fn abandoned_checks_give_way(port: net.Port) {
+  server = start_small_server(port, "100M")
+  beside(port, 12, request("check", [mode("m", slow_to_check())]), () => { _ = tasks.sleep(1s) })
+  _ = tasks.sleep(5s)
+  reply = call(port, repeated("check", largest()))
+  ensure(count(reply, `"verdict":"passes"`) == 32 * 257, "the only caller left is answered")
+  ensure(count(reply, `"event":"checked"`) == 32 and reply.last() == done, "its reply is whole")
+  stop_server(server)
+}
+
+// Each answer names 32,640 preemptions, and all of them together wouldn't fit.
+fn large_answers_share_the_memory(port: net.Port) {
+  server = start_small_server(port, "200M")
+  list = List.filled_by(256, i => task("t{i}".pad_end(64, '-'), 1_000_000, 1, 1_000_000))
+  line = request("check", [mode("m", list)])
+  tasks.each_index(100, _ => {
+    ensure(count(call(port, line), `"verdict":"passes"`) == 257, "each client gets all its answer")
   })
 
   stop_server(server)
-  quiet = start_server(port)
-  ensure(replies == lines.map(line => call(port, line)), "the others don't change an answer")
-  stop_server(quiet)
-}
-
-fn call_quickly(port: net.Port, line: Str) -> List<Text> {
-  outcome = tasks.within(2s, () => call(port, line) catch _ { List<Text>() })
-  :whole(reply) = outcome else panic("expected: a small call is answered within 2 seconds")
-  ensure(reply.last() == done, "its reply is whole")
-  reply
 }
 
 fn largest_requests_at_once(port: net.Port) {

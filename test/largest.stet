@@ -1,35 +1,20 @@
-// Runs the built server, for what a simulation can't show: real sockets, sizes and running times.
+// Runs the built server on the largest requests and the longest lines.
 import json
 import net
-import tasks
 import ./harness {
-  call, connect, count, done, ensure, plan_event, port_after, reply_on, script_port, send,
-  send_part, start_server, start_small_server, stop_server,
+  call, connect, count, ensure, plan_event, reply_on, script_port, send_part, start_server,
+  stop_server,
 }
-import ./requests {
-  largest, many_resources, mode, model_call, repeated, request, slow_requests, task, with_field,
-}
+import ./requests { largest, model_call, repeated, with_field }
 
 fn main() {
   port = script_port()
   server = start_server(port)
   largest_requests(port)
   largest_plan(port)
-  many_clients(port)
   overlong_line(port)
   longest_line_with_no_newline(port)
-  long_calls_hold_nobody_up(port)
   stop_server(server)
-
-  small_port = port_after(port)
-  small = start_small_server(small_port, "200M")
-  large_answers_share_the_memory(small_port)
-  stop_server(small)
-
-  least_port = port_after(small_port)
-  least = start_small_server(least_port, "100M")
-  most_ceilings_fit_in_the_least_memory(least_port)
-  stop_server(least)
 }
 
 fn largest_requests(port: net.Port) {
@@ -76,32 +61,6 @@ fn largest_plan(port: net.Port) {
   )
 }
 
-// The first has the most resources. The second's names are escaped, so its event is over 60 MB.
-fn most_ceilings_fit_in_the_least_memory(port: net.Port) {
-  for (holds, padding) in [(32, ""), (19, `\u0001`.repeat(60))] {
-    modes = many_resources(holds, i => "t{i.zero_pad(3)}{padding}")
-    event = plan_event(port, request("plan", modes))
-    ensure(event.count(`{"resource":`) == 32 * 256 * holds, "every resource has its ceiling")
-    ensure(event.ends_with(`"verdict":"overloaded"}}`), "the event is whole")
-  }
-}
-
-fn many_clients(port: net.Port) {
-  tasks.each_index(100, i => {
-    reply = call(port, request("growth", [mode("m", [task("t", 1000, i + 1, 1000)])]))
-    ensure(count(reply, `"spare_ticks":` + "{999 - i},") == 1, "each client gets its own answer")
-  })
-}
-
-// Each answer names 32,640 preemptions, and all of them together wouldn't fit.
-fn large_answers_share_the_memory(port: net.Port) {
-  list = List.filled_by(256, i => task("t{i}".pad_end(64, '-'), 1_000_000, 1, 1_000_000))
-  line = request("check", [mode("m", list)])
-  tasks.each_index(100, _ => {
-    ensure(count(call(port, line), `"verdict":"passes"`) == 257, "each client gets all its answer")
-  })
-}
-
 fn overlong_line(port: net.Port) {
   reply = call(port, " ".repeat((8 << 20) + 1))
   ensure(reply[0].contains(`"code":"too_long"`), "a long line is refused")
@@ -113,18 +72,5 @@ fn longest_line_with_no_newline(port: net.Port) {
     send_part(socket, model_call.pad_end(size))
     _ = Net.shutdown(socket)
     ensure(reply_on(socket)[0].contains(expected), "a last line has the same limit")
-  }
-}
-
-// Every other client asks for something quick, and none of them has to wait for the long calls.
-fn long_calls_hold_nobody_up(port: net.Port) {
-  lines = slow_requests()
-  quick = model_call.pad_end(25_000)  // A mode of 256 tasks is about this long.
-  sockets = List.filled_by(32 * lines.size, _ => connect(port))
-  for at, socket in sockets {
-    start = Clock.monotonic()
-    send(socket, if at % 2 == 0 { lines[at / 2 % lines.size] } else { quick })
-    if at % 2 == 1 { ensure(reply_on(socket).last() == done, "it's answered") }
-    ensure(Clock.monotonic() - start < 5s, "a request is read without waiting for other calls")
   }
 }
