@@ -22,13 +22,7 @@ pub fn start_small_server(
 }
 
 fn start(port: net.Port, search_seconds: Int, variables: List<exec.EnvVar>) -> exec.Child {
-  program = Env.get("PROGRAM") else panic("PROGRAM isn't set")
-  command = exec.any_program(program, [
-    "--listen",
-    "127.0.0.1:{port}",
-    "--search-seconds",
-    "{search_seconds}",
-  ])
+  command = server_command(["--listen", "127.0.0.1:{port}", "--search-seconds", "{search_seconds}"])
   :started(server) = exec.start(command, exec.Start {
     output: :pipe,
     error: :inherit,
@@ -37,6 +31,11 @@ fn start(port: net.Port, search_seconds: Int, variables: List<exec.EnvVar>) -> e
 
   ensure(Exec.stream(server, :output)?.next() is not none, "the server starts")
   server
+}
+
+pub fn server_command(arguments: List<Text>) -> exec.Command {
+  program = Env.get("PROGRAM") else panic("PROGRAM isn't set")
+  exec.any_program(program, arguments)
 }
 
 pub fn stop_server(take server: exec.Child) {

@@ -2,8 +2,8 @@
 import server/scenarios
 import /src/helpers { holding, mode, task, too_close_to_call }
 import /src/main { with_server }
-import /src/model { Task }
-import ./client { call }
+import /src/model { Task, max_ticks }
+import ./client { call, message_of_invalid }
 import ./messages { done, growth_event, request }
 
 with scenarios
@@ -23,6 +23,37 @@ test "a check itemizes each task's wait, and then gives the mode's verdict" {
       `{"event":"checked","mode":"cruise","verdict":"misses","load":"48.00%"}`,
       done,
     ]
+  })
+}
+
+test "resources whose names differ only in case are two resources" {
+  with_server(() => {
+    list = [holding(task("a", 100, 10), "Bus", 5), holding(task("b", 100, 20), "bus", 7)]
+    reply = call("a", request("check", [mode("m", list)]))
+    expect reply[0].ends_with(`"bound":{"ticks":10,"causes":{"running_time":10,"preemptions":[]}}}`)
+    expect reply[1].contains(`"bound":{"ticks":30,`)
+  })
+}
+
+test "a task may list a resource several times, and its longest hold counts" {
+  with_server(() => {
+    var holder = task("b", 100, 20)
+    for ticks in [3, 8, 6] { holder = holding(holder, "bus", ticks) }
+    reply =
+      call("a", request("check", [mode("m", [holding(task("a", 100, 10), "bus", 5), holder])]))
+    expect reply[0].contains(`"bound":{"ticks":18,`)
+    expect reply[0].contains(`"blocking":{"task":"b","resource":"bus","ticks":8}`)
+    expect reply[1].contains(`"bound":{"ticks":30,`)
+  })
+}
+
+test "a name's limit is in bytes" {
+  with_server(() => {
+    longest = "é".repeat(32)
+    line = request("check", [mode("m", [task(longest, 10, 3)])])
+    expect call("a", line)[0].contains(`"task":"` + longest + `","verdict":"passes"`)
+    expect message_of_invalid(line.replace(longest, each(longest + "a", "")))
+      == `"modes[0].tasks[0].name": must have 1 to 64 bytes`
   })
 }
 
@@ -48,6 +79,23 @@ test "a backlog is sent with its three numbers" {
   })
 }
 
+test "a number in the causes is exact, even past 2^53" {
+  with_server(() => {
+    list = [
+      task("a", 200_000_000_000_001, 100_000_000_000_001),
+      task("b", 199_000_000_000_001, 99_499_999_999_999, max_ticks),
+    ]
+    reply = call("a", request("check", [mode("m", list)]))
+    expect reply[1].ends_with(
+      `"bound":{"ticks":298499999999802,"causes":{"running_time":99499999999999,`
+        + `"preemptions":[{"task":"a","releases":199,"ticks":19900000000000199}],`
+        + `"backlog":{"jobs":198,"ticks":19700999999999802,"elapsed":39402000000000198}}}}`
+    )
+    expect reply[2..]
+      == [`{"event":"checked","mode":"m","verdict":"passes","load":"100.00%"}`, done]
+  })
+}
+
 test "a miss whose bound is too much effort still has its causes" {
   with_server(() => {
     expect call("a", request("check", [mode("m", [hourly_log(), task("gyro", 1000, 500)])])) == [
@@ -57,6 +105,20 @@ test "a miss whose bound is too much effort still has its causes" {
         + `"at_least":{"ticks":300000500,"causes":{"running_time":500,`
         + `"preemptions":[{"task":"log","releases":1,"ticks":300000000}]}}}`,
       `{"event":"checked","mode":"m","verdict":"misses","load":"58.34%"}`,
+      done,
+    ]
+  })
+}
+
+test "every search takes a miss with no bound for a miss" {
+  with_server(() => {
+    modes = [mode("m", [hourly_log(), task("gyro", 1000, 500)])]
+    expect call("a", request("order", modes))
+      == [`{"event":"order","mode":"m","result":"found","order":["gyro","log"]}`, done]
+    expect call("a", request("growth", modes)) == [growth_event("m", "misses", "58.34%"), done]
+    expect call("a", request("plan", modes)) == [
+      `{"event":"plan","result":"found","margin_percent":71,"priorities":["gyro","log"],`
+        + `"ceilings":[],"exact":true,"limited_by":{"mode":"m","task":"log","verdict":"overloaded"}}`,
       done,
     ]
   })

@@ -116,6 +116,19 @@ test "room keeps a margin under a table, until the margin is too much" {
   })
 }
 
+test "rooms come in the table's order, and a mode with no tasks has none" {
+  with_server(() => {
+    modes = [mode("one", [task("a", 100, 10), task("b", 100, 10)]), mode("off", [])]
+    reply = call("a", request("growth", modes, [`"priorities":["b","a"]`, `"margin_percent":50`]))
+    expect events_of("one", reply) == [
+      exact_room("one", "b", 46, 56, "a", "overloaded"),
+      exact_room("one", "a", 46, 56, "a", "overloaded"),
+      growth_event("one", "passes", "30.00%"),
+    ]
+    expect events_of("off", reply) == [growth_event("off", "passes", "0.00%")]
+  })
+}
+
 test "a mode that the margin overloads has no room, and the others still do" {
   with_server(() => {
     modes = [mode("hot", [task("a", 100, 60)]), mode("cool", [task("a", 100, 20)])]

@@ -130,3 +130,17 @@ test "a table that's too long is refused, with a task at fault" {
       == `"priorities": has "t256" after 256 other tasks, which is the most`
   })
 }
+
+test "a list of names that no request could match is refused with just the place of its fault" {
+  with_server(() => {
+    names = List.filled_by(8193, number => "t{number}")
+    for (priorities, message) in [
+      (json.encode(names[..8192]), `"priorities": has "t0", which is in no mode`),
+      (json.encode(names), `"priorities": must have at most 8192 items`),
+      (copy `["a",""]`, `"priorities[1]": must have 1 to 64 bytes`),
+    ] {
+      line = request("check", [mode("m", [task("a", 10, 3)])], [`"priorities":` + priorities])
+      expect message_of_invalid(line) == message
+    }
+  })
+}
