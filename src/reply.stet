@@ -6,7 +6,7 @@ import ./protocol { Event }
 
 // A write is the only way to tell a client that has left from one that only closed its sending
 // side.
-pub const heartbeat = 1s
+const heartbeat = 1s
 
 // An event goes out at once, even if more requests are waiting.
 pub fn send(edit connection: Connection, event: Event) {
@@ -15,8 +15,9 @@ pub fn send(edit connection: Connection, event: Event) {
   connection.flush()
 }
 
-// Runs work that has no events to send yet, and sends `working` after each quiet second. If that
-// fails, because the client has left or the server is shutting down, the work is canceled.
+// Every call waits for its next events here. This runs the work, and sends `working` after each
+// quiet second. If that fails, because the client has left or the server is shutting down, the work
+// is canceled.
 pub fn wait<R: Owned>(
   edit connection: Connection,
   work: concurrent fn() -> R fails EndReason,

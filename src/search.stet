@@ -37,31 +37,13 @@ pub fn run(edit connection: Connection, search: Search, modes: [Mode], time_limi
   }
 }
 
-pub fn run_plan(edit connection: Connection, modes: Frozen<Modes>, time_limit: Duration) {
-  with Outbox = queue.Queue<Event>.new(max_unsent) {
-    _ = tasks.all(
-      () => send_events(edit connection),
-      () => {
-        if plan_in_time(modes, time_limit) is some(planning) {
-          _ = queue.put(outbox, Event.plan(planning))
-        }
-
-        queue.close(outbox)
-      },
-    )
-  }
-}
-
 fn send_events(edit connection: Connection) {
   loop {
-    next = tasks.within(reply.heartbeat, () => queue.pop(outbox))
-    if tasks.is_canceled() { fail EndReason.aborted }
-    event = match next {
-      :whole(:ok(ready)) | :cut_short(:ok(ready)) => ready
-      :whole(:done) => return
-      :whole(:not_yet) | :cut_short(_) => Event.working
-    }
-
+    // A wait starts a task, which is worth avoiding when thousands of events come quickly.
+    var next = queue.try_pop(outbox)
+    if next is :not_yet { next = reply.wait(edit connection, () => queue.pop(outbox)) }
+    if tasks.is_canceled() { fail EndReason.aborted }  // The searches may not have finished.
+    :ok(event) = next else return
     reply.send(edit connection, event)
   }
 }
@@ -123,11 +105,17 @@ fn search_growth(mode: Mode, margin: Margin, edit known: Summary?) -> Event? {
   Event.growth(summary)
 }
 
+pub fn run_plan(edit connection: Connection, modes: Frozen<Modes>, time_limit: Duration) {
+  planning = reply.wait(edit connection, () => plan_in_time(modes, time_limit))
+  reply.send(edit connection, :plan(planning else fail EndReason.aborted))
+}
+
 // Whether or not the search ends in time, its result has the best table that it found. Returns none
 // if the whole call is canceled.
 fn plan_in_time(modes: Frozen<Modes>, time_limit: Duration) -> Planning? {
   var best: Plan? = none
   ending = cancel_after(time_limit, () => search_plan(modes, edit best))
+  if tasks.is_canceled() { return none }
   plan = best else return ending else Planning { result: :timed_out }
   ceilings = try cores.compute(() => Frozen.of(Table(modes, plan.priorities).into_ceilings()))
   Planning {
