@@ -7,10 +7,10 @@ import server/listener { Connection, EndReason }
 import ./check { verdict_of }
 import ./growth { Baseline }
 import ./load { Load }
-import ./model { Margin, Mode, Modes }
+import ./model { Margin, Mode, Modes, Task }
 import ./order { find_order, names }
-import ./plan { Plan, start }
-import ./protocol { Event, Ordering, Planning, Summary, Unfinished, in_mode }
+import ./plan { Limit, Plan, start }
+import ./protocol { Event, OrderResult, Ordering, Planning, Summary, Unfinished, in_mode }
 import ./reply
 import ./table { Table }
 
@@ -67,22 +67,16 @@ fn cancel_after<R: Owned>(time_limit: Duration, work: fn() -> R) -> R {
 
 // Returns none if it's canceled.
 fn search_order(mode: Mode) -> Event? {
-  ordering = match try cores.compute(() => find_order(mode.tasks)) {
+  Event.order(match try cores.compute(() => find_order(mode.tasks)) {
     :found(found) => Ordering { mode: mode.name, result: :found, order: names(found) }
     :overloaded => Ordering { mode: mode.name, result: :overloaded }
-    :impossible(conflict) => Ordering {
-      mode: mode.name,
-      result: :impossible,
-      conflict: names(conflict).sorted(),
-    }
-    :undecided(conflict) => Ordering {
-      mode: mode.name,
-      result: :undecided,
-      conflict: names(conflict).sorted(),
-    }
-  }
+    :impossible(conflict) => no_order(mode, :impossible, conflict)
+    :undecided(conflict) => no_order(mode, :undecided, conflict)
+  })
+}
 
-  Event.order(ordering)
+fn no_order(mode: Mode, outcome: OrderResult, conflict: [Task]) -> Ordering {
+  Ordering { mode: mode.name, result: outcome, conflict: names(conflict).sorted() }
 }
 
 // Keeps the verdict and load in `known`, and then sends each task's room as soon as it's found.
@@ -110,41 +104,37 @@ pub fn run_plan(edit connection: Connection, modes: Frozen<Modes>, time_limit: D
   reply.send(edit connection, :plan(planning else fail EndReason.aborted))
 }
 
-// Whether or not the search ends in time, its result has the best table that it found. Returns none
-// if the whole call is canceled.
+// Once the search has a table, the answer has the best one so far, even if time runs out. Returns
+// none if the whole call is canceled.
 fn plan_in_time(modes: Frozen<Modes>, time_limit: Duration) -> Planning? {
-  var best: Plan? = none
-  ending = cancel_after(time_limit, () => search_plan(modes, edit best))
+  began = Clock.monotonic()
+  first = cancel_after(time_limit, () => cores.compute(() => start(modes)))
   if tasks.is_canceled() { return none }
-  plan = best else return ending else Planning { result: :timed_out }
-  ceilings = try cores.compute(() => Frozen.of(Table(modes, plan.priorities).into_ceilings()))
+  var plan = match take first {
+    some(:found(found)) => found
+    some(:overloaded(over)) => return Planning { result: :overloaded, modes: over }
+    some(:impossible(stuck)) => return Planning { result: :impossible, conflict: stuck.sorted() }
+    some(:undecided(stuck)) => return Planning { result: :undecided, conflict: stuck.sorted() }
+    none => return Planning { result: :timed_out }
+  }
+
+  time_left = max(time_limit - (Clock.monotonic() - began), 0s)
+  ending = cancel_after(time_left, () => finish_plan(edit plan))
   Planning {
-    ..ending else Planning { result: :timed_out, exact: false },
+    result: if ending is none { :timed_out } else { :found },
     margin_percent: plan.margin,
     priorities: plan.priorities,
-    ceilings,
+    ceilings: try cores.compute(() => Frozen.of(Table(modes, plan.priorities).into_ceilings())),
+    exact: ending?.is_exact else false,
+    limited_by: ending?.limit,
   }
 }
 
-// Keeps the best table so far in `best`, and returns the rest of the result, or none if it's
-// canceled.
-fn search_plan(modes: Frozen<Modes>, edit best: Plan?) -> Planning? {
-  var plan = match try cores.compute(() => start(modes)) {
-    :found(first) => first
-    :overloaded(overloaded) => return Planning { result: :overloaded, modes: overloaded }
-    :impossible(conflict) => return Planning { result: :impossible, conflict: conflict.sorted() }
-    :undecided(conflict) => return Planning { result: :undecided, conflict: conflict.sorted() }
-  }
+// What's only known of a plan once its search has finished.
+type Ending { is_exact: Bool, limit: Limit? }
 
-  loop {
-    best = copy plan
-    if plan.is_final() { break }
-    plan = try cores.compute(() => plan.narrowed())
-  }
-
-  cores.compute(() => Planning {
-    result: :found,
-    exact: plan.is_exact(),
-    limited_by: plan.find_limit(),
-  })
+// Returns none if it's canceled, and then the plan is the best so far.
+fn finish_plan(edit plan: Plan) -> Ending? {
+  while not plan.is_final() { plan = try cores.compute(() => plan.narrowed()) }
+  cores.compute(() => Ending { is_exact: plan.is_exact(), limit: plan.find_limit() })
 }
