@@ -7,13 +7,13 @@ import ./check {
   passes, task_passes, test_deadline,
 }
 import ./effort {
-  Effort, all_releases, draining_is_in_reach, drains_in, drains_soon, max_effort,
-  more_effort_reaches,
+  Effort, draining_is_in_reach, drains_in, drains_soon, max_effort, more_effort_reaches,
 }
-import ./load { Load, common_span, overloads, overrunning_a_period_overloads, work_due }
+import ./load { Load, common_span, overloads, overrunning_a_period_overloads }
 import ./margin { before_margin, can_increase, increased, with_margin }
 import ./model { Margin, Name, Task, Tasks, Ticks, max_tasks, max_ticks }
-import ./response { Blocking, interference, less_delay_responds, work_in }
+import ./proofs/heavier { heavier_has_more_work, is_heavier }
+import ./response { Blocking, less_delay_responds }
 
 // A shorter running time can take more effort to check, though seldom twice as much. So room is
 // only offered as far as half of the check's effort is enough.

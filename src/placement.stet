@@ -10,11 +10,12 @@ import ./check { is_decidable, meets_deadline, passes, task_passes }
 import ./effort { is_in_reach, max_effort, only_demand_matters, same_demand }
 import ./margin { can_increase, can_increase_all, increased, is_increased, with_margin }
 import ./model { Margin, Mode, Modes, Name, Task, Tasks, Ticks, max_tasks }
-import ./response { Blocking, responds_within, worst_case }
-import ./standing {
-  check_follows_standing, is_blocking, is_heavier, is_too_hard_above, is_used_above, miss_stays,
-  misses_above, passes_above, rivals, rivals_ignore_holds,
+import ./proofs/heavier { is_heavier }
+import ./proofs/standing {
+  check_follows_standing, is_blocking, is_too_hard_above, is_used_above, miss_stays, misses_above,
+  passes_above, rivals, rivals_ignore_holds,
 }
+import ./response { Blocking, responds_within, worst_case }
 import ./table { Table, belong_to, is_arranged, is_table, is_user, task_names, times_of }
 
 pub type Outcome =

@@ -11,7 +11,7 @@ import ./placement {
   as_checked, find_table, has_conflict, is_accepted, is_conflict, is_ruled_out,
   more_margin_is_heavier, passes_everywhere, runs_out_of_effort,
 }
-import ./standing { is_heavier }
+import ./proofs/heavier { heavier_has_more_work, is_heavier }
 import ./table { Table, task_names, times_of }
 
 // The best table so far. No table was found for the margin `too_much`.

@@ -42,17 +42,8 @@ proof fn filling_the_period_leaves_none_below(tasks: [Task], rank: Size) {
   }
 }
 
-// Whether the tasks differ only in that some have shorter running times.
-spec fn is_lighter(light: [Task], heavy: [Task]) -> Bool {
-  same_holds(light, heavy) and every at in 0..light.size {
-    light[at].period == heavy[at].period
-      and light[at].deadline == heavy[at].deadline
-      and light[at].running_time <= heavy[at].running_time
-  }
-}
-
 proof fn lighter_is_safe(light: [Task], heavy: [Task]) {
-  require is_lighter(light, heavy), passes(heavy)
+  require is_heavier(heavy, light), same_holds(light, heavy), passes(heavy)
   claim every at in 0..light.size { meets_deadline(light, at) }
   claim not overloads(light)
   claim if drains_soon(heavy) { passes(light) }
@@ -61,13 +52,13 @@ proof fn lighter_is_safe(light: [Task], heavy: [Task]) {
     lighter_meets_deadline(light, heavy, at)
   }
 
-  lighter_has_less_work(light, heavy, common_span(light))
+  heavier_has_more_work(heavy, light, common_span(light))
   no_overload_passes(heavy, common_span(light))
   if drains_soon(heavy) {
     prove every window: Int {
       if drains_in(heavy, window) { drains_soon(light) }
     } by {
-      lighter_has_less_work(light, heavy, window)
+      heavier_has_more_work(heavy, light, window)
     }
 
     prove every at in 0..light.size { task_passes(light, at) } by {
@@ -77,7 +68,8 @@ proof fn lighter_is_safe(light: [Task], heavy: [Task]) {
 }
 
 proof fn lighter_meets_deadline(light: [Task], heavy: [Task], rank: Size) {
-  require is_lighter(light, heavy), rank < heavy.size <= max_tasks, task_passes(heavy, rank)
+  require is_heavier(heavy, light), same_holds(light, heavy)
+  require rank < heavy.size <= max_tasks, task_passes(heavy, rank)
   claim meets_deadline(light, rank)
 
   blocking_follows_holds(light, heavy, rank)
@@ -91,20 +83,4 @@ proof fn lighter_meets_deadline(light: [Task], heavy: [Task], rank: Size) {
     blocking_at(light, rank),
     heavy[rank].deadline,
   )
-}
-
-proof fn lighter_has_less_work(light: [Task], heavy: [Task], window: Int) {
-  require is_lighter(light, heavy), window > 0
-  claim interference(light, window) <= interference(heavy, window)
-  claim work_due(light, window) <= work_due(heavy, window)
-  claim all_releases(light, window) == all_releases(heavy, window)
-  decreases light.size
-
-  if not light.is_empty() {
-    last = light.size - 1
-    lighter_has_less_work(light[..last], heavy[..last], window)
-    prove work_in(light[last], window) <= work_in(heavy[last], window)
-    prove window / light[last].period * light[last].running_time
-      <= window / heavy[last].period * heavy[last].running_time
-  }
 }

@@ -56,16 +56,3 @@ proof fn heavier_fails(arranged: [Task], heavy: [Task], light: [Task]) {
 proof fn work_ignores_holds(tasks: [Task], span: Int) {
   claim work_due(tasks.map(task => times_of(task)), span) == work_due(tasks, span)
 }
-
-proof fn heavier_has_more_work(heavy: [Task], light: [Task], span: Int) {
-  require is_heavier(heavy, light), span > 0
-  claim work_due(light, span) <= work_due(heavy, span)
-  decreases light.size
-
-  if not light.is_empty() {
-    last = light.size - 1
-    heavier_has_more_work(heavy[..last], light[..last], span)
-    prove span / light[last].period * light[last].running_time
-      <= span / heavy[last].period * heavy[last].running_time
-  }
-}

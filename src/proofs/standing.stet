@@ -1,11 +1,12 @@
 // How a task fares under a table, which depends only on which tasks are below it. Nothing here is
 // built. These are the terms and the lemmas that the search for a table is proved by.
-import ./blocking { blocking_at, is_contested }
-import ./check { is_decidable, meets_deadline, task_passes }
-import ./effort { is_in_reach, max_effort, only_demand_matters, same_demand }
-import ./model { Mode, Name, Task, max_tasks }
-import ./response { Blocking, Span, interference, less_delay_responds, responds_within, work_in }
-import ./table { belong_to, ceilings_are_shared, is_arranged, is_table, is_user, times_of }
+import ../blocking { blocking_at, is_contested }
+import ../check { is_decidable, meets_deadline, task_passes }
+import ../effort { is_in_reach, max_effort, only_demand_matters, same_demand }
+import ../model { Mode, Name, Task, max_tasks }
+import ../response { Blocking, Span, interference, less_delay_responds, responds_within, work_in }
+import ../table { belong_to, ceilings_are_shared, is_arranged, is_table, is_user, times_of }
+import ./heavier { is_heavier }
 
 // The tasks of one mode that preempt the named one, if it's just above those in `below`.
 pub spec fn rivals(tasks: [Task], below: [Name], name: Name) -> [Task] {
@@ -216,20 +217,6 @@ proof fn blocking_ignores_marks(
   require is_arranged(arranged, tasks, modes, priorities),
     is_blocking(ticks, modes, arranged, below)
   claim is_blocking(ticks, modes, tasks, below)
-}
-
-// Whether the tasks differ only in that some running times and holds are longer.
-pub spec fn is_heavier(heavy: [Task], light: [Task]) -> Bool {
-  heavy.size == light.size and every at, task in light {
-    heavy[at].name == task.name
-      and heavy[at].period == task.period
-      and heavy[at].deadline == task.deadline
-      and heavy[at].running_time >= task.running_time
-      and heavy[at].holds.size == task.holds.size
-      and every k, hold in task.holds {
-        heavy[at].holds[k].resource == hold.resource and heavy[at].holds[k].ticks >= hold.ticks
-      }
-  }
 }
 
 // A task that misses still does if the times grow, or if some tasks move from below it to above it.
