@@ -45,6 +45,10 @@ pub spec fn is_decidable(tasks: [Task], rank: Size, effort: Effort) -> Bool {
   is_in_reach(tasks[rank], tasks[..rank], blocking_at(tasks, rank), effort)
 }
 
+pub spec fn passes_with(tasks: [Task], rank: Size, effort: Effort) -> Bool {
+  meets_deadline(tasks, rank) and is_decidable(tasks, rank, effort)
+}
+
 // The one test of a deadline, which the check and the searches share.
 pub fn test_deadline(
   tasks: [Task],
@@ -69,6 +73,10 @@ pub fn task_passes(tasks: [Task], rank: Size) -> Bool {
 
 pub spec fn passes(tasks: [Task]) -> Bool {
   tasks.size <= max_tasks and every rank in 0..tasks.size { task_passes(tasks, rank) }
+}
+
+pub spec fn passes_below(tasks: [Task], rank: Size) -> Bool {
+  every lower in rank + 1..tasks.size { task_passes(tasks, lower) }
 }
 
 // An overloaded set never passes. This doesn't depend on the analysis being the right one.

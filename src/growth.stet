@@ -3,13 +3,12 @@ part proofs/growth
 
 import ./blocking { blocking_at }
 import ./check {
-  Verdict, check, check_task, is_decidable, is_true_verdict, meets_deadline, no_overload_passes,
-  passes, task_passes, test_deadline,
+  check, is_decidable, meets_deadline, no_overload_passes, passes, passes_below, passes_with,
+  task_passes,
 }
-import ./effort {
-  Effort, draining_is_in_reach, drains_in, drains_soon, max_effort, more_effort_reaches,
-}
-import ./load { Load, common_span, overloads, overrunning_a_period_overloads }
+import ./effort { draining_is_in_reach, drains_in, drains_soon, max_effort }
+import ./limit { Limit, find_limit, is_limit, lowest_failure }
+import ./load { common_span, overloads, overrunning_a_period_overloads }
 import ./margin { before_margin, can_increase, increased, with_margin }
 import ./model { Margin, Name, Task, Tasks, Ticks, max_tasks, max_ticks }
 import ./proofs/heavier { heavier_has_more_work, is_heavier }
@@ -18,9 +17,6 @@ import ./response { Blocking, less_delay_responds }
 // A shorter running time can take more effort to check, though seldom twice as much. So room is
 // only offered as far as half of the check's effort is enough.
 const trial_effort = max_effort / 2
-
-// The task that stands in the way of one more tick of growth.
-pub data Limit { task: Name, verdict: Verdict }
 
 // Its times are the caller's own, before any margin.
 pub data Room {
@@ -65,29 +61,19 @@ pub fn Baseline.of(tasks: Frozen<Tasks>) -> Baseline? {
   claim if result is some(baseline) { baseline.tasks == tasks }
 
   blockings = List.filled_by(tasks.size, rank => blocking_at(tasks, rank))
-  if lowest_failure(tasks, 0, blockings, max_effort) is none {
+  if lowest_failure(tasks, 0, tasks.size, rank => blockings[rank], max_effort) is none {
     Baseline { tasks, blockings }
   } else {
     none
   }
 }
 
-pub spec fn passes_below(tasks: [Task], rank: Size) -> Bool {
-  every lower in rank + 1..tasks.size { task_passes(tasks, lower) }
-}
-
-// The limit is the least urgent task that fails the check, with its verdict. If none does, it's one
-// that takes over half of the check's effort.
-pub spec fn is_limit(tasks: [Task], limit: Limit) -> Bool {
-  any rank in 0..tasks.size {
-    tasks[rank].name == limit.task
-      and if passes(tasks) {
-        limit.verdict is :undecided and not is_decidable(tasks, rank, max_effort / 2)
-      } else {
-        limit.verdict is not :passes
-          and is_true_verdict(tasks, rank, limit.verdict)
-          and passes_below(tasks, rank)
-      }
+// A room ends at the check's own limit. If the tasks pass the check, it ends at one that takes over
+// half of the check's effort.
+pub spec fn ends_room(tasks: [Task], limit: Limit) -> Bool {
+  if not passes(tasks) { return is_limit(tasks, limit) }
+  limit.verdict is :undecided and any rank in 0..tasks.size {
+    tasks[rank].name == limit.task and not is_decidable(tasks, rank, max_effort / 2)
   }
 }
 
@@ -151,7 +137,7 @@ pub fn Baseline.find_room(self, rank: Size, margin: Margin) -> Room {
 
   spec can_send_more = result.max_running_time < before_margin(max_ticks, margin)
   claim if can_send_more {
-    is_limit(grown_at(@tasks, rank, result.max_running_time + 1, margin), result.limited_by)
+    ends_room(grown_at(@tasks, rank, result.max_running_time + 1, margin), result.limited_by)
   } else {
     result.limited_by == Limit { task: @tasks[@tasks.size - 1].name, verdict: :overloaded }
   }
@@ -181,7 +167,7 @@ pub fn Baseline.find_room(self, rank: Size, margin: Margin) -> Room {
     invariant passes(grown_at(tasks, rank, enough, margin))  // So the room that's reported passes.
     invariant match failing {
       some(at) => enough < too_much <= longest
-        and at < tasks.size
+        and rank <= at < tasks.size
         and not passes_with(grown_at(tasks, rank, too_much, margin), at, trial_effort)
         and passes_below(grown_at(tasks, rank, too_much, margin), at)
       none => too_much > longest
@@ -191,7 +177,7 @@ pub fn Baseline.find_room(self, rank: Size, margin: Margin) -> Room {
     trial[rank] = Task { ..task, running_time: increased(middle, margin) }
     prove trial == grown_at(tasks, rank, middle, margin)
     proof growth_changes_little(tasks, trial, rank)
-    if lowest_failure(trial, rank, @blockings, trial_effort) is some(at) {
+    if lowest_failure(trial, rank, trial.size, at => @blockings[at], trial_effort) is some(at) {
       too_much = middle
       failing = at
     } else {
@@ -202,7 +188,8 @@ pub fn Baseline.find_room(self, rank: Size, margin: Margin) -> Room {
   limited_by = match failing {
     some(at) => {
       trial[rank] = Task { ..task, running_time: increased(too_much, margin) }
-      find_limit(trial, rank, @blockings, at)
+      find_limit(trial, rank, at + 1, each => @blockings[each])
+        else Limit { task: tasks[at].name, verdict: :undecided }
     }
 
     // One more tick would outgrow the period, which overloads this task and all that are below it.
@@ -212,7 +199,7 @@ pub fn Baseline.find_room(self, rank: Size, margin: Margin) -> Room {
   proof filling_the_period_leaves_none_below(grown_at(tasks, rank, enough, margin), rank)
   prove if longest <= enough < before_margin(max_ticks, margin) {
     not passes(grown_at(tasks, rank, enough + 1, margin))
-      and is_limit(grown_at(tasks, rank, enough + 1, margin), limited_by)
+      and ends_room(grown_at(tasks, rank, enough + 1, margin), limited_by)
   } by {
     outgrowing_the_period_fails(grown_at(tasks, rank, enough + 1, margin), rank)
   }
@@ -224,51 +211,4 @@ pub fn Baseline.find_room(self, rank: Size, margin: Margin) -> Room {
     limited_by,
     exact: limited_by.verdict is :misses | :overloaded,
   }
-}
-
-spec fn passes_with(tasks: [Task], rank: Size, effort: Effort) -> Bool {
-  meets_deadline(tasks, rank) and is_decidable(tasks, rank, effort)
-}
-
-// Returns the least urgent task, from `first` down, that doesn't pass. Low tasks fail most often.
-fn lowest_failure(tasks: [Task], first: Size, blockings: [Blocking], effort: Effort) -> Size? {
-  require blockings.size == tasks.size <= max_tasks, first <= tasks.size
-  proved require every rank in 0..tasks.size { blockings[rank] == blocking_at(tasks, rank) }
-  claim terminates
-  claim match result {
-    some(rank) => rank < tasks.size
-      and not passes_with(tasks, rank, effort)
-      and (effort < max_effort or not task_passes(tasks, rank))
-      and passes_below(tasks, rank)
-    none => every rank in first..tasks.size { task_passes(tasks, rank) }
-  }
-
-  for rank in reverse first..tasks.size {
-    if test_deadline(tasks, rank, blockings[rank], effort) is not :bounded(_) { return rank }
-    proof more_effort_reaches(tasks[rank], tasks[..rank], blockings[rank], effort)
-  }
-
-  none
-}
-
-// Given a task that failed a trial, asks what the check itself would say.
-fn find_limit(tasks: [Task], first: Size, blockings: [Blocking], failing: Size) -> Limit {
-  require blockings.size == tasks.size <= max_tasks, first <= tasks.size, failing < tasks.size
-  proved require every rank in 0..tasks.size { blockings[rank] == blocking_at(tasks, rank) }
-  proved require every rank in 0..first { task_passes(tasks, rank) }
-  proved require not passes_with(tasks, failing, trial_effort) and passes_below(tasks, failing)
-  claim terminates
-  claim is_limit(tasks, result)
-
-  // Nearly always, that task fails the check too, and the others needn't be tried again.
-  lowest: Size? = if task_passes(tasks, failing) {
-    lowest_failure(tasks, first, blockings, max_effort)
-  } else {
-    failing
-  }
-
-  rank = lowest else return Limit { task: tasks[failing].name, verdict: :undecided }
-
-  report = check_task(tasks, rank, Load.of(tasks[..=rank]).is_overloaded())
-  Limit { task: report.task, verdict: report.verdict }
 }

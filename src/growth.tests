@@ -1,4 +1,4 @@
-import ./check { check }
+import ./check { Verdict, check, test_deadline }
 import ./helpers { check_with, holding, mode, random_modes, random_tasks, task, too_close_to_call }
 import ./margin { with_margin }
 import ./model { max_ticks }

@@ -2,8 +2,9 @@
 // at a time, so that a search that runs out of time still has a table to give.
 part proofs/plan
 
-import ./check { Verdict, check_task, is_true_verdict, no_overload_passes, passes, task_passes }
-import ./growth { passes_below }
+import ./blocking { blocking_at }
+import ./check { no_overload_passes, passes }
+import ./limit { Limit, find_limit, is_limit }
 import ./load { Load, common_span, overloads, work_due }
 import ./margin { can_increase_all, with_margin }
 import ./model { Margin, Mode, Modes, Name, Task, max_margin, max_tasks }
@@ -97,30 +98,17 @@ pub fn Plan.is_exact(self) -> Bool {
   not @was_undecided or has_conflict(@modes, @too_much)
 }
 
-// The task that stands in the way of one more percent.
-pub data Limit { mode: Name, task: Name, verdict: Verdict }
-
-// Whether this is the least urgent task that fails, with its verdict.
-pub spec fn is_limit(tasks: [Task], limit: Limit) -> Bool {
-  any rank in 0..tasks.size {
-    tasks[rank].name == limit.task
-      and limit.verdict is not :passes
-      and is_true_verdict(tasks, rank, limit.verdict)
-      and not task_passes(tasks, rank)
-      and passes_below(tasks, rank)
-  }
-}
-
-// Returns none if a check with one percent more would pass, or be refused.
-pub fn Plan.find_limit(self) -> Limit? {
+// The name of the first mode that fails a check with one percent more, and that mode's limit.
+// Returns none if that check would pass, or be refused.
+pub fn Plan.limited_by(self) -> (Name, Limit)? {
   claim terminates
   claim (result is none)
     == (@margin == max_margin
       or not is_accepted(@modes, @priorities, @margin + 1)
       or passes_everywhere(@modes, @priorities, @margin + 1))
-  claim if result is some(limit) {
+  claim if result is some((name, limit)) {
     any at, mode in @modes {
-      mode.name == limit.mode
+      mode.name == name
         and is_limit(as_checked(@modes, @priorities, @margin + 1, mode), limit)
         and every earlier in @modes[..at] {
           passes(as_checked(@modes, @priorities, @margin + 1, earlier))
@@ -138,14 +126,8 @@ pub fn Plan.find_limit(self) -> Limit? {
 
     tasks = shared.arrange(with_margin(mode.tasks, next))
     prove tasks == as_checked(@modes, @priorities, next, mode)
-    for rank in reverse 0..tasks.size {
-      invariant every lower in rank..tasks.size { task_passes(tasks, lower) }
-
-      if task_passes(tasks, rank) { continue }
-      report = check_task(tasks, rank, Load.of(tasks[..=rank]).is_overloaded())
-      limit = Limit { mode: mode.name, task: report.task, verdict: report.verdict }
-      prove is_limit(tasks, limit) and not passes(tasks)
-      return limit
+    if find_limit(tasks, 0, tasks.size, rank => blocking_at(tasks, rank)) is some(limit) {
+      return (mode.name, limit)
     }
   }
 

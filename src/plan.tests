@@ -24,13 +24,13 @@ test "the table with the most margin isn't always in order of deadline" {
   modes = [mode("m", [task("a", 1000, 400, 1100), task("b", 1400, 400, 1540)])]
   plan = plan_of(copy modes)
   expect plan.priorities == ["b", "a"] and plan.margin == 31 and plan.is_exact()
-  expect plan.find_limit() == Limit { mode: "m", task: "a", verdict: :misses }
+  expect plan.limited_by() == ("m", Limit { task: "a", verdict: :misses })
   expect passes_check(modes, ["a", "b"], 28) and not passes_check(modes, ["a", "b"], 29)
 }
 
 test "the limit is in the first mode that fails" {
-  expect plan_of(craft()).find_limit() == Limit { mode: "cruise", task: "gyro", verdict: :misses }
-  expect plan_of(craft().reversed()).find_limit()?.mode == "safe"
+  expect plan_of(craft()).limited_by() == ("cruise", Limit { task: "gyro", verdict: :misses })
+  expect plan_of(craft().reversed()).limited_by()?.0 == "safe"
 }
 
 test "a margin that a check would refuse is ruled out, and has no limit" {
@@ -44,13 +44,13 @@ test "a margin that a check would refuse is ruled out, and has no limit" {
   )
 
   plan = plan_of(modes)
-  expect plan.margin == margin and plan.is_exact() and plan.find_limit() is none
+  expect plan.margin == margin and plan.is_exact() and plan.limited_by() is none
 }
 
 test "an overload rules out a margin, however long a miss would take to show" {
   plan = plan_of([mode("m", [task("a", 1_009_999, 1_000_000, max_ticks)])])
   expect plan.margin == 0 and plan.is_exact()
-  expect plan.find_limit() == Limit { mode: "m", task: "a", verdict: :overloaded }
+  expect plan.limited_by() == ("m", Limit { task: "a", verdict: :overloaded })
 }
 
 // With one percent more, the load is exactly 100%, and neither order can be decided.
@@ -64,7 +64,7 @@ fn nearly_too_close() -> Mode {
 test "a margin that's limited by effort isn't exact" {
   plan = plan_of([nearly_too_close()])
   expect plan.margin == 0 and not plan.is_exact()
-  expect plan.find_limit() == Limit { mode: "close", task: "b", verdict: :undecided }
+  expect plan.limited_by() == ("close", Limit { task: "b", verdict: :undecided })
 }
 
 test "it's exact if another task would plainly miss" {
@@ -87,8 +87,8 @@ test "no table passes with more margin than a plan, whose limit is the check's" 
         reports = check_with(modes, plan.priorities, next)
         at = reports.find_where(report => report.verdict is not :passes) else panic("it passes")
         last = reports[at].tasks.last_where(each => each.verdict is not :passes) else panic("none")
-        expect plan.find_limit()
-          == Limit { mode: modes[at].name, task: last.task, verdict: last.verdict }
+        expect plan.limited_by()
+          == (modes[at].name, Limit { task: last.task, verdict: last.verdict })
         found += 1
       }
       :overloaded(names) => {

@@ -3,11 +3,11 @@ import format { Flat }
 import json { Json }
 import ./check { Report, TaskReport, Verdict }
 import ./growth { Room }
+import ./limit { Limit }
 import ./margin { can_increase, with_margin }
 import ./model {
   Margin, Mode, Modes, Name, System, have_different_names, max_modes, max_tasks, max_ticks,
 }
-import ./plan { Limit }
 import ./table { Ceiling, Table, find_fault, task_names }
 
 pub const max_line_size = 8 << 20
@@ -80,7 +80,7 @@ pub data Planning {
   priorities: List<Name>? = none,
   ceilings: Frozen<List<Ceiling>>? = none,  // They can take megabytes, so they aren't copied.
   exact: Bool? = none,
-  limited_by: Limit? = none,
+  limited_by: InMode<Limit>? = none,
   modes: List<Name>? = none,
   conflict: List<Name>? = none,
 }
@@ -176,9 +176,7 @@ pub fn Event.write<E>(self, write_piece: fn(Str) fails E) {
   write_piece(piece + (after else panic("the frame has that field")))
 }
 
-pub fn in_mode<T: Copy>(mode: Mode, take body: T) -> InMode<T> {
-  InMode { mode: mode.name, body: Flat(body) }
-}
+pub fn in_mode<T: Copy>(mode: Name, take body: T) -> InMode<T> { InMode { mode, body: Flat(body) } }
 
 pub fn summarize(mode: Mode, report: Report) -> Summary {
   Summary { mode: mode.name, verdict: report.verdict, load: report.load }

@@ -6,11 +6,12 @@ import tasks
 import server/listener { Connection, EndReason }
 import ./check { verdict_of }
 import ./growth { Baseline }
+import ./limit { Limit }
 import ./load { Load }
 import ./model { Margin, Mode, Modes, Task }
 import ./order { find_order, names }
-import ./plan { Limit, Plan, start }
-import ./protocol { Event, OrderResult, Ordering, Planning, Summary, Unfinished, in_mode }
+import ./plan { Plan, start }
+import ./protocol { Event, InMode, OrderResult, Ordering, Planning, Summary, Unfinished, in_mode }
 import ./reply
 import ./table { Table }
 
@@ -92,7 +93,7 @@ fn search_growth(mode: Mode, margin: Margin, edit known: Summary?) -> Event? {
   if (try cores.compute(() => Baseline.of(mode.tasks))) is some(baseline) {
     for rank in 0..baseline.tasks.size {
       room = try cores.compute(() => baseline.find_room(rank, margin))
-      if not queue.put(outbox, Event.room(in_mode(mode, room))) { return none }
+      if not queue.put(outbox, Event.room(in_mode(mode.name, room))) { return none }
     }
   }
 
@@ -126,15 +127,18 @@ fn plan_in_time(modes: Frozen<Modes>, time_limit: Duration) -> Planning? {
     priorities: plan.priorities,
     ceilings: try cores.compute(() => Frozen.of(Table(modes, plan.priorities).into_ceilings())),
     exact: ending?.is_exact else false,
-    limited_by: ending?.limit,
+    limited_by: ending?.limited_by,
   }
 }
 
 // What's only known of a plan once its search has finished.
-type Ending { is_exact: Bool, limit: Limit? }
+type Ending { is_exact: Bool, limited_by: InMode<Limit>? }
 
 // Returns none if it's canceled, and then the plan is the best so far.
 fn finish_plan(edit plan: Plan) -> Ending? {
   while not plan.is_final() { plan = try cores.compute(() => plan.narrowed()) }
-  cores.compute(() => Ending { is_exact: plan.is_exact(), limit: plan.find_limit() })
+  cores.compute(() => Ending {
+    is_exact: plan.is_exact(),
+    limited_by: plan.limited_by().map(((mode, limit)) => in_mode(mode, limit)),
+  })
 }

@@ -109,7 +109,7 @@ fn answer(edit connection: listener.Connection, request: Request, time_limit: Du
 fn check_mode(edit connection: listener.Connection, mode: Mode) {
   (_share, report) =
     reply.wait(edit connection, () => make_report(mode)) else reply.refuse(edit connection)
-  for task in report.tasks { reply.send(edit connection, :task(in_mode(mode, task))) }
+  for task in report.tasks { reply.send(edit connection, :task(in_mode(mode.name, task))) }
   reply.send(edit connection, :checked(summarize(mode, report)))
 }
 
