@@ -61,7 +61,7 @@ pub fn Baseline.of(tasks: Frozen<Tasks>) -> Baseline? {
   claim if result is some(baseline) { baseline.tasks == tasks }
 
   blockings = List.filled_by(tasks.size, rank => blocking_at(tasks, rank))
-  if lowest_failure(tasks, 0, tasks.size, rank => blockings[rank], max_effort) is none {
+  if lowest_failure(tasks, 0, tasks.size, blockings, max_effort) is none {
     Baseline { tasks, blockings }
   } else {
     none
@@ -122,8 +122,7 @@ pub proof fn less_growth_keeps_the_margin(
   )
 }
 
-// The baseline's times already have the margin. The search is in the caller's own ticks, so that it
-// only tries running times that a check with that margin could see.
+// The baseline's times already have the margin.
 pub fn Baseline.find_room(self, rank: Size, margin: Margin) -> Room {
   require rank < @tasks.size
   require increased(before_margin(@tasks[rank].running_time, margin), margin)
@@ -151,12 +150,65 @@ pub fn Baseline.find_room(self, rank: Size, margin: Margin) -> Room {
     not passes(grown_at(@tasks, rank, result.max_running_time + 1, margin))
   }
 
+  Bisection { enough, failed } = @bisect(rank, margin)
+  limited_by = match failed {
+    some(trial) => @limit_of(trial, rank)
+
+    // One more tick would outgrow the period, which overloads this task and all that are below it.
+    none => Limit { task: @tasks[@tasks.size - 1].name, verdict: :overloaded }
+  }
+
+  proof filling_the_period_leaves_none_below(grown_at(@tasks, rank, enough, margin), rank)
+  prove if failed is none and enough < before_margin(max_ticks, margin) {
+    not passes(grown_at(@tasks, rank, enough + 1, margin))
+      and is_limit(grown_at(@tasks, rank, enough + 1, margin), limited_by)
+  } by {
+    outgrowing_the_period_fails(grown_at(@tasks, rank, enough + 1, margin), rank)
+  }
+
+  Room {
+    task: @tasks[rank].name,
+    spare_ticks: enough - before_margin(@tasks[rank].running_time, margin),
+    max_running_time: enough,
+    limited_by,
+    exact: limited_by.verdict is :misses | :overloaded,
+  }
+}
+
+// A running time that passes, and the trial that failed with one tick more. There's no such trial
+// if that tick would outgrow the period.
+type Bisection { enough: Ticks, failed: Trial? }
+
+// The tasks after some growth, and the least urgent of them that didn't pass its trial.
+type Trial { tasks: List<Task>, failing: Size }
+
+spec fn fails_trial(tasks: [Task], failing: Size) -> Bool {
+  failing < tasks.size
+    and not passes_with(tasks, failing, trial_effort)
+    and passes_below(tasks, failing)
+}
+
+// The search is in the caller's own ticks, so that it only tries running times that a check with
+// that margin could see.
+fn Baseline.bisect(self, rank: Size, margin: Margin) -> Bisection {
+  require rank < @tasks.size
+  proved require increased(before_margin(@tasks[rank].running_time, margin), margin)
+    == @tasks[rank].running_time
+  claim terminates
+  claim before_margin(@tasks[rank].running_time, margin) <= result.enough
+  claim passes(grown_at(@tasks, rank, result.enough, margin))
+  claim match result.failed {
+    some(trial) => result.enough < before_margin(@tasks[rank].period, margin)
+      and trial.tasks == grown_at(@tasks, rank, result.enough + 1, margin)
+      and rank <= trial.failing
+      and fails_trial(trial.tasks, trial.failing)
+    none => result.enough == before_margin(@tasks[rank].period, margin)
+  }
+
   tasks = @tasks
   task = tasks[rank]
   own_time = before_margin(task.running_time, margin)
   longest = before_margin(task.period, margin)
-
-  // Bisects between a running time that passes and one that doesn't.
   var enough = own_time, too_much = longest + 1
   var failing: Size? = none
   var trial = copy tasks[..]
@@ -167,9 +219,8 @@ pub fn Baseline.find_room(self, rank: Size, margin: Margin) -> Room {
     invariant passes(grown_at(tasks, rank, enough, margin))  // So the room that's reported passes.
     invariant match failing {
       some(at) => enough < too_much <= longest
-        and rank <= at < tasks.size
-        and not passes_with(grown_at(tasks, rank, too_much, margin), at, trial_effort)
-        and passes_below(grown_at(tasks, rank, too_much, margin), at)
+        and rank <= at
+        and fails_trial(grown_at(tasks, rank, too_much, margin), at)
       none => too_much > longest
     }
 
@@ -177,7 +228,7 @@ pub fn Baseline.find_room(self, rank: Size, margin: Margin) -> Room {
     trial[rank] = Task { ..task, running_time: increased(middle, margin) }
     prove trial == grown_at(tasks, rank, middle, margin)
     proof growth_changes_little(tasks, trial, rank)
-    if lowest_failure(trial, rank, trial.size, at => @blockings[at], trial_effort) is some(at) {
+    if lowest_failure(trial, rank, trial.size, @blockings, trial_effort) is some(at) {
       too_much = middle
       failing = at
     } else {
@@ -185,30 +236,21 @@ pub fn Baseline.find_room(self, rank: Size, margin: Margin) -> Room {
     }
   }
 
-  limited_by = match failing {
-    some(at) => {
-      trial[rank] = Task { ..task, running_time: increased(too_much, margin) }
-      find_limit(trial, rank, at + 1, each => @blockings[each])
-        else Limit { task: tasks[at].name, verdict: :undecided }
-    }
+  at = failing else return Bisection { enough, failed: none }
+  trial[rank] = Task { ..task, running_time: increased(too_much, margin) }
+  Bisection { enough, failed: Trial { tasks: trial, failing: at } }
+}
 
-    // One more tick would outgrow the period, which overloads this task and all that are below it.
-    none => Limit { task: tasks[tasks.size - 1].name, verdict: :overloaded }
-  }
+// Asks what the check itself would say of a trial that failed, since the check has more effort.
+fn Baseline.limit_of(self, trial: Trial, rank: Size) -> Limit {
+  require rank <= trial.failing < trial.tasks.size
+  proved require same_holds(@tasks, trial.tasks) and trial.tasks[..rank] == @tasks[..rank]
+  proved require fails_trial(trial.tasks, trial.failing)
+  claim terminates
+  claim ends_room(trial.tasks, result)
 
-  proof filling_the_period_leaves_none_below(grown_at(tasks, rank, enough, margin), rank)
-  prove if longest <= enough < before_margin(max_ticks, margin) {
-    not passes(grown_at(tasks, rank, enough + 1, margin))
-      and ends_room(grown_at(tasks, rank, enough + 1, margin), limited_by)
-  } by {
-    outgrowing_the_period_fails(grown_at(tasks, rank, enough + 1, margin), rank)
-  }
-
-  Room {
-    task: task.name,
-    spare_ticks: enough - own_time,
-    max_running_time: enough,
-    limited_by,
-    exact: limited_by.verdict is :misses | :overloaded,
-  }
+  Trial { tasks, failing } = trial
+  proof growth_changes_little(@tasks, tasks, rank)
+  find_limit(tasks, rank, failing + 1, @blockings)
+    else Limit { task: tasks[failing].name, verdict: :undecided }
 }

@@ -24,35 +24,30 @@ pub spec fn is_limit(tasks: [Task], limit: Limit) -> Bool {
 }
 
 // Only the ranks in `first..end` are tried, since the caller knows that the others pass.
-pub fn find_limit(
-  tasks: [Task],
-  first: Size,
-  end: Size,
-  blocking_of: pure fn(Size) -> Blocking,
-) -> Limit? {
-  require first <= end <= tasks.size <= max_tasks
-  proved require every rank in 0..tasks.size { blocking_of(rank) == blocking_at(tasks, rank) }
+pub fn find_limit(tasks: [Task], first: Size, end: Size, blockings: [Blocking] = []) -> Limit? {
+  require first <= end <= tasks.size <= max_tasks, blockings.size <= tasks.size
+  proved require every rank, known in blockings { known == blocking_at(tasks, rank) }
   proved require every rank in 0..tasks.size { first <= rank < end or task_passes(tasks, rank) }
   claim terminates
   claim (result is none) == passes(tasks)
   claim if result is some(limit) { is_limit(tasks, limit) }
 
-  rank = try lowest_failure(tasks, first, end, blocking_of, max_effort)
+  rank = try lowest_failure(tasks, first, end, blockings, max_effort)
   report = check_task(tasks, rank, Load.of(tasks[..=rank]).is_overloaded())
   Limit { task: report.task, verdict: report.verdict }
 }
 
 // Returns the least urgent rank in `first..end` that doesn't pass. Low tasks fail most often.
-// Blocking is slow to work out, so a caller that has it already can look it up.
+// Blocking is slow to work out, so `blockings` has each rank's if it's known, or else is empty.
 pub fn lowest_failure(
   tasks: [Task],
   first: Size,
   end: Size,
-  blocking_of: pure fn(Size) -> Blocking,
+  blockings: [Blocking],
   effort: Effort,
 ) -> Size? {
-  require first <= end <= tasks.size <= max_tasks
-  proved require every rank in 0..tasks.size { blocking_of(rank) == blocking_at(tasks, rank) }
+  require first <= end <= tasks.size <= max_tasks, blockings.size <= tasks.size
+  proved require every rank, known in blockings { known == blocking_at(tasks, rank) }
   claim terminates
   claim match result {
     some(rank) => first <= rank < end
@@ -63,7 +58,7 @@ pub fn lowest_failure(
   }
 
   for rank in reverse first..end {
-    blocking = blocking_of(rank)
+    blocking = blockings.get(rank) else blocking_at(tasks, rank)
     if test_deadline(tasks, rank, blocking, effort) is not :bounded(_) { return rank }
     proof more_effort_reaches(tasks[rank], tasks[..rank], blocking, effort)
   }

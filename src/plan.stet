@@ -2,7 +2,6 @@
 // at a time, so that a search that runs out of time still has a table to give.
 part proofs/plan
 
-import ./blocking { blocking_at }
 import ./check { no_overload_passes, passes }
 import ./limit { Limit, find_limit, is_limit }
 import ./load { Load, common_span, overloads, work_due }
@@ -126,9 +125,7 @@ pub fn Plan.limited_by(self) -> (Name, Limit)? {
 
     tasks = shared.arrange(with_margin(mode.tasks, next))
     prove tasks == as_checked(@modes, @priorities, next, mode)
-    if find_limit(tasks, 0, tasks.size, rank => blocking_at(tasks, rank)) is some(limit) {
-      return (mode.name, limit)
-    }
+    if find_limit(tasks, 0, tasks.size) is some(limit) { return (mode.name, limit) }
   }
 
   none
