@@ -33,27 +33,35 @@ pub fn handle_connection(edit connection: listener.Connection, time_limit: Durat
     connection.mark_idle()  // A shutdown doesn't wait for a connection that is between requests.
     _ = connection.peek(1)  // A client that's idle is closed here, with no error.
     share = memory.for_request()
-    line = read_request(edit connection, share) catch :idle {
-      message = "a line has to arrive within {max_line_time.seconds()} seconds"
-      connection.send(Event.error(Problem { code: :too_slow, message }).line())
-      return
-    }
-
-    if not share.fit_request(line.size) { reply.refuse(edit connection) }
-    request = protocol.parse_request(line) catch problem {
+    request = read_request(edit connection, share) catch Problem(problem) {
       connection.send(Event.error(problem).line())
-      if problem.code is :not_json { return }  // The client may be speaking some other protocol.
-      continue
+
+      // After any other problem, the client is partway through a line or isn't speaking JSON.
+      if problem.code is :invalid { continue } else { return }
     }
 
-    if not share.fit_call(line.size, request) { reply.refuse(edit connection) }
     answer(edit connection, request, time_limit)
     connection.send(Event.done.line())
   }
 }
 
+// Reads a request whose first byte has arrived, and sets aside the memory for its call.
+fn read_request(edit connection: listener.Connection, share: memory.Share) -> Request {
+  // The listener says `:idle` both when no request comes and when one takes too long to arrive.
+  // This one has begun, so its client is too slow, and is owed an error.
+  line = read_line(edit connection, share) catch :idle {
+    message = "a line has to arrive within {max_line_time.seconds()} seconds"
+    fail Problem { code: :too_slow, message }
+  }
+
+  if not share.fit_request(line.size) { reply.refuse(edit connection) }
+  request = protocol.parse_request(line)
+  if not share.fit_call(line.size, request) { reply.refuse(edit connection) }
+  request
+}
+
 // Refuses the call if there's no memory for the rest of the line.
-fn read_request(edit connection: listener.Connection, share: memory.Share) -> List<u8> {
+fn read_line(edit connection: listener.Connection, share: memory.Share) -> List<u8> {
   var line = List<u8>()
   while not read_piece(edit connection, edit line) {
     if not share.fit_request(line.size) {
@@ -126,7 +134,8 @@ pub fn send_goodbye(socket: net.Conn, reason: listener.EndReason) {
     :full => Problem { code: :full, message: "the server is full, so try again later" }
     :too_long => Problem { code: :too_long, message: "a line has at most {max_line_size} bytes" }
     :draining => Problem { code: :shutting_down, message: "the server is shutting down" }
-    :idle | :stopped(_) | :closed | :aborted => return
+    :idle => return  // No request had begun, or `read_request` would have made this `too_slow`.
+    :stopped(_) | :closed | :aborted => return
   }
 
   _ = Net.write(socket, Event.error(problem).line())
