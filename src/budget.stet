@@ -1,14 +1,14 @@
 // Divides some memory among those who ask for it.
 must only panic explicitly
 
-// A holder's share.
-pub data Portion { bytes: Size = 0, is_small: Bool = false }
+// How much one holder has.
+pub data Share { bytes: Size = 0, is_small: Bool = false }
 
-pub fn Portion.large(self) -> Size {
+pub fn Share.large(self) -> Size {
   if @is_small { 0 } else { @bytes }
 }
 
-pub fn Portion.small(self) -> Size {
+pub fn Share.small(self) -> Size {
   if @is_small { @bytes } else { 0 }
 }
 
@@ -17,7 +17,7 @@ pub fn Portion.small(self) -> Size {
 pub type Budget {
   pub readonly capacity: Size,
   pub readonly reserve: Size,
-  shares: Map<Int, Portion> = Map(),
+  shares: Map<Int, Share> = Map(),
   pub readonly large: Int = 0,
   pub readonly small: Int = 0,
 }
@@ -27,14 +27,14 @@ pub type Budget {
 
 pub fn Budget.new(capacity: Size, reserve: Size = 0) -> Budget { Budget { capacity, reserve } }
 
-pub fn Budget.share_of(self, holder: Int) -> Portion { @shares.get(holder) else Portion {} }
+pub fn Budget.share_of(self, holder: Int) -> Share { @shares.get(holder) else Share {} }
 
 // How much of the capacity is in use.
 pub spec fn Budget.used(self) -> Int { @large + max(@small - @reserve, 0) }
 
 // Returns false if there's no room. A share has to leave as much again free, or an eighth of the
 // capacity if that's less, so that a crowd of large shares doesn't shut out a smaller one.
-pub fn Budget.resize(edit self, holder: Int, share: Portion) -> Bool {
+pub fn Budget.resize(edit self, holder: Int, share: Share) -> Bool {
   spec before = (old self).share_of(holder)
   spec others_large = old @large - before.large()
   spec others_small = old @small - before.small()

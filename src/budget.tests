@@ -1,5 +1,5 @@
-fn large(bytes: Size) -> Portion { Portion { bytes } }
-fn small(bytes: Size) -> Portion { Portion { bytes, is_small: true } }
+fn large(bytes: Size) -> Share { Share { bytes } }
+fn small(bytes: Size) -> Share { Share { bytes, is_small: true } }
 
 test "a holder who is alone can have more than the capacity, and then nobody else gets any" {
   var budget = Budget.new(80)

@@ -1,7 +1,7 @@
 // Shares the server's memory among calls, so that it never runs out. If it did, the runtime would
 // reset connections without a word, which it can do once three fifths of the limit are in use.
 import tasks
-import ./budget { Budget, Portion }
+import ./budget { Budget, Share }
 import ./protocol { Request }
 
 // A call needs its request throughout, so it's refused if there's no room. A report is soon sent,
@@ -28,26 +28,26 @@ fn Budgets.new_holder(edit self) -> Int {
   @last_holder
 }
 
-fn Budgets.resize(edit self, purpose: Purpose, holder: Int, portion: Portion) -> Bool {
-  if purpose is :request { return @requests.resize(holder, portion) }
-  if portion.bytes == 0 { freed.wake_all() }
-  @reports.resize(holder, portion)
+fn Budgets.resize(edit self, purpose: Purpose, holder: Int, share: Share) -> Bool {
+  if purpose is :request { return @requests.resize(holder, share) }
+  if share.bytes == 0 { freed.wake_all() }
+  @reports.resize(holder, share)
 }
 
-// Memory that is set aside until this is dropped, however its call ends.
-pub unique type Share { purpose: Purpose, holder: Int }
-  cleanup Memory.resize(purpose, holder, Portion {})
+// Keeps a share of one budget until it's dropped, however its call ends.
+pub unique type Holder { purpose: Purpose, number: Int }
+  cleanup Memory.resize(purpose, number, Share {})
 
-pub fn for_request() -> Share { Share { purpose: :request, holder: Memory.new_holder() } }
+pub fn for_request() -> Holder { Holder { purpose: :request, number: Memory.new_holder() } }
 
 // Makes room for a line of this size, what's parsed from it, and the searches' copies of that.
-pub fn Share.fit_request(self, line_size: Size) -> Bool {
+pub fn Holder.fit_request(self, line_size: Size) -> Bool {
   @fit(line_size, request_bytes(line_size))
 }
 
 // Adds the tasks that run a call's searches, and a plan's index of the resources. The largest
 // `growth` was measured at under 50 MB, and the largest `plan` at under 60 MB.
-pub fn Share.fit_call(self, line_size: Size, request: Request) -> Bool {
+pub fn Holder.fit_call(self, line_size: Size, request: Request) -> Bool {
   @fit(
     line_size,
     request_bytes(line_size) + match request {
@@ -64,21 +64,21 @@ fn request_bytes(line_size: Size) -> Size { 128_000 + 6 * line_size }
 
 // If there's no room, this returns false and gives up the whole share, so that those who are left
 // can finish.
-fn Share.fit(self, line_size: Size, bytes: Size) -> Bool {
-  fits = Memory.resize(@purpose, @holder, Portion { bytes, is_small: line_size <= max_small_line })
-  if not fits { _ = Memory.resize(@purpose, @holder, Portion {}) }
+fn Holder.fit(self, line_size: Size, bytes: Size) -> Bool {
+  fits = Memory.resize(@purpose, @number, Share { bytes, is_small: line_size <= max_small_line })
+  if not fits { _ = Memory.resize(@purpose, @number, Share {}) }
   fits
 }
 
 // Returns none if the wait is too long, or is canceled.
-pub fn wait_for_report(task_count: Size) -> Share? {
+pub fn wait_for_report(task_count: Size) -> Holder? {
   _ = tasks.sleep(0s)  // Checks that are already waiting go ahead of this one's next mode.
-  share = Share { purpose: :report, holder: Memory.new_holder() }
+  holder = Holder { purpose: :report, number: Memory.new_holder() }
 
   // Each task's report names all the tasks above it, so a short request can have a large answer.
-  portion = Portion { bytes: 128 * task_count * task_count }
-  if freed.wait_until(max_wait, () => Memory.resize(:report, share.holder, portion)) {
-    share
+  share = Share { bytes: 128 * task_count * task_count }
+  if freed.wait_until(max_wait, () => Memory.resize(:report, holder.number, share)) {
+    holder
   } else {
     none
   }

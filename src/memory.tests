@@ -10,19 +10,19 @@ fn every_call() -> List<Request> {
 }
 
 // A call that asks for its memory a step at a time, as a connection does.
-type Caller { share: Share, line_size: Size, request: Request, steps_done: Size = 0 }
+type Caller { holder: Holder, line_size: Size, request: Request, steps_done: Size = 0 }
 
 const step_count = 4
 
 fn Caller.new(line_size: Size, take request: Request) -> Caller {
-  Caller { share: for_request(), line_size, request }
+  Caller { holder: for_request(), line_size, request }
 }
 
 // Returns false if it's refused.
 fn Caller.step(edit self) -> Bool {
   @steps_done += 1
-  if @steps_done >= step_count { return @share.fit_call(@line_size, @request) }
-  @share.fit_request(@line_size * @steps_done / (step_count - 1))
+  if @steps_done >= step_count { return @holder.fit_call(@line_size, @request) }
+  @holder.fit_request(@line_size * @steps_done / (step_count - 1))
 }
 
 test "with 100 MB or more, a request of 4 KB and any other call both fit, in any order" {

@@ -11,7 +11,7 @@ import ./model {
 import ./table { Ceiling, Table, find_fault, task_names }
 
 pub const max_line_size = 8 << 20
-const piece_size = 16 << 10
+const write_piece_size = 16 << 10
 
 // A request as it's sent.
 type Call =
@@ -167,7 +167,7 @@ pub fn Event.write<E>(self, write_piece: fn(Str) fails E) {
   for at, ceiling in ceilings {
     if at > 0 { piece.push(',') }
     json.encode_to(ceiling, edit piece)
-    if piece.size >= piece_size {
+    if piece.size >= write_piece_size {
       write_piece(piece)
       piece.clear()
     }

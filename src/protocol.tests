@@ -70,5 +70,5 @@ test "a plan's pieces are small, and make up its line whatever its tasks are cal
   var pieces = List<Text>()
   event.write(piece => pieces.push(piece))
   expect pieces.join("") == event.line()
-  expect pieces.all(piece => piece.size < 2 * piece_size)
+  expect pieces.all(piece => piece.size < 2 * write_piece_size)
 }

@@ -26,14 +26,14 @@ pub const options: listener.Options = listener.Options {
 
 // A line is read in pieces, so that the connection's own buffer, which no share covers, stays
 // small.
-const piece_size = 16 << 10
+const read_piece_size = 16 << 10
 
 pub fn handle_connection(edit connection: listener.Connection, time_limit: Duration) {
   loop {
     connection.mark_idle()  // A shutdown doesn't wait for a connection that is between requests.
     _ = connection.peek(1)  // A client that's idle is closed here, with no error.
-    share = memory.for_request()
-    request = read_request(edit connection, share) catch Problem(problem) {
+    holder = memory.for_request()
+    request = read_request(edit connection, holder) catch Problem(problem) {
       connection.send(Event.error(problem).line())
 
       // After any other problem, the client is partway through a line or isn't speaking JSON.
@@ -46,25 +46,25 @@ pub fn handle_connection(edit connection: listener.Connection, time_limit: Durat
 }
 
 // Reads a request whose first byte has arrived, and sets aside the memory for its call.
-fn read_request(edit connection: listener.Connection, share: memory.Share) -> Request {
+fn read_request(edit connection: listener.Connection, holder: memory.Holder) -> Request {
   // The listener says `:idle` both when no request comes and when one takes too long to arrive.
   // This one has begun, so its client is too slow, and is owed an error.
-  line = read_line(edit connection, share) catch :idle {
+  line = read_line(edit connection, holder) catch :idle {
     message = "a line has to arrive within {max_line_time.seconds()} seconds"
     fail Problem { code: :too_slow, message }
   }
 
-  if not share.fit_request(line.size) { reply.refuse(edit connection) }
+  if not holder.fit_request(line.size) { reply.refuse(edit connection) }
   request = protocol.parse_request(line)
-  if not share.fit_call(line.size, request) { reply.refuse(edit connection) }
+  if not holder.fit_call(line.size, request) { reply.refuse(edit connection) }
   request
 }
 
 // Refuses the call if there's no memory for the rest of the line.
-fn read_line(edit connection: listener.Connection, share: memory.Share) -> List<u8> {
+fn read_line(edit connection: listener.Connection, holder: memory.Holder) -> List<u8> {
   var line = List<u8>()
   while not read_piece(edit connection, edit line) {
-    if not share.fit_request(line.size) {
+    if not holder.fit_request(line.size) {
       // A client may not read until it has sent its line, and would be reset if we closed now.
       drop_line(edit connection, edit line) catch :closed {}
       reply.refuse(edit connection)
@@ -86,7 +86,7 @@ fn drop_line(edit connection: listener.Connection, edit line: List<u8>) {
 // Returns whether the line has ended. The end of the input ends it too, so a client's last request
 // needs no newline.
 fn read_piece(edit connection: listener.Connection, edit line: List<u8>) -> Bool {
-  size = min(piece_size, max_line_size - line.size)
+  size = min(read_piece_size, max_line_size - line.size)
   last_piece = connection.read_line(size) catch reason {
     if reason is not :too_long | :closed { fail reason }
     if connection.buffered_size() == 0 {
@@ -115,17 +115,17 @@ fn answer(edit connection: listener.Connection, request: Request, time_limit: Du
 }
 
 fn check_mode(edit connection: listener.Connection, mode: Mode) {
-  (_share, report) =
+  (_holder, report) =
     reply.wait(edit connection, () => make_report(mode)) else reply.refuse(edit connection)
   for task in report.tasks { reply.send(edit connection, :task(in_mode(mode.name, task))) }
   reply.send(edit connection, :checked(summarize(mode, report)))
 }
 
 // Returns the report with the memory that's set aside for it, or none if there's no room.
-fn make_report(mode: Mode) -> (memory.Share, Report)? {
-  share = try memory.wait_for_report(mode.tasks.size)
+fn make_report(mode: Mode) -> (memory.Holder, Report)? {
+  holder = try memory.wait_for_report(mode.tasks.size)
   report = cores.compute(() => check(mode.tasks)) else fail listener.EndReason.aborted
-  (share, report)
+  (holder, report)
 }
 
 // The listener calls this whenever a connection ends, unless handle_connection returned normally.
