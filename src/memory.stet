@@ -2,7 +2,7 @@
 // reset connections without a word, which it can do once three fifths of the limit are in use.
 import tasks
 import ./budget { Budget, Share }
-import ./protocol { Request }
+import ./request { Request }
 
 // A call needs its request throughout, so it's refused if there's no room. A report is soon sent,
 // so a check can wait for room. They have a budget each, or requests could leave none for reports.

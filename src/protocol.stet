@@ -4,40 +4,34 @@ import json { Json }
 import ./check { Report, TaskReport, Verdict }
 import ./growth { Room }
 import ./limit { Limit }
-import ./margin { can_increase, with_margin }
-import ./model {
-  Margin, Mode, Modes, Name, System, have_different_names, max_modes, max_tasks, max_ticks,
-}
-import ./table { Ceiling, Table, find_fault, task_names }
+import ./model { Margin, Mode, Modes, Name, System, have_different_names, max_modes, max_tasks }
+import ./table { Ceiling }
 
 pub const max_line_size = 8 << 20
 const write_piece_size = 16 << 10
 
-// A request as it's sent.
-type Call =
+// A request as it's sent, which request.stet turns into the one that's answered.
+pub type Call =
   | model(NoArguments)
   | check(CheckArguments)
   | order(System)
   | growth(CheckArguments)
   | plan(System)
 
-Call is Json { tag = :member("call") }
+pub Call is Json { tag = :member("call") }
 
-data NoArguments {}
+pub data NoArguments {}
 
 // This is as many tasks as a request can have, and more than a table can, so that the refusal of a
 // table that's too long can still name a task.
-type Priorities = List<Name> where it.size <= max_modes * max_tasks
+pub type Priorities = List<Name> where it.size <= max_modes * max_tasks
 
 // `growth` takes these too, so it judges the same tasks as `check`, and refuses the same requests.
-data CheckArguments { modes: Modes, priorities: Priorities? = none, margin_percent: Margin = 0 }
+pub data CheckArguments { modes: Modes, priorities: Priorities? = none, margin_percent: Margin = 0 }
   where have_different_names(modes), "has two modes with the same name"
 
 // A null table may be a client's mistake, and going without it would shorten the bounds.
-CheckArguments is Json { null_is_none = false }
-
-// A request as it's answered, whose modes have had any margin and table applied.
-pub type Request = model | check(Modes) | order(Modes) | growth(Modes, Margin) | plan(Frozen<Modes>)
+pub CheckArguments is Json { null_is_none = false }
 
 // A reply is any number of events, of which the last is `done` or `error`.
 pub type Event =
@@ -87,69 +81,6 @@ pub data Planning {
 
 pub type ProblemCode = not_json | invalid | too_long | too_slow | full | shutting_down
 pub data Problem { code: ProblemCode, message: Text }
-
-pub fn parse_request(line: [u8]) -> Request {
-  call = json.decode_strict<Call>(line) catch e {
-    fail Problem { code: if e.cause is :not_json { :not_json } else { :invalid }, message: "{e}" }
-  }
-
-  match take call {
-    :model(_) => :model
-    :check(arguments) => :check(arguments.into_modes())
-    :order(System { modes }) => :order(modes)
-    :growth(arguments) => {
-      margin = arguments.margin_percent
-      :growth(arguments.into_modes(), margin)
-    }
-    :plan(System { modes }) => {
-      if task_names(modes).size > max_tasks {
-        fail invalid("modes", "must have at most {max_tasks} different task names")
-      }
-
-      :plan(Frozen.of(modes))
-    }
-  }
-}
-
-fn CheckArguments.into_modes(take self) -> Modes {
-  CheckArguments { modes, priorities, margin_percent } = take self
-  apply_table(apply_margin(modes, margin_percent), priorities)
-}
-
-// The modes are replaced one at a time, since a copy of them all can take megabytes.
-fn apply_margin(take modes: Modes, margin: Margin) -> Modes {
-  if margin == 0 { return modes }
-  for edit mode in modes {
-    if mode.tasks.first_where(task => not can_increase(task, margin)) is some(task) {
-      fail invalid("margin_percent", "takes {json.quote(task.name)} over {max_ticks} ticks")
-    }
-
-    mode.tasks = Frozen.of(with_margin(mode.tasks, margin))
-  }
-
-  modes
-}
-
-fn apply_table(take modes: Modes, priorities: Priorities?) -> Modes {
-  names = priorities else return modes
-  if find_fault(modes, names) is some(fault) {
-    task = json.quote(fault.task)
-    fail invalid("priorities", match fault.flaw {
-      :repeated => "has {task} twice"
-      :unknown => "has {task}, which is in no mode"
-      :past_the_limit => "has {task} after {max_tasks} other tasks, which is the most"
-      :left_out => "leaves out {task}"
-    })
-  }
-
-  shared = Table(modes, names)
-  for edit mode in modes { mode.tasks = Frozen.of(shared.arrange(mode.tasks)) }
-  modes
-}
-
-fn invalid(field: Str, reason: Str) -> Problem {
-  Problem { code: :invalid, message: "\"{field}\": {reason}" }
-}
 
 pub fn Event.line(self) -> Text { json.encode(self) + "\n" }
 

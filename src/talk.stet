@@ -6,8 +6,9 @@ import server/listener
 import ./check { Report, check }
 import ./memory
 import ./model { Mode }
-import ./protocol { Event, Model, Problem, Request, in_mode, max_line_size, summarize }
+import ./protocol { Event, Model, Problem, in_mode, max_line_size, summarize }
 import ./reply
+import ./request { Request, parse_request }
 import ./search
 import ./turns
 
@@ -55,7 +56,7 @@ fn read_request(edit connection: listener.Connection, holder: memory.Holder) -> 
   }
 
   if not holder.fit_request(line.size) { reply.refuse(edit connection) }
-  request = protocol.parse_request(line)
+  request = parse_request(line)
   if not holder.fit_call(line.size, request) { reply.refuse(edit connection) }
   request
 }
