@@ -52,6 +52,8 @@ pub Event is Json { tag = :member("event") }
 pub data Model { assumptions: List<Text> }
 
 pub data InMode<T> { mode: Name, body: Flat<T> }
+
+pub InMode<T: Json> is Json
 pub data Summary { mode: Name, verdict: Verdict, load: Text }
 
 // A mode whose search ran out of time. A `growth` may already have known its verdict and load.
@@ -68,6 +70,7 @@ pub data Ordering {
 
 pub type PlanResult = found | overloaded | impossible | undecided | timed_out
 
+// `Planning.write` lists these fields too.
 pub data Planning {
   result: PlanResult,
   margin_percent: Margin? = none,
@@ -84,27 +87,41 @@ pub data Problem { code: ProblemCode, message: Text }
 
 pub fn Event.line(self) -> Text { json.encode(self) + "\n" }
 
-// Passes on the event's line in pieces. A plan's ceilings repeat the tasks' names, so its whole
-// line can be many times the size of its request.
+// Passes on the event's line, in pieces if it can be too large to hold.
 pub fn Event.write<E>(self, write_piece: fn(Str) fails E) {
-  :plan(planning) = self else return write_piece(@line())
-  ceilings = planning.ceilings else return write_piece(@line())
+  if self is :plan(planning) { planning.write(write_piece) } else { write_piece(@line()) }
+}
 
-  // A name's quotes are escaped, so no name can be mistaken for the field.
-  field = `"ceilings":[`
-  frame = Event.plan(Planning { ..planning, ceilings: Frozen.of([]) }).line()
-  (before, after) = frame.cut_text(field)
-  var piece = before + field
-  for at, ceiling in ceilings {
-    if at > 0 { piece.push(',') }
-    json.encode_to(ceiling, edit piece)
-    if piece.size >= write_piece_size {
-      write_piece(piece)
-      piece.clear()
+// A plan's ceilings repeat the tasks' names, so its line can be many times the size of its request.
+fn Planning.write<E>(self, write_piece: fn(Str) fails E) {
+  var piece = `{"event":"plan","result":` + json.quote(@result.name)
+  add_field(edit piece, "margin_percent", @margin_percent)
+  add_field(edit piece, "priorities", @priorities)
+  if @ceilings is some(ceilings) {
+    piece.add(`,"ceilings":[`)
+    for at, ceiling in ceilings {
+      if at > 0 { piece.push(',') }
+      json.encode_to(ceiling, edit piece)
+      if piece.size >= write_piece_size {
+        write_piece(piece)
+        piece.clear()
+      }
     }
+
+    piece.push(']')
   }
 
-  write_piece(piece + (after else panic("the frame has that field")))
+  add_field(edit piece, "exact", @exact)
+  add_field(edit piece, "limited_by", @limited_by)
+  add_field(edit piece, "modes", @modes)
+  add_field(edit piece, "conflict", @conflict)
+  write_piece(piece + "}\n")
+}
+
+fn add_field<T: Json>(edit line: Text, name: Str, value: T?) {
+  present = value else return
+  line.add(",\"{name}\":")
+  json.encode_to(present, edit line)
 }
 
 pub fn in_mode<T: Copy>(mode: Name, take body: T) -> InMode<T> { InMode { mode, body: Flat(body) } }

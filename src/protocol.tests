@@ -16,3 +16,10 @@ test "a plan's pieces are small, and make up its line whatever its tasks are cal
   expect pieces.join("") == event.line()
   expect pieces.all(piece => piece.size < 2 * write_piece_size)
 }
+
+test "a plan's line is the same in pieces, whichever fields it has" (planning: Planning) {
+  event = Event.plan(planning)
+  var line = ""
+  event.write(piece => line.add(piece))
+  expect line == event.line()
+}
