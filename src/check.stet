@@ -1,7 +1,7 @@
 // Judges a list of tasks, which runs from the most urgent to the least.
-part proofs/check
+part report, proofs/check
 
-import ./blocking { blocking_at, can_block, ticks_of, worst_blocker }
+import ./blocking { Blocker, blocking_at, can_block, ticks_of, worst_blocker }
 import ./causes { Causes, counts_until, earlier_jobs, itemize, total }
 import ./effort { Effort, draining_is_in_reach, drains_soon, horizon, is_in_reach, max_effort }
 import ./load {
@@ -10,31 +10,9 @@ import ./load {
 }
 import ./model { Name, Task, Ticks, max_tasks, max_ticks }
 import ./response {
-  Blocking, WorstCase, catches_up, has_room, interference, is_countable, is_first_late,
-  job_ends_within, least_response, responds_within, work_in, worst_case,
+  Blocking, Job, WorstCase, adds_up, catches_up, has_room, interference, is_countable,
+  is_first_late, job_ends_within, least_response, responds_within, work_in, worst_case,
 }
-
-// Each of these is worse than the one before it.
-pub type Verdict =
-  | passes
-  | undecided  // The analysis gave up, so the deadline may or may not be met.
-  | misses
-  | overloaded  // The task and those above it need more than the whole processor.
-
-pub data Bound { ticks: Ticks, causes: Causes }
-
-// How long the first late job is sure to take. It isn't a bound, since the worst may be longer.
-pub data AtLeast { ticks: Int, causes: Causes }
-
-pub data TaskReport {
-  task: Name,
-  verdict: Verdict,
-  deadline: Ticks,
-  bound: Bound?,
-  at_least: AtLeast?,
-}
-
-pub data Report { verdict: Verdict, load: Text, tasks: List<TaskReport> }
 
 // Whether the task at `rank` always responds in time, which the analysis may be unable to show.
 pub spec fn meets_deadline(tasks: [Task], rank: Size) -> Bool {
@@ -59,6 +37,11 @@ pub fn test_deadline(
   require rank < tasks.size <= max_tasks
 
   worst_case(tasks[rank], tasks[..rank], blocking, tasks[rank].deadline, effort)
+}
+
+// Whether the analysis finds a late job before it runs out of effort.
+pub spec fn is_seen_late(tasks: [Task], rank: Size) -> Bool {
+  test_deadline(tasks, rank, blocking_at(tasks, rank)) is :over_limit(_)
 }
 
 pub fn task_passes(tasks: [Task], rank: Size) -> Bool {
@@ -164,83 +147,6 @@ pub fn verdict_of(tasks: [Task]) -> Verdict {
   verdict
 }
 
-// Whether the analysis finds a late job before it runs out of effort.
-pub spec fn is_seen_late(tasks: [Task], rank: Size) -> Bool {
-  test_deadline(tasks, rank, blocking_at(tasks, rank)) is :over_limit(_)
-}
-
-// A bound is the least that the model allows, and its causes account for it. A task that passes has
-// a bound within its deadline, and one that misses has none that short. A task is only left
-// undecided, or a miss without its bound, at the analysis's limits. Such a miss, and nothing else,
-// has `at_least`.
-pub spec fn is_sound(tasks: [Task], rank: Int, report: TaskReport) -> Bool {
-  task = tasks[rank]
-  higher = tasks[..rank]
-  blocking = blocking_at(tasks, rank)
-  report.task == task.name
-    and report.deadline == task.deadline
-    and is_true_verdict(tasks, rank, report.verdict)
-    and (report.at_least is not none) == (report.verdict is :misses and report.bound is none)
-    and (report.at_least is none
-      or report.at_least is some(at_least) and explains_miss(tasks, rank, at_least))
-    and match report.bound {
-      some(bound) => responds_within(task, higher, blocking, bound.ticks)
-        and not responds_within(task, higher, blocking, bound.ticks - 1)
-        and is_itemized(tasks, rank, bound)
-        and report.verdict == if bound.ticks <= task.deadline { :passes } else { :misses }
-      none => report.verdict is not :passes
-        and (report.verdict is not :misses
-          or not is_decidable(tasks, rank, max_effort)
-          or not responds_within(task, higher, blocking, max_ticks))
-    }
-}
-
-pub spec fn is_true_verdict(tasks: [Task], rank: Size, verdict: Verdict) -> Bool {
-  (verdict is :overloaded) == overloads(tasks[..rank + 1]) and match verdict {
-    :passes => meets_deadline(tasks, rank)
-    :undecided => not is_decidable(tasks, rank, max_effort)
-    :misses => not meets_deadline(tasks, rank)
-    :overloaded => true
-  }
-}
-
-// The causes are those of a job that takes the whole bound, and name a hold that can block it.
-pub spec fn is_itemized(tasks: [Task], rank: Int, bound: Bound) -> Bool {
-  causes = bound.causes
-  blocking = blocking_at(tasks, rank)
-  total(causes) == bound.ticks
-    and counts_until(causes, tasks[rank], tasks[..rank], bound.ticks)
-    and not job_ends_within(
-      tasks[rank],
-      tasks[..rank],
-      blocking,
-      earlier_jobs(causes),
-      bound.ticks - 1,
-    )
-    and has_worst_blocker(tasks, rank, causes)
-}
-
-// The causes are those of the first late job, until its deadline. They add up to a time that's past
-// the deadline, and that no true bound is shorter than.
-pub spec fn explains_miss(tasks: [Task], rank: Int, at_least: AtLeast) -> Bool {
-  AtLeast { ticks, causes } = at_least
-  task = tasks[rank]
-  higher = tasks[..rank]
-  blocking = blocking_at(tasks, rank)
-  total(causes) == ticks
-    and counts_until(causes, task, higher, task.deadline)
-    and has_worst_blocker(tasks, rank, causes)
-    and is_first_late(task, higher, blocking, earlier_jobs(causes), task.deadline)
-    and ticks > task.deadline
-    and not responds_within(task, higher, blocking, ticks - 1)
-}
-
-pub spec fn has_worst_blocker(tasks: [Task], rank: Int, causes: Causes) -> Bool {
-  ticks_of(causes.blocking) == blocking_at(tasks, rank)
-    and (causes.blocking is none
-      or causes.blocking is some(blocker) and can_block(tasks, rank, blocker))
-}
-
 pub fn check_task(tasks: [Task], rank: Size, is_overloaded: Bool) -> TaskReport {
   require rank < tasks.size <= max_tasks
   proved require is_overloaded == overloads(tasks[..rank + 1])
@@ -250,47 +156,56 @@ pub fn check_task(tasks: [Task], rank: Size, is_overloaded: Bool) -> TaskReport 
   claim is_sound(tasks, rank, result)
   claim (result.verdict is :misses) == (is_seen_late(tasks, rank) and not is_overloaded)
 
-  task = tasks[rank]
-  higher = tasks[..rank]
   blocker = worst_blocker(tasks, rank)
   tested = test_deadline(tasks, rank, ticks_of(blocker))
   prove if tested is :bounded(_) { not is_overloaded } by {
     catching_up_bounds_work(tasks[..rank + 1], common_span(tasks[..rank + 1]))
   }
 
-  verdict: Verdict = match tested {
-    :bounded(_) => :passes
-    _ if is_overloaded => :overloaded
-    :over_limit(_) => :misses
-    :gave_up => :undecided
-  }
+  task = tasks[rank]
+  match tested {
+    :bounded(job) => report_on(task, :passes, bound: bound_of(tasks, rank, blocker, job))
+    _ if is_overloaded => report_on(task, :overloaded)
+    :gave_up => report_on(task, :undecided)
 
-  // The engineer will want to know how late the task is, and why.
-  worst = if verdict is :misses {
-    worst_case(task, higher, ticks_of(blocker), max_ticks)
-  } else {
-    tested
-  }
-
-  bound: Bound? = match worst {
-    :bounded(job) => Bound {
-      ticks: job.response,
-      causes: itemize(task, higher, blocker, job.earlier_jobs, job.finish),
+    // The engineer will want to know how late the task is, and why.
+    :over_limit(jobs) => match worst_case(task, tasks[..rank], ticks_of(blocker), max_ticks) {
+      :bounded(job) => report_on(task, :misses, bound: bound_of(tasks, rank, blocker, job))
+      :over_limit(_) | :gave_up =>
+        report_on(task, :misses, at_least: at_least_of(tasks, rank, blocker, jobs))
     }
-    :over_limit(_) | :gave_up => none
   }
+}
 
-  at_least: AtLeast? = match tested {
-    :over_limit(jobs) if verdict is :misses and bound is none => {
-      due = jobs * task.period + task.deadline
-      proof late_work_is_countable(tasks, rank, jobs)
-      AtLeast {
-        ticks: least_response(task, higher, ticks_of(blocker), jobs),
-        causes: itemize(task, higher, blocker, jobs, due),
-      }
-    }
-    else => none
-  }
-
+fn report_on(
+  task: Task,
+  verdict: Verdict,
+  take bound: Bound? = none,
+  take at_least: AtLeast? = none,
+) -> TaskReport {
   TaskReport { task: task.name, verdict, deadline: task.deadline, bound, at_least }
+}
+
+// The job is the task's slowest.
+fn bound_of(tasks: [Task], rank: Size, blocker: Blocker?, job: Job) -> Bound {
+  require rank < tasks.size
+  proved require adds_up(tasks[rank], tasks[..rank], ticks_of(blocker), job)
+
+  causes = itemize(tasks[rank], tasks[..rank], blocker, job.earlier_jobs, job.finish)
+  Bound { ticks: job.response, causes }
+}
+
+// The task's first late job follows `jobs` others.
+fn at_least_of(tasks: [Task], rank: Size, blocker: Blocker?, jobs: Size) -> AtLeast {
+  require rank < tasks.size <= max_tasks
+  proved require blocker == worst_blocker(tasks, rank) and not overloads(tasks[..rank + 1])
+  proved require test_deadline(tasks, rank, ticks_of(blocker)) == :over_limit(jobs)
+  claim explains_miss(tasks, rank, result)
+
+  task = tasks[rank]
+  proof late_work_is_countable(tasks, rank, jobs)
+  AtLeast {
+    ticks: least_response(task, tasks[..rank], ticks_of(blocker), jobs),
+    causes: itemize(task, tasks[..rank], blocker, jobs, jobs * task.period + task.deadline),
+  }
 }
