@@ -10,7 +10,7 @@ import ./load {
 }
 import ./model { Name, Task, Ticks, max_tasks, max_ticks }
 import ./response {
-  Blocking, Job, WorstCase, adds_up, catches_up, has_room, interference, is_countable,
+  Blocking, Job, WorstCase, adds_up, catches_up, work_fits, interference, is_countable,
   is_first_late, job_ends_within, least_response, responds_within, work_in, worst_case,
 }
 

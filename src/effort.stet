@@ -6,7 +6,7 @@ part proofs/effort
 
 import ./blocking { blocking_at, blocking_is_lower_work }
 import ./model { Task, max_tasks, max_ticks }
-import ./response { Span, has_room, interference, releases_in, responds_within, work_in }
+import ./response { Span, work_fits, interference, releases_in, responds_within, work_in }
 
 // The effort that one bound may take, in tasks visited, which is a few milliseconds.
 pub const max_effort = 2_000_000
@@ -34,19 +34,19 @@ pub spec fn reaches_last_job(
   if earlier_jobs * task.period > horizon { return false }
   own_work = (earlier_jobs + 1) * task.running_time
   end = job_end(higher, blocking + own_work, window, rounds) else return false
-  has_room(higher, own_work, min(end.window, (earlier_jobs + 1) * task.period))
+  work_fits(higher, own_work, min(end.window, (earlier_jobs + 1) * task.period))
     or reaches_last_job(task, higher, blocking, earlier_jobs + 1, end.window, end.rounds_left)
 }
 
 pub spec data JobEnd { window: Int, rounds_left: Int }
 
-// Each round widens the window to the work in it, until it has room or the rounds run out.
+// Each round widens the window to the work in it, until the work fits or the rounds run out.
 pub spec fn job_end(higher: [Task], own_work: Int, window: Int, rounds: Int) -> JobEnd? {
   claim if result is some(end) { 0 <= end.rounds_left < rounds and end.window >= window }
   decreases max(rounds, 0)
 
   if rounds <= 0 { return none }
-  if has_room(higher, own_work, window) { return JobEnd { window, rounds_left: rounds - 1 } }
+  if work_fits(higher, own_work, window) { return JobEnd { window, rounds_left: rounds - 1 } }
   job_end(higher, own_work, own_work + interference(higher, window), rounds - 1)
 }
 

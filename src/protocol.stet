@@ -54,6 +54,7 @@ pub data Model { assumptions: List<Text> }
 pub data InMode<T> { mode: Name, body: Flat<T> }
 
 pub InMode<T: Json> is Json
+
 pub data Summary { mode: Name, verdict: Verdict, load: Text }
 
 // A mode whose search ran out of time. A `growth` may already have known its verdict and load.

@@ -2,8 +2,8 @@
 // extended to jobs that outlast their period.
 //
 // At worst, the task is released at tick 0 with all the tasks above it, just as it's blocked.
-// A job is over by the end of the first window, from tick 0, that has room for the blocking, for
-// the task's jobs so far, and for all that the higher tasks release in that window.
+// A job is over by the end of the first window, from tick 0, that is long enough for the blocking,
+// for the task's jobs so far, and for all that the higher tasks release in that window.
 part proofs/response
 
 import ./effort { Effort, horizon, is_in_reach, job_end, max_effort, reaches_last_job }
@@ -31,7 +31,7 @@ pub spec fn interference(higher: [Task], window: Int) -> Int {
   higher.sum(other => work_in(other, window))
 }
 
-pub spec fn has_room(higher: [Task], own_work: Int, window: Int) -> Bool {
+pub spec fn work_fits(higher: [Task], own_work: Int, window: Int) -> Bool {
   own_work + interference(higher, window) <= window
 }
 
@@ -44,7 +44,7 @@ pub spec fn job_ends_within(
   bound: Int,
 ) -> Bool {
   any window in 0..earlier_jobs * task.period + bound + 1 {
-    has_room(higher, blocking + (earlier_jobs + 1) * task.running_time, window)
+    work_fits(higher, blocking + (earlier_jobs + 1) * task.running_time, window)
   }
 }
 
@@ -64,9 +64,9 @@ pub spec fn is_first_late(
     and every before in 0..earlier_jobs { job_ends_within(task, higher, blocking, before, limit) }
 }
 
-// Whether some window has room for all that the tasks release in it.
+// Whether some window is long enough for all that the tasks release in it.
 pub spec fn catches_up(task: Task, higher: [Task]) -> Bool {
-  any window in 1..2 * horizon + 1 { has_room(higher, work_in(task, window), window) }
+  any window in 1..2 * horizon + 1 { work_fits(higher, work_in(task, window), window) }
 }
 
 // Returns the job with the longest response, unless some response is longer than `limit`.
@@ -106,9 +106,9 @@ pub fn worst_case(
     invariant earlier_jobs == 0 or earlier_jobs * task.period < finish
     invariant earlier_jobs * task.running_time <= finish
 
-    // No window that has been passed over has room for this job, so its bound is the least.
+    // No window that has been passed over is long enough for this job, so its bound is the least.
     invariant every window in 0..finish {
-      not has_room(higher, blocking + (earlier_jobs + 1) * task.running_time, window)
+      not work_fits(higher, blocking + (earlier_jobs + 1) * task.running_time, window)
     }
 
     invariant is_in_reach(task, higher, blocking, effort)
@@ -126,7 +126,7 @@ pub fn worst_case(
     release = earlier_jobs * task.period
     if release > horizon { return :gave_up }
     own_work = (earlier_jobs + 1) * task.running_time
-    match first_room(higher, blocking + own_work, finish, release + limit, edit rounds_left) {
+    match first_fit(higher, blocking + own_work, finish, release + limit, edit rounds_left) {
       :found(window) => finish = window
       :too_late => return :over_limit(earlier_jobs)
       :gave_up => return :gave_up
@@ -176,7 +176,7 @@ pub fn least_response(task: Task, higher: [Task], blocking: Blocking, earlier_jo
 
   release = earlier_jobs * task.period
   own_work = blocking + (earlier_jobs + 1) * task.running_time
-  proof skips_no_room(higher, own_work, release + task.deadline)
+  proof skips_no_fit(higher, own_work, release + task.deadline)
   Int(demand(higher, own_work, release + task.deadline)) - release
 }
 
@@ -186,29 +186,29 @@ pub spec fn is_countable(task: Task, higher: [Task], earlier_jobs: Int, window: 
     and (earlier_jobs + 1) * task.running_time + interference(higher, window) <= 4 * horizon
 }
 
-type Room = found(Window) | too_late | gave_up
+type Fit = found(Window) | too_late | gave_up
 
-// Finds the shortest window that has room, given that none is shorter than `shortest`.
-fn first_room(
+// Finds the shortest window that its work fits in, given that none is shorter than `shortest`.
+fn first_fit(
   higher: [Task],
   own_work: Int,
   shortest: Window,
   longest: Window,
   edit rounds_left: Int,
-) -> Room {
+) -> Fit {
   require higher.size < max_tasks, own_work > 0
-  proved require every window in 0..shortest { not has_room(higher, own_work, window) }
+  proved require every window in 0..shortest { not work_fits(higher, own_work, window) }
   claim terminates
   claim never panics
   claim if result is :found(found) {
     shortest <= found <= longest
       and found == own_work + interference(higher, found)
       and 0 <= rounds_left < old rounds_left
-      and every window in 0..found { not has_room(higher, own_work, window) }
+      and every window in 0..found { not work_fits(higher, own_work, window) }
   }
 
   claim if result is :too_late {
-    every window in 0..longest + 1 { not has_room(higher, own_work, window) }
+    every window in 0..longest + 1 { not work_fits(higher, own_work, window) }
   }
 
   spec counted = job_end(higher, own_work, shortest, old rounds_left)
@@ -220,12 +220,12 @@ fn first_room(
   if shortest > longest { return :too_late }
   var window = shortest
   while rounds_left > 0 {
-    // Work only grows with the window, so a jump to `needed` passes no window that has room.
-    invariant every shorter in 0..window { not has_room(higher, own_work, shorter) }
+    // Work only grows with the window, so a jump to `needed` passes none that's long enough.
+    invariant every shorter in 0..window { not work_fits(higher, own_work, shorter) }
 
     rounds_left -= 1
     needed = demand(higher, own_work, window)
-    proof skips_no_room(higher, own_work, window)
+    proof skips_no_fit(higher, own_work, window)
     if needed <= window { return :found(window) }
     if needed > longest { return :too_late }
     window = Int(needed)

@@ -7,7 +7,7 @@ proof fn catching_up_bounds_work(tasks: [Task], span: Int) {
 
   last = tasks.size - 1
   prove every window in 1..Int.max_value() {
-    if has_room(tasks[..last], work_in(tasks[last], window), window) {
+    if work_fits(tasks[..last], work_in(tasks[last], window), window) {
       work_due(tasks, span) <= span
     }
   } by {

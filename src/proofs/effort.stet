@@ -33,7 +33,7 @@ proof fn jobs_take_few_rounds(
   last: Int,
 ) {
   require blocking >= 0, 0 <= window <= last <= horizon, 0 <= earlier_jobs < releases_in(task, last)
-  require has_room(higher, blocking + work_in(task, last), last)
+  require work_fits(higher, blocking + work_in(task, last), last)
   require rounds
     >= 2 * (releases_in(task, last) - earlier_jobs)
       + all_releases(higher, last)
@@ -59,20 +59,20 @@ proof fn jobs_take_few_rounds(
 }
 
 proof fn job_takes_few_rounds(higher: [Task], own_work: Int, window: Int, rounds: Int, last: Int) {
-  require 0 <= window <= last, has_room(higher, own_work, last)
+  require 0 <= window <= last, work_fits(higher, own_work, last)
   require rounds >= 2 + all_releases(higher, last) - all_releases(higher, window)
   claim job_end(higher, own_work, window, rounds) is some(end)
     and end.window <= last
-    and has_room(higher, own_work, end.window)
+    and work_fits(higher, own_work, end.window)
     and rounds - end.rounds_left
       <= 2 + all_releases(higher, end.window) - all_releases(higher, window)
   decreases last - window
 
   releases_grow(higher, window, last)
-  if not has_room(higher, own_work, window) {
+  if not work_fits(higher, own_work, window) {
     next = own_work + interference(higher, window)
     releases_grow(higher, window, next)
-    if not has_room(higher, own_work, next) {
+    if not work_fits(higher, own_work, next) {
       job_takes_few_rounds(higher, own_work, next, rounds - 1, last)
     }
   }
@@ -108,7 +108,7 @@ proof fn jobs_leave_spare_rounds(
   own_work = (earlier_jobs + 1) * task.running_time
   job_leaves_spare_rounds(higher, blocking + own_work, window, rounds, spare)
   if job_end(higher, blocking + own_work, window, rounds) is some(end)
-      and not has_room(higher, own_work, min(end.window, (earlier_jobs + 1) * task.period)) {
+      and not work_fits(higher, own_work, min(end.window, (earlier_jobs + 1) * task.period)) {
     jobs_leave_spare_rounds(
       task,
       higher,

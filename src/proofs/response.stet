@@ -1,13 +1,13 @@
 part of response
 
-// The search for room can jump from a window to the work in that window.
-proof fn skips_no_room(higher: [Task], own_work: Int, window: Int) {
+// The search for a fit can jump from a window to the work in that window.
+proof fn skips_no_fit(higher: [Task], own_work: Int, window: Int) {
   require window >= 0, own_work > 0
-  require every shorter in 0..window { not has_room(higher, own_work, shorter) }
+  require every shorter in 0..window { not work_fits(higher, own_work, shorter) }
   claim own_work + interference(higher, window) >= window
   claim interference(higher, window) >= 0
   claim every skipped in 0..own_work + interference(higher, window) {
-    not has_room(higher, own_work, skipped)
+    not work_fits(higher, own_work, skipped)
   }
 }
 
@@ -33,7 +33,7 @@ proof fn later_jobs_repeat(
   span: Int,
 ) {
   require jobs > 0, 0 <= span <= jobs * task.period
-  require has_room(higher, jobs * task.running_time, span)
+  require work_fits(higher, jobs * task.running_time, span)
   require every before in 0..jobs { job_ends_within(task, higher, blocking, before, bound) }
   claim responds_within(task, higher, blocking, bound)
 
@@ -54,7 +54,7 @@ proof fn job_repeats(
   earlier_jobs: Int,
 ) {
   require jobs > 0, 0 <= span <= jobs * task.period, earlier_jobs >= 0
-  require has_room(higher, jobs * task.running_time, span)
+  require work_fits(higher, jobs * task.running_time, span)
   require every before in 0..jobs { job_ends_within(task, higher, blocking, before, bound) }
   claim job_ends_within(task, higher, blocking, earlier_jobs, bound)
   decreases earlier_jobs
@@ -63,7 +63,7 @@ proof fn job_repeats(
     before = earlier_jobs - jobs
     job_repeats(task, higher, blocking, bound, jobs, span, before)
     prove every window in 0..before * task.period + bound + 1 {
-      if has_room(higher, blocking + (before + 1) * task.running_time, window) {
+      if work_fits(higher, blocking + (before + 1) * task.running_time, window) {
         job_ends_within(task, higher, blocking, earlier_jobs, bound)
       }
     } by {
