@@ -1,72 +1,83 @@
 # Will Every Task Finish
 
-A timing server for repeating tasks on one processor. It bounds each task's response time and itemizes the wait, searches for a priority order that meets every deadline, plans one priority table for every mode, and finds how far each task could grow. It speaks lines of JSON over TCP. It stores nothing and has no sign-in, so keep it on a network that you trust.
+This server tells you whether every repeating task on one processor will meet its deadline. You send each task's period, running time, deadline and holds of shared resources, and a `check` returns the longest that each task can take to respond, and why. The server can also find a priority order that works, find how far each task could grow, and plan one priority table for all your operating modes.
+
+It speaks lines of JSON over TCP. It stores nothing and has no sign-in, so keep it on a network that you trust.
+
+## Run a check
+Build the server and start it:
 
     stet build
     tmp/main --listen 127.0.0.1:7400
 
-Then, from bash:
+Then run this in bash, in another terminal. It checks one mode, whose two tasks share a bus. **A mode lists its tasks from the most urgent to the least.**
 
 ```bash
 ask() { exec 3<>/dev/tcp/127.0.0.1/7400; echo $1 >&3; sed -uE '/"event":"(done|error)"/q' <&3; }
-modes='[{"name":"cruise","tasks":[
-  {"name":"camera","period":50,"running_time":9,"deadline":50,"holds":[{"resource":"bus","ticks":4}]},
-  {"name":"gyro","period":10,"running_time":3,"deadline":10,"holds":[{"resource":"bus","ticks":1}]}]}]'
-ask '{"call":"order","modes":'"$modes"'}'
+ask '{"call":"check","modes":[{"name":"cruise","tasks":[
+  {"name":"gyro","period":10,"running_time":3,"deadline":10,"holds":[{"resource":"bus","ticks":1}]},
+  {"name":"camera","period":50,"running_time":9,"deadline":50,"holds":[{"resource":"bus","ticks":4}]}]}]}'
 ```
-```json
-{"event":"order","mode":"cruise","result":"found","order":["gyro","camera"]}
-{"event":"done"}
-```
-
-## The model
-Scheduling is preemptive, with fixed priorities. **A mode lists its tasks from the most urgent to the least.** A task's jobs come at least a period apart, at any offset, and never suspend themselves. A deadline may be shorter or longer than the period. Resources use the immediate priority ceiling protocol, so a task is blocked by at most one hold of a less urgent task. A resource's ceiling is the priority of its most urgent user in that mode and that order. Those bounds don't hold for a system that keeps a higher ceiling from another mode, so for such a system, send its table. The moment of switching between two modes isn't analyzed.
-
-**A priority table** names every task of every mode, most urgent first. One name in several modes is one task, whose times and holds may differ by mode. The table ranks each mode's tasks, however the mode lists them. A resource's ceiling is then the priority of its most urgent user in any mode, even in modes where that task is absent or doesn't hold it. Only a mode's own tasks preempt or block.
-
-**A margin** increases every running time and hold by a percentage, rounded up to a whole tick.
-
-A hold is the longest that a task keeps that resource at a time, including any holds nested in it. A running time includes the task's holds, and overhead such as task switches. Times are whole ticks, and a fraction is refused. So round running times and holds up, and periods and deadlines down.
-
-## The protocol
-A request is one JSON object on one line. If the client then closes its sending side, the last line needs no newline. The reply is a line for each event, and ends with `done` or `error`. A connection's requests are answered in turn, so a client that sends megabytes of them has to read while it sends. To run calls at the same time, open more connections, and to cancel a call, close its connection. Its work stops and its memory is freed within 5 seconds, even if it's waiting for memory.
-
-A client that only closes its sending side still gets its answers. A connection is closed after 60 idle seconds between requests, with no `error`. A shutdown ends the calls that are running with `shutting_down`, and resets a client that has stopped reading.
-
-`{"call":"model"}` returns the model's `assumptions`. The other four calls take `modes`, as above, in which `holds` is optional. Two more fields are optional:
-
-| Field | On | Meaning |
-|-|-|-|
-| `priorities` | `check`, `growth` | A table, such as `["gyro","camera"]`. It names each task of the request once, and nothing else, or the request is `invalid` and the message names a task at fault. Each mode's events come in the table's order. |
-| `margin_percent` | `check`, `growth` | A margin from 0, the default, to 1000. Verdicts, bounds, causes and load use the increased times, and a room keeps the margin. An increased time over 10^15 is `invalid`. |
-
-### check
-For each mode in turn, there's a `task` event for each task, and then `checked`. A check has no time limit, and sends `{"event":"working"}` after each quiet second. This is the example, with gyro listed first:
 ```json
 {"event":"task","mode":"cruise","task":"gyro","verdict":"passes","deadline":10,"bound":{"ticks":7,"causes":{"running_time":3,"blocking":{"task":"camera","resource":"bus","ticks":4},"preemptions":[]}}}
 {"event":"task","mode":"cruise","task":"camera","verdict":"passes","deadline":50,"bound":{"ticks":15,"causes":{"running_time":9,"preemptions":[{"task":"gyro","releases":2,"ticks":6}]}}}
 {"event":"checked","mode":"cruise","verdict":"passes","load":"48.00%"}
+{"event":"done"}
 ```
-| Verdict | Meaning | `bound` |
+
+Read the `checked` line first. It says that the mode passes, so no task misses its deadline, and that the tasks use 48% of the processor. Treat any other verdict as a failure.
+
+Each `task` line has a `bound`, which is the longest time from a job's release to its end, and the `causes` that add up to it. Gyro responds within 7 ticks, since it runs for 3 and can wait 4 for camera to let go of the bus. Camera responds within 15, since it runs for 9 and gyro can interrupt it twice, for 6 in all.
+
+## How far you can trust it
+**The calculations are proved,** for every input. Under the model below, a bound covers every job of its task, and its causes add up. An overloaded set never passes. A recommended order, a planned table and a task that grows by its room all pass the check.
+
+**The rest is only tested.** That includes the scheduling theory that the proofs assume, reading requests and writing replies, the time limits, and serving many callers at once. [The details](#whats-proved-and-whats-only-tested) come after the protocol.
+
+## The model
+Scheduling is preemptive, with fixed priorities. A task's jobs come at least a period apart, at any offset, and never suspend themselves. A deadline may be shorter or longer than the period. Each mode is judged alone, and the moment of switching between two modes isn't analyzed.
+
+A hold is the longest that a task keeps a resource at a time, including any holds nested in it. A running time includes the task's holds, and overhead such as task switches. Times are whole ticks, and a fraction is refused. So round running times and holds up, and periods and deadlines down.
+
+Resources use the immediate priority ceiling protocol, so a task is blocked by at most one hold of a less urgent task. A resource's ceiling is the priority of its most urgent user in that mode and that order. **If your system keeps a higher ceiling from another mode, those bounds don't hold, so send its table.**
+
+A *priority table* names every task of every mode, most urgent first, and ranks each mode's tasks however the mode lists them. One name in several modes is one task, whose times and holds may differ by mode. A resource's ceiling is then the priority of its most urgent user in any mode, even where that task is absent or doesn't hold it. Only a mode's own tasks preempt or block.
+
+A *margin* increases every running time and hold by a percentage, rounded up to a whole tick.
+
+## The protocol
+A request is one JSON object on one line. The reply has a line for each event, and ends with `done` or `error`. A call sends `{"event":"working"}` after each quiet second.
+
+`{"call":"model"}` returns the model's `assumptions`. The other four calls take `modes`, as above, in which `holds` is optional. `check` and `growth` also take two optional fields:
+- `priorities` is a table, such as `["gyro","camera"]`, and each mode's events then come in its order. It must name each task of the request once, and nothing else, or the request is `invalid` and the message names a task at fault.
+- `margin_percent` is a margin from 0, the default, to 1000. Verdicts, bounds, causes and load use the increased times. An increased time over 10^15 is `invalid`.
+
+### check
+Each mode in turn gets a `task` event for each task, and then `checked`. A check has no time limit.
+
+| Verdict | Meaning | Has a `bound` |
 |-|-|-|
 | `passes` | The bound is within the deadline. | Always |
-| `undecided` | The analysis reached its limit on effort. Treat it as a failure. | Never |
-| `misses` | The bound is past the deadline. | Unless it's over 10^15, or too much effort. Then it has `at_least` instead. |
+| `undecided` | The analysis reached its fixed limit on effort. Treat it as a failure. | Never |
+| `misses` | The bound is past the deadline. | Unless it's over 10^15, or too much effort |
 | `overloaded` | This task and those above it need more than the whole processor. | Never |
 
-A mode's verdict is the one of its tasks' that is lowest in that table. `load` is rounded up.
+A mode's verdict is the one of its tasks' that is lowest in that table. Its `load` is rounded up.
 
-The causes add up to the bound. If the slowest job has to wait for earlier jobs of its own task, they include `"backlog":{"jobs":4,"ticks":248,"elapsed":400}`. Add `ticks` for those jobs, and subtract `elapsed`, the time from the first one's release to the slowest one's.
+If the slowest job has to wait for earlier jobs of its own task, the causes include a backlog, such as `"backlog":{"jobs":4,"ticks":248,"elapsed":400}`. Add its `ticks` for those jobs, and subtract `elapsed`, which is the time from the first one's release to the slowest one's.
 
-A task that `misses` with no `bound` has `at_least`, in the same form, and no other task does. Here gyro has a period of 1000, and is below a log that runs for 3 × 10^8 ticks:
+**A number in `causes` can exceed 2^53, so a client needs whole 64-bit numbers to add them up.** A bound of 298499999999802 ticks can have an `elapsed` of 39402000000000198, which a floating-point number such as JavaScript's would round.
+
+A task that `misses` with no `bound` has `at_least` in the same form, and no other task does. It describes the task's first late job, and counts that job's running time, its blocking, any `backlog`, and every release of a more urgent task before its deadline. **It isn't a bound,** since the true worst response may be longer. Its `ticks` may exceed 10^15. Here gyro is below a log that runs for a long time:
 ```json
 {"event":"task","mode":"m","task":"gyro","verdict":"misses","deadline":1000,"at_least":{"ticks":300000500,"causes":{"running_time":500,"preemptions":[{"task":"log","releases":1,"ticks":300000000}]}}}
 ```
-It describes the task's first job that misses its deadline. It counts that job's running time, its blocking, any `backlog`, and every release of a more urgent task before that deadline. **It isn't a bound,** since the true worst response may be longer. Its `ticks` may exceed 10^15.
 
 ### order
-Each mode gets one `order` event. An order that already passes is returned as it is.
-
+Each mode gets one `order` event. An order that already passes is returned as it is, as in the first example:
+```json
+{"event":"order","mode":"cruise","result":"found","order":["gyro","camera"]}
+```
 | `result` | Meaning |
 |-|-|
 | `found` | `order` names the tasks, from the most urgent to the least. |
@@ -75,18 +86,22 @@ Each mode gets one `order` event. An order that already passes is returned as it
 | `undecided` | No task in `conflict` could be shown to pass as the least urgent of them. Some order may still pass the check. |
 
 ### growth
-Each task gets a `room` event, and then its mode gets `growth`, with the verdict and load that `check` gives for the same request. A mode that doesn't pass gets no `room` events. Again with gyro first:
+Each task gets a `room` event, and then its mode gets `growth`, with the verdict and load that `check` gives. A mode that doesn't pass gets no rooms. The first example gives:
 ```json
 {"event":"room","mode":"cruise","task":"gyro","spare_ticks":3,"max_running_time":6,"limited_by":{"task":"gyro","verdict":"misses"},"exact":true}
 {"event":"room","mode":"cruise","task":"camera","spare_ticks":26,"max_running_time":35,"limited_by":{"task":"camera","verdict":"overloaded"},"exact":true}
 {"event":"growth","mode":"cruise","verdict":"passes","load":"48.00%"}
 ```
-The room is for that task alone, with the same order and the same holds. `limited_by` is the least urgent task that would fail after one more tick. If its verdict is `misses` or `overloaded`, the room is `exact`, and the check fails with one tick more. If it's `undecided`, `exact` is `false` and the room is only a lower bound: the limit is the analysis's effort, and the check may pass a longer running time. Rarely, the check is `undecided` on a running time within the room, though every deadline is still met.
+A room is for that task alone, with the same order and the same holds. `limited_by` is the least urgent task that would fail after one more tick.
+- If its verdict is `misses` or `overloaded`, the room is `exact`, and the check fails with one tick more. If that tick would take the time over 10^15, the check refuses it as `invalid`, and `limited_by` is the least urgent task, `overloaded`.
+- If its verdict is `undecided`, `exact` is `false`. Room is only offered as far as half of the limit on effort is enough, so the true room may be far larger.
 
-With `margin_percent`, the room is how far the task can grow while its mode passes at that margin, which applies to the added time too. `max_running_time` and `spare_ticks` are in your own ticks, before the margin, so they can go straight into a budget. `limited_by` and `exact` speak of the check at that margin, with one more of your ticks. In the example, a margin of 25 leaves gyro a `max_running_time` of 4, and camera 24.
+Rarely, the check is `undecided` on a running time within the room, though every deadline is still met.
+
+With `margin_percent`, the room is how far the task can grow while its mode passes at that margin, which applies to the added time too. `max_running_time` and `spare_ticks` are in your own ticks, before the margin. `limited_by` and `exact` speak of the check at that margin, with one more of your ticks.
 
 ### plan
-There's one `plan` event, for all the modes together. For the example:
+All the modes together get one `plan` event. The first example gives:
 ```json
 {"event":"plan","result":"found","margin_percent":33,"priorities":["gyro","camera"],"ceilings":[{"resource":"bus","task":"gyro"}],"exact":true,"limited_by":{"mode":"cruise","task":"gyro","verdict":"misses"}}
 ```
@@ -95,91 +110,70 @@ There's one `plan` event, for all the modes together. For the example:
 | `found` | `margin_percent` is the largest at which some table passes the check in every mode, and `priorities` is such a table. |
 | `overloaded` | `modes` names those whose load is over 100%, in the order sent. |
 | `impossible` | No table passes, even with no margin. Whichever task in `conflict` is the least urgent of them misses its deadline in some mode. |
-| `undecided` | With no margin, no task in `conflict` could be shown to pass as the least urgent of them. Some table may still pass the check. |
+| `undecided` | With no margin, no task in `conflict` could be shown to pass as the least urgent of them. No other margin was tried, and some table may still pass the check. |
 | `timed_out` | The search reached its time limit. If it had found a table, there are `priorities`, `ceilings` and a `margin_percent` at which it passes, and `exact` is `false`. |
 
-Of the tables with that margin, it's the one whose least urgent task has the longest deadline, and so on upward. That goes by a task's shortest deadline in any mode, and with equal deadlines, the name that's later by bytes goes lower. `ceilings` gives each resource's most urgent user, sorted by resource. With very many resources, the event's line can be tens of megabytes.
+Of the tables with that margin, you get the one whose least urgent task has the longest deadline, and so on upward. That goes by a task's shortest deadline in any mode, and with equal deadlines, the name that's later by bytes goes lower. `ceilings` gives each resource's most urgent user, sorted by resource. With very many resources, the event's line can be tens of megabytes.
 
-`exact` is `false` only if the limit on effort leaves a larger margin open. `limited_by` is the first mode that fails under this table with one percent more, its least urgent failing task, and that task's verdict. It's left out if that check would pass or be refused.
+In a `found` plan, `exact` is `false` only if the limit on effort leaves a larger margin open. `limited_by` is the first mode that fails under this table with one percent more, its least urgent failing task, and that task's verdict. It's left out if that check would pass or be refused.
 
-### While a search runs
-`order` and `growth` search all modes at once, so the events of different modes come in any order. Calls share the cores, so a small one doesn't wait for other people's searches to end. `working` is sent after each quiet second. A mode that isn't finished after 300 seconds (`--search-seconds`) ends with `{"event":"timed_out","mode":…}`, and any `room` that it has sent still holds. For `growth`, that event also has the `verdict` and `load` that the mode's `growth` event would have had. Both are left out if they weren't yet known, which is never so once the mode has sent a `room`. `plan` is one search, with the same turns, `working` and time limit.
+### The time limit on searches
+`order` and `growth` search all modes at once, so the events of different modes come in any order. A mode that isn't finished after 300 seconds (`--search-seconds`) ends with `{"event":"timed_out","mode":…}`, and any `room` that it has sent still holds. For `growth`, that event also has the mode's `verdict` and `load` if they were known, as they always are once it has sent a `room`. A `plan` is one search, with the same time limit.
+
+### Connections
+A connection's requests are answered in turn, so a client that sends megabytes of them has to read while it sends. To run calls at the same time, open more connections. Calls take turns at the cores, so a small one doesn't wait for other searches to end.
+
+To cancel a call, close its connection. Within 5 seconds it stops and frees its memory, even if it was waiting. A client that only closes its sending side still gets its answers, and its last line needs no newline.
+
+There are three limits on a slow client:
+- A connection is closed after 60 idle seconds between requests, with no `error`.
+- A line gets `too_slow` unless it's whole within 60 seconds of when the server starts to read it. Idle time before its first byte doesn't count, and nor does time spent answering earlier requests.
+- A client that stops reading its reply is reset after 60 seconds, with no `error`.
+
+A shutdown ends the running calls with `shutting_down`, and resets a client that has stopped reading.
 
 ### Errors and limits
-An `error` has a `code` and a `message`. After `invalid` the connection stays open. `not_json`, `too_long`, `too_slow`, `full` and `shutting_down` close it.
+An `error` has a `code` and a `message`. After `invalid` the connection stays open. It's closed after `not_json`, `too_long`, `too_slow`, `full` and `shutting_down`.
 
 A line has at most 8 MiB, and 1 to 32 modes. A mode has at most 256 tasks, and a task at most 32 holds. A table has at most 256 tasks, so the modes of a `plan` have at most 256 different task names between them. A time is 1 to 10^15 ticks, and a name is 1 to 64 bytes.
 
-There are two limits on a slow client:
-- **A line must be whole within 60 seconds** of when the server starts to read it, or it gets `too_slow`. Idle time before its first byte doesn't count, and nor does time spent answering the connection's earlier requests.
-- **A client that stops reading its reply is reset after 60 seconds,** with no `error`, since it can't be told anything.
+`full` means that the server is crowded, so connect again and send the same request later. Any events that came before it still hold. A caller who is alone never gets it, once any others have been gone for 5 seconds.
 
-`full` means that the server is crowded, so connect again and send the same request later. A caller who is alone never gets it, once any others have been gone for 5 seconds. The limits come from the server's memory, which is `STET_MEMORY` if that's set, and otherwise the container's or the machine's. Give it at least 100 MB, or even one request of the largest size can be reset.
-- **Requests** that are arriving or running share a third of the memory. Each counts as six times its line, or eight for a `plan`, plus 128 KB, plus 32 KB for each mode of a search, and one that doesn't fit gets `full` without waiting for room. With `STET_MEMORY=500M`, that's three requests of the largest size, or two such plans, or over 30 searches that each have 32 modes of 256 tasks with no holds.
-- **Small requests,** whose lines have at most 4,096 bytes, also have a reserve of a 32nd, which larger ones can't use. With 100 MB or more, a small request is answered beside any one other call, whether that's arriving or running, and that call gets its answer too.
-- **A check's reports** share a sixth. A mode counts as 128 bytes times the square of its number of tasks, which is 8 MiB at most. It waits for that room, and gets `full` after 30 seconds. The events that came before still hold.
-- **Connections** are limited to 8 for each MiB, or fewer if the system allows fewer open files. Past that, a new client gets `full`, or one that hasn't sent anything yet does. Only here can a client be reset instead: if it's still sending half a second later, or if very many are turned away at once.
+The server shares out its memory, which is `STET_MEMORY` if that's set, and otherwise the container's or the machine's. Give it at least 100 MB, or even one request of the largest size can be reset.
+- **Requests** that are arriving or running share a third, and one that doesn't fit gets `full` without waiting. Each counts as six times its line, or eight for a `plan`, plus 128 KB, plus 32 KB for each mode of a search. So 500 MB holds three requests of the largest size.
+- **Small requests,** of at most 4,096 bytes, also have a reserve of a 32nd, which larger ones can't use. With 100 MB or more, a small request and any one other call both get their answers.
+- **A check's reports** share a sixth. A mode counts as 128 bytes times the square of its number of tasks. It waits for that memory, and gets `full` after 30 seconds.
+- **Connections** are limited to 8 for each MiB, or fewer if the system allows fewer open files. Past that, a new client gets `full`, or one that hasn't sent anything yet does. It's reset instead if it's still sending half a second later, or if very many are turned away at once.
 
-## What's proved, and what's tested
-The proofs are about the calculations. The code around them is only tested: it reads a request, hands each calculation its modes, table and margin, and turns the answer into events.
+## What's proved, and what's only tested
+The proofs assume the scheduling theory, which says that at worst a task starts together with all the tasks above it, and is blocked by one hold. They also assume the claims of Stet's library of big numbers.
 
-The proofs also assume the scheduling theory. It says that at worst, a task starts together with all the tasks above it, and is blocked by one hold. A job is then over once there has been time for that hold, for its task's jobs so far, and for all that the higher tasks have released. The theory is only tested, against a scheduler that runs a tick at a time, with and without a table's ceilings and a margin's overruns.
+Below, a mode *drains soon* if its tasks, started together, catch up with their work within 10^18 ticks, and within a million releases divided by the number of tasks. A busy mode of 100 tasks or more, with both fast and slow periods, usually doesn't.
 
-Two terms are used below:
-- *The limit on effort* is a fixed cap on the work of finding one task's bound. The analysis gives up there.
-- A mode *drains soon* if its tasks, started together, catch up with their work within 10^18 ticks, and within a million releases divided by the number of tasks. For 256 tasks, that's 3,906 releases. A busy mode of 100 tasks or more, with both fast and slow periods, usually doesn't drain soon.
+**These are proved:**
+- **`check`.** A bound covers every job of its task, and no shorter one would. The causes of a bound or of `at_least` add up exactly, and every number in them is right. A miss has one of the two, and `at_least` is past the deadline and no longer than any true bound. Each verdict means what its table says, a mode gets the worst of its tasks', and `load` is the exact load, rounded up. A mode that drains soon is never `undecided`.
+- **Tables and margins.** A list of names is accepted just when it's a table. It ranks a mode's tasks and fixes the ceilings as the model says, and a margin increases the times as it says. The other proofs hold with them too.
+- **`order`.** Each result means what its table says. A recommended order has exactly the tasks that were sent, and passes the check. For a mode that drains soon, an order is found whenever one exists. The meaning of `undecided` is proved for one order of the tasks in `conflict`.
+- **`growth`.** A mode's verdict is the check's, a task that grows by its room passes the check at that margin, and `exact` and `limited_by` mean what's said above. With less growth every deadline is still met, and the check passes if the mode drains soon at the full room. A room that isn't `exact` may be far too small, or even 0.
+- **`plan`.** A table has exactly the tasks that were sent, and passes the check in every mode at its margin, at each step of the search. No table passes with more than an `exact` margin. `limited_by`, `overloaded` and `impossible` mean what's said above. A plan is only `undecided`, or finishes inexact, if some table exceeds the limit on effort. Even a poor table counts there, so it isn't proved that a table is found whenever one passes.
+- **Ending.** The calculation of a check, an order or a room ends, and doesn't panic, short of running out of memory or stack. Each step of a plan ends, and halves the margins that are left.
+- **The memory's budgets.** A call is never refused a share if it leaves an eighth free, or if it's alone, apart from small requests in their reserve. Only such a lone call can go over the budget. A small request is never refused while the small ones fit in that reserve.
 
-**Proved of `check`,** for every input:
-- A bound covers every job of its task, and no shorter bound would. A task that `passes` has a bound within its deadline, and one that `misses` has no bound that short.
-- The blocking that's counted is the longest hold that the model lets block the task.
-- The causes add up to exactly the bound, and every number in them is right for a job that takes that long, including `releases` and the `backlog`.
-- A task has `at_least` just when it `misses` with no bound. That's past the deadline, and no true bound is shorter. Its causes add up to exactly its `ticks`, and every number in them is right for the first late job, up to its deadline.
-- A task is `overloaded` just when it and those above it have a load over 100%, and a mode just when all its tasks together do. `load` is the exact load, rounded up.
-- A task is only `undecided` if its analysis would exceed the limit on effort, which never happens in a mode that drains soon.
-- A mode's verdict is the worst of its tasks'. Which verdict counts as worse than which is only tested.
-
-**Proved of tables and margins:**
-- A list of names is accepted as a table just when it has at most 256, and names each task once and nothing else.
-- Under a table, a mode is judged with its own tasks, unchanged and in the table's order. A hold can block a task above it just when its resource has a user at that task's place or above, in any mode.
-- A margin increases every running time and hold by its percentage, rounded up, and leaves names, periods and deadlines alone.
-- What's proved of `check` and `growth` holds with a table or a margin too, with one gap. A room is proved for the mode as the table has ranked it. That it still holds when you send the grown task and the table in a new request is only tested.
-
-**Proved of `order`:**
-- A recommended order has exactly the tasks that were sent, and passes the check. One that already passes is returned as it is.
-- After `impossible`, no order passes, and in every order the least urgent task in `conflict` misses its deadline.
-- After `undecided`, with the tasks in `conflict` placed above all the others, none of them passes as the least urgent of them. That's proved for one such order, and another order may pass.
-- The result is `overloaded` just when the load is over 100%, and is never `undecided` for a mode that drains soon. So for such a mode, an order is found whenever one exists.
-
-**Proved of `growth`,** where "the check" has the same margin as the request:
-- A mode's verdict is the one that the check gives.
-- A task that grows by its room leaves its mode passing the check. The room is in the ticks that were sent, and the margin applies to the whole grown time.
-- A room is `exact` just when `limited_by` isn't `undecided`.
-- With one tick more than an `exact` room, the check fails. `limited_by` is its least urgent failing task, which does miss or is overloaded, as it says. If that tick would take the running time over 10^15 with its margin, it can't be sent, and `limited_by` is the least urgent task, `overloaded`.
-- A room that isn't `exact` stops where one tick more makes the task in `limited_by` take over half of the limit on effort. It may be far less than the true room, or even 0.
-- With less growth than the room, every deadline is still met, so the check never says `misses` or `overloaded`. It says `passes` if the mode drains soon at the full room. In other modes it can be `undecided`.
-
-**Proved of `plan`:**
-- A planned table has exactly the tasks that were sent, and passes the check in every mode at its margin. So does the best table so far, at each step of the search.
-- If the margin is `exact`, no table passes with more.
-- `limited_by` is the first mode that fails with one percent more, and its least urgent failing task, with a true verdict. It's left out just when that check would pass or be refused.
-- After `impossible` or `overloaded`, no table passes at any margin. After `impossible`, in every table the least urgent task in `conflict` misses its deadline in some mode.
-- The result is `overloaded` just when some mode's load is over 100%, and it lists just those modes.
-- A plan is only `undecided` if some table takes some task past the limit on effort. A finished plan is only inexact if that happens with one percent more. Any table counts here, however poor, so it isn't proved that a table is found whenever one passes.
-
-The calculation of a check, an order or a task's room is also proved to end, and not to panic, short of running out of memory or stack. Each step of a plan is proved to end, and to halve the margins that are left. The proofs take the claims of Stet's library of big numbers as given.
-
-**Proved of the memory's budgets,** for requests and for reports: a call is never refused a share if it leaves an eighth free, or if it's alone, apart from small requests that fit in their reserve. Only such a lone call can go over the budget. A small request is never refused while the small ones fit in that reserve, whatever the larger ones hold.
-
-**Only tested:**
-- A task whose first job is plainly late gets `misses`, even if its whole bound is too much effort.
-- Which table wins a tie, a plan's list of `ceilings`, which tasks are in an `undecided` plan's `conflict`, and that a plan doesn't panic.
-- A plan that times out sends the table that it had found, with its margin.
-- The task that a refusal names, concurrent clients, the limits on a slow client, and shutdown.
-- A call fits in the memory that's set aside for it, and gives that back when it ends. So a crowded server gives each caller an answer or `full`.
-- With 100 MB, the reserve is enough for any two small requests, and a small check's report fits beside any other.
+**These are only tested:**
+- The theory agrees with a scheduler that runs a tick at a time, with and without a table's ceilings and a margin's overruns.
+- The server reads a request, names a task at fault, hands each calculation its input, and turns the answer into events.
+- The verdicts rank as their table shows, and a task whose first job is plainly late gets `misses`.
+- A room still holds when you send the grown task and its table in a new request. It's proved for the mode as the table has ranked it.
+- A plan doesn't panic, breaks ties as described, and has the right `ceilings`, and the right `conflict` if it's `undecided`.
+- Time limits, concurrent and slow clients, canceling and shutdown behave as described. The test that a canceled call's work stops needs Linux.
+- A call fits in its share of memory and gives it back, and 100 MB is enough for a small request beside any other.
 - A small call is answered within 2 seconds beside sixteen slow orders, plans or checks, or four slow `growth` calls.
-- Closing a connection stops its call within 5 seconds, and frees its memory. The test that the work stops needs Linux, and is skipped elsewhere.
-- A `growth` call that times out has sent only true `room` events, and ends each mode exactly once, with its verdict and load if they were known.
 
-## The code
-In src/, model.stet has the input's types. response.stet, blocking.stet, load.stet and causes.stet are the analysis, and effort.stet says how its effort is counted. check.stet, order.stet and growth.stet build three of the answers from it, and proofs/ has the lemmas. table.stet and margin.stet prepare a mode's tasks for them. placement.stet searches for a table at one margin, by the lemmas in standing.stet, and plan.stet for the largest margin. protocol.stet has the messages, talk.stet serves a connection, search.stet streams the searches, reply.stet sends events and `working` until a shutdown, and turns.stet shares the cores. memory.stet shares the memory, by the rule in budget.stet. test/run.stet runs the built server at its largest sizes, test/crowd.stet with many callers, and test/shut_out.stet with the least memory.
+## The files
+NOTES.md has the rules that must always hold, and the finer points. `stet prove --thorough` proves the claims, and `stet test --thorough --scripts` runs all the tests.
+
+- **The analysis** of one task is in src/, in response.stet, blocking.stet, load.stet, causes.stet and effort.stet. model.stet has the input's types, and table.stet and margin.stet prepare a mode's tasks.
+- **The answers** come from check.stet, order.stet, growth.stet and plan.stet. report.stet says what a check's report promises, placement.stet finds a table at one margin, and limit.stet finds the task that limits a room or a plan. The lemmas are in src/proofs/.
+- **The server** starts in main.stet. talk.stet serves a connection, protocol.stet has the messages, request.stet prepares a request, search.stet runs the searches, and reply.stet sends events and `working`. turns.stet shares the cores, and memory.stet shares the memory by the rule in budget.stet.
+- **A module's tests** are in its .tests file, and scheduler.tests tests the theory. main.tests starts a simulated server and tests its shutdown, and src/scenes/ has a file for each other subject.
+- **The scripts** in test/ run the built server, each on the subject that it's named for. They share harness.stet and requests.stet.
