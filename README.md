@@ -30,7 +30,7 @@ Read the `checked` line first. It says that the mode passes, so no task misses i
 Each `task` line has a `bound`, which is the longest time from a job's release to its end, and the `causes` that add up to it. Gyro responds within 7 ticks, since it runs for 3 and can wait 4 for camera to let go of the bus. Camera responds within 15, since it runs for 9 and gyro can interrupt it twice, for 6 in all.
 
 ## How far you can trust it
-**The calculations are proved,** for every input. Under the model below, a bound covers every job of its task, and its causes add up. An overloaded set never passes. A recommended order, a planned table and a task that grows by its room all pass the check.
+**The main promises are proved** of the calculations, for every input. Under the model below, a bound covers every job of its task, and its causes add up. An overloaded set never passes. A recommended order, a planned table and a task that grows by its room all pass the check.
 
 **The rest is only tested.** That includes the scheduling theory that the proofs assume, reading requests and writing replies, the time limits, and serving many callers at once. [The details](#whats-proved-and-whats-only-tested) come after the protocol.
 
@@ -152,9 +152,9 @@ Below, a mode *drains soon* if its tasks, started together, catch up with their 
 
 **These are proved:**
 - **`check`.** A bound covers every job of its task, and no shorter one would. The causes of a bound or of `at_least` add up exactly, and every number in them is right. A miss has one of the two, and `at_least` is past the deadline and no longer than any true bound. Each verdict means what its table says, a mode gets the worst of its tasks', and `load` is the exact load, rounded up. A mode that drains soon is never `undecided`.
-- **Tables and margins.** A list of names is accepted just when it's a table. It ranks a mode's tasks and fixes the ceilings as the model says, and a margin increases the times as it says. The other proofs hold with them too.
-- **`order`.** Each result means what its table says. A recommended order has exactly the tasks that were sent, and passes the check. For a mode that drains soon, an order is found whenever one exists. The meaning of `undecided` is proved for one order of the tasks in `conflict`.
-- **`growth`.** A mode's verdict is the check's, a task that grows by its room passes the check at that margin, and `exact` and `limited_by` mean what's said above. With less growth every deadline is still met, and the check passes if the mode drains soon at the full room. A room that isn't `exact` may be far too small, or even 0.
+- **Tables and margins.** A list of names is accepted just when it's a table. It ranks a mode's tasks and fixes the ceilings as the model says, and a margin increases the times as it says. What's proved of `check` and `growth` holds with them too, apart from one gap in the next list.
+- **`order`.** Each result means what its table says. A recommended order has exactly the tasks that were sent, and passes the check. One that already passes is returned as it is. For a mode that drains soon, an order is found whenever one exists. The meaning of `undecided` is proved for one order of the tasks in `conflict`.
+- **`growth`.** A mode's verdict is the check's, and a task that grows by its room passes the check at that margin. With less growth every deadline is still met, and the check passes if the mode drains soon at the full room. An `exact` room and its `limited_by` mean what's said above. Any other room stops where one tick more takes the task in `limited_by` over half of the limit on effort, and may even be 0.
 - **`plan`.** A table has exactly the tasks that were sent, and passes the check in every mode at its margin, at each step of the search. No table passes with more than an `exact` margin. `limited_by`, `overloaded` and `impossible` mean what's said above. A plan is only `undecided`, or finishes inexact, if some table exceeds the limit on effort. Even a poor table counts there, so it isn't proved that a table is found whenever one passes.
 - **Ending.** The calculation of a check, an order or a room ends, and doesn't panic, short of running out of memory or stack. Each step of a plan ends, and halves the margins that are left.
 - **The memory's budgets.** A call is never refused a share if it leaves an eighth free, or if it's alone, apart from small requests in their reserve. Only such a lone call can go over the budget. A small request is never refused while the small ones fit in that reserve.
